@@ -1,0 +1,34 @@
+# Notes
+
+## Open questions
+The brief is silent on these. Each has the answer that the app gives today.
+- **May one person both choose values and record contacts?** Only an admin may. If the two jobs must never meet, keep admin accounts for managing people.
+- **Is a return to an older value worth pointing out when that value is the wanted one?** Yes, since a buoy that changes by itself has probably restarted. The setting is confirmed all the same.
+- **What if the send of a value and a report happened in the same minute?** When a typed time leaves the order in doubt, the send counts as the later one, so a doubt never confirms a setting.
+
+## Rules that always hold
+Who may do what:
+- Only people whom an admin has invited can see anything. They all see the whole fleet and its log.
+- A **viewer** changes nothing.
+- An **operator** records what was sent and what was reported, and strikes out such a record if it's mistaken.
+- An **engineer** says what is wanted, and looks after the lists of buoys and of settings.
+- An operator or an engineer can mark a buoy's return to an older value as looked into.
+- An **admin** does all of that, and invites people and gives them roles. Only admins see email addresses.
+
+What the app promises:
+1. A setting is confirmed only when the latest report matches the wanted value, and nothing different has been sent since.
+2. Operators can't change what is wanted.
+3. A send that's recorded from an old screen keeps the value that the operator saw.
+4. The list for the next contact has every wanted setting that isn't confirmed, and no others.
+5. A buoy that has gone back to an older value is pointed out, unless a send explains it.
+6. Nothing in the log is ever changed or removed. Each entry says who made it and when.
+7. Nobody can record a send or a report that's in the future.
+8. A setting that's in a log keeps its kind and its unit, so old values keep their meaning.
+9. An engineer never overwrites another's change without being told.
+
+## Other rules
+- All times are in UTC.
+- "Latest" and "since" go by when a thing happened, and not by when it was recorded. Of two reports with the same time, the one that was recorded last counts.
+- A report may cover only some settings, and says nothing about the rest.
+- A wanted value has to be within the setting's limits. A send or a report needn't be, since it records what happened.
+- Numbers are compared by value, so 10 and 10.0 match. Choices ignore case, and other text has to match exactly.
