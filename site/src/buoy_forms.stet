@@ -1,0 +1,32 @@
+// The dialog in which an engineer adds a buoy.
+import editing { Draft }
+import widgets/dialog { Dialog }
+import ../../src/buoys { BuoyDetails }
+import ./layout { Field }
+
+pub view NewBuoyDialog(on.close) {
+  var draft = Draft<BuoyDetails>.blank()
+
+  <Dialog aria-label="New buoy" on.close={on.close()}>
+    <form
+      edits={edit @draft}
+      key={1}
+      on.submit={
+        _ = await Server.buoys.add(form)
+        await on.close()
+      }
+    >
+      <h2>"New buoy"</h2>
+      <BuoyFields buoy={edit @draft}/>
+      <footer>
+        <button type="button" on.click={on.close()}>"Cancel"</button>
+        <button class="primary">"Save"</button>
+      </footer>
+    </form>
+  </Dialog>
+}
+
+view BuoyFields(edit buoy: Draft<BuoyDetails>) {
+  <Field label="Name" value={edit @buoy.name} required autofocus/>
+  <Field label="Location" value={edit @buoy.location} placeholder="Rockall Trough, 57°N 12°W"/>
+}

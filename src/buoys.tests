@@ -1,0 +1,29 @@
+import test_tabs { css }
+import server/scenarios
+import ./main { play }
+import ./people { invited }
+
+with scenarios
+
+test "an engineer adds a buoy, but not a second with the same name" with test_tabs {
+  play(() => {
+    tab = invited("erin", :engineer).0.open_tab("/")
+    for name in ["Rockall 1", "rockall 1"] {
+      tab.click("Add a buoy")
+      tab.type("Name", name)
+      tab.click("Save")
+    }
+
+    expect tab.is_visible("There's already a buoy with that name.")
+    expect tab.texts(css("main li")) == ["Rockall 1"]
+  })
+}
+
+test "nobody else is offered that, or can do it" with test_tabs {
+  play(() => {
+    (person, _) = invited("pat", each(:viewer, :operator))
+    expect not person.open_tab("/").is_visible("Add a buoy")
+    expect person.send(Server.buoys.add(BuoyDetails { name: "Rockall 1", location: "" })) fails e
+      and e.message.starts_with("Only an engineer")
+  })
+}
