@@ -8,7 +8,15 @@
 .sign-in-again[open] { display: grid; gap: 1rem }
 .sign-in-again > .row { order: -1 }
 .sign-in-again::backdrop { background: var(--background) }
-fieldset[name=code] { display: contents }
+.welcome {
+  min-height: 100dvh; padding: 2rem 1.25rem; display: flex; flex-wrap: wrap; gap: 2rem 5rem;
+  place-content: center; align-items: center;
+  background: linear-gradient(170deg, #0d6c9c, #06283d 75%);
+}
+.welcome > .stack { max-width: 26rem; color: #e3f1f9; font-size: 1.1rem }
+.welcome > .stack > svg { width: 3rem; height: 3rem; color: #ffcf4a }
+.welcome h1 { font-size: 2.4rem; line-height: 1.1; color: #fff }
+.welcome .sign-in { margin: 0 }
 
 /* The frame */
 .me { display: flex; align-items: center; gap: .5rem; color: inherit; text-decoration: none; line-height: 1.2 }
