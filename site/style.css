@@ -22,3 +22,9 @@
 .me { display: flex; align-items: center; gap: .5rem; color: inherit; text-decoration: none; line-height: 1.2 }
 .me small { display: block; color: var(--muted-foreground); text-transform: capitalize }
 .short-form { max-width: 28rem }
+
+/* Forms and tables */
+.side-by-side { display: grid; grid-auto-flow: column; grid-auto-columns: minmax(0, 1fr); gap: .75rem }
+footer > .aside { margin-inline-end: auto }
+.two-lines { display: grid; line-height: 1.35 }
+.two-lines small { color: var(--muted-foreground); font-weight: 400 }

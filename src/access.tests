@@ -2,6 +2,7 @@ import server/access_test { Customer }
 import server/scenarios { anonymous }
 import server/two_worlds
 import ./account { signed_in }
+import ./catalog { SettingDetails }
 import ./main { play }
 import ./people { invited }
 
@@ -30,11 +31,11 @@ test "only an admin can tell what a member's email address is" with scenarios {
 // Each role is refused everything but what's listed, so a route that's added later is refused too.
 const for_everyone = """
   /_calls/* except /_calls/account/* /_calls/reset/* /_calls/session /_calls/sign_out
-  /_calls/buoys/list
+  /_calls/buoys/list /_calls/catalog/list
   """
 
 const for_operators = for_everyone
-const for_engineers = "{for_everyone} /_calls/buoys/*"
+const for_engineers = "{for_everyone} /_calls/buoys/* /_calls/catalog/*"
 
 // This is called for each of two teams, on one server.
 fn set_up_users(name: Str) -> Customer {
@@ -43,6 +44,8 @@ fn set_up_users(name: Str) -> Customer {
   (engineer, _) = invited("engineer-{name}", :engineer)
   (admin, (leaver, leaver_id)) = (signed_in("admin"), invited("left-{name}", :admin))
   admin.send(Server.people.set_disabled(leaver_id, true))
+  mode = SettingDetails { name: "Mode {name}", code: name, kind: :choice, choices: "on, off" }
+  _ = engineer.send(Server.catalog.add(mode))
   Customer {
     people: [copy engineer, copy operator, copy viewer],
     staff: [admin],

@@ -11,7 +11,8 @@ export query list(user: User, db: State) -> List<ListedBuoy> {
 
 // Returns the new buoy's id.
 export mutation add(edit db: State, edit tx: Tx, details: BuoyDetails) -> Text {
+  state.permit(tx, :plan)
   id = tx.new_id()
-  db.put_buoy(tx, id, Buoy { name: details.name, location: details.location })
+  db.put_buoy(id, Buoy { name: details.name, location: details.location })
   id
 }

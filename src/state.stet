@@ -10,6 +10,7 @@ import server/saved_state { Tx }
 import server/store
 import ./roles
 import ./roles { Role }
+import ./values { Kind }
 
 // A form shows the message that follows each `where`.
 pub type UserName = Text
@@ -20,6 +21,11 @@ pub type Name = Text
 
 pub type Note = Text where it.char_count() <= 500, "Keep this to 500 characters."
 
+pub type Code = Text
+  where 1 <= it.size <= 40
+      and it.bytes.all(c => c is 'a'..='z' | 'A'..='Z' | '0'..='9' | '_' | '.' | '-'),
+    "Use up to 40 letters, digits, dots, hyphens and underscores."
+
 // A retired buoy keeps its log, but is left out of the fleet's lists and counts.
 pub data Buoy { name: Name, location: Note, is_retired: Bool = false }
 
@@ -29,11 +35,24 @@ pub BuoyIndexes is store.Indexes<Text, Buoy> {
   fn add_keys(edit self, _id: Text, buoy: Buoy) { @name.add_unique(unicode.name_key(buoy.name)) }
 }
 
+// `code` is what a buoy calls the setting, in commands and reports.
+pub data Setting { name: Name, code: Code, about: Note, kind: Kind }
+
+pub data SettingIndexes { name: store.Index<Text>, code: store.Index<Text> }
+
+pub SettingIndexes is store.Indexes<Text, Setting> {
+  fn add_keys(edit self, _id: Text, setting: Setting) {
+    @name.add_unique(unicode.name_key(setting.name))
+    @code.add_unique(setting.code.lower_ascii())
+  }
+}
+
 // The fleet's tables are private, so other modules have to go through access.stet.
 pub type State {
   // By user id. Show these to others, and not email addresses.
   pub names: store.Table<Text, UserName> = store.Table(),
-  buoys: store.Table<Text, Buoy, store.InMemory, BuoyIndexes> = store.Table(),  // by id
+  buoys: store.Table<Text, Buoy, store.InMemory, BuoyIndexes> = store.Table(),           // by id
+  settings: store.Table<Text, Setting, store.InMemory, SettingIndexes> = store.Table(),  // by id
 }
 
 pub State is store.Tables
@@ -58,7 +77,7 @@ pub State is saved_state.Stored {
   // `proved require` are also proved for every mutation. They don't use access.stet's table of
   // who may do what, so a mistake there can't weaken them.
   fn rules(before: State, after: State, edit tx: Tx) {
-    State { names, buoys } = after
+    State { names, buoys, settings } = after
     is_admin = tx.role == Role.admin.rank()
     may_plan = is_admin or tx.role == Role.engineer.rank()
 
@@ -68,5 +87,9 @@ pub State is saved_state.Stored {
     buoys_kept = buoys.all_changes(before.buoys, (_, _, buoy) => may_plan and buoy is not none)
     kept_buoys = tx.keeps_rule("only an engineer changes a buoy, and none is removed", buoys_kept)
     proved require kept_buoys
+
+    settings_kept = settings.all_changes(before.settings, (_, _, _) => may_plan)
+    kept_settings = tx.keeps_rule("only an engineer changes a setting", settings_kept)
+    proved require kept_settings
   }
 }

@@ -1,9 +1,13 @@
 // These tests break each rule in `State.rules` on purpose. The mutations never do, so nothing else
 // would notice if a rule were weakened or removed.
+import ./values { Scale }
+
+const interval = Setting { name: "Interval", code: "every", about: "", kind: :number(Scale {}) }
 
 fn sample_state() -> State {
   var sample = State {}
   sample.buoys.insert("b", Buoy { name: "Rockall 1", location: "" })
+  sample.settings.insert("s", interval)
   sample
 }
 
@@ -29,4 +33,9 @@ test "only an engineer changes a buoy, and none is removed" {
   buoy = Buoy { name: "Rockall 2", location: "" }
   expect who_may(db => db.buoys.put(each("b", "new"), buoy)) == [:engineer, :admin]
   expect who_may(db => db.buoys.remove("b")).is_empty()
+}
+
+test "only an engineer changes a setting" {
+  renamed = Setting { ..interval, name: "Period", code: "period" }
+  expect who_may(db => db.settings.put(each("s", "new"), renamed)) == [:engineer, :admin]
 }

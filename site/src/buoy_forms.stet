@@ -2,7 +2,7 @@
 import editing { Draft }
 import widgets/dialog { Dialog }
 import ../../src/buoys { BuoyDetails }
-import ./layout { Field }
+import ./layout { DialogButtons, Field }
 
 pub view NewBuoyDialog(on.close) {
   var draft = Draft<BuoyDetails>.blank()
@@ -18,10 +18,7 @@ pub view NewBuoyDialog(on.close) {
     >
       <h2>"New buoy"</h2>
       <BuoyFields buoy={edit @draft}/>
-      <footer>
-        <button type="button" on.click={on.close()}>"Cancel"</button>
-        <button class="primary">"Save"</button>
-      </footer>
+      <DialogButtons on.cancel={on.close()}/>
     </form>
   </Dialog>
 }

@@ -2,6 +2,7 @@
 import avatar { Avatar }
 import icons { Icon }
 import router
+import widgets/dialog
 import widgets/toasts
 import ../../src/account
 import ./sign_in { SignInAgain }
@@ -36,6 +37,10 @@ pub view Shell(children: view()) in Layout {
           <Icon name={icons.life_buoy}/>
           "Fleet"
         </a>
+        <a href="/settings" aria-current={if @section == "settings" { "page" }}>
+          <Icon name={icons.sliders_horizontal}/>
+          "Settings"
+        </a>
         if @me.jobs.has(:manage_people) {
           <a href="/people" aria-current={if @section == "people" { "page" }}>
             <Icon name={icons.users}/>
@@ -52,6 +57,7 @@ pub view Shell(children: view()) in Layout {
       </div>
     </header>
     <main class="flow">children()</main>
+    <dialog.ConfirmDialog/>
     <toasts.ToastList/>
   </div>
 }
@@ -59,3 +65,12 @@ pub view Shell(children: view()) in Layout {
 // An input and its label. If what's typed is refused, Stet puts the reason after the label, inside
 // the div.
 pub view Field(label: Str, ...input) {<div><label>{label} <input .../></label></div>}
+
+// The end of a dialog's form. Any other buttons go first.
+pub view DialogButtons(label: Str = "Save", on.cancel, children: view() = view() {}) {
+  <footer>
+    children()
+    <button type="button" on.click={on.cancel()}>"Cancel"</button>
+    <button class="primary">{label}</button>
+  </footer>
+}

@@ -1,0 +1,140 @@
+// The settings that buoys have, which engineers look after.
+import calls { Edit, Seen }
+import unicode
+import server/backend { Tx, User }
+import ./state { Code, Name, Note, Setting, State }
+import ./values
+import ./values { Kind, Scale, Value }
+
+pub type KindName = number | choice | text
+pub type Unit = Text where it.char_count() <= 20, "Keep the unit to 20 characters."
+
+// A setting as its form has it. The fields that aren't for its kind are ignored.
+pub data SettingDetails {
+  name: Name,
+  code: Code,
+  about: Note = "",
+  kind: KindName = :number,
+  unit: Unit = "",
+  lowest: Text = "",
+  highest: Text = "",
+  choices: Note = "",
+}
+
+// What a screen needs to show a setting's values, or to ask for one.
+pub data SettingInfo {
+  key id: Text,
+  name: Text,
+  code: Text,
+  about: Text,
+  unit: Text,
+  choices: List<Text>,
+  allowed: Text,
+}
+
+pub data ListedSetting { info: SettingInfo, details: SettingDetails }
+
+pub fn SettingInfo.new(id: Str, setting: Setting) -> SettingInfo {
+  SettingInfo {
+    id,
+    name: setting.name,
+    code: setting.code,
+    about: setting.about,
+    unit: setting.kind.unit(),
+    choices: if setting.kind is :choice(choices) { choices.map(it => Text(it)) } else { [] },
+    allowed: setting.kind.allowed_values(),
+  }
+}
+
+export query list(user: User, db: State) -> List<ListedSetting> {
+  db.all_settings(user).map((id, setting) => ListedSetting {
+    info: SettingInfo(id, setting),
+    details: details_of(setting),
+  })
+}
+
+export mutation add(edit db: State, edit tx: Tx, details: SettingDetails) -> Text {
+  state.permit(tx, :plan)
+  id = tx.new_id()
+  db.put_setting(id, setting_from(details))
+  id
+}
+
+export mutation change(
+  user: User,
+  edit db: State,
+  edit tx: Tx,
+  id: Text,
+  details: Edit<SettingDetails>,
+) -> SettingDetails {
+  state.permit(tx, :plan)
+  setting = setting_from(details.over(details_of(db.setting(user, id))))
+  db.put_setting(id, setting)
+  details_of(setting)
+}
+
+export mutation remove(
+  user: User,
+  edit db: State,
+  edit tx: Tx,
+  id: Text,
+  seen: Seen<SettingDetails>,
+) {
+  state.permit(tx, :plan)
+  seen.check_unchanged(details_of(db.setting(user, id)))
+  db.remove_setting(id)
+}
+
+fn details_of(setting: Setting) -> SettingDetails {
+  common = SettingDetails { name: setting.name, code: setting.code, about: setting.about }
+  match setting.kind {
+    :number(scale) => SettingDetails {
+      ..common,
+      unit: scale.unit,
+      lowest: scale.lowest else "",
+      highest: scale.highest else "",
+    }
+    :choice(choices) => SettingDetails { ..common, kind: :choice, choices: choices.join(",") }
+    :text => SettingDetails { ..common, kind: :text }
+  }
+}
+
+fn setting_from(details: SettingDetails) -> Setting {
+  kind: Kind = match details.kind {
+    :number => :number(read_scale(details))
+    :choice => :choice(read_choices(details.choices))
+    :text => :text
+  }
+
+  Setting { name: details.name, code: details.code, about: details.about, kind }
+}
+
+fn read_scale(details: SettingDetails) -> Scale {
+  (lowest, highest) = (read_limit(details.lowest, "lowest"), read_limit(details.highest, "highest"))
+  if not values.is_in_order(lowest, highest) {
+    fail calls.invalid("This can't be below the lowest value.", field: "highest")
+  }
+
+  Scale { unit: unicode.trim(details.unit), lowest, highest }
+}
+
+fn read_limit(typed: Str, field: Str) -> Value? {
+  if typed.is_blank() { return none }
+  Kind.number(Scale {}).read(typed) catch bad { fail calls.invalid(bad.reason, field: field) }
+}
+
+fn read_choices(typed: Str) -> List<Value> {
+  var choices = List<Value>()
+  for part in typed.split(',') {
+    if part.is_blank() { continue }
+    choice = Kind.text.read(part) catch bad { fail calls.invalid(bad.reason, field: "choices") }
+
+    if not choices.any(it => unicode.equals_no_case(it, choice)) { choices.push(choice) }
+  }
+
+  if choices.size < 2 {
+    fail calls.invalid("List at least two choices, with commas between them.", field: "choices")
+  }
+
+  choices
+}

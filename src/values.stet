@@ -1,0 +1,95 @@
+// The kinds of value that a setting can have. Whatever is typed is saved in one standard spelling,
+// so that two values match just when their texts are equal.
+import unicode
+
+pub type Value = Text where not it.is_empty() and it.char_count() <= 200
+
+// The limits are numbers in their standard spelling, and each is allowed itself.
+pub data Scale { unit: Text = "", lowest: Value? = none, highest: Value? = none }
+
+pub type Kind = number(Scale) | choice(List<Value>) | text
+
+// Says what's wrong with a value, in words for whoever typed it.
+pub data BadValue { reason: Text }
+
+pub fn Kind.unit(self) -> Text {
+  if self is :number(scale) { scale.unit } else { "" }
+}
+
+// Returns whether an old value would be read in the same way under `other`.
+pub fn Kind.means_the_same_as(self, other: Kind) -> Bool {
+  match (self, other) {
+    (:number(one), :number(another)) => one.unit == another.unit
+    (:choice(_), :choice(_)) | (:text, :text) => true
+    else => false
+  }
+}
+
+// Reads a value that was sent or reported. It may be outside the limits or the choices, since a
+// log has to be able to say that a buoy did something wrong.
+pub fn Kind.read(self, typed: Str) -> Value {
+  text = unicode.trim(typed)
+  if text.is_empty() { fail BadValue { reason: "Enter a value." } }
+  if text.has('\n') or text.has('\r') { fail BadValue { reason: "Keep a value to one line." } }
+  spelling: Text = match self {
+    :number(_) => standard_number(text) else fail BadValue { reason: not_a_number }
+    :choice(choices) => choices.first_where(it => unicode.equals_no_case(it, text)) else text
+    :text => text
+  }
+
+  Value.of(spelling) else fail BadValue { reason: "Keep a value to 200 characters." }
+}
+
+// Reads a value that an engineer wants, which has to be one that the setting allows.
+pub fn Kind.read_wanted(self, typed: Str) -> Value {
+  value = @read(typed)
+  if not @allows(value) { fail BadValue { reason: "Enter {@allowed_values()}." } }
+  value
+}
+
+pub fn Kind.allows(self, value: Value) -> Bool {
+  match self {
+    :number(scale) => is_in_order(scale.lowest, value) and is_in_order(value, scale.highest)
+    :choice(choices) => choices.has(value)
+    :text => true
+  }
+}
+
+pub fn Kind.allowed_values(self) -> Text {
+  match self {
+    :number(scale) => match (scale.lowest, scale.highest) {
+      (some(lowest), some(highest)) => "a number from {lowest} to {highest}"
+      (some(lowest), none) => "a number from {lowest} up"
+      (none, some(highest)) => "a number up to {highest}"
+      (none, none) => "any number"
+    }
+    :choice(choices) => "one of {choices.join(", ")}"
+    :text => "any text"
+  }
+}
+
+// A missing limit is in order with anything.
+pub fn is_in_order(low: Value?, high: Value?) -> Bool {
+  (some(a), some(b)) = (low?.to_float(), high?.to_float()) else return true
+  a <= b
+}
+
+const not_a_number = "Enter a plain number, such as 10 or 2.5, with no unit."
+
+// Drops a plus sign and any zeros that say nothing. This works on the digits, so it never rounds.
+fn standard_number(text: Str) -> Text? {
+  is_negative = text.starts_with("-")
+  unsigned = text.strip_prefix(if is_negative { "-" } else { "+" }) else text
+  (before_point, after_point) = unsigned.cut('.')
+  var whole = before_point, fraction = after_point else ""
+  all_digits = "{whole}{fraction}"
+  if all_digits.is_empty() or not all_digits.bytes.all(byte => byte.is_digit()) { return none }
+
+  while whole.strip_prefix("0") is some(rest) { whole = rest }
+  while fraction.strip_suffix("0") is some(rest) { fraction = rest }
+  if whole.is_empty() and fraction.is_empty() { return "0" }
+
+  sign = if is_negative { "-" } else { "" }
+  units = if whole.is_empty() { "0" } else { whole }
+  if fraction.is_empty() { "{sign}{units}" } else { "{sign}{units}.{fraction}" }
+}
