@@ -1,0 +1,98 @@
+// Whether a buoy is known to have the value that's wanted, and if not, why.
+import ./trail
+import ./trail { Entry, Fact }
+import ./values { Value }
+
+pub type Status =
+  | confirmed
+  // The wanted value was the last to be sent, and no report has come since.
+  | awaiting_report
+  // Some other value was the last to be sent, and no report has come since.
+  | other_sent
+  // The latest report has another value, and nothing has been sent since.
+  | differs
+  | never_reported
+  | nothing_wanted
+
+pub fn status_of(entries: [Entry]) -> Status {
+  // A setting is confirmed only if the latest report has the wanted value, and nothing different
+  // has been sent since.
+  claim if result is :confirmed {
+    trail.wanted(entries) is some(value) and any report in entries {
+      confirms(report, value, entries) and is_latest_report(report, entries)
+    }
+  }
+
+  // It's always confirmed then, unless another report that's no older disagrees.
+  claim if trail.wanted(entries) is some(value) and any report in entries {
+    confirms(report, value, entries) and is_undisputed(report, entries)
+  } {
+    result is :confirmed
+  }
+
+  claim (result is :nothing_wanted) == (trail.wanted(entries) is none)
+
+  wanted = trail.wanted(entries) else return :nothing_wanted
+  report = trail.latest(trail.reports(entries))
+  sent_since = trail.sends(entries).filter(send => is_since(send, report))
+  if report?.value == wanted and sent_since.all(send => send.value == wanted) { return :confirmed }
+
+  match trail.latest(sent_since) {
+    some(send) => if send.value == wanted { :awaiting_report } else { :other_sent }
+    none => if report is none { :never_reported } else { :differs }
+  }
+}
+
+// If they have the same time, the report may have come first.
+fn is_since(send: Fact, report: Fact?) -> Bool {
+  if report is some(known) { send.at >= known.at } else { true }
+}
+
+// ## The rule, in terms of the log itself
+// These share nothing with the code above, so that a slip there can't change both.
+
+spec fn stands(entry: Entry, entries: [Entry]) -> Bool {
+  every other in entries { other.act != :strike(entry.number) }
+}
+
+// The report has this value, and any other value that has been sent was sent before it.
+spec fn confirms(report: Entry, value: Value, entries: [Entry]) -> Bool {
+  report.act == :report(value) and stands(report, entries) and every send in entries {
+    if send.act is :send(sent) and sent != value and stands(send, entries) {
+      send.happened_at < report.happened_at
+    }
+  }
+}
+
+spec fn is_latest_report(report: Entry, entries: [Entry]) -> Bool {
+  every other in entries {
+    if other.act is :report(_) and stands(other, entries) { not is_later(other, report) }
+  }
+}
+
+spec fn is_undisputed(report: Entry, entries: [Entry]) -> Bool {
+  every other in entries {
+    if other.act is :report(_) and other.act != report.act and stands(other, entries) {
+      is_later(report, other)
+    }
+  }
+}
+
+spec fn is_later(one: Entry, another: Entry) -> Bool {
+  one.happened_at > another.happened_at
+    or (one.happened_at == another.happened_at and one.number > another.number)
+}
+
+// The harm to avoid is that a buoy is trusted while it may be acting on another value. Whatever
+// the log held before, a setting isn't confirmed if the last thing that happened was such a send.
+pub proof fn a_stray_send_is_never_hidden(entries: [Entry], send: Entry, value: Value) {
+  require entries.has(send) and send.act == :send(value) and stands(send, entries)
+  require every entry in entries { entry.happened_at <= send.happened_at }
+  claim if status_of(entries) is :confirmed { trail.wanted(entries) == value }
+}
+
+// Nor can any amount of sending take the place of a report.
+pub proof fn sending_never_confirms(entries: [Entry]) {
+  require every entry in entries { entry.act is not :report(_) }
+  claim status_of(entries) is not :confirmed
+}

@@ -1,0 +1,89 @@
+// A *trail* is the log of one setting on one buoy. Entries are only ever added, and everything
+// that the app says about a setting is worked out from them. Nothing here relies on their order.
+import ./state { Note }
+import ./values { Value }
+
+// An entry's number is higher than those of all that were recorded before it. The entries that one
+// person records together, such as the values in one report, share a number.
+pub type EntryNumber = Int
+
+pub type Act =
+  // An engineer wants this value, or with none, no longer minds what it is.
+  | want(Value?)
+  | send(Value)
+  | report(Value)
+  // The send or the report that has this number was recorded by mistake.
+  | strike(EntryNumber)
+
+pub data Entry {
+  number: EntryNumber,
+  act: Act,
+  happened_at: Moment,
+  recorded_at: Moment,
+  author_id: Text,
+  note: Note = "",
+} where happened_at <= recorded_at
+
+// A send or a report that hasn't been struck out.
+pub data Fact { number: EntryNumber, at: Moment, value: Value }
+
+// Operators may record things in any order, so numbers only settle a tie.
+pub fn Fact.is_after(self, other: Fact) -> Bool {
+  @at > other.at or (@at == other.at and @number > other.number)
+}
+
+// Returns the newest entry that says what is wanted. Striking out has no effect on these.
+pub fn last_want(trail: [Entry]) -> Entry? {
+  trail.filter(entry => entry.act is :want(_)).max_by(entry => entry.number)
+}
+
+pub fn wanted(trail: [Entry]) -> Value? {
+  claim every entry in trail {
+    if entry.act is :want(value) and is_newest_want(entry, trail) { result == value }
+  }
+
+  claim if result is not none {
+    any entry in trail { entry.act == :want(result) }
+  }
+
+  if last_want(trail)?.act is some(:want(value)) { value } else { none }
+}
+
+spec fn is_newest_want(entry: Entry, trail: [Entry]) -> Bool {
+  every other in trail {
+    if other.act is :want(_) { other.number < entry.number or other.act == entry.act }
+  }
+}
+
+// Whatever else is added to a trail, what is wanted stays as it was.
+pub proof fn only_a_want_changes_what_is_wanted(trail: [Entry], added: Entry) {
+  require trail.size < Size.max_items()
+  claim if added.act is not :want(_) { wanted(trail + [added]) == wanted(trail) }
+}
+
+pub fn is_struck(trail: [Entry], number: EntryNumber) -> Bool {
+  trail.any(entry => entry.act == :strike(number))
+}
+
+pub fn sends(trail: [Entry]) -> List<Fact> {
+  trail.filter_map(entry => if entry.act is :send(value) {
+    fact(trail, entry, value)
+  } else {
+    none
+  })
+}
+
+pub fn reports(trail: [Entry]) -> List<Fact> {
+  trail.filter_map(entry => if entry.act is :report(value) {
+    fact(trail, entry, value)
+  } else {
+    none
+  })
+}
+
+fn fact(trail: [Entry], entry: Entry, value: Value) -> Fact? {
+  if is_struck(trail, entry.number) { return none }
+  Fact { number: entry.number, at: entry.happened_at, value }
+}
+
+pub fn latest(facts: [Fact]) -> Fact? { facts.max_by(it => (it.at, it.number)) }
