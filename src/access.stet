@@ -34,6 +34,10 @@ pub fn permit(tx: Tx, job: Job) {
 
 pub fn State.all_buoys(self, _reader: User) -> Map<Text, Buoy> { @buoys.all().to_map() }
 
+pub fn State.buoy(self, _reader: User, id: Str) -> Buoy {
+  @buoys.get(id) else fail calls.not_found("There's no such buoy.")
+}
+
 pub fn State.put_buoy(edit self, id: Str, take buoy: Buoy) {
   if @buoys.find(it => it.name, unicode.name_key(buoy.name)) is some((other, _)) and other != id {
     fail calls.invalid("There's already a buoy with that name.", field: "name")
@@ -61,7 +65,48 @@ pub fn State.put_setting(edit self, id: Str, take setting: Setting) {
     fail calls.invalid("Another setting has that name on the buoy.", field: "code")
   }
 
+  if @is_logged(id)
+      and @settings.get(id) is some(was)
+      and not setting.kind.means_the_same_as(was.kind) {
+    fail calls.invalid("This setting is in a buoy's log, so its kind and its unit can't change.")
+  }
+
   @settings.put(id, setting)
 }
 
-pub fn State.remove_setting(edit self, id: Str) { @settings.remove(id) }
+pub fn State.remove_setting(edit self, id: Str) {
+  if @is_logged(id) {
+    fail calls.invalid("This setting is in a buoy's log, so it can't be deleted.")
+  }
+
+  @settings.remove(id)
+}
+
+fn State.is_logged(self, setting_id: Str) -> Bool {
+  @log.count_by(it => it.setting, setting_id) > 0
+}
+
+// ## The log
+
+pub fn State.trail(self, _reader: User, buoy_id: Str, setting_id: Str) -> List<Entry> {
+  @log.all().under((buoy_id, setting_id)).values()
+}
+
+// What the entries that are recorded together have in common.
+pub data Stamp { number: EntryNumber, author_id: Text, now: Moment, note: Note }
+
+pub fn State.new_stamp(edit self, tx: Tx, note: Note) -> Stamp {
+  @last_number += 1
+  Stamp { number: @last_number, author_id: tx.user_id, now: tx.now, note }
+}
+
+pub fn State.add_entry(edit self, stamp: Stamp, buoy_id: Str, setting_id: Str, take act: Act) {
+  @log.insert((buoy_id, setting_id, stamp.number), Entry {
+    number: stamp.number,
+    act,
+    happened_at: stamp.now,
+    recorded_at: stamp.now,
+    author_id: stamp.author_id,
+    note: stamp.note,
+  })
+}

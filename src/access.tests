@@ -31,11 +31,11 @@ test "only an admin can tell what a member's email address is" with scenarios {
 // Each role is refused everything but what's listed, so a route that's added later is refused too.
 const for_everyone = """
   /_calls/* except /_calls/account/* /_calls/reset/* /_calls/session /_calls/sign_out
-  /_calls/buoys/list /_calls/catalog/list
+  /_calls/buoys/list /_calls/catalog/list /_calls/wanted/plan
   """
 
 const for_operators = for_everyone
-const for_engineers = "{for_everyone} /_calls/buoys/* /_calls/catalog/*"
+const for_engineers = "{for_everyone} /_calls/buoys/* /_calls/catalog/* /_calls/wanted/*"
 
 // This is called for each of two teams, on one server.
 fn set_up_users(name: Str) -> Customer {

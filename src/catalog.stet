@@ -3,6 +3,7 @@ import calls { Edit, Seen }
 import unicode
 import server/backend { Tx, User }
 import ./state { Code, Name, Note, Setting, State }
+import ./trail
 import ./values
 import ./values { Kind, Scale, Value }
 
@@ -70,7 +71,19 @@ export mutation change(
   state.permit(tx, :plan)
   setting = setting_from(details.over(details_of(db.setting(user, id))))
   db.put_setting(id, setting)
+  check_wanted_values_fit(user, db, id, setting.kind)
   details_of(setting)
+}
+
+// Otherwise operators would go on being asked to send a value that's no longer allowed.
+fn check_wanted_values_fit(user: User, db: State, id: Str, kind: Kind) {
+  for buoy_id, buoy in db.all_buoys(user) {
+    if trail.wanted(db.trail(user, buoy_id, id)) is some(value) and not kind.allows(value) {
+      fail calls.invalid(
+        "{value} is wanted on {buoy.name}, so it has to stay allowed. Change that first."
+      )
+    }
+  }
 }
 
 export mutation remove(

@@ -10,6 +10,7 @@ import server/saved_state { Tx }
 import server/store
 import ./roles
 import ./roles { Role }
+import ./trail { Act, Entry, EntryNumber }
 import ./values { Kind }
 
 // A form shows the message that follows each `where`.
@@ -47,12 +48,23 @@ pub SettingIndexes is store.Indexes<Text, Setting> {
   }
 }
 
+// The buoy's id, the setting's id and the entry's number, so that a trail's rows are together.
+pub type EntryKey = (Text, Text, Int)
+
+pub data LogIndexes { setting: store.Index<Text> }
+
+pub LogIndexes is store.Indexes<EntryKey, Entry> {
+  fn add_keys(edit self, key: EntryKey, _entry: Entry) { @setting.add(key.1) }
+}
+
 // The fleet's tables are private, so other modules have to go through access.stet.
 pub type State {
   // By user id. Show these to others, and not email addresses.
   pub names: store.Table<Text, UserName> = store.Table(),
   buoys: store.Table<Text, Buoy, store.InMemory, BuoyIndexes> = store.Table(),           // by id
   settings: store.Table<Text, Setting, store.InMemory, SettingIndexes> = store.Table(),  // by id
+  log: store.Table<EntryKey, Entry, store.InMemory, LogIndexes> = store.Table(),
+  last_number: EntryNumber = 0,
 }
 
 pub State is store.Tables
@@ -77,9 +89,10 @@ pub State is saved_state.Stored {
   // `proved require` are also proved for every mutation. They don't use access.stet's table of
   // who may do what, so a mistake there can't weaken them.
   fn rules(before: State, after: State, edit tx: Tx) {
-    State { names, buoys, settings } = after
+    State { names, buoys, settings, log, last_number } = after
     is_admin = tx.role == Role.admin.rank()
     may_plan = is_admin or tx.role == Role.engineer.rank()
+    may_record = is_admin or tx.role == Role.operator.rank()
 
     only_own_name = names.all_changes(before.names, (member_id, _, _) => member_id == tx.user_id)
     tx.guard_rule("only an admin can set someone else's name", only_own_name or is_admin)
@@ -91,5 +104,46 @@ pub State is saved_state.Stored {
     settings_kept = settings.all_changes(before.settings, (_, _, _) => may_plan)
     kept_settings = tx.keeps_rule("only an engineer changes a setting", settings_kept)
     proved require kept_settings
+
+    meanings_stay = settings.all_changes(before.settings, (id, was, now) => {
+      previous = was else return true
+      not after.is_logged(id) or (now is some(next) and next.kind.means_the_same_as(previous.kind))
+    })
+
+    kept_meanings = tx.keeps_rule("a setting that's in a log keeps its meaning", meanings_stay)
+    proved require kept_meanings
+
+    log_is_fixed = log.all_old_rows(before.log, _ => false)
+    kept_log = tx.keeps_rule("nothing in the log is changed or removed", log_is_fixed)
+    proved require kept_log
+
+    by_right_role = log.all_new_values(
+      before.log,
+      entry => entry.act,
+      act => match act {
+        :want(_) => may_plan
+        :send(_) | :report(_) | :strike(_) => may_record
+      },
+    )
+
+    kept_roles = tx.keeps_rule("engineers say what is wanted, and operators record", by_right_role)
+    proved require kept_roles
+
+    // An Entry's own type keeps what happened from being later than its record.
+    signed_and_dated = log.all_new_values(
+      before.log,
+      entry => (entry.author_id, entry.recorded_at),
+      signature => signature == (tx.user_id, tx.now),
+    )
+    kept_signatures = tx.keeps_rule("an entry says who made it and when", signed_and_dated)
+    proved require kept_signatures
+
+    numbered_in_order = last_number >= before.last_number
+      and log.all_changes(before.log, (key, _, entry) => {
+        entry?.number == key.2 and before.last_number < key.2 <= last_number
+      })
+
+    kept_order = tx.keeps_rule("a new entry's number is above all earlier ones", numbered_in_order)
+    proved require kept_order
   }
 }

@@ -8,7 +8,25 @@ fn sample_state() -> State {
   var sample = State {}
   sample.buoys.insert("b", Buoy { name: "Rockall 1", location: "" })
   sample.settings.insert("s", interval)
+  add(edit sample, entry(:report("30")))
   sample
+}
+
+// Returns an entry that Ann makes now.
+fn entry(act: Act) -> Entry {
+  Entry {
+    number: 0,
+    act,
+    happened_at: Moment.epoch(),
+    recorded_at: Moment.epoch(),
+    author_id: "ann",
+  }
+}
+
+// Gives the entry the next number, and adds it without any of a mutation's checks.
+fn add(edit db: State, unnumbered: Entry) {
+  db.last_number += 1
+  db.log.insert(("b", "s", db.last_number), Entry { ..unnumbered, number: db.last_number })
 }
 
 // Returns whether the rules let Ann make this edit, if she has this role.
@@ -38,4 +56,42 @@ test "only an engineer changes a buoy, and none is removed" {
 test "only an engineer changes a setting" {
   renamed = Setting { ..interval, name: "Period", code: "period" }
   expect who_may(db => db.settings.put(each("s", "new"), renamed)) == [:engineer, :admin]
+}
+
+test "a setting that's in a log keeps its meaning" {
+  for kind in [Kind.text, Kind.number(Scale { unit: "s" })] {
+    expect who_may(db => db.settings.put("s", Setting { ..interval, kind })).is_empty()
+  }
+
+  expect who_may(db => db.settings.remove("s")).is_empty()
+}
+
+test "nothing in the log is changed or removed" {
+  expect who_may(db => db.log.remove(("b", "s", 1))).is_empty()
+  expect who_may(db => db.log.put(("b", "s", 1), Entry { ..entry(:report("10")), number: 1 }))
+    .is_empty()
+}
+
+test "engineers say what is wanted, and operators record" {
+  for act in [Act.want("10"), Act.want(none)] {
+    expect who_may(db => add(edit db, entry(act))) == [:engineer, :admin]
+  }
+
+  for act in [Act.send("10"), Act.report("10"), Act.strike(1)] {
+    expect who_may(db => add(edit db, entry(act))) == [:operator, :admin]
+  }
+}
+
+test "an entry says who made it and when" {
+  honest = entry(:send("10"))
+  expect who_may(db => add(edit db, Entry { ..honest, author_id: "bo" })).is_empty()
+  expect who_may(db => add(edit db, Entry { ..honest, recorded_at: Moment.epoch() + 1h }))
+    .is_empty()
+}
+
+test "a new entry's number is above all earlier ones" {
+  number = each(0, 2)
+  expect who_may(db => db.log.insert(("b", "s", number), Entry { ..entry(:send("10")), number }))
+    .is_empty()
+  expect who_may(db => db.last_number = 0).is_empty()
 }

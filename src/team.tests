@@ -1,0 +1,47 @@
+// A small team and fleet for scenes to start from. Its helpers name buoys and settings as people
+// do, and write values as in "every=10 mode=burst".
+import calls { Edit }
+import server/scenarios { TestClient }
+import ./buoys { BuoyDetails }
+import ./catalog { SettingDetails }
+import ./people { invited }
+import ./wanted
+
+pub data Team { erin: TestClient, omar: TestClient, ids: Map<Text, Text> }
+
+const settings: List<SettingDetails> = [
+  SettingDetails { name: "Interval", code: "every", unit: "min", lowest: "5", highest: "120" },
+  SettingDetails { name: "Mode", code: "mode", kind: :choice, choices: "burst, steady" },
+  SettingDetails { name: "Relay", code: "relay", kind: :text },
+]
+
+// Erin is an engineer and Omar is an operator. The buoys are Faroe and Rockall.
+pub fn Team.new() -> Team {
+  ((erin, _), (omar, _)) = (invited("erin", :engineer), invited("omar", :operator))
+  var ids = Map<Text, Text>()
+  for details in settings { ids[details.code] = erin.send(Server.catalog.add(details)) }
+  for name in ["Rockall", "Faroe"] {
+    ids[name] = erin.send(Server.buoys.add(BuoyDetails { name, location: "" }))
+  }
+
+  Team { erin, omar, ids }
+}
+
+pub fn Team.id(self, name: Str) -> Text { @ids.get(name) else panic("the team has no such thing") }
+
+// Returns the values by their settings' ids.
+fn Team.values_in(self, values: Str) -> Map<Text, Text> {
+  Map.of(values.words().list(), pair => (@id(pair.cut('=').0), Text(pair.cut('=').1 else "")))
+}
+
+pub fn Team.want(self, buoy: Str, values: Str, reason: Str = "") {
+  (before, typed) = (@erin.send(Server.wanted.plan(@id(buoy))), @values_in(values))
+  var after = copy before
+  for edit row in after.rows { row.value = typed.get(row.setting_id) else copy row.value }
+  _ = @erin.send(Server.wanted.change(@id(buoy), Edit.of(before, after), reason))
+}
+
+// Returns what's wanted for each setting, in order.
+pub fn Team.wanted(self, buoy: Str) -> List<Text> {
+  @erin.send(Server.wanted.plan(@id(buoy))).rows.map(row => row.value)
+}

@@ -1,0 +1,49 @@
+// What engineers want on each buoy.
+import calls { Edit }
+import server/backend { Tx, User }
+import ./state { Note, State }
+import ./trail
+import ./values { Kind, Value }
+
+// A blank value means that nothing is wanted.
+pub data WantedValue { key setting_id: Text, value: Text }
+pub data Plan { rows: List<WantedValue> }
+
+export query plan(user: User, db: State, buoy_id: Text) -> Plan {
+  _ = db.buoy(user, buoy_id)
+  Plan {
+    rows: db.all_settings(user).map((setting_id, _) => WantedValue {
+      setting_id,
+      value: trail.wanted(db.trail(user, buoy_id, setting_id)) else "",
+    }),
+  }
+}
+
+// Logs the values that differ from what was wanted before, and no others.
+export mutation change(
+  user: User,
+  edit db: State,
+  edit tx: Tx,
+  buoy_id: Text,
+  edited: Edit<Plan>,
+  reason: Note,
+) -> Plan {
+  state.permit(tx, :plan)
+  typed = edited.over(plan(user, db, buoy_id))
+  var changes = Map<Text, Value?>()
+  for i, row in typed.rows {
+    value = read_wanted(db.setting(user, row.setting_id).kind, row.value, "rows[{i}].value")
+    if value != trail.wanted(db.trail(user, buoy_id, row.setting_id)) {
+      changes[row.setting_id] = value
+    }
+  }
+
+  stamp = db.new_stamp(tx, reason)
+  for setting_id, value in changes { db.add_entry(stamp, buoy_id, setting_id, :want(value)) }
+  plan(user, db, buoy_id)
+}
+
+fn read_wanted(kind: Kind, typed: Str, field: Str) -> Value? {
+  if typed.is_blank() { return none }
+  kind.read_wanted(typed) catch bad { fail calls.invalid(bad.reason, field: field) }
+}
