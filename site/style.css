@@ -28,3 +28,15 @@
 footer > .aside { margin-inline-end: auto }
 .two-lines { display: grid; line-height: 1.35 }
 .two-lines small { color: var(--muted-foreground); font-weight: 400 }
+.sentence::first-letter { text-transform: uppercase }
+dialog.roomy { width: 42rem }
+.value-fields { display: grid; grid-template-columns: repeat(auto-fill, minmax(11rem, 1fr)); gap: .9rem 1rem }
+
+/* Values and statuses */
+.value { font-weight: 600; font-variant-numeric: tabular-nums; overflow-wrap: anywhere }
+.value.unwanted { color: var(--warning) }
+.two-lines > .badge { justify-self: start }
+.is-confirmed { background: var(--success-soft); color: var(--success) }
+.is-awaiting_report { background: var(--selected); color: var(--primary-text) }
+.is-differs, .is-other_sent, .is-never_reported { background: var(--warning-soft); color: var(--warning) }
+.is-nothing_wanted { background: var(--secondary); color: var(--muted-foreground) }

@@ -31,7 +31,7 @@ test "only an admin can tell what a member's email address is" with scenarios {
 // Each role is refused everything but what's listed, so a route that's added later is refused too.
 const for_everyone = """
   /_calls/* except /_calls/account/* /_calls/reset/* /_calls/session /_calls/sign_out
-  /_calls/buoys/list /_calls/catalog/list /_calls/wanted/plan
+  /_calls/buoys/list /_calls/catalog/list /_calls/wanted/plan /_calls/buoys/one /_calls/standing/*
   """
 
 const for_operators = for_everyone

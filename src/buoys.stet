@@ -1,4 +1,5 @@
 // The list of buoys, which engineers look after.
+import calls { Edit }
 import server/backend { Tx, User }
 import ./state { Buoy, Name, Note, State }
 
@@ -9,10 +10,33 @@ export query list(user: User, db: State) -> List<ListedBuoy> {
   db.all_buoys(user).map((id, buoy) => ListedBuoy { id, name: buoy.name, location: buoy.location })
 }
 
+export query one(user: User, db: State, id: Text) -> BuoyDetails {
+  buoy = db.buoy(user, id)
+  BuoyDetails { name: buoy.name, location: buoy.location, is_retired: buoy.is_retired }
+}
+
 // Returns the new buoy's id.
 export mutation add(edit db: State, edit tx: Tx, details: BuoyDetails) -> Text {
   state.permit(tx, :plan)
   id = tx.new_id()
   db.put_buoy(id, Buoy { name: details.name, location: details.location })
   id
+}
+
+export mutation change(
+  user: User,
+  edit db: State,
+  edit tx: Tx,
+  id: Text,
+  edited: Edit<BuoyDetails>,
+) -> BuoyDetails {
+  state.permit(tx, :plan)
+  details = edited.over(one(user, db, id))
+  db.put_buoy(id, Buoy {
+    name: details.name,
+    location: details.location,
+    is_retired: details.is_retired,
+  })
+
+  details
 }

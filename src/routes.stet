@@ -7,6 +7,7 @@ import ./buoys
 import ./catalog
 import ./people
 import ./reset
+import ./standing
 import ./state { database }
 import ./wanted
 
@@ -24,6 +25,7 @@ pub fn add(edit router: backend.Router) {
   catalog.add_routes(edit router)
   people.add_routes(edit router)
   reset.add_routes(edit router)
+  standing.add_routes(edit router)
   wanted.add_routes(edit router)
   backend.add_sign_out(edit router, database)
   router.background(() => account_mail.send_links(database))

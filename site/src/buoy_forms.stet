@@ -1,4 +1,4 @@
-// The dialog in which an engineer adds a buoy.
+// The dialogs in which an engineer adds or edits a buoy.
 import editing { Draft }
 import widgets/dialog { Dialog }
 import ../../src/buoys { BuoyDetails }
@@ -18,6 +18,30 @@ pub view NewBuoyDialog(on.close) {
     >
       <h2>"New buoy"</h2>
       <BuoyFields buoy={edit @draft}/>
+      <DialogButtons on.cancel={on.close()}/>
+    </form>
+  </Dialog>
+}
+
+pub view EditBuoyDialog(id: Text, details: BuoyDetails, on.close) {
+  var draft = Draft.of(details)
+
+  <Dialog aria-label="Edit the buoy" on.close={on.close()}>
+    <form
+      edits={edit @draft}
+      key={id}
+      on.submit={
+        await Server.buoys.change(id, form)
+        await on.close()
+      }
+    >
+      <h2>"Edit the buoy"</h2>
+      <BuoyFields buoy={edit @draft}/>
+      <label>
+        <input type="checkbox" checked={edit @draft.is_retired}/>
+        "Retired"
+        <small>"It keeps its log, but is left out of the fleet's lists and counts."</small>
+      </label>
       <DialogButtons on.cancel={on.close()}/>
     </form>
   </Dialog>

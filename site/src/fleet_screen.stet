@@ -15,7 +15,7 @@ view FleetScreen() at "/" in Shell {
     if @me.jobs.has(:plan) { <button on.click={@is_adding = true}>"Add a buoy"</button> }
   </header>
   <ul class="list">
-    for buoy in @fleet { <li>{buoy.name}</li> }
+    for buoy in @fleet { <li><a href="/buoys/{buoy.id}">{buoy.name}</a></li> }
   </ul>
   if @is_adding { <NewBuoyDialog on.close={@is_adding = false}/> }
 }

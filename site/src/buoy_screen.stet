@@ -1,0 +1,80 @@
+// One buoy, with what's wanted, sent and reported for each of its settings.
+import extra/data_table
+import ../../src/account
+import ../../src/buoys
+import ../../src/standing { Standing }
+import ../../src/wanted
+import ./buoy_forms { EditBuoyDialog }
+import ./layout { Shell }
+import ./standing_cells { StandingCell }
+import ./wanted_form { WantedDialog }
+
+type Opened = details | wanted
+
+view BuoyScreen(id: Text) at "/buoys/{id}" in Shell {
+  live me = await Server.account.me()
+  live buoy = await Server.buoys.one(id)
+  live standings = await Server.standing.of_buoy(id)
+  live plan = await Server.wanted.plan(id)
+  live settings = @standings.map(it => it.setting)
+  var opened: Opened? = none
+
+  <title>{@buoy.name}</title>
+  <header>
+    <hgroup>
+      <h1>
+        {@buoy.name}
+        if @buoy.is_retired { " " <span class="badge">"Retired"</span> }
+      </h1>
+      <p>{@buoy.location}</p>
+    </hgroup>
+    <div class="row">
+      if @me.jobs.has(:plan) {
+        <button class="ghost" on.click={@opened = :details}>"Edit buoy"</button>
+        <button class="primary" disabled={@settings.is_empty()} on.click={@opened = :wanted}>
+          "Change what's wanted"
+        </button>
+      }
+    </div>
+  </header>
+  <StandingsTable standings={@standings}/>
+
+  match @opened {
+    some(:details) => <EditBuoyDialog id={id} details={@buoy} on.close={@opened = none}/>
+    some(:wanted) => <WantedDialog
+      buoy_id={id}
+      name={@buoy.name}
+      plan={@plan}
+      settings={@settings}
+      on.close={@opened = none}
+    />
+    none => {}
+  }
+}
+
+view StandingsTable(standings: List<Standing>) {
+  live columns = [
+    data_table.column("setting.name", "Setting"),
+    data_table.column("wanted", "Wanted", sortable: false, has_data: false),
+    data_table.column("sent", "Last sent", sortable: false, has_data: false),
+    data_table.column("reported", "Last reported", sortable: false, has_data: false),
+    data_table.column("status", "Status"),
+  ]
+  live table = data_table.table(standings, row => row.setting.id, @columns, is_paged: false)
+
+  <data_table.Table
+    table={@table}
+    label="Settings"
+    empty="No settings have been added yet. An engineer can add them under Settings."
+  >
+    view cell(row, field) {
+      if field == "setting.name" {
+        <div class="two-lines">
+          <strong>{row.setting.name}</strong><small><code>{row.setting.code}</code></small>
+        </div>
+      } else {
+        <StandingCell standing={row} field={field}/>
+      }
+    }
+  </data_table.Table>
+}

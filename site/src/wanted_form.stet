@@ -1,0 +1,60 @@
+// The dialog in which an engineer says what is wanted on one buoy.
+import editing { Draft }
+import widgets/dialog { Dialog }
+import ../../src/catalog { SettingInfo }
+import ../../src/wanted { Plan }
+import ./layout { DialogButtons, Field }
+
+pub view WantedDialog(
+  buoy_id: Text,
+  name: Text,
+  plan: Plan,
+  settings: List<SettingInfo>,
+  on.close,
+) {
+  var draft = Draft.of(plan)
+
+  <Dialog class="roomy" aria-label="What's wanted" on.close={on.close()}>
+    <form
+      edits={edit @draft}
+      key={buoy_id}
+      on.submit={
+        await Server.wanted.change(buoy_id, form)
+        await on.close()
+      }
+    >
+      <hgroup>
+        <h2>"What's wanted on {name}"</h2>
+        <p>"Leave a setting blank if any value will do."</p>
+      </hgroup>
+      <div class="value-fields">
+        for i, row in @draft.rows {
+          setting = settings.first_where(it => it.id == row.setting_id.text()) else continue
+          <WantedField setting={setting} value={edit @draft.rows[i].value}/>
+        }
+      </div>
+      <Field label="Reason" name="reason" placeholder="Optional. Operators see this too."/>
+      <DialogButtons on.cancel={on.close()}/>
+    </form>
+  </Dialog>
+}
+
+view WantedField(setting: SettingInfo, edit value: Draft<Text>) {
+  <div>
+    <label>
+      {setting.name}
+      if setting.choices.is_empty() {
+        <span class="input">
+          <input aria-label={setting.name} value={edit @value} autocomplete="off"/>
+          {setting.unit}
+        </span>
+        <small class="sentence">{setting.allowed}</small>
+      } else {
+        <select value={edit @value}>
+          <option value="">"—"</option>
+          for choice in setting.choices { <option value={choice}>{choice}</option> }
+        </select>
+      }
+    </label>
+  </div>
+}

@@ -1,0 +1,47 @@
+// How statuses, values and times are put into words. Every time is in UTC, as a ship's log is.
+import time
+import ../../src/standing { Standing }
+import ../../src/status { Status }
+
+pub table status_label(status: Status) -> Str {
+  :confirmed       => "Confirmed"
+  :awaiting_report => "Sent, not confirmed"
+  :other_sent      => "Other value sent"
+  :differs         => "Differs"
+  :never_reported  => "Never reported"
+  :nothing_wanted  => "Nothing wanted"
+}
+
+// Says why a setting isn't confirmed.
+pub fn explanation(standing: Standing) -> Text {
+  unit = standing.setting.unit
+  sent = with_unit(standing.sent?.value else "", unit)
+  reported = with_unit(standing.reported?.value else "", unit)
+  match standing.status {
+    :awaiting_report => "No report has come since it was sent."
+    :other_sent => "{sent} was sent, with no report since."
+    :differs => if standing.sent?.value == standing.wanted?.value {
+      "It was sent, but the buoy reports {reported}."
+    } else {
+      "The buoy reports {reported}."
+    }
+    :never_reported => "Nothing has been sent or reported."
+    :confirmed | :nothing_wanted => ""
+  }
+}
+
+pub fn with_unit(value: Str, unit: Str) -> Text {
+  if unit.is_empty() { value } else { "{value} {unit}" }
+}
+
+// As in "1 Mar 2027".
+pub fn day(at: Moment) -> Text {
+  date = time.date(at)
+  "{date.day} {time.month_names[date.month - 1].first_bytes(3)} {date.year}"
+}
+
+// As in "1 Mar 2027, 09:05 UTC".
+pub fn day_and_time(at: Moment) -> Text {
+  clock = time.time_of_day(at)
+  "{day(at)}, {Int(clock.hour).zero_pad(2)}:{Int(clock.minute).zero_pad(2)} UTC"
+}

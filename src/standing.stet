@@ -1,0 +1,51 @@
+// Where each setting on a buoy stands: what is wanted, what was last sent and what was last
+// reported.
+import fields
+import server/backend { User }
+import ./account
+import ./catalog { SettingInfo }
+import ./state { Setting, State }
+import ./status
+import ./status { Status }
+import ./trail
+import ./trail { Entry, EntryNumber, Fact }
+
+// A wanted value, and the entry that asked for it.
+pub data Wish { number: EntryNumber, value: Text, at: Moment, author: Text, reason: Text }
+
+pub data Standing {
+  setting: SettingInfo,
+  status: Status,
+  wanted: Wish?,
+  sent: Fact?,
+  reported: Fact?,
+}
+
+pub Standing is fields.Fields
+
+export query of_buoy(user: User, db: State, buoy_id: Text) -> List<Standing> {
+  _ = db.buoy(user, buoy_id)
+  db.all_settings(user).map((id, setting) => Standing(db, id, setting, db.trail(user, buoy_id, id)))
+}
+
+pub fn Standing.new(db: State, setting_id: Str, setting: Setting, entries: [Entry]) -> Standing {
+  Standing {
+    setting: SettingInfo(setting_id, setting),
+    status: status.status_of(entries),
+    wanted: wish_in(db, entries),
+    sent: trail.latest(trail.sends(entries)),
+    reported: trail.latest(trail.reports(entries)),
+  }
+}
+
+fn wish_in(db: State, entries: [Entry]) -> Wish? {
+  entry = try trail.last_want(entries)
+  :want(some(value)) = entry.act else return none
+  Wish {
+    number: entry.number,
+    value,
+    at: entry.recorded_at,
+    author: account.name_of(db, entry.author_id),
+    reason: entry.note,
+  }
+}

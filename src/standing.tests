@@ -1,0 +1,58 @@
+import test_tabs { BrowserTab, css }
+import server/scenarios { wait }
+import ./main { play }
+import ./team { Team }
+
+with scenarios
+
+// Returns the first line of each cell in one of a table's columns, which are counted from 1.
+pub fn column(tab: BrowserTab, number: Int) -> List<Text> {
+  tab.texts(css("td:nth-child({number}) :is(.two-lines > :first-child, span.muted)"))
+}
+
+test "an engineer enters wanted values on a buoy's screen" with test_tabs {
+  play(() => {
+    tab = Team().erin.open_tab("/")
+    tab.click("Rockall")
+    tab.click("Change what's wanted")
+    tab.type("Interval", "500")
+    tab.type("Mode", "burst")
+    tab.click("Save")
+    expect tab.is_visible("Enter a number from 5 to 120.") and tab.value("Mode") == "burst"
+    tab.type("Interval", "10.0")
+    tab.click("Save")
+    expect column(tab, 1) == ["Interval", "Mode", "Relay"]
+    expect column(tab, 2) == ["10 min", "burst", "—"]
+    expect column(tab, 5) == ["Never reported", "Never reported", "Nothing wanted"]
+    expect tab.count(css("small", text: "erin, 1 Mar 2027")) == 2
+  })
+}
+
+test "an engineer is asked before overwriting a change that came in meanwhile" with test_tabs {
+  play(() => {
+    team = Team()
+    tab = team.erin.open_tab("/buoys/{team.id("Rockall")}")
+    tab.click("Change what's wanted")
+    tab.type("Interval", "10")
+    team.want("Rockall", "every=60 mode=steady")
+    wait(2s)
+    tab.click("Save")
+    expect tab.has_text(css("dialog"), "This changed to “60” while you were editing")
+    expect team.wanted("Rockall") == ["60", "steady", ""]
+    tab.click("Keep mine")
+    tab.click("Save")
+    expect team.wanted("Rockall") == ["10", "steady", ""]
+  })
+}
+
+test "an operator sees what is wanted, but isn't offered a way to change it" with test_tabs {
+  play(() => {
+    team = Team()
+    team.want("Rockall", "every=10")
+    tab = team.omar.open_tab("/buoys/{team.id("Rockall")}")
+    expect column(tab, 2) == ["10 min", "—", "—"]
+    expect not tab.is_visible("Change what's wanted") and not tab.is_visible("Edit buoy")
+    tab.visit("/buoys/nowhere")
+    expect tab.is_visible("There's no such buoy.")
+  })
+}
