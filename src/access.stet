@@ -93,18 +93,24 @@ pub fn State.trail(self, _reader: User, buoy_id: Str, setting_id: Str) -> List<E
 }
 
 // What the entries that are recorded together have in common.
-pub data Stamp { number: EntryNumber, author_id: Text, now: Moment, note: Note }
+pub data Stamp {
+  number: EntryNumber,
+  author_id: Text,
+  happened_at: Moment,
+  now: Moment,
+  note: Note,
+}
 
-pub fn State.new_stamp(edit self, tx: Tx, note: Note) -> Stamp {
+pub fn State.new_stamp(edit self, tx: Tx, note: Note, happened_at: Moment) -> Stamp {
   @last_number += 1
-  Stamp { number: @last_number, author_id: tx.user_id, now: tx.now, note }
+  Stamp { number: @last_number, author_id: tx.user_id, happened_at, now: tx.now, note }
 }
 
 pub fn State.add_entry(edit self, stamp: Stamp, buoy_id: Str, setting_id: Str, take act: Act) {
   @log.insert((buoy_id, setting_id, stamp.number), Entry {
     number: stamp.number,
     act,
-    happened_at: stamp.now,
+    happened_at: stamp.happened_at,
     recorded_at: stamp.now,
     author_id: stamp.author_id,
     note: stamp.note,

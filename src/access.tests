@@ -34,7 +34,7 @@ const for_everyone = """
   /_calls/buoys/list /_calls/catalog/list /_calls/wanted/plan /_calls/buoys/one /_calls/standing/*
   """
 
-const for_operators = for_everyone
+const for_operators = "{for_everyone} /_calls/records/*"
 const for_engineers = "{for_everyone} /_calls/buoys/* /_calls/catalog/* /_calls/wanted/*"
 
 // This is called for each of two teams, on one server.

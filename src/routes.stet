@@ -6,6 +6,7 @@ import ./account_mail
 import ./buoys
 import ./catalog
 import ./people
+import ./records
 import ./reset
 import ./standing
 import ./state { database }
@@ -24,6 +25,7 @@ pub fn add(edit router: backend.Router) {
   buoys.add_routes(edit router)
   catalog.add_routes(edit router)
   people.add_routes(edit router)
+  records.add_routes(edit router)
   reset.add_routes(edit router)
   standing.add_routes(edit router)
   wanted.add_routes(edit router)

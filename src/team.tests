@@ -1,10 +1,15 @@
 // A small team and fleet for scenes to start from. Its helpers name buoys and settings as people
 // do, and write values as in "every=10 mode=burst".
 import calls { Edit }
+import time
 import server/scenarios { TestClient }
 import ./buoys { BuoyDetails }
 import ./catalog { SettingDetails }
 import ./people { invited }
+import ./records { Recording, TypedValue }
+import ./standing
+import ./status { Status }
+import ./timing { Minute, When }
 import ./wanted
 
 pub data Team { erin: TestClient, omar: TestClient, ids: Map<Text, Text> }
@@ -44,4 +49,31 @@ pub fn Team.want(self, buoy: Str, values: Str, reason: Str = "") {
 // Returns what's wanted for each setting, in order.
 pub fn Team.wanted(self, buoy: Str) -> List<Text> {
   @erin.send(Server.wanted.plan(@id(buoy))).rows.map(row => row.value)
+}
+
+pub fn Team.recording(self, values: Str, when: When = :now) -> Recording {
+  Recording {
+    rows: @values_in(values).map((setting_id, value) => TypedValue { setting_id, value }),
+    when,
+  }
+}
+
+pub fn Team.send(self, buoy: Str, values: Str, when: When = :now) {
+  @omar.send(Server.records.send(@id(buoy), @recording(values, when)))
+}
+
+pub fn Team.report(self, buoy: Str, values: Str, when: When = :now) {
+  @omar.send(Server.records.report(@id(buoy), @recording(values, when)))
+}
+
+pub fn Team.statuses(self, buoy: Str) -> List<Status> {
+  @omar.send(Server.standing.of_buoy(@id(buoy))).map(it => it.status)
+}
+
+// A scene starts on 1 March 2027, just after 09:00.
+pub fn on_march(day: Int, clock: Str) -> When {
+  :earlier(Minute {
+    day: time.Date.of(2027, 3, day) else panic("that isn't a day"),
+    clock: time.TimeOfDay.parse(clock) else panic("that isn't a time"),
+  })
 }

@@ -38,7 +38,7 @@ export mutation change(
     }
   }
 
-  stamp = db.new_stamp(tx, reason)
+  stamp = db.new_stamp(tx, reason, tx.now)
   for setting_id, value in changes { db.add_entry(stamp, buoy_id, setting_id, :want(value)) }
   plan(user, db, buoy_id)
 }

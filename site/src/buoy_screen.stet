@@ -6,10 +6,11 @@ import ../../src/standing { Standing }
 import ../../src/wanted
 import ./buoy_forms { EditBuoyDialog }
 import ./layout { Shell }
+import ./record_forms { Direction, RecordDialog }
 import ./standing_cells { StandingCell }
 import ./wanted_form { WantedDialog }
 
-type Opened = details | wanted
+type Opened = details | wanted | recording(Direction)
 
 view BuoyScreen(id: Text) at "/buoys/{id}" in Shell {
   live me = await Server.account.me()
@@ -35,6 +36,10 @@ view BuoyScreen(id: Text) at "/buoys/{id}" in Shell {
           "Change what's wanted"
         </button>
       }
+      if @me.jobs.has(:record) and not @settings.is_empty() {
+        <button on.click={@opened = :recording(:send)}>"Record a send"</button>
+        <button on.click={@opened = :recording(:report)}>"Record a report"</button>
+      }
     </div>
   </header>
   <StandingsTable standings={@standings}/>
@@ -45,6 +50,13 @@ view BuoyScreen(id: Text) at "/buoys/{id}" in Shell {
       buoy_id={id}
       name={@buoy.name}
       plan={@plan}
+      settings={@settings}
+      on.close={@opened = none}
+    />
+    some(:recording(direction)) => <RecordDialog
+      direction={direction}
+      buoy_id={id}
+      name={@buoy.name}
       settings={@settings}
       on.close={@opened = none}
     />

@@ -1,0 +1,88 @@
+// The dialog in which an operator types in a report or a send.
+import editing { Draft }
+import widgets/dialog { Dialog }
+import widgets/toasts
+import ../../src/catalog { SettingInfo }
+import ../../src/records { Recording, TypedValue }
+import ../../src/timing { When }
+import ./layout { DialogButtons, Field }
+
+pub table Direction | title: Str    | hint: Str | question: Str {
+  report            | "Report from" | "Enter what the buoy said. Leave out what it didn't mention." | "When did the buoy report?"
+  send              | "Send to"     | "Enter exactly what was sent, even if it was a mistake." | "When was it sent?"
+}
+
+// The fields start blank, so that nobody confirms a value just by leaving it there.
+pub view RecordDialog(
+  direction: Direction,
+  buoy_id: Text,
+  name: Text,
+  settings: List<SettingInfo>,
+  on.close,
+) {
+  var draft = Draft.of(Recording { rows: settings.map(it => TypedValue { setting_id: it.id }) })
+
+  <Dialog class="roomy" aria-label="{direction.title} {name}" on.close={on.close()}>
+    <form
+      edits={edit @draft}
+      key={buoy_id}
+      on.submit={
+        match direction {
+          :report => await Server.records.report(buoy_id, form)
+          :send => await Server.records.send(buoy_id, form)
+        }
+
+        toasts.show("The {direction.name} is in the log.", kind: :success)
+        await on.close()
+      }
+    >
+      <hgroup><h2>"{direction.title} {name}"</h2><p>{direction.hint}</p></hgroup>
+      <div class="value-fields">
+        for i, row in @draft.rows {
+          setting = settings.first_where(it => it.id == row.setting_id.text()) else continue
+          <RecordedField setting={setting} value={edit @draft.rows[i].value}/>
+        }
+      </div>
+      <WhenFields question={direction.question} when={edit @draft.when}/>
+      <Field label="Note" value={edit @draft.note} placeholder="Optional"/>
+      <DialogButtons label="Record" on.cancel={on.close()}/>
+    </form>
+  </Dialog>
+}
+
+// The choices are only suggested, since a buoy can report something else.
+view RecordedField(setting: SettingInfo, edit value: Draft<Text>) {
+  <div>
+    <label>
+      {setting.name}
+      <span class="input">
+        <input
+          aria-label={setting.name}
+          value={edit @value}
+          list="choices-{setting.id}"
+          autocomplete="off"
+        />
+        {setting.unit}
+      </span>
+    </label>
+    <datalist id="choices-{setting.id}">
+      for choice in setting.choices { <option value={choice}></option> }
+    </datalist>
+  </div>
+}
+
+pub view WhenFields(question: Str, edit when: Draft<When>) {
+  <fieldset class="when">
+    <legend>{question}</legend>
+    <div class="row">
+      <label><input type="radio" value="now" checked={edit @when}/>"Just now"</label>
+      <label><input type="radio" value="earlier" checked={edit @when}/>"Earlier"</label>
+    </div>
+    if @when.earlier.is_on() {
+      <div class="side-by-side">
+        <Field label="Date in UTC" type="date" value={edit @when.earlier.day} required/>
+        <Field label="Time in UTC" type="time" value={edit @when.earlier.clock} required/>
+      </div>
+    }
+  </fieldset>
+}

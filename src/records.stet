@@ -1,0 +1,50 @@
+// What operators record by hand: the values that they sent, and those that a buoy reported.
+import calls
+import server/backend { Tx, User }
+import ./state { Note, State }
+import ./timing
+import ./timing { When }
+import ./values { Value }
+
+// A blank value wasn't sent or reported.
+pub data TypedValue { key setting_id: Text, value: Text = "" }
+pub data Recording { rows: List<TypedValue>, when: When = :now, note: Note = "" }
+
+export mutation report(
+  user: User,
+  edit db: State,
+  edit tx: Tx,
+  buoy_id: Text,
+  recording: Recording,
+) {
+  state.permit(tx, :record)
+  _ = db.buoy(user, buoy_id)
+  reported = read_values(user, db, recording.rows)
+  stamp = db.new_stamp(tx, recording.note, timing.of_report(recording.when, tx.now))
+  for setting_id, value in reported { db.add_entry(stamp, buoy_id, setting_id, :report(value)) }
+}
+
+// For whatever was really sent, whether or not it was wanted.
+export mutation send(user: User, edit db: State, edit tx: Tx, buoy_id: Text, recording: Recording) {
+  state.permit(tx, :record)
+  _ = db.buoy(user, buoy_id)
+  sent = read_values(user, db, recording.rows)
+  stamp = db.new_stamp(tx, recording.note, timing.of_send(recording.when, tx.now))
+  for setting_id, value in sent { db.add_entry(stamp, buoy_id, setting_id, :send(value)) }
+}
+
+// Returns the values by their settings' ids.
+fn read_values(user: User, db: State, rows: [TypedValue]) -> Map<Text, Value> {
+  var found = Map<Text, Value>()
+  for i, row in rows {
+    if row.value.is_blank() { continue }
+    setting = db.setting(user, row.setting_id)
+    if found.has(row.setting_id) { fail calls.invalid("{setting.name} is there twice.") }
+    found[row.setting_id] = setting.kind.read(row.value) catch bad {
+      fail calls.invalid(bad.reason, field: "rows[{i}].value")
+    }
+  }
+
+  if found.is_empty() { fail calls.invalid("Enter at least one value.") }
+  found
+}

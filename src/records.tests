@@ -1,0 +1,129 @@
+import test_tabs { css, open_blank_tab }
+import server/scenarios { kill, start, wait }
+import ./account { sign_in_by_form }
+import ./main { play }
+import ./people { invited }
+import ./standing { column }
+import ./team { Team, on_march }
+
+with scenarios
+
+test "an operator records a send, and the report that confirms it" with test_tabs {
+  play(() => {
+    team = Team()
+    team.want("Rockall", "every=10 mode=burst")
+    tab = team.omar.open_tab("/buoys/{team.id("Rockall")}")
+    tab.click("Record a send")
+    tab.type("Interval", "10")
+    tab.type("Mode", "steady")
+    tab.click("Record")
+    expect column(tab, 3) == ["10 min", "steady", "—"]
+    expect column(tab, 5) == ["Sent, not confirmed", "Other value sent", "Nothing wanted"]
+    expect tab.is_visible("steady was sent, with no report since.")
+
+    wait(5m)
+    tab.click("Record a report")
+    expect tab.value("Interval") == ""
+    tab.type("Interval", "10.0")
+    tab.type("Mode", "SAFE")
+    tab.type("Relay", "north")
+    tab.click("Record")
+    expect column(tab, 4) == ["10 min", "SAFE", "north"]
+    expect column(tab, 5) == ["Confirmed", "Differs", "Nothing wanted"]
+    expect tab.texts(css(".unwanted")) == ["steady", "SAFE"]
+  })
+}
+
+test "an operator's mistakes are explained, and times are in UTC" with test_tabs {
+  play(() => {
+    team = Team()
+    tab = open_blank_tab()
+    tab.set_time_zone("Pacific/Auckland")
+    tab.visit("/buoys/{team.id("Rockall")}")
+    sign_in_by_form(tab, "omar", "a-password")
+    tab.click("Record a report")
+    tab.click("Record")
+    expect tab.is_visible("Enter at least one value.")
+    tab.type("Interval", "10 min")
+    tab.click("Record")
+    expect tab.is_visible("Enter a plain number, such as 10 or 2.5, with no unit.")
+    tab.type("Interval", "10")
+    tab.click("Earlier")
+    tab.type("Date in UTC", "2027-03-01")
+    tab.type("Time in UTC", "22:00")
+    tab.click("Record")
+    expect tab.has_text(css("dialog"), "That time is in the future.")
+    tab.type("Date in UTC", "2027-02-28")
+    tab.click("Record")
+    expect tab.is_visible("28 Feb 2027, 22:00 UTC")
+  })
+}
+
+test "a report that's recorded late doesn't hide what was sent after it" {
+  play(() => {
+    team = Team()
+    team.want("Rockall", "every=10")
+    team.send("Rockall", "every=20", on_march(1, "08:30"))
+    team.report("Rockall", "every=10", on_march(1, each("08:00", "08:30")))
+    expect team.statuses("Rockall")[0] is :other_sent
+    team.report("Rockall", "every=10", on_march(1, "08:31"))
+    expect team.statuses("Rockall")[0] is :confirmed
+  })
+}
+
+test "a send that's only known to the minute counts as after any report in that minute" {
+  play(() => {
+    team = Team()
+    team.want("Rockall", "every=10")
+    team.report("Rockall", "every=10")
+    wait(each(1s, 1h))
+    team.send("Rockall", "every=20", on_march(1, "09:00"))
+    expect team.statuses("Rockall")[0] is :other_sent
+  })
+}
+
+test "a report says nothing of other settings, or of another buoy" {
+  play(() => {
+    team = Team()
+    for buoy in ["Rockall", "Faroe"] { team.want(buoy, "every=10 mode=burst") }
+    team.report("Rockall", "every=10")
+    expect team.statuses("Rockall") == [:confirmed, :never_reported, :nothing_wanted]
+    expect team.statuses("Faroe") == [:never_reported, :never_reported, :nothing_wanted]
+  })
+}
+
+test "only an operator records, and only what could have happened" with test_tabs {
+  play(() => {
+    team = Team()
+    (rockall, recording) = (team.id("Rockall"), team.recording("every=10"))
+    for person in [copy team.erin, invited("vic").0] {
+      expect not person.open_tab("/buoys/{rockall}").is_visible("Record a report")
+      for call in [
+        Server.records.report(rockall, recording),
+        Server.records.send(rockall, recording),
+      ] {
+        expect person.send(call) fails e and e.message.starts_with("Only an operator")
+      }
+    }
+
+    twice = Recording { rows: recording.rows + recording.rows }
+    expect team.omar.send(Server.records.report(rockall, twice)) fails e
+      and e.message == "Interval is there twice."
+    expect team.omar.send(Server.records.send("nowhere", recording)) fails e
+      and e.kind is :not_found
+    expect team.send("Rockall", "every=10", on_march(2, "00:00")) fails e
+      and e.message.contains("future")
+  })
+}
+
+test "what's recorded is still there after a restart" {
+  play(() => {
+    team = Team()
+    team.want("Rockall", "every=10 mode=burst")
+    team.report("Rockall", "every=10")
+    kill()
+    start([])
+    team.send("Rockall", "mode=burst")
+    expect team.statuses("Rockall") == [:confirmed, :awaiting_report, :nothing_wanted]
+  })
+}

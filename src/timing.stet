@@ -1,0 +1,27 @@
+// When a send or a report happened. Contact is rare, so it's often recorded some time later.
+import calls
+import time
+
+pub data Minute { day: time.Date, clock: time.TimeOfDay }  // in UTC
+
+pub type When = now | earlier(Minute)
+
+// A typed time only gives the minute. A report is put at its start and a send at its end, so if
+// both are in the same minute, the report can't confirm a setting that the send may have changed.
+pub fn of_report(when: When, now: Moment) -> Moment {
+  claim if succeeds { result <= now }
+
+  :earlier(minute) = when else return now
+  start = minute.day.start_of_day() + 1h * minute.clock.hour + 1m * minute.clock.minute
+  if start > now {
+    fail calls.invalid("That time is in the future. Enter it in UTC, and not in local time.")
+  }
+
+  start
+}
+
+pub fn of_send(when: When, now: Moment) -> Moment {
+  claim if succeeds { result <= now }
+
+  min(of_report(when, now) + 1m - 1ms, now)
+}
