@@ -40,3 +40,11 @@ dialog.roomy { width: 42rem }
 .is-awaiting_report { background: var(--selected); color: var(--primary-text) }
 .is-differs, .is-other_sent, .is-never_reported { background: var(--warning-soft); color: var(--warning) }
 .is-nothing_wanted { background: var(--secondary); color: var(--muted-foreground) }
+.code { font-family: var(--font-mono, ui-monospace, monospace); font-size: .78rem }
+
+/* A contact list */
+.value.large { font-size: 1.15rem }
+.two-lines .changed { color: var(--destructive); font-weight: 600 }
+.record-sent { display: flex; flex-wrap: wrap; align-items: end; gap: 1rem 2rem }
+.record-sent > div { flex: 1 1 14rem }
+@media print { .screen-only { display: none } }

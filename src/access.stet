@@ -92,6 +92,19 @@ pub fn State.trail(self, _reader: User, buoy_id: Str, setting_id: Str) -> List<E
   @log.all().under((buoy_id, setting_id)).values()
 }
 
+pub fn State.entry(
+  self,
+  _reader: User,
+  buoy_id: Str,
+  setting_id: Str,
+  number: EntryNumber,
+) -> Entry {
+  @log.get((buoy_id, setting_id, number))
+    else fail calls.not_found("That isn't in this buoy's log.")
+}
+
+pub fn State.has_reached(self, number: EntryNumber) -> Bool { 0 <= number <= @last_number }
+
 // What the entries that are recorded together have in common.
 pub data Stamp {
   number: EntryNumber,
@@ -106,13 +119,23 @@ pub fn State.new_stamp(edit self, tx: Tx, note: Note, happened_at: Moment) -> St
   Stamp { number: @last_number, author_id: tx.user_id, happened_at, now: tx.now, note }
 }
 
-pub fn State.add_entry(edit self, stamp: Stamp, buoy_id: Str, setting_id: Str, take act: Act) {
-  @log.insert((buoy_id, setting_id, stamp.number), Entry {
+pub fn State.add_entry(
+  edit self,
+  stamp: Stamp,
+  buoy_id: Str,
+  setting_id: Str,
+  take act: Act,
+  copied_from: EntryNumber? = none,
+) {
+  entry = Entry {
     number: stamp.number,
     act,
     happened_at: stamp.happened_at,
     recorded_at: stamp.now,
     author_id: stamp.author_id,
     note: stamp.note,
-  })
+    copied_from,
+  }
+
+  @log.insert((buoy_id, setting_id, stamp.number), entry)
 }

@@ -1,16 +1,22 @@
+import calls { Edit, Seen }
 import server/access_test { Customer }
-import server/scenarios { anonymous }
+import server/scenarios { TestClient, anonymous }
 import server/two_worlds
 import ./account { signed_in }
+import ./buoys { BuoyDetails }
 import ./catalog { SettingDetails }
+import ./contact { Tick }
 import ./main { play }
 import ./people { invited }
+import ./team { Team, on_march }
+import ./timing { When }
+import ./wanted
 
 // This finds each export by itself, and fails if a role can use one that isn't listed for it below.
 // Everyone who is signed in works on the same fleet, so nothing is kept apart by user.
 test "each route is only open to the roles that it's for" with scenarios {
   set_time_limit(5m)
-  access_test.run(play, set_up_users, [:shared("/*")])
+  access_test.run(play_with_settings, set_up_users, [:shared("/*")])
 }
 
 // The test above lets a `:shared` route send anything. This one plays a scene twice, changing only
@@ -25,6 +31,11 @@ test "only an admin can tell what a member's email address is" with scenarios {
       () => admin.post_call(Server.people.invite("Ann", "ann@example.com", :viewer)),
       () => admin.post_call(Server.people.invite("Ann", "amy@example.com", :viewer)),
     )
+
+    // The test can't make up this call's arguments.
+    for outsider in [copy bo, anonymous()] {
+      _ = outsider.post_call(Server.contact.record_sent("", [], :now, ""))
+    }
   })
 }
 
@@ -32,10 +43,18 @@ test "only an admin can tell what a member's email address is" with scenarios {
 const for_everyone = """
   /_calls/* except /_calls/account/* /_calls/reset/* /_calls/session /_calls/sign_out
   /_calls/buoys/list /_calls/catalog/list /_calls/wanted/plan /_calls/buoys/one /_calls/standing/*
+  /_calls/contact/latest /_calls/contact/list
   """
 
-const for_operators = "{for_everyone} /_calls/records/*"
+const for_operators = "{for_everyone} /_calls/records/* /_calls/contact/*"
 const for_engineers = "{for_everyone} /_calls/buoys/* /_calls/catalog/* /_calls/wanted/*"
+
+fn play_with_settings(scene: fn()) {
+  play(() => {
+    _ = Team()
+    scene()
+  })
+}
 
 // This is called for each of two teams, on one server.
 fn set_up_users(name: Str) -> Customer {
@@ -44,8 +63,7 @@ fn set_up_users(name: Str) -> Customer {
   (engineer, _) = invited("engineer-{name}", :engineer)
   (admin, (leaver, leaver_id)) = (signed_in("admin"), invited("left-{name}", :admin))
   admin.send(Server.people.set_disabled(leaver_id, true))
-  mode = SettingDetails { name: "Mode {name}", code: name, kind: :choice, choices: "on, off" }
-  _ = engineer.send(Server.catalog.add(mode))
+  fill_a_log(name, engineer, operator)
   Customer {
     people: [copy engineer, copy operator, copy viewer],
     staff: [admin],
@@ -59,5 +77,23 @@ fn set_up_users(name: Str) -> Customer {
         "/_calls/* except /_calls/account/sign_in /_calls/reset/* /_calls/session /_calls/sign_out",
       ),
     ],
+  }
+}
+
+// The test copies these calls, since it can't make up their arguments.
+fn fill_a_log(name: Str, engineer: TestClient, operator: TestClient) {
+  lamp = SettingDetails { name: "Lamp {name}", code: name, kind: :choice, choices: "on, off" }
+  engineer.send(Server.catalog.remove(engineer.send(Server.catalog.add(lamp)), Seen.of(lamp)))
+
+  buoy_id = engineer.send(Server.buoys.add(BuoyDetails { name, location: "" }))
+  before = engineer.send(Server.wanted.plan(buoy_id))
+  var after = copy before
+  after.rows[0].value = "10"
+  _ = engineer.send(Server.wanted.change(buoy_id, Edit.of(before, after), ""))
+
+  setting_id = before.rows[0].setting_id
+  want = operator.send(Server.contact.latest(buoy_id))
+  for when in [When.now, on_march(1, "08:00")] {
+    operator.send(Server.contact.record_sent(buoy_id, [Tick { setting_id, want }], when, ""))
   }
 }

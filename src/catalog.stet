@@ -19,7 +19,7 @@ pub data SettingDetails {
   unit: Unit = "",
   lowest: Text = "",
   highest: Text = "",
-  choices: Note = "",
+  choices: Text = "",
 }
 
 // What a screen needs to show a setting's values, or to ask for one.
@@ -107,7 +107,7 @@ fn details_of(setting: Setting) -> SettingDetails {
       lowest: scale.lowest else "",
       highest: scale.highest else "",
     }
-    :choice(choices) => SettingDetails { ..common, kind: :choice, choices: choices.join(",") }
+    :choice(choices) => SettingDetails { ..common, kind: :choice, choices: choices.join(", ") }
     :text => SettingDetails { ..common, kind: :text }
   }
 }

@@ -5,6 +5,7 @@ import ./account
 import ./account_mail
 import ./buoys
 import ./catalog
+import ./contact
 import ./people
 import ./records
 import ./reset
@@ -24,6 +25,7 @@ pub fn add(edit router: backend.Router) {
   account.add_routes(edit router)
   buoys.add_routes(edit router)
   catalog.add_routes(edit router)
+  contact.add_routes(edit router)
   people.add_routes(edit router)
   records.add_routes(edit router)
   reset.add_routes(edit router)

@@ -145,5 +145,14 @@ pub State is saved_state.Stored {
 
     kept_order = tx.keeps_rule("a new entry's number is above all earlier ones", numbered_in_order)
     proved require kept_order
+
+    sent_as_listed = log.all_changes(before.log, (key, _, entry) => {
+      listed = entry?.copied_from else return true
+      entry?.act is some(:send(value)) and log.get((key.0, key.1, listed))?.act == :want(value)
+    })
+
+    kept_listed_values =
+      tx.keeps_rule("a send from a list has the value that was on it", sent_as_listed)
+    proved require kept_listed_values
   }
 }

@@ -1,6 +1,6 @@
 // These tests break each rule in `State.rules` on purpose. The mutations never do, so nothing else
 // would notice if a rule were weakened or removed.
-import ./values { Scale }
+import ./values { Scale, Value }
 
 const interval = Setting { name: "Interval", code: "every", about: "", kind: :number(Scale {}) }
 
@@ -94,4 +94,18 @@ test "a new entry's number is above all earlier ones" {
   expect who_may(db => db.log.insert(("b", "s", number), Entry { ..entry(:send("10")), number }))
     .is_empty()
   expect who_may(db => db.last_number = 0).is_empty()
+}
+
+// Has an admin want 10 as entry 2 and 60 as entry 3, and then record this.
+fn may_send(value: Value, copied_from: EntryNumber) -> Bool {
+  is_allowed(:admin, db => {
+    add(edit db, entry(:want("10")))
+    add(edit db, entry(:want("60")))
+    add(edit db, Entry { ..entry(:send(value)), copied_from })
+  })
+}
+
+test "a send from a list has the value that was on it" {
+  expect may_send("10", 2) and may_send("60", 3)
+  expect not may_send("60", 2) and not may_send("30", 1) and not may_send("10", 9)
 }

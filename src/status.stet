@@ -14,6 +14,21 @@ pub type Status =
   | never_reported
   | nothing_wanted
 
+// What to do about a setting at the next contact.
+pub type Step = send | ask_for_report
+
+pub table Status.next_step(self) -> Step? {
+  :confirmed or :nothing_wanted              => none
+  :awaiting_report                           => :ask_for_report
+  :other_sent or :differs or :never_reported => :send
+}
+
+// A contact list has every wanted setting that isn't confirmed, and no others.
+pub proof fn only_what_is_in_doubt_is_listed(entries: [Entry]) {
+  spec is_in_doubt = trail.wanted(entries) is not none and status_of(entries) is not :confirmed
+  claim (status_of(entries).next_step() is not none) == is_in_doubt
+}
+
 pub fn status_of(entries: [Entry]) -> Status {
   // A setting is confirmed only if the latest report has the wanted value, and nothing different
   // has been sent since.

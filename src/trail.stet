@@ -22,6 +22,8 @@ pub data Entry {
   recorded_at: Moment,
   author_id: Text,
   note: Note = "",
+  // For a send that was ticked off on a contact list, the entry that put its value on that list.
+  copied_from: EntryNumber? = none,
 } where happened_at <= recorded_at
 
 // A send or a report that hasn't been struck out.
@@ -30,6 +32,13 @@ pub data Fact { number: EntryNumber, at: Moment, value: Value }
 // Operators may record things in any order, so numbers only settle a tie.
 pub fn Fact.is_after(self, other: Fact) -> Bool {
   @at > other.at or (@at == other.at and @number > other.number)
+}
+
+pub fn last_number(trail: [Entry]) -> EntryNumber { trail.map(entry => entry.number).max() else 0 }
+
+// Returns the trail as it was when `number` had just been recorded.
+pub fn as_of(trail: [Entry], number: EntryNumber) -> List<Entry> {
+  trail.filter(entry => entry.number <= number)
 }
 
 // Returns the newest entry that says what is wanted. Striking out has no effect on these.

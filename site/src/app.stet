@@ -6,6 +6,7 @@ import ./layout { Layout }
 import ./account_screen
 import ./buoy_screen
 import ./catalog_screen
+import ./contact_screen
 import ./fleet_screen
 import ./people_screen
 import ./reset_screens

@@ -2,12 +2,13 @@
 import extra/data_table
 import ../../src/account
 import ../../src/buoys
+import ../../src/contact
 import ../../src/standing { Standing }
 import ../../src/wanted
 import ./buoy_forms { EditBuoyDialog }
 import ./layout { Shell }
 import ./record_forms { Direction, RecordDialog }
-import ./standing_cells { StandingCell }
+import ./standing_cells { SettingName, StandingCell }
 import ./wanted_form { WantedDialog }
 
 type Opened = details | wanted | recording(Direction)
@@ -17,6 +18,7 @@ view BuoyScreen(id: Text) at "/buoys/{id}" in Shell {
   live buoy = await Server.buoys.one(id)
   live standings = await Server.standing.of_buoy(id)
   live plan = await Server.wanted.plan(id)
+  live list_number = await Server.contact.latest(id)
   live settings = @standings.map(it => it.setting)
   var opened: Opened? = none
 
@@ -40,6 +42,13 @@ view BuoyScreen(id: Text) at "/buoys/{id}" in Shell {
         <button on.click={@opened = :recording(:send)}>"Record a send"</button>
         <button on.click={@opened = :recording(:report)}>"Record a report"</button>
       }
+      <a
+        class="button"
+        class.primary={not @me.jobs.has(:plan)}
+        href="/buoys/{id}/list/{@list_number}"
+      >
+        "Contact list"
+      </a>
     </div>
   </header>
   <StandingsTable standings={@standings}/>
@@ -81,9 +90,7 @@ view StandingsTable(standings: List<Standing>) {
   >
     view cell(row, field) {
       if field == "setting.name" {
-        <div class="two-lines">
-          <strong>{row.setting.name}</strong><small><code>{row.setting.code}</code></small>
-        </div>
+        <SettingName setting={row.setting}/>
       } else {
         <StandingCell standing={row} field={field}/>
       }

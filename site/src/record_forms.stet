@@ -20,7 +20,8 @@ pub view RecordDialog(
   settings: List<SettingInfo>,
   on.close,
 ) {
-  var draft = Draft.of(Recording { rows: settings.map(it => TypedValue { setting_id: it.id }) })
+  live blank_rows = settings.map(it => TypedValue { setting_id: it.id })
+  var draft = Draft<Recording>.blank().preset((edit fresh) => fresh.rows.set(@blank_rows))
 
   <Dialog class="roomy" aria-label="{direction.title} {name}" on.close={on.close()}>
     <form

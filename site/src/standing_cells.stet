@@ -1,5 +1,6 @@
 // The cells that show where a setting stands, for any table of them.
 import icons { Icon }
+import ../../src/catalog { SettingInfo }
 import ../../src/standing { Standing }
 import ../../src/status { Status }
 import ../../src/trail { Fact }
@@ -16,6 +17,12 @@ pub view StandingCell(standing: Standing, field: Str) {
       <small>{words.explanation(standing)}</small>
     </div>
   }
+}
+
+pub view SettingName(setting: SettingInfo) {
+  <div class="two-lines">
+    <strong>{setting.name}</strong><small class="code">{setting.code}</small>
+  </div>
 }
 
 view WantedCell(standing: Standing) {

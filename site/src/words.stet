@@ -1,7 +1,7 @@
 // How statuses, values and times are put into words. Every time is in UTC, as a ship's log is.
 import time
 import ../../src/standing { Standing }
-import ../../src/status { Status }
+import ../../src/status { Status, Step }
 
 pub table status_label(status: Status) -> Str {
   :confirmed       => "Confirmed"
@@ -10,6 +10,11 @@ pub table status_label(status: Status) -> Str {
   :differs         => "Differs"
   :never_reported  => "Never reported"
   :nothing_wanted  => "Nothing wanted"
+}
+
+pub table step_label(step: Step) -> Str {
+  :send           => "Send"
+  :ask_for_report => "Ask for a report"
 }
 
 // Says why a setting isn't confirmed.

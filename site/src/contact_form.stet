@@ -1,0 +1,78 @@
+// A contact list's lines, which an operator ticks off and records as sent.
+import editing { Draft }
+import extra/data_table
+import widgets/toasts
+import ../../src/contact { Line, Tick }
+import ../../src/timing { When }
+import ./layout { Field }
+import ./record_forms { WhenFields }
+import ./standing_cells { SettingName, StandingCell }
+import ./words
+
+pub view ContactForm(buoy_id: Text, lines: List<Line>, may_record: Bool) {
+  live columns = [
+    data_table.column("listed.setting.name", "Setting", sortable: false),
+    data_table.column("step", "What to do", sortable: false),
+    data_table.column("value", "Value", sortable: false, has_data: false),
+    data_table.column("status", "Status now", sortable: false, has_data: false),
+  ]
+  live table = data_table.table(
+    lines,
+    line => line.listed.setting.id,
+    @columns,
+    is_paged: false,
+    selectable: may_record,
+  )
+  live ticks = @table.selected_rows().filter_map(tick_for)
+  var when = Draft.of(When.now)
+
+  <data_table.Table table={@table} label="Contact list">
+    view cell(line, field) {
+      match field {
+        "listed.setting.name" => <SettingName setting={line.listed.setting}/>
+        "step" => <div class="two-lines"><span>{words.step_label(line.step)}</span></div>
+        "value" => <ListedValue line={line}/>
+        else => <StandingCell standing={line.current} field={field}/>
+      }
+    }
+  </data_table.Table>
+  if may_record {
+    <form
+      class="card record-sent screen-only"
+      edits={edit @when}
+      key={buoy_id}
+      on.submit={
+        await Server.contact.record_sent(buoy_id, @ticks, form)
+        toasts.show("The send is in the log.", kind: :success)
+        @table.clear_selection()
+        form.reset()
+      }
+    >
+      <WhenFields question="When was it sent?" when={edit @when}/>
+      <Field label="Note on the send" name="note" placeholder="Optional"/>
+      <button class="primary">
+        if @ticks.is_empty() { "Record as sent" } else { "Record {@ticks.size} as sent" }
+      </button>
+    </form>
+  }
+}
+
+fn tick_for(line: Line) -> Tick? {
+  Tick { setting_id: line.listed.setting.id, want: try line.listed.wanted?.number }
+}
+
+view ListedValue(line: Line) {
+  wish = line.listed.wanted else return
+  unit = line.listed.setting.unit
+
+  <div class="two-lines">
+    <span class="value large">{words.with_unit(wish.value, unit)}</span>
+    match line.current.wanted {
+      some(newer) if newer.value == wish.value => <small>{wish.reason}</small>
+      some(newer) => <small class="changed">
+        "{newer.author} now wants {words.with_unit(newer.value, unit)}."
+      </small>
+      none => <small class="changed">"This is no longer wanted."</small>
+    }
+  </div>
+}

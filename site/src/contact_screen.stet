@@ -1,0 +1,95 @@
+// The list for one contact with a buoy. Its values stay as they were when it was made.
+import icons { Icon }
+import widgets/toasts
+import ../../src/account
+import ../../src/buoys
+import ../../src/catalog
+import ../../src/contact { Line }
+import ../../src/trail { EntryNumber }
+import ./contact_form { ContactForm }
+import ./layout { Shell }
+import ./record_forms { Direction, RecordDialog }
+
+view ContactScreen(id: Text, number: EntryNumber) at "/buoys/{id}/list/{number}" in Shell {
+  live me = await Server.account.me()
+  live buoy = await Server.buoys.one(id)
+  live list = await Server.contact.list(id, number)
+  live latest = await Server.contact.latest(id)
+  live settings = await Server.catalog.list()
+  live may_record = @me.jobs.has(:record)
+  live commands = commands_for(@list.lines)
+  var recording: Direction? = none
+
+  <title>"Contact list for {@buoy.name}"</title>
+  <header>
+    <hgroup>
+      <h1>"Contact list for " <a href="/buoys/{id}">{@buoy.name}</a></h1>
+      <p>
+        "List {number}. It has only the settings that differ or are uncertain, and its values never change."
+      </p>
+    </hgroup>
+    <div class="row screen-only">
+      if not @commands.is_empty() {
+        <button class="ghost" on.click={await copy_to_clipboard(@commands)}>
+          <Icon name={icons.copy_icon}/>"Copy what to send"
+        </button>
+      }
+      <button class="ghost" on.click={Window.print()}><Icon name={icons.printer}/>"Print"</button>
+    </div>
+  </header>
+  if @list.is_outdated {
+    <div class="alert warning" role="status">
+      <Icon name={icons.history}/>
+      <p>
+        <strong>"There's a newer list. "</strong>
+        "If you've already sent something from this one, record it here first, and it keeps the value that you saw."
+      </p>
+      <a class="button" href="/buoys/{id}/list/{@latest}">"Open the newer list"</a>
+    </div>
+  }
+  if @list.lines.is_empty() {
+    <p class="empty">"This list has nothing to send or to ask about."</p>
+  } else {
+    <ContactForm buoy_id={id} lines={@list.lines} may_record={@may_record}/>
+  }
+  if @may_record {
+    <section class="screen-only">
+      <header>
+        <hgroup>
+          <h2>"Heard back?"</h2><p>"Only a report from the buoy confirms a setting."</p>
+        </hgroup>
+        <div class="row">
+          <button class="ghost" on.click={@recording = :send}>"I sent something else"</button>
+          <button on.click={@recording = :report}>"Record a report"</button>
+        </div>
+      </header>
+    </section>
+  }
+  if @recording is some(direction) {
+    <RecordDialog
+      direction={direction}
+      buoy_id={id}
+      name={@buoy.name}
+      settings={@settings.map(it => it.info)}
+      on.close={@recording = none}
+    />
+  }
+}
+
+// One line for each setting that's to be sent, as in "read_every=10".
+fn commands_for(lines: [Line]) -> Text {
+  commands = lines.filter_map(line => {
+    wish = try line.listed.wanted
+    if line.step is :send { "{line.listed.setting.code}={wish.value}" } else { none }
+  })
+
+  commands.join("\n")
+}
+
+fn copy_to_clipboard(text: Str) {
+  if await Clipboard.write(text) {
+    toasts.show("Copied.", kind: :success)
+  } else {
+    toasts.show("The browser didn't allow copying.", kind: :error)
+  }
+}

@@ -1,0 +1,77 @@
+// The list for the next contact with a buoy.
+//
+// A list is worked out from the log as it was at one entry's number, which is in its address. So it
+// doesn't change under an operator who is working through it, even if the page is reloaded.
+import calls
+import fields
+import server/backend { Tx, User }
+import ./standing { Standing }
+import ./state { Note, State }
+import ./status { Step }
+import ./timing
+import ./timing { When }
+import ./trail
+import ./trail { EntryNumber }
+
+// `listed` is how the setting stood when the list was made, and `current` is how it stands now.
+pub data Line { step: Step, listed: Standing, current: Standing }
+
+pub Line is fields.Fields
+
+pub data ContactList {
+  lines: List<Line>,
+  // Whether a list that's made now would have another setting, or another value for one.
+  is_outdated: Bool,
+}
+
+// The number of the list that's current for this buoy.
+export query latest(user: User, db: State, buoy_id: Text) -> EntryNumber {
+  _ = db.buoy(user, buoy_id)
+  numbers = db.all_settings(user).keys().map(id => trail.last_number(db.trail(user, buoy_id, id)))
+  numbers.max() else 0
+}
+
+export query list(user: User, db: State, buoy_id: Text, number: EntryNumber) -> ContactList {
+  _ = db.buoy(user, buoy_id)
+  if not db.has_reached(number) { fail calls.not_found("There's no such list.") }
+
+  var lines = List<Line>(), is_outdated = false
+  for id, setting in db.all_settings(user) {
+    entries = db.trail(user, buoy_id, id)
+    listed = Standing(db, id, setting, trail.as_of(entries, number))
+    current = Standing(db, id, setting, entries)
+    if listed.status.next_step() is some(step) {
+      if current.wanted?.value != listed.wanted?.value { is_outdated = true }
+      lines.push(Line { step, listed, current })
+    } else if current.status.next_step() is not none {
+      is_outdated = true
+    }
+  }
+
+  lines.sort_by(line => Int(line.step))
+  ContactList { lines, is_outdated }
+}
+
+// A line that an operator ticked, with the number of the entry that its value came from.
+pub data Tick { setting_id: Text, want: EntryNumber }
+
+// Each send gets the value that was on the operator's list, whatever is wanted by now.
+export mutation record_sent(
+  user: User,
+  edit db: State,
+  edit tx: Tx,
+  buoy_id: Text,
+  ticks: List<Tick>,
+  when: When,
+  note: Note,
+) {
+  state.permit(tx, :record)
+  if ticks.is_empty() { fail calls.invalid("Tick the settings that you sent.") }
+
+  stamp = db.new_stamp(tx, note, timing.of_send(when, tx.now))
+  for setting_id, want in Map.of(ticks, tick => (tick.setting_id, tick.want)) {
+    :want(some(value)) = db.entry(user, buoy_id, setting_id, want).act
+      else fail calls.invalid("That value was never on this buoy's list.")
+    db.add_entry(stamp, buoy_id, setting_id, :send(value), copied_from: want)
+  }
+}

@@ -1,0 +1,165 @@
+import calls { ExportCall }
+import tasks
+import test_tabs { BrowserTab, css }
+import server/scenarios { kill, start, wait }
+import ./main { play }
+import ./standing { column }
+import ./team { Team }
+
+with scenarios
+
+fn open_list(team: Team) -> BrowserTab {
+  tab = team.omar.open_tab("/buoys/{team.id("Rockall")}")
+  tab.click("Contact list")
+  tab
+}
+
+// Returns the call that ticks the interval on the list that's current.
+fn tick_interval(team: Team) -> ExportCall<()> {
+  number = team.omar.send(Server.contact.latest(team.id("Rockall")))
+  tick = Tick { setting_id: team.id("every"), want: number }
+  Server.contact.record_sent(team.id("Rockall"), [tick], :now, "")
+}
+
+fn interval(team: Team) -> Standing {
+  copy team.omar.send(Server.standing.of_buoy(team.id("Rockall")))[0]
+}
+
+test "the list has what differs or is uncertain, with the sends first" with test_tabs {
+  play(() => {
+    team = Team()
+    team.want("Rockall", "every=10 mode=burst relay=north", "Storm season")
+    team.report("Rockall", "every=30 mode=burst relay=south")
+    team.send("Rockall", "every=10")
+    tab = open_list(team)
+    expect column(tab, 2) == ["Relay", "Interval"]
+    expect column(tab, 3) == ["Send", "Ask for a report"]
+    expect column(tab, 4) == ["north", "10 min"]
+    expect tab.count(css("small", text: "Storm season")) == 2
+    tab.click("Copy what to send")
+    expect tab.copied() == "relay=north"
+  })
+}
+
+test "an operator works through a list, and the next one is empty" with test_tabs {
+  play(() => {
+    team = Team()
+    team.want("Rockall", "every=10 mode=burst")
+    tab = open_list(team)
+    tab.click("Record as sent")
+    expect tab.is_visible("Tick the settings that you sent.")
+    tab.click("Select Mode")
+    tab.click("Record 1 as sent")
+    expect column(tab, 5) == ["Never reported", "Sent, not confirmed"]
+    expect not tab.is_checked("Select Mode") and not tab.is_visible("Open the newer list")
+
+    tab.click("Record a report")
+    tab.type("Interval", "10")
+    tab.type("Mode", "burst")
+    tab.click("Record")
+    expect column(tab, 5) == ["Confirmed", "Confirmed"]
+    expect open_list(team).is_visible("This list has nothing to send or to ask about.")
+  })
+}
+
+test "a send from an old screen keeps the value that the operator saw" with test_tabs {
+  play(() => {
+    team = Team()
+    team.want("Rockall", "every=10")
+    tab = open_list(team)
+    team.want("Rockall", "every=60")
+    wait(5s)
+    if each(false, true) { tab.reload() }
+    expect column(tab, 4) == ["10 min"] and tab.is_visible("erin now wants 60 min.")
+    tab.click("Select Interval")
+    tab.click("Record 1 as sent")
+    expect interval(team).sent?.value == "10" and interval(team).wanted?.value == "60"
+    expect column(tab, 5) == ["Other value sent"]
+
+    tab.click("Open the newer list")
+    expect column(tab, 4) == ["60 min"] and not tab.is_visible("Open the newer list")
+  })
+}
+
+test "a list says when it's missing a setting, or has one that's no longer wanted" with test_tabs {
+  play(() => {
+    team = Team()
+    team.want("Rockall", "every=10")
+    tab = open_list(team)
+    change = each("mode=burst", "every=")
+    team.want("Rockall", change)
+    wait(5s)
+    expect column(tab, 4) == ["10 min"] and tab.is_visible("Open the newer list")
+    expect tab.is_visible("This is no longer wanted.") == (change == "every=")
+  })
+}
+
+test "an old list's send unconfirms a newer value, even after a restart" {
+  play(() => {
+    team = Team()
+    team.want("Rockall", "every=10")
+    old_screen = tick_interval(team)
+    team.want("Rockall", "every=60")
+    team.report("Rockall", "every=60")
+    kill()
+    start([])
+    expect interval(team).status is :confirmed
+    team.omar.send(old_screen)
+    expect interval(team).status is :other_sent
+  })
+}
+
+test "a send keeps its value if an engineer changes it at the same moment" {
+  play(() => {
+    team = Team()
+    team.want("Rockall", "every=10")
+    call = tick_interval(team)
+    simulate(only: [], () => {
+      _ = tasks.map_index(2, i => if i == 0 {
+        team.omar.send(call)
+      } else {
+        team.want("Rockall", "every=60")
+      })
+
+      expect interval(team).sent?.value == "10" and interval(team).wanted?.value == "60"
+    })
+  })
+}
+
+test "a send is logged once, whatever the network does" with test_tabs {
+  play(() => {
+    team = Team()
+    team.want("Rockall", "every=10")
+    tab = open_list(team)
+    tab.click("Select Interval")
+    tab.set_network(each(:lost_request(1), :lost_reply(1), :repeat(5s)))
+    tab.click("Record 1 as sent")
+    wait(45s)
+    expect interval(team).sent?.number == 2 and column(tab, 4) == ["10 min"]
+  })
+}
+
+test "an engineer can read a list, but not tick it off" with test_tabs {
+  play(() => {
+    team = Team()
+    team.want("Rockall", "every=10")
+    tab = team.erin.open_tab("/buoys/{team.id("Rockall")}/list/1")
+    expect column(tab, 3) == ["10 min"] and not tab.is_visible("Record as sent")
+    expect team.erin.send(tick_interval(team)) fails e and e.message.starts_with("Only an operator")
+  })
+}
+
+test "neither a list nor a tick can be made up" {
+  play(() => {
+    team = Team()
+    team.want("Rockall", "every=10")
+    team.report("Rockall", "every=30")
+    expect team.omar.send(Server.contact.list(team.id("Rockall"), each(-1, 3))) fails e
+      and e.message == "There's no such list."
+    expect team.omar.send(tick_interval(team)) fails e
+      and e.message.contains("never on this buoy's list")
+    ticks = [Tick { setting_id: team.id("every"), want: 1 }]
+    expect team.omar.send(Server.contact.record_sent(team.id("Faroe"), ticks, :now, "")) fails e
+      and e.kind is :not_found
+  })
+}
