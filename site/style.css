@@ -48,3 +48,9 @@ dialog.roomy { width: 42rem }
 .record-sent { display: flex; flex-wrap: wrap; align-items: end; gap: 1rem 2rem }
 .record-sent > div { flex: 1 1 14rem }
 @media print { .screen-only { display: none } }
+
+/* Warnings */
+.alert > :is(div, p) { flex: 1 1 20rem }
+.alert:has(> :is(button, .button)) { display: flex; flex-wrap: wrap; align-items: start }
+.gone-back a { color: inherit }
+.gone-back ul { margin: .15rem 0 0; padding: 0; list-style: none }

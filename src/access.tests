@@ -8,9 +8,11 @@ import ./catalog { SettingDetails }
 import ./contact { Tick }
 import ./main { play }
 import ./people { invited }
+import ./records { Recording, TypedValue }
 import ./team { Team, on_march }
 import ./timing { When }
 import ./wanted
+import ./alerts
 
 // This finds each export by itself, and fails if a role can use one that isn't listed for it below.
 // Everyone who is signed in works on the same fleet, so nothing is kept apart by user.
@@ -43,11 +45,13 @@ test "only an admin can tell what a member's email address is" with scenarios {
 const for_everyone = """
   /_calls/* except /_calls/account/* /_calls/reset/* /_calls/session /_calls/sign_out
   /_calls/buoys/list /_calls/catalog/list /_calls/wanted/plan /_calls/buoys/one /_calls/standing/*
-  /_calls/contact/latest /_calls/contact/list
+  /_calls/contact/latest /_calls/contact/list /_calls/alerts/of_buoy
   """
 
-const for_operators = "{for_everyone} /_calls/records/* /_calls/contact/*"
-const for_engineers = "{for_everyone} /_calls/buoys/* /_calls/catalog/* /_calls/wanted/*"
+const for_operators = "{for_everyone} /_calls/records/* /_calls/contact/* /_calls/alerts/*"
+
+const for_engineers =
+  "{for_everyone} /_calls/buoys/* /_calls/catalog/* /_calls/wanted/* /_calls/alerts/*"
 
 fn play_with_settings(scene: fn()) {
   play(() => {
@@ -95,5 +99,17 @@ fn fill_a_log(name: Str, engineer: TestClient, operator: TestClient) {
   want = operator.send(Server.contact.latest(buoy_id))
   for when in [When.now, on_march(1, "08:00")] {
     operator.send(Server.contact.record_sent(buoy_id, [Tick { setting_id, want }], when, ""))
+  }
+
+  // The buoy goes back twice, so that one return is left to be looked into.
+  for i, value in ["20", "30", "20", "30"] {
+    operator.send(Server.records.report(buoy_id, Recording {
+      rows: [TypedValue { setting_id, value }],
+    }))
+
+    if i == 2 {
+      seen = Seen.of(operator.send(Server.alerts.of_buoy(buoy_id)))
+      operator.send(Server.alerts.review(buoy_id, seen, ""))
+    }
   }
 }

@@ -4,6 +4,8 @@ import fields
 import server/backend { User }
 import ./account
 import ./catalog { SettingInfo }
+import ./reversion
+import ./reversion { Reversion }
 import ./state { Setting, State }
 import ./status
 import ./status { Status }
@@ -19,6 +21,7 @@ pub data Standing {
   wanted: Wish?,
   sent: Fact?,
   reported: Fact?,
+  reversion: Reversion?,
 }
 
 pub Standing is fields.Fields
@@ -35,6 +38,7 @@ pub fn Standing.new(db: State, setting_id: Str, setting: Setting, entries: [Entr
     wanted: wish_in(db, entries),
     sent: trail.latest(trail.sends(entries)),
     reported: trail.latest(trail.reports(entries)),
+    reversion: reversion.current(entries),
   }
 }
 

@@ -123,6 +123,7 @@ pub State is saved_state.Stored {
       act => match act {
         :want(_) => may_plan
         :send(_) | :report(_) | :strike(_) => may_record
+        :review(_) => may_plan or may_record
       },
     )
 

@@ -80,6 +80,8 @@ test "engineers say what is wanted, and operators record" {
   for act in [Act.send("10"), Act.report("10"), Act.strike(1)] {
     expect who_may(db => add(edit db, entry(act))) == [:operator, :admin]
   }
+
+  expect who_may(db => add(edit db, entry(:review(1)))) == [:operator, :engineer, :admin]
 }
 
 test "an entry says who made it and when" {

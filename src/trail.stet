@@ -14,6 +14,8 @@ pub type Act =
   | report(Value)
   // The send or the report that has this number was recorded by mistake.
   | strike(EntryNumber)
+  // Someone has looked into why the report that has this number shows an older value.
+  | review(EntryNumber)
 
 pub data Entry {
   number: EntryNumber,

@@ -1,11 +1,13 @@
 // One buoy, with what's wanted, sent and reported for each of its settings.
 import extra/data_table
 import ../../src/account
+import ../../src/alerts
 import ../../src/buoys
 import ../../src/contact
 import ../../src/standing { Standing }
 import ../../src/wanted
 import ./buoy_forms { EditBuoyDialog }
+import ./gone_back { GoneBack }
 import ./layout { Shell }
 import ./record_forms { Direction, RecordDialog }
 import ./standing_cells { SettingName, StandingCell }
@@ -17,6 +19,7 @@ view BuoyScreen(id: Text) at "/buoys/{id}" in Shell {
   live me = await Server.account.me()
   live buoy = await Server.buoys.one(id)
   live standings = await Server.standing.of_buoy(id)
+  live gone_back = await Server.alerts.of_buoy(id)
   live plan = await Server.wanted.plan(id)
   live list_number = await Server.contact.latest(id)
   live settings = @standings.map(it => it.setting)
@@ -51,6 +54,14 @@ view BuoyScreen(id: Text) at "/buoys/{id}" in Shell {
       </a>
     </div>
   </header>
+  if not @gone_back.is_empty() {
+    <GoneBack
+      buoy_id={id}
+      name={@buoy.name}
+      alerts={@gone_back}
+      may_review={@me.jobs.has(:review)}
+    />
+  }
   <StandingsTable standings={@standings}/>
 
   match @opened {

@@ -17,11 +17,16 @@ pub table step_label(step: Step) -> Str {
   :ask_for_report => "Ask for a report"
 }
 
-// Says why a setting isn't confirmed.
+// Says why a setting isn't confirmed, or that it has gone back.
 pub fn explanation(standing: Standing) -> Text {
   unit = standing.setting.unit
   sent = with_unit(standing.sent?.value else "", unit)
   reported = with_unit(standing.reported?.value else "", unit)
+  if standing.reversion is some(found)
+      and standing.status is :differs | :confirmed | :nothing_wanted {
+    return "It went back from {with_unit(found.previous.value, unit)} on {day(found.report.at)}."
+  }
+
   match standing.status {
     :awaiting_report => "No report has come since it was sent."
     :other_sent => "{sent} was sent, with no report since."

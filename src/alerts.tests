@@ -1,0 +1,61 @@
+import test_tabs { css }
+import server/scenarios { wait }
+import ./main { play }
+import ./people { invited }
+import ./standing { column }
+import ./team { Team }
+
+with scenarios
+
+// Rockall takes two new values, and a day later it has gone back to its first interval.
+pub fn after_a_restart() -> Team {
+  team = Team()
+  team.report("Rockall", "every=30 mode=steady")
+  team.want("Rockall", "every=10 mode=burst")
+  team.send("Rockall", "every=10 mode=burst")
+  team.report("Rockall", "every=10 mode=burst")
+  wait(24h)
+  team.report("Rockall", "every=30 mode=burst")
+  team
+}
+
+test "a buoy that has gone back is pointed out until someone looks into it" with test_tabs {
+  play(() => {
+    team = after_a_restart()
+    tab = team.erin.open_tab("/buoys/{team.id("Rockall")}")
+    expect tab.texts(css(".gone-back li"))
+      == ["Interval was 10 min on 1 Mar 2027, and back at 30 min on 2 Mar 2027."]
+    tab.click("Mark Rockall as looked into")
+    tab.type("What did you find?", "Flat battery")
+    tab.click("Save")
+    expect tab.count(css(".gone-back")) == 0
+    expect column(tab, 5) == ["Differs", "Confirmed", "Nothing wanted"]
+    expect tab.is_visible("It went back from 10 min on 2 Mar 2027.")
+  })
+}
+
+test "nobody marks a return that they haven't seen, or one that's already marked" {
+  play(() => {
+    team = after_a_restart()
+    rockall = team.id("Rockall")
+    old_screen = Seen.of(team.omar.send(Server.alerts.of_buoy(rockall)))
+    team.report("Rockall", "mode=steady")
+    expect team.omar.send(Server.alerts.review(rockall, old_screen, "")) fails e
+      and e.code == "changed_elsewhere"
+
+    review =
+      Server.alerts.review(rockall, Seen.of(team.omar.send(Server.alerts.of_buoy(rockall))), "")
+    team.omar.send(review)
+    expect team.erin.send(review) fails e and e.message.starts_with("There's nothing to look into")
+  })
+}
+
+test "a viewer sees the warning, but can't mark it" with test_tabs {
+  play(() => {
+    (rockall, (vic, _)) = (after_a_restart().id("Rockall"), invited("vic"))
+    tab = vic.open_tab("/buoys/{rockall}")
+    expect tab.count(css(".gone-back")) == 1 and not tab.is_visible("Mark Rockall as looked into")
+    seen = Seen.of(vic.send(Server.alerts.of_buoy(rockall)))
+    expect vic.send(Server.alerts.review(rockall, seen, "")) fails e and e.kind is :forbidden
+  })
+}

@@ -1,0 +1,63 @@
+// Finds where a buoy has gone back to an older value without being told to, as after a restart.
+import ./trail
+import ./trail { Entry, Fact }
+
+// `report` is the first to show the older value again, and `previous` is the one before it.
+pub data Reversion { previous: Fact, report: Fact, is_reviewed: Bool }
+
+// Returns the reversion that led to the buoy's latest value, if one did.
+pub fn current(entries: [Entry]) -> Reversion? {
+  claim if result is some(found) {
+    trail.latest(trail.reports(entries))?.value == found.report.value
+      and found.previous.value != found.report.value
+  }
+
+  reports = trail.reports(entries)
+  value = try trail.latest(reports)?.value
+  previous = try trail.latest(reports.filter(report => report.value != value))
+  since = reports.filter(report => report.value == value and not previous.is_after(report))
+  between(previous, try since.min_by(report => (report.at, report.number)), entries)
+}
+
+// A buoy that reported a value, then another, and now reports the first again, is always pointed
+// out if that value was never sent to it.
+pub proof fn an_unasked_return_is_found(entries: [Entry], first: Fact, other: Fact) {
+  require trail.reports(entries).has(first) and trail.reports(entries).has(other)
+  require other.is_after(first) and other.value != first.value
+  require trail.latest(trail.reports(entries))?.value == first.value
+  require every entry in entries { entry.act != :send(first.value) }
+  claim current(entries) is not none
+}
+
+fn between(previous: Fact, report: Fact, entries: [Entry]) -> Reversion? {
+  if not is_older_value(report, previous, entries) or was_asked_for(report, previous, entries) {
+    return none
+  }
+
+  Reversion { previous, report, is_reviewed: entries.any(it => it.act == :review(report.number)) }
+}
+
+// A value that used to be wanted counts too, since a buoy may have been launched with it.
+fn is_older_value(report: Fact, previous: Fact, entries: [Entry]) -> Bool {
+  logged = trail.reports(entries) + trail.sends(entries)
+  if logged.any(fact => fact.value == report.value and previous.is_after(fact)) { return true }
+
+  earlier = entries.filter(entry => entry.happened_at <= previous.at)
+  earlier.any(entry => entry.act == :want(report.value)) and trail.wanted(earlier) != report.value
+}
+
+// A send that's only known to the minute is put at that minute's end, so this allows for one.
+fn was_asked_for(report: Fact, previous: Fact, entries: [Entry]) -> Bool {
+  trail.sends(entries).any(send => {
+    send.value == report.value
+      and send.at < report.at + 1m
+      and (send.at >= previous.at or was_still_pending(send, previous, entries))
+  })
+}
+
+// A command can take effect late. But not once the buoy has shown its value, or been sent another.
+fn was_still_pending(send: Fact, until: Fact, entries: [Entry]) -> Bool {
+  shown = trail.reports(entries).filter(report => report.value == send.value)
+  replaced = trail.sends(entries).filter(other => other.value != send.value)
+  not (shown + replaced).any(fact => fact.is_after(send) and until.is_after(fact))
+}

@@ -1,0 +1,56 @@
+import ./trail { story }
+
+// Returns something like "10 to 30 in 5", which ends with the step that first showed it.
+fn found_after(steps: Str) -> Text {
+  expect current(story(steps)) == current(story(steps).reversed())
+  found = current(story(steps)) else return "nothing"
+  "{found.previous.value} to {found.report.value} in {found.report.number}"
+}
+
+const changed = "report 30, want 10, send 10, report 10"
+
+test "a return to a value that the buoy once reported is found, for as long as it lasts" {
+  expect found_after("{changed}, report 30") == "10 to 30 in 5"
+  expect found_after("{changed}, report 30, send 10, report 30") == "10 to 30 in 5"
+  expect found_after("{changed}, report 30, send 10, report 10") == "nothing"
+  expect found_after("{changed}, report 30, send 10, report 10, report 30") == "10 to 30 in 8"
+}
+
+test "so is a return to one that was only sent, or only wanted" {
+  expect found_after("send 30, send 10, report 10, report 30") == "10 to 30 in 4"
+  expect found_after("want 30, want 10, report 10, report 30") == "10 to 30 in 4"
+}
+
+test "a new value isn't a return, and nor is a send that didn't take" {
+  expect found_after(each("", "report 30", changed, "{changed}, report 45")) == "nothing"
+  expect found_after("report 30, want 10, send 10, report 30") == "nothing"
+  expect found_after("want 10, report 30, report 10") == "nothing"
+}
+
+test "a return that was asked for is expected, even if it's late or was a mistake" {
+  expect found_after("{changed}, want 30, send 30, report 30") == "nothing"
+  expect found_after("{changed}, send 30, report 10, report 30") == "nothing"
+  expect found_after("{changed}, send 30, send 10, report 30") == "nothing"
+  expect found_after("{changed}, report 30, send 30 at 5") == "nothing"
+}
+
+test "a send doesn't explain it if it came later, was struck out, or had already been carried out" {
+  expect found_after("{changed}, report 30, send 30") == "10 to 30 in 5"
+  expect found_after("{changed}, send 30, strike 5, report 30") == "10 to 30 in 7"
+  expect found_after("send 30, report 30, report 10, report 30") == "10 to 30 in 4"
+}
+
+test "wanting the older value again doesn't explain it" {
+  expect found_after("{changed}, want 30, report 30") == "10 to 30 in 6"
+}
+
+test "an old report that's recorded late isn't a return, and nor is one that's struck out" {
+  expect found_after("{changed}, report 30 at 2") == "nothing"
+  expect found_after("{changed}, report 30, strike 5") == "nothing"
+}
+
+test "looking into one return doesn't cover the next" {
+  reviewed = "{changed}, report 30, review 5"
+  expect current(story("{reviewed}, report 30"))?.is_reviewed == true
+  expect current(story("{reviewed}, send 10, report 10, report 30"))?.is_reviewed == false
+}
