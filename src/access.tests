@@ -45,7 +45,7 @@ test "only an admin can tell what a member's email address is" with scenarios {
 const for_everyone = """
   /_calls/* except /_calls/account/* /_calls/reset/* /_calls/session /_calls/sign_out
   /_calls/buoys/list /_calls/catalog/list /_calls/wanted/plan /_calls/buoys/one /_calls/standing/*
-  /_calls/contact/latest /_calls/contact/list /_calls/alerts/of_buoy
+  /_calls/contact/latest /_calls/contact/list /_calls/alerts/of_buoy /_calls/history/*
   """
 
 const for_operators = "{for_everyone} /_calls/records/* /_calls/contact/* /_calls/alerts/*"
@@ -100,6 +100,12 @@ fn fill_a_log(name: Str, engineer: TestClient, operator: TestClient) {
   for when in [When.now, on_march(1, "08:00")] {
     operator.send(Server.contact.record_sent(buoy_id, [Tick { setting_id, want }], when, ""))
   }
+
+  rows = before.rows.map(row => TypedValue { setting_id: row.setting_id, value: "1" })
+  operator.send(Server.records.send(buoy_id, Recording { rows }))
+  sent = operator.send(Server.contact.latest(buoy_id))
+  setting_ids = Set.of(rows.map(row => row.setting_id))
+  operator.send(Server.records.strike(buoy_id, sent, setting_ids, "The wrong buoy"))
 
   // The buoy goes back twice, so that one return is left to be looked into.
   for i, value in ["20", "30", "20", "30"] {

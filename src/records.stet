@@ -4,6 +4,8 @@ import server/backend { Tx, User }
 import ./state { Note, State }
 import ./timing
 import ./timing { When }
+import ./trail
+import ./trail { EntryNumber }
 import ./values { Value }
 
 // A blank value wasn't sent or reported.
@@ -31,6 +33,38 @@ export mutation send(user: User, edit db: State, edit tx: Tx, buoy_id: Text, rec
   sent = read_values(user, db, recording.rows)
   stamp = db.new_stamp(tx, recording.note, timing.of_send(recording.when, tx.now))
   for setting_id, value in sent { db.add_entry(stamp, buoy_id, setting_id, :send(value)) }
+}
+
+pub type Reason = Text
+  where not it.is_blank() and it.char_count() <= 500, "Say what was wrong, in up to 500 characters."
+
+// Strikes out some or all of the values in one send or report.
+export mutation strike(
+  user: User,
+  edit db: State,
+  edit tx: Tx,
+  buoy_id: Text,
+  number: EntryNumber,
+  setting_ids: Set<Text>,
+  reason: Reason,
+) {
+  state.permit(tx, :record)
+  if setting_ids.is_empty() {
+    fail calls.invalid("Tick the values that were recorded wrongly.")
+  }
+
+  stamp = db.new_stamp(tx, reason, tx.now)
+  for setting_id in setting_ids {
+    if db.entry(user, buoy_id, setting_id, number).act is not :send(_) | :report(_) {
+      fail calls.invalid("Only a send or a report can be struck out.")
+    }
+
+    if trail.is_struck(db.trail(user, buoy_id, setting_id), number) {
+      fail calls.invalid("That has already been struck out.")
+    }
+
+    db.add_entry(stamp, buoy_id, setting_id, :strike(number))
+  }
 }
 
 // Returns the values by their settings' ids.

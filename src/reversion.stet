@@ -1,6 +1,6 @@
 // Finds where a buoy has gone back to an older value without being told to, as after a restart.
 import ./trail
-import ./trail { Entry, Fact }
+import ./trail { Entry, EntryNumber, Fact }
 
 // `report` is the first to show the older value again, and `previous` is the one before it.
 pub data Reversion { previous: Fact, report: Fact, is_reviewed: Bool }
@@ -27,6 +27,14 @@ pub proof fn an_unasked_return_is_found(entries: [Entry], first: Fact, other: Fa
   require trail.latest(trail.reports(entries))?.value == first.value
   require every entry in entries { entry.act != :send(first.value) }
   claim current(entries) is not none
+}
+
+// Returns whether the entry with this number is a report that was the first to show a reversion.
+pub fn starts_at(entries: [Entry], number: EntryNumber) -> Bool {
+  reports = trail.reports(entries)
+  report = reports.first_where(it => it.number == number) else return false
+  previous = trail.latest(reports.filter(it => report.is_after(it))) else return false
+  previous.value != report.value and between(previous, report, entries) is not none
 }
 
 fn between(previous: Fact, report: Fact, entries: [Entry]) -> Reversion? {

@@ -7,6 +7,7 @@ import ./alerts
 import ./buoys
 import ./catalog
 import ./contact
+import ./history
 import ./people
 import ./records
 import ./reset
@@ -28,6 +29,7 @@ pub fn add(edit router: backend.Router) {
   buoys.add_routes(edit router)
   catalog.add_routes(edit router)
   contact.add_routes(edit router)
+  history.add_routes(edit router)
   people.add_routes(edit router)
   records.add_routes(edit router)
   reset.add_routes(edit router)

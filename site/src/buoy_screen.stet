@@ -4,10 +4,12 @@ import ../../src/account
 import ../../src/alerts
 import ../../src/buoys
 import ../../src/contact
+import ../../src/history
 import ../../src/standing { Standing }
 import ../../src/wanted
 import ./buoy_forms { EditBuoyDialog }
 import ./gone_back { GoneBack }
+import ./history_list { HistoryList }
 import ./layout { Shell }
 import ./record_forms { Direction, RecordDialog }
 import ./standing_cells { SettingName, StandingCell }
@@ -15,13 +17,21 @@ import ./wanted_form { WantedDialog }
 
 type Opened = details | wanted | recording(Direction)
 
-view BuoyScreen(id: Text) at "/buoys/{id}" in Shell {
+const events_at_a_time = 20
+
+// `only` narrows the log to one setting.
+view BuoyScreen(
+  id: Text,
+  edit only: Text? = none,
+  edit events: Size = events_at_a_time,
+) at "/buoys/{id}" in Shell {
   live me = await Server.account.me()
   live buoy = await Server.buoys.one(id)
   live standings = await Server.standing.of_buoy(id)
   live gone_back = await Server.alerts.of_buoy(id)
   live plan = await Server.wanted.plan(id)
   live list_number = await Server.contact.latest(id)
+  live log = await Server.history.of_buoy(id, @only, @events)
   live settings = @standings.map(it => it.setting)
   var opened: Opened? = none
 
@@ -63,6 +73,19 @@ view BuoyScreen(id: Text) at "/buoys/{id}" in Shell {
     />
   }
   <StandingsTable standings={@standings}/>
+  <section>
+    <header>
+      <h2>"Log"</h2>
+      <select aria-label="Show the log of" value={edit @only}>
+        <option value="">"All settings"</option>
+        for setting in @settings { <option value={setting.id}>{setting.name}</option> }
+      </select>
+    </header>
+    <HistoryList buoy_id={id} events={@log.events} may_strike={@me.jobs.has(:record)}/>
+    if @log.has_more {
+      <p><button on.click={@events += events_at_a_time}>"Show older entries"</button></p>
+    }
+  </section>
 
   match @opened {
     some(:details) => <EditBuoyDialog id={id} details={@buoy} on.close={@opened = none}/>

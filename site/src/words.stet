@@ -1,5 +1,6 @@
 // How statuses, values and times are put into words. Every time is in UTC, as a ship's log is.
 import time
+import ../../src/history { Item }
 import ../../src/standing { Standing }
 import ../../src/status { Status, Step }
 
@@ -42,6 +43,10 @@ pub fn explanation(standing: Standing) -> Text {
 
 pub fn with_unit(value: Str, unit: Str) -> Text {
   if unit.is_empty() { value } else { "{value} {unit}" }
+}
+
+pub fn logged_value(item: Item) -> Text {
+  if item.value is some(value) { with_unit(value, item.unit) } else { "any value" }
 }
 
 // As in "1 Mar 2027".

@@ -1,0 +1,104 @@
+// A buoy's log as people read it, with the entries that were recorded together as one event.
+import server/backend { User }
+import ./account
+import ./reversion
+import ./state { Setting, State }
+import ./trail
+import ./trail { Act, Entry, EntryNumber }
+
+pub type EventKind = want | send | report | strike | review
+
+pub type Remark = struck_out | gone_back | not_wanted
+
+// The value is none if an engineer no longer wants one.
+pub data Item { key setting_id: Text, setting: Text, unit: Text, value: Text?, remark: Remark? }
+
+pub data Event {
+  key number: EntryNumber,
+  kind: EventKind,
+  happened_at: Moment,
+  recorded_at: Moment,
+  author: Text,
+  note: Text,
+  items: List<Item> = [],
+}
+
+pub data History { events: List<Event>, has_more: Bool }
+
+// Returns the latest `count` events, by when they happened. `only` narrows them to one setting.
+export query of_buoy(user: User, db: State, buoy_id: Text, only: Text?, count: Size) -> History {
+  _ = db.buoy(user, buoy_id)
+  var settings = db.all_settings(user)
+  settings.retain((id, _) => only is none or id == only)
+  trails = settings.map((id, _) => db.trail(user, buoy_id, id))
+
+  var events = events_in(db, trails)
+  has_more = events.size > count
+  events.truncate(min(count, events.size))
+  for edit event in events {
+    for i, setting_id in settings.keys() {
+      entry = trails[i].first_where(it => it.number == event.number) else continue
+      event.items.push(item_for(setting_id, db.setting(user, setting_id), entry, trails[i]))
+    }
+  }
+
+  History { events, has_more }
+}
+
+// They're newest first, and have no items yet.
+fn events_in(db: State, trails: [List<Entry>]) -> List<Event> {
+  var events = Map<EntryNumber, Event>()
+  for entries in trails {
+    for entry in entries {
+      if events.has(entry.number) { continue }
+      events[entry.number] = Event {
+        number: entry.number,
+        kind: kind_of(entry.act),
+        happened_at: entry.happened_at,
+        recorded_at: entry.recorded_at,
+        author: account.name_of(db, entry.author_id),
+        note: entry.note,
+      }
+    }
+  }
+
+  events.values().sorted_by(event => (event.happened_at, event.number)).reversed()
+}
+
+table kind_of(act: Act) -> EventKind {
+  :want(_)   => :want
+  :send(_)   => :send
+  :report(_) => :report
+  :strike(_) => :strike
+  :review(_) => :review
+}
+
+fn item_for(setting_id: Str, setting: Setting, entry: Entry, entries: [Entry]) -> Item {
+  Item {
+    setting_id,
+    setting: setting.name,
+    unit: setting.kind.unit(),
+    value: match entry.act {
+      :strike(number) | :review(number) =>
+        value_in(entries.first_where(it => it.number == number)?.act)
+      else => value_in(entry.act)
+    },
+    remark: remark_on(entry, entries),
+  }
+}
+
+fn value_in(act: Act?) -> Text? {
+  match act {
+    some(:want(some(value)) | :send(value) | :report(value)) => value
+    else => none
+  }
+}
+
+fn remark_on(entry: Entry, entries: [Entry]) -> Remark? {
+  if trail.is_struck(entries, entry.number) { return :struck_out }
+  if reversion.starts_at(entries, entry.number) { return :gone_back }
+
+  :send(value) = entry.act else return none
+  wanted_then = trail.wanted(entries.filter(it => it.happened_at <= entry.happened_at))
+  if wanted_then is not none and wanted_then != value { :not_wanted } else { none }
+}

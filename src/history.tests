@@ -1,0 +1,100 @@
+import test_tabs { BrowserTab, css }
+import server/scenarios { wait }
+import ./alerts { after_a_restart }
+import ./main { play }
+import ./records
+import ./standing { column }
+import ./team { Team, on_march }
+
+with scenarios
+
+fn items(tab: BrowserTab) -> List<Text> { tab.texts(css(".items li")) }
+
+test "the log is in the order that things happened, and says who recorded them" with test_tabs {
+  play(() => {
+    team = Team()
+    team.want("Faroe", "every=99")
+    team.want("Rockall", "every=10 mode=burst", "Storm season")
+    wait(1h)
+    team.send("Rockall", "every=20")
+    team.want("Rockall", "mode=")
+    team.report("Rockall", "every=30", on_march(1, "09:30"))
+    tab = team.omar.open_tab("/buoys/{team.id("Rockall")}")
+    expect tab.texts(css(".headline")) == [
+      "Wanted 1 Mar 2027, 10:00 UTC · erin",
+      "Sent 1 Mar 2027, 10:00 UTC · omar",
+      "Reported 1 Mar 2027, 09:30 UTC · recorded by omar on 1 Mar 2027, 10:00 UTC",
+      "Wanted 1 Mar 2027, 09:00 UTC · erin",
+    ]
+    expect items(tab) == [
+      "Mode any value",
+      "Interval 20 min not the wanted value",
+      "Interval 30 min",
+      "Interval 10 min",
+      "Mode burst",
+    ]
+    expect tab.texts(css(".note")) == ["Storm season"]
+
+    tab.type("Show the log of", team.id("mode"))
+    expect items(tab) == ["Mode any value", "Mode burst"]
+  })
+}
+
+test "the log still shows a return to an older value once it's been put right" with test_tabs {
+  play(() => {
+    team = after_a_restart()
+    team.report("Rockall", "every=30")
+    team.send("Rockall", "every=10")
+    team.report("Rockall", "every=10")
+    tab = team.omar.open_tab("/buoys/{team.id("Rockall")}")
+    expect tab.texts(css(".remark-gone_back")) == ["Interval 30 min gone back"]
+    expect tab.count(css(".gone-back")) == 0
+  })
+}
+
+test "a long log is shown a part at a time" with test_tabs {
+  play(() => {
+    team = Team()
+    for number in 1..=21 { team.report("Rockall", "every={number}") }
+    tab = team.omar.open_tab("/buoys/{team.id("Rockall")}")
+    expect items(tab).size == 20 and items(tab)[19] == "Interval 2 min"
+    tab.click("Show older entries")
+    expect items(tab).size == 21 and not tab.is_visible("Show older entries")
+  })
+}
+
+test "an operator strikes out one value of a report, which stays in the log" with test_tabs {
+  play(() => {
+    team = Team()
+    team.want("Rockall", "every=10 mode=burst")
+    team.report("Rockall", "every=10 mode=burst")
+    tab = team.omar.open_tab("/buoys/{team.id("Rockall")}")
+    expect not tab.is_visible("Strike out entry 1")
+    tab.click("Strike out entry 2")
+    tab.type("What was wrong?", "That was Faroe's")
+    tab.click(css("dialog .primary"))
+    expect tab.is_visible("Tick the values that were recorded wrongly.")
+    tab.click("Interval: 10 min")
+    tab.click(css("dialog .primary"))
+    expect column(tab, 5) == ["Never reported", "Confirmed", "Nothing wanted"]
+    expect items(tab)[..3] == ["Interval 10 min", "Interval 10 min struck out", "Mode burst"]
+    expect not team.erin.open_tab(tab.address(), browser: "erin").is_visible("Strike out entry 2")
+  })
+}
+
+test "only an operator strikes out, only once, and never what is wanted" {
+  play(() => {
+    team = Team()
+    team.want("Rockall", "every=10")
+    team.report("Rockall", "every=30")
+    (rockall, interval) = (team.id("Rockall"), team.id("every"))
+    expect team.omar.send(Server.records.strike(rockall, 1, Set.of([interval]), "No")) fails e
+      and e.message == "Only a send or a report can be struck out."
+
+    strike = Server.records.strike(rockall, 2, Set.of([interval]), "A typo")
+    expect team.erin.send(strike) fails e and e.kind is :forbidden
+    team.omar.send(strike)
+    expect team.omar.send(strike) fails e and e.message == "That has already been struck out."
+    expect team.wanted("Rockall")[0] == "10"
+  })
+}
