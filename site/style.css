@@ -38,7 +38,8 @@ dialog.roomy { width: 42rem }
 .two-lines > .badge { justify-self: start }
 .is-confirmed { background: var(--success-soft); color: var(--success) }
 .is-awaiting_report { background: var(--selected); color: var(--primary-text) }
-.is-differs, .is-other_sent, .is-never_reported { background: var(--warning-soft); color: var(--warning) }
+.is-needs_sending, .is-differs, .is-other_sent, .is-never_reported { background: var(--warning-soft); color: var(--warning) }
+.is-gone_back { background: var(--destructive-soft); color: var(--destructive) }
 .is-nothing_wanted { background: var(--secondary); color: var(--muted-foreground) }
 .code { font-family: var(--font-mono, ui-monospace, monospace); font-size: .78rem }
 
@@ -54,3 +55,9 @@ dialog.roomy { width: 42rem }
 .alert:has(> :is(button, .button)) { display: flex; flex-wrap: wrap; align-items: start }
 .gone-back a { color: inherit }
 .gone-back ul { margin: .15rem 0 0; padding: 0; list-style: none }
+
+/* The fleet */
+.marks { display: inline-flex; flex-wrap: wrap; gap: 3px; vertical-align: middle }
+.mark { display: grid; place-items: center; width: 1.4rem; height: 1.4rem; border-radius: 4px }
+.mark svg { width: .85rem; height: .85rem }
+.legend { display: flex; flex-wrap: wrap; gap: .4rem }

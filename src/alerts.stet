@@ -2,27 +2,23 @@
 import calls
 import calls { Seen }
 import server/backend { Tx, User }
-import ./reversion
 import ./reversion { Reversion }
+import ./standing
+import ./standing { Standing }
 import ./state { Note, State }
 
 pub data Alert { key setting_id: Text, setting: Text, unit: Text, reversion: Reversion }
 
 export query of_buoy(user: User, db: State, buoy_id: Text) -> List<Alert> {
-  _ = db.buoy(user, buoy_id)
-  var alerts = List<Alert>()
-  for setting_id, setting in db.all_settings(user) {
-    found = reversion.current(db.trail(user, buoy_id, setting_id)) else continue
-    if found.is_reviewed { continue }
-    alerts.push(Alert {
-      setting_id,
-      setting: setting.name,
-      unit: setting.kind.unit(),
-      reversion: found,
-    })
-  }
+  among(standing.of_buoy(user, db, buoy_id))
+}
 
-  alerts
+pub fn among(standings: [Standing]) -> List<Alert> {
+  standings.filter_map(it => {
+    reversion = try it.reversion
+    if reversion.is_reviewed { return none }
+    Alert { setting_id: it.setting.id, setting: it.setting.name, unit: it.setting.unit, reversion }
+  })
 }
 
 // A restart usually changes several settings, so they're marked together. This confirms nothing,

@@ -4,11 +4,6 @@ import server/backend { Tx, User }
 import ./state { Buoy, Name, Note, State }
 
 pub data BuoyDetails { name: Name, location: Note, is_retired: Bool = false }
-pub data ListedBuoy { key id: Text, name: Text, location: Text }
-
-export query list(user: User, db: State) -> List<ListedBuoy> {
-  db.all_buoys(user).map((id, buoy) => ListedBuoy { id, name: buoy.name, location: buoy.location })
-}
 
 export query one(user: User, db: State, id: Text) -> BuoyDetails {
   buoy = db.buoy(user, id)

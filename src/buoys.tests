@@ -1,7 +1,8 @@
-import test_tabs { css }
+import test_tabs
 import server/scenarios
 import ./main { play }
 import ./people { invited }
+import ./standing { column }
 
 with scenarios
 
@@ -9,13 +10,14 @@ test "an engineer adds a buoy, but not a second with the same name" with test_ta
   play(() => {
     tab = invited("erin", :engineer).0.open_tab("/")
     for name in ["Rockall 1", "rockall 1"] {
+      tab.click("Fleet")
       tab.click("Add a buoy")
       tab.type("Name", name)
       tab.click("Save")
     }
 
     expect tab.is_visible("There's already a buoy with that name.")
-    expect tab.texts(css("main li")) == ["Rockall 1"]
+    expect column(tab, 1) == ["Rockall 1"]
   })
 }
 

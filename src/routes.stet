@@ -7,6 +7,7 @@ import ./alerts
 import ./buoys
 import ./catalog
 import ./contact
+import ./fleet
 import ./history
 import ./people
 import ./records
@@ -29,6 +30,7 @@ pub fn add(edit router: backend.Router) {
   buoys.add_routes(edit router)
   catalog.add_routes(edit router)
   contact.add_routes(edit router)
+  fleet.add_routes(edit router)
   history.add_routes(edit router)
   people.add_routes(edit router)
   records.add_routes(edit router)

@@ -1,5 +1,6 @@
 // The dialogs in which an engineer adds or edits a buoy.
 import editing { Draft }
+import router
 import widgets/dialog { Dialog }
 import ../../src/buoys { BuoyDetails }
 import ./layout { DialogButtons, Field }
@@ -12,8 +13,8 @@ pub view NewBuoyDialog(on.close) {
       edits={edit @draft}
       key={1}
       on.submit={
-        _ = await Server.buoys.add(form)
-        await on.close()
+        id = await Server.buoys.add(form)
+        router.push("/buoys/{id}")
       }
     >
       <h2>"New buoy"</h2>

@@ -1,0 +1,96 @@
+// The whole fleet at a glance.
+import fields
+import server/backend { User }
+import ./alerts
+import ./alerts { Alert }
+import ./standing { Standing }
+import ./state { Buoy, Setting, State }
+import ./status { Status }
+import ./trail
+import ./trail { EntryNumber }
+
+// The most pressing comes first.
+pub type Condition = gone_back | needs_sending | awaiting_report | confirmed | nothing_wanted
+
+pub data Mark { key setting: Text, status: Status }
+
+pub data BuoySummary {
+  key id: Text,
+  name: Text,
+  location: Text,
+  condition: Condition,
+  marks: List<Mark>,  // one for each setting
+  to_send: Int,
+  to_ask_about: Int,
+  last_report: Moment?,
+  list_number: EntryNumber,
+  alerts: List<Alert>,
+}
+
+pub BuoySummary is fields.Fields
+
+pub data RetiredBuoy { key id: Text, name: Text }
+
+pub data Fleet {
+  active: List<BuoySummary> = [],
+  retired: List<RetiredBuoy> = [],
+  has_settings: Bool,
+}
+
+export query overview(user: User, db: State) -> Fleet {
+  settings = db.all_settings(user)
+  var fleet = Fleet { has_settings: settings.size > 0 }
+  for id, buoy in db.all_buoys(user) {
+    if buoy.is_retired {
+      fleet.retired.push(RetiredBuoy { id, name: buoy.name })
+    } else {
+      fleet.active.push(summarize(user, db, id, buoy, settings))
+    }
+  }
+
+  fleet
+}
+
+fn summarize(
+  user: User,
+  db: State,
+  id: Str,
+  buoy: Buoy,
+  settings: Map<Text, Setting>,
+) -> BuoySummary {
+  var standings = List<Standing>(), list_number = 0
+  for setting_id, setting in settings {
+    entries = db.trail(user, id, setting_id)
+    standings.push(Standing(db, setting_id, setting, entries))
+    list_number = max(list_number, trail.last_number(entries))
+  }
+
+  open_alerts = alerts.among(standings)
+  BuoySummary {
+    id,
+    name: buoy.name,
+    location: buoy.location,
+    condition: if open_alerts.is_empty() {
+      condition_of(standings.map(it => it.status))
+    } else {
+      :gone_back
+    },
+    marks: standings.map(it => Mark { setting: it.setting.name, status: it.status }),
+    to_send: standings.count(it => it.status.next_step() == :send),
+    to_ask_about: standings.count(it => it.status.next_step() == :ask_for_report),
+    last_report: standings.filter_map(it => it.reported?.at).max(),
+    list_number,
+    alerts: open_alerts,
+  }
+}
+
+fn condition_of(statuses: [Status]) -> Condition {
+  // A buoy is only called confirmed if something is wanted on it, and all of that is confirmed.
+  claim (result is :confirmed)
+    == (statuses.has(:confirmed)
+      and every status in statuses { status is :confirmed | :nothing_wanted })
+
+  if statuses.any(it => it.next_step() == :send) { return :needs_sending }
+  if statuses.any(it => it.next_step() == :ask_for_report) { return :awaiting_report }
+  if statuses.has(:confirmed) { :confirmed } else { :nothing_wanted }
+}
