@@ -29,6 +29,10 @@ footer > .aside { margin-inline-end: auto }
 .two-lines { display: grid; line-height: 1.35 }
 .two-lines small { color: var(--muted-foreground); font-weight: 400 }
 .sentence::first-letter { text-transform: uppercase }
+.action-bar { display: flex; flex-wrap: wrap; align-items: start; gap: 1rem 1.5rem; max-width: none }
+.action-bar > div { flex: 1 1 14rem }
+.action-bar > button { margin-top: 1.55rem }
+.action-bar > .form-error { flex-basis: 100% }
 dialog.roomy { width: 42rem }
 .value-fields { display: grid; grid-template-columns: repeat(auto-fill, minmax(11rem, 1fr)); gap: .9rem 1rem }
 
@@ -46,8 +50,6 @@ dialog.roomy { width: 42rem }
 /* A contact list */
 .value.large { font-size: 1.15rem }
 .two-lines .changed { color: var(--destructive); font-weight: 600 }
-.record-sent { display: flex; flex-wrap: wrap; align-items: end; gap: 1rem 2rem }
-.record-sent > div { flex: 1 1 14rem }
 @media print { .screen-only { display: none } }
 
 /* Warnings */

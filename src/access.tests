@@ -9,6 +9,7 @@ import ./contact { Tick }
 import ./main { play }
 import ./people { invited }
 import ./records { Recording, TypedValue }
+import ./rollout { Target }
 import ./team { Team, on_march }
 import ./timing { When }
 import ./wanted
@@ -45,13 +46,12 @@ test "only an admin can tell what a member's email address is" with scenarios {
 const for_everyone = """
   /_calls/* except /_calls/account/* /_calls/reset/* /_calls/session /_calls/sign_out
   /_calls/fleet/* /_calls/catalog/list /_calls/wanted/plan /_calls/buoys/one /_calls/standing/*
-  /_calls/contact/latest /_calls/contact/list /_calls/alerts/of_buoy /_calls/history/*
+  /_calls/contact/latest /_calls/contact/list /_calls/alerts/of_buoy /_calls/history/* /_calls/rollout/of_setting
   """
 
 const for_operators = "{for_everyone} /_calls/records/* /_calls/contact/* /_calls/alerts/*"
 
-const for_engineers =
-  "{for_everyone} /_calls/buoys/* /_calls/catalog/* /_calls/wanted/* /_calls/alerts/*"
+const for_engineers = "{for_everyone} /_calls/buoys/* /_calls/catalog/* /_calls/wanted/* /_calls/rollout/* /_calls/alerts/*"
 
 fn play_with_settings(scene: fn()) {
   play(() => {
@@ -96,6 +96,8 @@ fn fill_a_log(name: Str, engineer: TestClient, operator: TestClient) {
   _ = engineer.send(Server.wanted.change(buoy_id, Edit.of(before, after), ""))
 
   setting_id = before.rows[0].setting_id
+  targets = [Target { buoy_id, was: "10" }]
+  engineer.send(Server.rollout.want_on_each(setting_id, targets, "15", ""))
   want = operator.send(Server.contact.latest(buoy_id))
   for when in [When.now, on_march(1, "08:00")] {
     operator.send(Server.contact.record_sent(buoy_id, [Tick { setting_id, want }], when, ""))

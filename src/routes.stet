@@ -12,6 +12,7 @@ import ./history
 import ./people
 import ./records
 import ./reset
+import ./rollout
 import ./standing
 import ./state { database }
 import ./wanted
@@ -35,6 +36,7 @@ pub fn add(edit router: backend.Router) {
   people.add_routes(edit router)
   records.add_routes(edit router)
   reset.add_routes(edit router)
+  rollout.add_routes(edit router)
   standing.add_routes(edit router)
   wanted.add_routes(edit router)
   backend.add_sign_out(edit router, database)

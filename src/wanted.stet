@@ -32,7 +32,7 @@ export mutation change(
   typed = edited.over(plan(user, db, buoy_id))
   var changes = Map<Text, Value?>()
   for i, row in typed.rows {
-    value = read_wanted(db.setting(user, row.setting_id).kind, row.value, "rows[{i}].value")
+    value = read_value(db.setting(user, row.setting_id).kind, row.value, "rows[{i}].value")
     if value != trail.wanted(db.trail(user, buoy_id, row.setting_id)) {
       changes[row.setting_id] = value
     }
@@ -43,7 +43,8 @@ export mutation change(
   plan(user, db, buoy_id)
 }
 
-fn read_wanted(kind: Kind, typed: Str, field: Str) -> Value? {
+// A blank gives none. A refusal is shown at `field`.
+pub fn read_value(kind: Kind, typed: Str, field: Str) -> Value? {
   if typed.is_blank() { return none }
   kind.read_wanted(typed) catch bad { fail calls.invalid(bad.reason, field: field) }
 }

@@ -10,6 +10,7 @@ import ./contact_screen
 import ./fleet_screen
 import ./people_screen
 import ./reset_screens
+import ./setting_screen
 import ./sign_in { Welcome }
 
 // The page's settings, which an ordinary app leaves as they are.

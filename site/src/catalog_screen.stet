@@ -51,7 +51,9 @@ view CatalogScreen() at "/settings" in Shell {
   <data_table.Table table={@table} label="Settings" empty="No settings have been added yet.">
     view cell(row, field) {
       match field {
-        "name" => <div class="two-lines"><strong>{row.name}</strong><small>{row.about}</small></div>
+        "name" => <div class="two-lines">
+          <a href="/settings/{row.id}"><strong>{row.name}</strong></a><small>{row.about}</small>
+        </div>
         "code" => <code>{row.code}</code>
         "actions" => if @me.jobs.has(:plan) {
           <button class="ghost small" aria-label="Edit {row.name}" on.click={@editing = row.id}>

@@ -38,7 +38,7 @@ pub view ContactForm(buoy_id: Text, lines: List<Line>, may_record: Bool) {
   </data_table.Table>
   if may_record {
     <form
-      class="card record-sent screen-only"
+      class="card action-bar screen-only"
       edits={edit @when}
       key={buoy_id}
       on.submit={

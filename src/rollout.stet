@@ -1,0 +1,59 @@
+// One setting across the fleet, where an engineer can want a value on several buoys at once.
+import calls
+import fields
+import server/backend { Tx, User }
+import ./catalog { SettingInfo }
+import ./standing { Standing }
+import ./state { Note, State }
+import ./trail
+import ./wanted
+
+pub data BuoyRow { buoy_id: Text, buoy: Text, standing: Standing }
+
+pub BuoyRow is fields.Fields
+
+pub data Rollout { setting: SettingInfo, rows: List<BuoyRow> }
+
+export query of_setting(user: User, db: State, setting_id: Text) -> Rollout {
+  setting = db.setting(user, setting_id)
+  var rows = List<BuoyRow>()
+  for buoy_id, buoy in db.all_buoys(user) {
+    if buoy.is_retired { continue }
+    standing = Standing(db, setting_id, setting, db.trail(user, buoy_id, setting_id))
+    rows.push(BuoyRow { buoy_id, buoy: buoy.name, standing })
+  }
+
+  Rollout { setting: SettingInfo(setting_id, setting), rows }
+}
+
+// A buoy that an engineer ticked, and what their screen showed as wanted on it.
+pub data Target { buoy_id: Text, was: Text? }
+
+// Changes all of the buoys, or none if someone else has changed one since it was ticked.
+export mutation want_on_each(
+  user: User,
+  edit db: State,
+  edit tx: Tx,
+  setting_id: Text,
+  targets: List<Target>,
+  value: Text,
+  reason: Note,
+) {
+  state.permit(tx, :plan)
+  if targets.is_empty() { fail calls.invalid("Tick the buoys that this is for.") }
+  new_value = wanted.read_value(db.setting(user, setting_id).kind, value, "value")
+
+  stamp = db.new_stamp(tx, reason, tx.now)
+  for target in targets {
+    name = db.buoy(user, target.buoy_id).name
+    old_value = trail.wanted(db.trail(user, target.buoy_id, setting_id))
+    if old_value == new_value { continue }
+    if old_value != target.was {
+      fail calls.invalid(
+        "What's wanted on {name} has changed since you ticked it, so nothing was saved. Check it, and tick it again."
+      )
+    }
+
+    db.add_entry(stamp, target.buoy_id, setting_id, :want(new_value))
+  }
+}
