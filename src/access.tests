@@ -45,7 +45,7 @@ test "only an admin can tell what a member's email address is" with scenarios {
 // Each role is refused everything but what's listed, so a route that's added later is refused too.
 const for_everyone = """
   /_calls/* except /_calls/account/* /_calls/reset/* /_calls/session /_calls/sign_out
-  /_calls/fleet/* /_calls/catalog/list /_calls/wanted/plan /_calls/buoys/one /_calls/standing/*
+  /_calls/fleet/* /_calls/catalog/list /_calls/wanted/plan /_calls/buoys/one /_calls/buoys/active /_calls/standing/*
   /_calls/contact/latest /_calls/contact/list /_calls/alerts/of_buoy /_calls/history/* /_calls/rollout/of_setting
   """
 

@@ -3,8 +3,10 @@ import fields
 import server/backend { User }
 import ./alerts
 import ./alerts { Alert }
+import ./buoys
+import ./buoys { NamedBuoy }
 import ./standing { Standing }
-import ./state { Buoy, Setting, State }
+import ./state { Setting, State }
 import ./status { Status }
 import ./trail
 import ./trail { EntryNumber }
@@ -29,35 +31,19 @@ pub data BuoySummary {
 
 pub BuoySummary is fields.Fields
 
-pub data RetiredBuoy { key id: Text, name: Text }
-
-pub data Fleet {
-  active: List<BuoySummary> = [],
-  retired: List<RetiredBuoy> = [],
-  has_settings: Bool,
-}
+pub data Fleet { active: List<BuoySummary>, retired: List<NamedBuoy>, has_settings: Bool }
 
 export query overview(user: User, db: State) -> Fleet {
   settings = db.all_settings(user)
-  var fleet = Fleet { has_settings: settings.size > 0 }
-  for id, buoy in db.all_buoys(user) {
-    if buoy.is_retired {
-      fleet.retired.push(RetiredBuoy { id, name: buoy.name })
-    } else {
-      fleet.active.push(summarize(user, db, id, buoy, settings))
-    }
+  Fleet {
+    active: buoys.named(user, db).map(buoy => summarize(user, db, buoy.id, settings)),
+    retired: buoys.named(user, db, is_retired: true),
+    has_settings: settings.size > 0,
   }
-
-  fleet
 }
 
-fn summarize(
-  user: User,
-  db: State,
-  id: Str,
-  buoy: Buoy,
-  settings: Map<Text, Setting>,
-) -> BuoySummary {
+fn summarize(user: User, db: State, id: Str, settings: Map<Text, Setting>) -> BuoySummary {
+  buoy = db.buoy(user, id)
   var standings = List<Standing>(), list_number = 0
   for setting_id, setting in settings {
     entries = db.trail(user, id, setting_id)

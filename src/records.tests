@@ -59,6 +59,20 @@ test "an operator's mistakes are explained, and times are in UTC" with test_tabs
   })
 }
 
+test "an operator pastes a report, and is told what was left out" with test_tabs {
+  play(() => {
+    team = Team()
+    tab = team.omar.open_tab("/buoys/{team.id("Rockall")}")
+    tab.click("Record a report")
+    tab.click("Paste the message instead")
+    tab.type("Message", "MODE=Burst\ndepth=4\nevery: 010")
+    tab.click("Fill in the fields")
+    expect tab.is_visible("Left out: depth=4")
+    tab.click("Record")
+    expect column(tab, 4) == ["10 min", "burst", "—"]
+  })
+}
+
 test "a report that's recorded late doesn't hide what was sent after it" {
   play(() => {
     team = Team()

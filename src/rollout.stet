@@ -2,6 +2,7 @@
 import calls
 import fields
 import server/backend { Tx, User }
+import ./buoys
 import ./catalog { SettingInfo }
 import ./standing { Standing }
 import ./state { Note, State }
@@ -16,12 +17,11 @@ pub data Rollout { setting: SettingInfo, rows: List<BuoyRow> }
 
 export query of_setting(user: User, db: State, setting_id: Text) -> Rollout {
   setting = db.setting(user, setting_id)
-  var rows = List<BuoyRow>()
-  for buoy_id, buoy in db.all_buoys(user) {
-    if buoy.is_retired { continue }
-    standing = Standing(db, setting_id, setting, db.trail(user, buoy_id, setting_id))
-    rows.push(BuoyRow { buoy_id, buoy: buoy.name, standing })
-  }
+  rows = buoys.named(user, db).map(buoy => BuoyRow {
+    buoy_id: buoy.id,
+    buoy: buoy.name,
+    standing: Standing(db, setting_id, setting, db.trail(user, buoy.id, setting_id)),
+  })
 
   Rollout { setting: SettingInfo(setting_id, setting), rows }
 }

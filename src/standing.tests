@@ -28,6 +28,23 @@ test "an engineer enters wanted values on a buoy's screen" with test_tabs {
   })
 }
 
+test "an engineer starts from another buoy's values" with test_tabs {
+  play(() => {
+    team = Team()
+    team.want("Faroe", "every=10 mode=burst")
+    team.want("Rockall", "relay=north")
+    tab = team.erin.open_tab("/buoys/{team.id("Rockall")}")
+    tab.click("Change what's wanted")
+    tab.click("Copy from another buoy")
+    tab.click("Faroe")
+    expect tab.value("Interval") == "10" and team.wanted("Rockall") == ["", "", "north"]
+    tab.type("Interval", "20")
+    tab.click("Save")
+    expect team.wanted("Rockall") == ["20", "burst", ""]
+    expect team.wanted("Faroe") == ["10", "burst", ""]
+  })
+}
+
 test "an engineer is asked before overwriting a change that came in meanwhile" with test_tabs {
   play(() => {
     team = Team()

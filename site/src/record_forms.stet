@@ -6,6 +6,7 @@ import ../../src/catalog { SettingInfo }
 import ../../src/records { Recording, TypedValue }
 import ../../src/timing { When }
 import ./layout { DialogButtons, Field }
+import ./pasted
 
 pub table Direction | title: Str    | hint: Str | question: Str {
   report            | "Report from" | "Enter what the buoy said. Leave out what it didn't mention." | "When did the buoy report?"
@@ -23,6 +24,13 @@ pub view RecordDialog(
   live blank_rows = settings.map(it => TypedValue { setting_id: it.id })
   var draft = Draft<Recording>.blank().preset((edit fresh) => fresh.rows.set(@blank_rows))
 
+  fn fill_in(values: Map<Text, Text>) {
+    for i in 0..@draft.rows.size {
+      setting = settings.first_where(it => it.id == @draft.rows[i].setting_id.text()) else continue
+      if values.get(setting.code.lower_ascii()) is some(found) { @draft.rows[i].value.set(found) }
+    }
+  }
+
   <Dialog class="roomy" aria-label="{direction.title} {name}" on.close={on.close()}>
     <form
       edits={edit @draft}
@@ -38,6 +46,7 @@ pub view RecordDialog(
       }
     >
       <hgroup><h2>"{direction.title} {name}"</h2><p>{direction.hint}</p></hgroup>
+      <PasteBox settings={settings} on.read={fill_in(value)}/>
       <div class="value-fields">
         for i, row in @draft.rows {
           setting = settings.first_where(it => it.id == row.setting_id.text()) else continue
@@ -49,6 +58,35 @@ pub view RecordDialog(
       <DialogButtons label="Record" on.cancel={on.close()}/>
     </form>
   </Dialog>
+}
+
+view PasteBox(settings: List<SettingInfo>, on.read: Map<Text, Text>) {
+  var message = ""
+  var left_out: List<Text> = []
+
+  fn read_message() {
+    found = pasted.read(@message, settings.map(it => it.code))
+    @left_out = found.left_out
+    on.read(found.values)
+  }
+
+  <details class="paste-box">
+    <summary>"Paste the message instead"</summary>
+    <div class="stack">
+      <textarea
+        class="code"
+        aria-label="Message"
+        placeholder="One to a line, as in {settings.first()?.code else "name"}=10"
+        value={edit @message}
+      ></textarea>
+      <div class="row">
+        <button type="button" class="small" on.click={read_message()}>"Fill in the fields"</button>
+        <span class="warning" role="status">
+          if not @left_out.is_empty() { "Left out: {@left_out.join("; ")}" }
+        </span>
+      </div>
+    </div>
+  </details>
 }
 
 // The choices are only suggested, since a buoy can report something else.
