@@ -48,6 +48,9 @@ dialog.roomy { width: 42rem }
 .code { font-family: var(--font-mono, ui-monospace, monospace); font-size: .78rem }
 
 /* A contact list */
+.todo-send { font-weight: 600 }
+.todo-done { color: var(--success) }
+.todo-out_of_date { color: var(--destructive); font-weight: 600 }
 .value.large { font-size: 1.15rem }
 .two-lines .changed { color: var(--destructive); font-weight: 600 }
 @media print { .screen-only { display: none } }

@@ -7,14 +7,16 @@ import fields
 import server/backend { Tx, User }
 import ./standing { Standing }
 import ./state { Note, State }
-import ./status { Step }
 import ./timing
 import ./timing { When }
 import ./trail
 import ./trail { EntryNumber }
 
+// What's left to do about a line. It's out of date if its value is no longer the wanted one.
+pub type Todo = send | ask_for_report | done | out_of_date
+
 // `listed` is how the setting stood when the list was made, and `current` is how it stands now.
-pub data Line { step: Step, listed: Standing, current: Standing }
+pub data Line { todo: Todo, listed: Standing, current: Standing }
 
 pub Line is fields.Fields
 
@@ -35,21 +37,31 @@ export query list(user: User, db: State, buoy_id: Text, number: EntryNumber) -> 
   _ = db.buoy(user, buoy_id)
   if not db.has_reached(number) { fail calls.not_found("There's no such list.") }
 
-  var lines = List<Line>(), is_outdated = false
+  var lines = List<Line>(), is_missing_one = false
   for id, setting in db.all_settings(user) {
     entries = db.trail(user, buoy_id, id)
     listed = Standing(db, id, setting, trail.as_of(entries, number))
     current = Standing(db, id, setting, entries)
-    if listed.status.next_step() is some(step) {
-      if current.wanted?.value != listed.wanted?.value { is_outdated = true }
-      lines.push(Line { step, listed, current })
+    if listed.status.next_step() is not none {
+      lines.push(Line { todo: todo_for(listed, current), listed, current })
     } else if current.status.next_step() is not none {
-      is_outdated = true
+      is_missing_one = true
     }
   }
 
-  lines.sort_by(line => Int(line.step))
+  // The sends come first. Going by how they were listed keeps the lines from moving.
+  lines.sort_by(line => line.listed.status.next_step() != :send)
+  is_outdated = is_missing_one or lines.any(line => line.todo is :out_of_date)
   ContactList { lines, is_outdated }
+}
+
+fn todo_for(listed: Standing, current: Standing) -> Todo {
+  if current.wanted?.value != listed.wanted?.value { return :out_of_date }
+  match current.status.next_step() {
+    some(:send) => :send
+    some(:ask_for_report) => :ask_for_report
+    none => :done
+  }
 }
 
 // A line that an operator ticked, with the number of the entry that its value came from.

@@ -51,13 +51,14 @@ test "an operator works through a list, and the next one is empty" with test_tab
     tab.click("Select Mode")
     tab.click("Record 1 as sent")
     expect column(tab, 5) == ["Never reported", "Sent, not confirmed"]
+    expect column(tab, 3) == ["Send", "Ask for a report"]
     expect not tab.is_checked("Select Mode") and not tab.is_visible("Open the newer list")
 
     tab.click("Record a report")
     tab.type("Interval", "10")
     tab.type("Mode", "burst")
     tab.click("Record")
-    expect column(tab, 5) == ["Confirmed", "Confirmed"]
+    expect column(tab, 5) == ["Confirmed", "Confirmed"] and column(tab, 3) == ["Done", "Done"]
     expect open_list(team).is_visible("This list has nothing to send or to ask about.")
   })
 }
@@ -71,6 +72,7 @@ test "a send from an old screen keeps the value that the operator saw" with test
     wait(5s)
     if each(false, true) { tab.reload() }
     expect column(tab, 4) == ["10 min"] and tab.is_visible("erin now wants 60 min.")
+    expect column(tab, 3) == ["Don't send"] and not tab.is_visible("Copy what to send")
     tab.click("Select Interval")
     tab.click("Record 1 as sent")
     expect interval(team).sent?.value == "10" and interval(team).wanted?.value == "60"

@@ -2,7 +2,7 @@
 import editing { Draft }
 import extra/data_table
 import widgets/toasts
-import ../../src/contact { Line, Tick }
+import ../../src/contact { Line, Tick, Todo }
 import ../../src/timing { When }
 import ./layout { Field }
 import ./record_forms { WhenFields }
@@ -12,7 +12,7 @@ import ./words
 pub view ContactForm(buoy_id: Text, lines: List<Line>, may_record: Bool) {
   live columns = [
     data_table.column("listed.setting.name", "Setting", sortable: false),
-    data_table.column("step", "What to do", sortable: false),
+    data_table.column("todo", "What to do", sortable: false),
     data_table.column("value", "Value", sortable: false, has_data: false),
     data_table.column("status", "Status now", sortable: false, has_data: false),
   ]
@@ -30,7 +30,7 @@ pub view ContactForm(buoy_id: Text, lines: List<Line>, may_record: Bool) {
     view cell(line, field) {
       match field {
         "listed.setting.name" => <SettingName setting={line.listed.setting}/>
-        "step" => <div class="two-lines"><span>{words.step_label(line.step)}</span></div>
+        "todo" => <div class="two-lines"><span class="todo-{line.todo.name}">{todo_label(line.todo)}</span></div>
         "value" => <ListedValue line={line}/>
         else => <StandingCell standing={line.current} field={field}/>
       }
@@ -55,6 +55,13 @@ pub view ContactForm(buoy_id: Text, lines: List<Line>, may_record: Bool) {
       </button>
     </form>
   }
+}
+
+table todo_label(todo: Todo) -> Str {
+  :send => "Send"
+  :ask_for_report => "Ask for a report"
+  :done => "Done"
+  :out_of_date => "Don't send"
 }
 
 fn tick_for(line: Line) -> Tick? {

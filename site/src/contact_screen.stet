@@ -76,11 +76,11 @@ view ContactScreen(id: Text, number: EntryNumber) at "/buoys/{id}/list/{number}"
   }
 }
 
-// One line for each setting that's to be sent, as in "read_every=10".
+// One line for each setting that's still to be sent, as in "read_every=10".
 fn commands_for(lines: [Line]) -> Text {
   commands = lines.filter_map(line => {
     wish = try line.listed.wanted
-    if line.step is :send { "{line.listed.setting.code}={wish.value}" } else { none }
+    if line.todo is :send { "{line.listed.setting.code}={wish.value}" } else { none }
   })
 
   commands.join("\n")

@@ -2,7 +2,7 @@
 import time
 import ../../src/history { Item }
 import ../../src/standing { Standing }
-import ../../src/status { Status, Step }
+import ../../src/status { Status }
 
 pub table status_label(status: Status) -> Str {
   :confirmed       => "Confirmed"
@@ -11,11 +11,6 @@ pub table status_label(status: Status) -> Str {
   :differs         => "Differs"
   :never_reported  => "Never reported"
   :nothing_wanted  => "Nothing wanted"
-}
-
-pub table step_label(step: Step) -> Str {
-  :send           => "Send"
-  :ask_for_report => "Ask for a report"
 }
 
 // Says why a setting isn't confirmed, or that it has gone back.
