@@ -19,6 +19,10 @@
 .welcome .sign-in { margin: 0 }
 
 /* The frame */
+.shell > header { --background: #082f49; background: var(--background); color: var(--foreground) }
+.shell > header nav a { color: #cfe3ef }
+.shell > header nav a:is(:hover, [aria-current]) { background: #ffffff1f; color: #fff }
+@media print { .shell > header { display: none } }
 .me { display: flex; align-items: center; gap: .5rem; color: inherit; text-decoration: none; line-height: 1.2 }
 .me small { display: block; color: var(--muted-foreground); text-transform: capitalize }
 .short-form { max-width: 28rem }
@@ -26,15 +30,27 @@
 /* Forms and tables */
 .side-by-side { display: grid; grid-auto-flow: column; grid-auto-columns: minmax(0, 1fr); gap: .75rem }
 footer > .aside { margin-inline-end: auto }
-.two-lines { display: grid; line-height: 1.35 }
+.when .row { --gap: 1.25rem }
+.paste-box .stack { margin-top: .5rem }
+.people > li { align-items: center; gap: .75rem }
+.last-column { width: 4.5rem; text-align: center }
+.two-lines { display: grid; line-height: 1.35; white-space: normal }
+.two-lines small:empty { display: none }
 .two-lines small { color: var(--muted-foreground); font-weight: 400 }
 .sentence::first-letter { text-transform: uppercase }
 .action-bar { display: flex; flex-wrap: wrap; align-items: start; gap: 1rem 1.5rem; max-width: none }
 .action-bar > div { flex: 1 1 14rem }
-.action-bar > button { margin-top: 1.55rem }
+@media (width > 40rem) { .action-bar > button { margin-top: 1.6rem } }
 .action-bar > .form-error { flex-basis: 100% }
 dialog.roomy { width: 42rem }
-.value-fields { display: grid; grid-template-columns: repeat(auto-fill, minmax(11rem, 1fr)); gap: .9rem 1rem }
+.value-fields { display: grid; grid-template-columns: repeat(auto-fill, minmax(11rem, 1fr)); gap: .9rem 1rem; align-items: start }
+
+/* A table that isn't in pages keeps its desktop width on a phone, which would cut off its cards. */
+@media (width <= 40rem) {
+  main table { min-width: 0 !important; width: 100% !important }
+  main th:has([type=checkbox]) { display: flex; align-items: center; gap: .75rem; padding-inline: 0 }
+  main th:has([type=checkbox])::after { content: "Tick all" }
+}
 
 /* Values and statuses */
 .value { font-weight: 600; font-variant-numeric: tabular-nums; overflow-wrap: anywhere }
@@ -56,8 +72,9 @@ dialog.roomy { width: 42rem }
 @media print { .screen-only { display: none } }
 
 /* Warnings */
-.alert > :is(div, p) { flex: 1 1 20rem }
+.alert > :is(div, p) { flex: 1 1 14rem; max-width: none }
 .alert:has(> :is(button, .button)) { display: flex; flex-wrap: wrap; align-items: start }
+.alert > :is(button, .button) { background: var(--card) }
 .gone-back a { color: inherit }
 .gone-back ul { margin: .15rem 0 0; padding: 0; list-style: none }
 
@@ -65,4 +82,4 @@ dialog.roomy { width: 42rem }
 .marks { display: inline-flex; flex-wrap: wrap; gap: 3px; vertical-align: middle }
 .mark { display: grid; place-items: center; width: 1.4rem; height: 1.4rem; border-radius: 4px }
 .mark svg { width: .85rem; height: .85rem }
-.legend { display: flex; flex-wrap: wrap; gap: .4rem }
+.legend { max-width: none; display: flex; flex-wrap: wrap; gap: .4rem }

@@ -32,9 +32,11 @@ test "an admin invites an engineer, makes them an operator, and disables them"
 
     ann = signed_in("ann")
     expect ann.send(Server.account.me()).jobs == [:plan, :review]
-    office.click("Make ann@example.com operator")
+    office.click("Change ann@example.com")
+    office.click("Make operator")
     expect ann.send(Server.account.me()).jobs == [:record, :review]
-    office.click("Disable ann@example.com")
+    office.click("Change ann@example.com")
+    office.click("Disable")
     expect ann.send(Server.account.me()) fails e and e.kind is :signed_out
   })
 }

@@ -113,7 +113,7 @@ view StandingsTable(standings: List<Standing>) {
     data_table.column("wanted", "Wanted", sortable: false, has_data: false),
     data_table.column("sent", "Last sent", sortable: false, has_data: false),
     data_table.column("reported", "Last reported", sortable: false, has_data: false),
-    data_table.column("status", "Status"),
+    data_table.column("status", "Status", width: 300),
   ]
   live table = data_table.table(standings, row => row.setting.id, @columns, is_paged: false)
 

@@ -60,7 +60,7 @@ view CatalogScreen() at "/settings" in Shell {
             "Edit"
           </button>
         }
-        else => "{@table.cell_text(row, field)}"
+        else => <div class="two-lines">"{@table.cell_text(row, field)}"</div>
       }
     }
   </data_table.Table>

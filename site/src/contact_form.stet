@@ -30,7 +30,9 @@ pub view ContactForm(buoy_id: Text, lines: List<Line>, may_record: Bool) {
     view cell(line, field) {
       match field {
         "listed.setting.name" => <SettingName setting={line.listed.setting}/>
-        "todo" => <div class="two-lines"><span class="todo-{line.todo.name}">{todo_label(line.todo)}</span></div>
+        "todo" => <div class="two-lines">
+          <span class="todo-{line.todo.name}">{todo_label(line.todo)}</span>
+        </div>
         "value" => <ListedValue line={line}/>
         else => <StandingCell standing={line.current} field={field}/>
       }
@@ -58,10 +60,10 @@ pub view ContactForm(buoy_id: Text, lines: List<Line>, may_record: Bool) {
 }
 
 table todo_label(todo: Todo) -> Str {
-  :send => "Send"
+  :send           => "Send"
   :ask_for_report => "Ask for a report"
-  :done => "Done"
-  :out_of_date => "Don't send"
+  :done           => "Done"
+  :out_of_date    => "Don't send"
 }
 
 fn tick_for(line: Line) -> Tick? {

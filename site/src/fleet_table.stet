@@ -17,7 +17,7 @@ pub view FleetTable(buoys: List<BuoySummary>) {
     data_table.column("last_report", "Last report", searchable: false),
     data_table.column("to_send", "Next contact", searchable: false),
   ]
-  live table = data_table.table(buoys, buoy => buoy.id, @columns, default_sort: "condition,name")
+  live table = data_table.table(buoys, buoy => buoy.id, @columns, default_sort: "condition")
 
   <DataTable table={@table} label="Buoys">
     view cell(buoy, field) {

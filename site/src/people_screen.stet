@@ -1,4 +1,7 @@
 // The admins' list of accounts. For anyone else the query is refused, and they get the error page.
+import avatar { Avatar }
+import widgets/menus
+import widgets/toasts
 import ../../src/people { Person }
 import ../../src/roles { Role }
 import ./layout { Field, Shell }
@@ -7,15 +10,37 @@ view PeopleScreen() at "/people" in Shell {
   live everyone = await Server.people.list()
 
   <title>"People"</title>
-  <h1>"People"</h1>
-  <ul class="list">
-    for person in @everyone { <PersonRow person={person}/> }
-  </ul>
-  <h2>"Invite someone"</h2>
+  <header>
+    <hgroup>
+      <h1>"People"</h1>
+      <p>"Everyone here can see the whole fleet. Their role says what they can change."</p>
+    </hgroup>
+  </header>
+  <div class="columns">
+    <section class="wide">
+      <h2>"The team"</h2>
+      <ul class="list people">
+        for person in @everyone { <PersonRow person={person}/> }
+      </ul>
+    </section>
+    <section><h2>"Invite someone"</h2><InviteForm/></section>
+  </div>
+}
+
+table duties(role: Role) -> Str {
+  :viewer   => "Only reads."
+  :operator => "Records what was sent and what was reported."
+  :engineer => "Says what is wanted, and adds buoys and settings."
+  :admin    => "Does both jobs, and manages people. They can demote or disable you too."
+}
+
+view InviteForm() {
+  var role = Role.viewer
+
   <form
-    class="card"
     on.submit={
       await Server.people.invite(form)
+      toasts.show("The invitation is on its way.", kind: :success)
       form.reset()
     }
   >
@@ -23,50 +48,45 @@ view PeopleScreen() at "/people" in Shell {
     <Field label="Their email" name="email" type="email" required autocomplete="off"/>
     <label>
       "Their role"
-      <select name="role">
-        for role in Role.all key role {
-          <option value={role}>{role.name}</option>
-        }
+      <select name="role" aria-label="Their role" value={edit @role}>
+        for choice in Role.all key choice { <option value={choice}>{choice.name}</option> }
       </select>
+      <small>{duties(@role)}</small>
     </label>
-    <p class="muted">"An admin can demote or disable any other admin, including you."</p>
     <button class="primary">"Invite"</button>
   </form>
 }
 
 view PersonRow(person: Person) {
   <li tabindex="-1">
-    <div>
-      "{person.name} ({person.email})"
-      <small>
-        {person.role.name}
-        if person.is_invited { ", invited" }
-      </small>
-    </div>
+    <Avatar name={person.name}/>
+    <div>{person.name} <small>{person.email}</small></div>
+    if person.is_invited { <span class="badge warning">"invited"</span> }
+    if person.is_disabled { <span class="badge danger">"disabled"</span> }
+    <span class="badge">{person.role.name}</span>
     if person.may_change {
-      for role in Role.all.filter(it => it != person.role) key role {
-        <button
-          aria-label="Make {person.email} {role.name}"
-          on.click={await Server.people.set_role(person.id, role)}
-        >
-          "Make {role.name}"
-        </button>
-      }
-      verb = if person.is_disabled { "Enable" } else { "Disable" }
-      <button
-        aria-label="{verb} {person.email}"
-        on.click={await Server.people.set_disabled(person.id, not person.is_disabled)}
-      >
-        {verb}
-      </button>
-      if person.is_invited {
-        <button
-          aria-label="Delete {person.email}"
-          on.click={await Server.people.withdraw(person.id)}
-        >
-          "Delete"
-        </button>
-      }
+      <PersonMenu person={person}/>
+    } else {
+      <span class="muted last-column">"You"</span>
     }
   </li>
+}
+
+view PersonMenu(person: Person) {
+  <menus.Menu class="ghost small last-column" aria-label="Change {person.email}">
+    view label() { "Change" }
+    for role in Role.all.filter(it => it != person.role) key role {
+      <menus.MenuItem on.click={await Server.people.set_role(person.id, role)}>
+        "Make {role.name}"
+      </menus.MenuItem>
+    }
+    <menus.MenuItem on.click={await Server.people.set_disabled(person.id, not person.is_disabled)}>
+      if person.is_disabled { "Enable" } else { "Disable" }
+    </menus.MenuItem>
+    if person.is_invited {
+      <menus.MenuItem on.click={await Server.people.withdraw(person.id)}>
+        "Withdraw the invitation"
+      </menus.MenuItem>
+    }
+  </menus.Menu>
 }

@@ -101,7 +101,7 @@ view RecordedField(setting: SettingInfo, edit value: Draft<Text>) {
           list="choices-{setting.id}"
           autocomplete="off"
         />
-        {setting.unit}
+        <span class="muted">{setting.unit}</span>
       </span>
     </label>
     <datalist id="choices-{setting.id}">

@@ -16,7 +16,7 @@ view SettingScreen(id: Text) at "/settings/{id}" in Shell {
     data_table.column("wanted", "Wanted", sortable: false, has_data: false),
     data_table.column("sent", "Last sent", sortable: false, has_data: false),
     data_table.column("reported", "Last reported", sortable: false, has_data: false),
-    data_table.column("standing.status", "Status"),
+    data_table.column("standing.status", "Status", width: 300),
   ]
   live table = data_table.table(
     @rollout.rows,

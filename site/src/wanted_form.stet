@@ -79,9 +79,9 @@ view WantedField(setting: SettingInfo, edit value: Draft<Text>) {
       if setting.choices.is_empty() {
         <span class="input">
           <input aria-label={setting.name} value={edit @value} autocomplete="off"/>
-          {setting.unit}
+          <span class="muted">{setting.unit}</span>
         </span>
-        <small class="sentence">{setting.allowed}</small>
+        <small class="muted sentence">{setting.allowed}</small>
       } else {
         <select value={edit @value}>
           <option value="">"—"</option>
