@@ -30,15 +30,15 @@ export query of_buoy(user: User, db: State, buoy_id: Text, only: Text?, count: S
   _ = db.buoy(user, buoy_id)
   var settings = db.all_settings(user)
   settings.retain((id, _) => only is none or id == only)
-  trails = settings.map((id, _) => db.trail(user, buoy_id, id))
+  trails = Map.of(settings.keys(), id => (id, db.trail(user, buoy_id, id)))
 
   var events = events_in(db, trails)
   has_more = events.size > count
   events.truncate(min(count, events.size))
   for edit event in events {
-    for i, setting_id in settings.keys() {
-      entry = trails[i].first_where(it => it.number == event.number) else continue
-      event.items.push(item_for(setting_id, db.setting(user, setting_id), entry, trails[i]))
+    for setting_id, setting in settings {
+      entry = trails[setting_id].first_where(it => it.number == event.number) else continue
+      event.items.push(item_for(setting_id, setting, entry, trails[setting_id]))
     }
   }
 
@@ -46,9 +46,9 @@ export query of_buoy(user: User, db: State, buoy_id: Text, only: Text?, count: S
 }
 
 // They're newest first, and have no items yet.
-fn events_in(db: State, trails: [List<Entry>]) -> List<Event> {
+fn events_in(db: State, trails: Map<Text, List<Entry>>) -> List<Event> {
   var events = Map<EntryNumber, Event>()
-  for entries in trails {
+  for _, entries in trails {
     for entry in entries {
       if events.has(entry.number) { continue }
       events[entry.number] = Event {
@@ -95,7 +95,7 @@ fn value_in(act: Act?) -> Text? {
 }
 
 fn remark_on(entry: Entry, entries: [Entry]) -> Remark? {
-  if trail.is_struck(entries, entry.number) { return :struck_out }
+  if trail.struck_numbers(entries).has(entry.number) { return :struck_out }
   if reversion.starts_at(entries, entry.number) { return :gone_back }
 
   :send(value) = entry.act else return none

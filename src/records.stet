@@ -59,7 +59,7 @@ export mutation strike(
       fail calls.invalid("Only a send or a report can be struck out.")
     }
 
-    if trail.is_struck(db.trail(user, buoy_id, setting_id), number) {
+    if trail.struck_numbers(db.trail(user, buoy_id, setting_id)).has(number) {
       fail calls.invalid("That has already been struck out.")
     }
 

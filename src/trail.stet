@@ -72,28 +72,34 @@ pub proof fn only_a_want_changes_what_is_wanted(trail: [Entry], added: Entry) {
   claim if added.act is not :want(_) { wanted(trail + [added]) == wanted(trail) }
 }
 
-pub fn is_struck(trail: [Entry], number: EntryNumber) -> Bool {
-  trail.any(entry => entry.act == :strike(number))
+pub fn struck_numbers(trail: [Entry]) -> List<EntryNumber> {
+  claim every number: EntryNumber {
+    result.has(number) == any entry in trail { entry.act == :strike(number) }
+  }
+
+  trail.filter_map(entry => if entry.act is :strike(number) { number } else { none })
 }
 
 pub fn sends(trail: [Entry]) -> List<Fact> {
+  struck = struck_numbers(trail)
   trail.filter_map(entry => if entry.act is :send(value) {
-    fact(trail, entry, value)
+    fact(entry, value, struck)
   } else {
     none
   })
 }
 
 pub fn reports(trail: [Entry]) -> List<Fact> {
+  struck = struck_numbers(trail)
   trail.filter_map(entry => if entry.act is :report(value) {
-    fact(trail, entry, value)
+    fact(entry, value, struck)
   } else {
     none
   })
 }
 
-fn fact(trail: [Entry], entry: Entry, value: Value) -> Fact? {
-  if is_struck(trail, entry.number) { return none }
+fn fact(entry: Entry, value: Value, struck: [EntryNumber]) -> Fact? {
+  if struck.has(entry.number) { return none }
   Fact { number: entry.number, at: entry.happened_at, value }
 }
 

@@ -1,0 +1,72 @@
+#!/usr/bin/env python3
+# Fills the built server with years of a large fleet's log, and checks what it then says.
+# The last buoy goes back to an older value, and all the others end up confirmed.
+import json, os, subprocess, time, urllib.error, urllib.request, uuid
+from concurrent.futures import ThreadPoolExecutor
+
+BUOYS, SETTINGS, REPORTS = 60, 12, 150
+URL = os.environ["URL"]
+ADMIN = {"email": "admin@example.com", "password": "a-long-password"}
+opener = urllib.request.build_opener(urllib.request.HTTPCookieProcessor())
+
+
+def call(name, **arguments):
+    headers = {"Content-Type": "application/json", "Origin": URL, "Idempotency-Key": str(uuid.uuid4())}
+    request = urllib.request.Request(f"{URL}/_calls/{name}", json.dumps(arguments).encode(), headers)
+    try:
+        return json.loads(opener.open(request, timeout=60).read() or "null")
+    except urllib.error.HTTPError as refusal:
+        raise SystemExit(f"{name}: {refusal.code} {refusal.read()}")
+
+
+def timed(name, **arguments):
+    start = time.monotonic()
+    result = call(name, **arguments)
+    print(f"{name} took {(time.monotonic() - start) * 1000:.0f} ms")
+    return result
+
+
+def wait_for_server():
+    for _ in range(300):
+        try:
+            return urllib.request.urlopen(f"{URL}/healthz")
+        except OSError:
+            time.sleep(0.1)
+    raise SystemExit("The server didn't start.")
+
+
+def report(buoy, settings, value):
+    rows = [{"setting_id": setting, "value": value} for setting in settings]
+    call("records/report", buoy_id=buoy, recording={"rows": rows})
+
+
+def fill_log(buoy, settings):
+    for number in range(REPORTS):
+        report(buoy, settings, "30" if number < REPORTS / 2 else "10")
+
+
+def check_large_fleet():
+    call("account/sign_in", **ADMIN)
+    settings = [call("catalog/add", details={"name": f"S{i}", "code": f"s{i}"}) for i in range(SETTINGS)]
+    buoys = [call("buoys/add", details={"name": f"B{i:03}", "location": ""}) for i in range(BUOYS)]
+    for setting in settings:
+        targets = [{"buoy_id": buoy, "was": None} for buoy in buoys]
+        call("rollout/want_on_each", setting_id=setting, targets=targets, value="10", reason="")
+    with ThreadPoolExecutor(8) as pool:
+        list(pool.map(lambda buoy: fill_log(buoy, settings), buoys))
+    report(buoys[-1], settings[:2], "30")
+
+    fleet = timed("fleet/overview")["active"]
+    assert [buoy["condition"] for buoy in fleet] == ["confirmed"] * (BUOYS - 1) + ["gone_back"]
+    assert len(timed("contact/list", buoy_id=buoys[-1], number=fleet[-1]["list_number"])["lines"]) == 2
+    assert len(timed("history/of_buoy", buoy_id=buoys[-1], count=1000)["events"]) == SETTINGS + REPORTS + 1
+
+
+admin = {"ADMIN_EMAIL": ADMIN["email"], "ADMIN_PASSWORD": ADMIN["password"]}
+server = subprocess.Popen(os.environ["PROGRAM"], env=os.environ | admin, stderr=subprocess.DEVNULL)
+try:
+    wait_for_server()
+    check_large_fleet()
+finally:
+    server.terminate()
+    server.wait()
