@@ -1,4 +1,5 @@
 import calls { Edit, Seen }
+import test_tabs
 import server/access_test { Customer }
 import server/scenarios { TestClient, anonymous }
 import server/two_worlds
@@ -14,6 +15,7 @@ import ./team { Team, on_march }
 import ./timing { When }
 import ./wanted
 import ./alerts
+import ./fleet
 
 // This finds each export by itself, and fails if a role can use one that isn't listed for it below.
 // Everyone who is signed in works on the same fleet, so nothing is kept apart by user.
@@ -39,6 +41,29 @@ test "only an admin can tell what a member's email address is" with scenarios {
     for outsider in [copy bo, anonymous()] {
       _ = outsider.post_call(Server.contact.record_sent("", [], :now, ""))
     }
+  })
+}
+
+test "a stranger can't read the log or add to it" with scenarios {
+  play(() => {
+    team = Team()
+    expect anonymous().send(Server.fleet.overview()) fails e and e.kind is :signed_out
+    reporting = Server.records.report(team.id("Rockall"), team.recording("every=10"))
+    expect anonymous().send(reporting) fails e and e.kind is :signed_out
+  })
+}
+
+test "an engineer who has become an operator can't save a form that's still open"
+    with scenarios, test_tabs {
+  play(() => {
+    (team, (eli, eli_id)) = (Team(), invited("eli", :engineer))
+    tab = eli.open_tab("/buoys/{team.id("Rockall")}")
+    tab.click("Change what's wanted")
+    tab.type("Interval", "10")
+    signed_in("admin").send(Server.people.set_role(eli_id, :operator))
+    tab.click("Save")
+    expect tab.is_visible("Only an engineer can change the buoys, the settings or what is wanted.")
+    expect team.wanted("Rockall")[0] == ""
   })
 }
 

@@ -1,6 +1,7 @@
 import test_tabs { css, open_blank_tab }
 import server/scenarios { kill, start, wait }
 import ./account { sign_in_by_form }
+import ./history
 import ./main { play }
 import ./people { invited }
 import ./standing { column }
@@ -139,5 +140,19 @@ test "what's recorded is still there after a restart" {
     start([])
     team.send("Rockall", "mode=burst")
     expect team.statuses("Rockall") == [:confirmed, :awaiting_report, :nothing_wanted]
+  })
+}
+
+test "a report is logged whole and once, even if the server crashes or its disk fails" {
+  set_time_limit(3m)
+  play(() => {
+    team = Team()
+    team.want("Rockall", "every=10 mode=burst")
+    same_call = team.omar.with_header("idempotency-key", "first-report")
+    reporting = Server.records.report(team.id("Rockall"), team.recording("every=10 mode=burst"))
+    _ = simulate(() => same_call.post_call(reporting))
+    same_call.send(reporting)
+    events = team.omar.send(Server.history.of_buoy(team.id("Rockall"), none, 10)).events
+    expect events.map(it => (it.kind, it.items.size)) == [(:report, 2), (:want, 2)]
   })
 }

@@ -7,7 +7,6 @@ import ./catalog { SettingInfo }
 import ./standing { Standing }
 import ./state { Note, State }
 import ./trail
-import ./wanted
 
 pub data BuoyRow { buoy_id: Text, buoy: Text, standing: Standing }
 
@@ -41,7 +40,8 @@ export mutation want_on_each(
 ) {
   state.permit(tx, :plan)
   if targets.is_empty() { fail calls.invalid("Tick the buoys that this is for.") }
-  new_value = wanted.read_value(db.setting(user, setting_id).kind, value, "value")
+  kind = db.setting(user, setting_id).kind
+  new_value = kind.read_wanted(value) catch bad { fail calls.invalid(bad.reason, field: "value") }
 
   stamp = db.new_stamp(tx, reason, tx.now)
   for target in targets {

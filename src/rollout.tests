@@ -61,3 +61,13 @@ test "an operator isn't offered that, and can't do it" with test_tabs {
       and e.message.starts_with("Only an engineer")
   })
 }
+
+test "a stray space doesn't wipe out what is wanted on every ticked buoy" {
+  play(() => {
+    team = Team()
+    team.want("Faroe", "every=10")
+    targets = [Target { buoy_id: team.id("Faroe"), was: "10" }]
+    expect team.erin.send(Server.rollout.want_on_each(team.id("every"), targets, " ", "")) fails e
+      and e.message == "Enter a value."
+  })
+}

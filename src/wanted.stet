@@ -43,8 +43,7 @@ export mutation change(
   plan(user, db, buoy_id)
 }
 
-// A blank gives none. A refusal is shown at `field`.
-pub fn read_value(kind: Kind, typed: Str, field: Str) -> Value? {
+fn read_value(kind: Kind, typed: Str, field: Str) -> Value? {
   if typed.is_blank() { return none }
   kind.read_wanted(typed) catch bad { fail calls.invalid(bad.reason, field: field) }
 }
