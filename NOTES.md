@@ -32,3 +32,14 @@ What the app promises:
 - A report may cover only some settings, and says nothing about the rest.
 - A wanted value has to be within the setting's limits. A send or a report needn't be, since it records what happened.
 - Numbers are compared by value, so 10 and 10.0 match. Choices ignore case, and other text has to match exactly.
+- A contact list says to send a setting, unless the wanted value was the last thing sent and no report has come since. Then it says to ask for a report.
+- A list's number is in its address, and its lines and values stay the same through reloads. If a value is no longer wanted, its line says "Don't send", but can still be ticked by someone who already has.
+- "Just now" is when the record reaches the server, so things that are recorded that way have to be entered in the order that they happened.
+- An older value is one that had been reported or sent, or had been wanted and then replaced, before the buoy's last different report.
+- A send explains a return if it was made after that different report, or was still waiting to take effect then.
+- The warning about a return ends when the buoy reports another value, or when someone marks it as looked into. The log goes on showing it.
+- A struck-out send or report stays in the log, and counts for nothing. Striking out can't be undone, so record the value again.
+- A setting's limits or choices can't be changed to leave out a value that's wanted on some buoy.
+- Every buoy has every setting. One with no wanted value is never on a list.
+- A buoy is never deleted. A retired one is left out of the fleet's lists and counts, but its log can still be read and added to.
+- No two buoys or settings share a name, whatever its case.
