@@ -20,7 +20,7 @@ Open http://127.0.0.1:8081 and sign in. The server starts without those two sett
 - Only an engineer or an admin adds to what is wanted, or changes a buoy or a setting. Only an operator or an admin records a send or a report, or strikes one out.
 - No entry in the log is changed or removed, and each new one has its real author and time.
 - A send that names the wanted entry that it was copied from has that entry's value. That a ticked line names the entry that was on the operator's screen is only tested.
-- A setting that's in a log isn't deleted, and keeps its kind and its unit. The function that compares two kinds is only tested.
+- A setting that's in a log isn't deleted, and keeps its kind and its unit. Finding whether it's in a log, and comparing two kinds, are only tested.
 
 It shows these for any log of one setting on one buoy (src/trail.stet, src/status.stet and src/reversion.stet):
 - What is wanted is what an engineer said last. No send, report or striking out changes it.

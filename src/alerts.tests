@@ -3,7 +3,7 @@ import server/scenarios { wait }
 import ./main { play }
 import ./people { invited }
 import ./standing { column }
-import ./team { Team }
+import ./team { Team, on_march }
 
 with scenarios
 
@@ -31,6 +31,17 @@ test "a buoy that has gone back is pointed out until someone looks into it" with
     expect tab.count(css(".gone-back")) == 0
     expect column(tab, 5) == ["Differs", "Confirmed", "Nothing wanted"]
     expect tab.is_visible("It went back from 10 min on 2 Mar 2027.")
+  })
+}
+
+test "a send explains a report that's typed in for the same minute" {
+  play(() => {
+    team = after_a_restart()
+    wait(1h)
+    team.send("Rockall", "mode=steady", on_march(2, "09:30"))
+    team.report("Rockall", "mode=steady", on_march(2, "09:30"))
+    alerts = team.omar.send(Server.alerts.of_buoy(team.id("Rockall")))
+    expect alerts.map(it => it.setting) == ["Interval"]
   })
 }
 

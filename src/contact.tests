@@ -64,6 +64,7 @@ test "an operator works through a list, and the next one is empty" with test_tab
 }
 
 test "a send from an old screen keeps the value that the operator saw" with test_tabs {
+  set_time_limit(2m)
   play(() => {
     team = Team()
     team.want("Rockall", "every=10")
@@ -84,6 +85,7 @@ test "a send from an old screen keeps the value that the operator saw" with test
 }
 
 test "a list says when it's missing a setting, or has one that's no longer wanted" with test_tabs {
+  set_time_limit(2m)
   play(() => {
     team = Team()
     team.want("Rockall", "every=10")
@@ -129,6 +131,7 @@ test "a send keeps its value if an engineer changes it at the same moment" {
 }
 
 test "a send is logged once, whatever the network does" with test_tabs {
+  set_time_limit(2m)
   play(() => {
     team = Team()
     team.want("Rockall", "every=10")

@@ -48,6 +48,21 @@ test "the fleet's figures and rows say what each buoy needs, most pressing first
   })
 }
 
+test "the totals count settings, and a buoy's last report is its newest" with test_tabs {
+  play(() => {
+    team = Team()
+    team.report("Rockall", "every=30")
+    wait(3h)
+    team.report("Rockall", "mode=steady")
+    team.want("Rockall", "every=10 mode=burst")
+    team.send("Rockall", "every=10 mode=burst")
+    wait(2h)
+    tab = team.omar.open_tab("/")
+    expect tab.texts(css(".stats dd")) == ["0 of 2", "0", "2", "0"]
+    expect column(tab, 4) == ["2 hours ago", "Never"]
+  })
+}
+
 test "the fleet follows what other people do" with test_tabs {
   play(() => {
     team = Team()

@@ -52,6 +52,18 @@ test "the log still shows a return to an older value once it's been put right" w
   })
 }
 
+test "a send is judged by what was wanted when it was made" {
+  play(() => {
+    team = Team()
+    team.want("Rockall", "every=10")
+    team.send("Rockall", "every=10")
+    team.want("Rockall", "every=60")
+    team.send("Rockall", "every=10")
+    events = team.omar.send(Server.history.of_buoy(team.id("Rockall"), none, 10)).events
+    expect events.map(it => it.items[0].remark) == [some(:not_wanted), none, none, none]
+  })
+}
+
 test "a long log is shown a part at a time" with test_tabs {
   play(() => {
     team = Team()

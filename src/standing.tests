@@ -62,6 +62,21 @@ test "an engineer is asked before overwriting a change that came in meanwhile" w
   })
 }
 
+test "each setting that isn't confirmed says why" with test_tabs {
+  play(() => {
+    team = Team()
+    team.want("Rockall", "every=10 mode=burst relay=north")
+    team.send("Rockall", "every=10 relay=north")
+    team.report("Rockall", "every=30 mode=steady")
+    tab = team.omar.open_tab("/buoys/{team.id("Rockall")}")
+    expect tab.texts(css("td:nth-child(5) small")) == [
+      "It was sent, but the buoy reports 30 min.",
+      "The buoy reports steady.",
+      "No report has come since it was sent.",
+    ]
+  })
+}
+
 test "an operator sees what is wanted, but isn't offered a way to change it" with test_tabs {
   play(() => {
     team = Team()
