@@ -4,7 +4,7 @@
 The brief is silent on these. Each has the answer that the app gives today.
 - **May one person both choose values and record contacts?** Only an admin may. If the two jobs must never meet, keep admin accounts for managing people.
 - **Is a return to an older value worth pointing out when that value is the wanted one?** Yes, since a buoy that changes by itself has probably restarted. The setting is confirmed all the same.
-- **What if the send of a value and a report happened in the same minute?** When a typed time leaves the order in doubt, the send counts as the later one, so a doubt never confirms a setting.
+- **What if the send of a value and a report happened in the same minute?** When a typed time leaves the order in doubt, the send counts as the later one, so a doubt never confirms a setting. But in looking for a return to an older value, it counts as the earlier one, since the report is most likely its answer.
 
 ## Rules that always hold
 Who may do what:
@@ -36,7 +36,7 @@ What the app promises:
 - A list's number is in its address, and its lines and values stay the same through reloads. If a value is no longer wanted, its line says "Don't send", but can still be ticked by someone who already has.
 - "Just now" is when the record reaches the server, so things that are recorded that way have to be entered in the order that they happened.
 - An older value is one that had been reported or sent, or had been wanted and then replaced, before the buoy's last different report.
-- A send explains a return if it was made after that different report, or was still waiting to take effect then.
+- A send of the older value explains a return if it was made between that different report and the return, or was still waiting to take effect at that report. It stops waiting once the buoy has reported its value, or been sent another.
 - The warning about a return ends when the buoy reports another value, or when someone marks it as looked into. The log goes on showing it.
 - A struck-out send or report stays in the log, and counts for nothing. Striking out can't be undone, so record the value again.
 - A setting's limits or choices can't be changed to leave out a value that's wanted on some buoy.

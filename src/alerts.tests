@@ -19,6 +19,10 @@ pub fn after_a_restart() -> Team {
   team
 }
 
+fn gone_back(team: Team) -> List<Text> {
+  team.omar.send(Server.alerts.of_buoy(team.id("Rockall"))).map(it => it.setting)
+}
+
 test "a buoy that has gone back is pointed out until someone looks into it" with test_tabs {
   play(() => {
     team = after_a_restart()
@@ -40,8 +44,30 @@ test "a send explains a report that's typed in for the same minute" {
     wait(1h)
     team.send("Rockall", "mode=steady", on_march(2, "09:30"))
     team.report("Rockall", "mode=steady", on_march(2, "09:30"))
-    alerts = team.omar.send(Server.alerts.of_buoy(team.id("Rockall")))
-    expect alerts.map(it => it.setting) == ["Interval"]
+    expect gone_back(team) == ["Interval"]
+  })
+}
+
+test "a return is found when each contact's send and report were typed in for one minute" {
+  play(() => {
+    team = Team()
+    for (values, clock) in [("every=30", "06:00"), ("every=10", "07:00")] {
+      team.send("Rockall", values, on_march(1, clock))
+      team.report("Rockall", values, on_march(1, clock))
+    }
+
+    expect gone_back(team).is_empty()
+    team.report("Rockall", "every=30")
+    expect gone_back(team) == ["Interval"]
+  })
+}
+
+test "a send that's known to have come after the report doesn't take the warning away" {
+  play(() => {
+    team = after_a_restart()
+    wait(each(1s, 59s))
+    team.send("Rockall", "every=30")
+    expect gone_back(team) == ["Interval"]
   })
 }
 

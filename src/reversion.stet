@@ -1,6 +1,7 @@
 // Finds where a buoy has gone back to an older value without being told to, as after a restart.
 import ./trail
 import ./trail { Entry, EntryNumber, Fact }
+import ./values { Value }
 
 // `report` is the first to show the older value again, and `previous` is the one before it.
 pub data Reversion { previous: Fact, report: Fact, is_reviewed: Bool }
@@ -45,27 +46,38 @@ fn between(previous: Fact, report: Fact, entries: [Entry]) -> Reversion? {
   Reversion { previous, report, is_reviewed: entries.any(it => it.act == :review(report.number)) }
 }
 
-// A value that used to be wanted counts too, since a buoy may have been launched with it.
 fn is_older_value(report: Fact, previous: Fact, entries: [Entry]) -> Bool {
-  logged = trail.reports(entries) + trail.sends(entries)
-  if logged.any(fact => fact.value == report.value and previous.is_after(fact)) { return true }
-
-  earlier = entries.filter(entry => entry.happened_at <= previous.at)
-  earlier.any(entry => entry.act == :want(report.value)) and trail.wanted(earlier) != report.value
+  trail.reports(entries).any(it => it.value == report.value and previous.is_after(it))
+    or trail.sends(entries).any(it => it.value == report.value and came_first(it, previous))
+    or was_replaced(report.value, entries.filter(entry => entry.happened_at <= previous.at))
 }
 
-// A send that's only known to the minute is put at that minute's end, so this allows for one.
+// A value that used to be wanted counts too, since a buoy may have been launched with it.
+fn was_replaced(value: Value, earlier: [Entry]) -> Bool {
+  first = earlier.filter(it => it.act == :want(value)).min_by(it => it.number) else return false
+  earlier.any(it => it.act is :want(next) and next != value and it.number > first.number)
+}
+
 fn was_asked_for(report: Fact, previous: Fact, entries: [Entry]) -> Bool {
   trail.sends(entries).any(send => {
     send.value == report.value
-      and send.at < report.at + 1m
-      and (send.at >= previous.at or was_still_pending(send, previous, entries))
+      and came_first(send, report)
+      and not is_spent(send, previous, entries)
   })
 }
 
 // A command can take effect late. But not once the buoy has shown its value, or been sent another.
-fn was_still_pending(send: Fact, until: Fact, entries: [Entry]) -> Bool {
+fn is_spent(send: Fact, until: Fact, entries: [Entry]) -> Bool {
   shown = trail.reports(entries).filter(report => report.value == send.value)
   replaced = trail.sends(entries).filter(other => other.value != send.value)
-  not (shown + replaced).any(fact => fact.is_after(send) and until.is_after(fact))
+  shown.any(report => came_first(send, report) and until.is_after(report))
+    or replaced.any(other => other.is_after(send) and came_first(other, until))
+}
+
+// A send and the buoy's answer are often typed in for one minute, so here such a send counts as the
+// earlier. Otherwise it would seem to be waiting still, and would explain a return long afterwards.
+fn came_first(send: Fact, report: Fact) -> Bool {
+  is_in_doubt = (send.is_backdated or report.is_backdated)
+    and send.at.round_down(1m) == report.at.round_down(1m)
+  is_in_doubt or report.is_after(send)
 }

@@ -19,6 +19,7 @@ test "a return to a value that the buoy once reported is found, for as long as i
 test "so is a return to one that was only sent, or only wanted" {
   expect found_after("send 30, send 10, report 10, report 30") == "10 to 30 in 4"
   expect found_after("want 30, want 10, report 10, report 30") == "10 to 30 in 4"
+  expect found_after("want 30, want 10, want 30, report 10, report 30") == "10 to 30 in 5"
 }
 
 test "a new value isn't a return, and nor is a send that didn't take" {

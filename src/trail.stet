@@ -28,8 +28,9 @@ pub data Entry {
   copied_from: EntryNumber? = none,
 } where happened_at <= recorded_at
 
-// A send or a report that hasn't been struck out.
-pub data Fact { number: EntryNumber, at: Moment, value: Value }
+// A send or a report that hasn't been struck out. If it's backdated, its time was typed in, and is
+// only known to the minute.
+pub data Fact { number: EntryNumber, at: Moment, value: Value, is_backdated: Bool }
 
 // Operators may record things in any order, so numbers only settle a tie.
 pub fn Fact.is_after(self, other: Fact) -> Bool {
@@ -100,7 +101,8 @@ pub fn reports(trail: [Entry]) -> List<Fact> {
 
 fn fact(entry: Entry, value: Value, struck: [EntryNumber]) -> Fact? {
   if struck.has(entry.number) { return none }
-  Fact { number: entry.number, at: entry.happened_at, value }
+  is_backdated = entry.happened_at < entry.recorded_at
+  Fact { number: entry.number, at: entry.happened_at, value, is_backdated }
 }
 
 pub fn latest(facts: [Fact]) -> Fact? { facts.max_by(it => (it.at, it.number)) }
