@@ -14,6 +14,21 @@ export query of_buoy(user: User, db: State, buoy_id: Text) -> List<Alert> {
 }
 
 pub fn among(standings: [Standing]) -> List<Alert> {
+  // There's a warning for each return that nobody has looked into, and for nothing else.
+  claim every it in standings {
+    if it.reversion is some(found) and not found.is_reviewed {
+      any alert in result {
+        alert.setting_id == it.setting.id and alert.reversion == found
+      }
+    }
+  }
+
+  claim every alert in result {
+    not alert.reversion.is_reviewed and any it in standings {
+      it.setting.id == alert.setting_id and it.reversion == alert.reversion
+    }
+  }
+
   standings.filter_map(it => {
     reversion = try it.reversion
     if reversion.is_reviewed { return none }

@@ -1,6 +1,6 @@
 // Whether a buoy is known to have the value that's wanted, and if not, why.
 import ./trail
-import ./trail { Entry, Fact }
+import ./trail { Entry, Fact, is_later, stands }
 import ./values { Value }
 
 pub type Status =
@@ -66,10 +66,6 @@ fn is_since(send: Fact, report: Fact?) -> Bool {
 // ## The rule, in terms of the log itself
 // These share nothing with the code above, so that a slip there can't change both.
 
-spec fn stands(entry: Entry, entries: [Entry]) -> Bool {
-  every other in entries { other.act != :strike(entry.number) }
-}
-
 // The report has this value, and any other value that has been sent was sent before it.
 spec fn confirms(report: Entry, value: Value, entries: [Entry]) -> Bool {
   report.act == :report(value) and stands(report, entries) and every send in entries {
@@ -91,11 +87,6 @@ spec fn is_undisputed(report: Entry, entries: [Entry]) -> Bool {
       is_later(report, other)
     }
   }
-}
-
-spec fn is_later(one: Entry, another: Entry) -> Bool {
-  one.happened_at > another.happened_at
-    or (one.happened_at == another.happened_at and one.number > another.number)
 }
 
 // The harm to avoid is that a buoy is trusted while it may be acting on another value. Whatever

@@ -82,6 +82,18 @@ pub fn struck_numbers(trail: [Entry]) -> List<EntryNumber> {
 }
 
 pub fn sends(trail: [Entry]) -> List<Fact> {
+  claim every it in result {
+    any entry in trail {
+      entry.act is :send(_) and stands(entry, trail) and it.is_from(entry)
+    }
+  }
+
+  claim every entry in trail {
+    if entry.act is :send(_) and stands(entry, trail) {
+      any it in result { it.is_from(entry) }
+    }
+  }
+
   struck = struck_numbers(trail)
   trail.filter_map(entry => if entry.act is :send(value) {
     fact(entry, value, struck)
@@ -91,6 +103,18 @@ pub fn sends(trail: [Entry]) -> List<Fact> {
 }
 
 pub fn reports(trail: [Entry]) -> List<Fact> {
+  claim every it in result {
+    any entry in trail {
+      entry.act is :report(_) and stands(entry, trail) and it.is_from(entry)
+    }
+  }
+
+  claim every entry in trail {
+    if entry.act is :report(_) and stands(entry, trail) {
+      any it in result { it.is_from(entry) }
+    }
+  }
+
   struck = struck_numbers(trail)
   trail.filter_map(entry => if entry.act is :report(value) {
     fact(entry, value, struck)
@@ -106,3 +130,30 @@ fn fact(entry: Entry, value: Value, struck: [EntryNumber]) -> Fact? {
 }
 
 pub fn latest(facts: [Fact]) -> Fact? { facts.max_by(it => (it.at, it.number)) }
+
+// ## Words for claims
+// No code uses these, so a slip above can't change them.
+
+pub spec fn stands(entry: Entry, entries: [Entry]) -> Bool {
+  every other in entries { other.act != :strike(entry.number) }
+}
+
+pub spec fn is_later(one: Entry, another: Entry) -> Bool {
+  one.happened_at > another.happened_at
+    or (one.happened_at == another.happened_at and one.number > another.number)
+}
+
+// A saved trail is like this, since an entry's number is part of its key.
+pub spec fn has_distinct_numbers(entries: [Entry]) -> Bool {
+  every one in entries {
+    every another in entries { one.number != another.number or one == another }
+  }
+}
+
+// The fact says just what the entry does.
+pub spec fn Fact.is_from(self, entry: Entry) -> Bool {
+  @number == entry.number
+    and @at == entry.happened_at
+    and @is_backdated == (entry.happened_at != entry.recorded_at)
+    and (entry.act == :send(@value) or entry.act == :report(@value))
+}
