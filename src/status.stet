@@ -1,6 +1,6 @@
 // Whether a buoy is known to have the value that's wanted, and if not, why.
 import ./trail
-import ./trail { Entry, Fact, is_later, stands }
+import ./trail { Entry, Fact, has_distinct_numbers, is_later, stands }
 import ./values { Value }
 
 pub type Status =
@@ -27,6 +27,8 @@ pub table Status.next_step(self) -> Step? {
 pub proof fn only_what_is_in_doubt_is_listed(entries: [Entry]) {
   spec is_in_doubt = trail.wanted(entries) is not none and status_of(entries) is not :confirmed
   claim (status_of(entries).next_step() is not none) == is_in_doubt
+  claim (status_of(entries).next_step() == :ask_for_report)
+    == (status_of(entries) is :awaiting_report)
 }
 
 pub fn status_of(entries: [Entry]) -> Status {
@@ -46,6 +48,27 @@ pub fn status_of(entries: [Entry]) -> Status {
   }
 
   claim (result is :nothing_wanted) == (trail.wanted(entries) is none)
+
+  // Otherwise, the status says what the buoy was last sent, unless it has reported since.
+  claim if trail.wanted(entries) is some(value) and result is not :confirmed {
+    every send in entries {
+      if send.act is :send(sent)
+          and is_unanswered(send, entries)
+          and is_last_send(send, entries)
+          and has_distinct_numbers(entries) {
+        result == if sent == value { Status.awaiting_report } else { Status.other_sent }
+      }
+    }
+  }
+
+  claim if result is :awaiting_report | :other_sent {
+    any send in entries { is_unanswered(send, entries) and is_last_send(send, entries) }
+  }
+
+  claim if result is :differs | :never_reported {
+    (result is :differs)
+      == any report in entries { report.act is :report(_) and stands(report, entries) }
+  }
 
   wanted = trail.wanted(entries) else return :nothing_wanted
   report = trail.latest(trail.reports(entries))
@@ -86,6 +109,20 @@ spec fn is_undisputed(report: Entry, entries: [Entry]) -> Bool {
     if other.act is :report(_) and other.act != report.act and stands(other, entries) {
       is_later(report, other)
     }
+  }
+}
+
+spec fn is_unanswered(send: Entry, entries: [Entry]) -> Bool {
+  send.act is :send(_) and stands(send, entries) and every report in entries {
+    if report.act is :report(_) and stands(report, entries) {
+      report.happened_at <= send.happened_at
+    }
+  }
+}
+
+spec fn is_last_send(send: Entry, entries: [Entry]) -> Bool {
+  every other in entries {
+    if other.act is :send(_) and stands(other, entries) { not is_later(other, send) }
   }
 }
 

@@ -10,6 +10,14 @@ pub type When = now | earlier(Minute)
 // both are in the same minute, the report can't confirm a setting that the send may have changed.
 pub fn of_report(when: When, now: Moment) -> Moment {
   claim if succeeds { result <= now }
+  claim match when {
+    :now => succeeds and result == now
+    :earlier(minute) => if start_of(minute) > now.micros() {
+      fails
+    } else {
+      succeeds and result.micros() == start_of(minute)
+    }
+  }
 
   :earlier(minute) = when else return now
   start = minute.day.start_of_day() + 1h * minute.clock.hour + 1m * minute.clock.minute
@@ -22,6 +30,19 @@ pub fn of_report(when: When, now: Moment) -> Moment {
 
 pub fn of_send(when: When, now: Moment) -> Moment {
   claim if succeeds { result <= now }
+  claim match when {
+    :now => succeeds and result == now
+    :earlier(minute) => if start_of(minute) > now.micros() {
+      fails
+    } else {
+      succeeds and result.micros() == min(start_of(minute) + 59_999_000, now.micros())
+    }
+  }
 
-  min(of_report(when, now) + 1m - 1ms, now)
+  min(of_report(when, now) + (1m - 1ms), now)
+}
+
+// In microseconds since 1970.
+spec fn start_of(minute: Minute) -> Int {
+  minute.day.start_of_day().micros() + (minute.clock.hour * 60 + minute.clock.minute) * 60_000_000
 }
