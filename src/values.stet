@@ -1,6 +1,7 @@
 // The kinds of value that a setting can have. Whatever is typed is saved in one standard spelling,
 // so that two values match just when their texts are equal.
 import unicode
+import ./numbers
 
 pub type Value = Text where not it.is_empty() and it.char_count() <= 200
 
@@ -32,7 +33,7 @@ pub fn Kind.read(self, typed: Str) -> Value {
   if text.is_empty() { fail BadValue { reason: "Enter a value." } }
   if text.has('\n') or text.has('\r') { fail BadValue { reason: "Keep a value to one line." } }
   spelling: Text = match self {
-    :number(_) => standard_number(text) else fail BadValue { reason: not_a_number }
+    :number(_) => numbers.standard(text) else fail BadValue { reason: not_a_number }
     :choice(choices) => choices.first_where(it => unicode.equals_no_case(it, text)) else text
     :text => text
   }
@@ -70,26 +71,8 @@ pub fn Kind.allowed_values(self) -> Text {
 
 // A missing limit is in order with anything.
 pub fn is_in_order(low: Value?, high: Value?) -> Bool {
-  (some(a), some(b)) = (low?.to_float(), high?.to_float()) else return true
-  a <= b
+  (some(a), some(b)) = (low, high) else return true
+  numbers.is_at_most(a, b)
 }
 
 const not_a_number = "Enter a plain number, such as 10 or 2.5, with no unit."
-
-// Drops a plus sign and any zeros that say nothing. This works on the digits, so it never rounds.
-fn standard_number(text: Str) -> Text? {
-  is_negative = text.starts_with("-")
-  unsigned = text.strip_prefix(if is_negative { "-" } else { "+" }) else text
-  (before_point, after_point) = unsigned.cut('.')
-  var whole = before_point, fraction = after_point else ""
-  all_digits = "{whole}{fraction}"
-  if all_digits.is_empty() or not all_digits.bytes.all(byte => byte.is_digit()) { return none }
-
-  while whole.strip_prefix("0") is some(rest) { whole = rest }
-  while fraction.strip_suffix("0") is some(rest) { fraction = rest }
-  if whole.is_empty() and fraction.is_empty() { return "0" }
-
-  sign = if is_negative { "-" } else { "" }
-  units = if whole.is_empty() { "0" } else { whole }
-  if fraction.is_empty() { "{sign}{units}" } else { "{sign}{units}.{fraction}" }
-}

@@ -40,3 +40,9 @@ test "a buoy may report what no engineer may want" {
   expect mode.read_wanted("Safe") fails e and e.reason == "Enter one of Burst, Steady."
   expect minutes.read_wanted("5") == "5" and minutes.read_wanted("120") == "120"
 }
+
+test "a value that's only just outside a limit isn't rounded into it" {
+  expect minutes.read_wanted(each("120.000000000000001", "4.9999999999999999")) fails BadValue {
+    ..,
+  }
+}
