@@ -2,6 +2,7 @@
 // so that two values match just when their texts are equal.
 import unicode
 import ./numbers
+import ./numbers { difference, is_number }
 
 pub type Value = Text where not it.is_empty() and it.char_count() <= 200
 
@@ -19,6 +20,11 @@ pub fn Kind.unit(self) -> Text {
 
 // Returns whether an old value would be read in the same way under `other`.
 pub fn Kind.means_the_same_as(self, other: Kind) -> Bool {
+  claim result
+    == (@unit() == other.unit()
+      and (self is :number(_)) == (other is :number(_))
+      and (self is :text) == (other is :text))
+
   match (self, other) {
     (:number(one), :number(another)) => one.unit == another.unit
     (:choice(_), :choice(_)) | (:text, :text) => true
@@ -29,6 +35,8 @@ pub fn Kind.means_the_same_as(self, other: Kind) -> Bool {
 // Reads a value that was sent or reported. It may be outside the limits or the choices, since a
 // log has to be able to say that a buoy did something wrong.
 pub fn Kind.read(self, typed: Str) -> Value {
+  claim if succeeds { @are_same(result, unicode.trim(typed)) }
+
   text = unicode.trim(typed)
   if text.is_empty() { fail BadValue { reason: "Enter a value." } }
   if text.has('\n') or text.has('\r') { fail BadValue { reason: "Keep a value to one line." } }
@@ -41,14 +49,35 @@ pub fn Kind.read(self, typed: Str) -> Value {
   Value.of(spelling) else fail BadValue { reason: "Keep a value to 200 characters." }
 }
 
+// Two typed values are saved as the same text just when they're the same value. A choice that the
+// setting doesn't list is saved as it was typed.
+pub proof fn same_values_match(kind: Kind, one: Str, another: Str) {
+  claim if kind.read(one) returns a and kind.read(another) returns b {
+    if a == b {
+      kind.are_same(unicode.trim(one), unicode.trim(another))
+    } else if kind.are_same(unicode.trim(one), unicode.trim(another)) {
+      kind is :choice(choices) and not choices.has(a)
+    }
+  }
+
+  if is_number(unicode.trim(one)) and is_number(unicode.trim(another)) {
+    numbers.equal_numbers_match(unicode.trim(one), unicode.trim(another))
+  }
+}
+
 // Reads a value that an engineer wants, which has to be one that the setting allows.
 pub fn Kind.read_wanted(self, typed: Str) -> Value {
+  claim if succeeds { @read(typed) == result and @has_within_limits(result) }
+  claim if @read(typed) returns read and @has_within_limits(read) { succeeds }
+
   value = @read(typed)
   if not @allows(value) { fail BadValue { reason: "Enter {@allowed_values()}." } }
   value
 }
 
 pub fn Kind.allows(self, value: Value) -> Bool {
+  claim result == @has_within_limits(value)
+
   match self {
     :number(scale) => is_in_order(scale.lowest, value) and is_in_order(value, scale.highest)
     :choice(choices) => choices.has(value)
@@ -71,8 +100,33 @@ pub fn Kind.allowed_values(self) -> Text {
 
 // A missing limit is in order with anything.
 pub fn is_in_order(low: Value?, high: Value?) -> Bool {
+  claim result == if low is some(a) and high is some(b) { is_at_most(a, b) } else { true }
+
   (some(a), some(b)) = (low, high) else return true
   numbers.is_at_most(a, b)
 }
 
 const not_a_number = "Enter a plain number, such as 10 or 2.5, with no unit."
+
+// ## The rules, for claims
+
+spec fn Kind.are_same(self, one: Str, another: Str) -> Bool {
+  match self {
+    :number(_) => is_number(one) and is_number(another) and difference(one, another) == 0
+    :choice(_) => unicode.equals_no_case(one, another)
+    :text => one == another
+  }
+}
+
+pub spec fn Kind.has_within_limits(self, value: Value) -> Bool {
+  match self {
+    :number(scale) => (if scale.lowest is some(lowest) { is_at_most(lowest, value) })
+      and (if scale.highest is some(highest) { is_at_most(value, highest) })
+    :choice(choices) => any choice in choices { choice == value }
+    :text => true
+  }
+}
+
+spec fn is_at_most(one: Str, another: Str) -> Bool {
+  is_number(one) and is_number(another) and difference(one, another) <= 0
+}
