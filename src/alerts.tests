@@ -1,5 +1,6 @@
 import test_tabs { css }
 import server/scenarios { wait }
+import ./history
 import ./main { play }
 import ./people { invited }
 import ./standing { column }
@@ -68,6 +69,17 @@ test "a send that's known to have come after the report doesn't take the warning
     wait(each(1s, 59s))
     team.send("Rockall", "every=30")
     expect gone_back(team) == ["Interval"]
+  })
+}
+
+test "a return to a choice that the setting doesn't list is found, whatever its case" {
+  play(() => {
+    team = Team()
+    for mode in ["SAFE", "burst", "safe"] { team.report("Rockall", "mode={mode}") }
+    expect gone_back(team) == ["Mode"]
+    events = team.omar.send(Server.history.of_buoy(team.id("Rockall"), none, 10)).events
+    expect events.map(it => it.items[0].value else "") == ["safe", "burst", "SAFE"]
+    expect events.map(it => it.items[0].remark) == [some(:gone_back), none, none]
   })
 }
 

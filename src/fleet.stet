@@ -47,8 +47,8 @@ fn summarize(user: User, db: State, id: Str, settings: Map<Text, Setting>) -> Bu
   var standings = List<Standing>(), list_number = 0
   for setting_id, setting in settings {
     entries = db.trail(user, id, setting_id)
-    standings.push(Standing(db, setting_id, setting, entries))
     list_number = max(list_number, trail.last_number(entries))
+    standings.push(Standing(db, setting_id, setting, entries))
   }
 
   open_alerts = alerts.among(standings)

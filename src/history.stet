@@ -2,6 +2,7 @@
 import server/backend { User }
 import ./account
 import ./reversion
+import ./spelling
 import ./state { Setting, State }
 import ./trail
 import ./trail { Act, Entry, EntryNumber }
@@ -31,14 +32,21 @@ export query of_buoy(user: User, db: State, buoy_id: Text, only: Text?, count: S
   var settings = db.all_settings(user)
   settings.retain((id, _) => only is none or id == only)
   trails = Map.of(settings.keys(), id => (id, db.trail(user, buoy_id, id)))
+  unified = Map.of(settings.keys(), id => (id, spelling.unified(settings[id].kind, trails[id])))
 
   var events = events_in(db, trails)
   has_more = events.size > count
   events.truncate(min(count, events.size))
   for edit event in events {
     for setting_id, setting in settings {
-      entry = trails[setting_id].first_where(it => it.number == event.number) else continue
-      event.items.push(item_for(setting_id, setting, entry, trails[setting_id]))
+      at = trails[setting_id].find_where(it => it.number == event.number) else continue
+      event.items.push(Item {
+        setting_id,
+        setting: setting.name,
+        unit: setting.kind.unit(),
+        value: value_of(trails[setting_id][at], trails[setting_id]),
+        remark: remark_on(unified[setting_id][at], unified[setting_id]),
+      })
     }
   }
 
@@ -73,25 +81,13 @@ table kind_of(act: Act) -> EventKind {
   :review(_) => :review
 }
 
-fn item_for(setting_id: Str, setting: Setting, entry: Entry, entries: [Entry]) -> Item {
-  Item {
-    setting_id,
-    setting: setting.name,
-    unit: setting.kind.unit(),
-    value: match entry.act {
-      :strike(number) | :review(number) =>
-        value_in(entries.first_where(it => it.number == number)?.act)
-      else => value_in(entry.act)
-    },
-    remark: remark_on(entry, entries),
+fn value_of(entry: Entry, entries: [Entry]) -> Text? {
+  subject = match entry.act {
+    :strike(number) | :review(number) => try entries.first_where(it => it.number == number)
+    else => entry
   }
-}
 
-fn value_in(act: Act?) -> Text? {
-  match act {
-    some(:want(some(value)) | :send(value) | :report(value)) => value
-    else => none
-  }
+  Text(try subject.act.value())
 }
 
 fn remark_on(entry: Entry, entries: [Entry]) -> Remark? {

@@ -6,6 +6,7 @@ import ./account
 import ./catalog { SettingInfo }
 import ./reversion
 import ./reversion { Reversion }
+import ./spelling
 import ./state { Setting, State }
 import ./status
 import ./status { Status }
@@ -31,7 +32,13 @@ export query of_buoy(user: User, db: State, buoy_id: Text) -> List<Standing> {
   db.all_settings(user).map((id, setting) => Standing(db, id, setting, db.trail(user, buoy_id, id)))
 }
 
-pub fn Standing.new(db: State, setting_id: Str, setting: Setting, entries: [Entry]) -> Standing {
+pub fn Standing.new(
+  db: State,
+  setting_id: Str,
+  setting: Setting,
+  take logged: List<Entry>,
+) -> Standing {
+  entries = spelling.unified(setting.kind, logged)
   Standing {
     setting: SettingInfo(setting_id, setting),
     status: status.status_of(entries),

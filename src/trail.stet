@@ -17,6 +17,13 @@ pub type Act =
   // Someone has looked into why the report that has this number shows an older value.
   | review(EntryNumber)
 
+pub fn Act.value(self) -> read Value? {
+  match self {
+    :want(some(value)) | :send(value) | :report(value) => value
+    else => none
+  }
+}
+
 pub data Entry {
   number: EntryNumber,
   act: Act,

@@ -4,6 +4,7 @@ import ./catalog { SettingDetails }
 import ./main { play }
 import ./people { invited }
 import ./team { Team }
+import ./standing
 
 with scenarios
 
@@ -82,5 +83,18 @@ test "a setting that's in a log can be renamed, but keeps its meaning" {
       and e.message.contains("can't be deleted")
     renamed = SettingDetails { ..was, name: "Period", lowest: "10" }
     expect team.erin.send(Server.catalog.change(id, Edit.of(was, renamed))) == renamed
+  })
+}
+
+test "a report confirms a choice that's added or respelled later, whatever its case" {
+  play(() => {
+    team = Team()
+    team.report("Rockall", "mode={each("SAFE", "burst")}")
+    reported = team.omar.send(Server.standing.of_buoy(team.id("Rockall")))[1].reported?.value
+    was = copy team.erin.send(Server.catalog.list())[1].details
+    now = SettingDetails { ..was, choices: "Burst, Steady, Safe" }
+    _ = team.erin.send(Server.catalog.change(team.id("mode"), Edit.of(was, now)))
+    team.want("Rockall", "mode={reported else ""}")
+    expect team.statuses("Rockall")[1] is :confirmed
   })
 }
