@@ -43,6 +43,16 @@ export query overview(user: User, db: State) -> Fleet {
 }
 
 fn summarize(user: User, db: State, id: Str, settings: Map<Text, Setting>) -> BuoySummary {
+  // The figures count this buoy's own settings, each by its status.
+  claim if succeeds {
+    result.marks.map(mark => mark.status) == settings.entry_list()
+        .map(it => Standing(db, it.key, it.value, db.trail(user, id, it.key)).status)
+      and result.to_send
+        == result.marks.count(it => it.status is :other_sent | :differs | :never_reported)
+      and result.to_ask_about == result.marks.count(it => it.status is :awaiting_report)
+      and (result.condition is :gone_back) == not result.alerts.is_empty()
+  }
+
   buoy = db.buoy(user, id)
   var standings = List<Standing>(), list_number = 0
   for setting_id, setting in settings {

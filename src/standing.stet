@@ -38,11 +38,23 @@ pub fn Standing.new(
   setting: Setting,
   take logged: List<Entry>,
 ) -> Standing {
+  spec compared = spelling.unified(setting.kind, old logged)
+  claim result.setting.id == setting_id
+  claim result.status == status.status_of(compared)
+  claim result.reversion == reversion.current(compared)
+  claim result.wanted?.value == trail.wanted(old logged)
+  claim if result.wanted is some(wish) {
+    trail.last_want(old logged) is some(entry)
+      and entry.number == wish.number
+      and entry.act.value() == wish.value
+  }
+
+  wanted = wish_in(db, logged)
   entries = spelling.unified(setting.kind, logged)
   Standing {
     setting: SettingInfo(setting_id, setting),
     status: status.status_of(entries),
-    wanted: wish_in(db, entries),
+    wanted,
     sent: trail.latest(trail.sends(entries)),
     reported: trail.latest(trail.reports(entries)),
     reversion: reversion.current(entries),
