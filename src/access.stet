@@ -83,12 +83,22 @@ pub fn State.remove_setting(edit self, id: Str) {
 }
 
 fn State.is_logged(self, setting_id: Str) -> Bool {
+  claim result == any key: EntryKey { key.1 == setting_id and @log.row(key) is not none }
+
   @log.count_by(it => it.setting, setting_id) > 0
 }
 
 // ## The log
 
 pub fn State.trail(self, _reader: User, buoy_id: Str, setting_id: Str) -> List<Entry> {
+  claim if @is_valid() {
+    every entry: Entry {
+      result.has(entry) == (@logged(buoy_id, setting_id, entry.number) == entry)
+    }
+  }
+
+  claim if @is_valid() { trail.has_distinct_numbers(result) }
+
   @log.all().under((buoy_id, setting_id)).values()
 }
 
@@ -104,6 +114,16 @@ pub fn State.entry(
 }
 
 pub fn State.has_reached(self, number: EntryNumber) -> Bool { 0 <= number <= @last_number }
+
+fn State.is_log_filed(self) -> Bool {
+  claim if result { @is_valid() }
+
+  for row in @log.all() {
+    if row.value().number != row.key().2 or not @settings.has(row.key().1) { return false }
+  }
+
+  true
+}
 
 // What the entries that are recorded together have in common.
 pub data Stamp {
@@ -138,4 +158,41 @@ pub fn State.add_entry(
   }
 
   @log.insert((buoy_id, setting_id, stamp.number), entry)
+}
+
+// ## Words for claims
+
+pub spec fn State.logged(self, buoy_id: Text, setting_id: Text, number: EntryNumber) -> Entry? {
+  @log.row((buoy_id, setting_id, number))
+}
+
+pub spec fn State.defined(self, setting_id: Text) -> Setting? { @settings.row(setting_id) }
+
+// `State.invariants` shows that whatever is saved is like this.
+pub spec fn State.is_valid(self) -> Bool {
+  every key: EntryKey {
+    if @log.row(key) is some(entry) { entry.number == key.2 and @settings.row(key.1) is not none }
+  }
+}
+
+pub proof fn a_new_state_is_valid() { claim State {}.is_valid() }
+
+// `State.rules` shows that each change leaves a state that follows the one before.
+pub spec fn State.follows(self, earlier: State) -> Bool {
+  @last_number >= earlier.last_number and every key: EntryKey {
+    if earlier.log.row(key) is some(entry) {
+      @log.row(key) == entry
+        and if earlier.settings.row(key.1) is some(was) {
+          @settings.row(key.1) is some(now) and now.kind.means_the_same_as(was.kind)
+        }
+    } else {
+      @log.row(key) is none or key.2 > earlier.last_number
+    }
+  }
+}
+
+// So does any number of changes.
+pub proof fn following_carries_on(first: State, second: State, third: State) {
+  require second.follows(first) and third.follows(second)
+  claim third.follows(first)
 }

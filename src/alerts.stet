@@ -10,6 +10,10 @@ import ./state { Note, State }
 pub data Alert { key setting_id: Text, setting: Text, unit: Text, reversion: Reversion }
 
 export query of_buoy(user: User, db: State, buoy_id: Text) -> List<Alert> {
+  claim if succeeds {
+    every alert in result { db.defined(alert.setting_id) is not none }
+  }
+
   among(standing.of_buoy(user, db, buoy_id))
 }
 

@@ -28,6 +28,22 @@ pub data Standing {
 pub Standing is fields.Fields
 
 export query of_buoy(user: User, db: State, buoy_id: Text) -> List<Standing> {
+  // It has each setting, as that stands in this buoy's log.
+  claim if succeeds {
+    every it in result {
+      db.defined(it.setting.id) is some(setting)
+        and it == Standing(db, it.setting.id, setting, db.trail(user, buoy_id, it.setting.id))
+    }
+  }
+
+  claim if succeeds {
+    every id: Text {
+      if db.defined(id) is not none {
+        any it in result { it.setting.id == id }
+      }
+    }
+  }
+
   _ = db.buoy(user, buoy_id)
   db.all_settings(user).map((id, setting) => Standing(db, id, setting, db.trail(user, buoy_id, id)))
 }

@@ -10,6 +10,7 @@ import server/saved_state { Tx }
 import server/store
 import ./roles
 import ./roles { Role }
+import ./trail
 import ./trail { Act, Entry, EntryNumber }
 import ./values { Kind }
 
@@ -155,5 +156,17 @@ pub State is saved_state.Stored {
     kept_listed_values =
       tx.keeps_rule("a send from a list has the value that was on it", sent_as_listed)
     proved require kept_listed_values
+
+    if not tx.skips_proof {
+      proved require after.follows(before)
+    }
+  }
+
+  // A start has an empty `before`, so it tests all the rows that another release saved. After that,
+  // each change is proved to keep them valid.
+  fn invariants(before: State, after: State, edit checks: saved_state.Checks) {
+    is_filed = before.log.size() > 0 or after.is_log_filed()
+    checks.guard_rule("each entry is saved under its number, and a setting that exists", is_filed)
+    proved require if before.is_valid() and checks.have_passed() { after.is_valid() }
   }
 }

@@ -111,3 +111,16 @@ test "a send from a list has the value that was on it" {
   expect may_send("10", 2) and may_send("60", 3)
   expect not may_send("60", 2) and not may_send("30", 1) and not may_send("10", 9)
 }
+
+// Returns whether a server would start on rows that another release left like this.
+fn may_start(make_edit: fn(edit State)) -> Bool {
+  var saved = sample_state()
+  make_edit(edit saved)
+  saved.is_log_filed()
+}
+
+test "each entry is saved under its number, and a setting that exists" {
+  expect may_start(db => add(edit db, entry(:send("10"))))
+  expect not may_start(db => db.log.insert(("b", "s", 2), entry(:send("10"))))
+  expect not may_start(db => db.settings.remove("s"))
+}
