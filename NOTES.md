@@ -31,7 +31,7 @@ What the app promises:
 - "Latest" and "since" go by when a thing happened, and not by when it was recorded. Of two reports with the same time, the one that was recorded last counts.
 - A report may cover only some settings, and says nothing about the rest.
 - A wanted value has to be within the setting's limits. A send or a report needn't be, since it records what happened.
-- Numbers are compared by value, so 10 and 10.0 match. Choices ignore case, even those that the setting doesn't list, and other text has to match exactly. If a buoy's log has a choice in several spellings, its table shows the wanted one, or else the first.
+- Numbers are compared by value, so 10 and 10.0 match. Choices ignore case, even those that the setting doesn't list, and other text has to match exactly. If a buoy's log has a choice in several spellings, its table shows the wanted one, or else just one of them.
 - A contact list says to send a setting, unless the wanted value was the last thing sent and no report has come since. Then it says to ask for a report.
 - A list's number is in its address, and its lines and values stay the same through reloads. If a value is no longer wanted, its line says "Don't send", but can still be ticked by someone who already has.
 - "Just now" is when the record reaches the server, so things that are recorded that way have to be entered in the order that they happened.

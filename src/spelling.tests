@@ -2,7 +2,7 @@ import ./trail { story }
 
 const mode = Kind.choice(["Burst", "Steady"])
 
-test "a choice gets the wanted spelling, or else its first" {
+test "a choice gets the wanted spelling, or else the one that sorts first" {
   expect unified(mode, story("want burst, report SAFE, send safe, report BURST, want Burst"))
     == story("want Burst, report SAFE, send SAFE, report Burst, want Burst")
 }

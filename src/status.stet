@@ -81,6 +81,35 @@ pub fn status_of(entries: [Entry]) -> Status {
   }
 }
 
+pub proof fn order_is_ignored(one: [Entry], another: [Entry]) {
+  require has_distinct_numbers(one) and trail.are_same_entries(one, another)
+  claim status_of(one) == status_of(another)
+
+  trail.order_is_ignored(one, another)
+  prove every entry in one { stands(entry, one) == stands(entry, another) }
+  prove every entry in one {
+    is_latest_report(entry, one) == is_latest_report(entry, another)
+      and is_undisputed(entry, one) == is_undisputed(entry, another)
+      and is_unanswered(entry, one) == is_unanswered(entry, another)
+      and is_last_send(entry, one) == is_last_send(entry, another)
+  }
+
+  value = trail.wanted(one) else return
+  prove every entry in one {
+    confirms(entry, value, one) == confirms(entry, value, another)
+  }
+
+  prove every entry in one {
+    if confirms(entry, value, one) and is_latest_report(entry, one) { is_undisputed(entry, one) }
+  }
+
+  prove (status_of(one) is :confirmed) == (status_of(another) is :confirmed)
+  prove if status_of(one) is :awaiting_report | :other_sent { status_of(another) == status_of(one) }
+  prove if status_of(another) is :awaiting_report | :other_sent {
+    status_of(another) == status_of(one)
+  }
+}
+
 // If they have the same time, the report may have come first.
 fn is_since(send: Fact, report: Fact?) -> Bool {
   if report is some(known) { send.at >= known.at } else { true }

@@ -80,6 +80,12 @@ pub proof fn only_a_want_changes_what_is_wanted(trail: [Entry], added: Entry) {
   claim if added.act is not :want(_) { wanted(trail + [added]) == wanted(trail) }
 }
 
+pub proof fn order_is_ignored(one: [Entry], another: [Entry]) {
+  require has_distinct_numbers(one) and are_same_entries(one, another)
+  claim has_distinct_numbers(another) and last_want(one) == last_want(another)
+  claim wanted(one) == wanted(another)
+}
+
 pub fn struck_numbers(trail: [Entry]) -> List<EntryNumber> {
   claim every number: EntryNumber {
     result.has(number) == any entry in trail { entry.act == :strike(number) }
@@ -155,6 +161,10 @@ pub spec fn has_distinct_numbers(entries: [Entry]) -> Bool {
   every one in entries {
     every another in entries { one.number != another.number or one == another }
   }
+}
+
+pub spec fn are_same_entries(one: [Entry], another: [Entry]) -> Bool {
+  every entry: Entry { one.has(entry) == another.has(entry) }
 }
 
 // The fact says just what the entry does.
