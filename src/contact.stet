@@ -5,8 +5,10 @@
 import calls
 import fields
 import server/backend { Tx, User }
+import ./spelling
 import ./standing { Standing }
 import ./state { Note, State }
+import ./status
 import ./timing
 import ./timing { When }
 import ./trail
@@ -34,14 +36,44 @@ export query latest(user: User, db: State, buoy_id: Text) -> EntryNumber {
 }
 
 export query list(user: User, db: State, buoy_id: Text, number: EntryNumber) -> ContactList {
+  // It has a line for each setting that was wanted and not confirmed at that number, and no others.
+  claim if succeeds {
+    every id: Text {
+      (any line in result.lines { line.listed.setting.id == id })
+        == was_in_doubt(user, db, buoy_id, id, number)
+    }
+  }
+
+  claim if succeeds { result.lines.all_distinct(line => line.listed.setting.id) }
+  claim if succeeds {
+    every line in result.lines { line.is_right(user, db, buoy_id, number) }
+  }
+
   _ = db.buoy(user, buoy_id)
   if not db.has_reached(number) { fail calls.not_found("There's no such list.") }
 
   var lines = List<Line>(), is_missing_one = false
-  for id, setting in db.all_settings(user) {
+  settings = db.all_settings(user)
+  prove every id: Text { settings.get(id) == db.defined(id) }
+  for id, setting in settings {
+    invariant every line in lines { line.is_right(user, db, buoy_id, number) }
+    invariant every line in lines {
+      was_in_doubt(user, db, buoy_id, line.listed.setting.id, number)
+        and not _rest.has(line.listed.setting.id)
+    }
+
+    invariant every done, _ in settings {
+      if not _rest.has(done) and was_in_doubt(user, db, buoy_id, done, number) {
+        any line in lines { line.listed.setting.id == done }
+      }
+    }
+
+    invariant lines.all_distinct(line => line.listed.setting.id)
+
     entries = db.trail(user, buoy_id, id)
     listed = Standing(db, id, setting, trail.as_of(entries, number))
     current = Standing(db, id, setting, entries)
+    prove (listed.status.next_step() is not none) == was_in_doubt(user, db, buoy_id, id, number)
     if listed.status.next_step() is not none {
       lines.push(Line { todo: todo_for(listed, current), listed, current })
     } else if current.status.next_step() is not none {
@@ -56,6 +88,13 @@ export query list(user: User, db: State, buoy_id: Text, number: EntryNumber) -> 
 }
 
 fn todo_for(listed: Standing, current: Standing) -> Todo {
+  // Nobody is told to send a value that's no longer wanted, or that the job is done when it isn't.
+  claim (result is :out_of_date) == (current.wanted?.value != listed.wanted?.value)
+  claim if result is not :out_of_date {
+    (result is :done) == (current.status is :confirmed | :nothing_wanted)
+      and (result is :ask_for_report) == (current.status is :awaiting_report)
+  }
+
   if current.wanted?.value != listed.wanted?.value { return :out_of_date }
   match current.status.next_step() {
     some(:send) => :send
@@ -86,4 +125,21 @@ export mutation record_sent(
       else fail calls.invalid("That value was never on this buoy's list.")
     db.add_entry(stamp, buoy_id, setting_id, :send(value), copied_from: want)
   }
+}
+
+// ## What a list promises
+
+spec fn was_in_doubt(user: User, db: State, buoy_id: Text, id: Text, number: EntryNumber) -> Bool {
+  db.defined(id) is some(setting)
+    and status.status_of(
+      spelling.unified(setting.kind, trail.as_of(db.trail(user, buoy_id, id), number))
+    ) is not :confirmed | :nothing_wanted
+}
+
+spec fn Line.is_right(self, user: User, db: State, buoy_id: Text, number: EntryNumber) -> Bool {
+  id = @listed.setting.id
+  db.defined(id) is some(setting)
+    and @listed == Standing(db, id, setting, trail.as_of(db.trail(user, buoy_id, id), number))
+    and @current == Standing(db, id, setting, db.trail(user, buoy_id, id))
+    and @todo == todo_for(@listed, @current)
 }

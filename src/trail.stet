@@ -48,6 +48,10 @@ pub fn last_number(trail: [Entry]) -> EntryNumber { trail.map(entry => entry.num
 
 // Returns the trail as it was when `number` had just been recorded.
 pub fn as_of(trail: [Entry], number: EntryNumber) -> List<Entry> {
+  claim every entry: Entry {
+    result.has(entry) == (trail.has(entry) and entry.number <= number)
+  }
+
   trail.filter(entry => entry.number <= number)
 }
 
