@@ -168,6 +168,8 @@ pub spec fn State.logged(self, buoy_id: Text, setting_id: Text, number: EntryNum
 
 pub spec fn State.defined(self, setting_id: Text) -> Setting? { @settings.row(setting_id) }
 
+pub spec fn State.next_number(self) -> Int { @last_number + 1 }
+
 // `State.invariants` shows that whatever is saved is like this.
 pub spec fn State.is_valid(self) -> Bool {
   every key: EntryKey {

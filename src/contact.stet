@@ -2,12 +2,14 @@
 //
 // A list is worked out from the log as it was at one entry's number, which is in its address. So it
 // doesn't change under an operator who is working through it, even if the page is reloaded.
+part contact_proof
+
 import calls
 import fields
 import server/backend { Tx, User }
 import ./spelling
 import ./standing { Standing }
-import ./state { Note, State }
+import ./state { EntryKey, Note, State }
 import ./status
 import ./timing
 import ./timing { When }
@@ -49,6 +51,12 @@ export query list(user: User, db: State, buoy_id: Text, number: EntryNumber) -> 
     every line in result.lines { line.is_right(user, db, buoy_id, number) }
   }
 
+  claim if succeeds {
+    every id: Text {
+      if db.defined(id) is not none { db.trail(user, buoy_id, id) returns _ }
+    }
+  }
+
   _ = db.buoy(user, buoy_id)
   if not db.has_reached(number) { fail calls.not_found("There's no such list.") }
 
@@ -66,6 +74,10 @@ export query list(user: User, db: State, buoy_id: Text, number: EntryNumber) -> 
       if not _rest.has(done) and was_in_doubt(user, db, buoy_id, done, number) {
         any line in lines { line.listed.setting.id == done }
       }
+    }
+
+    invariant every done, _ in settings {
+      if not _rest.has(done) { db.trail(user, buoy_id, done) returns _ }
     }
 
     invariant lines.all_distinct(line => line.listed.setting.id)
@@ -116,14 +128,38 @@ export mutation record_sent(
   when: When,
   note: Note,
 ) {
+  claim if succeeds {
+    every tick in ticks { tick.is_logged_in(db, old db, buoy_id) }
+  }
+
+  // Nothing else is logged.
+  claim every key: EntryKey {
+    db.logged(key.0, key.1, key.2) == (old db).logged(key.0, key.1, key.2)
+      or (key.0 == buoy_id
+        and key.2 == (old db).next_number()
+        and any tick in ticks { tick.setting_id == key.1 })
+  }
+
   state.permit(tx, :record)
   if ticks.is_empty() { fail calls.invalid("Tick the settings that you sent.") }
 
   stamp = db.new_stamp(tx, note, timing.of_send(when, tx.now))
-  for setting_id, want in Map.of(ticks, tick => (tick.setting_id, tick.want)) {
-    :want(some(value)) = db.entry(user, buoy_id, setting_id, want).act
+  for done, tick in ticks {
+    invariant every it in ticks[..done] { it.is_logged_in(db, old db, buoy_id) }
+    invariant every key: EntryKey {
+      db.logged(key.0, key.1, key.2) == (old db).logged(key.0, key.1, key.2)
+        or (key.0 == buoy_id
+          and key.2 == stamp.number
+          and any it in ticks[..done] { it.setting_id == key.1 })
+    }
+
+    if ticks[..done].any(it => it.setting_id == tick.setting_id) {
+      fail calls.invalid("A setting is ticked twice.")
+    }
+
+    :want(some(value)) = db.entry(user, buoy_id, tick.setting_id, tick.want).act
       else fail calls.invalid("That value was never on this buoy's list.")
-    db.add_entry(stamp, buoy_id, setting_id, :send(value), copied_from: want)
+    db.add_entry(stamp, buoy_id, tick.setting_id, :send(value), copied_from: tick.want)
   }
 }
 
@@ -139,7 +175,13 @@ spec fn was_in_doubt(user: User, db: State, buoy_id: Text, id: Text, number: Ent
 spec fn Line.is_right(self, user: User, db: State, buoy_id: Text, number: EntryNumber) -> Bool {
   id = @listed.setting.id
   db.defined(id) is some(setting)
-    and @listed == Standing(db, id, setting, trail.as_of(db.trail(user, buoy_id, id), number))
-    and @current == Standing(db, id, setting, db.trail(user, buoy_id, id))
+    and @listed.is_of(id, setting, trail.as_of(db.trail(user, buoy_id, id), number))
+    and @current.is_of(id, setting, db.trail(user, buoy_id, id))
     and @todo == todo_for(@listed, @current)
+}
+
+// The new entry is a send of the value that the tick names.
+spec fn Tick.is_logged_in(self, after: State, before: State, buoy_id: Text) -> Bool {
+  before.logged(buoy_id, @setting_id, @want)?.act is some(:want(some(value)))
+    and after.logged(buoy_id, @setting_id, before.next_number())?.act == :send(value)
 }

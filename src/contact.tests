@@ -168,3 +168,29 @@ test "neither a list nor a tick can be made up" {
       and e.kind is :not_found
   })
 }
+
+test "two ticks for one setting are refused, so that neither is quietly dropped" {
+  play(() => {
+    team = Team()
+    for values in ["every=10", "every=60"] { team.want("Rockall", values) }
+    ticks = [1, 2].map(want => Tick { setting_id: team.id("every"), want })
+    expect team.omar.send(Server.contact.record_sent(team.id("Rockall"), ticks, :now, "")) fails e
+      and e.message == "A setting is ticked twice."
+    expect interval(team).sent is none
+  })
+}
+
+test "a line that was ticked before an engineer's change keeps its value too" with test_tabs {
+  play(() => {
+    team = Team()
+    team.want("Rockall", "every=10")
+    tab = open_list(team)
+    tab.click("Select Interval")
+    team.want("Rockall", "every=60 mode=burst")
+    wait(5s)
+    expect tab.is_visible("erin now wants 60 min.")
+    tab.click("Record 1 as sent")
+    expect interval(team).sent?.value == "10"
+    expect team.statuses("Rockall") == [:other_sent, :never_reported, :nothing_wanted]
+  })
+}

@@ -64,7 +64,9 @@ fn Spellings.of(entries: [Entry]) -> Spellings {
   }
 
   var used = List<Value>()
-  for entry in entries {
+  for done, entry in entries {
+    invariant used.size <= done
+
     if entry.act.value() is some(value) and not used.has(value) { used.push(value) }
   }
 

@@ -32,7 +32,7 @@ export query of_buoy(user: User, db: State, buoy_id: Text) -> List<Standing> {
   claim if succeeds {
     every it in result {
       db.defined(it.setting.id) is some(setting)
-        and it == Standing(db, it.setting.id, setting, db.trail(user, buoy_id, it.setting.id))
+        and it.is_of(it.setting.id, setting, db.trail(user, buoy_id, it.setting.id))
     }
   }
 
@@ -54,16 +54,7 @@ pub fn Standing.new(
   setting: Setting,
   take logged: List<Entry>,
 ) -> Standing {
-  spec compared = spelling.unified(setting.kind, old logged)
-  claim result.setting.id == setting_id
-  claim result.status == status.status_of(compared)
-  claim result.reversion == reversion.current(compared)
-  claim result.wanted?.value == trail.wanted(old logged)
-  claim if result.wanted is some(wish) {
-    trail.last_want(old logged) is some(entry)
-      and entry.number == wish.number
-      and entry.act.value() == wish.value
-  }
+  claim result.is_of(setting_id, setting, old logged)
 
   wanted = wish_in(db, logged)
   entries = spelling.unified(setting.kind, logged)
@@ -87,4 +78,13 @@ fn wish_in(db: State, entries: [Entry]) -> Wish? {
     author: account.name_of(db, entry.author_id),
     reason: entry.note,
   }
+}
+
+// Its status, its return and its wanted value are those of this trail.
+pub spec fn Standing.is_of(self, setting_id: Text, setting: Setting, entries: [Entry]) -> Bool {
+  @setting.id == setting_id
+    and @status == status.status_of(spelling.unified(setting.kind, entries))
+    and @reversion == reversion.current(spelling.unified(setting.kind, entries))
+    and @wanted?.value == trail.wanted(entries)
+    and if @wanted is some(wish) { trail.last_want(entries)?.number == wish.number }
 }

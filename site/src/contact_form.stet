@@ -67,6 +67,10 @@ table todo_label(todo: Todo) -> Str {
 }
 
 fn tick_for(line: Line) -> Tick? {
+  // It names the value that ListedValue draws, and not the one that's wanted by now.
+  claim result?.want == line.listed.wanted?.number
+  claim if result is some(tick) { tick.setting_id == line.listed.setting.id }
+
   Tick { setting_id: line.listed.setting.id, want: try line.listed.wanted?.number }
 }
 
