@@ -157,6 +157,34 @@ pub State is saved_state.Stored {
       tx.keeps_rule("a send from a list has the value that was on it", sent_as_listed)
     proved require kept_listed_values
 
+    wants_fit = log.all_changes(before.log, (key, _, entry) => {
+      some(:want(some(value))) = entry?.act else return true
+      settings.get(key.1) is some(setting) and setting.kind.allows(value)
+    })
+
+    kept_wants = tx.keeps_rule("a newly wanted value is within its setting's limits", wants_fit)
+    proved require kept_wants
+
+    limits_fit = settings.all_changes(before.settings, (id, _, now) => {
+      setting = now else return true
+      buoys.all().keys().all(buoy_id => {
+        value = trail.wanted(log.all().under((buoy_id, id)).values()) else return true
+        setting.kind.allows(value)
+      })
+    })
+
+    tx.guard_rule("a setting's limits leave out no value that's wanted", limits_fit)
+
+    // A mark for a number that's still to come would hide a record that nobody has seen.
+    marks_fit = log.all_changes(before.log, (key, _, entry) => match entry?.act {
+      some(:strike(number)) =>
+        before.log.get((key.0, key.1, number))?.act is some(:send(_) | :report(_))
+      some(:review(number)) => before.log.get((key.0, key.1, number))?.act is some(:report(_))
+      else => true
+    })
+
+    tx.guard_rule("only what's already in the log is struck out or looked into", marks_fit)
+
     if not tx.skips_proof {
       proved require after.follows(before)
     }

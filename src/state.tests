@@ -30,8 +30,7 @@ fn add(edit db: State, unnumbered: Entry) {
 }
 
 // Returns whether the rules let Ann make this edit, if she has this role.
-fn is_allowed(role: Role, make_edit: fn(edit State)) -> Bool {
-  before = sample_state()
+fn is_allowed(role: Role, make_edit: fn(edit State), before: State = sample_state()) -> Bool {
   var after = copy before, tx = saved_state.fake_tx("ann", Moment.epoch(), role.rank())
   make_edit(edit after)
   saved_state.run_rules(before, after, edit tx)
@@ -110,6 +109,40 @@ fn may_send(value: Value, copied_from: EntryNumber) -> Bool {
 test "a send from a list has the value that was on it" {
   expect may_send("10", 2) and may_send("60", 3)
   expect not may_send("60", 2) and not may_send("30", 1) and not may_send("10", 9)
+}
+
+const up_to_60 = Setting { ..interval, kind: :number(Scale { highest: "60" }) }
+
+test "a newly wanted value is within its setting's limits" {
+  for (value, is_within) in [(Value("60"), true), (Value("61"), false)] {
+    // It's replaced at once, so that only this rule can refuse it.
+    expect is_within == is_allowed(:engineer, db => {
+      db.settings.put("s", up_to_60)
+      add(edit db, entry(:want(value)))
+      add(edit db, entry(:want(none)))
+    })
+  }
+}
+
+test "a setting's limits leave out no value that's wanted" {
+  for (value, is_within) in [(Value("60"), true), (Value("61"), false)] {
+    var before = sample_state()
+    add(edit before, entry(:want(value)))
+    expect is_allowed(:engineer, db => db.settings.put("s", up_to_60), before: before) == is_within
+  }
+}
+
+test "only what's already in the log is struck out or looked into" {
+  var before = sample_state()
+  add(edit before, entry(:send("10")))
+  add(edit before, entry(:want("10")))
+  numbers = [1, 2, 3, 4, 5]
+  expect numbers.filter(
+    it => is_allowed(:admin, db => add(edit db, entry(:strike(it))), before: before)
+  ) == [1, 2]
+  expect numbers.filter(
+    it => is_allowed(:admin, db => add(edit db, entry(:review(it))), before: before)
+  ) == [1]
 }
 
 // Returns whether a server would start on rows that another release left like this.
