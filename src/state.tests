@@ -4,6 +4,8 @@ import ./values { Scale, Value }
 
 const interval = Setting { name: "Interval", code: "every", about: "", kind: :number(Scale {}) }
 
+pub fn empty_state() -> State { State {} }
+
 fn sample_state() -> State {
   var sample = State {}
   sample.buoys.insert("b", Buoy { name: "Rockall 1", location: "" })

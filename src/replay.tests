@@ -1,0 +1,99 @@
+// A plain model of one setting on one buoy, which shares no code with the server. It puts what
+// happened in order, and plays it through from the start as a person would read a logbook.
+import ./status { Status }
+
+// A value, apart from how it's spelled.
+pub type Level = Int where 0 <= it <= 2
+
+pub type Deed = want(Level?) | send(Level) | report(Level)
+
+// A typed `second` is the start of its minute. No minute has both typed and exact times.
+pub data Happening {
+  number: Int,
+  deed: Deed,
+  second: Int,
+  is_typed: Bool = false,
+  is_struck: Bool = false,
+  is_reviewed: Bool = false,
+}
+
+pub data Outcome {
+  wanted: Level? = none,
+  sent: Level? = none,
+  reported: Level? = none,
+  reported_at: Int? = none,
+  sent_since: List<Level> = [],
+  // The numbers of all the reports that showed a return, and of the one that still holds.
+  returns: List<Int> = [],
+  current_return: Int? = none,
+  has_warning: Bool = false,
+}
+
+pub fn Outcome.status(self) -> Status {
+  wanted = @wanted else return :nothing_wanted
+  if @reported == wanted and @sent_since.count(it => it != wanted) == 0 { return :confirmed }
+  if @sent_since.last() == wanted { return :awaiting_report }
+  if not @sent_since.is_empty() { return :other_sent }
+  if @reported is none { :never_reported } else { :differs }
+}
+
+pub fn replay(happenings: [Happening]) -> Outcome {
+  standing = happenings.filter(it => not it.is_struck)
+  var outcome = Outcome {}
+
+  // For a status, a send counts as later than a report with the same time.
+  for it in standing.sorted_by(it => (it.second, it.deed is :send(_), it.number)) {
+    match it.deed {
+      :want(level) => outcome.wanted = level
+      :send(level) => {
+        outcome.sent = level
+        outcome.sent_since.push(level)
+      }
+      :report(level) => {
+        outcome.reported = level
+        outcome.reported_at = it.second
+        outcome.sent_since.clear()
+      }
+    }
+  }
+
+  find_returns(standing, edit outcome)
+  outcome
+}
+
+// For a return, a send counts as earlier than a report that's typed in for the same minute.
+fn place_among_ties(it: Happening) -> Int {
+  if it.deed is :want(_) or (it.deed is :send(_) and it.is_typed) { 0 } else { 1 }
+}
+
+fn find_returns(happenings: [Happening], edit outcome: Outcome) {
+  var wanted: Level? = none, reported: Level? = none, waiting: Level? = none
+  var known = List<Level>(), older = List<Level>(), expected = List<Level>()
+  for it in happenings.sorted_by(it => (it.second, place_among_ties(it), it.number)) {
+    match it.deed {
+      :want(level) => {
+        if wanted is some(replaced) and level != replaced { known.push(replaced) }
+        wanted = level
+      }
+      :send(level) => {
+        known.push(level)
+        expected.push(level)
+        waiting = level
+      }
+      :report(level) => {
+        if reported != level {
+          is_return = older.has(level) and not expected.has(level)
+          if is_return { outcome.returns.push(it.number) }
+          outcome.current_return = if is_return { it.number } else { none }
+          outcome.has_warning = is_return and not it.is_reviewed
+        }
+
+        if waiting == level { waiting = none }
+        reported = level
+        known.push(level)
+        older = known
+        expected = if waiting is some(sent) { [sent] } else { [] }
+      }
+    }
+  }
+}
