@@ -1,5 +1,6 @@
 // A plain model of one setting on one buoy, which shares no code with the server. It puts what
 // happened in order, and plays it through from the start as a person would read a logbook.
+import ./contact { Todo }
 import ./status { Status }
 
 // A value, apart from how it's spelled.
@@ -35,6 +36,11 @@ pub fn Outcome.status(self) -> Status {
   if @sent_since.last() == wanted { return :awaiting_report }
   if not @sent_since.is_empty() { return :other_sent }
   if @reported is none { :never_reported } else { :differs }
+}
+
+pub fn Outcome.todo(self) -> Todo {
+  if @status() is :confirmed | :nothing_wanted { return :done }
+  if @sent_since.last() == @wanted { :ask_for_report } else { :send }
 }
 
 pub fn replay(happenings: [Happening]) -> Outcome {

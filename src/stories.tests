@@ -9,12 +9,21 @@ import ./buoys
 import ./buoys { BuoyDetails }
 import ./catalog
 import ./catalog { SettingDetails }
+import ./contact
+import ./contact { Tick, Todo }
+import ./fleet
+import ./fleet { Condition }
+import ./history
+import ./history { Remark }
 import ./records
 import ./records { Recording, TypedValue }
 import ./replay { Deed, Happening, Level, Outcome, replay }
 import ./roles { Role }
+import ./rollout
+import ./rollout { Target }
 import ./standing
 import ./state { State, empty_state }
+import ./status { Status }
 import ./timing { Minute, When }
 import ./wanted
 
@@ -40,6 +49,10 @@ type Move =
   | report_now(Which, Values)
   | strike(Which, Which, u8)
   | review(Which)
+  | want_on_both(Which, Level, seen_on_faroe: Level?)
+  | open_list(Which)
+  | tick(u8, Ago)
+  | retire_or_restore_faroe
   | wait_a_second
   | wait_ten_minutes
 
@@ -60,6 +73,9 @@ const spellings: List<List<Text>> = [["5", "10", "30"], ["burst", "steady", "saf
 
 const start = Moment.from_seconds(1_800_000_000)
 
+// A list that's open on an operator's screen, and how its settings stood when it was opened.
+data OpenList { buoy: Which, number: Int, outcomes: List<Outcome> }
+
 type Story {
   db: State,
   buoy_ids: List<Text> = [],
@@ -67,6 +83,8 @@ type Story {
   // The rest is the model's.
   second: Int = 0,
   number: Int = 0,
+  is_faroe_retired: Bool = false,
+  lists: List<OpenList> = [],
   logs: List<List<List<Happening>>> = [[[], []], [[], []]],  // by buoy, and then by setting
 }
 
@@ -158,6 +176,10 @@ fn Story.make(edit self, move: Move) {
     :report_now(buoy, values) => @record(buoy, values, :just_now)
     :strike(buoy, setting, pick) => @strike(buoy, setting, pick)
     :review(buoy) => @review(buoy)
+    :want_on_both(setting, level, seen_on_faroe) => @want_on_both(setting, level, seen_on_faroe)
+    :open_list(buoy) => @open_list(buoy)
+    :tick(pick, ago) => @tick(pick, ago)
+    :retire_or_restore_faroe => @retire_or_restore_faroe()
     :wait_a_second => @second += 1
     :wait_ten_minutes => @second += 600
   }
@@ -232,6 +254,67 @@ fn Story.review(edit self, buoy: Which) {
   }
 }
 
+// The engineer's screen is up to date for Rockall, but may not be for Faroe.
+fn Story.want_on_both(edit self, setting: Which, level: Level, seen_on_faroe: Level?) {
+  (on_faroe, on_rockall) = (@outcome(0, setting).wanted, @outcome(1, setting).wanted)
+  targets = [(1, on_rockall), (0, seen_on_faroe)].map(((buoy, seen)) => Target {
+    buoy_id: @buoy_ids[buoy],
+    was: seen.map(it => Text(spellings[setting][it])),
+  })
+
+  (setting_id, value) = (copy @setting_ids[setting], @typed(setting, level))
+  is_saved = change(edit @db, @second, :engineer, (edit db, edit tx) => {
+    rollout.want_on_each(ann(), edit db, edit tx, setting_id, targets, value, "")
+  })
+
+  expect is_saved == (level != 2 and (on_faroe == seen_on_faroe or on_faroe == level))
+  if not is_saved { return }
+  @number += 1
+  for buoy in 0..2 {
+    if @outcome(buoy, setting).wanted != level { @note(buoy, setting, :want(level)) }
+  }
+}
+
+fn Story.open_list(edit self, buoy: Which) {
+  number = contact.latest(ann(), @db, @buoy_ids[buoy])
+  @lists.push(OpenList { buoy, number, outcomes: [0, 1].map(it => @outcome(buoy, it)) })
+}
+
+// Ticks every line of a list, which may have been opened long ago.
+fn Story.tick(edit self, pick: u8, ago: Ago) {
+  if @lists.is_empty() { return }
+  open = copy @lists[Int(pick) % @lists.size]
+  (buoy_id, when) = (copy @buoy_ids[open.buoy], @when(ago))
+  ticks = contact.list(ann(), @db, buoy_id, open.number).lines.map(line => Tick {
+    setting_id: line.listed.setting.id,
+    want: line.listed.wanted?.number else panic("each line has a value"),
+  })
+
+  is_saved = change(edit @db, @second, :operator, (edit db, edit tx) => {
+    contact.record_sent(ann(), edit db, edit tx, buoy_id, ticks, when, "")
+  })
+
+  expect is_saved == open.outcomes.any(it => it.todo() is not :done)
+  if is_saved { @number += 1 }
+  for setting, then in open.outcomes {
+    if then.todo() is not :done and then.wanted is some(level) {
+      @note(open.buoy, setting, :send(level), ago)
+    }
+  }
+}
+
+fn Story.retire_or_restore_faroe(edit self) {
+  was = BuoyDetails { name: "Faroe", location: "", is_retired: @is_faroe_retired }
+  (buoy_id, edited) =
+    (copy @buoy_ids[0], Edit.of(was, BuoyDetails { ..was, is_retired: not was.is_retired }))
+  is_saved = change(edit @db, @second, :engineer, (edit db, edit tx) => {
+    _ = buoys.change(ann(), edit db, edit tx, buoy_id, edited)
+  })
+
+  expect is_saved
+  @is_faroe_retired = not @is_faroe_retired
+}
+
 // ## What the screens have to say
 
 fn Story.check_table(self, buoy: Which) {
@@ -249,11 +332,125 @@ fn Story.check_table(self, buoy: Which) {
   }
 }
 
-test "every screen agrees with the model after every move" (moves: [Move; 40]) {
-  set_time_limit(3m)
+fn Story.check_fleet(self) {
+  shown = fleet.overview(ann(), @db)
+  active: List<Which> = if @is_faroe_retired { [1] } else { [0, 1] }
+  expect shown.active.map(it => it.id) == active.map(it => @buoy_ids[it])
+  expect shown.retired.size == 2 - active.size
+  for row, buoy in active {
+    (summary, outcomes) = (shown.active[row], [0, 1].map(it => @outcome(buoy, it)))
+    expect summary.marks.map(it => it.status) == outcomes.map(it => it.status())
+    expect summary.to_send == outcomes.count(it => it.todo() is :send)
+    expect summary.to_ask_about == outcomes.count(it => it.todo() is :ask_for_report)
+    expect summary.alerts.size == outcomes.count(it => it.has_warning)
+    expect summary.condition == condition_of(outcomes)
+    expect summary.last_report
+      == outcomes.filter_map(it => it.reported_at).max().map(it => start + 1s * it)
+    expect summary.list_number == contact.latest(ann(), @db, summary.id)
+  }
+
+  for setting in 0..2 {
+    rows = rollout.of_setting(ann(), @db, @setting_ids[setting]).rows
+    expect rows.map(it => it.standing.status) == active.map(it => @outcome(it, setting).status())
+  }
+}
+
+fn condition_of(outcomes: [Outcome]) -> Condition {
+  if outcomes.any(it => it.has_warning) { return :gone_back }
+  if outcomes.any(it => it.todo() is :send) { return :needs_sending }
+  if outcomes.any(it => it.todo() is :ask_for_report) { return :awaiting_report }
+  if outcomes.any(it => it.wanted is not none) { :confirmed } else { :nothing_wanted }
+}
+
+fn Story.check_list(self, open: OpenList) {
+  shown = contact.list(ann(), @db, @buoy_ids[open.buoy], open.number)
+  listed = [Todo.send, :ask_for_report].flat_map(
+    todo => [0, 1].filter(it => open.outcomes[it].todo() == todo)
+  )
+  expect shown.lines.map(it => it.listed.setting.id) == listed.map(it => @setting_ids[it])
+  for row, setting in listed {
+    (line, then, now) = (shown.lines[row], open.outcomes[setting], @outcome(open.buoy, setting))
+    expect level_of(setting, line.listed.wanted?.value) == then.wanted
+    expect line.todo == if now.wanted == then.wanted { now.todo() } else { :out_of_date }
+    expect line.current.status == now.status()
+  }
+
+  expect shown.is_outdated == [0, 1].any(setting => {
+    now = @outcome(open.buoy, setting)
+    if listed.has(setting) {
+      now.wanted != open.outcomes[setting].wanted
+    } else {
+      now.todo() is not :done
+    }
+  })
+}
+
+fn Story.check_log(self, buoy: Which, setting: Which) {
+  events = history.of_buoy(ann(), @db, @buoy_ids[buoy], @setting_ids[setting], 1000).events
+  (log, outcome) = (@logs[buoy][setting], @outcome(buoy, setting))
+  expect events.count(it => it.kind is :strike) == log.count(it => it.is_struck)
+  expect events.count(it => it.kind is :review) == log.count(it => it.is_reviewed)
+  expect events.count(it => it.kind is :want | :send | :report) == log.size
+  for it in log {
+    item = events.first_where(event => event.number == it.number)?.items[0]
+      else panic("nothing leaves the log")
+    wanted_then = replay(log.filter(other => other.second <= it.second)).wanted
+    expected: (Level?, Remark?) = match it.deed {
+      :want(level) => (level, none)
+      :send(level) | :report(level) if it.is_struck => (level, :struck_out)
+      :send(level) if wanted_then is not none and wanted_then != level => (level, :not_wanted)
+      :report(level) if outcome.returns.has(it.number) => (level, :gone_back)
+      :send(level) | :report(level) => (level, none)
+    }
+
+    expect level_of(setting, item.value) == expected.0 and item.remark == expected.1
+  }
+}
+
+fn play_story(moves: [Move]) {
   var story = Story()
   for move in moves {
     story.make(move)
     for buoy in 0..2 { story.check_table(buoy) }
+    for open in story.lists { story.check_list(open) }
+    story.check_fleet()
   }
+
+  for buoy in 0..2 {
+    for setting in 0..2 { story.check_log(buoy, setting) }
+  }
+}
+
+test "every screen agrees with the model after every move" (moves: [Move; 40]) {
+  set_time_limit(3m)
+  play_story(moves)
+}
+
+// A return takes several records of one setting, which the stories above seldom have.
+type Record =
+  | send(Level, Ago)
+  | report(Level, Ago)
+  | report_now(Level)
+  | want(Level)
+  | strike(u8)
+  | review
+  | wait
+
+table on_one_setting(record: Record, setting: Which) -> Move {
+  :send(level, ago)   | _ => :send(1, only(setting, level), ago)
+  :report(level, ago) | _ => :report(1, only(setting, level), ago)
+  :report_now(level)  | _ => :report_now(1, only(setting, level))
+  :want(level)        | _ => :want(1, only(setting, level))
+  :strike(pick)       | _ => :strike(1, setting, pick)
+  :review             | _ => :review(1)
+  :wait               | _ => :wait_ten_minutes
+}
+
+fn only(setting: Which, level: Level) -> Values {
+  if setting == 0 { :first(level) } else { :second(level) }
+}
+
+test "so it does when one setting is busy" (setting: Which, busy: [Record; 16]) {
+  set_time_limit(3m)
+  play_story(busy.map(record => on_one_setting(record, setting)))
 }
