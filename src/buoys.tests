@@ -29,3 +29,15 @@ test "nobody else is offered that, or can do it" with test_tabs {
       and e.message.starts_with("Only an engineer")
   })
 }
+
+test "a buoy isn't changed from a screen that's behind" {
+  play(() => {
+    (erin, _) = invited("erin", :engineer)
+    was = BuoyDetails { name: "Rockall", location: "" }
+    id = erin.send(Server.buoys.add(was))
+    moved = erin.send(Server.buoys.change(id, Edit.of(was, BuoyDetails { ..was, location: "57N" })))
+    retiring = Server.buoys.change(id, Edit.of(was, BuoyDetails { ..was, is_retired: true }))
+    expect erin.send(retiring) fails e and e.code == "changed_elsewhere"
+    expect erin.send(Server.buoys.one(id)) == moved
+  })
+}

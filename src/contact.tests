@@ -2,9 +2,10 @@ import calls { ExportCall }
 import tasks
 import test_tabs { BrowserTab, css }
 import server/scenarios { kill, start, wait }
+import ./history
 import ./main { play }
 import ./standing { column }
-import ./team { Team }
+import ./team { Team, on_march }
 
 with scenarios
 
@@ -192,5 +193,28 @@ test "a line that was ticked before an engineer's change keeps its value too" wi
     tab.click("Record 1 as sent")
     expect interval(team).sent?.value == "10"
     expect team.statuses("Rockall") == [:other_sent, :never_reported, :nothing_wanted]
+  })
+}
+
+test "a tick can be backdated, and only what's still to send is copied" with test_tabs {
+  play(() => {
+    team = Team()
+    team.want("Rockall", "every=10 mode=burst relay=north")
+    tab = open_list(team)
+    team.report("Rockall", "every=30 mode=burst", on_march(1, "08:30"))
+    wait(5s)
+    tab.click("Select Interval")
+    tab.click("Earlier")
+    tab.type("Date in UTC", "2027-03-01")
+    tab.type("Time in UTC", "08:00")
+    tab.type("Note on the send", "By radio")
+    tab.click("Record 1 as sent")
+
+    // The report came after that send, so it didn't take.
+    expect column(tab, 3) == ["Send", "Done", "Send"]
+    tab.click("Copy what to send")
+    expect tab.copied() == "every=10\nrelay=north"
+    events = team.omar.send(Server.history.of_buoy(team.id("Rockall"), none, 10)).events
+    expect events.last()?.note == "By radio"
   })
 }

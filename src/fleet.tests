@@ -95,3 +95,20 @@ test "an empty fleet says how to begin" with test_tabs {
     expect invited("vic").0.open_tab("/").has_text(css("main"), "An engineer still has to add")
   })
 }
+
+test "each buoy that has gone back gets a warning, which names all of its settings" with test_tabs {
+  play(() => {
+    team = after_a_restart()
+    team.report("Rockall", "mode=steady")
+    for values in ["relay=north", "relay=south", "relay=north"] { team.report("Faroe", values) }
+    tab = team.omar.open_tab("/")
+    expect tab.texts(css(".stats dd"))[3] == "2"
+    expect tab.texts(css(".gone-back a")) == ["Faroe", "Rockall"]
+    expect tab.texts(css(".gone-back li")).map(it => Text(it.cut(' ').0))
+      == ["Relay", "Interval", "Mode"]
+
+    tab.click("Mark Rockall as looked into")
+    tab.click("Save")
+    expect tab.texts(css(".gone-back a")) == ["Faroe"]
+  })
+}

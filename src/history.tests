@@ -110,3 +110,18 @@ test "only an operator strikes out, only once, and never what is wanted" {
     expect team.wanted("Rockall")[0] == "10"
   })
 }
+
+test "several values are struck out together, or none is" {
+  play(() => {
+    team = Team()
+    team.want("Rockall", "every=10 mode=burst")
+    team.report("Rockall", "every=10 mode=burst")
+    (rockall, both) = (team.id("Rockall"), [team.id("every"), team.id("mode")])
+    one_too_many = Set.of(both[..] + [team.id("relay")])
+    expect team.omar.send(Server.records.strike(rockall, 2, one_too_many, "Faroe's")) fails e
+      and e.kind is :not_found
+    expect team.statuses("Rockall")[..2] == [:confirmed, :confirmed]
+    team.omar.send(Server.records.strike(rockall, 2, Set.of(both), "Faroe's"))
+    expect team.statuses("Rockall")[..2] == [:never_reported, :never_reported]
+  })
+}

@@ -23,7 +23,6 @@ import ./rollout
 import ./rollout { Target }
 import ./standing
 import ./state { State, empty_state }
-import ./status { Status }
 import ./timing { Minute, When }
 import ./wanted
 

@@ -1,5 +1,6 @@
 import tasks
 import server/scenarios
+import ./buoys { BuoyDetails }
 import ./catalog { SettingDetails }
 import ./main { play }
 import ./people { invited }
@@ -96,5 +97,19 @@ test "a report confirms a choice that's added or respelled later, whatever its c
     _ = team.erin.send(Server.catalog.change(team.id("mode"), Edit.of(was, now)))
     team.want("Rockall", "mode={reported else ""}")
     expect team.statuses("Rockall")[1] is :confirmed
+  })
+}
+
+test "a value that's wanted on a retired buoy has to stay allowed too" {
+  play(() => {
+    team = Team()
+    team.want("Rockall", "every=10")
+    buoy = team.erin.send(Server.buoys.one(team.id("Rockall")))
+    retiring = Edit.of(buoy, BuoyDetails { ..buoy, is_retired: true })
+    _ = team.erin.send(Server.buoys.change(team.id("Rockall"), retiring))
+    was = copy team.erin.send(Server.catalog.list())[0].details
+    narrowing = Edit.of(was, SettingDetails { ..was, lowest: "15" })
+    expect team.erin.send(Server.catalog.change(team.id("every"), narrowing)) fails e
+      and e.message.starts_with("10 is wanted on Rockall")
   })
 }
