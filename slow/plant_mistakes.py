@@ -1,0 +1,115 @@
+#!/usr/bin/env python3
+# Plants one mistake at a time in a copy of the project, and fails unless the named check notices.
+# Run it from the project's top. Give it a word to plant only the mistakes whose titles have that.
+import pathlib, shutil, subprocess, sys, tempfile
+
+# Each has a title, its file, the right code, the wrong code, and the stet command that has to fail.
+MISTAKES = [
+    # Like the five that got through when the app was built.
+    ("a send typed for the report's minute explains nothing", "src/reversion.stet",
+     "is_in_doubt or report.is_after(send)", "(is_in_doubt and send.at <= report.at) or report.is_after(send)",
+     "test src/alerts.tests"),
+    ("the totals count buoys", "site/src/fleet_screen.stet",
+     "buoys.sum(it => it.to_ask_about)", "buoys.count(it => it.to_ask_about > 0)", "test src/fleet.tests"),
+    ("a buoy's last report is its oldest", "src/fleet.stet",
+     "it.reported?.at).max()", "it.reported?.at).min()", "test src/fleet.tests"),
+    ("a send is judged by what's wanted now", "src/history.stet",
+     "trail.wanted(entries.filter(it => it.happened_at <= entry.happened_at))", "trail.wanted(entries)",
+     "test src/history.tests"),
+    ("a setting that differs gives the wrong reason", "site/src/words.stet",
+     "standing.sent?.value == standing.wanted?.value", "standing.sent is none", "test src/standing.tests"),
+
+    # That the proofs have to find.
+    ("any send of a value explains a return", "src/reversion.stet",
+     "not is_spent(send, previous, entries)", "(send.number > 0 or not is_spent(send, previous, entries))", "prove"),
+    ("any review covers every return", "src/reversion.stet",
+     "it.act == :review(report.number)", "it.act is :review(_)", "prove"),
+    ("a list follows later entries", "src/contact.stet",
+     "Standing(db, id, setting, trail.as_of(entries, number))", "Standing(db, id, setting, entries)", "prove"),
+    ("a tick names the newest wanted value", "site/src/contact_form.stet",
+     "try line.listed.wanted?.number", "try line.current.wanted?.number", "prove"),
+    ("negative numbers sort backwards", "src/numbers.stet",
+     "b.padded(width) <= a.padded(width)", "a.padded(width) <= b.padded(width)", "prove"),
+    ("a rollout ignores the limits", "src/rollout.stet", "kind.read_wanted(value)", "kind.read(value)", "prove"),
+
+    # That the generated stories have to find.
+    ("stories: a struck-out report counts", "src/trail.stet",
+     "if struck.has(entry.number) {", "if struck.has(entry.number) and entry.act is :send(_) {",
+     "test --thorough src/stories.tests"),
+    ("stories: a send that was replaced still waits", "src/reversion.stet",
+     "other.is_after(send) and came_first(other, until)", "other.number < 0 and came_first(other, until)",
+     "test --thorough src/stories.tests"),
+    ("stories: looking into a return marks the wrong report", "src/alerts.stet",
+     ":review(alert.reversion.report.number)", ":review(alert.reversion.previous.number)",
+     "test --thorough src/stories.tests"),
+    ("stories: a list doesn't say that it's missing a setting", "src/contact.stet",
+     "is_missing_one = true", "is_missing_one = lines.size > 0", "test --thorough src/stories.tests"),
+    ("stories: a list's number leaves out a setting", "src/contact.stet",
+     "numbers.max() else 0", "numbers.last() else 0", "test --thorough src/stories.tests"),
+    ("stories: a typed send is put at its minute's start", "src/contact.stet",
+     "timing.of_send(when, tx.now)", "timing.of_report(when, tx.now)", "test --thorough src/stories.tests"),
+
+    # That the rest of the tests have to find.
+    ("a rollout overwrites another's change", "src/rollout.stet",
+     "if old_value != target.was {", "if old_value is none and target.was is not none {", "test src/races.tests"),
+    ("new limits leave out a wanted value", "src/catalog.stet",
+     "is some(value) and not kind.allows(value)", "is some(value) and not kind.allows(value) and buoy.is_retired",
+     "test src/races.tests"),
+    ("a buoy's details are overwritten", "src/buoys.stet",
+     "details = edited.over(one(user, db, id))",
+     "details = edited.over(one(user, db, id)) catch _ { one(user, db, id) }", "test src/buoys.tests"),
+    ("a list's send ignores its typed time", "site/src/contact_form.stet",
+     "record_sent(buoy_id, @ticks, form)", 'record_sent(buoy_id, @ticks, :now, "")', "test src/contact.tests"),
+    ("a list's copy has what's done", "site/src/contact_screen.stet",
+     "if line.todo is :send {", "if line.todo is :send | :done {", "test src/contact.tests"),
+    ("a retired buoy's wanted value is left outside the limits", "src/catalog.stet",
+     "is some(value) and not kind.allows(value)", "is some(value) and not kind.allows(value) and not buoy.is_retired",
+     "test src/wanted.tests"),
+    ("a line shows the newest wanted value", "site/src/contact_form.stet",
+     "wish = line.listed.wanted else return", "wish = line.current.wanted else return", "test src/contact.tests"),
+    ("a send typed by hand is put at its minute's start", "src/records.stet",
+     "timing.of_send(recording.when", "timing.of_report(recording.when", "test src/records.tests"),
+    ("warnings: the fleet's screen shows one at most", "site/src/fleet_screen.stet",
+     "if not buoy.alerts.is_empty() {",
+     "if buoy.id == @fleet.active.first_where(it => not it.alerts.is_empty())?.id {", "test src/fleet.tests"),
+    ("warnings: each names only its first setting", "site/src/gone_back.stet",
+     "for alert in alerts {", "for alert in alerts[..1] {", "test src/fleet.tests"),
+    ("warnings: their total counts settings", "site/src/fleet_screen.stet",
+     "buoys.count(it => it.condition is :gone_back)", "buoys.sum(it => it.alerts.size)", "test src/fleet.tests"),
+    ("a strike stops after its first setting", "src/records.stet",
+     ":strike(number))", ":strike(number))\n    if setting_ids.size > 1 { return }", "test src/history.tests"),
+]
+
+
+def stet(command, folder):
+    return subprocess.run(["stet", *command.split()], cwd=folder, capture_output=True).returncode
+
+
+def outcome(folder, name, right, wrong, command):
+    file = folder / name
+    original = file.read_text()
+    if original.count(right) != 1:
+        return "OUT OF DATE"
+    if stet(command, folder) != 0:
+        return "FAILS ALREADY"
+    file.write_text(original.replace(right, wrong))
+    try:
+        if stet("check", folder) != 0:
+            return "DOESN'T COMPILE"
+        return "GOT THROUGH" if stet(command, folder) == 0 else "caught"
+    finally:
+        file.write_text(original)
+
+
+with tempfile.TemporaryDirectory() as temporary:
+    folder = pathlib.Path(temporary)
+    for name in subprocess.check_output(["git", "ls-files"], text=True).splitlines():
+        (folder / name).parent.mkdir(parents=True, exist_ok=True)
+        shutil.copy(name, folder / name)
+
+    outcomes = []
+    for title, *mistake in MISTAKES:
+        if all(word in title for word in sys.argv[1:]):
+            outcomes.append(outcome(folder, *mistake))
+            print(f"{outcomes[-1]:16} {title}", flush=True)
+    sys.exit(0 if set(outcomes) == {"caught"} else 1)
