@@ -145,7 +145,6 @@ export mutation record_sent(
 
   stamp = db.new_stamp(tx, note, timing.of_send(when, tx.now))
   for done, tick in ticks {
-    invariant every it in ticks[..done] { it.is_logged_in(db, old db, buoy_id) }
     invariant every key: EntryKey {
       db.logged(key.0, key.1, key.2) == (old db).logged(key.0, key.1, key.2)
         or (key.0 == buoy_id

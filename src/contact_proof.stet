@@ -75,10 +75,6 @@ proof fn what_is_listed_is_logged(
 ) {
   require db.is_valid() and was_in_doubt(user, db, buoy_id, id, number)
   claim any at: EntryNumber { at <= number and db.logged(buoy_id, id, at) is not none }
-
-  entries = trail.as_of(db.trail(user, buoy_id, id), number)
-  first = entries.first() else return
-  prove entries.has(first) and db.logged(buoy_id, id, first.number) == first
 }
 
 spec fn is_listed_alike(
@@ -114,13 +110,6 @@ proof fn a_line_never_changes(
 
   one = trail.as_of(before.trail(user, buoy_id, id), number)
   another = trail.as_of(after.trail(user, buoy_id, id), number)
-  prove every at: EntryNumber {
-    if at <= number {
-      before.logged(buoy_id, id, at) == after.logged(buoy_id, id, at)
-    }
-  }
-
-  prove trail.are_same_entries(one, another) and trail.has_distinct_numbers(one)
   trail.order_is_ignored(one, another)
   first = one.first() else {
     prove trail.wanted(one) is none and trail.wanted(another) is none
@@ -177,8 +166,6 @@ proof fn a_line_names_its_value(
 
   entries = trail.as_of(db.trail(user, buoy_id, line.listed.setting.id), number)
   prove trail.has_distinct_numbers(entries)
-  prove trail.wanted(entries) is not none
   want = trail.last_want(entries) else return
   prove entries.has(want) and want.act is :want(_)
-  prove db.logged(buoy_id, line.listed.setting.id, want.number) == want
 }

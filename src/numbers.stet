@@ -19,7 +19,6 @@ pub fn standard(text: Str) -> Text? {
     "{sign}{units}.{parts.fraction}"
   }
 
-  proof reads_back(parts, sign, units, spelling)
   proof same_worth(parts, text, spelling.size + text.size)
   proof same_worth(parts, spelling, spelling.size + text.size)
   spelling

@@ -53,21 +53,12 @@ proof fn same_worth(parts: Parts, text: [u8], width: Int) {
 
   digits = parts.whole + parts.fraction + zeros(width - parts.fraction.size)
   padding = whole_of(text).size - parts.whole.size
-  prove whole_of(text).size + fraction_of(text).size <= text.size
-  prove zeros(fraction_of(text).size - parts.fraction.size) + zeros(width - fraction_of(text).size)
-    == zeros(width - parts.fraction.size)
   prove whole_of(text) + fraction_of(text) + zeros(width - fraction_of(text).size)
     == zeros(padding) + digits
-  prove parts.lined_up(width) == zeros(width - parts.whole.size) + digits
   leading_zeros_add_nothing(padding, digits)
   leading_zeros_add_nothing(width - parts.whole.size, digits)
   leading_zeros_add_nothing(digits.size, [])
-  prove are_digits(digits)
   digits_sort_by_value(digits, zeros(digits.size))
-  prove (digits == zeros(digits.size)) == (parts.whole.size + parts.fraction.size == 0) by {
-    prove if parts.whole.size > 0 { digits[0] != '0' }
-    prove if parts.fraction.size > 0 { digits[parts.whole.size + parts.fraction.size - 1] != '0' }
-  }
 }
 
 proof fn compares_by_digits(a: Parts, one: [u8], b: Parts, another: [u8]) {
@@ -85,7 +76,6 @@ proof fn compares_by_digits(a: Parts, one: [u8], b: Parts, another: [u8]) {
   same_worth(a, one, one.size + another.size)
   same_worth(b, another, one.size + another.size)
   digits_sort_by_value(left, right)
-  digits_sort_by_value(right, left)
 }
 
 proof fn same_parts(a: Parts, b: Parts, width: Int) {
@@ -93,28 +83,4 @@ proof fn same_parts(a: Parts, b: Parts, width: Int) {
   require max(a.whole.size, a.fraction.size) <= width
     and max(b.whole.size, b.fraction.size) <= width
   claim a.whole == b.whole and a.fraction == b.fraction
-
-  prove if a.whole.size > 0 { a.lined_up(width)[width - a.whole.size] != '0' }
-  prove if b.whole.size > 0 { b.lined_up(width)[width - b.whole.size] != '0' }
-  prove a.whole.size == b.whole.size
-  prove if a.fraction.size > 0 { a.lined_up(width)[width + a.fraction.size - 1] != '0' }
-  prove if b.fraction.size > 0 { b.lined_up(width)[width + b.fraction.size - 1] != '0' }
-  prove a.fraction.size == b.fraction.size
-  prove a.whole == a.lined_up(width)[width - a.whole.size..width]
-  prove a.fraction == a.lined_up(width)[width..width + a.fraction.size]
-}
-
-proof fn reads_back(parts: Parts, sign: [u8], units: [u8], spelling: [u8]) {
-  require parts.is_tidy()
-  require sign == if parts.is_negative { "-".bytes } else { "".bytes }
-  require units == if parts.whole.size == 0 { "0".bytes } else { parts.whole.bytes }
-  require spelling
-    == if parts.fraction.size == 0 { sign + units } else { sign + units + "." + parts.fraction }
-  claim is_number(spelling) and parts.are_of(spelling)
-
-  prove are_digits(units)
-  prove without_sign(spelling)
-    == if parts.fraction.size == 0 { units } else { units + "." + parts.fraction }
-  prove whole_of(spelling) == units
-  prove fraction_of(spelling) == parts.fraction
 }

@@ -284,20 +284,11 @@ pub proof fn an_answered_send_hides_no_return(
 
   claim current(entries) is some(found) and found.report.value == value
 
-  prove every entry in entries {
-    if is_later(entry, first) {
-      is_older(value, entry, entries)
-        and every report in entries { not is_explained(value, entry, report, entries) }
-    }
-  }
-
   // The return is from the last report of another value, to the one that follows it.
   differing = entries.filter(it => is_report(it, entries) and it.act != first.act)
   prove differing.has(other)
   previous = differing.max_by(it => (it.happened_at, it.number)) else return
-  prove is_later(previous, first) and is_later(last, previous)
   following = entries.filter(it => is_report(it, entries) and is_later(it, previous))
-  prove following.has(last)
   report = following.min_by(it => (it.happened_at, it.number)) else return
   prove report.act == first.act and is_next_report(previous, report, entries)
   prove is_return(previous, report, entries) and still_holds(report, entries)

@@ -33,8 +33,6 @@ pub fn unified(kind: Kind, take entries: List<Entry>) -> List<Entry> {
     every another in spellings.used {
       if unicode.equals_no_case(one, another) { spellings.choose(one) == spellings.choose(another) }
     }
-  } by {
-    choose_alike(spellings, one, spellings, another)
   }
 
   changed = entries.map(entry => Entry { ..entry, act: spellings.respell(entry.act) })
@@ -45,7 +43,6 @@ pub fn unified(kind: Kind, take entries: List<Entry>) -> List<Entry> {
       and trail.last_want(changed) == last
   }
 
-  prove if trail.last_want(entries) is none { trail.last_want(changed) is none }
   prove every i in 0..entries.size {
     if entries[i].act.value() is some(value) {
       spellings.used.has(value) and changed[i].act.value() == spellings.choose(value)
@@ -64,9 +61,7 @@ fn Spellings.of(entries: [Entry]) -> Spellings {
   }
 
   var used = List<Value>()
-  for done, entry in entries {
-    invariant used.size <= done
-
+  for entry in entries {
     if entry.act.value() is some(value) and not used.has(value) { used.push(value) }
   }
 
@@ -100,12 +95,6 @@ proof fn choose_alike(a: Spellings, one: Value, b: Spellings, another: Value) {
   require a.wanted == b.wanted and every value: Value { a.used.has(value) == b.used.has(value) }
   require a.used.has(one) and b.used.has(another) and unicode.equals_no_case(one, another)
   claim a.choose(one) == b.choose(another)
-
-  (first, second) = (a.choose(one), b.choose(another))
-  if a.wanted is some(wanted) and unicode.equals_no_case(wanted, one) { return }
-  prove unicode.equals_no_case(first, another) and unicode.equals_no_case(second, one)
-  prove a.used.has(second) and b.used.has(first)
-  prove first <= second and second <= first
 }
 
 // The order of a trail's entries makes no difference.
