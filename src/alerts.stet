@@ -2,7 +2,9 @@
 import calls
 import calls { Seen }
 import server/backend { Tx, User }
+import ./reversion
 import ./reversion { Reversion }
+import ./spelling
 import ./standing
 import ./standing { Standing }
 import ./state { Note, State }
@@ -12,6 +14,17 @@ pub data Alert { key setting_id: Text, setting: Text, unit: Text, reversion: Rev
 export query of_buoy(user: User, db: State, buoy_id: Text) -> List<Alert> {
   claim if succeeds {
     every alert in result { db.defined(alert.setting_id) is not none }
+  }
+
+  claim if succeeds {
+    every id: Text {
+      if db.defined(id) is some(setting) {
+        (any alert in result { alert.setting_id == id })
+          == (reversion.current(
+            spelling.unified(setting.kind, db.trail(user, buoy_id, id))
+          )?.is_reviewed == false)
+      }
+    }
   }
 
   among(standing.of_buoy(user, db, buoy_id))

@@ -38,6 +38,8 @@ export query latest(user: User, db: State, buoy_id: Text) -> EntryNumber {
 }
 
 export query list(user: User, db: State, buoy_id: Text, number: EntryNumber) -> ContactList {
+  claim succeeds == (db.buoy(user, buoy_id) succeeds and 0 <= number < db.next_number())
+
   // It has a line for each setting that was wanted and not confirmed at that number, and no others.
   claim if succeeds {
     every id: Text {
@@ -51,6 +53,7 @@ export query list(user: User, db: State, buoy_id: Text, number: EntryNumber) -> 
     every line in result.lines { line.is_right(user, db, buoy_id, number) }
   }
 
+  // This only tells other proofs that each trail could be fetched.
   claim if succeeds {
     every id: Text {
       if db.defined(id) is not none { db.trail(user, buoy_id, id) returns _ }
