@@ -16,25 +16,60 @@ It needs Stet, and Node 22.15 or later.
 Open http://127.0.0.1:8081 and sign in. The server starts without those two settings, but then nobody can sign in, since people only join by invitation. Invite them under People. Until mail is set up, the server prints each invitation. An admin can do every job, and can demote or disable another admin.
 
 ## What's proved
-`stet prove` shows that no mutation can break these, and the server also checks them at every save (src/state.stet):
+`stet prove` shows the following. It takes the store's word for what it saves and finds, and says nothing of a call that panics. The proofs stop at what the server's functions return, so signing in, the network and all that the page draws are only tested.
+
+**No mutation can break these,** and the server also checks them at every save (src/state.stet):
 - Only an engineer or an admin adds to what is wanted, or changes a buoy or a setting. Only an operator or an admin records a send or a report, or strikes one out.
 - No entry in the log is changed or removed, and each new one has its real author and time.
-- A send that names the wanted entry that it was copied from has that entry's value. That a ticked line names the entry that was on the operator's screen is only tested.
-- A setting that's in a log isn't deleted, and keeps its kind and its unit. Finding whether it's in a log, and comparing two kinds, are only tested.
+- A newly wanted value is within its setting's limits.
+- A send that names the wanted entry that it was copied from has that entry's value.
+- A setting that's in a log isn't deleted, and keeps its kind and its unit.
 
-It shows these for any log of one setting on one buoy (src/trail.stet, src/status.stet and src/reversion.stet):
+**Statuses,** for any log of one setting on one buoy (src/trail.stet, src/status.stet):
 - What is wanted is what an engineer said last. No send, report or striking out changes it.
-- A setting is confirmed only if its latest report has the wanted value and nothing different has been sent since. It's always confirmed then, unless a report that's no older disagrees.
-- A setting needs something done at the next contact just when it's wanted and isn't confirmed. Building the list from that is only tested.
-- A return to a value that the buoy once reported is found, if that value was never sent to it. The cases that involve a send are only tested.
+- A setting is confirmed just when its latest report has the wanted value and nothing different has been sent since.
+- If it's wanted and isn't confirmed, it's to be sent, unless the wanted value was the last thing sent and no report has come since. Then it's to be asked about.
+- A typed time is refused just when its minute hasn't begun. A report is put at that minute's start, and a send at its end, or now if that's sooner (src/timing.stet). That each mutation uses the right one of those is only tested.
+
+**Returns to an older value,** for any such log (src/reversion.stet):
+- A return is found just when the buoy has gone back to an older value that no send explains, in the words of NOTES.md, and hasn't reported another since.
+- In particular, a send that the buoy had already answered never hides a return, and obeying a send that was made since its last different report is never one.
+- A return only counts as looked into if a mark names its own report, so looking into one doesn't hide the next. That the button marks the right report is only tested.
+
+**Contact lists** (src/contact.stet, src/contact_proof.stet):
+- A list opens at any number that the log has reached. It has one line for each setting that was wanted and not confirmed at that number, and no others.
+- Whatever is changed or recorded later, it has the same settings and values. The order of its lines, and the notice of a newer list, are only tested.
+- A line says "Don't send" just when its value is no longer wanted, and otherwise follows the setting's status now.
+- A line's tick names the entry that has the line's value. If the ticks are accepted, however much later, each is logged as a send of that value, and nothing else is logged. That they're accepted, and that the page draws that value and sends the ticks of the lines that were ticked, are only tested.
+
+**Values** (src/numbers.stet, src/values.stet, src/spelling.stet):
+- A number is saved without rounding. Two numbers match just when they're equal, and one is within its limits just when it is by exact arithmetic, at any length.
+- In a buoy's log of one setting, two choices match just when they differ in nothing but case, and two texts just when they're the same. Spaces around a typed value are dropped.
+- An engineer's value that can be read is accepted just when the setting allows it. Which texts can be read, such as those of up to 200 characters, is only tested.
+
+**Screens** (src/standing.stet, src/alerts.stet, src/fleet.stet):
+- A buoy's table has every setting, with the status, the wanted value and the return that follow from just its own log. The buoy has a warning for each return that hasn't been looked into, and no others.
+- A buoy's counts of settings to send and to ask about follow from those statuses. The rest of the fleet's screen is only tested.
+
+Some of these rest on each entry's being saved under its own number, and a setting that exists. Every mutation is proved to keep that, and a new release checks it before it starts.
+
+## What's checked at every save
+These aren't proved, but a change that broke one would save nothing:
+- A setting's limits or choices don't leave out a value that's wanted.
+- Only a send or a report that's already in the log is struck out, and only such a report is marked as looked into.
+- Nothing happened later than it was recorded. No two buoys or settings share a name. Only an admin sets someone else's name.
 
 ## What's only tested
-Everything else, by `stet test --scripts`. That includes who can read what, fetching the right log, reading typed values and times, which of the unconfirmed statuses is shown, clashes between engineers, and all that the page draws. Scenes run the real page and server through old screens, lost replies, races and crashes, and src/model.tests compares the server with a plain model.
+Everything else, by `stet test --scripts`. That includes who can read what, that valid changes are accepted, that an engineer is told before overwriting another's change, the last values sent and reported, the log's screen, and all that the page draws.
+- Scenes run the real page and server through old screens, lost replies and crashes. src/model.tests compares the running server with a plain model of one setting.
+- src/stories.tests plays thousands of generated stories on two buoys with two settings, with earlier times, ties, strikes, returns and old lists. It compares the queries' results with the model in src/replay.tests. No story has typed and exact times in one minute, which is left to the proofs and to examples.
+- src/races.tests makes four clashing calls in all 24 orders, and also lets them race. The simulated races only sample the ways that the server's tasks can interleave, so stet lists them as partly tested.
+- slow/plant_mistakes.py plants mistakes one at a time, and fails if one gets through. It takes some minutes, so run it by hand.
 
-Each screen works from the log itself, so the fleet's screen slows as that grows. With the 60 buoys and 108,000 entries of test/large_fleet.py, its query took about 55 ms.
+Each screen works from the log itself, so the fleet's screen slows as that grows. With the 60 buoys and 108,000 entries of test/large_fleet.py, its query has taken from 20 to 55 ms.
 
 ## Reading the code
-Start at src/trail.stet, which is the log, and then read status.stet and reversion.stet. src/state.stet has the tables and their rules, and src/access.stet says who may do what. The fleet's tables are private to those two files. The rest of src/ exports what the screens in site/src/ call.
+Start at src/trail.stet, which is the log, and then read status.stet and reversion.stet, which end with their rules in the log's own terms. src/state.stet has the tables and their rules, and src/access.stet says who may do what. The fleet's tables are private to those two files. The rest of src/ exports what the screens in site/src/ call.
 
 The page uses Stet's look, data_table, dialog, menus, toasts, tooltips, relative_time, avatar and icons. It leaves out the combobox, since a recorded choice is free text with a few suggestions, which the browser's own datalist gives. It has no tabs, since a buoy's table and its log are read together.
 
