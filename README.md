@@ -33,7 +33,7 @@ Open http://127.0.0.1:8081 and sign in. The server starts without those two sett
 
 **Returns to an older value,** for any such log (src/reversion.stet):
 - A return is found just when the buoy has gone back to an older value that no send explains, in the words of NOTES.md, and hasn't reported another since.
-- In particular, a send that the buoy had already answered never hides a return, and obeying a send that was made since its last different report is never one.
+- In particular, a send that the buoy had already answered never hides a return, and obeying a send that was made a minute or more after its last different report is never one.
 - A return only counts as looked into if a mark names its own report, so looking into one doesn't hide the next. That the button marks the right report is only tested.
 
 **Contact lists** (src/contact.stet, src/contact_proof.stet):
