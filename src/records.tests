@@ -97,6 +97,20 @@ test "a send that's only known to the minute counts as after any report in that 
   })
 }
 
+test "of two reports for one minute the last recorded counts, even if only its time was typed" {
+  play(() => {
+    team = Team()
+    team.want("Rockall", "every=10")
+    team.report("Rockall", "every=10")
+    wait(each(1s, 1h))
+    team.report("Rockall", "every=30", on_march(1, "09:00"))
+    expect team.statuses("Rockall")[0] is :differs
+    events = team.omar.send(Server.history.of_buoy(team.id("Rockall"), none, 10)).events
+    expect events.filter(it => it.kind is :report).map(it => it.items[0].value else "")
+      == ["30", "10"]
+  })
+}
+
 test "a report says nothing of other settings, or of another buoy" {
   play(() => {
     team = Team()
