@@ -1,6 +1,6 @@
 // Finds where a buoy has gone back to an older value without being told to, as after a restart.
 import ./trail
-import ./trail { Entry, EntryNumber, Fact, has_distinct_numbers, is_later, stands }
+import ./trail { Entry, EntryNumber, Fact, has_distinct_numbers, is_later, minute_of, stands }
 import ./values { Value }
 
 // `report` is the first to show the older value again, and `previous` is the one before it.
@@ -249,8 +249,6 @@ spec fn is_sent_by(send: Entry, report: Entry) -> Bool {
 }
 
 spec fn is_typed(entry: Entry) -> Bool { entry.happened_at != entry.recorded_at }
-
-spec fn minute_of(entry: Entry) -> Int { entry.happened_at.micros().floor_div(60_000_000) }
 
 // ## The harms to avoid
 

@@ -1,6 +1,6 @@
 // Whether a buoy is known to have the value that's wanted, and if not, why.
 import ./trail
-import ./trail { Entry, Fact, has_distinct_numbers, is_later, stands }
+import ./trail { Entry, Fact, has_distinct_numbers, is_later, minute_of, stands }
 import ./values { Value }
 
 pub type Status =
@@ -160,6 +160,19 @@ spec fn is_last_send(send: Entry, entries: [Entry]) -> Bool {
 pub proof fn a_stray_send_is_never_hidden(entries: [Entry], send: Entry, value: Value) {
   require entries.has(send) and send.act == :send(value) and stands(send, entries)
   require every entry in entries { entry.happened_at <= send.happened_at }
+  claim if status_of(entries) is :confirmed { trail.wanted(entries) == value }
+}
+
+// Nor is it confirmed against the report that a reader of the log takes for the newest. They see
+// times to the minute, and can't tell which were typed.
+pub proof fn the_newest_report_is_never_overruled(entries: [Entry], report: Entry, value: Value) {
+  require entries.has(report) and report.act == :report(value) and stands(report, entries)
+  require every other in entries {
+    if other.act is :report(_) and other != report and stands(other, entries) {
+      (minute_of(other), other.number) < (minute_of(report), report.number)
+    }
+  }
+
   claim if status_of(entries) is :confirmed { trail.wanted(entries) == value }
 }
 

@@ -155,6 +155,8 @@ pub spec fn stands(entry: Entry, entries: [Entry]) -> Bool {
   every other in entries { other.act != :strike(entry.number) }
 }
 
+pub spec fn minute_of(entry: Entry) -> Int { entry.happened_at.micros().floor_div(60_000_000) }
+
 pub spec fn is_later(one: Entry, another: Entry) -> Bool {
   one.happened_at > another.happened_at
     or (one.happened_at == another.happened_at and one.number > another.number)
