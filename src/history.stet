@@ -70,7 +70,14 @@ fn events_in(db: State, trails: Map<Text, List<Entry>>) -> List<Event> {
     }
   }
 
-  events.values().sorted_by(event => (event.happened_at, event.number)).reversed()
+  events.values().sorted_by(order_of).reversed()
+}
+
+// A minute's events are in the order that they were recorded, so the report that counts is on top.
+// But a send that was typed in afterwards comes last, as it does for a status.
+fn order_of(event: Event) -> (Moment, Bool, EntryNumber) {
+  is_late_send = event.kind is :send and event.happened_at < event.recorded_at
+  (event.happened_at.round_down(1m), is_late_send, event.number)
 }
 
 table kind_of(act: Act) -> EventKind {

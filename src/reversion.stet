@@ -1,6 +1,8 @@
 // Finds where a buoy has gone back to an older value without being told to, as after a restart.
 import ./trail
-import ./trail { Entry, EntryNumber, Fact, has_distinct_numbers, is_later, minute_of, stands }
+import ./trail {
+  Entry, EntryNumber, Fact, has_distinct_numbers, is_later, minute_of, place_of, stands,
+}
 import ./values { Value }
 
 // `report` is the first to show the older value again, and `previous` is the one before it.
@@ -43,7 +45,7 @@ pub fn current(entries: [Entry]) -> Reversion? {
   value = try trail.latest(reports)?.value
   previous = try trail.latest(reports.filter(report => report.value != value))
   since = reports.filter(report => report.value == value and not previous.is_after(report))
-  first = try since.min_by(report => (report.at, report.number))
+  first = try since.min_by(report => (report.place, report.number))
   prove every one in entries {
     every next in entries {
       if has_distinct_numbers(entries) and previous.is_from(one) and first.is_from(next) {
@@ -163,7 +165,7 @@ fn is_spent(send: Fact, until: Fact, entries: [Entry]) -> Bool {
 fn came_first(send: Fact, report: Fact) -> Bool {
   is_in_doubt = (send.is_backdated or report.is_backdated)
     and send.at.round_down(1m) == report.at.round_down(1m)
-  is_in_doubt or report.is_after(send)
+  is_in_doubt or (send.at, send.number) < (report.at, report.number)
 }
 
 // ## The rule, in terms of the log itself
@@ -244,7 +246,7 @@ spec fn is_waiting(send: Entry, value: Value, previous: Entry, entries: [Entry])
 
 // The send came before the report, or a typed time leaves that in doubt.
 spec fn is_sent_by(send: Entry, report: Entry) -> Bool {
-  is_later(report, send)
+  (send.happened_at, send.number) < (report.happened_at, report.number)
     or (minute_of(send) == minute_of(report) and (is_typed(send) or is_typed(report)))
 }
 
@@ -285,9 +287,9 @@ pub proof fn an_answered_send_hides_no_return(
   // The return is from the last report of another value, to the one that follows it.
   differing = entries.filter(it => is_report(it, entries) and it.act != first.act)
   prove differing.has(other)
-  previous = differing.max_by(it => (it.happened_at, it.number)) else return
+  previous = differing.max_by(it => (place_of(it), it.number)) else return
   following = entries.filter(it => is_report(it, entries) and is_later(it, previous))
-  report = following.min_by(it => (it.happened_at, it.number)) else return
+  report = following.min_by(it => (place_of(it), it.number)) else return
   prove report.act == first.act and is_next_report(previous, report, entries)
   prove is_return(previous, report, entries) and still_holds(report, entries)
 }

@@ -40,10 +40,12 @@ pub fn status_of(entries: [Entry]) -> Status {
     }
   }
 
-  // It's always confirmed then, unless another report that's no older disagrees.
-  claim if trail.wanted(entries) is some(value) and any report in entries {
-    confirms(report, value, entries) and is_undisputed(report, entries)
-  } {
+  // It's always confirmed then.
+  claim if has_distinct_numbers(entries)
+      and trail.wanted(entries) is some(value)
+      and any report in entries {
+        confirms(report, value, entries) and is_latest_report(report, entries)
+      } {
     result is :confirmed
   }
 
@@ -61,7 +63,7 @@ pub fn status_of(entries: [Entry]) -> Status {
     }
   }
 
-  claim if result is :awaiting_report | :other_sent {
+  claim if result is :awaiting_report | :other_sent and has_distinct_numbers(entries) {
     any send in entries { is_unanswered(send, entries) and is_last_send(send, entries) }
   }
 
@@ -89,7 +91,6 @@ pub proof fn order_is_ignored(one: [Entry], another: [Entry]) {
   prove every entry in one { stands(entry, one) == stands(entry, another) }
   prove every entry in one {
     is_latest_report(entry, one) == is_latest_report(entry, another)
-      and is_undisputed(entry, one) == is_undisputed(entry, another)
       and is_unanswered(entry, one) == is_unanswered(entry, another)
       and is_last_send(entry, one) == is_last_send(entry, another)
   }
@@ -97,10 +98,6 @@ pub proof fn order_is_ignored(one: [Entry], another: [Entry]) {
   value = trail.wanted(one) else return
   prove every entry in one {
     confirms(entry, value, one) == confirms(entry, value, another)
-  }
-
-  prove every entry in one {
-    if confirms(entry, value, one) and is_latest_report(entry, one) { is_undisputed(entry, one) }
   }
 
   prove (status_of(one) is :confirmed) == (status_of(another) is :confirmed)
@@ -133,17 +130,9 @@ spec fn is_latest_report(report: Entry, entries: [Entry]) -> Bool {
   }
 }
 
-spec fn is_undisputed(report: Entry, entries: [Entry]) -> Bool {
-  every other in entries {
-    if other.act is :report(_) and other.act != report.act and stands(other, entries) {
-      is_later(report, other)
-    }
-  }
-}
-
 spec fn is_unanswered(send: Entry, entries: [Entry]) -> Bool {
   send.act is :send(_) and stands(send, entries) and every report in entries {
-    if report.act is :report(_) and stands(report, entries) {
+    if report.act is :report(_) and stands(report, entries) and is_latest_report(report, entries) {
       report.happened_at <= send.happened_at
     }
   }

@@ -37,11 +37,20 @@ pub data Entry {
 
 // A send or a report that hasn't been struck out. If it's backdated, its time was typed in, and is
 // only known to the minute.
-pub data Fact { number: EntryNumber, at: Moment, value: Value, is_backdated: Bool }
+pub data Fact {
+  number: EntryNumber,
+  at: Moment,
+  // Its place among facts of its own kind. For a report that's just its minute, since a typed one
+  // would otherwise lose to every exact one in that minute.
+  place: Moment,
+  value: Value,
+  is_backdated: Bool,
+}
 
-// Operators may record things in any order, so numbers only settle a tie.
+// Compares two sends or two reports. They may be recorded in any order, so numbers only settle a
+// tie.
 pub fn Fact.is_after(self, other: Fact) -> Bool {
-  @at > other.at or (@at == other.at and @number > other.number)
+  @place > other.place or (@place == other.place and @number > other.number)
 }
 
 pub fn last_number(trail: [Entry]) -> EntryNumber { trail.map(entry => entry.number).max() else 0 }
@@ -143,10 +152,11 @@ pub fn reports(trail: [Entry]) -> List<Fact> {
 fn fact(entry: Entry, value: Value, struck: [EntryNumber]) -> Fact? {
   if struck.has(entry.number) { return none }
   is_backdated = entry.happened_at < entry.recorded_at
-  Fact { number: entry.number, at: entry.happened_at, value, is_backdated }
+  place = if entry.act is :report(_) { entry.happened_at.round_down(1m) } else { entry.happened_at }
+  Fact { number: entry.number, at: entry.happened_at, place, value, is_backdated }
 }
 
-pub fn latest(facts: [Fact]) -> Fact? { facts.max_by(it => (it.at, it.number)) }
+pub fn latest(facts: [Fact]) -> Fact? { facts.max_by(it => (it.place, it.number)) }
 
 // ## Words for claims
 // No code uses these, so a slip above can't change them.
@@ -157,9 +167,14 @@ pub spec fn stands(entry: Entry, entries: [Entry]) -> Bool {
 
 pub spec fn minute_of(entry: Entry) -> Int { entry.happened_at.micros().floor_div(60_000_000) }
 
+pub spec fn place_of(entry: Entry) -> Moment {
+  if entry.act is :report(_) { entry.happened_at.round_down(1m) } else { entry.happened_at }
+}
+
+// For two sends, or two reports.
 pub spec fn is_later(one: Entry, another: Entry) -> Bool {
-  one.happened_at > another.happened_at
-    or (one.happened_at == another.happened_at and one.number > another.number)
+  place_of(one) > place_of(another)
+    or (place_of(one) == place_of(another) and one.number > another.number)
 }
 
 // A saved trail is like this, since an entry's number is part of its key.
@@ -177,6 +192,7 @@ pub spec fn are_same_entries(one: [Entry], another: [Entry]) -> Bool {
 pub spec fn Fact.is_from(self, entry: Entry) -> Bool {
   @number == entry.number
     and @at == entry.happened_at
+    and @place == place_of(entry)
     and @is_backdated == (entry.happened_at != entry.recorded_at)
     and (entry.act == :send(@value) or entry.act == :report(@value))
 }
