@@ -49,6 +49,15 @@ test "a send explains a report that's typed in for the same minute" {
   })
 }
 
+test "a typed send explains its minute's report, even if it's entered before that minute is over" {
+  play(() => {
+    team = after_a_restart()
+    wait(each(5s, 2m))
+    team.send("Rockall", "every=30", on_march(2, "09:00"))
+    expect gone_back(team).is_empty()
+  })
+}
+
 test "a return is found when each contact's send and report were typed in for one minute" {
   play(() => {
     team = Team()
