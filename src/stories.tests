@@ -23,6 +23,7 @@ import ./rollout
 import ./rollout { Target }
 import ./standing
 import ./state { State, empty_state }
+import ./status { Status }
 import ./timing { Minute, When }
 import ./wanted
 
@@ -141,11 +142,13 @@ fn Story.second_of(self, ago: Ago) -> Int {
 }
 
 fn Story.when(self, ago: Ago) -> When {
-  if ago is :just_now { return :now }
-  moment = start + 1s * @second_of(ago)
+  if ago is :just_now { :now } else { :earlier(minute_at(start + 1s * @second_of(ago))) }
+}
+
+fn minute_at(moment: Moment) -> Minute {
   minutes = moment.seconds() / 60
   clock = time.TimeOfDay.parse("{(minutes / 60 % 24).zero_pad(2)}:{(minutes % 60).zero_pad(2)}")
-  :earlier(Minute { day: time.date(moment), clock: clock else panic("that's a time of day") })
+  Minute { day: time.date(moment), clock: clock else panic("that's a time of day") }
 }
 
 fn Story.note(edit self, buoy: Which, setting: Which, deed: Deed, ago: Ago = :just_now) {
@@ -452,4 +455,66 @@ fn only(setting: Which, level: Level) -> Values {
 test "so it does when one setting is busy" (setting: Which, busy: [Record; 16]) {
   set_time_limit(3m)
   play_story(busy.map(record => on_one_setting(record, setting)))
+}
+
+// ## Typed and exact times in one minute
+// The model can't put those in one order, so this compares two tellings of a story.
+
+type Typed = send(Level) | report(Level) | tick
+
+// Types in a record of Rockall's interval, for the minute in which the story began.
+fn Story.type_in(edit self, record: Typed) {
+  (buoy_id, setting_id) = (copy @buoy_ids[1], copy @setting_ids[0])
+  when = When.earlier(minute_at(start))
+  is_saved = change(edit @db, @second, :operator, (edit db, edit tx) => match record {
+    :send(level) | :report(level) => {
+      recording = Recording { rows: [TypedValue { setting_id, value: spellings[0][level] }], when }
+      if record is :send(_) {
+        records.send(ann(), edit db, edit tx, buoy_id, recording)
+      } else {
+        records.report(ann(), edit db, edit tx, buoy_id, recording)
+      }
+    }
+    :tick => contact.record_sent(
+      ann(),
+      edit db,
+      edit tx,
+      buoy_id,
+      [Tick { setting_id, want: 1 }],
+      when,
+      "",
+    )
+  })
+
+  expect is_saved
+}
+
+// The buoy has had each value before. In one minute, `exact` is recorded as it happens, and `typed`
+// is entered `delay` seconds after that. Returns the status, and the numbers of two reports: the
+// one that counts, and the one that shows a return.
+fn after_a_mixed_minute(
+  exact: [(Bool, Level)],
+  typed: [Typed],
+  delay: Int,
+) -> (Status, Int?, Int?) {
+  var story = Story()
+  story.make(:want(1, :first(0)))
+  for level in [0, 1, 2] { story.make(:report(1, :first(level), :eleven_minutes)) }
+  for (is_send, level) in exact {
+    story.make(:wait_a_second)
+    story.record(1, :first(level), :just_now, is_send: is_send)
+  }
+
+  story.second += delay
+  for record in typed { story.type_in(record) }
+  shown = copy standing.of_buoy(ann(), story.db, story.buoy_ids[1])[0]
+  (shown.status, shown.reported?.number, shown.reversion?.report.number)
+}
+
+test "a typed time means the same, however soon it's entered" (
+  exact: [(Bool, Level); 3],
+  typed: [Typed; 2],
+) {
+  set_time_limit(2m)
+  expect after_a_mixed_minute(exact, typed, each(0, 5)) == after_a_mixed_minute(exact, typed, 600)
 }
