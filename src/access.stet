@@ -126,17 +126,11 @@ fn State.is_log_filed(self) -> Bool {
 }
 
 // What the entries that are recorded together have in common.
-pub data Stamp {
-  number: EntryNumber,
-  author_id: Text,
-  happened_at: Moment,
-  now: Moment,
-  note: Note,
-}
+pub data Stamp { number: EntryNumber, author_id: Text, happened: Happened, now: Moment, note: Note }
 
-pub fn State.new_stamp(edit self, tx: Tx, note: Note, happened_at: Moment) -> Stamp {
+pub fn State.new_stamp(edit self, tx: Tx, note: Note, happened: Happened) -> Stamp {
   @last_number += 1
-  Stamp { number: @last_number, author_id: tx.user_id, happened_at, now: tx.now, note }
+  Stamp { number: @last_number, author_id: tx.user_id, happened, now: tx.now, note }
 }
 
 pub fn State.add_entry(
@@ -150,11 +144,12 @@ pub fn State.add_entry(
   entry = Entry {
     number: stamp.number,
     act,
-    happened_at: stamp.happened_at,
+    happened_at: stamp.happened.at,
     recorded_at: stamp.now,
     author_id: stamp.author_id,
     note: stamp.note,
     copied_from,
+    is_time_typed: stamp.happened.is_typed,
   }
 
   @log.insert((buoy_id, setting_id, stamp.number), entry)

@@ -8,6 +8,7 @@ import ./spelling
 import ./standing
 import ./standing { Standing }
 import ./state { Note, State }
+import ./timing
 
 pub data Alert { key setting_id: Text, setting: Text, unit: Text, reversion: Reversion }
 
@@ -71,7 +72,7 @@ export mutation review(
 
   seen.check_unchanged(alerts)
 
-  stamp = db.new_stamp(tx, finding, tx.now)
+  stamp = db.new_stamp(tx, finding, timing.exactly(tx.now))
   for alert in alerts {
     db.add_entry(stamp, buoy_id, alert.setting_id, :review(alert.reversion.report.number))
   }

@@ -53,7 +53,7 @@ export mutation strike(
     fail calls.invalid("Tick the values that were recorded wrongly.")
   }
 
-  stamp = db.new_stamp(tx, reason, tx.now)
+  stamp = db.new_stamp(tx, reason, timing.exactly(tx.now))
   for setting_id in setting_ids {
     if db.entry(user, buoy_id, setting_id, number).act is not :send(_) | :report(_) {
       fail calls.invalid("Only a send or a report can be struck out.")

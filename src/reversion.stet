@@ -1,7 +1,7 @@
 // Finds where a buoy has gone back to an older value without being told to, as after a restart.
 import ./trail
 import ./trail {
-  Entry, EntryNumber, Fact, has_distinct_numbers, is_later, minute_of, place_of, stands,
+  Entry, EntryNumber, Fact, has_distinct_numbers, is_later, is_typed, minute_of, place_of, stands,
 }
 import ./values { Value }
 
@@ -163,7 +163,7 @@ fn is_spent(send: Fact, until: Fact, entries: [Entry]) -> Bool {
 // A send and the buoy's answer are often typed in for one minute, so here such a send counts as the
 // earlier. Otherwise it would seem to be waiting still, and would explain a return long afterwards.
 fn came_first(send: Fact, report: Fact) -> Bool {
-  is_in_doubt = (send.is_backdated or report.is_backdated)
+  is_in_doubt = (send.is_time_typed or report.is_time_typed)
     and send.at.round_down(1m) == report.at.round_down(1m)
   is_in_doubt or (send.at, send.number) < (report.at, report.number)
 }
@@ -249,8 +249,6 @@ spec fn is_sent_by(send: Entry, report: Entry) -> Bool {
   (send.happened_at, send.number) < (report.happened_at, report.number)
     or (minute_of(send) == minute_of(report) and (is_typed(send) or is_typed(report)))
 }
-
-spec fn is_typed(entry: Entry) -> Bool { entry.happened_at != entry.recorded_at }
 
 // ## The harms to avoid
 

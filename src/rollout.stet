@@ -6,6 +6,7 @@ import ./buoys
 import ./catalog { SettingInfo }
 import ./standing { Standing }
 import ./state { Note, State }
+import ./timing
 import ./trail
 
 pub data BuoyRow { buoy_id: Text, buoy: Text, standing: Standing }
@@ -43,7 +44,7 @@ export mutation want_on_each(
   kind = db.setting(user, setting_id).kind
   new_value = kind.read_wanted(value) catch bad { fail calls.invalid(bad.reason, field: "value") }
 
-  stamp = db.new_stamp(tx, reason, tx.now)
+  stamp = db.new_stamp(tx, reason, timing.exactly(tx.now))
   for target in targets {
     name = db.buoy(user, target.buoy_id).name
     old_value = trail.wanted(db.trail(user, target.buoy_id, setting_id))

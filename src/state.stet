@@ -10,6 +10,7 @@ import server/saved_state { Tx }
 import server/store
 import ./roles
 import ./roles { Role }
+import ./timing { Happened }
 import ./trail
 import ./trail { Act, Entry, EntryNumber }
 import ./values { Kind }

@@ -6,40 +6,52 @@ pub data Minute { day: time.Date, clock: time.TimeOfDay }  // in UTC
 
 pub type When = now | earlier(Minute)
 
+// A typed time can come out as now, so `at` alone doesn't say whether it was typed.
+pub data Happened { at: Moment, is_typed: Bool }
+
+pub fn exactly(now: Moment) -> Happened { Happened { at: now, is_typed: false } }
+
 // A typed time only gives the minute. A report is put at its start and a send at its end, so if
 // both are in the same minute, the report can't confirm a setting that the send may have changed.
-pub fn of_report(when: When, now: Moment) -> Moment {
-  claim if succeeds { result <= now }
+pub fn of_report(when: When, now: Moment) -> Happened {
+  claim if succeeds {
+    result.at <= now and result.is_typed == (when is :earlier(_))
+  }
+
   claim match when {
-    :now => succeeds and result == now
+    :now => succeeds and result.at == now
     :earlier(minute) => if start_of(minute) > now.micros() {
       fails
     } else {
-      succeeds and result.micros() == start_of(minute)
+      succeeds and result.at.micros() == start_of(minute)
     }
   }
 
-  :earlier(minute) = when else return now
+  :earlier(minute) = when else return exactly(now)
   start = minute.day.start_of_day() + 1h * minute.clock.hour + 1m * minute.clock.minute
   if start > now {
     fail calls.invalid("That time is in the future. Enter it in UTC, and not in local time.")
   }
 
-  start
+  Happened { at: start, is_typed: true }
 }
 
-pub fn of_send(when: When, now: Moment) -> Moment {
-  claim if succeeds { result <= now }
+pub fn of_send(when: When, now: Moment) -> Happened {
+  claim if succeeds {
+    result.at <= now and result.is_typed == (when is :earlier(_))
+  }
+
   claim match when {
-    :now => succeeds and result == now
+    :now => succeeds and result.at == now
     :earlier(minute) => if start_of(minute) > now.micros() {
       fails
     } else {
-      succeeds and result.micros() == min(start_of(minute) + 59_999_000, now.micros())
+      succeeds and result.at.micros() == min(start_of(minute) + 59_999_000, now.micros())
     }
   }
 
-  min(of_report(when, now) + (1m - 1ms), now)
+  earliest = of_report(when, now)
+  Happened { ..earliest, at: min(earliest.at + (1m - 1ms), now) }
 }
 
 // In microseconds since 1970.

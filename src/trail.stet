@@ -33,10 +33,12 @@ pub data Entry {
   note: Note = "",
   // For a send that was ticked off on a contact list, the entry that put its value on that list.
   copied_from: EntryNumber? = none,
+  // Old entries lack this. A time that's earlier than its record was typed too.
+  is_time_typed: Bool = false,
 } where happened_at <= recorded_at
 
-// A send or a report that hasn't been struck out. If it's backdated, its time was typed in, and is
-// only known to the minute.
+// A send or a report that hasn't been struck out. If its time was typed in, that's only known to
+// the minute.
 pub data Fact {
   number: EntryNumber,
   at: Moment,
@@ -44,7 +46,7 @@ pub data Fact {
   // would otherwise lose to every exact one in that minute.
   place: Moment,
   value: Value,
-  is_backdated: Bool,
+  is_time_typed: Bool,
 }
 
 // Compares two sends or two reports. They may be recorded in any order, so numbers only settle a
@@ -151,9 +153,9 @@ pub fn reports(trail: [Entry]) -> List<Fact> {
 
 fn fact(entry: Entry, value: Value, struck: [EntryNumber]) -> Fact? {
   if struck.has(entry.number) { return none }
-  is_backdated = entry.happened_at < entry.recorded_at
+  is_time_typed = entry.is_time_typed or entry.happened_at < entry.recorded_at
   place = if entry.act is :report(_) { entry.happened_at.round_down(1m) } else { entry.happened_at }
-  Fact { number: entry.number, at: entry.happened_at, place, value, is_backdated }
+  Fact { number: entry.number, at: entry.happened_at, place, value, is_time_typed }
 }
 
 pub fn latest(facts: [Fact]) -> Fact? { facts.max_by(it => (it.place, it.number)) }
@@ -163,6 +165,10 @@ pub fn latest(facts: [Fact]) -> Fact? { facts.max_by(it => (it.place, it.number)
 
 pub spec fn stands(entry: Entry, entries: [Entry]) -> Bool {
   every other in entries { other.act != :strike(entry.number) }
+}
+
+pub spec fn is_typed(entry: Entry) -> Bool {
+  entry.is_time_typed or entry.happened_at != entry.recorded_at
 }
 
 pub spec fn minute_of(entry: Entry) -> Int { entry.happened_at.micros().floor_div(60_000_000) }
@@ -193,6 +199,6 @@ pub spec fn Fact.is_from(self, entry: Entry) -> Bool {
   @number == entry.number
     and @at == entry.happened_at
     and @place == place_of(entry)
-    and @is_backdated == (entry.happened_at != entry.recorded_at)
+    and @is_time_typed == is_typed(entry)
     and (entry.act == :send(@value) or entry.act == :report(@value))
 }

@@ -2,6 +2,7 @@
 import calls { Edit }
 import server/backend { Tx, User }
 import ./state { Note, State }
+import ./timing
 import ./trail
 import ./values { Kind, Value }
 
@@ -38,7 +39,7 @@ export mutation change(
     }
   }
 
-  stamp = db.new_stamp(tx, reason, tx.now)
+  stamp = db.new_stamp(tx, reason, timing.exactly(tx.now))
   for setting_id, value in changes { db.add_entry(stamp, buoy_id, setting_id, :want(value)) }
   plan(user, db, buoy_id)
 }
