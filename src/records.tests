@@ -1,4 +1,4 @@
-import test_tabs { css, open_blank_tab }
+import test_tabs { BrowserTab, css, open_blank_tab }
 import server/scenarios { kill, start, wait }
 import ./account { sign_in_by_form }
 import ./history
@@ -71,6 +71,44 @@ test "an operator pastes a report, and is told what was left out" with test_tabs
     expect tab.is_visible("Left out: depth=4")
     tab.click("Record")
     expect column(tab, 4) == ["10 min", "burst", "—"]
+  })
+}
+
+fn open_paste_box(team: Team) -> BrowserTab {
+  tab = team.omar.open_tab("/buoys/{team.id("Rockall")}")
+  tab.click("Record a report")
+  tab.click("Paste the message instead")
+  tab
+}
+
+test "a pasted message is recorded along with what's typed by hand" with test_tabs {
+  play(() => {
+    team = Team()
+    team.want("Rockall", "mode=burst")
+    team.report("Rockall", "mode=burst")
+    tab = open_paste_box(team)
+    tab.type("Message", "mode=steady")
+    tab.type("Interval", "10")
+    tab.click("Record")
+    expect column(tab, 4) == ["10 min", "steady", "—"] and column(tab, 5)[1] == "Differs"
+  })
+}
+
+test "nothing is left of a message that's been replaced" with test_tabs {
+  play(() => {
+    team = Team()
+    team.want("Rockall", "every=10")
+    tab = open_paste_box(team)
+    for message in [
+      "every=10; mode=burst",
+      each("mode=steady", "every=20; every=30; mode=steady"),
+    ] {
+      tab.type("Message", message)
+      tab.click("Fill in the fields")
+    }
+
+    tab.click("Record")
+    expect column(tab, 4) == ["—", "steady", "—"] and column(tab, 5)[0] == "Never reported"
   })
 }
 
