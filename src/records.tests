@@ -112,6 +112,47 @@ test "nothing is left of a message that's been replaced" with test_tabs {
   })
 }
 
+// A message says for each setting whether it's mentioned.
+type FormStep = paste([Bool; 3]) | type_by_hand(FieldNumber)
+type FieldNumber = Int where 0 <= it <= 2
+
+const fields: List<(Text, Text)> = [("Interval", "every"), ("Mode", "mode"), ("Relay", "relay")]
+
+test "a report has what was last entered for each setting, and nothing of an earlier message" (
+  steps: [FormStep; 4],
+) with test_tabs {
+  set_time_limit(3m)
+  play(() => {
+    team = Team()
+    tab = open_paste_box(team)
+    var by_hand: List<Text?> = [none, none, none], in_message: List<Text?> = [none, none, none]
+    for number, step in steps {
+      match step {
+        :paste(is_mentioned) => {
+          var parts = List<Text>()
+          for i, (_, code) in fields {
+            in_message[i] = if is_mentioned[i] { "1{number}{i}" } else { none }
+            if is_mentioned[i] { parts.push("{code}=1{number}{i}") }
+            if is_mentioned[i] { by_hand[i] = none }
+          }
+
+          tab.type("Message", parts.join("; "))
+        }
+        :type_by_hand(i) => {
+          by_hand[i] = "2{number}{i}"
+          tab.type(fields[i].0, "2{number}{i}")
+        }
+      }
+    }
+
+    tab.click("Record")
+    shown = team.omar.send(Server.standing.of_buoy(team.id("Rockall")))
+    for i, it in shown {
+      expect it.reported?.value == if by_hand[i] is none { in_message[i] } else { by_hand[i] }
+    }
+  })
+}
+
 test "a report that's recorded late doesn't hide what was sent after it" {
   play(() => {
     team = Team()
