@@ -67,7 +67,6 @@ test "an operator pastes a report, and is told what was left out" with test_tabs
     tab.click("Record a report")
     tab.click("Paste the message instead")
     tab.type("Message", "MODE=Burst\ndepth=4\nevery: 010")
-    tab.click("Fill in the fields")
     expect tab.is_visible("Left out: depth=4")
     tab.click("Record")
     expect column(tab, 4) == ["10 min", "burst", "—"]
@@ -104,11 +103,21 @@ test "nothing is left of a message that's been replaced" with test_tabs {
       each("mode=steady", "every=20; every=30; mode=steady"),
     ] {
       tab.type("Message", message)
-      tab.click("Fill in the fields")
     }
 
     tab.click("Record")
     expect column(tab, 4) == ["—", "steady", "—"] and column(tab, 5)[0] == "Never reported"
+  })
+}
+
+test "a value that's been corrected by hand stays as more of the message is pasted" with test_tabs {
+  play(() => {
+    tab = open_paste_box(Team())
+    tab.type("Message", "every=1O")
+    tab.type("Interval", "10")
+    tab.paste("Message", "\nmode=burst")
+    tab.click("Record")
+    expect column(tab, 4) == ["10 min", "burst", "—"]
   })
 }
 

@@ -23,11 +23,22 @@ pub view RecordDialog(
 ) {
   live blank_rows = settings.map(it => TypedValue { setting_id: it.id })
   var draft = Draft<Recording>.blank().preset((edit fresh) => fresh.rows.set(@blank_rows))
+  var message = ""
+  live found = pasted.read(@message, settings.map(it => it.code))
+  var filled_in = Map<Text, Text>()  // what the message last said, by the settings' ids
 
-  fn fill_in(values: Map<Text, Text>) {
+  // The fields follow the message as it changes, and keep whatever has been typed over it.
+  task fill_in {
+    restart on @found
+
     for i in 0..@draft.rows.size {
       setting = settings.first_where(it => it.id == @draft.rows[i].setting_id.text()) else continue
-      if values.get(setting.code.lower_ascii()) is some(found) { @draft.rows[i].value.set(found) }
+      said = Text(@found.values.get(setting.code.lower_ascii()) else "")
+      said_before = Text(@filled_in.get(setting.id) else "")
+      is_typed_over = @draft.rows[i].value.text() != said_before
+      if said == said_before { continue }
+      if not (said.is_empty() and is_typed_over) { @draft.rows[i].value.set(said) }
+      @filled_in[setting.id] = said
     }
   }
 
@@ -46,7 +57,11 @@ pub view RecordDialog(
       }
     >
       <hgroup><h2>"{direction.title} {name}"</h2><p>{direction.hint}</p></hgroup>
-      <PasteBox settings={settings} on.read={fill_in(value)}/>
+      <PasteBox
+        message={edit @message}
+        example_code={settings.first()?.code else "name"}
+        left_out={@found.left_out}
+      />
       <div class="value-fields">
         for i, row in @draft.rows {
           setting = settings.first_where(it => it.id == row.setting_id.text()) else continue
@@ -60,31 +75,19 @@ pub view RecordDialog(
   </Dialog>
 }
 
-view PasteBox(settings: List<SettingInfo>, on.read: Map<Text, Text>) {
-  var message = ""
-  var left_out: List<Text> = []
-
-  fn read_message() {
-    found = pasted.read(@message, settings.map(it => it.code))
-    @left_out = found.left_out
-    on.read(found.values)
-  }
-
+view PasteBox(edit message: Text, example_code: Str, left_out: List<Text>) {
   <details class="paste-box">
     <summary>"Paste the message instead"</summary>
     <div class="stack">
       <textarea
         class="code"
         aria-label="Message"
-        placeholder="One to a line, as in {settings.first()?.code else "name"}=10"
+        placeholder="One to a line, as in {example_code}=10"
         value={edit @message}
       ></textarea>
-      <div class="row">
-        <button type="button" class="small" on.click={read_message()}>"Fill in the fields"</button>
-        <span class="warning" role="status">
-          if not @left_out.is_empty() { "Left out: {@left_out.join("; ")}" }
-        </span>
-      </div>
+      <span class="warning" role="status">
+        if not left_out.is_empty() { "Left out: {left_out.join("; ")}" }
+      </span>
     </div>
   </details>
 }
