@@ -1,6 +1,8 @@
+import calls { Seen }
 import test_tabs { BrowserTab, css, open_blank_tab }
 import server/scenarios { kill, start, wait }
 import ./account { sign_in_by_form }
+import ./catalog { SettingDetails }
 import ./history
 import ./main { play }
 import ./people { invited }
@@ -159,6 +161,41 @@ test "a report has what was last entered for each setting, and nothing of an ear
     for i, it in shown {
       expect it.reported?.value == if by_hand[i] is none { in_message[i] } else { by_hand[i] }
     }
+  })
+}
+
+fn add_depth(team: Team) {
+  _ = team.erin.send(Server.catalog.add(SettingDetails { name: "Depth", code: "depth" }))
+  wait(5s)
+}
+
+fn delete_relay(team: Team) {
+  seen = Seen.of(team.erin.send(Server.catalog.list())[2].details)
+  team.erin.send(Server.catalog.remove(team.id("relay"), seen))
+  wait(5s)
+}
+
+test "a pasted value isn't lost if its setting was added while the form was open" with test_tabs {
+  play(() => {
+    team = Team()
+    tab = open_paste_box(team)
+    tab.type("Interval", "10")
+    add_depth(team)
+    tab.type("Message", "depth=4")
+    tab.click("Record")
+    expect column(tab, 4) == ["10 min", "—", "—", "4"]
+  })
+}
+
+test "a report can be recorded though one of its settings has just been deleted" with test_tabs {
+  play(() => {
+    team = Team()
+    tab = open_paste_box(team)
+    tab.type("Interval", "10")
+    tab.type("Relay", "north")
+    delete_relay(team)
+    tab.click("Record")
+    expect column(tab, 4) == ["10 min", "—"]
   })
 }
 
