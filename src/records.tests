@@ -199,6 +199,30 @@ test "a report can be recorded though one of its settings has just been deleted"
   })
 }
 
+type Meanwhile = paste | type_by_hand | add | delete
+
+test "a form records the settings that there are by then, whatever order things came in" (
+  places: [u8; 4],
+) with test_tabs {
+  set_time_limit(3m)
+  play(() => {
+    team = Team()
+    tab = open_paste_box(team)
+    for step in Meanwhile.all.sorted_by(it => places[Int(it)]) {
+      match step {
+        :paste => tab.type("Message", "depth=4; relay=north; mode=burst")
+        :type_by_hand => tab.type("Interval", "10")
+        :add => add_depth(team)
+        :delete => delete_relay(team)
+      }
+    }
+
+    expect tab.texts(css("dialog .warning")) == ["Left out: relay=north"]
+    tab.click("Record")
+    expect column(tab, 4) == ["10 min", "burst", "4"]
+  })
+}
+
 test "a report that's recorded late doesn't hide what was sent after it" {
   play(() => {
     team = Team()
