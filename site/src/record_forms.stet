@@ -27,10 +27,21 @@ pub view RecordDialog(
   live found = pasted.read(@message, settings.map(it => it.code))
   var filled_in = Map<Text, Text>()  // what the message last said, by the settings' ids
 
+  // A preset is ignored once typing has begun, but a setting can still be added or deleted.
+  fn follow_settings() {
+    @draft.rows.retain(row => settings.any(it => it.id == row.setting_id.text()))
+    for blank in @blank_rows {
+      if not @draft.rows.any(row => row.setting_id.text() == blank.setting_id) {
+        @draft.rows.push(Draft.of(blank))
+      }
+    }
+  }
+
   // The fields follow the message as it changes, and keep whatever has been typed over it.
   task fill_in {
-    restart on @found
+    restart on @found, @blank_rows
 
+    follow_settings()
     for i in 0..@draft.rows.size {
       setting = settings.first_where(it => it.id == @draft.rows[i].setting_id.text()) else continue
       said = Text(@found.values.get(setting.code.lower_ascii()) else "")
