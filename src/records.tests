@@ -123,44 +123,38 @@ test "a value that's been corrected by hand stays as more of the message is past
   })
 }
 
-// A message says for each setting whether it's mentioned.
-type FormStep = paste([Bool; 3]) | type_by_hand(FieldNumber)
-type FieldNumber = Int where 0 <= it <= 2
+// What's done about the interval. Every message has the mode.
+type FormStep = paste_with_it | paste_without_it | type_by_hand
 
-const fields: List<(Text, Text)> = [("Interval", "every"), ("Mode", "mode"), ("Relay", "relay")]
-
-test "a report has what was last entered for each setting, and nothing of an earlier message" (
-  steps: [FormStep; 4],
-) with test_tabs {
+test "a report has what was last entered for each setting, and nothing of an earlier message"
+    with test_tabs {
   set_time_limit(3m)
+  steps = [each(0..3), each(0..3), each(0..3)].map(it => FormStep.all[it])
   play(() => {
     team = Team()
     tab = open_paste_box(team)
-    var by_hand: List<Text?> = [none, none, none], in_message: List<Text?> = [none, none, none]
+    var by_hand: Text? = none, in_message: Text? = none, mode: Text? = none
     for number, step in steps {
-      match step {
-        :paste(is_mentioned) => {
-          var parts = List<Text>()
-          for i, (_, code) in fields {
-            in_message[i] = if is_mentioned[i] { "1{number}{i}" } else { none }
-            if is_mentioned[i] { parts.push("{code}=1{number}{i}") }
-            if is_mentioned[i] { by_hand[i] = none }
-          }
+      if step is :type_by_hand {
+        by_hand = "2{number}"
+        tab.type("Interval", "2{number}")
+        continue
+      }
 
-          tab.type("Message", parts.join("; "))
-        }
-        :type_by_hand(i) => {
-          by_hand[i] = "2{number}{i}"
-          tab.type(fields[i].0, "2{number}{i}")
-        }
+      mode = "m{number}"
+      if step is :paste_with_it {
+        (by_hand, in_message) = (none, "1{number}")
+        tab.type("Message", "every=1{number}; mode=m{number}")
+      } else {
+        in_message = none
+        tab.type("Message", "mode=m{number}")
       }
     }
 
     tab.click("Record")
     shown = team.omar.send(Server.standing.of_buoy(team.id("Rockall")))
-    for i, it in shown {
-      expect it.reported?.value == if by_hand[i] is none { in_message[i] } else { by_hand[i] }
-    }
+    expect shown[0].reported?.value == if by_hand is none { in_message } else { by_hand }
+    expect shown[1].reported?.value == mode and shown[2].reported is none
   })
 }
 
@@ -201,14 +195,15 @@ test "a report can be recorded though one of its settings has just been deleted"
 
 type Meanwhile = paste | type_by_hand | add | delete
 
-test "a form records the settings that there are by then, whatever order things came in" (
-  places: [u8; 4],
-) with test_tabs {
+test "a form records the settings that there are by then, whatever order things came in"
+    with test_tabs {
   set_time_limit(3m)
+  var left: List<Meanwhile> = [:paste, :type_by_hand, :add, :delete]
+  steps = [each(0..4), each(0..3), each(0..2), 0].map(it => left.remove(it))
   play(() => {
     team = Team()
     tab = open_paste_box(team)
-    for step in Meanwhile.all.sorted_by(it => places[Int(it)]) {
+    for step in steps {
       match step {
         :paste => tab.type("Message", "depth=4; relay=north; mode=burst")
         :type_by_hand => tab.type("Interval", "10")
