@@ -4,6 +4,7 @@ import test_tabs { BrowserTab, css }
 import server/scenarios { kill, start, wait }
 import ./history
 import ./main { play }
+import ./rollout { Target }
 import ./standing { column }
 import ./team { Team, on_march }
 
@@ -216,5 +217,14 @@ test "a tick can be backdated, and only what's still to send is copied" with tes
     expect tab.copied() == "every=10\nrelay=north"
     events = team.omar.send(Server.history.of_buoy(team.id("Rockall"), none, 10)).events
     expect events.last()?.note == "By radio"
+  })
+}
+
+test "a list doesn't show one text and log another" with test_tabs {
+  play(() => {
+    team = Team()
+    targets = [Target { buoy_id: team.id("Rockall"), was: none }]
+    team.erin.send(Server.rollout.want_on_each(team.id("relay"), targets, "STN  42", ""))
+    expect column(open_list(team), 4) == ["STN␣␣42"]
   })
 }
