@@ -33,6 +33,7 @@ What the app promises:
 - A pasted message fills in the fields by itself. Changing it changes them, and empties those that it no longer mentions, unless they've been typed over.
 - A wanted value has to be within the setting's limits. A send or a report needn't be, since it records what happened.
 - Numbers are compared by value, so 10 and 10.0 match. Choices ignore case, even those that the setting doesn't list, and other text has to match exactly. If a buoy's log has a choice in several spellings, its table shows the wanted one, or else just one of them.
+- Where a value is shown, each space in a run of them is drawn as ␣, and a character that can't be seen as its code, such as ‹U+200B›. "Copy what to send" has the value itself.
 - A contact list says to send a setting, unless the wanted value was the last thing sent and no report has come since. Then it says to ask for a report.
 - A list's number is in its address, and its lines and values stay the same through reloads. If a value is no longer wanted, its line says "Don't send", but can still be ticked by someone who already has.
 - "Just now" is when the record reaches the server, so things that are recorded that way have to be entered in the order that they happened.

@@ -1,5 +1,6 @@
 // How statuses, values and times are put into words. Every time is in UTC, as a ship's log is.
 import time
+import unicode
 import ../../src/history { Item }
 import ../../src/standing { Standing }
 import ../../src/status { Status }
@@ -37,7 +38,22 @@ pub fn explanation(standing: Standing) -> Text {
 }
 
 pub fn with_unit(value: Str, unit: Str) -> Text {
-  if unit.is_empty() { value } else { "{value} {unit}" }
+  if unit.is_empty() { legible(value) } else { "{legible(value)} {unit}" }
+}
+
+// Texts have to match exactly, but a browser draws several spaces as one, and some characters not
+// at all. So this marks those.
+fn legible(value: Str) -> Text {
+  var shown = ""
+  for char in value.replace("  ", "␣␣").replace("␣ ", "␣␣").chars {
+    if unicode.is_printable(char) and not unicode.is_default_ignorable(char) {
+      shown.push_char(char)
+    } else {
+      shown.add("‹U+{Int(char).hex(4).upper_ascii()}›")
+    }
+  }
+
+  shown
 }
 
 pub fn logged_value(item: Item) -> Text {

@@ -36,6 +36,10 @@ test "values that differ in their spaces or invisible characters never look the 
   }
 }
 
+test "each space in a run is marked, and so is a character that can't be seen" {
+  expect with_unit("a   b c\u{200b}", "") == "a␣␣␣b c‹U+200B›"
+}
+
 test "an ordinary value is shown as it is" {
   for value in ["-2.5", "Relay 2", "north/é=1; b", "北"] { expect with_unit(value, "") == value }
 }
