@@ -1,10 +1,11 @@
 #!/usr/bin/env python3
 # Fills the built server with years of a large fleet's log, and checks what it then says.
-# The last buoy goes back to an older value, and all the others end up confirmed.
-import json, os, subprocess, time, urllib.error, urllib.request, uuid
+# The last buoy goes back to an older value, and all the others end up confirmed. Then it checks
+# that a log full of sends isn't much slower to read than a quiet one.
+import json, os, subprocess, time, timeit, urllib.error, urllib.request, uuid
 from concurrent.futures import ThreadPoolExecutor
 
-BUOYS, SETTINGS, REPORTS = 60, 12, 150
+BUOYS, SETTINGS, REPORTS, CONTACTS = 60, 12, 150, 1000
 URL = os.environ["URL"]
 ADMIN = {"email": "admin@example.com", "password": "a-long-password"}
 opener = urllib.request.build_opener(urllib.request.HTTPCookieProcessor())
@@ -35,9 +36,13 @@ def wait_for_server():
     raise SystemExit("The server didn't start.")
 
 
-def report(buoy, settings, value):
+def record(direction, buoy, settings, value):
     rows = [{"setting_id": setting, "value": value} for setting in settings]
-    call("records/report", buoy_id=buoy, recording={"rows": rows})
+    call(f"records/{direction}", buoy_id=buoy, recording={"rows": rows})
+
+
+def report(buoy, settings, value):
+    record("report", buoy, settings, value)
 
 
 def fill_log(buoy, settings):
@@ -60,13 +65,37 @@ def check_large_fleet():
     assert [buoy["condition"] for buoy in fleet] == ["confirmed"] * (BUOYS - 1) + ["gone_back"]
     assert len(timed("contact/list", buoy_id=buoys[-1], number=fleet[-1]["list_number"])["lines"]) == 2
     assert len(timed("history/of_buoy", buoy_id=buoys[-1], count=1000)["events"]) == SETTINGS + REPORTS + 1
+    return settings
+
+
+def best_time(name, **arguments):
+    return min(timeit.repeat(lambda: call(name, **arguments), number=1, repeat=7))
+
+
+# Each contact is a send and a report. Comparing two logs of one size leaves out the machine's speed.
+def check_busy_logs(settings):
+    stories = {"quiet": lambda contact: ("10", "10")}
+    stories["seasonal"] = lambda contact: (["30", "10"][contact // 180 % 2],) * 2
+
+    def fill(name):
+        buoy = call("buoys/add", details={"name": name, "location": ""})
+        for contact in range(CONTACTS):
+            for direction, value in zip(["send", "report"], stories[name](contact)):
+                record(direction, buoy, settings, value)
+        return buoy
+
+    with ThreadPoolExecutor(8) as pool:
+        buoys = dict(zip(stories, pool.map(fill, stories)))
+    times = {name: best_time("standing/of_buoy", buoy_id=buoy) for name, buoy in buoys.items()}
+    print({name: f"{took * 1000:.0f} ms" for name, took in times.items()})
+    assert max(times.values()) < 8 * times["quiet"]
 
 
 admin = {"ADMIN_EMAIL": ADMIN["email"], "ADMIN_PASSWORD": ADMIN["password"]}
 server = subprocess.Popen(os.environ["PROGRAM"], env=os.environ | admin, stderr=subprocess.DEVNULL)
 try:
     wait_for_server()
-    check_large_fleet()
+    check_busy_logs(check_large_fleet())
 finally:
     server.terminate()
     server.wait()
