@@ -76,6 +76,10 @@ def best_time(name, **arguments):
 def check_busy_logs(settings):
     stories = {"quiet": lambda contact: ("10", "10")}
     stories["seasonal"] = lambda contact: (["30", "10"][contact // 180 % 2],) * 2
+    stories["weekly"] = lambda contact: (["30", "10"][contact // 7 % 2],) * 2
+    stories["ignored"] = lambda contact: ("30" if contact < 990 else "10", "10" if contact < 999 else "30")
+    stories["restarting"] = lambda contact: ("10", ["10", "30"][contact % 2])
+    stories["changed back"] = lambda contact: ("30" if 500 <= contact < 510 else "10",) * 2
 
     def fill(name):
         buoy = call("buoys/add", details={"name": name, "location": ""})
