@@ -137,27 +137,40 @@ fn was_asked_for(report: Fact, previous: Fact, entries: [Entry]) -> Bool {
     }
   }
 
-  trail.sends(entries).any(send => {
-    send.value == report.value
-      and came_first(send, report)
-      and not is_spent(send, previous, entries)
-  })
-}
+  // These are newest first, since the newest has usually ended every older send's wait.
+  sends = trail.sends(entries)
+  shown = trail.reports(entries)
+    .filter(it => it.value == report.value and previous.is_after(it))
+    .reversed()
+  replacing = sends.filter(it => it.value != report.value and came_first(it, previous)).reversed()
 
-// A command can take effect late. But not once the buoy has shown its value, or been sent another.
-fn is_spent(send: Fact, until: Fact, entries: [Entry]) -> Bool {
-  claim every sent in entries {
-    every previous in entries {
-      if send.is_from(sent) and until.is_from(previous) {
-        result == not is_waiting(sent, send.value, previous, entries)
+  prove every it: Fact {
+    shown.has(it)
+      == (trail.reports(entries).has(it) and it.value == report.value and previous.is_after(it))
+  }
+
+  prove every it: Fact {
+    replacing.has(it) == (sends.has(it) and it.value != report.value and came_first(it, previous))
+  }
+
+  prove every send in sends {
+    every sent in entries {
+      every one in entries {
+        if send.is_from(sent) and previous.is_from(one) and send.value == report.value {
+          is_spent(send, shown, replacing) == not is_waiting(sent, send.value, one, entries)
+        }
       }
     }
   }
 
-  shown = trail.reports(entries).filter(report => report.value == send.value)
-  replaced = trail.sends(entries).filter(other => other.value != send.value)
-  shown.any(report => came_first(send, report) and until.is_after(report))
-    or replaced.any(other => other.is_after(send) and came_first(other, until))
+  sends.any(send => {
+    send.value == report.value and came_first(send, report) and not is_spent(send, shown, replacing)
+  })
+}
+
+// A command can take effect late. But not once the buoy has shown its value, or been sent another.
+fn is_spent(send: Fact, shown: [Fact], replacing: [Fact]) -> Bool {
+  shown.any(report => came_first(send, report)) or replacing.any(other => other.is_after(send))
 }
 
 // A send and the buoy's answer are often typed in for one minute, so here such a send counts as the
