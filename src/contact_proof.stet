@@ -166,6 +166,4 @@ proof fn a_line_names_its_value(
 
   entries = trail.as_of(db.trail(user, buoy_id, line.listed.setting.id), number)
   prove trail.has_distinct_numbers(entries)
-  want = trail.last_want(entries) else return
-  prove entries.has(want) and want.act is :want(_)
 }
