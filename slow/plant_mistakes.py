@@ -7,7 +7,7 @@ import pathlib, shutil, subprocess, sys, tempfile
 MISTAKES = [
     # Like the five that got through when the app was built.
     ("a send typed for the report's minute explains nothing", "src/reversion.stet",
-     "is_in_doubt or report.is_after(send)", "(is_in_doubt and send.at <= report.at) or report.is_after(send)",
+     "is_in_doubt or (send.at", "(is_in_doubt and send.at <= report.at) or (send.at",
      "test src/alerts.tests"),
     ("the totals count buoys", "site/src/fleet_screen.stet",
      "buoys.sum(it => it.to_ask_about)", "buoys.count(it => it.to_ask_about > 0)", "test src/fleet.tests"),
@@ -21,7 +21,7 @@ MISTAKES = [
 
     # That the proofs have to find.
     ("any send of a value explains a return", "src/reversion.stet",
-     "not is_spent(send, previous, entries)", "(send.number > 0 or not is_spent(send, previous, entries))", "prove"),
+     "not is_spent(send, shown, replacing)", "(send.number > 0 or not is_spent(send, shown, replacing))", "prove"),
     ("any review covers every return", "src/reversion.stet",
      "it.act == :review(report.number)", "it.act is :review(_)", "prove"),
     ("a list follows later entries", "src/contact.stet",
@@ -31,13 +31,15 @@ MISTAKES = [
     ("negative numbers sort backwards", "src/numbers.stet",
      "b.padded(width) <= a.padded(width)", "a.padded(width) <= b.padded(width)", "prove"),
     ("a rollout ignores the limits", "src/rollout.stet", "kind.read_wanted(value)", "kind.read(value)", "prove"),
+    ("minute: a typed report loses to an exact one", "src/trail.stet",
+     "(it.place, it.number)", "(it.at, it.number)", "prove"),
 
     # That the generated stories have to find.
     ("stories: a struck-out report counts", "src/trail.stet",
      "if struck.has(entry.number) {", "if struck.has(entry.number) and entry.act is :send(_) {",
      "test --thorough src/stories.tests"),
     ("stories: a send that was replaced still waits", "src/reversion.stet",
-     "other.is_after(send) and came_first(other, until)", "other.number < 0 and came_first(other, until)",
+     "other => other.is_after(send)", "other => other.is_after(send) and other.number < 0",
      "test --thorough src/stories.tests"),
     ("stories: looking into a return marks the wrong report", "src/alerts.stet",
      ":review(alert.reversion.report.number)", ":review(alert.reversion.previous.number)",
@@ -48,6 +50,8 @@ MISTAKES = [
      "numbers.max() else 0", "numbers.last() else 0", "test --thorough src/stories.tests"),
     ("stories: a typed send is put at its minute's start", "src/contact.stet",
      "timing.of_send(when, tx.now)", "timing.of_report(when, tx.now)", "test --thorough src/stories.tests"),
+    ("minute: that a time was typed isn't saved", "src/access.stet",
+     "is_time_typed: stamp.happened.is_typed", "is_time_typed: false", "test --thorough src/stories.tests"),
 
     # That the rest of the tests have to find.
     ("a rollout overwrites another's change", "src/rollout.stet",
@@ -78,6 +82,9 @@ MISTAKES = [
      "buoys.count(it => it.condition is :gone_back)", "buoys.sum(it => it.alerts.size)", "test src/fleet.tests"),
     ("a strike stops after its first setting", "src/records.stet",
      ":strike(number))", ":strike(number))\n    if setting_ids.size > 1 { return }", "test src/history.tests"),
+    ("paste: a new message empties what was typed by hand", "site/src/record_forms.stet",
+     "said.is_empty() and is_typed_over", "said.is_empty() and is_typed_over and i > 0",
+     "test --thorough src/records.tests"),
 ]
 
 
