@@ -6,6 +6,21 @@ The brief is silent on these. Each has the answer that the app gives today.
 - **Is a return to an older value worth pointing out when that value is the wanted one?** Yes, since a buoy that changes by itself has probably restarted. The setting is confirmed all the same.
 - **What if the send of a value and a report happened in the same minute?** When a typed time leaves the order in doubt, the send counts as the later one, so a doubt never confirms a setting. But in looking for a return to an older value, it counts as the earlier one, since the report is most likely its answer.
 
+In each of these, a setting can show as confirmed when it may not be:
+- **Should "Just now" be the default time?** It is. If a buoy reports 10, is then sent 20 by mistake, and the operator records the send first, the setting is confirmed. The form could ask which came first, or always ask for a time.
+- **Should a time that's long ago be questioned?** It isn't. A stray send that's typed with last year's date goes to the bottom of the log, and leaves the setting confirmed. The form could ask again about a time before the buoy's last entry.
+- **Can a stray send take effect after a report?** For confirming, no, as the brief says: send 20, report 10, and 10 is confirmed. If buoys queue their commands, it could stay in doubt until 10 has been sent too.
+- **May a logged setting's name on the buoy change?** Yes, and it stays confirmed, though no buoy has reported the new name. It could be fixed, as the kind and the unit are.
+
+In each of these, a restart may go unnoticed:
+- **Is a factory default an older value?** Only if it's in the buoy's log. A buoy that was confirmed at 10 and then reports 30 for the first time just differs. Any change that no send explains could be pointed out.
+- **How long can a send wait to take effect?** For ever, unless the buoy reports its value or is sent another. So a send of 30 that never took explains a return to 30 a year later. It could stop waiting after some days or reports.
+- **Should a warning last until someone has looked into it?** It also ends when the buoy reports another value, so an engineer may never see it, except in the log.
+
+And these are only awkward:
+- **How does an operator get back to a printed list?** Only by its address. "Contact list" opens the newest, whose values may differ from the paper's. The screen could ask for a list's number.
+- **May a choice be respelled while it's wanted?** No, so to change "burst" to "Burst", an engineer first has to stop wanting it on every buoy. Allowing it would leave lists with the old spelling.
+
 ## Rules that always hold
 Who may do what:
 - Only people whom an admin has invited can see anything. They all see the whole fleet and its log.
@@ -29,6 +44,7 @@ What the app promises:
 ## Other rules
 - All times are in UTC.
 - "Latest" and "since" go by when a thing happened, and not by when it was recorded. Of two reports in the same minute, the one that was recorded last counts, whether or not their times were typed.
+- Within a minute, the log shows entries in the order that they were recorded, except that a send that was typed in afterwards counts as the newest.
 - A report may cover only some settings, and says nothing about the rest.
 - A pasted message fills in the fields by itself. Changing it changes them, and empties those that it no longer mentions, unless they've been typed over.
 - A wanted value has to be within the setting's limits. A send or a report needn't be, since it records what happened.

@@ -28,8 +28,9 @@ Open http://127.0.0.1:8081 and sign in. The server starts without those two sett
 **Statuses,** for any log of one setting on one buoy (src/trail.stet, src/status.stet):
 - What is wanted is what an engineer said last. No send, report or striking out changes it.
 - A setting is confirmed just when its latest report has the wanted value and nothing different has been sent since.
+- Of the reports in one minute, the latest is the one that was recorded last, whether its time was typed or exact.
 - If it's wanted and isn't confirmed, it's to be sent, unless the wanted value was the last thing sent and no report has come since. Then it's to be asked about.
-- A typed time is refused just when its minute hasn't begun. A report is put at that minute's start, and a send at its end, or now if that's sooner (src/timing.stet). That each mutation uses the right one of those is only tested.
+- A typed time is refused just when its minute hasn't begun. A report is put at that minute's start, and a send at its end, or now if that's sooner (src/timing.stet). That each mutation uses the right one of those, and saves that the time was typed, is only tested.
 
 **Returns to an older value,** for any such log (src/reversion.stet):
 - A return is found just when the buoy has gone back to an older value that no send explains, in the words of NOTES.md, and hasn't reported another since.
@@ -46,6 +47,7 @@ Open http://127.0.0.1:8081 and sign in. The server starts without those two sett
 - A number is saved without rounding. Two numbers match just when they're equal, and one is within its limits just when it is by exact arithmetic, at any length.
 - In a buoy's log of one setting, two choices match just when they differ in nothing but case, and two texts just when they're the same. Spaces around a typed value are dropped.
 - An engineer's value that can be read is accepted just when the setting allows it. Which texts can be read, such as those of up to 200 characters, is only tested.
+- Those are about reading and comparing a value. That a form's values are each read that way, and logged under the right buoy and setting, is only tested.
 
 **Screens** (src/standing.stet, src/alerts.stet, src/fleet.stet):
 - A buoy's table has every setting, with the status, the wanted value and the return that follow from just its own log. The buoy has a warning for each return that hasn't been looked into, and no others.
@@ -62,11 +64,11 @@ These aren't proved, but a change that broke one would save nothing:
 ## What's only tested
 Everything else, by `stet test --scripts`. That includes who can read what, that valid changes are accepted, that an engineer is told before overwriting another's change, the last values sent and reported, the log's screen, and all that the page draws.
 - Scenes run the real page and server through old screens, lost replies and crashes. src/model.tests compares the running server with a plain model of one setting.
-- src/stories.tests plays thousands of generated stories on two buoys with two settings, with earlier times, ties, strikes, returns and old lists. It compares the queries' results with the model in src/replay.tests. No story has typed and exact times in one minute, which is left to the proofs and to examples.
+- src/stories.tests plays thousands of generated stories on two buoys with two settings, with earlier times, ties, strikes, returns and old lists. It compares the queries' results with the model in src/replay.tests. That model can't mix typed and exact times in one minute, so other stories do, and check that a typed time means the same however soon it's entered.
 - src/races.tests makes four clashing calls in all 24 orders, and also lets them race. The simulated races only sample the ways that the server's tasks can interleave, so stet lists them as partly tested.
 - slow/plant_mistakes.py plants mistakes one at a time, and fails if one gets through. It takes some minutes, so run it by hand.
 
-Each screen works from the log itself, so the fleet's screen slows as that grows. With the 60 buoys and 108,000 entries of test/large_fleet.py, its query has taken from 20 to 55 ms.
+Each screen works from the log itself, so the fleet's screen slows as that grows. With the 60 buoys and 108,000 entries of test/large_fleet.py, its query has taken from 20 to 55 ms. That script also checks that a buoy with 1,000 sends and reports, in several patterns, isn't much slower to show than a quiet one. Opening all of such a log at once can take a second.
 
 ## Reading the code
 Start at src/trail.stet, which is the log, and then read status.stet and reversion.stet, which end with their rules in the log's own terms. src/state.stet has the tables and their rules, and src/access.stet says who may do what. The fleet's tables are private to those two files. The rest of src/ exports what the screens in site/src/ call.
