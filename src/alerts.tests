@@ -1,10 +1,11 @@
-import test_tabs { css }
+import test_tabs { BrowserTab, css }
 import server/scenarios { wait }
 import ./history
 import ./main { play }
 import ./people { invited }
 import ./standing { column }
 import ./team { Team, on_march }
+import ./records
 
 with scenarios
 
@@ -115,5 +116,110 @@ test "a viewer sees the warning, but can't mark it" with test_tabs {
     expect tab.count(css(".gone-back")) == 1 and not tab.is_visible("Mark Rockall as looked into")
     seen = Seen.of(vic.send(Server.alerts.of_buoy(rockall)))
     expect vic.send(Server.alerts.review(rockall, seen, "")) fails e and e.kind is :forbidden
+  })
+}
+
+// Records Rockall's interval as it happens, one step to an hour.
+fn on_the_hour(team: Team, steps: Str) {
+  for step in steps.split(',') {
+    [verb, value] = step.words().list() else panic("a step is a verb and a value")
+    if verb == "send" {
+      team.send("Rockall", "every={value}")
+    } else {
+      team.report("Rockall", "every={value}")
+    }
+
+    wait(1h)
+  }
+}
+
+// Rockall went back at 12:00, and was put right by 14:00. It's now 15:00.
+fn after_a_return_is_put_right() -> Team {
+  team = Team()
+  team.want("Rockall", "every=10")
+  on_the_hour(team, "report 30, send 10, report 10, report 30, send 10, report 10")
+  team
+}
+
+fn warnings(tab: BrowserTab) -> List<Text> { tab.texts(css(".gone-back li")) }
+
+const at_noon =
+  "Interval was 10 min on 1 Mar 2027, 11:00 UTC, and back at 30 min on 1 Mar 2027, 12:00 UTC."
+
+const twice = "Interval was 10 min on 1 Mar 2027, 14:00 UTC, and back at 30 min on 1 Mar 2027, 15:00 UTC. That's the newest of 2 returns."
+
+test "a return that has been put right has a warning until it's looked into" with test_tabs {
+  play(() => {
+    team = after_a_return_is_put_right()
+    tab = team.erin.open_tab("/")
+    expect warnings(tab) == [at_noon] and tab.texts(css(".stats dd"))[3] == "1"
+    tab.visit("/buoys/{team.id("Rockall")}")
+    expect warnings(tab) == [at_noon] and column(tab, 5)[0] == "Confirmed"
+    tab.click("Contact list")
+    expect tab.is_visible("This list has nothing to send or to ask about.")
+
+    tab.back()
+    tab.click("Mark Rockall as looked into")
+    tab.click("Save")
+    expect warnings(tab).is_empty()
+    tab.click("Fleet")
+    expect warnings(tab).is_empty() and tab.texts(css(".stats dd"))[3] == "0"
+  })
+}
+
+test "a setting's newest return is shown with their number, and one marking ends them all"
+    with test_tabs {
+  play(() => {
+    team = after_a_return_is_put_right()
+    on_the_hour(team, "report 30, send 10, report 10")
+    tab = team.erin.open_tab("/")
+    expect warnings(tab) == [twice] and tab.texts(css(".stats dd"))[3] == "1"
+    tab.visit("/buoys/{team.id("Rockall")}")
+    expect warnings(tab) == [twice]
+    tab.click("Mark Rockall as looked into")
+    tab.click("Save")
+    expect warnings(tab).is_empty() and tab.count(css(".remark-gone_back")) == 2
+  })
+}
+
+test "a marking from an old screen leaves the warning about a newer return" {
+  play(() => {
+    team = after_a_return_is_put_right()
+    rockall = team.id("Rockall")
+    old_screen = Seen.of(team.erin.send(Server.alerts.of_buoy(rockall)))
+    expect old_screen.value.size == 1
+    team.report("Rockall", "every=30")
+    expect team.erin.send(Server.alerts.review(rockall, old_screen, "")) fails e
+      and e.code == "changed_elsewhere"
+    expect gone_back(team) == ["Interval"]
+  })
+}
+
+test "a return that comes in while the dialog is open is shown there before it can be marked"
+    with test_tabs {
+  play(() => {
+    team = after_a_return_is_put_right()
+    tab = team.erin.open_tab(each("/", "/buoys/{team.id("Rockall")}"))
+    expect warnings(tab) == [at_noon]
+    tab.click("Mark Rockall as looked into")
+    team.report("Rockall", "every=30")
+    wait(each(0s, 5s))
+    tab.click("Save")
+    expect gone_back(team) == ["Interval"] and tab.texts(css("dialog li")) == [twice]
+  })
+}
+
+test "a warning goes if a strike or a late record shows that it wasn't a return" {
+  play(() => {
+    team = after_a_return_is_put_right()
+    expect gone_back(team) == ["Interval"]
+    if each(true, false) {
+      interval = Set.of([team.id("every")])
+      team.omar.send(Server.records.strike(team.id("Rockall"), 5, interval, "That was Faroe's"))
+    } else {
+      team.send("Rockall", "every=30", on_march(1, "11:30"))
+    }
+
+    expect gone_back(team).is_empty()
   })
 }
