@@ -28,6 +28,18 @@ export query of_buoy(user: User, db: State, buoy_id: Text) -> List<Alert> {
     }
   }
 
+  // Whatever a buoy has reported since, only a mark takes away the warning about a return.
+  claim if succeeds and db.is_valid() {
+    every id: Text {
+      if db.defined(id) is some(setting) {
+        (any alert in result { alert.setting_id == id })
+          == reversion.needs_looking_into(
+            spelling.unified(setting.kind, db.trail(user, buoy_id, id))
+          )
+      }
+    }
+  }
+
   among(standing.of_buoy(user, db, buoy_id))
 }
 

@@ -27,8 +27,10 @@ pub data Outcome {
   // The numbers of all the reports that showed a return, and of the one that still holds.
   returns: List<Int> = [],
   current_return: Int? = none,
-  has_warning: Bool = false,
+  unmarked_returns: List<Int> = [],
 }
+
+pub fn Outcome.has_warning(self) -> Bool { not @unmarked_returns.is_empty() }
 
 pub fn Outcome.status(self) -> Status {
   wanted = @wanted else return :nothing_wanted
@@ -91,7 +93,7 @@ fn find_returns(happenings: [Happening], edit outcome: Outcome) {
           is_return = older.has(level) and not expected.has(level)
           if is_return { outcome.returns.push(it.number) }
           outcome.current_return = if is_return { it.number } else { none }
-          outcome.has_warning = is_return and not it.is_reviewed
+          if is_return and not it.is_reviewed { outcome.unmarked_returns.push(it.number) }
         }
 
         if waiting == level { waiting = none }

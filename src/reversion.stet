@@ -193,6 +193,15 @@ pub spec fn is_return(previous: Entry, report: Entry, entries: [Entry]) -> Bool 
     and not is_explained(value, previous, report, entries)
 }
 
+pub spec fn is_unmarked_return(report: Entry, entries: [Entry]) -> Bool {
+  (any previous in entries { is_return(previous, report, entries) })
+    and every entry in entries { entry.act != :review(report.number) }
+}
+
+pub spec fn needs_looking_into(entries: [Entry]) -> Bool {
+  any report in entries { is_unmarked_return(report, entries) }
+}
+
 spec fn is_report(entry: Entry, entries: [Entry]) -> Bool {
   entry.act is :report(_) and stands(entry, entries)
 }

@@ -246,12 +246,12 @@ fn Story.review(edit self, buoy: Which) {
     alerts.review(ann(), edit db, edit tx, buoy_id, seen, "")
   })
 
-  expect is_saved == [0, 1].any(it => @outcome(buoy, it).has_warning)
-  if is_saved { @number += 1 }
+  unmarked = [0, 1].map(it => @outcome(buoy, it).unmarked_returns)
+  expect is_saved == unmarked.any(it => not it.is_empty())
+  @number += max(unmarked[0].size, unmarked[1].size)
   for setting in 0..2 {
-    returned = @outcome(buoy, setting).current_return
     for edit it in @logs[buoy][setting] {
-      if it.number == returned { it.is_reviewed = true }
+      if unmarked[setting].has(it.number) { it.is_reviewed = true }
     }
   }
 }
@@ -321,7 +321,7 @@ fn Story.retire_or_restore_faroe(edit self) {
 
 fn Story.check_table(self, buoy: Which) {
   standings = standing.of_buoy(ann(), @db, @buoy_ids[buoy])
-  warned = alerts.of_buoy(ann(), @db, @buoy_ids[buoy]).map(it => it.setting_id)
+  warned = alerts.of_buoy(ann(), @db, @buoy_ids[buoy])
   expect standings.map(it => it.setting.id) == @setting_ids
   for setting, shown in standings {
     outcome = @outcome(buoy, setting)
@@ -330,7 +330,8 @@ fn Story.check_table(self, buoy: Which) {
     expect level_of(setting, shown.sent?.value) == outcome.sent
     expect level_of(setting, shown.reported?.value) == outcome.reported
     expect shown.reversion?.report.number == outcome.current_return
-    expect warned.has(shown.setting.id) == outcome.has_warning
+    alert = warned.first_where(it => it.setting_id == shown.setting.id)
+    expect alert?.reversion.report.number == outcome.unmarked_returns.last()
   }
 }
 
@@ -344,7 +345,7 @@ fn Story.check_fleet(self) {
     expect summary.marks.map(it => it.status) == outcomes.map(it => it.status())
     expect summary.to_send == outcomes.count(it => it.todo() is :send)
     expect summary.to_ask_about == outcomes.count(it => it.todo() is :ask_for_report)
-    expect summary.alerts.size == outcomes.count(it => it.has_warning)
+    expect summary.alerts.size == outcomes.count(it => it.has_warning())
     expect summary.condition == condition_of(outcomes)
     expect summary.last_report
       == outcomes.filter_map(it => it.reported_at).max().map(it => start + 1s * it)
@@ -358,7 +359,7 @@ fn Story.check_fleet(self) {
 }
 
 fn condition_of(outcomes: [Outcome]) -> Condition {
-  if outcomes.any(it => it.has_warning) { return :gone_back }
+  if outcomes.any(it => it.has_warning()) { return :gone_back }
   if outcomes.any(it => it.todo() is :send) { return :needs_sending }
   if outcomes.any(it => it.todo() is :ask_for_report) { return :awaiting_report }
   if outcomes.any(it => it.wanted is not none) { :confirmed } else { :nothing_wanted }
