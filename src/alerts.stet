@@ -21,9 +21,9 @@ export query of_buoy(user: User, db: State, buoy_id: Text) -> List<Alert> {
     every id: Text {
       if db.defined(id) is some(setting) {
         (any alert in result { alert.setting_id == id })
-          == (reversion.current(
+          == (reversion.all(
             spelling.unified(setting.kind, db.trail(user, buoy_id, id))
-          )?.is_reviewed == false)
+          ).last_where(it => it.still_holds)?.is_reviewed == false)
       }
     }
   }

@@ -2,6 +2,7 @@
 import server/backend { User }
 import ./account
 import ./reversion
+import ./reversion { Reversion }
 import ./spelling
 import ./state { Setting, State }
 import ./trail
@@ -33,6 +34,7 @@ export query of_buoy(user: User, db: State, buoy_id: Text, only: Text?, count: S
   settings.retain((id, _) => only is none or id == only)
   trails = Map.of(settings.keys(), id => (id, db.trail(user, buoy_id, id)))
   unified = Map.of(settings.keys(), id => (id, spelling.unified(settings[id].kind, trails[id])))
+  returns = Map.of(settings.keys(), id => (id, reversion.all(unified[id])))
 
   var events = events_in(db, trails)
   has_more = events.size > count
@@ -45,7 +47,7 @@ export query of_buoy(user: User, db: State, buoy_id: Text, only: Text?, count: S
         setting: setting.name,
         unit: setting.kind.unit(),
         value: value_of(trails[setting_id][at], trails[setting_id]),
-        remark: remark_on(unified[setting_id][at], unified[setting_id]),
+        remark: remark_on(unified[setting_id][at], unified[setting_id], returns[setting_id]),
       })
     }
   }
@@ -97,9 +99,9 @@ fn value_of(entry: Entry, entries: [Entry]) -> Text? {
   Text(try subject.act.value())
 }
 
-fn remark_on(entry: Entry, entries: [Entry]) -> Remark? {
+fn remark_on(entry: Entry, entries: [Entry], returns: [Reversion]) -> Remark? {
   if trail.struck_numbers(entries).has(entry.number) { return :struck_out }
-  if reversion.starts_at(entries, entry.number) { return :gone_back }
+  if returns.any(it => it.report.number == entry.number) { return :gone_back }
 
   :send(value) = entry.act else return none
   wanted_then = trail.wanted(entries.filter(it => it.happened_at <= entry.happened_at))

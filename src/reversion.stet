@@ -5,181 +5,122 @@ import ./trail {
 }
 import ./values { Value }
 
-// `report` is the first to show the older value again, and `previous` is the one before it.
-pub data Reversion { previous: Fact, report: Fact, is_reviewed: Bool }
+// `report` is the first to show the older value again, and `previous` is the one before it. It
+// still holds if the buoy has reported no other value since.
+pub data Reversion { previous: Fact, report: Fact, still_holds: Bool, is_reviewed: Bool }
 
-// Returns the reversion that led to the buoy's latest value, if one did.
-pub fn current(entries: [Entry]) -> Reversion? {
-  claim if result is some(found) {
-    trail.latest(trail.reports(entries))?.value == found.report.value
-      and found.previous.value != found.report.value
-  }
-
-  // A warning is only raised for an older value that no send explains.
-  claim if result is some(found) and has_distinct_numbers(entries) {
-    any previous in entries {
-      found.previous.is_from(previous) and any report in entries {
-        found.report.is_from(report)
-          and is_return(previous, report, entries)
-          and still_holds(report, entries)
-      }
-    }
-  }
-
-  // It's always raised then, until the buoy reports another value.
-  claim every previous in entries {
-    every report in entries {
-      if has_distinct_numbers(entries)
-          and is_return(previous, report, entries)
-          and still_holds(report, entries) {
-        result is some(found) and found.previous.is_from(previous) and found.report.is_from(report)
-      }
-    }
-  }
-
-  claim if result is some(found) {
-    found.is_reviewed == any entry in entries { entry.act == :review(found.report.number) }
-  }
-
-  reports = trail.reports(entries)
-  value = try trail.latest(reports)?.value
-  previous = try trail.latest(reports.filter(report => report.value != value))
-  since = reports.filter(report => report.value == value and not previous.is_after(report))
-  first = try since.min_by(report => (report.place, report.number))
-  prove every one in entries {
-    every next in entries {
-      if has_distinct_numbers(entries) and previous.is_from(one) and first.is_from(next) {
-        is_next_report(one, next, entries)
-          and still_holds(next, entries)
-          and next.act == :report(value)
-          and one.act != next.act
-      }
-    }
-  }
-
-  prove every one in entries {
-    every next in entries {
-      if has_distinct_numbers(entries)
-          and is_next_report(one, next, entries)
-          and still_holds(next, entries)
-          and one.act != next.act {
-        previous.is_from(one) and first.is_from(next)
-      }
-    }
-  }
-
-  between(previous, first, entries)
-}
-
-// Returns whether the entry with this number is a report that was the first to show a reversion.
-pub fn starts_at(entries: [Entry], number: EntryNumber) -> Bool {
+// Returns every reversion in a trail, oldest first. Each screen asks for these, and a buoy may go
+// back at every contact, so this doesn't search the whole trail for each one.
+pub fn all(entries: [Entry]) -> List<Reversion> {
+  // Each is a return to an older value that no send explains.
   claim if has_distinct_numbers(entries) {
-    result == any report in entries {
-      report.number == number and any previous in entries { is_return(previous, report, entries) }
-    }
-  }
-
-  reports = trail.reports(entries)
-  report = reports.first_where(it => it.number == number) else return false
-  previous = trail.latest(reports.filter(it => report.is_after(it))) else return false
-  prove every one in entries {
-    every next in entries {
-      if has_distinct_numbers(entries) and next.number == number {
-        report.is_from(next) and is_next_report(one, next, entries) == previous.is_from(one)
-      }
-    }
-  }
-
-  previous.value != report.value and between(previous, report, entries) is not none
-}
-
-fn between(previous: Fact, report: Fact, entries: [Entry]) -> Reversion? {
-  claim if result is some(found) { found.previous == previous and found.report == report }
-  claim every one in entries {
-    every next in entries {
-      if previous.is_from(one) and report.is_from(next) {
-        (result is not none)
-          == (is_older(report.value, one, entries)
-            and not is_explained(report.value, one, next, entries))
-      }
-    }
-  }
-
-  if not is_older_value(report, previous, entries) or was_asked_for(report, previous, entries) {
-    return none
-  }
-
-  Reversion { previous, report, is_reviewed: entries.any(it => it.act == :review(report.number)) }
-}
-
-fn is_older_value(report: Fact, previous: Fact, entries: [Entry]) -> Bool {
-  claim every entry in entries {
-    if previous.is_from(entry) { result == is_older(report.value, entry, entries) }
-  }
-
-  trail.reports(entries).any(it => it.value == report.value and previous.is_after(it))
-    or trail.sends(entries).any(it => it.value == report.value and came_first(it, previous))
-    or was_replaced(report.value, entries.filter(entry => entry.happened_at <= previous.at))
-}
-
-// A value that used to be wanted counts too, since a buoy may have been launched with it.
-fn was_replaced(value: Value, earlier: [Entry]) -> Bool {
-  first = earlier.filter(it => it.act == :want(value)).min_by(it => it.number) else return false
-  earlier.any(it => it.act is :want(next) and next != value and it.number > first.number)
-}
-
-fn was_asked_for(report: Fact, previous: Fact, entries: [Entry]) -> Bool {
-  claim every one in entries {
-    every next in entries {
-      if previous.is_from(one) and report.is_from(next) {
-        result == is_explained(report.value, one, next, entries)
-      }
-    }
-  }
-
-  // These are newest first, since the newest has usually ended every older send's wait.
-  sends = trail.sends(entries)
-  shown = trail.reports(entries)
-    .filter(it => it.value == report.value and previous.is_after(it))
-    .reversed()
-  replacing = sends.filter(it => it.value != report.value and came_first(it, previous)).reversed()
-
-  prove every it: Fact {
-    shown.has(it)
-      == (trail.reports(entries).has(it) and it.value == report.value and previous.is_after(it))
-  }
-
-  prove every it: Fact {
-    replacing.has(it) == (sends.has(it) and it.value != report.value and came_first(it, previous))
-  }
-
-  prove every send in sends {
-    every sent in entries {
-      every one in entries {
-        if send.is_from(sent) and previous.is_from(one) and send.value == report.value {
-          is_spent(send, shown, replacing) == not is_waiting(sent, send.value, one, entries)
+    every found in result {
+      any previous in entries {
+        any report in entries {
+          found.is_from(previous, report, entries) and is_return(previous, report, entries)
         }
       }
     }
   }
 
-  sends.any(send => {
-    send.value == report.value and came_first(send, report) and not is_spent(send, shown, replacing)
-  })
+  // None is left out, whatever the buoy has reported since.
+  claim every previous in entries {
+    every report in entries {
+      if has_distinct_numbers(entries) and is_return(previous, report, entries) {
+        any found in result { found.is_from(previous, report, entries) }
+      }
+    }
+  }
+
+  claim if has_distinct_numbers(entries) {
+    every i in 0..result.size {
+      every j in 0..i { result[i].report.is_after(result[j].report) }
+    }
+  }
+
+  reports = trail.reports(entries).sorted_by(it => (it.place, it.number))
+  sends = Sends.of(entries)
+  wants = entries.filter(it => it.act is :want(_))
+  reviewed = Set.of(entries.filter_map(it => if it.act is :review(number) { number } else { none }))
+  last_change = reports.find_last_where(it => it.value != reports[reports.size - 1].value)
+
+  var found = List<Reversion>(), last_shown = Map<Value, Turn>()
+  for i in 1..reports.size {
+    (previous, report) = (reports[i - 1], reports[i])
+    edit turn = last_shown.get_or_insert(previous.value, turn_of(previous, :last))
+    turn = max(turn, turn_of(previous, :last))
+    if report.value == previous.value { continue }
+
+    shown = last_shown.get(report.value)
+    if sends.explain(report, previous, shown) { continue }
+    if shown is not none or was_sent_or_wanted(report.value, previous, sends, wants) {
+      found.push(Reversion {
+        previous,
+        report,
+        still_holds: last_change == i - 1,
+        is_reviewed: reviewed.has(report.number),
+      })
+    }
+  }
+
+  found
 }
 
-// A command can take effect late. But not once the buoy has shown its value, or been sent another.
-fn is_spent(send: Fact, shown: [Fact], replacing: [Fact]) -> Bool {
-  shown.any(report => came_first(send, report)) or replacing.any(other => other.is_after(send))
+// A value that used to be wanted counts too, since a buoy may have been launched with it.
+fn was_sent_or_wanted(value: Value, previous: Fact, sends: Sends, wants: [Entry]) -> Bool {
+  sends.in_order.any(it => it.value == value and came_first(it, previous))
+    or was_replaced(value, wants.filter(it => it.happened_at <= previous.at))
 }
+
+fn was_replaced(value: Value, earlier: [Entry]) -> Bool {
+  first = earlier.filter(it => it.act == :want(value)).min_by(it => it.number) else return false
+  earlier.any(it => it.act is :want(next) and next != value and it.number > first.number)
+}
+
+// A typed time can put a send's turn ahead of earlier ones, so `soonest` has the first turn that's
+// left at each position. That can be searched by halves.
+type Sends { in_order: List<Fact>, soonest: List<Turn> }
+
+fn Sends.of(entries: [Entry]) -> Sends {
+  in_order = trail.sends(entries).sorted_by(it => (it.place, it.number))
+  var soonest = in_order.map(it => turn_of(it, :first))
+  for i in reverse 1..soonest.size { soonest[i - 1] = min(soonest[i - 1], soonest[i]) }
+  Sends { in_order, soonest }
+}
+
+// A command can take effect late. But not once the buoy has shown its value, which it last did at
+// the turn `shown`, or has been sent another.
+fn Sends.explain(self, report: Fact, previous: Fact, shown: Turn?) -> Bool {
+  last_turn = max(turn_of(report, :last), turn_of(previous, :last))
+  end = @soonest.partition_point(it => it < last_turn)
+  start = @in_order[..end].partition_point(it => is_before(turn_of(it, :by_the_clock), shown))
+  for send in reverse @in_order[start..end] {
+    if send.value != report.value {
+      if came_first(send, previous) { return false }
+    } else if came_first(send, report) and not is_before(turn_of(send, :first), shown) {
+      return true
+    }
+  }
+
+  false
+}
+
+// Puts a send in order with a report.
+type Turn = (Moment, Int, Moment, EntryNumber)
+
+// Where a typed time goes within its minute.
+type Leaning = first | by_the_clock | last
+
+fn turn_of(fact: Fact, if_typed: Leaning) -> Turn {
+  leaning = if fact.is_time_typed { if_typed } else { Leaning.by_the_clock }
+  (fact.at.round_down(1m), Int(leaning), fact.at, fact.number)
+}
+
+fn is_before(turn: Turn, other: Turn?) -> Bool { other is some(known) and turn < known }
 
 // A send and the buoy's answer are often typed in for one minute, so here such a send counts as the
 // earlier. Otherwise it would seem to be waiting still, and would explain a return long afterwards.
-fn came_first(send: Fact, report: Fact) -> Bool {
-  is_in_doubt = (send.is_time_typed or report.is_time_typed)
-    and send.at.round_down(1m) == report.at.round_down(1m)
-  is_in_doubt or (send.at, send.number) < (report.at, report.number)
-}
+fn came_first(send: Fact, report: Fact) -> Bool { turn_of(send, :first) < turn_of(report, :last) }
 
 // ## The rule, in terms of the log itself
 // These share nothing with the code above, so that a slip there can't change both.
@@ -191,6 +132,13 @@ pub spec fn is_return(previous: Entry, report: Entry, entries: [Entry]) -> Bool 
     and is_next_report(previous, report, entries)
     and is_older(value, previous, entries)
     and not is_explained(value, previous, report, entries)
+}
+
+pub spec fn Reversion.is_from(self, previous: Entry, report: Entry, entries: [Entry]) -> Bool {
+  @previous.is_from(previous)
+    and @report.is_from(report)
+    and @still_holds == still_holds(report, entries)
+    and @is_reviewed == any entry in entries { entry.act == :review(report.number) }
 }
 
 pub spec fn is_unmarked_return(report: Entry, entries: [Entry]) -> Bool {
@@ -281,7 +229,7 @@ pub proof fn an_unasked_return_is_found(entries: [Entry], first: Fact, other: Fa
   require other.is_after(first) and other.value != first.value
   require trail.latest(trail.reports(entries))?.value == first.value
   require every entry in entries { entry.act != :send(first.value) }
-  claim current(entries) is not none
+  claim all(entries).any(found => found.still_holds)
 }
 
 // The usual case: 30 was sent and reported, then 10 was, and the buoy is back at 30. Whatever else
@@ -302,7 +250,7 @@ pub proof fn an_answered_send_hides_no_return(
     if send.act == :send(value) { is_sent_by(send, first) }
   }
 
-  claim current(entries) is some(found) and found.report.value == value
+  claim all(entries).any(found => found.still_holds and found.report.value == value)
 
   // The return is from the last report of another value, to the one that follows it.
   differing = entries.filter(it => is_report(it, entries) and it.act != first.act)
@@ -317,8 +265,10 @@ pub proof fn an_answered_send_hides_no_return(
 // A buoy that reports what it has just been sent is never pointed out for it.
 pub proof fn obeying_is_no_return(entries: [Entry], send: Entry) {
   require has_distinct_numbers(entries) and entries.has(send) and stands(send, entries)
-  claim if current(entries) is some(found) and send.act == :send(found.report.value) {
-    not (found.previous.at + 1m <= send.happened_at < found.report.at)
+  claim every found in all(entries) {
+    if send.act == :send(found.report.value) {
+      not (found.previous.at + 1m <= send.happened_at < found.report.at)
+    }
   }
 }
 
@@ -332,7 +282,7 @@ pub proof fn looking_into_one_return_hides_no_other(entries: [Entry], other: Ent
     }
   }
 
-  claim if current(entries) is some(found) and other.act != :report(found.report.value) {
-    not found.is_reviewed
+  claim every found in all(entries) {
+    if found.still_holds and other.act != :report(found.report.value) { not found.is_reviewed }
   }
 }

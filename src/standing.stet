@@ -64,7 +64,7 @@ pub fn Standing.new(
     wanted,
     sent: trail.latest(trail.sends(entries)),
     reported: trail.latest(trail.reports(entries)),
-    reversion: reversion.current(entries),
+    reversion: reversion.all(entries).last_where(it => it.still_holds),
   }
 }
 
@@ -84,7 +84,7 @@ fn wish_in(db: State, entries: [Entry]) -> Wish? {
 pub spec fn Standing.is_of(self, setting_id: Text, setting: Setting, entries: [Entry]) -> Bool {
   @setting.id == setting_id
     and @status == status.status_of(spelling.unified(setting.kind, entries))
-    and @reversion == reversion.current(spelling.unified(setting.kind, entries))
+    and @reversion == reversion.all(spelling.unified(setting.kind, entries)).last_where(it => it.still_holds)
     and @wanted?.value == trail.wanted(entries)
     and if @wanted is some(wish) { trail.last_want(entries)?.number == wish.number }
 }
