@@ -15,7 +15,6 @@ In each of these, a setting can show as confirmed when it may not be:
 In each of these, a restart may go unnoticed:
 - **Is a factory default an older value?** Only if it's in the buoy's log. A buoy that was confirmed at 10 and then reports 30 for the first time just differs. Any change that no send explains could be pointed out.
 - **How long can a send wait to take effect?** For ever, unless the buoy reports its value or is sent another. So a send of 30 that never took explains a return to 30 a year later. It could stop waiting after some days or reports.
-- **Should a warning last until someone has looked into it?** It also ends when the buoy reports another value, so an engineer may never see it, except in the log.
 
 And these are only awkward:
 - **How does an operator get back to a printed list?** Only by its address. "Contact list" opens the newest, whose values may differ from the paper's. The screen could ask for a list's number.
@@ -35,7 +34,7 @@ What the app promises:
 2. Operators can't change what is wanted.
 3. A send that's recorded from an old screen keeps the value that the operator saw.
 4. The list for the next contact has every wanted setting that isn't confirmed, and no others.
-5. A buoy that has gone back to an older value is pointed out, unless a send explains it.
+5. A buoy that has gone back to an older value, with no send to explain it, is pointed out until someone who was told of that return marks it as looked into.
 6. Nothing in the log is ever changed or removed. Each entry says who made it and when.
 7. Nobody can record a send or a report that's in the future.
 8. A setting that's in a log keeps its kind and its unit, so old values keep their meaning.
@@ -55,7 +54,10 @@ What the app promises:
 - "Just now" is when the record reaches the server, so things that are recorded that way have to be entered in the order that they happened.
 - An older value is one that had been reported or sent, or had been wanted and then replaced, before the buoy's last different report.
 - A send of the older value explains a return if it was made between that different report and the return, or was still waiting to take effect at that report. It stops waiting once the buoy has reported its value, or been sent another.
-- The warning about a return ends when the buoy reports another value, or when someone marks it as looked into. The log goes on showing it.
+- Every return in the log has a warning until it's marked as looked into, whatever the buoy reports afterwards. The log goes on showing it as gone back. If a strike or a late record means that it wasn't a return, its warning goes.
+- A warning is on the buoy's screen and the fleet's, with the times of both reports. If a setting has several unmarked returns, it shows the newest and says how many there are.
+- A warning changes no setting's status and no contact list. The fleet counts the buoy as gone back, and so not as fully confirmed.
+- A marking covers every return that the screen showed or counted, and no others. If those have changed meanwhile, nothing is marked, and the person is shown them and can press again. The log gets a "Looked into" for each of a setting's returns.
 - A struck-out send or report stays in the log, and counts for nothing. Striking out can't be undone, so record the value again.
 - A setting's limits or choices can't be changed to leave out a value that's wanted on some buoy.
 - Every buoy has every setting. One with no wanted value is never on a list.

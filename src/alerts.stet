@@ -3,28 +3,19 @@ import calls
 import calls { Seen }
 import server/backend { Tx, User }
 import ./reversion
-import ./reversion { Reversion }
+import ./reversion { Warning }
 import ./spelling
 import ./standing
 import ./standing { Standing }
 import ./state { Note, State }
 import ./timing
 
-pub data Alert { key setting_id: Text, setting: Text, unit: Text, reversion: Reversion }
+pub data Alert { key setting_id: Text, setting: Text, unit: Text, warning: Warning }
 
 export query of_buoy(user: User, db: State, buoy_id: Text) -> List<Alert> {
   claim if succeeds {
-    every alert in result { db.defined(alert.setting_id) is not none }
-  }
-
-  claim if succeeds {
-    every id: Text {
-      if db.defined(id) is some(setting) {
-        (any alert in result { alert.setting_id == id })
-          == (reversion.all(
-            spelling.unified(setting.kind, db.trail(user, buoy_id, id))
-          ).last_where(it => it.still_holds)?.is_reviewed == false)
-      }
+    every alert in result {
+      warning_in(user, db, buoy_id, alert.setting_id) == alert.warning
     }
   }
 
@@ -32,10 +23,9 @@ export query of_buoy(user: User, db: State, buoy_id: Text) -> List<Alert> {
   claim if succeeds and db.is_valid() {
     every id: Text {
       if db.defined(id) is some(setting) {
-        (any alert in result { alert.setting_id == id })
-          == reversion.needs_looking_into(
-            spelling.unified(setting.kind, db.trail(user, buoy_id, id))
-          )
+        (any alert in result { alert.setting_id == id }) == reversion.needs_looking_into(
+          spelling.unified(setting.kind, db.trail(user, buoy_id, id))
+        )
       }
     }
   }
@@ -44,25 +34,24 @@ export query of_buoy(user: User, db: State, buoy_id: Text) -> List<Alert> {
 }
 
 pub fn among(standings: [Standing]) -> List<Alert> {
-  // There's a warning for each return that nobody has looked into, and for nothing else.
+  // It has each setting's warning, and nothing else.
   claim every it in standings {
-    if it.reversion is some(found) and not found.is_reviewed {
+    if it.warning is some(warning) {
       any alert in result {
-        alert.setting_id == it.setting.id and alert.reversion == found
+        alert.setting_id == it.setting.id and alert.warning == warning
       }
     }
   }
 
   claim every alert in result {
-    not alert.reversion.is_reviewed and any it in standings {
-      it.setting.id == alert.setting_id and it.reversion == alert.reversion
+    any it in standings {
+      it.setting.id == alert.setting_id and it.warning == alert.warning
     }
   }
 
   standings.filter_map(it => {
-    reversion = try it.reversion
-    if reversion.is_reviewed { return none }
-    Alert { setting_id: it.setting.id, setting: it.setting.name, unit: it.setting.unit, reversion }
+    warning = try it.warning
+    Alert { setting_id: it.setting.id, setting: it.setting.name, unit: it.setting.unit, warning }
   })
 }
 
@@ -84,8 +73,19 @@ export mutation review(
 
   seen.check_unchanged(alerts)
 
-  stamp = db.new_stamp(tx, finding, timing.exactly(tx.now))
-  for alert in alerts {
-    db.add_entry(stamp, buoy_id, alert.setting_id, :review(alert.reversion.report.number))
+  // A trail has one entry to a number, so each of a setting's returns needs a stamp of its own.
+  for place in 0..(alerts.map(it => it.warning.numbers.size).max() else 0) {
+    stamp = db.new_stamp(tx, finding, timing.exactly(tx.now))
+    for alert in alerts {
+      number = alert.warning.numbers.get(place) else continue
+      db.add_entry(stamp, buoy_id, alert.setting_id, :review(number))
+    }
   }
+}
+
+spec fn warning_in(user: User, db: State, buoy_id: Text, id: Text) -> Warning? {
+  setting = try db.defined(id)
+  reversion.warning_about(
+    reversion.all(spelling.unified(setting.kind, db.trail(user, buoy_id, id)))
+  )
 }

@@ -29,8 +29,9 @@ test "a buoy that has gone back is pointed out until someone looks into it" with
   play(() => {
     team = after_a_restart()
     tab = team.erin.open_tab("/buoys/{team.id("Rockall")}")
-    expect tab.texts(css(".gone-back li"))
-      == ["Interval was 10 min on 1 Mar 2027, and back at 30 min on 2 Mar 2027."]
+    expect tab.texts(css(".gone-back li")) == [
+      "Interval was 10 min on 1 Mar 2027, 09:00 UTC, and back at 30 min on 2 Mar 2027, 09:00 UTC.",
+    ]
     tab.click("Mark Rockall as looked into")
     tab.type("What did you find?", "Flat battery")
     tab.click("Save")
@@ -206,6 +207,32 @@ test "a return that comes in while the dialog is open is shown there before it c
     wait(each(0s, 5s))
     tab.click("Save")
     expect gone_back(team) == ["Interval"] and tab.texts(css("dialog li")) == [twice]
+  })
+}
+
+test "putting a return right doesn't stop a marking from the screen that showed it" {
+  play(() => {
+    team = after_a_restart()
+    old_screen = Seen.of(team.erin.send(Server.alerts.of_buoy(team.id("Rockall"))))
+    on_the_hour(team, "send 10, report 10")
+    team.erin.send(Server.alerts.review(team.id("Rockall"), old_screen, ""))
+    expect gone_back(team).is_empty()
+  })
+}
+
+test "a marking is refused if an older return has been swapped for another" {
+  play(() => {
+    team = after_a_return_is_put_right()
+    (rockall, interval) = (team.id("Rockall"), Set.of([team.id("every")]))
+    team.report("Rockall", "every=30")
+    old_screen = Seen.of(team.erin.send(Server.alerts.of_buoy(rockall)))
+    team.omar.send(Server.records.strike(rockall, 5, interval, "The wrong time"))
+    team.report("Rockall", "every=30", on_march(1, "12:30"))
+    (was, now) =
+      (old_screen.value[0].warning, copy team.erin.send(Server.alerts.of_buoy(rockall))[0].warning)
+    expect now.report == was.report and now.numbers.size == was.numbers.size
+    expect team.erin.send(Server.alerts.review(rockall, old_screen, "")) fails e
+      and e.code == "changed_elsewhere"
   })
 }
 

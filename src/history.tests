@@ -48,7 +48,7 @@ test "the log still shows a return to an older value once it's been put right" w
     team.report("Rockall", "every=10")
     tab = team.omar.open_tab("/buoys/{team.id("Rockall")}")
     expect tab.texts(css(".remark-gone_back")) == ["Interval 30 min gone back"]
-    expect tab.count(css(".gone-back")) == 0
+    expect tab.count(css(".gone-back")) == 1
   })
 }
 

@@ -66,6 +66,17 @@ pub fn all(entries: [Entry]) -> List<Reversion> {
   found
 }
 
+// One setting's returns that nobody has looked into. The two reports are those of the newest, and
+// `numbers` has the report that showed each, newest first.
+pub data Warning { previous: Fact, report: Fact, numbers: List<EntryNumber> }
+
+pub fn warning_about(returns: [Reversion]) -> Warning? {
+  unmarked = returns.filter(it => not it.is_reviewed).reversed()
+  newest = try unmarked.first()
+  numbers = unmarked.map(it => it.report.number)
+  Warning { previous: newest.previous, report: newest.report, numbers }
+}
+
 // A value that used to be wanted counts too, since a buoy may have been launched with it.
 fn was_sent_or_wanted(value: Value, previous: Fact, sends: Sends, wants: [Entry]) -> Bool {
   sends.in_order.any(it => it.value == value and came_first(it, previous))
@@ -218,6 +229,34 @@ spec fn is_waiting(send: Entry, value: Value, previous: Entry, entries: [Entry])
 spec fn is_sent_by(send: Entry, report: Entry) -> Bool {
   (send.happened_at, send.number) < (report.happened_at, report.number)
     or (minute_of(send) == minute_of(report) and (is_typed(send) or is_typed(report)))
+}
+
+// There's a warning just when a return hasn't been looked into. It counts each of those once, and
+// shows the newest.
+pub proof fn a_warning_has_every_unmarked_return(entries: [Entry]) {
+  require has_distinct_numbers(entries)
+  claim (warning_about(all(entries)) is not none) == needs_looking_into(entries)
+  claim if warning_about(all(entries)) is some(warning) {
+    warning.numbers.all_distinct(it => it) and every number: EntryNumber {
+      warning.numbers.has(number) == any report in entries {
+        report.number == number and is_unmarked_return(report, entries)
+      }
+    }
+  }
+
+  claim if warning_about(all(entries)) is some(warning) {
+    any previous in entries {
+      any report in entries {
+        warning.previous.is_from(previous)
+          and warning.report.is_from(report)
+          and warning.numbers.has(report.number)
+          and is_return(previous, report, entries)
+          and every other in entries {
+            not (is_unmarked_return(other, entries) and is_later(other, report))
+          }
+      }
+    }
+  }
 }
 
 // ## The harms to avoid

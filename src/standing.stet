@@ -5,7 +5,7 @@ import server/backend { User }
 import ./account
 import ./catalog { SettingInfo }
 import ./reversion
-import ./reversion { Reversion }
+import ./reversion { Reversion, Warning }
 import ./spelling
 import ./state { Setting, State }
 import ./status
@@ -22,7 +22,9 @@ pub data Standing {
   wanted: Wish?,
   sent: Fact?,
   reported: Fact?,
+  // The return that led to the reported value, whether or not it has been looked into.
   reversion: Reversion?,
+  warning: Warning?,
 }
 
 pub Standing is fields.Fields
@@ -58,13 +60,15 @@ pub fn Standing.new(
 
   wanted = wish_in(db, logged)
   entries = spelling.unified(setting.kind, logged)
+  returns = reversion.all(entries)
   Standing {
     setting: SettingInfo(setting_id, setting),
     status: status.status_of(entries),
     wanted,
     sent: trail.latest(trail.sends(entries)),
     reported: trail.latest(trail.reports(entries)),
-    reversion: reversion.all(entries).last_where(it => it.still_holds),
+    reversion: returns.last_where(it => it.still_holds),
+    warning: reversion.warning_about(returns),
   }
 }
 
@@ -80,11 +84,13 @@ fn wish_in(db: State, entries: [Entry]) -> Wish? {
   }
 }
 
-// Its status, its return and its wanted value are those of this trail.
+// Its status, its returns and its wanted value are those of this trail.
 pub spec fn Standing.is_of(self, setting_id: Text, setting: Setting, entries: [Entry]) -> Bool {
   @setting.id == setting_id
     and @status == status.status_of(spelling.unified(setting.kind, entries))
-    and @reversion == reversion.all(spelling.unified(setting.kind, entries)).last_where(it => it.still_holds)
+    and @reversion
+      == reversion.all(spelling.unified(setting.kind, entries)).last_where(it => it.still_holds)
+    and @warning == reversion.warning_about(reversion.all(spelling.unified(setting.kind, entries)))
     and @wanted?.value == trail.wanted(entries)
     and if @wanted is some(wish) { trail.last_want(entries)?.number == wish.number }
 }

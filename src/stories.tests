@@ -330,8 +330,9 @@ fn Story.check_table(self, buoy: Which) {
     expect level_of(setting, shown.sent?.value) == outcome.sent
     expect level_of(setting, shown.reported?.value) == outcome.reported
     expect shown.reversion?.report.number == outcome.current_return
-    alert = warned.first_where(it => it.setting_id == shown.setting.id)
-    expect alert?.reversion.report.number == outcome.unmarked_returns.last()
+    warning = warned.first_where(it => it.setting_id == shown.setting.id)?.warning
+    expect warning?.report.number == outcome.unmarked_returns.last()
+    expect (warning?.numbers else []) == outcome.unmarked_returns.reversed()
   }
 }
 

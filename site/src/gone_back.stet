@@ -16,9 +16,7 @@ pub view GoneBack(buoy_id: Text, name: Text, alerts: List<Alert>, may_review: Bo
       <strong>
         <a href="/buoys/{buoy_id}">{name}</a> " has gone back, with no send to explain it"
       </strong>
-      <ul>
-        for alert in alerts { <li>{describe(alert)}</li> }
-      </ul>
+      <Returns alerts={alerts}/>
     </div>
     if may_review {
       <button aria-label="Mark {name} as looked into" on.click={@is_reviewing = true}>
@@ -38,6 +36,8 @@ pub view GoneBack(buoy_id: Text, name: Text, alerts: List<Alert>, may_review: Bo
           <h2>"Mark {name} as looked into"</h2>
           <p>"The warning goes away. Any setting that differs stays on the contact list."</p>
         </hgroup>
+        // The dialog hides the warning, to which a return may be added while it's open.
+        <Returns alerts={alerts}/>
         <Field
           label="What did you find?"
           name="finding"
@@ -50,9 +50,17 @@ pub view GoneBack(buoy_id: Text, name: Text, alerts: List<Alert>, may_review: Bo
   }
 }
 
+view Returns(alerts: List<Alert>) {
+  <ul>
+    for alert in alerts { <li>{describe(alert)}</li> }
+  </ul>
+}
+
 fn describe(alert: Alert) -> Text {
-  (previous, report) = (alert.reversion.previous, alert.reversion.report)
-  was = "{words.with_unit(previous.value, alert.unit)} on {words.day(previous.at)}"
-  now = "{words.with_unit(report.value, alert.unit)} on {words.day(report.at)}"
-  "{alert.setting} was {was}, and back at {now}."
+  (previous, report, count) =
+    (alert.warning.previous, alert.warning.report, alert.warning.numbers.size)
+  was = "{words.with_unit(previous.value, alert.unit)} on {words.day_and_time(previous.at)}"
+  now = "{words.with_unit(report.value, alert.unit)} on {words.day_and_time(report.at)}"
+  others = if count > 1 { " That's the newest of {count} returns." } else { "" }
+  "{alert.setting} was {was}, and back at {now}.{others}"
 }
