@@ -1,5 +1,6 @@
 import test_tabs { BrowserTab, css }
 import server/scenarios { wait }
+import ./account { signed_in }
 import ./history
 import ./main { play }
 import ./people { invited }
@@ -248,5 +249,70 @@ test "a warning goes if a strike or a late record shows that it wasn't a return"
     }
 
     expect gone_back(team).is_empty()
+  })
+}
+
+// It's 1 March, and Rockall has reported 10. Then it's sent 30 on the 2nd, at 09:00.
+fn after_a_stray_send() -> Team {
+  team = Team()
+  team.want("Rockall", "every=10")
+  team.report("Rockall", "every=10")
+  wait(24h)
+  team.send("Rockall", "every=30")
+  team
+}
+
+fn marks_in_log(team: Team) -> Int {
+  events = team.omar.send(Server.history.of_buoy(team.id("Rockall"), none, 20)).events
+  events.count(it => it.items[0].remark == :gone_back)
+}
+
+type Twist = as_it_is | a_minute_early | struck_out | sent_again
+
+test "a send that two reports a day apart have ignored doesn't explain a return" {
+  twist = Twist.all[each(0..4)]
+  play(() => {
+    team = after_a_stray_send()
+    wait(24h)
+    team.report("Rockall", "every=10")
+    wait(1h)
+    if twist is :sent_again { team.send("Rockall", "every=30") }
+    wait(if twist is :a_minute_early { 23h - 1m } else { 23h })
+    team.report("Rockall", "every=10")
+    if twist is :struck_out {
+      interval = Set.of([team.id("every")])
+      team.omar.send(Server.records.strike(team.id("Rockall"), 5, interval, "That was Faroe's"))
+    }
+
+    wait(24h)
+    team.report("Rockall", "every=30")
+    expected = if twist is :as_it_is { 1 } else { 0 }
+    expect gone_back(team).size == expected and marks_in_log(team) == expected
+  })
+}
+
+test "one report doesn't end a send's wait, however late it is" {
+  play(() => {
+    var team = after_a_stray_send()
+    for (days, values) in [(91, "every=10"), (92, "every=30")] {
+      wait(24h * days)
+      team.omar = signed_in("omar")
+      team.report("Rockall", values)
+    }
+
+    expect gone_back(team).is_empty() and team.statuses("Rockall")[0] is :differs
+  })
+}
+
+test "two reports are a day apart if the log shows them so, whatever their seconds" {
+  play(() => {
+    team = after_a_stray_send()
+    wait(40s)
+    team.report("Rockall", "every=10")
+    wait(24h - 30s)
+    team.report("Rockall", "every=10")
+    wait(1h)
+    team.report("Rockall", "every=30")
+    expect gone_back(team) == ["Interval"]
   })
 }

@@ -49,6 +49,13 @@ test "a send doesn't explain it if it came later, was struck out, or had already
   expect found_after("send 30, report 30, report 10, report 30") == "10 to 30 in 4"
 }
 
+test "a send stops waiting once the buoy has made two reports since, a day apart" {
+  ignored = "report 10, send 30, report 10"
+  expect found_after("{ignored}, report 10 at 27, report 30 at 99") == "10 to 30 in 5"
+  expect found_after("{ignored}, report 10 at 26, report 30 at 99") == "nothing"
+  expect found_after("{ignored}, report 45 at 27, report 30 at 99") == "45 to 30 in 5"
+}
+
 test "wanting the older value again doesn't explain it" {
   expect found_after("{changed}, want 30, report 30") == "10 to 30 in 6"
 }
