@@ -74,8 +74,15 @@ fn place_among_ties(it: Happening) -> Int {
   if it.deed is :want(_) or (it.deed is :send(_) and it.is_typed) { 0 } else { 1 }
 }
 
+// A send that may still take effect, and the minutes of the reports that have come since.
+data Wait { level: Level, heard_at: List<Int> = [] }
+
+fn Wait.has_run_out(self) -> Bool {
+  @heard_at.any(one => @heard_at.any(another => another - one >= 24 * 60))
+}
+
 fn find_returns(happenings: [Happening], edit outcome: Outcome) {
-  var wanted: Level? = none, reported: Level? = none, waiting: Level? = none
+  var wanted: Level? = none, reported: Level? = none, waiting = List<Wait>()
   var known = List<Level>(), older = List<Level>(), expected = List<Level>()
   for it in happenings.sorted_by(it => (it.second, place_among_ties(it), it.number)) {
     match it.deed {
@@ -86,7 +93,8 @@ fn find_returns(happenings: [Happening], edit outcome: Outcome) {
       :send(level) => {
         known.push(level)
         expected.push(level)
-        waiting = level
+        waiting.retain(wait => wait.level == level)
+        waiting.push(Wait { level })
       }
       :report(level) => {
         if reported != level {
@@ -96,11 +104,12 @@ fn find_returns(happenings: [Happening], edit outcome: Outcome) {
           if is_return and not it.is_reviewed { outcome.unmarked_returns.push(it.number) }
         }
 
-        if waiting == level { waiting = none }
+        for edit wait in waiting { wait.heard_at.push(it.second.floor_div(60)) }
+        waiting.retain(wait => wait.level != level and not wait.has_run_out())
         reported = level
         known.push(level)
         older = known
-        expected = if waiting is some(sent) { [sent] } else { [] }
+        expected = waiting.map(wait => wait.level)
       }
     }
   }

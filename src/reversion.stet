@@ -207,6 +207,7 @@ spec fn is_explained(value: Value, previous: Entry, report: Entry, entries: [Ent
       and stands(send, entries)
       and is_sent_by(send, report)
       and is_waiting(send, value, previous, entries)
+      and not has_lapsed(send, previous, entries)
   }
 }
 
@@ -221,6 +222,19 @@ spec fn is_waiting(send: Entry, value: Value, previous: Entry, entries: [Entry])
         :send(sent) => not (sent != value and is_later(other, send) and is_sent_by(other, previous))
         else => true
       }
+    }
+  }
+}
+
+// After the send, and no later than `previous`, the buoy made two reports 24 hours or more apart.
+spec fn has_lapsed(send: Entry, previous: Entry, entries: [Entry]) -> Bool {
+  any one in entries {
+    any another in entries {
+      is_report(one, entries)
+        and is_report(another, entries)
+        and is_sent_by(send, one)
+        and not is_later(another, previous)
+        and minute_of(another) - minute_of(one) >= 24 * 60
     }
   }
 }
@@ -299,6 +313,26 @@ pub proof fn an_answered_send_hides_no_return(
   report = following.min_by(it => (place_of(it), it.number)) else return
   prove report.act == first.act and is_next_report(previous, report, entries)
   prove is_return(previous, report, entries) and still_holds(report, entries)
+}
+
+// Nor does a send that the buoy has ignored in two reports that are a day apart, whatever else the
+// log holds.
+pub proof fn an_ignored_send_hides_no_return(
+  entries: [Entry],
+  send: Entry,
+  first: Entry,
+  second: Entry,
+  last: Entry,
+  value: Value,
+) {
+  require has_distinct_numbers(entries)
+  require entries.has(send) and send.act == :send(value) and stands(send, entries)
+  require entries.has(first) and is_report(first, entries)
+  require entries.has(second) and entries.has(last) and is_next_report(second, last, entries)
+  require last.act == :report(value) and second.act != last.act
+  require minute_of(second) >= minute_of(first) + 24 * 60
+  require every it in entries { if it.act == send.act { it.happened_at < first.happened_at } }
+  claim all(entries).any(found => found.report.is_from(last))
 }
 
 // A buoy that reports what it has just been sent is never pointed out for it.

@@ -55,6 +55,7 @@ type Move =
   | retire_or_restore_faroe
   | wait_a_second
   | wait_ten_minutes
+  | wait_a_day
 
 fn Values.get(self, setting: Which) -> Level? {
   match (self, setting) {
@@ -184,6 +185,7 @@ fn Story.make(edit self, move: Move) {
     :retire_or_restore_faroe => @retire_or_restore_faroe()
     :wait_a_second => @second += 1
     :wait_ten_minutes => @second += 600
+    :wait_a_day => @second += 86_400
   }
 }
 
@@ -457,6 +459,22 @@ fn only(setting: Which, level: Level) -> Values {
 test "so it does when one setting is busy" (setting: Which, busy: [Record; 16]) {
   set_time_limit(3m)
   play_story(busy.map(record => on_one_setting(record, setting)))
+}
+
+// Nor do they often leave a send unanswered for a day. Here, contacts may be a day apart, and a
+// typed time makes that a few minutes more or less.
+data Contact { is_next_day: Bool, is_sent_again: Bool, reported: Level, ago: Ago }
+
+test "so it does when a buoy ignores its sends for days" (first: Level, contacts: [Contact; 6]) {
+  set_time_limit(3m)
+  var moves: List<Move> = [:send(1, :first(first), :just_now), :wait_ten_minutes]
+  for it in contacts {
+    moves.push(if it.is_next_day { :wait_a_day } else { :wait_a_second })
+    if it.is_sent_again { moves.push(:send(1, :first(first), it.ago)) }
+    moves.push(:report(1, :first(it.reported), it.ago))
+  }
+
+  play_story(moves)
 }
 
 // ## Typed and exact times in one minute
