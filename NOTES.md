@@ -14,7 +14,6 @@ In each of these, a setting can show as confirmed when it may not be:
 
 In each of these, a restart may go unnoticed:
 - **Is a factory default an older value?** Only if it's in the buoy's log. A buoy that was confirmed at 10 and then reports 30 for the first time just differs. Any change that no send explains could be pointed out.
-- **How long can a send wait to take effect?** For ever, unless the buoy reports its value or is sent another. So a send of 30 that never took explains a return to 30 a year later. It could stop waiting after some days or reports.
 
 And these are only awkward:
 - **How does an operator get back to a printed list?** Only by its address. "Contact list" opens the newest, whose values may differ from the paper's. The screen could ask for a list's number.
@@ -53,7 +52,7 @@ What the app promises:
 - A list's number is in its address, and its lines and values stay the same through reloads. If a value is no longer wanted, its line says "Don't send", but can still be ticked by someone who already has.
 - "Just now" is when the record reaches the server, so things that are recorded that way have to be entered in the order that they happened.
 - An older value is one that had been reported or sent, or had been wanted and then replaced, before the buoy's last different report.
-- A send of the older value explains a return if it was made between that different report and the return, or was still waiting to take effect at that report. It stops waiting once the buoy has reported its value, or been sent another.
+- A send of the older value explains a return if it was made between that different report and the return, or was still waiting to take effect at that report. Each send has its own wait. That ends once the buoy has reported its value, or been sent another, or made two reports of that setting since it that are 24 hours or more apart, going by the minutes that the log shows. The report that shows the return isn't one of the two.
 - Every return in the log has a warning until it's marked as looked into, whatever the buoy reports afterwards. The log goes on showing it as gone back. If a strike or a late record means that it wasn't a return, its warning goes.
 - A warning is on the buoy's screen and the fleet's, with the times of both reports. If a setting has several unmarked returns, it shows the newest and says how many there are.
 - A warning changes no setting's status and no contact list. The fleet counts the buoy as gone back, and so not as fully confirmed.

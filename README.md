@@ -6,6 +6,8 @@ A settings log for ocean buoys. It keeps three things apart: what engineers **wa
 - **Operators** get a short list for each contact, which they can copy or print. They tick off what they sent, and type or paste what came back. A list's values never change, so a send from an old one is logged as what was really sent.
 - **Everyone** sees what each buoy needs, which buoys have gone back to an older value, and a log in which nothing is ever erased.
 
+A buoy may act on a command late, so a send can explain a return to an older value until the buoy has made two reports of that setting since, 24 hours or more apart. One report isn't enough, however late. A restart to the sent value before then gets no warning.
+
 NOTES.md has the rules in full.
 
 ## Starting it

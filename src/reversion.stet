@@ -52,7 +52,8 @@ pub fn all(entries: [Entry]) -> List<Reversion> {
     if report.value == previous.value { continue }
 
     shown = last_shown.get(report.value)
-    if sends.explain(report, previous, shown) { continue }
+    ended = later_of(shown, day_before(previous, reports))
+    if sends.explain(report, previous, ended) { continue }
     if shown is not none or was_sent_or_wanted(report.value, previous, sends, wants) {
       found.push(Reversion {
         previous,
@@ -99,21 +100,30 @@ fn Sends.of(entries: [Entry]) -> Sends {
   Sends { in_order, soonest }
 }
 
-// A command can take effect late. But not once the buoy has shown its value, which it last did at
-// the turn `shown`, or has been sent another.
-fn Sends.explain(self, report: Fact, previous: Fact, shown: Turn?) -> Bool {
+// A command can take effect late. But not once the buoy has been sent another, or has shown its
+// value, or has ignored it for a day. Reports have done one of those last two for every send
+// before the turn `ended`.
+fn Sends.explain(self, report: Fact, previous: Fact, ended: Turn?) -> Bool {
   last_turn = max(turn_of(report, :last), turn_of(previous, :last))
   end = @soonest.partition_point(it => it < last_turn)
-  start = @in_order[..end].partition_point(it => is_before(turn_of(it, :by_the_clock), shown))
+  start = @in_order[..end].partition_point(it => is_before(turn_of(it, :by_the_clock), ended))
   for send in reverse @in_order[start..end] {
     if send.value != report.value {
       if came_first(send, previous) { return false }
-    } else if came_first(send, report) and not is_before(turn_of(send, :first), shown) {
+    } else if came_first(send, report) and not is_before(turn_of(send, :first), ended) {
       return true
     }
   }
 
   false
+}
+
+// Returns the last turn of the reports that came 24 hours or more before this one.
+fn day_before(report: Fact, reports: [Fact]) -> Turn? {
+  old_enough = reports[..reports.partition_point(it => report.place - it.place >= 24h)]
+  minute = try old_enough.last()?.place
+  in_that_minute = old_enough[old_enough.partition_point(it => it.place < minute)..]
+  in_that_minute.map(it => turn_of(it, :last)).max()
 }
 
 // Puts a send in order with a report.
@@ -125,6 +135,10 @@ type Leaning = first | by_the_clock | last
 fn turn_of(fact: Fact, if_typed: Leaning) -> Turn {
   leaning = if fact.is_time_typed { if_typed } else { Leaning.by_the_clock }
   (fact.at.round_down(1m), Int(leaning), fact.at, fact.number)
+}
+
+fn later_of(one: Turn?, another: Turn?) -> Turn? {
+  if one is some(turn) and not is_before(turn, another) { one } else { another }
 }
 
 fn is_before(turn: Turn, other: Turn?) -> Bool { other is some(known) and turn < known }
@@ -331,7 +345,10 @@ pub proof fn an_ignored_send_hides_no_return(
   require entries.has(second) and entries.has(last) and is_next_report(second, last, entries)
   require last.act == :report(value) and second.act != last.act
   require minute_of(second) >= minute_of(first) + 24 * 60
-  require every it in entries { if it.act == send.act { it.happened_at < first.happened_at } }
+  require every it in entries {
+    if it.act == send.act { it.happened_at < first.happened_at }
+  }
+
   claim all(entries).any(found => found.report.is_from(last))
 }
 
