@@ -7,7 +7,7 @@ import ./reversion { Warning }
 import ./spelling
 import ./standing
 import ./standing { Standing }
-import ./state { Note, State }
+import ./state { EntryKey, Note, State }
 import ./timing
 
 pub data Alert { key setting_id: Text, setting: Text, unit: Text, warning: Warning }
@@ -30,7 +30,22 @@ export query of_buoy(user: User, db: State, buoy_id: Text) -> List<Alert> {
     }
   }
 
-  among(standing.of_buoy(user, db, buoy_id))
+  standings = standing.of_buoy(user, db, buoy_id)
+  prove every it in standings {
+    if db.is_valid() and db.defined(it.setting.id) is some(setting) {
+      (it.warning is not none) == reversion.needs_looking_into(
+        spelling.unified(setting.kind, db.trail(user, buoy_id, it.setting.id))
+      )
+    }
+  } by {
+    if db.defined(it.setting.id) is some(setting) {
+      reversion.a_warning_has_every_unmarked_return(
+        spelling.unified(setting.kind, db.trail(user, buoy_id, it.setting.id))
+      )
+    }
+  }
+
+  among(standings)
 }
 
 pub fn among(standings: [Standing]) -> List<Alert> {
@@ -65,6 +80,15 @@ export mutation review(
   seen: Seen<List<Alert>>,
   finding: Note,
 ) {
+  // It marks each return that the screen showed or counted, and logs nothing else.
+  claim if succeeds {
+    every alert in seen.value {
+      alert.is_marked(alert.warning.numbers.size, db, old db, buoy_id)
+    }
+  }
+
+  claim only_marks(seen.value, db, old db, buoy_id)
+
   state.permit(tx, :review)
   alerts = of_buoy(user, db, buoy_id)
   if alerts.is_empty() {
@@ -74,12 +98,43 @@ export mutation review(
   seen.check_unchanged(alerts)
 
   // A trail has one entry to a number, so each of a setting's returns needs a stamp of its own.
-  for place in 0..(alerts.map(it => it.warning.numbers.size).max() else 0) {
+  most = alerts.map(it => it.warning.numbers.size).max() else 0
+  for place in 0..most {
+    invariant db.next_number() == (old db).next_number() + place
+    invariant every alert in alerts { alert.is_marked(place, db, old db, buoy_id) }
+    invariant only_marks(alerts, db, old db, buoy_id)
+
     stamp = db.new_stamp(tx, finding, timing.exactly(tx.now))
-    for alert in alerts {
+    for done, alert in alerts {
+      invariant db.next_number() == stamp.number + 1
+      invariant every it in alerts { it.is_marked(place, db, old db, buoy_id) }
+      invariant every it in alerts[..done] { it.is_marked(place + 1, db, old db, buoy_id) }
+      invariant only_marks(alerts, db, old db, buoy_id)
+
       number = alert.warning.numbers.get(place) else continue
       db.add_entry(stamp, buoy_id, alert.setting_id, :review(number))
     }
+  }
+}
+
+// ## Words for claims
+
+// The first `count` of its returns have been marked, in new entries.
+spec fn Alert.is_marked(self, count: Int, after: State, before: State, buoy_id: Text) -> Bool {
+  every place in 0..min(count, @warning.numbers.size) {
+    before.next_number() + place < after.next_number()
+      and after.logged(buoy_id, @setting_id, before.next_number() + place)?.act
+        == :review(@warning.numbers[place])
+  }
+}
+
+spec fn only_marks(alerts: [Alert], after: State, before: State, buoy_id: Text) -> Bool {
+  every key: EntryKey {
+    entry = after.logged(key.0, key.1, key.2)
+    entry == before.logged(key.0, key.1, key.2)
+      or (key.0 == buoy_id and entry?.act is some(:review(number)) and any alert in alerts {
+        alert.setting_id == key.1 and alert.warning.numbers.has(number)
+      })
   }
 }
 

@@ -1,26 +1,23 @@
 // Finds where a buoy has gone back to an older value without being told to, as after a restart.
+part reversion_proof
+
+import ./timeline
+import ./timeline { Timeline, came_first, is_a_day_before, replaces }
 import ./trail
 import ./trail {
   Entry, EntryNumber, Fact, has_distinct_numbers, is_later, is_typed, minute_of, place_of, stands,
 }
 import ./values { Value }
 
-// `report` is the first to show the older value again, and `previous` is the one before it. It
-// still holds if the buoy has reported no other value since.
-pub data Reversion { previous: Fact, report: Fact, still_holds: Bool, is_reviewed: Bool }
+// `report` is the first to show the older value again, and `previous` is the one before it. It's
+// current if the buoy has reported no other value since.
+pub data Reversion { previous: Fact, report: Fact, is_current: Bool, is_reviewed: Bool }
 
-// Returns every reversion in a trail, oldest first. Each screen asks for these, and a buoy may go
-// back at every contact, so this doesn't search the whole trail for each one.
+// Returns every reversion in a trail, oldest first.
 pub fn all(entries: [Entry]) -> List<Reversion> {
   // Each is a return to an older value that no send explains.
   claim if has_distinct_numbers(entries) {
-    every found in result {
-      any previous in entries {
-        any report in entries {
-          found.is_from(previous, report, entries) and is_return(previous, report, entries)
-        }
-      }
-    }
+    every found in result { found.is_in(entries) } and is_oldest_first(result)
   }
 
   // None is left out, whatever the buoy has reported since.
@@ -32,120 +29,142 @@ pub fn all(entries: [Entry]) -> List<Reversion> {
     }
   }
 
-  claim if has_distinct_numbers(entries) {
-    every i in 0..result.size {
-      every j in 0..i { result[i].report.is_after(result[j].report) }
-    }
-  }
-
-  reports = trail.reports(entries).sorted_by(it => (it.place, it.number))
-  sends = Sends.of(entries)
+  line = Timeline.of(entries)
+  reports = line.reports
   wants = entries.filter(it => it.act is :want(_))
   reviewed = Set.of(entries.filter_map(it => if it.act is :review(number) { number } else { none }))
   last_change = reports.find_last_where(it => it.value != reports[reports.size - 1].value)
+  prove if has_distinct_numbers(entries) { is_timeline_of(line, entries) }
+  prove every number: EntryNumber {
+    reviewed.has(number) == any entry in entries { entry.act == :review(number) }
+  }
 
-  var found = List<Reversion>(), last_shown = Map<Value, Turn>()
-  for i in 1..reports.size {
-    (previous, report) = (reports[i - 1], reports[i])
-    edit turn = last_shown.get_or_insert(previous.value, turn_of(previous, :last))
-    turn = max(turn, turn_of(previous, :last))
-    if report.value == previous.value { continue }
-
-    shown = last_shown.get(report.value)
-    ended = later_of(shown, day_before(previous, reports))
-    if sends.explain(report, previous, ended) { continue }
-    if shown is not none or was_sent_or_wanted(report.value, previous, sends, wants) {
-      found.push(Reversion {
-        previous,
-        report,
-        still_holds: last_change == i - 1,
-        is_reviewed: reviewed.has(report.number),
-      })
+  prove every previous in entries {
+    every report in entries {
+      if has_distinct_numbers(entries) and is_return(previous, report, entries) {
+        is_change(position_of(report, reports), line, previous, report, entries)
+      }
     }
+  } by {
+    a_return_is_a_change(line, previous, report, entries)
+  }
+
+  var found = List<Reversion>()
+  for i in 1..reports.size {
+    invariant every it in found { not it.report.is_after(reports[i - 1]) }
+    invariant if has_distinct_numbers(entries) {
+      every it in found { it.is_in(entries) } and is_oldest_first(found)
+    }
+
+    invariant every previous in entries {
+      every report in entries {
+        if has_distinct_numbers(entries)
+            and is_return(previous, report, entries)
+            and position_of(report, reports) < i {
+          any it in found { it.is_from(previous, report, entries) }
+        }
+      }
+    }
+
+    if not is_return_at(i, line, wants, entries) { continue }
+    next = Reversion {
+      previous: reports[i - 1],
+      report: reports[i],
+      is_current: last_change == i - 1,
+      is_reviewed: reviewed.has(reports[i].number),
+    }
+
+    prove next.is_current == every k in i..reports.size { reports[k].value == reports[i].value }
+    prove every previous in entries {
+      every report in entries {
+        if is_change(i, line, previous, report, entries) { next.is_from(previous, report, entries) }
+      }
+    } by {
+      a_change_is_between_neighbors(i, line, previous, report, entries)
+    }
+
+    prove if has_distinct_numbers(entries) {
+      next.is_in(entries) and reports[i].is_after(reports[i - 1])
+    } by {
+      a_report_is_logged(line, entries, i - 1)
+      a_report_is_logged(line, entries, i)
+    }
+
+    found.push(next)
   }
 
   found
+}
+
+fn is_return_at(at: Int, line: Timeline, wants: [Entry], entries: [Entry]) -> Bool {
+  require 1 <= at < line.reports.size
+  proved require wants == entries.filter(it => it.act is :want(_))
+  claim if result { line.reports[at - 1].value != line.reports[at].value }
+  claim every one in entries {
+    every next in entries {
+      if is_change(at, line, one, next, entries) { result == is_return(one, next, entries) }
+    }
+  } by {
+    a_change_is_between_neighbors(at, line, one, next, entries)
+    a_change_is_explained_alike(at, line, one, next, entries)
+    a_value_is_older_alike(at, line, one, next, entries)
+  }
+
+  (previous, value) = (line.reports[at - 1], line.reports[at].value)
+  prove every want in entries {
+    if want.act is :want(_) {
+      wants.has(want)
+        and is_replaced_by(previous.at, want, wants) == is_replaced_by(previous.at, want, entries)
+    }
+  }
+
+  if value == previous.value or line.was_asked_for(at) { return false }
+  line.was_shown_before(at)
+    or line.sends.any(it => it.value == value and came_first(it, previous))
+    or was_replaced(value, previous.at, wants)
 }
 
 // One setting's returns that nobody has looked into. The two reports are those of the newest, and
 // `numbers` has the report that showed each, newest first.
 pub data Warning { previous: Fact, report: Fact, numbers: List<EntryNumber> }
 
-pub fn warning_about(returns: [Reversion]) -> Warning? {
-  unmarked = returns.filter(it => not it.is_reviewed).reversed()
+pub fn warning_about(reversions: [Reversion]) -> Warning? {
+  claim (result is none) == every it in reversions { it.is_reviewed }
+  claim if result is some(warning) {
+    every number: EntryNumber {
+      warning.numbers.has(number)
+        == any it in reversions { not it.is_reviewed and it.report.number == number }
+    }
+  }
+
+  claim if result is some(warning) and is_oldest_first(reversions) {
+    any newest in reversions {
+      (newest.previous, newest.report, newest.is_reviewed)
+          == (warning.previous, warning.report, false)
+        and every it in reversions { it.is_reviewed or not it.report.is_after(newest.report) }
+    }
+  }
+
+  claim if result is some(warning) and reversions.all_distinct(it => it.report.number) {
+    warning.numbers.all_distinct(it => it)
+  }
+
+  unmarked = reversions.filter(it => not it.is_reviewed).reversed()
   newest = try unmarked.first()
   numbers = unmarked.map(it => it.report.number)
   Warning { previous: newest.previous, report: newest.report, numbers }
 }
 
 // A value that used to be wanted counts too, since a buoy may have been launched with it.
-fn was_sent_or_wanted(value: Value, previous: Fact, sends: Sends, wants: [Entry]) -> Bool {
-  sends.in_order.any(it => it.value == value and came_first(it, previous))
-    or was_replaced(value, wants.filter(it => it.happened_at <= previous.at))
-}
+fn was_replaced(value: Value, time: Moment, wants: [Entry]) -> Bool {
+  claim result == any want in wants {
+    want.act == :want(value) and is_replaced_by(time, want, wants)
+  }
 
-fn was_replaced(value: Value, earlier: [Entry]) -> Bool {
+  earlier = wants.filter(it => it.happened_at <= time)
   first = earlier.filter(it => it.act == :want(value)).min_by(it => it.number) else return false
   earlier.any(it => it.act is :want(next) and next != value and it.number > first.number)
 }
-
-// A typed time can put a send's turn ahead of earlier ones, so `soonest` has the first turn that's
-// left at each position. That can be searched by halves.
-type Sends { in_order: List<Fact>, soonest: List<Turn> }
-
-fn Sends.of(entries: [Entry]) -> Sends {
-  in_order = trail.sends(entries).sorted_by(it => (it.place, it.number))
-  var soonest = in_order.map(it => turn_of(it, :first))
-  for i in reverse 1..soonest.size { soonest[i - 1] = min(soonest[i - 1], soonest[i]) }
-  Sends { in_order, soonest }
-}
-
-// A command can take effect late. But not once the buoy has been sent another, or has shown its
-// value, or has ignored it for a day. Reports have done one of those last two for every send
-// before the turn `ended`.
-fn Sends.explain(self, report: Fact, previous: Fact, ended: Turn?) -> Bool {
-  last_turn = max(turn_of(report, :last), turn_of(previous, :last))
-  end = @soonest.partition_point(it => it < last_turn)
-  start = @in_order[..end].partition_point(it => is_before(turn_of(it, :by_the_clock), ended))
-  for send in reverse @in_order[start..end] {
-    if send.value != report.value {
-      if came_first(send, previous) { return false }
-    } else if came_first(send, report) and not is_before(turn_of(send, :first), ended) {
-      return true
-    }
-  }
-
-  false
-}
-
-// Returns the last turn of the reports that came 24 hours or more before this one.
-fn day_before(report: Fact, reports: [Fact]) -> Turn? {
-  old_enough = reports[..reports.partition_point(it => report.place - it.place >= 24h)]
-  minute = try old_enough.last()?.place
-  in_that_minute = old_enough[old_enough.partition_point(it => it.place < minute)..]
-  in_that_minute.map(it => turn_of(it, :last)).max()
-}
-
-// Puts a send in order with a report.
-type Turn = (Moment, Int, Moment, EntryNumber)
-
-// Where a typed time goes within its minute.
-type Leaning = first | by_the_clock | last
-
-fn turn_of(fact: Fact, if_typed: Leaning) -> Turn {
-  leaning = if fact.is_time_typed { if_typed } else { Leaning.by_the_clock }
-  (fact.at.round_down(1m), Int(leaning), fact.at, fact.number)
-}
-
-fn later_of(one: Turn?, another: Turn?) -> Turn? {
-  if one is some(turn) and not is_before(turn, another) { one } else { another }
-}
-
-fn is_before(turn: Turn, other: Turn?) -> Bool { other is some(known) and turn < known }
-
-// A send and the buoy's answer are often typed in for one minute, so here such a send counts as the
-// earlier. Otherwise it would seem to be waiting still, and would explain a return long afterwards.
-fn came_first(send: Fact, report: Fact) -> Bool { turn_of(send, :first) < turn_of(report, :last) }
 
 // ## The rule, in terms of the log itself
 // These share nothing with the code above, so that a slip there can't change both.
@@ -162,8 +181,22 @@ pub spec fn is_return(previous: Entry, report: Entry, entries: [Entry]) -> Bool 
 pub spec fn Reversion.is_from(self, previous: Entry, report: Entry, entries: [Entry]) -> Bool {
   @previous.is_from(previous)
     and @report.is_from(report)
-    and @still_holds == still_holds(report, entries)
+    and @is_current == still_holds(report, entries)
     and @is_reviewed == any entry in entries { entry.act == :review(report.number) }
+}
+
+pub spec fn Reversion.is_in(self, entries: [Entry]) -> Bool {
+  any previous in entries {
+    any report in entries {
+      @is_from(previous, report, entries) and is_return(previous, report, entries)
+    }
+  }
+}
+
+pub spec fn is_oldest_first(reversions: [Reversion]) -> Bool {
+  every i in 0..reversions.size {
+    every k in 0..i { reversions[i].report.is_after(reversions[k].report) }
+  }
 }
 
 pub spec fn is_unmarked_return(report: Entry, entries: [Entry]) -> Bool {
@@ -248,7 +281,7 @@ spec fn has_lapsed(send: Entry, previous: Entry, entries: [Entry]) -> Bool {
         and is_report(another, entries)
         and is_sent_by(send, one)
         and not is_later(another, previous)
-        and minute_of(another) - minute_of(one) >= 24 * 60
+        and place_of(another) - place_of(one) >= 24h
     }
   }
 }
@@ -285,6 +318,15 @@ pub proof fn a_warning_has_every_unmarked_return(entries: [Entry]) {
       }
     }
   }
+
+  warning = warning_about(all(entries)) else return
+  prove every other in entries {
+    if is_unmarked_return(other, entries) {
+      (place_of(other), other.number) <= (warning.report.place, warning.report.number)
+    }
+  }
+
+  prove warning.numbers.has(warning.report.number)
 }
 
 // ## The harms to avoid
@@ -292,11 +334,19 @@ pub proof fn a_warning_has_every_unmarked_return(entries: [Entry]) {
 // A buoy that reported a value, then another, and now reports the first again, is always pointed
 // out if that value was never sent to it.
 pub proof fn an_unasked_return_is_found(entries: [Entry], first: Fact, other: Fact) {
+  require has_distinct_numbers(entries)
   require trail.reports(entries).has(first) and trail.reports(entries).has(other)
   require other.is_after(first) and other.value != first.value
   require trail.latest(trail.reports(entries))?.value == first.value
   require every entry in entries { entry.act != :send(first.value) }
-  claim all(entries).any(found => found.still_holds)
+  claim all(entries).any(found => found.is_current)
+
+  (some(one), some(another), some(last)) = (
+    entry_of(first, entries),
+    entry_of(other, entries),
+    entry_of(trail.latest(trail.reports(entries)) else first, entries),
+  ) else return
+  an_answered_send_hides_no_return(entries, one, another, last, first.value)
 }
 
 // The usual case: 30 was sent and reported, then 10 was, and the buoy is back at 30. Whatever else
@@ -317,7 +367,7 @@ pub proof fn an_answered_send_hides_no_return(
     if send.act == :send(value) { is_sent_by(send, first) }
   }
 
-  claim all(entries).any(found => found.still_holds and found.report.value == value)
+  claim all(entries).any(found => found.is_current and found.report.value == value)
 
   // The return is from the last report of another value, to the one that follows it.
   differing = entries.filter(it => is_report(it, entries) and it.act != first.act)
@@ -344,7 +394,7 @@ pub proof fn an_ignored_send_hides_no_return(
   require entries.has(first) and is_report(first, entries)
   require entries.has(second) and entries.has(last) and is_next_report(second, last, entries)
   require last.act == :report(value) and second.act != last.act
-  require minute_of(second) >= minute_of(first) + 24 * 60
+  require place_of(second) - place_of(first) >= 24h
   require every it in entries {
     if it.act == send.act { it.happened_at < first.happened_at }
   }
@@ -362,6 +412,31 @@ pub proof fn obeying_is_no_return(entries: [Entry], send: Entry) {
   }
 }
 
+// Putting a buoy right, or whatever else it's sent or reports from a later minute on, leaves an
+// unmarked return as it was.
+pub proof fn a_later_contact_ends_no_warning(entries: [Entry], report: Entry, added: Entry) {
+  require entries.has(report) and is_unmarked_return(report, entries)
+  require added.act is :send(_) | :report(_) and minute_of(added) > minute_of(report)
+  claim is_unmarked_return(report, entries + [added])
+
+  spec after = entries + [added]
+  previous = entries.first_where(it => is_return(it, report, entries)) else return
+  :report(value) = report.act else return
+  prove every it in after { stands(it, after) == stands(it, entries) }
+  prove is_next_report(previous, report, after)
+  prove is_older(value, previous, after)
+  prove every send in entries {
+    if is_waiting(send, value, previous, after) { is_waiting(send, value, previous, entries) }
+  }
+
+  prove every send in entries {
+    if has_lapsed(send, previous, entries) { has_lapsed(send, previous, after) }
+  }
+
+  prove not is_explained(value, previous, report, after)
+  prove after.has(previous) and is_return(previous, report, after)
+}
+
 // If all that has been looked into came before the buoy reported `other`, a return from that value
 // is a new one, and is pointed out again.
 pub proof fn looking_into_one_return_hides_no_other(entries: [Entry], other: Entry) {
@@ -373,6 +448,6 @@ pub proof fn looking_into_one_return_hides_no_other(entries: [Entry], other: Ent
   }
 
   claim every found in all(entries) {
-    if found.still_holds and other.act != :report(found.report.value) { not found.is_reviewed }
+    if found.is_current and other.act != :report(found.report.value) { not found.is_reviewed }
   }
 }

@@ -1,6 +1,6 @@
 import ./trail { story }
 
-fn current(entries: [Entry]) -> Reversion? { all(entries).last_where(it => it.still_holds) }
+fn current(entries: [Entry]) -> Reversion? { all(entries).last_where(it => it.is_current) }
 
 // Returns something like "10 to 30 in 5", which ends with the step that first showed it.
 fn found_after(steps: Str) -> Text {
@@ -21,7 +21,7 @@ test "a return to a value that the buoy once reported is found, for as long as i
 test "every return is found, oldest first, whatever came after it" {
   restarts = story("{changed}, report 30, send 10, report 10, report 30, report 45")
   expect all(restarts) == all(restarts.reversed())
-  expect all(restarts).map(it => (it.report.number, it.still_holds)) == [(5, false), (8, false)]
+  expect all(restarts).map(it => (it.report.number, it.is_current)) == [(5, false), (8, false)]
 }
 
 test "so is a return to one that was only sent, or only wanted" {

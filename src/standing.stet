@@ -67,7 +67,7 @@ pub fn Standing.new(
     wanted,
     sent: trail.latest(trail.sends(entries)),
     reported: trail.latest(trail.reports(entries)),
-    reversion: returns.last_where(it => it.still_holds),
+    reversion: returns.last_where(it => it.is_current),
     warning: reversion.warning_about(returns),
   }
 }
@@ -89,7 +89,7 @@ pub spec fn Standing.is_of(self, setting_id: Text, setting: Setting, entries: [E
   @setting.id == setting_id
     and @status == status.status_of(spelling.unified(setting.kind, entries))
     and @reversion
-      == reversion.all(spelling.unified(setting.kind, entries)).last_where(it => it.still_holds)
+      == reversion.all(spelling.unified(setting.kind, entries)).last_where(it => it.is_current)
     and @warning == reversion.warning_about(reversion.all(spelling.unified(setting.kind, entries)))
     and @wanted?.value == trail.wanted(entries)
     and if @wanted is some(wish) { trail.last_want(entries)?.number == wish.number }
