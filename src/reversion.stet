@@ -119,9 +119,7 @@ fn is_return_at(at: Int, line: Timeline, wants: [Entry], entries: [Entry]) -> Bo
   }
 
   if value == previous.value or line.was_asked_for(at) { return false }
-  line.was_shown_before(at)
-    or line.sends.any(it => it.value == value and came_first(it, previous))
-    or was_replaced(value, previous.at, wants)
+  line.was_shown_before(at) or line.was_sent_before(at) or was_replaced(value, previous.at, wants)
 }
 
 // One setting's returns that nobody has looked into. The two reports are those of the newest, and
@@ -161,9 +159,14 @@ fn was_replaced(value: Value, time: Moment, wants: [Entry]) -> Bool {
     want.act == :want(value) and is_replaced_by(time, want, wants)
   }
 
-  earlier = wants.filter(it => it.happened_at <= time)
-  first = earlier.filter(it => it.act == :want(value)).min_by(it => it.number) else return false
-  earlier.any(it => it.act is :want(next) and next != value and it.number > first.number)
+  earlier = wants.filter(it => it.happened_at <= time and it.act == :want(value))
+  first = earlier.min_by(it => it.number) else return false
+  wants.any(
+    it => it.happened_at <= time
+      and it.act is :want(next)
+      and next != value
+      and it.number > first.number
+  )
 }
 
 // ## The rule, in terms of the log itself

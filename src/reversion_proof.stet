@@ -272,11 +272,9 @@ proof fn a_value_is_older_alike(
 
   spec value = line.reports[at].value
   claim is_older(value, previous, entries)
-    == (line.was_shown_before(at)
-      or line.sends.any(it => it.value == value and came_first(it, line.reports[at - 1]))
-      or any want in entries {
-        want.act == :want(value) and is_replaced_by(previous.happened_at, want, entries)
-      })
+    == (line.was_shown_before(at) or line.was_sent_before(at) or any want in entries {
+      want.act == :want(value) and is_replaced_by(previous.happened_at, want, entries)
+    })
 
   a_report_is_logged(line, entries, at - 1)
   prove every k in 0..at {
@@ -306,7 +304,7 @@ proof fn a_value_is_older_alike(
 
   prove every sent in entries {
     if sent.act == :send(value) and stands(sent, entries) and is_sent_by(sent, previous) {
-      line.sends.any(it => it.value == value and came_first(it, line.reports[at - 1]))
+      line.was_sent_before(at)
     }
   } by {
     a_send_is_placed(line, entries, sent)

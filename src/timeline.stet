@@ -12,10 +12,12 @@ pub type Timeline {
   // For each send, the first turn from there on. A typed time can put a send's turn ahead of
   // earlier ones, but these are in order.
   soonest: List<Turn>,
+  sent_values: Set<Value>,
 }
   claim is_in_order(@reports) and every it in @reports { it.place == it.at.round_down(1m) }
   claim is_in_order(@sends) and every it in @sends { it.place == it.at }
   claim are_last_showings(@shown, @reports) and are_soonest(@soonest, @sends)
+  claim every it in @sends { @sent_values.has(it.value) }
 
 pub fn Timeline.of(entries: [Entry]) -> Timeline {
   claim every it: Fact { result.reports.has(it) == trail.reports(entries).has(it) }
@@ -23,7 +25,8 @@ pub fn Timeline.of(entries: [Entry]) -> Timeline {
 
   reports = in_order(trail.reports(entries))
   sends = in_order(trail.sends(entries))
-  Timeline { shown: last_showings(reports), soonest: soonest_turns(sends), reports, sends }
+  sent_values = Set.of(sends.map(it => it.value))
+  Timeline { shown: last_showings(reports), soonest: soonest_turns(sends), sent_values, reports, sends }
 }
 
 fn in_order(take facts: List<Fact>) -> List<Fact> {
@@ -73,6 +76,15 @@ pub fn Timeline.was_shown_before(self, at: Int) -> Bool {
   claim result == any k in 0..at { @reports[k].value == @reports[at].value }
 
   @shown[at] is not none
+}
+
+// Returns whether the value of the report at this position had been sent by the one before it.
+pub fn Timeline.was_sent_before(self, at: Int) -> Bool {
+  require 1 <= at < @reports.size
+  claim result == any it in @sends { it.value == @reports[at].value and came_first(it, @reports[at - 1]) }
+
+  (previous, value) = (@reports[at - 1], @reports[at].value)
+  @sent_values.has(value) and @sends.any(it => it.value == value and came_first(it, previous))
 }
 
 // Returns whether a send explains the report at this position. A command can take effect late. But

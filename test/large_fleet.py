@@ -80,6 +80,8 @@ def check_busy_logs(settings):
     stories["ignored"] = lambda contact: ("30" if contact < 990 else "10", "10" if contact < 999 else "30")
     stories["restarting"] = lambda contact: ("10", ["10", "30"][contact % 2])
     stories["changed back"] = lambda contact: ("30" if 500 <= contact < 510 else "10",) * 2
+    stories["drifting"] = lambda contact: ("10", str(100 + contact))
+    stories["tuned"] = lambda contact: (str(100 + contact),) * 2
 
     def fill(name):
         buoy = call("buoys/add", details={"name": name, "location": ""})
