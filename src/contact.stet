@@ -143,6 +143,8 @@ export mutation record_sent(
         and any tick in ticks { tick.setting_id == key.1 })
   }
 
+  claim if timing.may_be_a_slip(when, old tx.now) { fails }
+
   state.permit(tx, :record)
   if ticks.is_empty() { fail calls.invalid("Tick the settings that you sent.") }
 

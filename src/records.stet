@@ -19,6 +19,8 @@ export mutation report(
   buoy_id: Text,
   recording: Recording,
 ) {
+  claim if timing.may_be_a_slip(recording.when, old tx.now) { fails }
+
   state.permit(tx, :record)
   _ = db.buoy(user, buoy_id)
   reported = read_values(user, db, recording.rows)
@@ -28,6 +30,8 @@ export mutation report(
 
 // For whatever was really sent, whether or not it was wanted.
 export mutation send(user: User, edit db: State, edit tx: Tx, buoy_id: Text, recording: Recording) {
+  claim if timing.may_be_a_slip(recording.when, old tx.now) { fails }
+
   state.permit(tx, :record)
   _ = db.buoy(user, buoy_id)
   sent = read_values(user, db, recording.rows)

@@ -24,7 +24,7 @@ import ./rollout { Target }
 import ./standing
 import ./state { State, empty_state }
 import ./status { Status }
-import ./timing { Minute, When }
+import ./timing { TypedTime, When }
 import ./wanted
 
 // Which of the two buoys, or of the two settings.
@@ -146,10 +146,10 @@ fn Story.when(self, ago: Ago) -> When {
   if ago is :just_now { :now } else { :earlier(minute_at(start + 1s * @second_of(ago))) }
 }
 
-fn minute_at(moment: Moment) -> Minute {
+fn minute_at(moment: Moment) -> TypedTime {
   minutes = moment.seconds() / 60
   clock = time.TimeOfDay.parse("{(minutes / 60 % 24).zero_pad(2)}:{(minutes % 60).zero_pad(2)}")
-  Minute { day: time.date(moment), clock: clock else panic("that's a time of day") }
+  TypedTime { day: time.date(moment), clock: clock else panic("that's a time of day") }
 }
 
 fn Story.note(edit self, buoy: Which, setting: Which, deed: Deed, ago: Ago = :just_now) {

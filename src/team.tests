@@ -9,7 +9,7 @@ import ./people { invited }
 import ./records { Recording, TypedValue }
 import ./standing
 import ./status { Status }
-import ./timing { Minute, When }
+import ./timing { TypedTime, When }
 import ./wanted
 
 pub data Team { erin: TestClient, omar: TestClient, ids: Map<Text, Text> }
@@ -72,7 +72,7 @@ pub fn Team.statuses(self, buoy: Str) -> List<Status> {
 
 // A scene starts on 1 March 2027, just after 09:00.
 pub fn on_march(day: Int, clock: Str) -> When {
-  :earlier(Minute {
+  :earlier(TypedTime {
     day: time.Date.of(2027, 3, day) else panic("that isn't a day"),
     clock: time.TimeOfDay.parse(clock) else panic("that isn't a time"),
   })

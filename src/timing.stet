@@ -4,7 +4,10 @@ import time
 
 pub data Minute { day: time.Date, clock: time.TimeOfDay }  // in UTC
 
-pub type When = now | earlier(Minute)
+// A time that's long ago is often a slip, so it's only taken if it's the one that's `agreed` to.
+pub data TypedTime { day: time.Date, clock: time.TimeOfDay, agreed: Minute? = none }
+
+pub type When = now | earlier(TypedTime)
 
 // A typed time can come out as now, so `at` alone doesn't say whether it was typed.
 pub data Happened { at: Moment, is_typed: Bool }
@@ -20,7 +23,7 @@ pub fn of_report(when: When, now: Moment) -> Happened {
 
   claim match when {
     :now => succeeds and result.at == now
-    :earlier(minute) => if start_of(minute) > now.micros() {
+    :earlier(minute) => if start_of(minute) > now.micros() or may_be_a_slip(when, now) {
       fails
     } else {
       succeeds and result.at.micros() == start_of(minute)
@@ -43,7 +46,7 @@ pub fn of_send(when: When, now: Moment) -> Happened {
 
   claim match when {
     :now => succeeds and result.at == now
-    :earlier(minute) => if start_of(minute) > now.micros() {
+    :earlier(minute) => if start_of(minute) > now.micros() or may_be_a_slip(when, now) {
       fails
     } else {
       succeeds and result.at.micros() == min(start_of(minute) + 59_999_000, now.micros())
@@ -54,7 +57,14 @@ pub fn of_send(when: When, now: Moment) -> Happened {
   Happened { ..earliest, at: min(earliest.at + (1m - 1ms), now) }
 }
 
+// It was typed, is more than 30 days ago, and isn't a time that the operator has agreed to.
+pub spec fn may_be_a_slip(when: When, now: Moment) -> Bool {
+  when is :earlier(typed)
+    and now.micros() - start_of(typed) > 30 * 86_400_000_000
+    and not (typed.agreed?.day == typed.day and typed.agreed?.clock == typed.clock)
+}
+
 // In microseconds since 1970.
-spec fn start_of(minute: Minute) -> Int {
+spec fn start_of(minute: TypedTime) -> Int {
   minute.day.start_of_day().micros() + (minute.clock.hour * 60 + minute.clock.minute) * 60_000_000
 }

@@ -83,3 +83,80 @@ test "a time is questioned from 30 days ago" with test_tabs {
     }
   })
 }
+
+type Form = report | send | ticks
+
+// Fills in all but the time. It's the list's form that has 20 wanted, since a list needs a line.
+fn begin(form: Form, team: Team) -> BrowserTab {
+  if form is :ticks { team.want("Rockall", "every=20") }
+  tab = team.omar.open_tab("/buoys/{team.id("Rockall")}")
+  if form is :ticks {
+    tab.click("Contact list")
+    tab.click("Select Interval")
+    tab.type("Note on the send", "By radio")
+  } else {
+    tab.click("Record a {form.name}")
+    tab.type("Interval", "20")
+    tab.type("Note", "By radio")
+  }
+
+  tab
+}
+
+fn save(form: Form, tab: BrowserTab) {
+  tab.click(if form is :ticks { "Record 1 as sent" } else { "Record" })
+}
+
+test "every form saves an old time only once that very time is agreed to, and keeps the rest"
+    with test_tabs {
+  set_time_limit(2m)
+  form = Form.all[each(0..3)]
+  (day, clock, shown, days) = each(
+    ("2026-01-06", "09:00", "6 Jan 2026, 09:00", 367),
+    ("2026-01-07", "12:01", "7 Jan 2026, 12:01", 365),
+  )
+
+  play(() => {
+    team = in_january()
+    tab = begin(form, team)
+    type_time(tab, "2026-01-07", "09:00")
+    for _ in 0..2 { save(form, tab) }
+    expect records_of(team) == [confirming] and question(tab) == ["That time is 366 days ago."]
+
+    tab.click("Yes, it was on 7 Jan 2026, 09:00 UTC")
+    type_time(tab, day, clock)
+    save(form, tab)
+    expect records_of(team) == [confirming] and question(tab) == ["That time is {days} days ago."]
+
+    // An agreement can be taken back.
+    for _ in 0..2 { tab.click("Yes, it was on {shown} UTC") }
+    save(form, tab)
+    expect records_of(team) == [confirming]
+
+    tab.click("Yes, it was on {shown} UTC")
+    save(form, tab)
+    kind = if form is :report { "report" } else { "send" }
+    expect records_of(team) == [confirming, "{kind} 20 at {day}T{clock} By radio"]
+    expect question(tab).is_empty()
+  })
+}
+
+test "a list's next ticks are questioned afresh, and keep the list's value however old they are"
+    with test_tabs {
+  play(() => {
+    team = in_january()
+    tab = begin(:ticks, team)
+    team.want("Rockall", "every=60")
+    for saved in 0..2 {
+      if saved > 0 { tab.click("Select Interval") }
+      type_time(tab, "2026-01-07", "09:00")
+      save(:ticks, tab)
+      expect records_of(team).size == 1 + saved
+      tab.click("Yes, it was on 7 Jan 2026, 09:00 UTC")
+      save(:ticks, tab)
+    }
+
+    expect records_of(team)[1..]
+      == ["send 20 at 2026-01-07T09:00", "send 20 at 2026-01-07T09:00 By radio"]
+  })
+}
