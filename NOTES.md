@@ -8,7 +8,6 @@ The brief is silent on these. Each has the answer that the app gives today.
 
 In each of these, a setting can show as confirmed when it may not be:
 - **Should "Just now" be the default time?** It is. If a buoy reports 10, is then sent 20 by mistake, and the operator records the send first, the setting is confirmed. The form could ask which came first, or always ask for a time.
-- **Should a time that's long ago be questioned?** It isn't. A stray send that's typed with last year's date goes to the bottom of the log, and leaves the setting confirmed. The form could ask again about a time before the buoy's last entry.
 - **Can a stray send take effect after a report?** For confirming, no, as the brief says: send 20, report 10, and 10 is confirmed. If buoys queue their commands, it could stay in doubt until 10 has been sent too.
 - **May a logged setting's name on the buoy change?** Yes, and it stays confirmed, though no buoy has reported the new name. It could be fixed, as the kind and the unit are.
 
@@ -31,7 +30,7 @@ Who may do what:
 What the app promises:
 1. A setting is confirmed only when the latest report matches the wanted value, and nothing different has been sent since.
 2. Operators can't change what is wanted.
-3. A send that's recorded from an old screen keeps the value that the operator saw.
+3. A send that's recorded from a list keeps that list's value, however the list was opened and however old its time is.
 4. The list for the next contact has every wanted setting that isn't confirmed, and no others.
 5. A buoy that has gone back to an older value, with no send to explain it, is pointed out until someone who was told of that return marks it as looked into.
 6. Nothing in the log is ever changed or removed. Each entry says who made it and when.
@@ -51,6 +50,7 @@ What the app promises:
 - A contact list says to send a setting, unless the wanted value was the last thing sent and no report has come since. Then it says to ask for a report.
 - A list's number is in its address, and its lines and values stay the same through reloads. If a value is no longer wanted, its line says "Don't send", but can still be ticked by someone who already has.
 - "Just now" is when the record reaches the server, so things that are recorded that way have to be entered in the order that they happened.
+- If the start of a typed minute is more than 30 days ago by the server's clock, pressing Record says how many whole days ago it is. Nothing is saved until the operator corrects it, or ticks that it's right and presses again. That covers only that time, and whatever else was typed or ticked stays. An old time that's agreed to counts like any other.
 - An older value is one that had been reported or sent, or had been wanted and then replaced, before the buoy's last different report.
 - A send of the older value explains a return if it was made between that different report and the return, or was still waiting to take effect at that report. Each send has its own wait. That ends once the buoy has reported its value, or been sent another, or made two reports of that setting since it that are 24 hours or more apart, going by the minutes that the log shows. The report that shows the return isn't one of the two.
 - Every return in the log has a warning until it's marked as looked into, whatever the buoy reports afterwards. The log goes on showing it as gone back. If a strike or a late record means that it wasn't a return, its warning goes.

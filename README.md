@@ -8,6 +8,8 @@ A settings log for ocean buoys. It keeps three things apart: what engineers **wa
 
 A buoy may act on a command late, so a send can explain a return to an older value until the buoy has made two reports of that setting since, 24 hours or more apart. One report isn't enough, however late. A restart to the sent value before then gets no warning.
 
+A typed time that's more than 30 days ago is questioned before it's saved. A smaller slip, such as the wrong day or week, isn't caught, and can leave a setting confirmed when it shouldn't be.
+
 NOTES.md has the rules in full.
 
 ## Starting it

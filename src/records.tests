@@ -49,7 +49,8 @@ test "an operator's mistakes are explained, and times are in UTC" with test_tabs
     expect tab.is_visible("Enter at least one value.")
     tab.type("Interval", "10 min")
     tab.click("Record")
-    expect tab.is_visible("Enter a plain number, such as 10 or 2.5, with no unit.")
+    expect tab.texts(css(".value-fields .field-error"))
+      == ["Enter a plain number, such as 10 or 2.5, with no unit."]
     tab.type("Interval", "10")
     tab.click("Earlier")
     tab.type("Date in UTC", "2027-03-01")

@@ -26,7 +26,13 @@ pub fn Timeline.of(entries: [Entry]) -> Timeline {
   reports = in_order(trail.reports(entries))
   sends = in_order(trail.sends(entries))
   sent_values = Set.of(sends.map(it => it.value))
-  Timeline { shown: last_showings(reports), soonest: soonest_turns(sends), sent_values, reports, sends }
+  Timeline {
+    shown: last_showings(reports),
+    soonest: soonest_turns(sends),
+    sent_values,
+    reports,
+    sends,
+  }
 }
 
 fn in_order(take facts: List<Fact>) -> List<Fact> {
@@ -81,7 +87,9 @@ pub fn Timeline.was_shown_before(self, at: Int) -> Bool {
 // Returns whether the value of the report at this position had been sent by the one before it.
 pub fn Timeline.was_sent_before(self, at: Int) -> Bool {
   require 1 <= at < @reports.size
-  claim result == any it in @sends { it.value == @reports[at].value and came_first(it, @reports[at - 1]) }
+  claim result == any it in @sends {
+    it.value == @reports[at].value and came_first(it, @reports[at - 1])
+  }
 
   (previous, value) = (@reports[at - 1], @reports[at].value)
   @sent_values.has(value) and @sends.any(it => it.value == value and came_first(it, previous))

@@ -1,6 +1,7 @@
 // When a send or a report happened. Contact is rare, so it's often recorded some time later.
 import calls
 import time
+import ../share/refusals
 
 pub data Minute { day: time.Date, clock: time.TimeOfDay }  // in UTC
 
@@ -8,6 +9,8 @@ pub data Minute { day: time.Date, clock: time.TimeOfDay }  // in UTC
 pub data TypedTime { day: time.Date, clock: time.TimeOfDay, agreed: Minute? = none }
 
 pub type When = now | earlier(TypedTime)
+
+const days_without_question = 30
 
 // A typed time can come out as now, so `at` alone doesn't say whether it was typed.
 pub data Happened { at: Moment, is_typed: Bool }
@@ -34,6 +37,11 @@ pub fn of_report(when: When, now: Moment) -> Happened {
   start = minute.day.start_of_day() + 1h * minute.clock.hour + 1m * minute.clock.minute
   if start > now {
     fail calls.invalid("That time is in the future. Enter it in UTC, and not in local time.")
+  }
+
+  is_agreed = minute.agreed == Minute { day: minute.day, clock: minute.clock }
+  if now - start > 24h * days_without_question and not is_agreed {
+    fail calls.invalid("That time is {(now - start) / 24h} days ago.").with_code(refusals.long_ago)
   }
 
   Happened { at: start, is_typed: true }

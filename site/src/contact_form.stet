@@ -5,8 +5,8 @@ import widgets/toasts
 import ../../src/contact { Line, Tick, Todo }
 import ../../src/timing { When }
 import ./layout { Field }
-import ./record_forms { WhenFields }
 import ./standing_cells { SettingName, StandingCell }
+import ./when_fields { Doubt, WhenFields, doubt_in }
 import ./words
 
 pub view ContactForm(buoy_id: Text, lines: List<Line>, may_record: Bool) {
@@ -25,6 +25,7 @@ pub view ContactForm(buoy_id: Text, lines: List<Line>, may_record: Bool) {
   )
   live ticks = @table.selected_rows().filter_map(tick_for)
   var when = Draft.of(When.now)
+  var doubt: Doubt? = none
 
   <data_table.Table table={@table} label="Contact list">
     view cell(line, field) {
@@ -44,13 +45,18 @@ pub view ContactForm(buoy_id: Text, lines: List<Line>, may_record: Bool) {
       edits={edit @when}
       key={buoy_id}
       on.submit={
-        await Server.contact.record_sent(buoy_id, @ticks, form)
+        await Server.contact.record_sent(buoy_id, @ticks, form) catch refusal {
+          @doubt = doubt_in(refusal, @when)
+          return
+        }
+
+        @doubt = none
         toasts.show("The send is in the log.", kind: :success)
         @table.clear_selection()
         form.reset()
       }
     >
-      <WhenFields question="When was it sent?" when={edit @when}/>
+      <WhenFields question="When was it sent?" when={edit @when} doubt={@doubt}/>
       <Field label="Note on the send" name="note" placeholder="Optional"/>
       <button class="primary">
         if @ticks.is_empty() { "Record as sent" } else { "Record {@ticks.size} as sent" }

@@ -4,9 +4,9 @@ import widgets/dialog { Dialog }
 import widgets/toasts
 import ../../src/catalog { SettingInfo }
 import ../../src/records { Recording, TypedValue }
-import ../../src/timing { When }
 import ./layout { DialogButtons, Field }
 import ./pasted
+import ./when_fields { Doubt, WhenFields, doubt_in }
 
 pub table Direction | title: Str    | hint: Str | question: Str {
   report            | "Report from" | "Enter what the buoy said. Leave out what it didn't mention." | "When did the buoy report?"
@@ -23,6 +23,7 @@ pub view RecordDialog(
 ) {
   live blank_rows = settings.map(it => TypedValue { setting_id: it.id })
   var draft = Draft<Recording>.blank().preset((edit fresh) => fresh.rows.set(@blank_rows))
+  var doubt: Doubt? = none
   var message = ""
   live found = pasted.read(@message, settings.map(it => it.code))
   var filled_in = Map<Text, Text>()  // what the message last said, by the settings' ids
@@ -58,9 +59,14 @@ pub view RecordDialog(
       edits={edit @draft}
       key={buoy_id}
       on.submit={
-        match direction {
-          :report => await Server.records.report(buoy_id, form)
-          :send => await Server.records.send(buoy_id, form)
+        {
+          match direction {
+            :report => await Server.records.report(buoy_id, form)
+            :send => await Server.records.send(buoy_id, form)
+          }
+        } catch refusal {
+          @doubt = doubt_in(refusal, @draft.when)
+          return
         }
 
         toasts.show("The {direction.name} is in the log.", kind: :success)
@@ -79,7 +85,7 @@ pub view RecordDialog(
           <RecordedField setting={setting} value={edit @draft.rows[i].value}/>
         }
       </div>
-      <WhenFields question={direction.question} when={edit @draft.when}/>
+      <WhenFields question={direction.question} when={edit @draft.when} doubt={@doubt}/>
       <Field label="Note" value={edit @draft.note} placeholder="Optional"/>
       <DialogButtons label="Record" on.cancel={on.close()}/>
     </form>
@@ -122,20 +128,4 @@ view RecordedField(setting: SettingInfo, edit value: Draft<Text>) {
       for choice in setting.choices { <option value={choice}></option> }
     </datalist>
   </div>
-}
-
-pub view WhenFields(question: Str, edit when: Draft<When>) {
-  <fieldset class="when">
-    <legend>{question}</legend>
-    <div class="row">
-      <label><input type="radio" value="now" checked={edit @when}/>"Just now"</label>
-      <label><input type="radio" value="earlier" checked={edit @when}/>"Earlier"</label>
-    </div>
-    if @when.earlier.is_on() {
-      <div class="side-by-side">
-        <Field label="Date in UTC" type="date" value={edit @when.earlier.day} required/>
-        <Field label="Time in UTC" type="time" value={edit @when.earlier.clock} required/>
-      </div>
-    }
-  </fieldset>
 }
