@@ -228,3 +228,62 @@ test "a list doesn't show one text and log another" with test_tabs {
     expect column(open_list(team), 4) == ["STN␣␣42"]
   })
 }
+
+const number_field = "Open a list by its number"
+
+fn type_number(tab: BrowserTab, typed: Str) {
+  tab.type(number_field, typed)
+  tab.click("Open")
+}
+
+// Returns the list's number, as it's printed.
+fn print(tab: BrowserTab) -> Text {
+  tab.set_printing(true)
+  heading = copy tab.texts(css("main > header p"))[0]
+  expect not tab.is_visible(number_field) and not tab.is_visible("Open")
+  tab.set_printing(false)
+  heading.cut('.').0.strip_prefix("List ") else panic("a list has its number")
+}
+
+test "an operator gets back to a printed list by its number" with test_tabs {
+  play(() => {
+    team = Team()
+    team.want("Rockall", "every=10")
+    on_paper = print(open_list(team))
+    team.want("Rockall", "every=20")
+    tab = open_list(team)
+    expect column(tab, 4) == ["20 min"]
+    type_number(tab, on_paper)
+    expect column(tab, 4) == ["10 min"] and column(tab, 3) == ["Don't send"]
+    tab.click("Select Interval")
+    tab.click("Record 1 as sent")
+    expect interval(team).sent?.value == "10"
+  })
+}
+
+test "anything but a list's number is refused, and the screen stays as it was" with test_tabs {
+  set_time_limit(2m)
+  play(() => {
+    team = Team()
+    team.want("Rockall", "every=10")
+    tab = open_list(team)
+    address = tab.address()
+    tab.click("Select Interval")
+    for typed in [
+      "999999",
+      "-1",
+      "abc",
+      "2",
+      "",
+      "1.0",
+      "1e0",
+      "1/..",
+      "9007199254740993",
+      "9".repeat(30),
+    ] {
+      type_number(tab, typed)
+      expect tab.is_visible("There's no such list.") and tab.address() == address
+      expect column(tab, 4) == ["10 min"] and tab.is_checked("Select Interval")
+    }
+  })
+}
