@@ -4,6 +4,7 @@ import test_tabs { BrowserTab, css }
 import server/scenarios { kill, start, wait }
 import ./history
 import ./main { play }
+import ./people { invited }
 import ./rollout { Target }
 import ./standing { column }
 import ./team { Team, on_march }
@@ -285,5 +286,49 @@ test "anything but a list's number is refused, and the screen stays as it was" w
       expect tab.is_visible("There's no such list.") and tab.address() == address
       expect column(tab, 4) == ["10 min"] and tab.is_checked("Select Interval")
     }
+  })
+}
+
+test "whichever printed list is opened from whichever other, its ticks log what's on the paper"
+    with test_tabs {
+  set_time_limit(3m)
+  (from, to) = (each(0..3), each(0..3))
+  play(() => {
+    team = Team()
+    tab = team.omar.open_tab("/")
+    wishes = [("10", "burst"), ("20", "burst"), ("10", "steady")]
+    var numbers = List<Text>()
+    for (minutes, mode) in wishes {
+      team.want("Rockall", "every={minutes} mode={mode}")
+      team.want("Faroe", "every=9{numbers.size}")
+      tab.visit("/buoys/{team.id("Rockall")}")
+      tab.click("Contact list")
+      numbers.push(print(tab))
+    }
+
+    // A tick is for its own list's value, so it mustn't follow the operator to another.
+    type_number(tab, numbers[from])
+    tab.click("Select Mode")
+    type_number(tab, " {numbers[to]} ")
+    expect tab.is_checked("Select Mode") == (from == to) and print(tab) == numbers[to]
+    expect column(tab, 4) == ["{wishes[to].0} min", wishes[to].1]
+
+    tab.click("Select Interval")
+    if from != to { tab.click("Select Mode") }
+    tab.click("Record 2 as sent")
+    sent =
+      team.omar.send(Server.standing.of_buoy(team.id("Rockall"))).filter_map(it => it.sent?.value)
+    expect sent == [wishes[to].0, wishes[to].1] and team.statuses("Faroe")[0] is :never_reported
+  })
+}
+
+test "anyone can open a list by its number, even from one that's empty" with test_tabs {
+  play(() => {
+    team = Team()
+    team.want("Rockall", "every=10")
+    team.report("Rockall", "every=10")
+    tab = invited("vic").0.open_tab("/buoys/{team.id("Rockall")}/list/2")
+    type_number(tab, "1")
+    expect column(tab, 3) == ["10 min"] and tab.address() == "/buoys/{team.id("Rockall")}/list/1"
   })
 }
