@@ -15,7 +15,6 @@ In each of these, a restart may go unnoticed:
 - **Is a factory default an older value?** Only if it's in the buoy's log. A buoy that was confirmed at 10 and then reports 30 for the first time just differs. Any change that no send explains could be pointed out.
 
 And these are only awkward:
-- **How does an operator get back to a printed list?** Only by its address. "Contact list" opens the newest, whose values may differ from the paper's. The screen could ask for a list's number.
 - **May a choice be respelled while it's wanted?** No, so to change "burst" to "Burst", an engineer first has to stop wanting it on every buoy. Allowing it would leave lists with the old spelling.
 
 ## Rules that always hold
@@ -49,6 +48,7 @@ What the app promises:
 - Where a value is shown, each space in a run of them is drawn as ␣, and a character that can't be seen as its code, such as ‹U+200B›. "Copy what to send" has the value itself.
 - A contact list says to send a setting, unless the wanted value was the last thing sent and no report has come since. Then it says to ask for a report.
 - A list's number is in its address, and its lines and values stay the same through reloads. If a value is no longer wanted, its line says "Don't send", but can still be ticked by someone who already has.
+- On a list's screen, anyone can type a number to open that list for the same buoy. Any number from 0 to the fleet's latest entry is a list: the buoy's as it stood then. For anything else, the screen says that there's no such list, and stays where it is. That field isn't printed.
 - "Just now" is when the record reaches the server, so things that are recorded that way have to be entered in the order that they happened.
 - If the start of a typed minute is more than 30 days ago by the server's clock, pressing Record says how many whole days ago it is. Nothing is saved until the operator corrects it, or ticks that it's right and presses again. That covers only that time, and whatever else was typed or ticked stays. An old time that's agreed to counts like any other.
 - An older value is one that had been reported or sent, or had been wanted and then replaced, before the buoy's last different report.

@@ -69,6 +69,8 @@ dialog.roomy { width: 42rem }
 .todo-out_of_date { color: var(--destructive); font-weight: 600 }
 .value.large { font-size: 1.15rem }
 .two-lines .changed { color: var(--destructive); font-weight: 600 }
+.open-list { display: flex; align-items: start; gap: .5rem }
+.open-list > button { margin-top: 1.6rem }
 @media print { .screen-only { display: none } }
 
 /* Warnings */

@@ -1,6 +1,6 @@
 import calls { ExportCall }
 import tasks
-import test_tabs { BrowserTab, css }
+import test_tabs { BrowserTab, css, role }
 import server/scenarios { kill, start, wait }
 import ./history
 import ./main { play }
@@ -234,6 +234,7 @@ const number_field = "Open a list by its number"
 
 fn type_number(tab: BrowserTab, typed: Str) {
   tab.type(number_field, typed)
+  expect not tab.is_visible("There's no such list.")
   tab.click("Open")
 }
 
@@ -241,7 +242,7 @@ fn type_number(tab: BrowserTab, typed: Str) {
 fn print(tab: BrowserTab) -> Text {
   tab.set_printing(true)
   heading = copy tab.texts(css("main > header p"))[0]
-  expect not tab.is_visible(number_field) and not tab.is_visible("Open")
+  expect not tab.is_visible(number_field) and not tab.is_visible(role(:button, "Open"))
   tab.set_printing(false)
   heading.cut('.').0.strip_prefix("List ") else panic("a list has its number")
 }

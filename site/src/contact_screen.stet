@@ -1,5 +1,7 @@
 // The list for one contact with a buoy. Its values stay as they were when it was made.
+import calls
 import icons { Icon }
+import router
 import widgets/toasts
 import ../../src/account
 import ../../src/buoys
@@ -7,7 +9,7 @@ import ../../src/catalog
 import ../../src/contact { Line }
 import ../../src/trail { EntryNumber }
 import ./contact_form { ContactForm }
-import ./layout { Shell }
+import ./layout { Field, Shell }
 import ./record_forms { Direction, RecordDialog }
 
 view ContactScreen(id: Text, number: EntryNumber) at "/buoys/{id}/list/{number}" in Shell {
@@ -37,6 +39,7 @@ view ContactScreen(id: Text, number: EntryNumber) at "/buoys/{id}/list/{number}"
       <button class="ghost" on.click={Window.print()}><Icon name={icons.printer}/>"Print"</button>
     </div>
   </header>
+  <OpenByNumber buoy_id={id}/>
   if @list.is_outdated {
     <div class="alert warning" role="status">
       <Icon name={icons.history}/>
@@ -74,6 +77,25 @@ view ContactScreen(id: Text, number: EntryNumber) at "/buoys/{id}/list/{number}"
       on.close={@recording = none}
     />
   }
+}
+
+// For an operator who has come back with a list on paper.
+view OpenByNumber(buoy_id: Text) {
+  // The server is asked first, since going to an address that has no list would leave this one.
+  fn open(typed: Text) {
+    no_list = calls.invalid("There's no such list.", field: "typed")
+    number = typed.trim().parse_digits(10) else fail no_list
+    _ = await Server.contact.list(buoy_id, number) catch refusal {
+      fail if refusal.kind is :not_found { no_list } else { refusal }
+    }
+
+    router.push("/buoys/{buoy_id}/list/{number}")
+  }
+
+  <form class="open-list screen-only" data-never-store="" on.submit={await open(form)}>
+    <Field label="Open a list by its number" name="typed" inputmode="numeric" autocomplete="off"/>
+    <button>"Open"</button>
+  </form>
 }
 
 // One line for each setting that's still to be sent, as in "read_every=10".
