@@ -1,21 +1,7 @@
 # Notes
 
 ## Open questions
-The brief is silent on these. Each has the answer that the app gives today.
-- **May one person both choose values and record contacts?** Only an admin may. If the two jobs must never meet, keep admin accounts for managing people.
-- **Is a return to an older value worth pointing out when that value is the wanted one?** Yes, since a buoy that changes by itself has probably restarted. The setting is confirmed all the same.
-- **What if the send of a value and a report happened in the same minute?** When a typed time leaves the order in doubt, the send counts as the later one, so a doubt never confirms a setting. But in looking for a return to an older value, it counts as the earlier one, since the report is most likely its answer.
-
-In each of these, a setting can show as confirmed when it may not be:
-- **Should "Just now" be the default time?** It is. If a buoy reports 10, is then sent 20 by mistake, and the operator records the send first, the setting is confirmed. The form could ask which came first, or always ask for a time.
-- **Can a stray send take effect after a report?** For confirming, no, as the brief says: send 20, report 10, and 10 is confirmed. If buoys queue their commands, it could stay in doubt until 10 has been sent too.
-- **May a logged setting's name on the buoy change?** Yes, and it stays confirmed, though no buoy has reported the new name. It could be fixed, as the kind and the unit are.
-
-In each of these, a restart may go unnoticed:
-- **Is a factory default an older value?** Only if it's in the buoy's log. A buoy that was confirmed at 10 and then reports 30 for the first time just differs. Any change that no send explains could be pointed out.
-
-And these are only awkward:
-- **May a choice be respelled while it's wanted?** No, so to change "burst" to "Burst", an engineer first has to stop wanting it on every buoy. Allowing it would leave lists with the old spelling.
+There are none.
 
 ## Rules that always hold
 Who may do what:
@@ -24,7 +10,7 @@ Who may do what:
 - An **operator** records what was sent and what was reported, and strikes out such a record if it's mistaken.
 - An **engineer** says what is wanted, and looks after the lists of buoys and of settings.
 - An operator or an engineer can mark a buoy's return to an older value as looked into.
-- An **admin** does all of that, and invites people and gives them roles. Only admins see email addresses.
+- An **admin** does all of that, and is the only one who may both choose values and record contacts. They also invite people and give them roles. Only admins see email addresses.
 
 What the app promises:
 1. A setting is confirmed only when the latest report matches the wanted value, and nothing different has been sent since.
@@ -41,6 +27,8 @@ What the app promises:
 - All times are in UTC.
 - "Latest" and "since" go by when a thing happened, and not by when it was recorded. Of two reports in the same minute, the one that was recorded last counts, whether or not their times were typed.
 - Within a minute, the log shows entries in the order that they were recorded, except that a send that was typed in afterwards counts as the newest.
+- If a typed time leaves the order of a send and a report in one minute in doubt, the send counts as the later, so a doubt never confirms a setting. In looking for a return to an older value it counts as the earlier, since the report is most likely its answer.
+- For confirming, a send from before the latest report counts for nothing. So if 10 is wanted, 20 is sent and 10 is then reported, 10 is confirmed.
 - A report may cover only some settings, and says nothing about the rest.
 - A pasted message fills in the fields by itself. Changing it changes them, and empties those that it no longer mentions, unless they've been typed over.
 - A wanted value has to be within the setting's limits. A send or a report needn't be, since it records what happened.
@@ -49,16 +37,18 @@ What the app promises:
 - A contact list says to send a setting, unless the wanted value was the last thing sent and no report has come since. Then it says to ask for a report.
 - A list's number is in its address, and its lines and values stay the same through reloads. If a value is no longer wanted, its line says "Don't send", but can still be ticked by someone who already has.
 - On a list's screen, anyone can type a number to open that list for the same buoy. Any number from 0 to the fleet's latest entry is a list: the buoy's as it stood then. For anything else, the screen says that there's no such list, and stays where it is. That field isn't printed.
-- "Just now" is when the record reaches the server, so things that are recorded that way have to be entered in the order that they happened.
+- "Just now" is the default time, and is when the record reaches the server. So such records have to be entered in the order that they happened, and each form that offers it says so.
 - If the start of a typed minute is more than 30 days ago by the server's clock, pressing Record says how many whole days ago it is. Nothing is saved until the operator corrects it, or ticks that it's right and presses again. That covers only that time, and whatever else was typed or ticked stays. An old time that's agreed to counts like any other.
-- An older value is one that had been reported or sent, or had been wanted and then replaced, before the buoy's last different report.
+- An older value is one that had been reported or sent, or had been wanted and then replaced, before the buoy's last different report. A factory default is only one if it's in the buoy's log, so a buoy that reports it for the first time just differs.
+- A return is pointed out even if it's to the wanted value, since the buoy has probably restarted. The setting is confirmed all the same.
 - A send of the older value explains a return if it was made between that different report and the return, or was still waiting to take effect at that report. Each send has its own wait. That ends once the buoy has reported its value, or been sent another, or made two reports of that setting since it that are 24 hours or more apart, going by the minutes that the log shows. The report that shows the return isn't one of the two.
 - Every return in the log has a warning until it's marked as looked into, whatever the buoy reports afterwards. The log goes on showing it as gone back. If a strike or a late record means that it wasn't a return, its warning goes.
 - A warning is on the buoy's screen and the fleet's, with the times of both reports. If a setting has several unmarked returns, it shows the newest and says how many there are.
 - A warning changes no setting's status and no contact list. The fleet counts the buoy as gone back, and so not as fully confirmed.
 - A marking covers every return that the screen showed or counted, and no others. If those have changed meanwhile, nothing is marked, and the person is shown them and can press again. The log gets a "Looked into" for each of a setting's returns.
 - A struck-out send or report stays in the log, and counts for nothing. Striking out can't be undone, so record the value again.
-- A setting's limits or choices can't be changed to leave out a value that's wanted on some buoy.
+- A setting's limits or choices can't be changed to leave out a value that's wanted on some buoy. Nor can a wanted choice be respelled, as from "burst" to "Burst".
+- A logged setting's name on the buoy may change, and it stays confirmed.
 - Every buoy has every setting. One with no wanted value is never on a list.
 - A buoy is never deleted. A retired one is left out of the fleet's lists and counts, but its log can still be read and added to.
 - No two buoys or settings share a name, whatever its case.

@@ -160,3 +160,12 @@ test "a list's next ticks are questioned afresh, and keep the list's value howev
       == ["send 20 at 2026-01-07T09:00", "send 20 at 2026-01-07T09:00 By radio"]
   })
 }
+
+test "every form starts at just now, and says that such records go in order" with test_tabs {
+  form = Form.all[each(0..3)]
+  play(() => {
+    tab = begin(form, Team())
+    expect tab.is_checked("Just now")
+    expect tab.is_visible("Enter “Just now” records in the order that they happened.")
+  })
+}

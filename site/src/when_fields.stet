@@ -27,6 +27,7 @@ pub view WhenFields(question: Str, edit when: Draft<When>, doubt: Doubt?) {
       <label><input type="radio" value="now" checked={edit @when}/>"Just now"</label>
       <label><input type="radio" value="earlier" checked={edit @when}/>"Earlier"</label>
     </div>
+    <small class="muted">"Enter “Just now” records in the order that they happened."</small>
     if @when.earlier.is_on() {
       <div class="side-by-side">
         <Field label="Date in UTC" type="date" value={edit @when.earlier.day} required/>
