@@ -1,3 +1,4 @@
+import tasks
 import test_tabs { BrowserTab, css }
 import server/scenarios { wait }
 import ./account { signed_in }
@@ -314,5 +315,26 @@ test "two reports are a day apart if the log shows them so, whatever their secon
     wait(1h)
     team.report("Rockall", "every=30")
     expect gone_back(team) == ["Interval"]
+  })
+}
+
+test "when two people mark as a new return comes in, that one keeps its warning" {
+  set_time_limit(2m)
+  play(() => {
+    team = after_a_return_is_put_right()
+    rockall = team.id("Rockall")
+    review =
+      Server.alerts.review(rockall, Seen.of(team.erin.send(Server.alerts.of_buoy(rockall))), "")
+    reporting = Server.records.report(rockall, team.recording("every=30"))
+    statuses = simulate(only: [], () => tasks.map_index(3, i => match i {
+      0 => team.erin.post_call(review).status()
+      1 => team.omar.post_call(review).status()
+      else => team.omar.post_call(reporting).status()
+    }))
+
+    marked = statuses[..2].count(it => it == 200)
+    expect marked <= 1 and statuses[2] == 200 and statuses.all(it => it < 500)
+    warning = copy team.erin.send(Server.alerts.of_buoy(rockall))[0].warning
+    expect warning.numbers == if marked == 1 { [9] } else { [8, 5] }
   })
 }

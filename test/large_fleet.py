@@ -1,7 +1,8 @@
 #!/usr/bin/env python3
 # Fills the built server with years of a large fleet's log, and checks what it then says.
 # The last buoy goes back to an older value, and all the others end up confirmed. Then it checks
-# that a log full of sends isn't much slower to read than a quiet one.
+# that a log full of sends isn't much slower to read than a quiet one, and that thousands of
+# returns can be marked at once.
 import json, os, subprocess, time, timeit, urllib.error, urllib.request, uuid
 from concurrent.futures import ThreadPoolExecutor
 
@@ -95,6 +96,15 @@ def check_busy_logs(settings):
     times = {name: best_time("standing/of_buoy", buoy_id=buoy) for name, buoy in buoys.items()}
     print({name: f"{took * 1000:.0f} ms" for name, took in times.items()})
     assert max(times.values()) < 8 * times["quiet"]
+    check_marking(buoys["restarting"])
+
+
+# Each 30 but the first is a return, and one marking with the longest finding ends them all.
+def check_marking(buoy):
+    alerts = timed("alerts/of_buoy", buoy_id=buoy)
+    assert [len(alert["warning"]["numbers"]) for alert in alerts] == [CONTACTS // 2 - 1] * SETTINGS
+    timed("alerts/review", buoy_id=buoy, seen=alerts, finding="🌊" * 500)
+    assert timed("alerts/of_buoy", buoy_id=buoy) == []
 
 
 admin = {"ADMIN_EMAIL": ADMIN["email"], "ADMIN_PASSWORD": ADMIN["password"]}
