@@ -6,8 +6,8 @@ import pathlib, shutil, subprocess, sys, tempfile
 # Each has a title, its file, the right code, the wrong code, and the stet command that has to fail.
 MISTAKES = [
     # Like the five that got through when the app was built.
-    ("a send typed for the report's minute explains nothing", "src/reversion.stet",
-     "is_in_doubt or (send.at", "(is_in_doubt and send.at <= report.at) or (send.at",
+    ("a send typed for the report's minute explains nothing", "src/timeline.stet",
+     "if fact.is_time_typed {", "if fact.is_time_typed and fact.number < 0 {",
      "test src/alerts.tests"),
     ("the totals count buoys", "site/src/fleet_screen.stet",
      "buoys.sum(it => it.to_ask_about)", "buoys.count(it => it.to_ask_about > 0)", "test src/fleet.tests"),
@@ -20,10 +20,15 @@ MISTAKES = [
      "standing.sent?.value == standing.wanted?.value", "standing.sent is none", "test src/standing.tests"),
 
     # That the proofs have to find.
-    ("any send of a value explains a return", "src/reversion.stet",
-     "not is_spent(send, shown, replacing)", "(send.number > 0 or not is_spent(send, shown, replacing))", "prove"),
+    ("any send of a value explains a return", "src/timeline.stet",
+     "later_of(@shown[at], @day_before(at - 1))", "later_of(none, @day_before(at - 1))", "prove"),
+    ("wait: the return's own report ends a wait", "src/timeline.stet",
+     "@day_before(at - 1))", "@day_before(at))", "prove"),
+    ("warnings: a marking leaves older returns", "src/alerts.stet", "in 0..most {", "in 0..min(most, 1) {", "prove"),
+    ("slip: agreeing covers any time", "src/timing.stet",
+     "minute.agreed == Minute { day: minute.day, clock: minute.clock }", "minute.agreed is not none", "prove"),
     ("any review covers every return", "src/reversion.stet",
-     "it.act == :review(report.number)", "it.act is :review(_)", "prove"),
+     "reviewed.has(reports[i].number)", "reviewed.size > 0", "prove"),
     ("a list follows later entries", "src/contact.stet",
      "Standing(db, id, setting, trail.as_of(entries, number))", "Standing(db, id, setting, entries)", "prove"),
     ("a tick names the newest wanted value", "site/src/contact_form.stet",
@@ -38,11 +43,11 @@ MISTAKES = [
     ("stories: a struck-out report counts", "src/trail.stet",
      "if struck.has(entry.number) {", "if struck.has(entry.number) and entry.act is :send(_) {",
      "test --thorough src/stories.tests"),
-    ("stories: a send that was replaced still waits", "src/reversion.stet",
-     "other => other.is_after(send)", "other => other.is_after(send) and other.number < 0",
+    ("stories: a send that was replaced still waits", "src/timeline.stet",
+     "if came_first(send, previous) {", "if came_first(send, previous) and send.number < 0 {",
      "test --thorough src/stories.tests"),
     ("stories: looking into a return marks the wrong report", "src/alerts.stet",
-     ":review(alert.reversion.report.number)", ":review(alert.reversion.previous.number)",
+     "alert.setting_id, :review(number))", "alert.setting_id, :review(min(number, alert.warning.previous.number)))",
      "test --thorough src/stories.tests"),
     ("stories: a list doesn't say that it's missing a setting", "src/contact.stet",
      "is_missing_one = true", "is_missing_one = lines.size > 0", "test --thorough src/stories.tests"),
@@ -80,6 +85,11 @@ MISTAKES = [
      "for alert in alerts {", "for alert in alerts[..1] {", "test src/fleet.tests"),
     ("warnings: their total counts settings", "site/src/fleet_screen.stet",
      "buoys.count(it => it.condition is :gone_back)", "buoys.sum(it => it.alerts.size)", "test src/fleet.tests"),
+    ("wait: a day isn't enough", "src/timeline.stet", "it.place >= 24h)", "it.place > 24h)", "test src/alerts.tests"),
+    ("slip: an unticked box still agrees", "site/src/when_fields.stet",
+     "if checked { doubt.about } else { none }", "doubt.about", "test src/timing.tests"),
+    ("a typed number leaves for a list that isn't there", "site/src/contact_screen.stet",
+     "Server.contact.list(buoy_id, number)", "Server.contact.list(buoy_id, 0)", "test src/contact.tests"),
     ("a strike stops after its first setting", "src/records.stet",
      ":strike(number))", ":strike(number))\n    if setting_ids.size > 1 { return }", "test src/history.tests"),
     ("paste: a new message empties what was typed by hand", "site/src/record_forms.stet",
