@@ -3,8 +3,8 @@
 A settings log for ocean buoys. It keeps three things apart: what engineers **want**, what operators **sent**, and what each buoy last **reported**.
 
 - **Engineers** define the settings, and say which values they want, on one buoy or on many at once.
-- **Operators** get a short list for each contact, which they can copy or print. They tick off what they sent, and type or paste what came back. A list's values never change, so a send from an old one is logged as what was really sent.
-- **Everyone** sees what each buoy needs, which buoys have gone back to an older value, and a log in which nothing is ever erased.
+- **Operators** get a short list for each contact, which they can copy or print. They tick off what they sent, and type or paste what came back. A list's values never change, and it can be opened again by the number that's printed on it, so a send from an old one is logged as what was really sent.
+- **Everyone** sees what each buoy needs, which buoys have gone back to an older value and not been looked into, and a log in which nothing is ever erased.
 
 A buoy may act on a command late, so a send can explain a return to an older value until the buoy has made two reports of that setting since, 24 hours or more apart. One report isn't enough, however late. A restart to the sent value before then gets no warning.
 
@@ -34,16 +34,18 @@ Open http://127.0.0.1:8081 and sign in. The server starts without those two sett
 - A setting is confirmed just when its latest report has the wanted value and nothing different has been sent since.
 - Of the reports in one minute, the latest is the one that was recorded last, whether its time was typed or exact.
 - If it's wanted and isn't confirmed, it's to be sent, unless the wanted value was the last thing sent and no report has come since. Then it's to be asked about.
-- A typed time is refused just when its minute hasn't begun. A report is put at that minute's start, and a send at its end, or now if that's sooner (src/timing.stet). That each mutation uses the right one of those, and saves that the time was typed, is only tested.
+- A typed time is refused just when its minute hasn't begun, or began over 30 days ago and isn't the very time that the operator agreed to. No report, send or tick is saved with such an old time. The form's question and its count of days are only tested.
+- A report is put at a typed minute's start, and a send at its end, or now if that's sooner (src/timing.stet). That each mutation uses the right one of those, and saves that the time was typed, is only tested.
 
-**Returns to an older value,** for any such log (src/reversion.stet):
-- A return is found just when the buoy has gone back to an older value that no send explains, in the words of NOTES.md, and hasn't reported another since.
-- In particular, a send that the buoy had already answered never hides a return, and obeying a send that was made a minute or more after its last different report is never one.
-- A return only counts as looked into if a mark names its own report, so looking into one doesn't hide the next. That the button marks the right report is only tested.
+**Returns to an older value,** for any such log (src/reversion.stet, src/timeline.stet):
+- A return is found just when the buoy has gone back to an older value that no send explains, in the words of NOTES.md.
+- In particular, a send that the buoy had already answered, or had ignored in two reports a day apart, never hides a return, and obeying a send that was made a minute or more after its last different report is never one.
+- A setting has a warning just when one of its returns hasn't been marked as looked into. The warning counts each of those once, and has the two reports of the newest. No send or report from a later minute ends it.
+- A return only counts as looked into if a mark names its own report. A marking that's accepted marks each return in the warnings that the page sent with it, and logs nothing else. That it's accepted, and that the page draws the warnings that it sends, are only tested.
 
 **Contact lists** (src/contact.stet, src/contact_proof.stet):
 - A list opens at any number that the log has reached. It has one line for each setting that was wanted and not confirmed at that number, and no others.
-- Whatever is changed or recorded later, it has the same settings and values. The order of its lines, and the notice of a newer list, are only tested.
+- Whatever is changed or recorded later, it has the same settings and values. The order of its lines, the notice of a newer list, and opening one by a typed number are only tested.
 - A line says "Don't send" just when its value is no longer wanted, and otherwise follows the setting's status now.
 - A line's tick names the entry that has the line's value. If the ticks are accepted, however much later, each is logged as a send of that value, and nothing else is logged. That they're accepted, and that the page draws that value and sends the ticks of the lines that were ticked, are only tested.
 
@@ -54,7 +56,7 @@ Open http://127.0.0.1:8081 and sign in. The server starts without those two sett
 - Those are about reading and comparing a value. That a form's values are each read that way, and logged under the right buoy and setting, is only tested.
 
 **Screens** (src/standing.stet, src/alerts.stet, src/fleet.stet):
-- A buoy's table has every setting, with the status, the wanted value and the return that follow from just its own log. The buoy has a warning for each return that hasn't been looked into, and no others.
+- A buoy's table has every setting, with the status, the wanted value and the return that follow from just its own log. The buoy has each setting's warning, and no others.
 - A buoy's counts of settings to send and to ask about follow from those statuses. The rest of the fleet's screen is only tested.
 
 Some of these rest on each entry's being saved under its own number, and a setting that exists. Every mutation is proved to keep that, and a new release checks it before it starts.
@@ -68,14 +70,14 @@ These aren't proved, but a change that broke one would save nothing:
 ## What's only tested
 Everything else, by `stet test --scripts`. That includes who can read what, that valid changes are accepted, that an engineer is told before overwriting another's change, the last values sent and reported, the log's screen, and all that the page draws.
 - Scenes run the real page and server through old screens, lost replies and crashes. src/model.tests compares the running server with a plain model of one setting.
-- src/stories.tests plays thousands of generated stories on two buoys with two settings, with earlier times, ties, strikes, returns and old lists. It compares the queries' results with the model in src/replay.tests. That model can't mix typed and exact times in one minute, so other stories do, and check that a typed time means the same however soon it's entered.
+- src/stories.tests plays thousands of generated stories on two buoys with two settings, with earlier times, ties, strikes, returns, waits of days and old lists. It compares the queries' results with the model in src/replay.tests. That model can't mix typed and exact times in one minute, so other stories do, and check that a typed time means the same however soon it's entered.
 - src/races.tests makes four clashing calls in all 24 orders, and also lets them race. The simulated races only sample the ways that the server's tasks can interleave, so stet lists them as partly tested.
 - slow/plant_mistakes.py plants mistakes one at a time, and fails if one gets through. It takes some minutes, so run it by hand.
 
-Each screen works from the log itself, so the fleet's screen slows as that grows. With the 60 buoys and 108,000 entries of test/large_fleet.py, its query has taken from 20 to 55 ms. That script also checks that a buoy with 1,000 sends and reports, in several patterns, isn't much slower to show than a quiet one. Opening all of such a log at once can take a second.
+Each screen works from the log itself, so the fleet's screen slows as that grows. With the 60 buoys and 108,000 entries of test/large_fleet.py, its query has taken from 15 to 55 ms. That script also checks that a buoy with 1,000 sends and reports, in several patterns, isn't much slower to show than a quiet one, and marks some 6,000 returns at once. Opening all of such a log at once can take half a second.
 
 ## Reading the code
-Start at src/trail.stet, which is the log, and then read status.stet and reversion.stet, which end with their rules in the log's own terms. src/state.stet has the tables and their rules, and src/access.stet says who may do what. The fleet's tables are private to those two files. The rest of src/ exports what the screens in site/src/ call.
+Start at src/trail.stet, which is the log, and then read status.stet and reversion.stet, which end with their rules in the log's own terms. timeline.stet is how reversion.stet finds a report's send quickly. src/state.stet has the tables and their rules, and src/access.stet says who may do what. The fleet's tables are private to those two files. The rest of src/ exports what the screens in site/src/ call.
 
 The page uses Stet's look, data_table, dialog, menus, toasts, tooltips, relative_time, avatar and icons. It leaves out the combobox, since a recorded choice is free text with a few suggestions, which the browser's own datalist gives. It has no tabs, since a buoy's table and its log are read together.
 

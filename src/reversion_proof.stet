@@ -137,7 +137,7 @@ proof fn sends_come_first_alike(send: Fact, sent: Entry, report: Fact, reported:
   claim came_first(send, report) == is_sent_by(sent, reported)
 }
 
-proof fn an_ended_wait_is_over(
+proof fn a_waiting_send_explains(
   at: Int,
   line: Timeline,
   previous: Entry,
@@ -249,7 +249,7 @@ proof fn a_change_is_explained_alike(
     }
   } by {
     a_send_is_placed(line, entries, sent)
-    an_ended_wait_is_over(
+    a_waiting_send_explains(
       at,
       line,
       previous,
