@@ -15,7 +15,7 @@ Who may do what:
 What the app promises:
 1. A setting is confirmed only when the latest report matches the wanted value, and nothing different has been sent since.
 2. Operators can't change what is wanted.
-3. A send that's recorded from a list keeps that list's value, however the list was opened and however old its time is.
+3. A send that's recorded from an old screen keeps the value that the operator saw. One from a list keeps that list's value, however the list was opened and however old its time is.
 4. The list for the next contact has every wanted setting that isn't confirmed, and no others.
 5. A buoy that has gone back to an older value, with no send to explain it, is pointed out until someone who was told of that return marks it as looked into.
 6. Nothing in the log is ever changed or removed. Each entry says who made it and when.
