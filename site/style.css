@@ -44,6 +44,7 @@ footer > .aside { margin-inline-end: auto }
 .action-bar > .form-error { flex-basis: 100% }
 dialog.roomy { width: 42rem }
 .value-fields { display: grid; grid-template-columns: repeat(auto-fill, minmax(11rem, 1fr)); gap: .9rem 1rem; align-items: start }
+.value-fields label { overflow-wrap: anywhere }
 
 /* A table that isn't in pages keeps its desktop width on a phone, which would cut off its cards. */
 @media (width <= 40rem) {

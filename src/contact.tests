@@ -333,3 +333,11 @@ test "anyone can open a list by its number, even from one that's empty" with tes
     expect column(tab, 3) == ["10 min"] and tab.address() == "/buoys/{team.id("Rockall")}/list/1"
   })
 }
+
+test "the field for a list's number is below the list" with test_tabs {
+  play(() => {
+    team = Team()
+    team.want("Rockall", "every=10")
+    expect open_list(team).texts(css("td .value, .open-list button")) == ["10 min", "Open"]
+  })
+}

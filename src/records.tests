@@ -315,3 +315,13 @@ test "a report is logged whole and once, even if the server crashes or its disk 
     expect events.map(it => (it.kind, it.items.size)) == [(:report, 2), (:want, 2)]
   })
 }
+
+test "the forms show each setting's name, and what the buoy calls it" with test_tabs {
+  play(() => {
+    team = Team()
+    tab = team.omar.open_tab("/buoys/{team.id("Rockall")}")
+    tab.click(each("Record a report", "Record a send"))
+    expect tab.texts(css(".value-fields label > :first-child"))
+      == ["Interval every", "Mode mode", "Relay relay"]
+  })
+}

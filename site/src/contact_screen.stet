@@ -39,7 +39,6 @@ view ContactScreen(id: Text, number: EntryNumber) at "/buoys/{id}/list/{number}"
       <button class="ghost" on.click={Window.print()}><Icon name={icons.printer}/>"Print"</button>
     </div>
   </header>
-  <OpenByNumber buoy_id={id}/>
   if @list.is_outdated {
     <div class="alert warning" role="status">
       <Icon name={icons.history}/>
@@ -68,6 +67,7 @@ view ContactScreen(id: Text, number: EntryNumber) at "/buoys/{id}/list/{number}"
       </header>
     </section>
   }
+  <OpenByNumber buoy_id={id}/>
   if @recording is some(direction) {
     <RecordDialog
       direction={direction}

@@ -113,10 +113,13 @@ view PasteBox(edit message: Text, example_code: Str, left_out: List<Text>) {
 view RecordedField(setting: SettingInfo, edit value: Draft<Text>) {
   <div>
     <label>
-      {setting.name}
+      <span>
+        "{setting.name} " <small class="code muted" id="code-{setting.id}">{setting.code}</small>
+      </span>
       <span class="input">
         <input
           aria-label={setting.name}
+          aria-describedby="code-{setting.id}"
           value={edit @value}
           list="choices-{setting.id}"
           autocomplete="off"
