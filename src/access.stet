@@ -3,7 +3,7 @@
 part of state
 
 // To plan is to choose wanted values, and to look after the lists of buoys and settings. To record
-// is to log a send or a report, and to review is to mark a return to an older value as looked into.
+// is to log a send, a report or a restart, and to review is to mark a return as looked into.
 pub type Job = plan | record | review | manage_people
 
 table may(role: Role, job: Job) -> Bool {
@@ -15,7 +15,7 @@ table may(role: Role, job: Job) -> Bool {
 
 table refusal(job: Job) -> Str {
   :plan          => "Only an engineer can change the buoys, the settings or what is wanted."
-  :record        => "Only an operator can record or strike out a send or a report."
+  :record        => "Only an operator can record or strike out a send, a report or a restart."
   :review        => "Only an engineer or an operator can mark this as looked into."
   :manage_people => "Only an admin can manage people."
 }
@@ -102,6 +102,16 @@ pub fn State.trail(self, _reader: User, buoy_id: Str, setting_id: Str) -> List<E
   @log.all().under((buoy_id, setting_id)).values()
 }
 
+pub fn State.restart_trail(self, _reader: User, buoy_id: Str) -> List<Entry> {
+  claim if @is_valid() {
+    every entry: Entry {
+      result.has(entry) == (@logged_restart(buoy_id, entry.number) == entry)
+    }
+  }
+
+  @restart_log.all().under(buoy_id).values()
+}
+
 pub fn State.entry(
   self,
   _reader: User,
@@ -120,6 +130,10 @@ fn State.is_log_filed(self) -> Bool {
 
   for row in @log.all() {
     if row.value().number != row.key().2 or not @settings.has(row.key().1) { return false }
+  }
+
+  for row in @restart_log.all() {
+    if row.value().number != row.key().1 { return false }
   }
 
   true
@@ -141,24 +155,34 @@ pub fn State.add_entry(
   take act: Act,
   copied_from: EntryNumber? = none,
 ) {
-  entry = Entry {
-    number: stamp.number,
-    act,
-    happened_at: stamp.happened.at,
-    recorded_at: stamp.now,
-    author_id: stamp.author_id,
-    note: stamp.note,
-    copied_from,
-    is_time_typed: stamp.happened.is_typed,
-  }
+  @log.insert((buoy_id, setting_id, stamp.number), stamp.entry(act, copied_from))
+}
 
-  @log.insert((buoy_id, setting_id, stamp.number), entry)
+pub fn State.add_restart_entry(edit self, stamp: Stamp, buoy_id: Str, take act: Act) {
+  @restart_log.insert((buoy_id, stamp.number), stamp.entry(act, none))
+}
+
+fn Stamp.entry(self, take act: Act, copied_from: EntryNumber?) -> Entry {
+  Entry {
+    number: @number,
+    act,
+    happened_at: @happened.at,
+    recorded_at: @now,
+    author_id: @author_id,
+    note: @note,
+    copied_from,
+    is_time_typed: @happened.is_typed,
+  }
 }
 
 // ## Words for claims
 
 pub spec fn State.logged(self, buoy_id: Text, setting_id: Text, number: EntryNumber) -> Entry? {
   @log.row((buoy_id, setting_id, number))
+}
+
+pub spec fn State.logged_restart(self, buoy_id: Text, number: EntryNumber) -> Entry? {
+  @restart_log.row((buoy_id, number))
 }
 
 pub spec fn State.defined(self, setting_id: Text) -> Setting? { @settings.row(setting_id) }
@@ -170,22 +194,30 @@ pub spec fn State.is_valid(self) -> Bool {
   every key: EntryKey {
     if @log.row(key) is some(entry) { entry.number == key.2 and @settings.row(key.1) is not none }
   }
+    and every key: (Text, Int) {
+      if @restart_log.row(key) is some(entry) { entry.number == key.1 }
+    }
 }
 
 pub proof fn a_new_state_is_valid() { claim State {}.is_valid() }
 
 // `State.rules` shows that each change leaves a state that follows the one before.
 pub spec fn State.follows(self, earlier: State) -> Bool {
-  @last_number >= earlier.last_number and every key: EntryKey {
-    if earlier.log.row(key) is some(entry) {
-      @log.row(key) == entry
-        and if earlier.settings.row(key.1) is some(was) {
-          @settings.row(key.1) is some(now) and now.kind.means_the_same_as(was.kind)
-        }
-    } else {
-      @log.row(key) is none or key.2 > earlier.last_number
+  @last_number >= earlier.last_number
+    and every key: EntryKey {
+      if earlier.log.row(key) is some(entry) {
+        @log.row(key) == entry
+          and if earlier.settings.row(key.1) is some(was) {
+            @settings.row(key.1) is some(now) and now.kind.means_the_same_as(was.kind)
+          }
+      } else {
+        @log.row(key) is none or key.2 > earlier.last_number
+      }
     }
-  }
+    and every key: (Text, Int) {
+      @restart_log.row(key) == earlier.restart_log.row(key)
+        or (earlier.restart_log.row(key) is none and key.1 > earlier.last_number)
+    }
 }
 
 // So does any number of changes.

@@ -134,6 +134,14 @@ fn fill_a_log(name: Str, engineer: TestClient, operator: TestClient) {
   setting_ids = Set.of(rows.map(row => row.setting_id))
   operator.send(Server.records.strike(buoy_id, sent, setting_ids, "The wrong buoy"))
 
+  // One restart is left to be struck out.
+  for when in [When.now, on_march(1, "08:00")] {
+    operator.send(Server.records.restart(buoy_id, when, ""))
+  }
+
+  restart = operator.send(Server.contact.latest(buoy_id))
+  operator.send(Server.records.strike_restart(buoy_id, restart, "The wrong buoy"))
+
   // The buoy goes back twice, so that one return is left to be looked into.
   for i, value in ["20", "30", "20", "30"] {
     operator.send(Server.records.report(buoy_id, Recording {

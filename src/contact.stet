@@ -34,7 +34,7 @@ pub data ContactList {
 export query latest(user: User, db: State, buoy_id: Text) -> EntryNumber {
   _ = db.buoy(user, buoy_id)
   numbers = db.all_settings(user).keys().map(id => trail.last_number(db.trail(user, buoy_id, id)))
-  numbers.max() else 0
+  max(numbers.max() else 0, trail.last_number(db.restart_trail(user, buoy_id)))
 }
 
 export query list(user: User, db: State, buoy_id: Text, number: EntryNumber) -> ContactList {

@@ -54,7 +54,7 @@ fn summarize(user: User, db: State, id: Str, settings: Map<Text, Setting>) -> Bu
   }
 
   buoy = db.buoy(user, id)
-  var standings = List<Standing>(), list_number = 0
+  var standings = List<Standing>(), list_number = trail.last_number(db.restart_trail(user, id))
   for setting_id, setting in settings {
     entries = db.trail(user, id, setting_id)
     list_number = max(list_number, trail.last_number(entries))

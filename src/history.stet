@@ -8,7 +8,7 @@ import ./state { Setting, State }
 import ./trail
 import ./trail { Act, Entry, EntryNumber }
 
-pub type EventKind = want | send | report | strike | review
+pub type EventKind = want | send | report | strike | review | restart
 
 pub type Remark = struck_out | gone_back | not_wanted
 
@@ -88,6 +88,7 @@ table kind_of(act: Act) -> EventKind {
   :report(_) => :report
   :strike(_) => :strike
   :review(_) => :review
+  :restart => :restart
 }
 
 fn value_of(entry: Entry, entries: [Entry]) -> Text? {

@@ -1,4 +1,5 @@
-// What operators record by hand: the values that they sent, and those that a buoy reported.
+// What operators record by hand: the values that they sent, those that a buoy reported, and that it
+// restarted.
 import calls
 import server/backend { Tx, User }
 import ./state { Note, State }
@@ -39,6 +40,23 @@ export mutation send(user: User, edit db: State, edit tx: Tx, buoy_id: Text, rec
   for setting_id, value in sent { db.add_entry(stamp, buoy_id, setting_id, :send(value)) }
 }
 
+// A power loss or a swapped board is recorded this way too.
+export mutation restart(
+  user: User,
+  edit db: State,
+  edit tx: Tx,
+  buoy_id: Text,
+  when: When,
+  note: Note,
+) {
+  claim if timing.may_be_a_slip(when, old tx.now) { fails }
+
+  state.permit(tx, :record)
+  _ = db.buoy(user, buoy_id)
+  stamp = db.new_stamp(tx, note, timing.of_report(when, tx.now))
+  db.add_restart_entry(stamp, buoy_id, :restart)
+}
+
 pub type Reason = Text
   where not it.is_blank() and it.char_count() <= 500, "Say what was wrong, in up to 500 characters."
 
@@ -69,6 +87,28 @@ export mutation strike(
 
     db.add_entry(stamp, buoy_id, setting_id, :strike(number))
   }
+}
+
+export mutation strike_restart(
+  user: User,
+  edit db: State,
+  edit tx: Tx,
+  buoy_id: Text,
+  number: EntryNumber,
+  reason: Reason,
+) {
+  state.permit(tx, :record)
+  entries = db.restart_trail(user, buoy_id)
+  if not entries.any(it => it.number == number and it.act is :restart) {
+    fail calls.not_found("That isn't a restart in this buoy's log.")
+  }
+
+  if trail.struck_numbers(entries).has(number) {
+    fail calls.invalid("That has already been struck out.")
+  }
+
+  stamp = db.new_stamp(tx, reason, timing.exactly(tx.now))
+  db.add_restart_entry(stamp, buoy_id, :strike(number))
 }
 
 // Returns the values by their settings' ids.

@@ -325,3 +325,35 @@ test "the forms show each setting's name, and what the buoy calls it" with test_
       == ["Interval every", "Mode mode", "Relay relay"]
   })
 }
+
+test "only an operator records a restart or strikes it out, and it's struck out only once" {
+  play(() => {
+    team = Team()
+    rockall = team.id("Rockall")
+    team.restart("Rockall")
+    strike = Server.records.strike_restart(rockall, 1, "That was Faroe")
+    for other in [copy team.erin, invited("vic").0] {
+      expect other.send(Server.records.restart(rockall, :now, "")) fails e and e.kind is :forbidden
+      expect other.send(strike) fails e and e.kind is :forbidden
+    }
+
+    team.omar.send(strike)
+    expect team.omar.send(strike) fails e and e.message == "That has already been struck out."
+  })
+}
+
+test "a restart needs a buoy, and nothing but that buoy's restart is struck out as one" {
+  play(() => {
+    team = Team()
+    expect team.omar.send(Server.records.restart("nowhere", :now, "")) fails e
+      and e.kind is :not_found
+    team.restart("Rockall")
+    team.omar.send(Server.records.strike_restart(team.id("Rockall"), 1, "A slip"))
+    team.report("Rockall", "every=10")
+    team.restart("Faroe")
+    for number in 2..=5 {
+      strike = Server.records.strike_restart(team.id("Rockall"), number, "A slip")
+      expect team.omar.send(strike) fails e and e.kind is :not_found
+    }
+  })
+}

@@ -66,6 +66,8 @@ pub type State {
   buoys: store.Table<Text, Buoy, store.InMemory, BuoyIndexes> = store.Table(),           // by id
   settings: store.Table<Text, Setting, store.InMemory, SettingIndexes> = store.Table(),  // by id
   log: store.Table<EntryKey, Entry, store.InMemory, LogIndexes> = store.Table(),
+  // Recorded restarts and their strikes, by the buoy's id and the entry's number.
+  restart_log: store.Table<(Text, Int), Entry> = store.Table(),
   last_number: EntryNumber = 0,
 }
 
@@ -91,7 +93,7 @@ pub State is saved_state.Stored {
   // `proved require` are also proved for every mutation. They don't use access.stet's table of
   // who may do what, so a mistake there can't weaken them.
   fn rules(before: State, after: State, edit tx: Tx) {
-    State { names, buoys, settings, log, last_number } = after
+    State { names, buoys, settings, log, restart_log, last_number } = after
     is_admin = tx.role == Role.admin.rank()
     may_plan = is_admin or tx.role == Role.engineer.rank()
     may_record = is_admin or tx.role == Role.operator.rank()
@@ -126,6 +128,7 @@ pub State is saved_state.Stored {
         :want(_) => may_plan
         :send(_) | :report(_) | :strike(_) => may_record
         :review(_) => may_plan or may_record
+        :restart => false
       },
     )
 
@@ -185,6 +188,29 @@ pub State is saved_state.Stored {
     })
 
     tx.guard_rule("only what's already in the log is struck out or looked into", marks_fit)
+
+    restarts_are_fixed = restart_log.all_old_rows(before.restart_log, _ => false)
+    kept_restarts = tx.keeps_rule("no restart is changed or removed", restarts_are_fixed)
+    proved require kept_restarts
+
+    restarts_are_stamped = restart_log.all_changes(before.restart_log, (key, _, row) => {
+      entry = row else return true
+      may_record
+        and entry.act is :restart | :strike(_)
+        and (entry.author_id, entry.recorded_at, entry.number) == (tx.user_id, tx.now, key.1)
+        and before.last_number < entry.number <= last_number
+    })
+
+    kept_stamps =
+      tx.keeps_rule("an operator signs, dates and numbers each restart", restarts_are_stamped)
+    proved require kept_stamps
+
+    strikes_fit = restart_log.all_changes(before.restart_log, (key, _, entry) => {
+      some(:strike(number)) = entry?.act else return true
+      before.restart_log.get((key.0, number))?.act is some(:restart)
+    })
+
+    tx.guard_rule("only a restart that's already in the log is struck out", strikes_fit)
 
     if not tx.skips_proof {
       proved require after.follows(before)

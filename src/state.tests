@@ -147,6 +147,35 @@ test "only what's already in the log is struck out or looked into" {
   ) == [1]
 }
 
+fn add_to_restarts(edit db: State, unnumbered: Entry) {
+  db.last_number += 1
+  db.restart_log.insert(("b", db.last_number), Entry { ..unnumbered, number: db.last_number })
+}
+
+test "only an operator records a restart, and restarts are kept apart from settings" {
+  expect who_may(db => add_to_restarts(edit db, entry(:restart))) == [:operator, :admin]
+  expect who_may(db => add_to_restarts(edit db, entry(:report("10")))).is_empty()
+  expect who_may(db => add(edit db, entry(:restart))).is_empty()
+}
+
+test "a restart is signed, dated and numbered like any entry" {
+  honest = entry(:restart)
+  expect who_may(db => add_to_restarts(edit db, Entry { ..honest, author_id: "bo" })).is_empty()
+  late = Entry { ..honest, recorded_at: Moment.epoch() + 1h }
+  expect who_may(db => add_to_restarts(edit db, late)).is_empty()
+  number = each(1, 2)
+  expect who_may(db => db.restart_log.insert(("b", number), Entry { ..honest, number })).is_empty()
+}
+
+test "a restart stays in the log, and is only struck out once it's there" {
+  var before = sample_state()
+  add_to_restarts(edit before, entry(:restart))
+  expect not is_allowed(:admin, db => db.restart_log.remove(("b", 2)), before: before)
+  (role, number) = (each(Role.operator, Role.engineer), each(1, 2, 3, 4))
+  expect is_allowed(role, db => add_to_restarts(edit db, entry(:strike(number))), before: before)
+    == (role is :operator and number == 2)
+}
+
 // Returns whether a server would start on rows that another release left like this.
 fn may_start(make_edit: fn(edit State)) -> Bool {
   var saved = sample_state()
@@ -157,5 +186,6 @@ fn may_start(make_edit: fn(edit State)) -> Bool {
 test "each entry is saved under its number, and a setting that exists" {
   expect may_start(db => add(edit db, entry(:send("10"))))
   expect not may_start(db => db.log.insert(("b", "s", 2), entry(:send("10"))))
+  expect not may_start(db => db.restart_log.insert(("b", 2), entry(:restart)))
   expect not may_start(db => db.settings.remove("s"))
 }

@@ -66,6 +66,10 @@ pub fn Team.report(self, buoy: Str, values: Str, when: When = :now) {
   @omar.send(Server.records.report(@id(buoy), @recording(values, when)))
 }
 
+pub fn Team.restart(self, buoy: Str, when: When = :now) {
+  @omar.send(Server.records.restart(@id(buoy), when, ""))
+}
+
 pub fn Team.statuses(self, buoy: Str) -> List<Status> {
   @omar.send(Server.standing.of_buoy(@id(buoy))).map(it => it.status)
 }

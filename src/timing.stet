@@ -1,4 +1,4 @@
-// When a send or a report happened. Contact is rare, so it's often recorded some time later.
+// When a send, a report or a restart happened. Contact is rare, so it's often recorded later.
 import calls
 import time
 import ../share/refusals

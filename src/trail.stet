@@ -1,5 +1,6 @@
 // A *trail* is the log of one setting on one buoy. Entries are only ever added, and everything
 // that the app says about a setting is worked out from them. Nothing here relies on their order.
+// A buoy's restarts belong to no one setting, so they have a trail of their own.
 import ./state { Note }
 import ./values { Value }
 
@@ -12,10 +13,12 @@ pub type Act =
   | want(Value?)
   | send(Value)
   | report(Value)
-  // The send or the report that has this number was recorded by mistake.
+  // The send, report or restart that has this number was recorded by mistake.
   | strike(EntryNumber)
   // Someone has looked into why the report that has this number shows an older value.
   | review(EntryNumber)
+  // The buoy restarted, lost power or had its board swapped.
+  | restart
 
 pub fn Act.value(self) -> read Value? {
   match self {

@@ -61,6 +61,7 @@ view EventIcon(kind: EventKind) {
     :report => <Icon name={icons.arrow_down_left}/>
     :strike => <Icon name={icons.strikethrough}/>
     :review => <Icon name={icons.search_check}/>
+    :restart => <Icon name={icons.power}/>
   }
 }
 
@@ -70,6 +71,7 @@ table headline(kind: EventKind) -> Str {
   :report => "Reported"
   :strike => "Struck out"
   :review => "Looked into"
+  :restart => "Restarted"
 }
 
 table remark_label(remark: Remark) -> Str {

@@ -1,4 +1,4 @@
-// The fields that say when a send or a report happened.
+// The fields that say when a send, a report or a restart happened.
 import calls { CallError }
 import editing { Draft }
 import ../../share/refusals
