@@ -15,6 +15,8 @@ pub type Remark = struck_out | gone_back | not_wanted
 // The value is none if an engineer no longer wants one.
 pub data Item { key setting_id: Text, setting: Text, unit: Text, value: Text?, remark: Remark? }
 
+pub data LoggedRestart { at: Moment, is_struck: Bool }
+
 pub data Event {
   key number: EntryNumber,
   kind: EventKind,
@@ -23,11 +25,14 @@ pub data Event {
   author: Text,
   note: Text,
   items: List<Item> = [],
+  // A restart, or its striking out, has this in place of items.
+  restart: LoggedRestart? = none,
 }
 
 pub data History { events: List<Event>, has_more: Bool }
 
-// Returns the latest `count` events, by when they happened. `only` narrows them to one setting.
+// Returns the latest `count` events, by when they happened. `only` narrows them to one setting,
+// and a restart is part of every setting's log.
 export query of_buoy(user: User, db: State, buoy_id: Text, only: Text?, count: Size) -> History {
   _ = db.buoy(user, buoy_id)
   var settings = db.all_settings(user)
@@ -35,11 +40,13 @@ export query of_buoy(user: User, db: State, buoy_id: Text, only: Text?, count: S
   trails = Map.of(settings.keys(), id => (id, db.trail(user, buoy_id, id)))
   unified = Map.of(settings.keys(), id => (id, spelling.unified(settings[id].kind, trails[id])))
   returns = Map.of(settings.keys(), id => (id, reversion.all(unified[id])))
+  restart_trail = db.restart_trail(user, buoy_id)
 
-  var events = events_in(db, trails)
+  var events = events_in(db, trails, restart_trail)
   has_more = events.size > count
   events.truncate(min(count, events.size))
   for edit event in events {
+    event.restart = restart_in(restart_trail, event.number)
     for setting_id, setting in settings {
       at = trails[setting_id].find_where(it => it.number == event.number) else continue
       event.items.push(Item {
@@ -56,30 +63,34 @@ export query of_buoy(user: User, db: State, buoy_id: Text, only: Text?, count: S
 }
 
 // They're newest first, and have no items yet.
-fn events_in(db: State, trails: Map<Text, List<Entry>>) -> List<Event> {
-  var events = Map<EntryNumber, Event>()
+fn events_in(db: State, trails: Map<Text, List<Entry>>, restart_trail: [Entry]) -> List<Event> {
+  var events = Map.of(restart_trail, entry => (entry.number, event_of(db, entry)))
   for _, entries in trails {
     for entry in entries {
-      if events.has(entry.number) { continue }
-      events[entry.number] = Event {
-        number: entry.number,
-        kind: kind_of(entry.act),
-        happened_at: entry.happened_at,
-        recorded_at: entry.recorded_at,
-        author: account.name_of(db, entry.author_id),
-        note: entry.note,
-      }
+      if not events.has(entry.number) { events[entry.number] = event_of(db, entry) }
     }
   }
 
   events.values().sorted_by(order_of).reversed()
 }
 
+fn event_of(db: State, entry: Entry) -> Event {
+  Event {
+    number: entry.number,
+    kind: kind_of(entry.act),
+    happened_at: entry.happened_at,
+    recorded_at: entry.recorded_at,
+    author: account.name_of(db, entry.author_id),
+    note: entry.note,
+  }
+}
+
 // A minute's events are in the order that they were recorded, so the report that counts is on top.
-// But a send that was typed in afterwards comes last, as it does for a status.
-fn order_of(event: Event) -> (Moment, Bool, EntryNumber) {
-  is_late_send = event.kind is :send and event.happened_at < event.recorded_at
-  (event.happened_at.round_down(1m), is_late_send, event.number)
+// But a send that was typed in afterwards comes later, and then such a restart, as for a status.
+fn order_of(event: Event) -> (Moment, Bool, Bool, EntryNumber) {
+  is_late = event.happened_at < event.recorded_at
+  minute = event.happened_at.round_down(1m)
+  (minute, is_late and event.kind is :restart, is_late and event.kind is :send, event.number)
 }
 
 table kind_of(act: Act) -> EventKind {
@@ -88,7 +99,16 @@ table kind_of(act: Act) -> EventKind {
   :report(_) => :report
   :strike(_) => :strike
   :review(_) => :review
-  :restart => :restart
+  :restart   => :restart
+}
+
+fn restart_in(restart_trail: [Entry], number: EntryNumber) -> LoggedRestart? {
+  entry = try restart_trail.first_where(it => it.number == number)
+  subject = if entry.act is :strike(struck) { struck } else { number }
+  LoggedRestart {
+    at: try restart_trail.first_where(it => it.number == subject)?.happened_at,
+    is_struck: restart_trail.any(it => it.act == :strike(subject)),
+  }
 }
 
 fn value_of(entry: Entry, entries: [Entry]) -> Text? {

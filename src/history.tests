@@ -125,3 +125,54 @@ test "several values are struck out together, or none is" {
     expect team.statuses("Rockall")[..2] == [:never_reported, :never_reported]
   })
 }
+
+test "a restart is recorded from either screen, and shown once whichever setting is chosen"
+    with test_tabs {
+  play(() => {
+    team = Team()
+    team.want("Rockall", "every=10 mode=burst")
+    team.restart("Faroe")
+    address = "/buoys/{team.id("Rockall")}"
+    tab = team.omar.open_tab(each(copy address, "{address}/list/1"))
+    expect not team.erin.open_tab(tab.address(), browser: "erin").is_visible("Record a restart")
+    tab.click("Record a restart")
+    tab.type("Note", "New board")
+    tab.click("Record")
+    for only in ["", "?only={team.id("mode")}", "?only={team.id("relay")}"] {
+      tab.visit("{address}{only}")
+      expect tab.texts(css(".event-restart .headline"))
+        == ["Restarted 1 Mar 2027, 09:00 UTC · omar"]
+      expect tab.texts(css(".note")) == ["New board"]
+    }
+  })
+}
+
+test "an operator strikes out a restart, which stays in the log" with test_tabs {
+  play(() => {
+    team = Team()
+    for clock in ["07:00", "08:00"] { team.restart("Rockall", on_march(1, clock)) }
+    tab = team.omar.open_tab("/buoys/{team.id("Rockall")}?only={team.id("mode")}")
+    expect not team.erin.open_tab(tab.address(), browser: "erin").is_visible("Strike out entry 1")
+    tab.click("Strike out entry 1")
+    tab.type("What was wrong?", "That was Faroe")
+    tab.click(css("dialog .primary"))
+    expect items(tab) == [
+      "Restart of 1 Mar 2027, 07:00 UTC",
+      "Covers every setting",
+      "Covers every setting struck out",
+    ]
+    expect tab.texts(css(".note")) == ["That was Faroe"]
+    expect tab.count(css(".history button")) == 1 and tab.is_visible("Strike out entry 2")
+  })
+}
+
+test "a restart that's typed in is shown as the newest of its minute" {
+  play(() => {
+    team = Team()
+    team.restart("Rockall", on_march(1, "08:00"))
+    team.send("Rockall", "every=10", on_march(1, "08:00"))
+    team.report("Rockall", "every=10", on_march(1, "08:00"))
+    events = team.omar.send(Server.history.of_buoy(team.id("Rockall"), none, 10)).events
+    expect events.map(it => it.kind) == [:restart, :send, :report]
+  })
+}

@@ -34,11 +34,11 @@ fn send_20_at(team: Team, day: Str, clock: Str) -> BrowserTab {
 
 fn question(tab: BrowserTab) -> List<Text> { tab.texts(css(".long-ago strong")) }
 
-// Returns each send or report in Rockall's log, newest first.
+// Returns each send, report or restart in Rockall's log, newest first.
 fn records_of(team: Team) -> List<Text> {
   events = team.omar.send(Server.history.of_buoy(team.id("Rockall"), none, 10)).events
   events.filter(it => it.kind is not :want).map(it => {
-    value = it.items[0].value else ""
+    value = if it.kind is :restart { Text("all") } else { it.items[0].value else "" }
     Text("{it.kind.name} {value} at {"{it.happened_at}".first_bytes(16)} {it.note}".trim())
   })
 }
@@ -84,7 +84,7 @@ test "a time is questioned from 30 days ago" with test_tabs {
   })
 }
 
-type Form = report | send | ticks
+type Form = report | send | ticks | restart
 
 // Fills in all but the time. It's the list's form that has 20 wanted, since a list needs a line.
 fn begin(form: Form, team: Team) -> BrowserTab {
@@ -96,7 +96,7 @@ fn begin(form: Form, team: Team) -> BrowserTab {
     tab.type("Note on the send", "By radio")
   } else {
     tab.click("Record a {form.name}")
-    tab.type("Interval", "20")
+    if form is not :restart { tab.type("Interval", "20") }
     tab.type("Note", "By radio")
   }
 
@@ -110,7 +110,7 @@ fn save(form: Form, tab: BrowserTab) {
 test "every form saves an old time only once that very time is agreed to, and keeps the rest"
     with test_tabs {
   set_time_limit(2m)
-  form = Form.all[each(0..3)]
+  form = Form.all[each(0..4)]
   (day, clock, shown, days) = each(
     ("2026-01-06", "09:00", "6 Jan 2026, 09:00", 367),
     ("2026-01-07", "12:01", "7 Jan 2026, 12:01", 365),
@@ -135,8 +135,13 @@ test "every form saves an old time only once that very time is agreed to, and ke
 
     tab.click("Yes, it was on {shown} UTC")
     save(form, tab)
-    kind = if form is :report { "report" } else { "send" }
-    expect records_of(team) == [confirming, "{kind} 20 at {day}T{clock} By radio"]
+    what = match form {
+      :report => "report 20"
+      :send | :ticks => "send 20"
+      :restart => "restart all"
+    }
+
+    expect records_of(team) == [confirming, "{what} at {day}T{clock} By radio"]
     expect question(tab).is_empty()
   })
 }
@@ -162,7 +167,7 @@ test "a list's next ticks are questioned afresh, and keep the list's value howev
 }
 
 test "every form starts at just now, and says that such records go in order" with test_tabs {
-  form = Form.all[each(0..3)]
+  form = Form.all[each(0..4)]
   play(() => {
     tab = begin(form, Team())
     expect tab.is_checked("Just now")

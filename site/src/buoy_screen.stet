@@ -12,10 +12,11 @@ import ./gone_back { GoneBack }
 import ./history_list { HistoryList }
 import ./layout { Shell }
 import ./record_forms { Direction, RecordDialog }
+import ./restart_form { RestartDialog }
 import ./standing_cells { SettingName, StandingCell }
 import ./wanted_form { WantedDialog }
 
-type Opened = details | wanted | recording(Direction)
+type Opened = details | wanted | recording(Direction) | restart
 
 const events_at_a_time = 20
 
@@ -50,6 +51,9 @@ view BuoyScreen(
         <button class="primary" disabled={@settings.is_empty()} on.click={@opened = :wanted}>
           "Change what's wanted"
         </button>
+      }
+      if @me.jobs.has(:record) {
+        <button class="ghost" on.click={@opened = :restart}>"Record a restart"</button>
       }
       if @me.jobs.has(:record) and not @settings.is_empty() {
         <button on.click={@opened = :recording(:send)}>"Record a send"</button>
@@ -103,6 +107,7 @@ view BuoyScreen(
       settings={@settings}
       on.close={@opened = none}
     />
+    some(:restart) => <RestartDialog buoy_id={id} name={@buoy.name} on.close={@opened = none}/>
     none => {}
   }
 }

@@ -11,6 +11,7 @@ import ../../src/trail { EntryNumber }
 import ./contact_form { ContactForm }
 import ./layout { Field, Shell }
 import ./record_forms { Direction, RecordDialog }
+import ./restart_form { RestartDialog }
 
 view ContactScreen(id: Text, number: EntryNumber) at "/buoys/{id}/list/{number}" in Shell {
   live me = await Server.account.me()
@@ -21,6 +22,7 @@ view ContactScreen(id: Text, number: EntryNumber) at "/buoys/{id}/list/{number}"
   live may_record = @me.jobs.has(:record)
   live commands = commands_for(@list.lines)
   var recording: Direction? = none
+  var is_recording_restart = false
 
   <title>"Contact list for {@buoy.name}"</title>
   <header>
@@ -61,6 +63,7 @@ view ContactScreen(id: Text, number: EntryNumber) at "/buoys/{id}/list/{number}"
           <h2>"Heard back?"</h2><p>"Only a report from the buoy confirms a setting."</p>
         </hgroup>
         <div class="row">
+          <button class="ghost" on.click={@is_recording_restart = true}>"Record a restart"</button>
           <button class="ghost" on.click={@recording = :send}>"I sent something else"</button>
           <button on.click={@recording = :report}>"Record a report"</button>
         </div>
@@ -76,6 +79,9 @@ view ContactScreen(id: Text, number: EntryNumber) at "/buoys/{id}/list/{number}"
       settings={@settings.map(it => it.info)}
       on.close={@recording = none}
     />
+  }
+  if @is_recording_restart {
+    <RestartDialog buoy_id={id} name={@buoy.name} on.close={@is_recording_restart = false}/>
   }
 }
 

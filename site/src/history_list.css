@@ -12,6 +12,7 @@
 .event-want > .marker { background: var(--primary); color: var(--primary-foreground) }
 .event-send > .marker { background: var(--selected); color: var(--primary-text) }
 .event-report > .marker { background: var(--success-soft); color: var(--success) }
+.event-restart > .marker { background: var(--warning-soft); color: var(--warning) }
 
 .event { flex: 1; min-width: 0; display: grid; gap: .35rem; padding-top: .15rem }
 .event p { margin: 0 }

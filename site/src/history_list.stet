@@ -1,7 +1,7 @@
 // A buoy's log, newest first.
 import icons { Icon }
-import ../../src/history { Event, EventKind, Item, Remark }
-import ./strike_form { StrikeDialog }
+import ../../src/history { Event, EventKind, Item, LoggedRestart, Remark }
+import ./strike_form { StrikeDialog, StrikeRestartDialog }
 import ./words
 
 pub view HistoryList(buoy_id: Text, events: List<Event>, may_strike: Bool) {
@@ -14,8 +14,8 @@ pub view HistoryList(buoy_id: Text, events: List<Event>, may_strike: Bool) {
 }
 
 view EventRow(buoy_id: Text, logged: Event, may_strike: Bool) {
-  live can_strike =
-    logged.kind is :send | :report and logged.items.any(it => it.remark != :struck_out)
+  live can_strike = logged.restart?.is_struck == false
+    or (logged.kind is :send | :report and logged.items.any(it => it.remark != :struck_out))
   var is_striking = false
 
   <li class="event-{logged.kind.name}">
@@ -28,6 +28,7 @@ view EventRow(buoy_id: Text, logged: Event, may_strike: Bool) {
       </p>
       <ul class="items">
         for item in logged.items { <ItemChip item={item}/> }
+        if logged.restart is some(restart) { <RestartChip kind={logged.kind} restart={restart}/> }
       </ul>
       if not logged.note.is_blank() { <p class="note">{logged.note}</p> }
     </div>
@@ -40,7 +41,9 @@ view EventRow(buoy_id: Text, logged: Event, may_strike: Bool) {
         "Strike out"
       </button>
     }
-    if @is_striking {
+    if @is_striking and logged.kind is :restart {
+      <StrikeRestartDialog buoy_id={buoy_id} logged={logged} on.close={@is_striking = false}/>
+    } else if @is_striking {
       <StrikeDialog buoy_id={buoy_id} logged={logged} on.close={@is_striking = false}/>
     }
   </li>
@@ -52,6 +55,17 @@ view ItemChip(item: Item) {
     <span class="value">{words.logged_value(item)}</span>
     if item.remark is some(remark) { " " <small>{remark_label(remark)}</small> }
   </li>
+}
+
+view RestartChip(kind: EventKind, restart: LoggedRestart) {
+  if kind is :strike {
+    <li>"Restart of " <span class="value">{words.day_and_time(restart.at)}</span></li>
+  } else {
+    <li class={if restart.is_struck { "remark-struck_out" }}>
+      <span class="value">"Covers every setting"</span>
+      if restart.is_struck { " " <small>{remark_label(:struck_out)}</small> }
+    </li>
+  }
 }
 
 view EventIcon(kind: EventKind) {
@@ -66,11 +80,11 @@ view EventIcon(kind: EventKind) {
 }
 
 table headline(kind: EventKind) -> Str {
-  :want   => "Wanted"
-  :send   => "Sent"
-  :report => "Reported"
-  :strike => "Struck out"
-  :review => "Looked into"
+  :want    => "Wanted"
+  :send    => "Sent"
+  :report  => "Reported"
+  :strike  => "Struck out"
+  :review  => "Looked into"
   :restart => "Restarted"
 }
 

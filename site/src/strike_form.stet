@@ -1,4 +1,4 @@
-// The dialog in which an operator strikes out values that were recorded by mistake.
+// The dialogs in which an operator strikes out what was recorded by mistake.
 import widgets/dialog { Dialog }
 import ../../src/history { Event }
 import ../../src/records
@@ -30,6 +30,26 @@ pub view StrikeDialog(buoy_id: Text, logged: Event, on.close) {
           </label>
         }
       </fieldset>
+      <Field label="What was wrong?" name="reason" required/>
+      <DialogButtons label="Strike out" on.cancel={on.close()}/>
+    </form>
+  </Dialog>
+}
+
+pub view StrikeRestartDialog(buoy_id: Text, logged: Event, on.close) {
+  <Dialog aria-label="Strike out a restart" on.close={on.close()}>
+    <form
+      on.submit={
+        await Server.records.strike_restart(buoy_id, logged.number, form)
+        await on.close()
+      }
+    >
+      <hgroup>
+        <h2>"Strike out a restart"</h2>
+        <p>
+          "The restart of {words.day_and_time(logged.happened_at)} stays in the log, but no longer counts."
+        </p>
+      </hgroup>
       <Field label="What was wrong?" name="reason" required/>
       <DialogButtons label="Strike out" on.cancel={on.close()}/>
     </form>
