@@ -14,7 +14,7 @@ import ./status
 import ./timing
 import ./timing { When }
 import ./trail
-import ./trail { EntryNumber }
+import ./trail { Entry, EntryNumber }
 
 // What's left to do about a line. It's out of date if its value is no longer the wanted one.
 pub type Todo = send | ask_for_report | done | out_of_date
@@ -28,6 +28,8 @@ pub data ContactList {
   lines: List<Line>,
   // Whether a list that's made now would have another setting, or another value for one.
   is_outdated: Bool,
+  // When the buoy's last entry up to the list's number was recorded.
+  dated: Moment?,
 }
 
 // The number of the list that's current for this buoy.
@@ -99,7 +101,13 @@ export query list(user: User, db: State, buoy_id: Text, number: EntryNumber) -> 
   // The sends come first. Going by how they were listed keeps the lines from moving.
   lines.sort_by(line => line.listed.status.next_step() != :send)
   is_outdated = is_missing_one or lines.any(line => line.todo is :out_of_date)
-  ContactList { lines, is_outdated }
+  ContactList { lines, is_outdated, dated: last_entry(user, db, buoy_id, number)?.recorded_at }
+}
+
+fn last_entry(user: User, db: State, buoy_id: Str, number: EntryNumber) -> Entry? {
+  var entries = db.restart_trail(user, buoy_id)
+  for id, _ in db.all_settings(user) { entries.append(db.trail(user, buoy_id, id)) }
+  trail.as_of(entries, number).max_by(it => it.number)
 }
 
 fn todo_for(listed: Standing, current: Standing) -> Todo {

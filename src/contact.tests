@@ -341,3 +341,28 @@ test "the field for a list's number is below the list" with test_tabs {
     expect open_list(team).texts(css("td .value, .open-list button")) == ["10 min", "Open"]
   })
 }
+
+test "a list is dated by when its buoy's last entry was recorded, on paper too" with test_tabs {
+  play(() => {
+    team = Team()
+    team.want("Faroe", "every=10")
+    wait(1h)
+    team.want("Rockall", "mode=burst")
+    wait(1h)
+    team.report("Rockall", "every=10", on_march(1, "07:00"))
+    wait(1h)
+    team.restart("Faroe")
+    wait(1h)
+    team.restart("Rockall", on_march(1, "06:00"))
+    tab = team.omar.open_tab("/")
+    tab.set_printing(each(false, true))
+    for number, hour in ["", "", "10", "11", "11", "13"] {
+      tab.visit("/buoys/{team.id("Rockall")}/list/{number}")
+      if hour.is_empty() {
+        expect not tab.screen().contains("As of")
+      } else {
+        expect tab.is_visible("As of 1 Mar 2027, {hour}:00 UTC.")
+      }
+    }
+  })
+}
