@@ -59,7 +59,7 @@ dialog.roomy { width: 42rem }
 .two-lines > .badge { justify-self: start }
 .is-confirmed { background: var(--success-soft); color: var(--success) }
 .is-awaiting_report { background: var(--selected); color: var(--primary-text) }
-.is-needs_sending, .is-differs, .is-other_sent, .is-never_reported { background: var(--warning-soft); color: var(--warning) }
+.is-needs_sending, .is-differs, .is-other_sent, .is-unknown_since_restart, .is-never_reported { background: var(--warning-soft); color: var(--warning) }
 .is-gone_back { background: var(--destructive-soft); color: var(--destructive) }
 .is-nothing_wanted { background: var(--secondary); color: var(--muted-foreground) }
 .code { font-family: var(--font-mono, ui-monospace, monospace); font-size: .78rem }

@@ -7,6 +7,7 @@ part contact_proof
 import calls
 import fields
 import server/backend { Tx, User }
+import ./logbook { Logbook }
 import ./spelling
 import ./standing { Standing }
 import ./state { EntryKey, Note, State }
@@ -14,7 +15,7 @@ import ./status
 import ./timing
 import ./timing { When }
 import ./trail
-import ./trail { Entry, EntryNumber }
+import ./trail { EntryNumber }
 
 // What's left to do about a line. It's out of date if its value is no longer the wanted one.
 pub type Todo = send | ask_for_report | done | out_of_date
@@ -65,32 +66,11 @@ export query list(user: User, db: State, buoy_id: Text, number: EntryNumber) -> 
   _ = db.buoy(user, buoy_id)
   if not db.has_reached(number) { fail calls.not_found("There's no such list.") }
 
+  (then, now) = (Logbook(user, db, buoy_id, number: number), Logbook(user, db, buoy_id))
   var lines = List<Line>(), is_missing_one = false
-  settings = db.all_settings(user)
-  prove every id: Text { settings.get(id) == db.defined(id) }
-  for id, setting in settings {
-    invariant every line in lines { line.is_right(user, db, buoy_id, number) }
-    invariant every line in lines {
-      was_in_doubt(user, db, buoy_id, line.listed.setting.id, number)
-        and not _rest.has(line.listed.setting.id)
-    }
-
-    invariant every done, _ in settings {
-      if not _rest.has(done) and was_in_doubt(user, db, buoy_id, done, number) {
-        any line in lines { line.listed.setting.id == done }
-      }
-    }
-
-    invariant every done, _ in settings {
-      if not _rest.has(done) { db.trail(user, buoy_id, done) returns _ }
-    }
-
-    invariant lines.all_distinct(line => line.listed.setting.id)
-
-    entries = db.trail(user, buoy_id, id)
-    listed = Standing(db, id, setting, trail.as_of(entries, number))
-    current = Standing(db, id, setting, entries)
-    prove (listed.status.next_step() is not none) == was_in_doubt(user, db, buoy_id, id, number)
+  for chapter in then.chapters {
+    listed = Standing(db, then, chapter)
+    current = Standing(db, now, now.chapter(chapter.setting.id))
     if listed.status.next_step() is not none {
       lines.push(Line { todo: todo_for(listed, current), listed, current })
     } else if current.status.next_step() is not none {
@@ -101,13 +81,7 @@ export query list(user: User, db: State, buoy_id: Text, number: EntryNumber) -> 
   // The sends come first. Going by how they were listed keeps the lines from moving.
   lines.sort_by(line => line.listed.status.next_step() != :send)
   is_outdated = is_missing_one or lines.any(line => line.todo is :out_of_date)
-  ContactList { lines, is_outdated, dated: last_entry(user, db, buoy_id, number)?.recorded_at }
-}
-
-fn last_entry(user: User, db: State, buoy_id: Str, number: EntryNumber) -> Entry? {
-  var entries = db.restart_trail(user, buoy_id)
-  for id, _ in db.all_settings(user) { entries.append(db.trail(user, buoy_id, id)) }
-  trail.as_of(entries, number).max_by(it => it.number)
+  ContactList { lines, is_outdated, dated: then.last_entry()?.recorded_at }
 }
 
 fn todo_for(listed: Standing, current: Standing) -> Todo {
@@ -180,15 +154,26 @@ export mutation record_sent(
 spec fn was_in_doubt(user: User, db: State, buoy_id: Text, id: Text, number: EntryNumber) -> Bool {
   db.defined(id) is some(setting)
     and status.status_of(
-      spelling.unified(setting.kind, trail.as_of(db.trail(user, buoy_id, id), number))
+      spelling.unified(setting.kind, trail.as_of(db.trail(user, buoy_id, id), number)),
+      Logbook(user, db, buoy_id, number: number).restarts,
     ) is not :confirmed | :nothing_wanted
 }
 
 spec fn Line.is_right(self, user: User, db: State, buoy_id: Text, number: EntryNumber) -> Bool {
   id = @listed.setting.id
   db.defined(id) is some(setting)
-    and @listed.is_of(id, setting, trail.as_of(db.trail(user, buoy_id, id), number))
-    and @current.is_of(id, setting, db.trail(user, buoy_id, id))
+    and @listed.is_of(
+      id,
+      setting,
+      trail.as_of(db.trail(user, buoy_id, id), number),
+      Logbook(user, db, buoy_id, number: number).restarts,
+    )
+    and @current.is_of(
+      id,
+      setting,
+      db.trail(user, buoy_id, id),
+      Logbook(user, db, buoy_id).restarts,
+    )
     and @todo == todo_for(@listed, @current)
 }
 

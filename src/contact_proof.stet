@@ -91,8 +91,14 @@ spec fn is_listed_alike(
     and trail.last_want(one) == trail.last_want(another)
     and trail.wanted(one) == trail.wanted(another)
     and if before.defined(id) is some(was) and after.defined(id) is some(now) {
-      status.status_of(spelling.unified(was.kind, one))
-        == status.status_of(spelling.unified(now.kind, another))
+      status.status_of(
+        spelling.unified(was.kind, one),
+        Logbook(user, before, buoy_id, number: number).restarts,
+      )
+        == status.status_of(
+          spelling.unified(now.kind, another),
+          Logbook(user, after, buoy_id, number: number).restarts,
+        )
     }
 }
 
@@ -122,7 +128,11 @@ proof fn a_line_never_changes(
   prove now.kind.means_the_same_as(was.kind)
   prove spelling.unified(now.kind, another) == spelling.unified(was.kind, another)
   spelling.order_is_ignored(was.kind, one, another)
-  status.order_is_ignored(spelling.unified(was.kind, one), spelling.unified(was.kind, another))
+  status.order_is_ignored(
+    spelling.unified(was.kind, one),
+    spelling.unified(was.kind, another),
+    Logbook(user, before, buoy_id, number: number).restarts,
+  )
 }
 
 // Every line shows a value, and the entry that it names wants just that value on this buoy. So

@@ -5,10 +5,10 @@ import ./alerts
 import ./alerts { Alert }
 import ./buoys
 import ./buoys { NamedBuoy }
-import ./standing { Standing }
-import ./state { Setting, State }
+import ./logbook { Logbook }
+import ./standing
+import ./state { State }
 import ./status { Status }
-import ./trail
 import ./trail { EntryNumber }
 
 // The most pressing comes first.
@@ -34,33 +34,28 @@ pub BuoySummary is fields.Fields
 pub data Fleet { active: List<BuoySummary>, retired: List<NamedBuoy>, has_settings: Bool }
 
 export query overview(user: User, db: State) -> Fleet {
-  settings = db.all_settings(user)
   Fleet {
-    active: buoys.named(user, db).map(buoy => summarize(user, db, buoy.id, settings)),
+    active: buoys.named(user, db).map(buoy => summarize(user, db, buoy.id)),
     retired: buoys.named(user, db, is_retired: true),
-    has_settings: settings.size > 0,
+    has_settings: db.all_settings(user).size > 0,
   }
 }
 
-fn summarize(user: User, db: State, id: Str, settings: Map<Text, Setting>) -> BuoySummary {
+fn summarize(user: User, db: State, id: Str) -> BuoySummary {
   // The figures count this buoy's own settings, each by its status.
   claim if succeeds {
-    result.marks.map(mark => mark.status) == settings.entry_list()
-        .map(it => Standing(db, it.key, it.value, db.trail(user, id, it.key)).status)
-      and result.to_send
-        == result.marks.count(it => it.status is :other_sent | :differs | :never_reported)
+    result.marks.map(mark => mark.status)
+        == standing.all_in(db, Logbook(user, db, id)).map(it => it.status)
+      and result.to_send == result.marks.count(
+        it => it.status is :other_sent | :differs | :unknown_since_restart | :never_reported
+      )
       and result.to_ask_about == result.marks.count(it => it.status is :awaiting_report)
       and (result.condition is :gone_back) == not result.alerts.is_empty()
   }
 
   buoy = db.buoy(user, id)
-  var standings = List<Standing>(), list_number = trail.last_number(db.restart_trail(user, id))
-  for setting_id, setting in settings {
-    entries = db.trail(user, id, setting_id)
-    list_number = max(list_number, trail.last_number(entries))
-    standings.push(Standing(db, setting_id, setting, entries))
-  }
-
+  book = Logbook(user, db, id)
+  standings = standing.all_in(db, book)
   open_alerts = alerts.among(standings)
   BuoySummary {
     id,
@@ -75,7 +70,7 @@ fn summarize(user: User, db: State, id: Str, settings: Map<Text, Setting>) -> Bu
     to_send: standings.count(it => it.status.next_step() == :send),
     to_ask_about: standings.count(it => it.status.next_step() == :ask_for_report),
     last_report: standings.filter_map(it => it.reported?.at).max(),
-    list_number,
+    list_number: book.last_entry()?.number else 0,
     alerts: open_alerts,
   }
 }

@@ -1,4 +1,4 @@
-// A plain model of one setting on one buoy, which shares no code with the server. It puts what
+// A plain model of one buoy's settings, which shares no code with the server. It puts what
 // happened in order, and plays it through from the start as a person would read a logbook.
 import ./contact { Todo }
 import ./status { Status }
@@ -18,6 +18,8 @@ pub data Happening {
   is_reviewed: Bool = false,
 }
 
+pub data Restart { number: Int, second: Int, is_struck: Bool = false }
+
 pub data Outcome {
   wanted: Level? = none,
   sent: Level? = none,
@@ -28,21 +30,73 @@ pub data Outcome {
   returns: List<Int> = [],
   current_return: Int? = none,
   unmarked_returns: List<Int> = [],
+  // The newest restart's second, and if it's only suspected, the setting that went back.
+  restart: (Int, Int?)? = none,
+  is_reported_since_restart: Bool = false,
+  is_sent_since_restart: Bool = false,
 }
 
 pub fn Outcome.has_warning(self) -> Bool { not @unmarked_returns.is_empty() }
 
 pub fn Outcome.status(self) -> Status {
   wanted = @wanted else return :nothing_wanted
+  if @reported is none and @sent is none { return :never_reported }
+  if @restart is not none and not @is_reported_since_restart {
+    if not @is_sent_since_restart { return :unknown_since_restart }
+    return if @sent == wanted { :awaiting_report } else { :other_sent }
+  }
+
   if @reported == wanted and @sent_since.count(it => it != wanted) == 0 { return :confirmed }
   if @sent_since.last() == wanted { return :awaiting_report }
   if not @sent_since.is_empty() { return :other_sent }
-  if @reported is none { :never_reported } else { :differs }
+  :differs
 }
 
 pub fn Outcome.todo(self) -> Todo {
   if @status() is :confirmed | :nothing_wanted { return :done }
-  if @sent_since.last() == @wanted { :ask_for_report } else { :send }
+  if @status() is :awaiting_report { :ask_for_report } else { :send }
+}
+
+// Of those that have the same time, a report counts as the first and a restart as the last.
+type Turn = report | send | restart
+
+// `logs` has one log for each setting.
+pub fn replay_buoy(logs: [List<Happening>], restarts: [Restart]) -> List<Outcome> {
+  var outcomes = logs.map(log => replay(log))
+
+  // Each event has the settings that it covers.
+  var events = Map<(Int, Turn, Int), List<Int>>()
+  for it in restarts.filter(it => not it.is_struck) {
+    events[(it.second, :restart, it.number)] = []
+  }
+
+  for setting, log in logs {
+    for it in log.filter(it => not it.is_struck and it.deed is not :want(_)) {
+      turn = if it.deed is :send(_) { Turn.send } else { Turn.report }
+      events.get_or_insert((it.second, turn, it.number), []).push(setting)
+    }
+  }
+
+  for (second, turn, number) in events.keys().sorted_by(it => (it.0, Int(it.1), it.2)) {
+    covered = events[(second, turn, number)]
+
+    // A setting that hasn't been reported since the last restart is only showing that one.
+    gone_back = covered.first_where(
+      it => outcomes[it].returns.has(number) and outcomes[it].is_reported_since_restart
+    )
+    for setting, edit it in outcomes {
+      if turn is :restart or gone_back is not none {
+        it.restart = (second, gone_back)
+        it.is_reported_since_restart = false
+        it.is_sent_since_restart = false
+      }
+
+      if covered.has(setting) and turn is :report { it.is_reported_since_restart = true }
+      if covered.has(setting) and turn is :send { it.is_sent_since_restart = true }
+    }
+  }
+
+  outcomes
 }
 
 pub fn replay(happenings: [Happening]) -> Outcome {

@@ -4,6 +4,7 @@ import fields
 import server/backend { Tx, User }
 import ./buoys
 import ./catalog { SettingInfo }
+import ./logbook { Logbook }
 import ./standing { Standing }
 import ./state { Note, State }
 import ./timing
@@ -17,10 +18,13 @@ pub data Rollout { setting: SettingInfo, rows: List<BuoyRow> }
 
 export query of_setting(user: User, db: State, setting_id: Text) -> Rollout {
   setting = db.setting(user, setting_id)
-  rows = buoys.named(user, db).map(buoy => BuoyRow {
-    buoy_id: buoy.id,
-    buoy: buoy.name,
-    standing: Standing(db, setting_id, setting, db.trail(user, buoy.id, setting_id)),
+  rows = buoys.named(user, db).map(buoy => {
+    book = Logbook(user, db, buoy.id)
+    BuoyRow {
+      buoy_id: buoy.id,
+      buoy: buoy.name,
+      standing: Standing(db, book, book.chapter(setting_id)),
+    }
   })
 
   Rollout { setting: SettingInfo(setting_id, setting), rows }

@@ -4,6 +4,8 @@ import fields
 import server/backend { User }
 import ./account
 import ./catalog { SettingInfo }
+import ./logbook { Chapter, Logbook }
+import ./restart { Restarts }
 import ./reversion
 import ./reversion { Reversion, Warning }
 import ./spelling
@@ -16,6 +18,9 @@ import ./trail { Entry, EntryNumber, Fact }
 // A wanted value, and the entry that asked for it.
 pub data Wish { number: EntryNumber, value: Text, at: Moment, author: Text, reason: Text }
 
+// If it's only suspected, `gone_back` is the name of the setting that showed it.
+pub data Restart { at: Moment, gone_back: Text? }
+
 pub data Standing {
   setting: SettingInfo,
   status: Status,
@@ -25,6 +30,7 @@ pub data Standing {
   // The return that led to the reported value, whether or not it has been looked into.
   reversion: Reversion?,
   warning: Warning?,
+  newest_restart: Restart?,
 }
 
 pub Standing is fields.Fields
@@ -34,7 +40,12 @@ export query of_buoy(user: User, db: State, buoy_id: Text) -> List<Standing> {
   claim if succeeds {
     every it in result {
       db.defined(it.setting.id) is some(setting)
-        and it.is_of(it.setting.id, setting, db.trail(user, buoy_id, it.setting.id))
+        and it.is_of(
+          it.setting.id,
+          setting,
+          db.trail(user, buoy_id, it.setting.id),
+          Logbook(user, db, buoy_id).restarts,
+        )
     }
   }
 
@@ -47,33 +58,33 @@ export query of_buoy(user: User, db: State, buoy_id: Text) -> List<Standing> {
   }
 
   _ = db.buoy(user, buoy_id)
-  db.all_settings(user).map((id, setting) => Standing(db, id, setting, db.trail(user, buoy_id, id)))
+  all_in(db, Logbook(user, db, buoy_id))
 }
 
-pub fn Standing.new(
-  db: State,
-  setting_id: Str,
-  setting: Setting,
-  take logged: List<Entry>,
-) -> Standing {
-  claim result.is_of(setting_id, setting, old logged)
+pub fn all_in(db: State, book: Logbook) -> List<Standing> {
+  book.chapters.map(chapter => Standing(db, book, chapter))
+}
 
-  wanted = wish_in(db, logged)
-  entries = spelling.unified(setting.kind, logged)
-  returns = reversion.all(entries)
+pub fn Standing.new(db: State, book: Logbook, chapter: Chapter) -> Standing {
   Standing {
-    setting: SettingInfo(setting_id, setting),
-    status: status.status_of(entries),
-    wanted,
-    sent: trail.latest(trail.sends(entries)),
-    reported: trail.latest(trail.reports(entries)),
-    reversion: returns.last_where(it => it.is_current),
-    warning: reversion.warning_about(returns),
+    setting: chapter.setting,
+    status: status.status_of(chapter.entries, book.restarts),
+    wanted: wish_in(db, chapter.last_want),
+    sent: trail.latest(trail.sends(chapter.entries)),
+    reported: trail.latest(trail.reports(chapter.entries)),
+    reversion: chapter.reversions.last_where(it => it.is_current),
+    warning: reversion.warning_about(chapter.reversions),
+    newest_restart: newest_restart_in(book),
   }
 }
 
-fn wish_in(db: State, entries: [Entry]) -> Wish? {
-  entry = try trail.last_want(entries)
+fn newest_restart_in(book: Logbook) -> Restart? {
+  (at, setting_id) = try book.restarts.newest()
+  Restart { at, gone_back: setting_id.map(id => book.chapter(id).setting.name) }
+}
+
+fn wish_in(db: State, last_want: Entry?) -> Wish? {
+  entry = try last_want
   :want(some(value)) = entry.act else return none
   Wish {
     number: entry.number,
@@ -84,10 +95,16 @@ fn wish_in(db: State, entries: [Entry]) -> Wish? {
   }
 }
 
-// Its status, its returns and its wanted value are those of this trail.
-pub spec fn Standing.is_of(self, setting_id: Text, setting: Setting, entries: [Entry]) -> Bool {
+// Its status, its returns and its wanted value are those of this trail, after these restarts.
+pub spec fn Standing.is_of(
+  self,
+  setting_id: Text,
+  setting: Setting,
+  entries: [Entry],
+  restarts: Restarts,
+) -> Bool {
   @setting.id == setting_id
-    and @status == status.status_of(spelling.unified(setting.kind, entries))
+    and @status == status.status_of(spelling.unified(setting.kind, entries), restarts)
     and @reversion
       == reversion.all(spelling.unified(setting.kind, entries)).last_where(it => it.is_current)
     and @warning == reversion.warning_about(reversion.all(spelling.unified(setting.kind, entries)))

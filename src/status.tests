@@ -2,8 +2,8 @@ import ./trail { story }
 
 // The order of a trail's entries mustn't matter, so this tries it backwards too.
 fn status_after(steps: Str) -> Status {
-  expect status_of(story(steps)) == status_of(story(steps).reversed())
-  status_of(story(steps))
+  expect status_of(story(steps), Restarts {}) == status_of(story(steps).reversed(), Restarts {})
+  status_of(story(steps), Restarts {})
 }
 
 test "a setting goes from wanted, through sent, to confirmed" {

@@ -17,7 +17,7 @@ import ./history
 import ./history { Remark }
 import ./records
 import ./records { Recording, TypedValue }
-import ./replay { Deed, Happening, Level, Outcome, replay }
+import ./replay { Deed, Happening, Level, Outcome, Restart, replay, replay_buoy }
 import ./roles { Role }
 import ./rollout
 import ./rollout { Target }
@@ -49,6 +49,8 @@ type Move =
   | report_now(Which, Values)
   | strike(Which, Which, u8)
   | review(Which)
+  | restart(Which, Ago)
+  | strike_restart(Which, u8)
   | want_on_both(Which, Level, seen_on_faroe: Level?)
   | open_list(Which)
   | tick(u8, Ago)
@@ -87,6 +89,7 @@ type Story {
   is_faroe_retired: Bool = false,
   lists: List<OpenList> = [],
   logs: List<List<List<Happening>>> = [[[], []], [[], []]],  // by buoy, and then by setting
+  restarts: List<List<Restart>> = [[], []],                  // by buoy
 }
 
 fn Story.new() -> Story {
@@ -120,7 +123,9 @@ fn change<E>(
   true
 }
 
-fn Story.outcome(self, buoy: Which, setting: Which) -> Outcome { replay(@logs[buoy][setting]) }
+fn Story.outcome(self, buoy: Which, setting: Which) -> Outcome {
+  replay_buoy(@logs[buoy], @restarts[buoy])[setting]
+}
 
 // Every other entry spells its values another way.
 fn Story.typed(self, setting: Which, level: Level?) -> Text {
@@ -179,6 +184,8 @@ fn Story.make(edit self, move: Move) {
     :report_now(buoy, values) => @record(buoy, values, :just_now)
     :strike(buoy, setting, pick) => @strike(buoy, setting, pick)
     :review(buoy) => @review(buoy)
+    :restart(buoy, ago) => @restart(buoy, ago)
+    :strike_restart(buoy, pick) => @strike_restart(buoy, pick)
     :want_on_both(setting, level, seen_on_faroe) => @want_on_both(setting, level, seen_on_faroe)
     :open_list(buoy) => @open_list(buoy)
     :tick(pick, ago) => @tick(pick, ago)
@@ -239,6 +246,32 @@ fn Story.strike(edit self, buoy: Which, setting: Which, pick: u8) {
   if not is_saved { return }
   @number += 1
   @logs[buoy][setting][at].is_struck = true
+}
+
+fn Story.restart(edit self, buoy: Which, ago: Ago) {
+  (buoy_id, when) = (copy @buoy_ids[buoy], @when(ago))
+  is_saved = change(edit @db, @second, :operator, (edit db, edit tx) => {
+    records.restart(ann(), edit db, edit tx, buoy_id, when, "")
+  })
+
+  expect is_saved
+  @number += 1
+  restart = Restart { number: @number, second: @second_of(ago) }
+  @restarts[buoy].push(restart)
+}
+
+fn Story.strike_restart(edit self, buoy: Which, pick: u8) {
+  if @restarts[buoy].is_empty() { return }
+  at = Int(pick) % @restarts[buoy].size
+  (buoy_id, target) = (copy @buoy_ids[buoy], @restarts[buoy][at])
+  is_saved = change(edit @db, @second, :operator, (edit db, edit tx) => {
+    records.strike_restart(ann(), edit db, edit tx, buoy_id, target.number, "A slip")
+  })
+
+  expect is_saved == not target.is_struck
+  if not is_saved { return }
+  @number += 1
+  @restarts[buoy][at].is_struck = true
 }
 
 fn Story.review(edit self, buoy: Which) {
@@ -328,6 +361,9 @@ fn Story.check_table(self, buoy: Which) {
   for setting, shown in standings {
     outcome = @outcome(buoy, setting)
     expect shown.status == outcome.status()
+    expect shown.newest_restart?.at == outcome.restart.map(it => start + 1s * it.0)
+    expect shown.newest_restart?.gone_back
+      == (outcome.restart?.1).map(it => Text(settings[it].name))
     expect level_of(setting, shown.wanted?.value) == outcome.wanted
     expect level_of(setting, shown.sent?.value) == outcome.sent
     expect level_of(setting, shown.reported?.value) == outcome.reported
@@ -394,7 +430,13 @@ fn Story.check_list(self, open: OpenList) {
 fn Story.check_log(self, buoy: Which, setting: Which) {
   events = history.of_buoy(ann(), @db, @buoy_ids[buoy], @setting_ids[setting], 1000).events
   (log, outcome) = (@logs[buoy][setting], @outcome(buoy, setting))
-  expect events.count(it => it.kind is :strike) == log.count(it => it.is_struck)
+  expect events.count(it => it.kind is :strike)
+    == log.count(it => it.is_struck) + @restarts[buoy].count(it => it.is_struck)
+  expect events
+      .filter(it => it.kind is :restart)
+      .map(it => (it.number, it.restart?.is_struck == true))
+      .sorted()
+    == @restarts[buoy].map(it => (it.number, it.is_struck))
   expect events.count(it => it.kind is :review) == log.count(it => it.is_reviewed)
   expect events.count(it => it.kind is :want | :send | :report) == log.size
   for it in log {

@@ -63,6 +63,7 @@ pub view StatusIcon(status: Status) {
     :awaiting_report => <Icon name={icons.hourglass}/>
     :other_sent => <Icon name={icons.shuffle}/>
     :differs => <Icon name={icons.equal_not}/>
+    :unknown_since_restart => <Icon name={icons.power}/>
     :never_reported => <Icon name={icons.circle_dashed}/>
     :nothing_wanted => <Icon name={icons.minus}/>
   }

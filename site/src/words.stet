@@ -2,16 +2,17 @@
 import time
 import unicode
 import ../../src/history { Item }
-import ../../src/standing { Standing }
+import ../../src/standing { Restart, Standing }
 import ../../src/status { Status }
 
 pub table status_label(status: Status) -> Str {
-  :confirmed       => "Confirmed"
-  :awaiting_report => "Sent, not confirmed"
-  :other_sent      => "Other value sent"
-  :differs         => "Differs"
-  :never_reported  => "Never reported"
-  :nothing_wanted  => "Nothing wanted"
+  :confirmed             => "Confirmed"
+  :awaiting_report       => "Sent, not confirmed"
+  :other_sent            => "Other value sent"
+  :differs               => "Differs"
+  :unknown_since_restart => "Unknown since restart"
+  :never_reported        => "Never reported"
+  :nothing_wanted        => "Nothing wanted"
 }
 
 // Says why a setting isn't confirmed, or that it has gone back.
@@ -32,8 +33,17 @@ pub fn explanation(standing: Standing) -> Text {
     } else {
       "The buoy reports {reported}."
     }
+    :unknown_since_restart =>
+      restart_in_words(standing.newest_restart else panic("that status needs a restart"))
     :never_reported => "Nothing has been sent or reported."
     :confirmed | :nothing_wanted => ""
+  }
+}
+
+fn restart_in_words(restart: Restart) -> Text {
+  match restart.gone_back {
+    some(setting) => "{setting} went back on {day_and_time(restart.at)}, so a restart is suspected."
+    none => "The buoy restarted on {day_and_time(restart.at)}."
   }
 }
 
