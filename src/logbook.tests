@@ -1,5 +1,6 @@
 // What a restart does to a buoy's statuses, on every screen.
 import calls { Seen }
+import tasks
 import test_tabs { BrowserTab, css, role }
 import server/scenarios { wait }
 import ./alerts
@@ -216,5 +217,21 @@ test "in a restart's minute, a later report confirms a setting, and a typed send
     expect team.statuses("Rockall")[0] is :confirmed
     team.send("Rockall", "every=20", on_march(1, "12:00"))
     expect team.statuses("Rockall")[0] is :other_sent
+  })
+}
+
+test "when two strikes race with a new restart, one is saved and the new restart counts" {
+  set_time_limit(2m)
+  play(() => {
+    team = at_noon()
+    team.restart("Rockall")
+    strike = Server.records.strike_restart(team.id("Rockall"), 5, "The wrong time")
+    calls_made = [copy strike, strike, Server.records.restart(team.id("Rockall"), :now, "")]
+    replies =
+      simulate(only: [], () => tasks.map(calls_made, it => team.omar.post_call(it).status()))
+    expect replies[..2].count(it => it == 200) == 1
+      and replies[2] == 200
+      and replies.all(it => it < 500)
+    expect team.statuses("Rockall") == [unknown, unknown, unknown]
   })
 }

@@ -519,6 +519,38 @@ test "so it does when a buoy ignores its sends for days" (first: Level, contacts
   play_story(moves)
 }
 
+// Nor do they often have returns in both of a buoy's settings, with restarts among them.
+type Incident =
+  | report(Values, Ago)
+  | report_now(Values)
+  | send(Values, Ago)
+  | restart(Ago)
+  | strike(Which, u8)
+  | strike_restart(u8)
+
+table on_one_buoy(incident: Incident) -> Move {
+  :report(values, ago)   => :report(1, values, ago)
+  :report_now(values)    => :report_now(1, values)
+  :send(values, ago)     => :send(1, values, ago)
+  :restart(ago)          => :restart(1, ago)
+  :strike(setting, pick) => :strike(1, setting, pick)
+  :strike_restart(pick)  => :strike_restart(1, pick)
+}
+
+test "so it does when a buoy keeps restarting, and so does every list on the way" (
+  incidents: [(Incident, Bool); 12],
+) {
+  set_time_limit(3m)
+  var moves: List<Move> = [:want(1, :both(0, 0))]
+  for level in [2, 1, 0] { moves.push(:report_now(1, :both(level, level))) }
+  for (incident, is_later) in incidents {
+    if is_later { moves.push(:wait_ten_minutes) }
+    moves.extend([on_one_buoy(incident), :open_list(1)])
+  }
+
+  play_story(moves)
+}
+
 // ## Typed and exact times in one minute
 // The model can't put those in one order, so this compares two tellings of a story.
 

@@ -2,7 +2,7 @@
 # Fills the built server with years of a large fleet's log, and checks what it then says.
 # The last buoy goes back to an older value, and all the others end up confirmed. Then it checks
 # that a log full of sends isn't much slower to read than a quiet one, and that thousands of
-# returns can be marked at once.
+# returns can be marked at once, and weighed against as many restarts as there were contacts.
 import json, os, subprocess, time, timeit, urllib.error, urllib.request, uuid
 from concurrent.futures import ThreadPoolExecutor
 
@@ -64,8 +64,10 @@ def check_large_fleet():
 
     fleet = timed("fleet/overview")["active"]
     assert [buoy["condition"] for buoy in fleet] == ["confirmed"] * (BUOYS - 1) + ["gone_back"]
-    assert len(timed("contact/list", buoy_id=buoys[-1], number=fleet[-1]["list_number"])["lines"]) == 2
+    assert len(timed("contact/list", buoy_id=buoys[-1], number=fleet[-1]["list_number"])["lines"]) == SETTINGS
     assert len(timed("history/of_buoy", buoy_id=buoys[-1], count=1000)["events"]) == SETTINGS + REPORTS + 1
+    rows = timed("rollout/of_setting", setting_id=settings[-1])["rows"]
+    assert [row["standing"]["status"] for row in rows] == ["confirmed"] * (BUOYS - 1) + ["unknown_since_restart"]
     return settings
 
 
@@ -97,6 +99,7 @@ def check_busy_logs(settings):
     print({name: f"{took * 1000:.0f} ms" for name, took in times.items()})
     assert max(times.values()) < 8 * times["quiet"]
     check_marking(buoys["restarting"])
+    check_restarts(buoys["restarting"])
 
 
 # Each 30 but the first is a return, and one marking with the longest finding ends them all.
@@ -105,6 +108,18 @@ def check_marking(buoy):
     assert [len(alert["warning"]["numbers"]) for alert in alerts] == [CONTACTS // 2 - 1] * SETTINGS
     timed("alerts/review", buoy_id=buoy, seen=alerts, finding="🌊" * 500)
     assert timed("alerts/of_buoy", buoy_id=buoy) == []
+
+
+# They're recorded within a minute or so of all the returns, which is the hardest case to search.
+def check_restarts(buoy):
+    for _ in range(CONTACTS):
+        call("records/restart", buoy_id=buoy, when="now", note="🌊" * 500)
+    standings = timed("standing/of_buoy", buoy_id=buoy)
+    events = timed("history/of_buoy", buoy_id=buoy, count=CONTACTS)["events"]
+    assert [event["kind"] for event in events] == ["restart"] * CONTACTS
+    assert {standing["newest_restart"]["at"] for standing in standings} == {events[0]["happened_at"]}
+    timed("records/strike_restart", buoy_id=buoy, number=events[0]["number"], reason="🌊" * 500)
+    assert timed("contact/list", buoy_id=buoy, number=events[0]["number"])["dated"] == events[0]["recorded_at"]
 
 
 admin = {"ADMIN_EMAIL": ADMIN["email"], "ADMIN_PASSWORD": ADMIN["password"]}
