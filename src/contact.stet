@@ -7,6 +7,7 @@ part contact_proof
 import calls
 import fields
 import server/backend { Tx, User }
+import ./logbook
 import ./logbook { Logbook }
 import ./spelling
 import ./standing { Standing }
@@ -56,11 +57,15 @@ export query list(user: User, db: State, buoy_id: Text, number: EntryNumber) -> 
     every line in result.lines { line.is_right(user, db, buoy_id, number) }
   }
 
-  // This only tells other proofs that each trail could be fetched.
+  // These only tell other proofs that the log could be fetched.
   claim if succeeds {
     every id: Text {
       if db.defined(id) is not none { db.trail(user, buoy_id, id) returns _ }
     }
+  }
+
+  claim if succeeds {
+    Logbook(user, db, buoy_id, number: number) returns _ and Logbook(user, db, buoy_id) returns _
   }
 
   _ = db.buoy(user, buoy_id)
@@ -68,9 +73,25 @@ export query list(user: User, db: State, buoy_id: Text, number: EntryNumber) -> 
 
   (then, now) = (Logbook(user, db, buoy_id, number: number), Logbook(user, db, buoy_id))
   var lines = List<Line>(), is_missing_one = false
-  for chapter in then.chapters {
+  for done, chapter in then.chapters {
+    invariant every line in lines { line.is_right(user, db, buoy_id, number) }
+    invariant every line in lines {
+      was_in_doubt(user, db, buoy_id, line.listed.setting.id, number)
+        and any it in then.chapters[..done] { it.setting.id == line.listed.setting.id }
+    }
+
+    invariant every it in then.chapters[..done] {
+      if was_in_doubt(user, db, buoy_id, it.setting.id, number) {
+        any line in lines { line.listed.setting.id == it.setting.id }
+      }
+    }
+
+    invariant lines.all_distinct(line => line.listed.setting.id)
+
     listed = Standing(db, then, chapter)
     current = Standing(db, now, now.chapter(chapter.setting.id))
+    prove (listed.status.next_step() is not none)
+      == was_in_doubt(user, db, buoy_id, chapter.setting.id, number)
     if listed.status.next_step() is not none {
       lines.push(Line { todo: todo_for(listed, current), listed, current })
     } else if current.status.next_step() is not none {
@@ -80,6 +101,7 @@ export query list(user: User, db: State, buoy_id: Text, number: EntryNumber) -> 
 
   // The sends come first. Going by how they were listed keeps the lines from moving.
   lines.sort_by(line => line.listed.status.next_step() != :send)
+  prove every line in lines { line.is_right(user, db, buoy_id, number) }
   is_outdated = is_missing_one or lines.any(line => line.todo is :out_of_date)
   ContactList { lines, is_outdated, dated: then.last_entry()?.recorded_at }
 }

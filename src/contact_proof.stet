@@ -128,10 +128,19 @@ proof fn a_line_never_changes(
   prove now.kind.means_the_same_as(was.kind)
   prove spelling.unified(now.kind, another) == spelling.unified(was.kind, another)
   spelling.order_is_ignored(was.kind, one, another)
+
+  (book, later_book) =
+    (Logbook(user, before, buoy_id, number: number), Logbook(user, after, buoy_id, number: number))
+  logbook.past_restarts_never_change(user, before, after, buoy_id, number, book, later_book)
   status.order_is_ignored(
     spelling.unified(was.kind, one),
     spelling.unified(was.kind, another),
-    Logbook(user, before, buoy_id, number: number).restarts,
+    book.restarts,
+  )
+  status.order_of_restarts_is_ignored(
+    spelling.unified(was.kind, another),
+    book.restarts,
+    later_book.restarts,
   )
 }
 

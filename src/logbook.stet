@@ -1,7 +1,10 @@
 // All of one buoy's log. A return in one setting casts doubt on the others, so no status can be
 // worked out from less than this.
+part logbook_proof
+
 import server/backend { User }
 import ./catalog { SettingInfo }
+import ./restart
 import ./restart { Restarts, Return }
 import ./reversion
 import ./reversion { Reversion }
@@ -24,9 +27,25 @@ pub data Logbook { chapters: List<Chapter>, restart_trail: List<Entry>, restarts
 pub fn Logbook.new(user: User, db: State, buoy_id: Str, number: EntryNumber? = none) -> Logbook {
   claim result.is_of(user, db, buoy_id, number)
 
-  chapters = db.all_settings(user)
-    .map((id, setting) => Chapter(id, setting, up_to(db.trail(user, buoy_id, id), number)))
+  settings = db.all_settings(user)
+  prove every id: Text { settings.get(id) == db.defined(id) }
+  chapters =
+    settings.map((id, setting) => Chapter(id, setting, up_to(db.trail(user, buoy_id, id), number)))
   restart_trail = up_to(db.restart_trail(user, buoy_id), number)
+  prove chapters.all_distinct(it => it.setting.id)
+  prove every it in chapters { it.is_saved(user, db, buoy_id, number) }
+  prove every id, _ in settings {
+    any it in chapters { it.setting.id == id }
+  }
+
+  prove if db.is_valid() { restart.has_no_ties(returns_in(chapters)) } by {
+    prove every it in chapters { reversion.is_oldest_first(it.reversions) } by {
+      saved_returns_are_in_order(user, db, buoy_id, number, it)
+    }
+
+    returns_never_tie(chapters)
+  }
+
   restarts = Restarts.of(restart_trail, returns_in(chapters))
   Logbook { chapters, restart_trail, restarts }
 }
@@ -45,6 +64,10 @@ fn Chapter.new(setting_id: Str, setting: Setting, take logged: List<Entry>) -> C
 }
 
 fn returns_in(chapters: [Chapter]) -> List<Return> {
+  claim every it: Return {
+    result.has(it) == any chapter in chapters { chapter.has_return(it) }
+  }
+
   chapters.flat_map(chapter => chapter.reversions.map(it => Return {
     setting_id: chapter.setting.id,
     previous: it.previous,
@@ -54,6 +77,8 @@ fn returns_in(chapters: [Chapter]) -> List<Return> {
 
 pub fn Logbook.chapter(self, setting_id: Str) -> read Chapter {
   from self
+
+  claim @chapters.has(result) and result.setting.id == setting_id
 
   @chapters.first_where(it => it.setting.id == setting_id)
     else panic("every buoy has every setting")
@@ -75,22 +100,33 @@ pub spec fn Logbook.is_of(
   buoy_id: Text,
   number: EntryNumber?,
 ) -> Bool {
-  (every it in @chapters {
-    db.defined(it.setting.id) is some(setting)
-      and it.is_of(setting, up_to(db.trail(user, buoy_id, it.setting.id), number))
-  })
+  (every it in @chapters { it.is_saved(user, db, buoy_id, number) })
     and (every id: Text {
       if db.defined(id) is not none {
         any it in @chapters { it.setting.id == id }
       }
     })
     and @chapters.all_distinct(it => it.setting.id)
+    and db.restart_trail(user, buoy_id) returns _
     and @restart_trail == up_to(db.restart_trail(user, buoy_id), number)
-    and @restarts.follow_from(@restart_trail, returns_in(@chapters))
+    and returns_in(@chapters) returns _
+    and if db.is_valid() { @restarts.follow_from(@restart_trail, returns_in(@chapters)) }
+}
+
+spec fn Chapter.is_saved(self, user: User, db: State, buoy_id: Text, number: EntryNumber?) -> Bool {
+  db.defined(@setting.id) is some(setting)
+    and db.trail(user, buoy_id, @setting.id) returns _
+    and @is_of(setting, up_to(db.trail(user, buoy_id, @setting.id), number))
 }
 
 pub spec fn Chapter.is_of(self, setting: Setting, logged: [Entry]) -> Bool {
   @last_want == trail.last_want(logged)
     and @entries == spelling.unified(setting.kind, logged)
+    and reversion.all(@entries) returns _
     and @reversions == reversion.all(@entries)
+}
+
+spec fn Chapter.has_return(self, found: Return) -> Bool {
+  found.setting_id == @setting.id
+    and any it in @reversions { it.previous == found.previous and it.report == found.report }
 }

@@ -49,6 +49,10 @@ export mutation restart(
   when: When,
   note: Note,
 ) {
+  claim if succeeds {
+    db.logged_restart(buoy_id, (old db).next_number())?.act == :restart
+  }
+
   claim if timing.may_be_a_slip(when, old tx.now) { fails }
 
   state.permit(tx, :record)

@@ -11,7 +11,7 @@ pub data Restarts { recorded: List<Entry> = [], suspected: List<Return> = [] }
 
 // `found` has the returns of all the buoy's settings, in any order.
 pub fn Restarts.of(restart_trail: [Entry], take found: List<Return>) -> Restarts {
-  claim result.follow_from(restart_trail, old found)
+  claim if has_no_ties(old found) { result.follow_from(restart_trail, old found) }
 
   struck = trail.struck_numbers(restart_trail)
   var recorded = restart_trail.filter(it => it.act is :restart and not struck.has(it.number))
@@ -21,7 +21,18 @@ pub fn Restarts.of(restart_trail: [Entry], take found: List<Return>) -> Restarts
   // One restart often shows in several reports. If any of the suspected ones so far lies between a
   // return's reports, the last one does.
   var suspected = List<Return>()
-  for it in found {
+  for done, it in found {
+    invariant every other in suspected {
+      suspected.last() is some(last) and not is_older(last, other)
+    }
+
+    invariant every other in suspected { found[..done].has(other) }
+    invariant every other in found[..done] {
+      if has_no_ties(found) {
+        suspected.has(other) == not is_accounted_for(other, recorded, suspected)
+      }
+    }
+
     if suspected.last() is some(last) and last.report.is_after(it.previous) { continue }
     if not is_recorded_between(it.previous, it.report, recorded) { suspected.push(it) }
   }
@@ -29,8 +40,13 @@ pub fn Restarts.of(restart_trail: [Entry], take found: List<Return>) -> Restarts
   Restarts { recorded, suspected }
 }
 
-// `recorded` is oldest first.
 fn is_recorded_between(previous: Fact, report: Fact, recorded: [Entry]) -> Bool {
+  proved require every i in 0..recorded.size {
+    every k in 0..i { recorded[k].happened_at <= recorded[i].happened_at }
+  }
+
+  claim result == any restart in recorded { lies_between(restart, previous, report) }
+
   end = recorded.partition_point(it => it.happened_at < report.at)
   start = recorded[..end].partition_point(it => previous.at - it.happened_at >= 1m)
   recorded[start..end].any(it => is_since(report, it) and not is_since(previous, it))
@@ -38,6 +54,8 @@ fn is_recorded_between(previous: Fact, report: Fact, recorded: [Entry]) -> Bool 
 
 // A typed time only gives the minute, and a doubt mustn't confirm a setting.
 fn is_since(fact: Fact, restart: Entry) -> Bool {
+  claim result == counts_as_later(fact.at, fact.is_time_typed, restart)
+
   is_exact = not fact.is_time_typed and not restart.is_time_typed
   restart.happened_at < if is_exact { fact.at } else { fact.at.round_down(1m) }
 }
@@ -64,6 +82,7 @@ pub fn Restarts.newest(self) -> (Moment, Text?)? {
 // These share nothing with the code above, so that a slip there can't change both.
 
 pub spec fn Restarts.follow_from(self, restart_trail: [Entry], returns: [Return]) -> Bool {
+  opaque
   (every it: Entry {
     @recorded.has(it)
       == (restart_trail.has(it) and it.act is :restart and stands(it, restart_trail))
@@ -85,6 +104,15 @@ spec fn is_accounted_for(it: Return, recorded: [Entry], suspected: [Return]) -> 
 spec fn is_older(one: Return, another: Return) -> Bool {
   (one.report.place, one.report.number, one.setting_id)
     < (another.report.place, another.report.number, another.setting_id)
+}
+
+// A saved log's returns are like this, since a report has one value for a setting.
+pub spec fn has_no_ties(found: [Return]) -> Bool {
+  every one in found {
+    every another in found {
+      one == another or is_older(one, another) or is_older(another, one)
+    }
+  }
 }
 
 spec fn lies_between(restart: Entry, previous: Fact, report: Fact) -> Bool {
@@ -109,4 +137,30 @@ pub spec fn Restarts.are_before(self, entry: Entry) -> Bool {
         it.report.at <= entry.happened_at
       }
     }
+}
+
+pub spec fn Restarts.are_same_as(self, other: Restarts) -> Bool {
+  trail.are_same_entries(@recorded, other.recorded)
+    and every it: Return { @suspected.has(it) == other.suspected.has(it) }
+}
+
+// The rule refers to its own answer, but only one answer fits it.
+pub proof fn the_rule_has_one_answer(
+  restart_trail: [Entry],
+  found: [Return],
+  one: Restarts,
+  another: Restarts,
+) {
+  require one.follow_from(restart_trail, found) and another.follow_from(restart_trail, found)
+  claim one.are_same_as(another)
+
+  // They can't differ on a return without differing on an older one.
+  disputed = found.filter(it => one.suspected.has(it) != another.suspected.has(it))
+  oldest = disputed.min_by(it => (it.report.place, it.report.number, it.setting_id[..])) else return
+  prove every it in found {
+    if is_older(it, oldest) { one.suspected.has(it) == another.suspected.has(it) }
+  }
+
+  prove is_accounted_for(oldest, one.recorded, one.suspected)
+    == is_accounted_for(oldest, another.recorded, another.suspected)
 }

@@ -332,6 +332,39 @@ pub proof fn a_warning_has_every_unmarked_return(entries: [Entry]) {
   prove warning.numbers.has(warning.report.number)
 }
 
+pub proof fn order_is_ignored(one: [Entry], another: [Entry], found: Reversion) {
+  require has_distinct_numbers(one) and trail.are_same_entries(one, another) and all(one).has(found)
+  claim any it in all(another) { it.previous == found.previous and it.report == found.report }
+
+  trail.order_is_ignored(one, another)
+  prove every previous in one {
+    every report in one {
+      if is_return(previous, report, one) { is_return(previous, report, another) }
+    }
+  } by {
+    a_return_ignores_order(previous, report, one, another)
+  }
+}
+
+proof fn a_return_ignores_order(previous: Entry, report: Entry, one: [Entry], another: [Entry]) {
+  require trail.are_same_entries(one, another) and is_return(previous, report, one)
+  claim is_return(previous, report, another)
+
+  :report(value) = report.act else return
+  prove every it: Entry { stands(it, one) == stands(it, another) }
+  prove is_next_report(previous, report, another)
+  prove is_older(value, previous, another)
+  prove every send in another {
+    if is_waiting(send, value, previous, another) { is_waiting(send, value, previous, one) }
+  }
+
+  prove every send in another {
+    if has_lapsed(send, previous, one) { has_lapsed(send, previous, another) }
+  }
+
+  prove not is_explained(value, previous, report, another)
+}
+
 // ## The harms to avoid
 
 // A buoy that reported a value, then another, and now reports the first again, is always pointed

@@ -66,6 +66,8 @@ pub fn all_in(db: State, book: Logbook) -> List<Standing> {
 }
 
 pub fn Standing.new(db: State, book: Logbook, chapter: Chapter) -> Standing {
+  claim result.is_from(chapter, book.restarts)
+
   Standing {
     setting: chapter.setting,
     status: status.status_of(chapter.entries, book.restarts),
@@ -110,4 +112,13 @@ pub spec fn Standing.is_of(
     and @warning == reversion.warning_about(reversion.all(spelling.unified(setting.kind, entries)))
     and @wanted?.value == trail.wanted(entries)
     and if @wanted is some(wish) { trail.last_want(entries)?.number == wish.number }
+}
+
+spec fn Standing.is_from(self, chapter: Chapter, restarts: Restarts) -> Bool {
+  @setting.id == chapter.setting.id
+    and @status == status.status_of(chapter.entries, restarts)
+    and @reversion == chapter.reversions.last_where(it => it.is_current)
+    and @warning == reversion.warning_about(chapter.reversions)
+    and @wanted?.value == (if chapter.last_want?.act is some(:want(value)) { value } else { none })
+    and if @wanted is some(wish) { chapter.last_want?.number == wish.number }
 }

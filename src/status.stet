@@ -1,5 +1,5 @@
 // Whether a buoy is known to have the value that's wanted, and if not, why.
-import ./restart { Restarts }
+import ./restart { Restarts, Return }
 import ./trail
 import ./trail { Entry, Fact, has_distinct_numbers, is_later, minute_of, stands }
 import ./values { Value }
@@ -74,12 +74,10 @@ pub fn status_of(entries: [Entry], restarts: Restarts) -> Status {
     }
   }
 
-  claim if result is :differs {
-    any report in entries { is_trusted(report, entries, restarts) }
-  }
+  claim if result is :differs { has_trusted_report(entries, restarts) }
 
   claim if result is :unknown_since_restart and has_distinct_numbers(entries) {
-    every report in entries { not is_trusted(report, entries, restarts) }
+    not has_trusted_report(entries, restarts)
   }
 
   claim if result is not :nothing_wanted {
@@ -117,16 +115,20 @@ pub proof fn order_is_ignored(one: [Entry], another: [Entry], restarts: Restarts
   prove every entry in one { stands(entry, one) == stands(entry, another) }
   prove every entry in one {
     is_latest_report(entry, one) == is_latest_report(entry, another)
-      and is_unanswered(entry, one, restarts) == is_unanswered(entry, another, restarts)
+  }
+
+  prove every entry in one {
+    is_trusted(entry, one, restarts) == is_trusted(entry, another, restarts)
+  }
+
+  prove has_trusted_report(one, restarts) == has_trusted_report(another, restarts)
+  prove every entry in one {
+    is_unanswered(entry, one, restarts) == is_unanswered(entry, another, restarts)
       and is_last_send(entry, one) == is_last_send(entry, another)
   }
 
-  value = trail.wanted(one) else return
-  prove every entry in one {
-    confirms(entry, value, one) == confirms(entry, value, another)
-  }
-
-  prove (status_of(one, restarts) is :confirmed) == (status_of(another, restarts) is :confirmed)
+  confirming_ignores_order(one, another, restarts)
+  confirming_ignores_order(another, one, restarts)
   prove if status_of(one, restarts) is :awaiting_report | :other_sent {
     status_of(another, restarts) == status_of(one, restarts)
   }
@@ -134,6 +136,28 @@ pub proof fn order_is_ignored(one: [Entry], another: [Entry], restarts: Restarts
   prove if status_of(another, restarts) is :awaiting_report | :other_sent {
     status_of(another, restarts) == status_of(one, restarts)
   }
+}
+
+proof fn confirming_ignores_order(one: [Entry], another: [Entry], restarts: Restarts) {
+  require has_distinct_numbers(one) and trail.are_same_entries(one, another)
+  claim if status_of(one, restarts) is :confirmed { status_of(another, restarts) is :confirmed }
+
+  trail.order_is_ignored(one, another)
+  value = trail.wanted(one) else return
+  report =
+    one.first_where(it => confirms(it, value, one) and is_trusted(it, one, restarts)) else return
+  prove every entry in one { stands(entry, one) == stands(entry, another) }
+  prove another.has(report)
+    and confirms(report, value, another)
+    and is_trusted(report, another, restarts)
+}
+
+pub proof fn order_of_restarts_is_ignored(entries: [Entry], one: Restarts, another: Restarts) {
+  require one.are_same_as(another)
+  claim status_of(entries, one) == status_of(entries, another)
+
+  prove every it: Fact { one.are_before_report(it) == another.are_before_report(it) }
+  prove every it: Fact { one.are_before_send(it) == another.are_before_send(it) }
 }
 
 // ## The rule, in terms of the log itself
@@ -162,10 +186,15 @@ spec fn is_trusted(report: Entry, entries: [Entry], restarts: Restarts) -> Bool 
     and restarts.are_before(report)
 }
 
+spec fn has_trusted_report(entries: [Entry], restarts: Restarts) -> Bool {
+  any report in entries { is_trusted(report, entries, restarts) }
+}
+
+// It's since the report that's trusted, or if there's none, since every restart.
 spec fn is_unanswered(send: Entry, entries: [Entry], restarts: Restarts) -> Bool {
   send.act is :send(_)
     and stands(send, entries)
-    and restarts.are_before(send)
+    and (restarts.are_before(send) or has_trusted_report(entries, restarts))
     and every report in entries {
       if is_trusted(report, entries, restarts) { report.happened_at <= send.happened_at }
     }
@@ -216,6 +245,28 @@ pub proof fn a_restart_is_never_overlooked(entries: [Entry], restarts: Restarts,
   }
 
   claim status_of(entries, restarts) is not :confirmed
+}
+
+// If any setting has gone back, the buoy restarted after that one's earlier report. So nothing is
+// confirmed by a report from an earlier minute still, even if the return added no restart.
+pub proof fn a_return_is_never_overlooked(
+  entries: [Entry],
+  restarts: Restarts,
+  restart_trail: [Entry],
+  found: [Return],
+  one: Return,
+) {
+  require restarts.follow_from(restart_trail, found) and found.has(one)
+  require one.previous.place == one.previous.at.round_down(1m) and one.report.is_after(one.previous)
+  require every entry in entries {
+    if entry.act is :report(_) { entry.happened_at < one.previous.place }
+  }
+
+  claim status_of(entries, restarts) is not :confirmed
+
+  prove every entry in entries {
+    if entry.act is :report(_) { not restarts.are_before(entry) }
+  }
 }
 
 // Nor can any amount of sending take the place of a report.
