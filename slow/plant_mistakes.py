@@ -30,7 +30,13 @@ MISTAKES = [
     ("any review covers every return", "src/reversion.stet",
      "reviewed.has(reports[i].number)", "reviewed.size > 0", "prove"),
     ("a list follows later entries", "src/contact.stet",
-     "Standing(db, id, setting, trail.as_of(entries, number))", "Standing(db, id, setting, entries)", "prove"),
+     "= (Logbook(user, db, buoy_id, number: number),", "= (Logbook(user, db, buoy_id),", "prove"),
+    ("restarts: a list follows later ones", "src/contact.stet",
+     "Standing(db, then, chapter)", "Standing(db, now, chapter)", "prove"),
+    ("restarts: one suspicion accounts for every return", "src/restart.stet",
+     "last.report.is_after(it.previous)", "it.report.is_after(last.previous)", "prove"),
+    ("restarts: a typed one is put at its minute's start", "src/restart.stet",
+     "not fact.is_time_typed and not restart.is_time_typed", "not fact.is_time_typed", "prove"),
     ("a tick names the newest wanted value", "site/src/contact_form.stet",
      "try line.listed.wanted?.number", "try line.current.wanted?.number", "prove"),
     ("negative numbers sort backwards", "src/numbers.stet",
@@ -57,6 +63,10 @@ MISTAKES = [
      "timing.of_send(when, tx.now)", "timing.of_report(when, tx.now)", "test --thorough src/stories.tests"),
     ("minute: that a time was typed isn't saved", "src/access.stet",
      "is_time_typed: stamp.happened.is_typed", "is_time_typed: false", "test --thorough src/stories.tests"),
+    ("restarts: a send from before a suspected one counts", "src/restart.stet",
+     "send.at >= it.report.at", "send.at >= it.previous.at", "test --thorough src/stories.tests"),
+    ("restarts: the oldest suspicion is given", "src/restart.stet",
+     "if @suspected.last() is", "if @suspected.first() is", "test --thorough src/stories.tests"),
 
     # That the rest of the tests have to find.
     ("a rollout overwrites another's change", "src/rollout.stet",
@@ -90,8 +100,10 @@ MISTAKES = [
      "if checked { doubt.about } else { none }", "doubt.about", "test src/timing.tests"),
     ("a typed number leaves for a list that isn't there", "site/src/contact_screen.stet",
      "Server.contact.list(buoy_id, number)", "Server.contact.list(buoy_id, 0)", "test src/contact.tests"),
+    ("restarts: a list is dated by when its last entry happened", "src/contact.stet",
+     "last_entry()?.recorded_at", "last_entry()?.happened_at", "test src/contact.tests"),
     ("a strike stops after its first setting", "src/records.stet",
-     ":strike(number))", ":strike(number))\n    if setting_ids.size > 1 { return }", "test src/history.tests"),
+     "setting_id, :strike(number))", "setting_id, :strike(number))\n    if setting_ids.size > 1 { return }", "test src/history.tests"),
     ("paste: a new message empties what was typed by hand", "site/src/record_forms.stet",
      "said.is_empty() and is_typed_over", "said.is_empty() and is_typed_over and i > 0",
      "test --thorough src/records.tests"),

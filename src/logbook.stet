@@ -50,7 +50,11 @@ pub fn Logbook.new(user: User, db: State, buoy_id: Str, number: EntryNumber? = n
   Logbook { chapters, restart_trail, restarts }
 }
 
-pub fn up_to(take entries: List<Entry>, number: EntryNumber?) -> List<Entry> {
+fn up_to(take entries: List<Entry>, number: EntryNumber?) -> List<Entry> {
+  claim every it: Entry {
+    result.has(it) == ((old entries).has(it) and not (number is some(last) and it.number > last))
+  }
+
   if number is some(last) { trail.as_of(entries, last) } else { entries }
 }
 

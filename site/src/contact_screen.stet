@@ -32,7 +32,7 @@ view ContactScreen(id: Text, number: EntryNumber) at "/buoys/{id}/list/{number}"
       <p>
         "List {number}. It has only the settings that differ or are uncertain, and its values never change."
       </p>
-      if @list.dated is some(at) { <p class="dated">"As of {words.day_and_time(at)}."</p> }
+      if @list.dated is some(at) { <p>"As of {words.day_and_time(at)}."</p> }
     </hgroup>
     <div class="row screen-only">
       if not @commands.is_empty() {
