@@ -3,8 +3,10 @@
 A settings log for ocean buoys. It keeps three things apart: what engineers **want**, what operators **sent**, and what each buoy last **reported**.
 
 - **Engineers** define the settings, and say which values they want, on one buoy or on many at once.
-- **Operators** get a short list for each contact, which they can copy or print. They tick off what they sent, and type or paste what came back. A list's values never change, and it can be opened again by the number that's printed on it, so a send from an old one is logged as what was really sent.
+- **Operators** get a short list for each contact, which they can copy or print. They tick off what they sent, type or paste what came back, and record any restart that they know of. A list is dated, its values never change, and it can be opened again by the number that's printed on it, so a send from an old one is logged as what was really sent.
 - **Everyone** sees what each buoy needs, which buoys have gone back to an older value and not been looked into, and a log in which nothing is ever erased.
+
+A restart can put every setting back, so no report from before one confirms a setting. That's "Unknown since restart", and is on the list to send, until it's sent or reported again. A return to an older value counts as a suspected restart, unless one already lies between its two reports. **A restart goes unnoticed if nobody records it and no return shows it.** So does a second restart whose only return is taken for the first.
 
 A buoy may act on a command late, so a send can explain a return to an older value until the buoy has made two reports of that setting since, 24 hours or more apart. One report isn't enough, however late. A restart to the sent value before then gets no warning.
 
@@ -23,18 +25,19 @@ Open http://127.0.0.1:8081 and sign in. The server starts without those two sett
 `stet prove` shows the following. It takes the store's word for what it saves and finds, and says nothing of a call that panics. The proofs stop at what the server's functions return, so signing in, the network and all that the page draws are only tested.
 
 **No mutation can break these,** and the server also checks them at every save (src/state.stet):
-- Only an engineer or an admin adds to what is wanted, or changes a buoy or a setting. Only an operator or an admin records a send or a report, or strikes one out.
+- Only an engineer or an admin adds to what is wanted, or changes a buoy or a setting. Only an operator or an admin records a send, a report or a restart, or strikes one out.
 - No entry in the log is changed or removed, and each new one has its real author and time.
 - A newly wanted value is within its setting's limits.
 - A send that names the wanted entry that it was copied from has that entry's value.
 - A setting that's in a log isn't deleted, and keeps its kind and its unit.
 
-**Statuses,** for any log of one setting on one buoy (src/trail.stet, src/status.stet):
+**Statuses,** for any log of one setting on one buoy, and any restarts (src/trail.stet, src/status.stet):
 - What is wanted is what an engineer said last. No send, report or striking out changes it.
-- A setting is confirmed just when its latest report has the wanted value and nothing different has been sent since.
+- A setting is confirmed just when its latest report has the wanted value and is since every restart, and nothing different has been sent since.
 - Of the reports in one minute, the latest is the one that was recorded last, whether its time was typed or exact.
-- If it's wanted and isn't confirmed, it's to be sent, unless the wanted value was the last thing sent and no report has come since. Then it's to be asked about.
-- A typed time is refused just when its minute hasn't begun, or began over 30 days ago and isn't the very time that the operator agreed to. No report, send or tick is saved with such an old time. The form's question and its count of days are only tested.
+- If it's wanted and isn't confirmed, it's to be sent, unless the wanted value was the last thing sent and no report or restart has come since. Then it's to be asked about.
+- A wanted setting that has been sent or reported is unknown just when neither its latest report nor its last send is since every restart.
+- A typed time is refused just when its minute hasn't begun, or began over 30 days ago and isn't the very time that the operator agreed to. No report, send, tick or restart is saved with such an old time. The form's question and its count of days are only tested.
 - A report is put at a typed minute's start, and a send at its end, or now if that's sooner (src/timing.stet). That each mutation uses the right one of those, and saves that the time was typed, is only tested.
 
 **Returns to an older value,** for any such log (src/reversion.stet, src/timeline.stet):
@@ -43,9 +46,14 @@ Open http://127.0.0.1:8081 and sign in. The server starts without those two sett
 - A setting has a warning just when one of its returns hasn't been marked as looked into. The warning counts each of those once, and has the two reports of the newest. No send or report from a later minute ends it.
 - A return only counts as looked into if a mark names its own report. A marking that's accepted marks each return in the warnings that the page sent with it, and logs nothing else. That it's accepted, and that the page draws the warnings that it sends, are only tested.
 
+**Restarts,** for any log of one buoy (src/restart.stet, src/logbook.stet):
+- A recorded restart counts just when it hasn't been struck out. A return in any setting adds a suspected one just when no recorded restart, and no suspected one from an older return, lies between its two reports.
+- Even a return that adds none leaves no setting confirmed by a report from an earlier minute than both of its own.
+- Which restart an explanation gives, that a restart is saved with the time that was entered, and that a strike names the right one, are only tested.
+
 **Contact lists** (src/contact.stet, src/contact_proof.stet):
 - A list opens at any number that the log has reached. It has one line for each setting that was wanted and not confirmed at that number, and no others.
-- Whatever is changed or recorded later, it has the same settings and values. The order of its lines, the notice of a newer list, and opening one by a typed number are only tested.
+- Whatever is changed or recorded later, it has the same settings and values. That includes any restart that's recorded, suspected or struck out. Its date, the order of its lines, the notice of a newer list, and opening one by a typed number are only tested.
 - A line says "Don't send" just when its value is no longer wanted, and otherwise follows the setting's status now.
 - A line's tick names the entry that has the line's value. If the ticks are accepted, however much later, each is logged as a send of that value, and nothing else is logged. That they're accepted, and that the page draws that value and sends the ticks of the lines that were ticked, are only tested.
 
@@ -56,28 +64,28 @@ Open http://127.0.0.1:8081 and sign in. The server starts without those two sett
 - Those are about reading and comparing a value. That a form's values are each read that way, and logged under the right buoy and setting, is only tested.
 
 **Screens** (src/standing.stet, src/alerts.stet, src/fleet.stet):
-- A buoy's table has every setting, with the status, the wanted value and the return that follow from just its own log. The buoy has each setting's warning, and no others.
-- A buoy's counts of settings to send and to ask about follow from those statuses. The rest of the fleet's screen is only tested.
+- A buoy's table has every setting, with the status, the wanted value and the return that follow from its own log and the buoy's restarts. The buoy has each setting's warning, and no others.
+- A buoy's counts of settings to send and to ask about follow from those statuses. The rest of the fleet's screen, and a setting's screen, are only tested.
 
 Some of these rest on each entry's being saved under its own number, and a setting that exists. Every mutation is proved to keep that, and a new release checks it before it starts.
 
 ## What's checked at every save
 These aren't proved, but a change that broke one would save nothing:
 - A setting's limits or choices don't leave out a value that's wanted.
-- Only a send or a report that's already in the log is struck out, and only such a report is marked as looked into.
+- Only a send, a report or a restart that's already in the log is struck out, and only such a report is marked as looked into.
 - Nothing happened later than it was recorded. No two buoys or settings share a name. Only an admin sets someone else's name.
 
 ## What's only tested
 Everything else, by `stet test --scripts`. That includes who can read what, that valid changes are accepted, that an engineer is told before overwriting another's change, the last values sent and reported, the log's screen, and all that the page draws.
 - Scenes run the real page and server through old screens, lost replies and crashes. src/model.tests compares the running server with a plain model of one setting.
-- src/stories.tests plays thousands of generated stories on two buoys with two settings, with earlier times, ties, strikes, returns, waits of days and old lists. It compares the queries' results with the model in src/replay.tests. That model can't mix typed and exact times in one minute, so other stories do, and check that a typed time means the same however soon it's entered.
+- src/stories.tests plays thousands of generated stories on two buoys with two settings, with earlier times, ties, strikes, returns, restarts, waits of days and old lists. It compares the queries' results with the model in src/replay.tests. That model can't mix typed and exact times in one minute, so other stories do, and check that a typed time means the same however soon it's entered. src/restart.tests has such minutes for restarts.
 - src/races.tests makes four clashing calls in all 24 orders, and also lets them race. The simulated races only sample the ways that the server's tasks can interleave, so stet lists them as partly tested.
 - slow/plant_mistakes.py plants mistakes one at a time, and fails if one gets through. It takes some minutes, so run it by hand.
 
-Each screen works from the log itself, so the fleet's screen slows as that grows. With the 60 buoys and 108,000 entries of test/large_fleet.py, its query has taken from 15 to 55 ms. That script also checks that a buoy with 1,000 sends and reports, in several patterns, isn't much slower to show than a quiet one, and marks some 6,000 returns at once. Opening all of such a log at once can take half a second.
+Each screen works from the log itself, so the fleet's screen slows as that grows. With the 60 buoys and 108,000 entries of test/large_fleet.py, its query has taken from 15 to 55 ms. A setting's screen takes about as long, since a return in any other setting can change its statuses. That script also checks that a buoy with 1,000 sends and reports, in several patterns, isn't much slower to show than a quiet one, marks some 6,000 returns at once, and adds 1,000 restarts. Opening all of such a log at once can take half a second.
 
 ## Reading the code
-Start at src/trail.stet, which is the log, and then read status.stet and reversion.stet, which end with their rules in the log's own terms. timeline.stet is how reversion.stet finds a report's send quickly. src/state.stet has the tables and their rules, and src/access.stet says who may do what. The fleet's tables are private to those two files. The rest of src/ exports what the screens in site/src/ call.
+Start at src/trail.stet, which is the log, and then read status.stet, reversion.stet and restart.stet, which end with their rules in the log's own terms. logbook.stet puts them together for one buoy. timeline.stet is how reversion.stet finds a report's send quickly. src/state.stet has the tables and their rules, and src/access.stet says who may do what. The fleet's tables are private to those two files. The rest of src/ exports what the screens in site/src/ call.
 
 The page uses Stet's look, data_table, dialog, menus, toasts, tooltips, relative_time, avatar and icons. It leaves out the combobox, since a recorded choice is free text with a few suggestions, which the browser's own datalist gives. It has no tabs, since a buoy's table and its log are read together.
 
