@@ -51,9 +51,8 @@ pub fn Logbook.new(user: User, db: State, buoy_id: Str, number: EntryNumber? = n
 }
 
 fn up_to(take entries: List<Entry>, number: EntryNumber?) -> List<Entry> {
-  claim every it: Entry {
-    result.has(it) == ((old entries).has(it) and not (number is some(last) and it.number > last))
-  }
+  claim if number is none { identical(result, old entries) }
+  claim if number is some(last) { identical(result, trail.as_of(old entries, last)) }
 
   if number is some(last) { trail.as_of(entries, last) } else { entries }
 }
