@@ -70,6 +70,11 @@ dialog.roomy { width: 42rem }
 .todo-out_of_date { color: var(--destructive); font-weight: 600 }
 .value.large { font-size: 1.15rem }
 .two-lines .changed { color: var(--destructive); font-weight: 600 }
+/* A card's cells would otherwise be sized by what's in them, and so differ from line to line. */
+@media (width <= 40rem) {
+  td.card-half { flex: 1 1 40%; min-width: 0 }
+  td.card-whole { flex: 1 1 100%; min-width: 0 }
+}
 .open-list { display: flex; align-items: start; gap: .5rem }
 .open-list > button { margin-top: 1.6rem }
 @media print { .screen-only { display: none } }

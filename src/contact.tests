@@ -334,11 +334,35 @@ test "anyone can open a list by its number, even from one that's empty" with tes
   })
 }
 
-test "the field for a list's number is below the list" with test_tabs {
+test "the field for a list's number is below the list, in a section of its own" with test_tabs {
   play(() => {
     team = Team()
     team.want("Rockall", "every=10")
-    expect open_list(team).texts(css("td .value, .open-list button")) == ["10 min", "Open"]
+    tab = open_list(team)
+    expect tab.texts(css("td .value, .open-list button")) == ["10 min", "Open"]
+    expect tab.texts(css("section:has(.open-list) h2")) == ["Another list"]
+  })
+}
+
+test "on a phone, the values line up from line to line, and so do the statuses" with test_tabs {
+  play(() => {
+    team = Team()
+    team.want("Rockall", "every=10 mode=burst relay={"north".repeat(40)}")
+    team.report("Rockall", "every=30")
+    team.restart("Rockall")
+    wait(1m)
+    team.send("Rockall", "mode=burst")
+    tab = open_list(team)
+    expect column(tab, 5) == ["Unknown since restart", "Never reported", "Sent, not confirmed"]
+    for width in [320, 390, 600] {
+      tab.resize(width, 800)
+      for cells in [css("td .value"), css("td .badge")] {
+        lefts = tab.bounding_boxes(cells).map(box => box.x)
+        expect lefts == List.filled(3, lefts[0])
+      }
+
+      expect not tab.overflows_horizontally(css("main"))
+    }
   })
 }
 

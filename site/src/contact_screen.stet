@@ -100,10 +100,13 @@ view OpenByNumber(buoy_id: Text) {
     router.push("/buoys/{buoy_id}/list/{number}")
   }
 
-  <form class="open-list screen-only" data-never-store="" on.submit={await open(form)}>
-    <Field label="Open a list by its number" name="typed" inputmode="numeric" autocomplete="off"/>
-    <button>"Open"</button>
-  </form>
+  <section class="screen-only">
+    <h2>"Another list"</h2>
+    <form class="open-list" data-never-store="" on.submit={await open(form)}>
+      <Field label="Open a list by its number" name="typed" inputmode="numeric" autocomplete="off"/>
+      <button>"Open"</button>
+    </form>
+  </section>
 }
 
 // One line for each setting that's still to be sent, as in "read_every=10".
