@@ -143,8 +143,12 @@ fn State.is_log_filed(self) -> Bool {
 pub data Stamp { number: EntryNumber, author_id: Text, happened: Happened, now: Moment, note: Note }
 
 pub fn State.new_stamp(edit self, tx: Tx, note: Note, happened: Happened) -> Stamp {
+  Stamp { number: @new_number(), author_id: tx.user_id, happened, now: tx.now, note }
+}
+
+pub fn State.new_number(edit self) -> EntryNumber {
   @last_number += 1
-  Stamp { number: @last_number, author_id: tx.user_id, happened, now: tx.now, note }
+  @last_number
 }
 
 pub fn State.add_entry(

@@ -2,7 +2,7 @@
 import calls { Edit, Seen }
 import unicode
 import server/backend { Tx, User }
-import ./state { Code, Name, Note, Setting, State }
+import ./state { Code, DefaultChange, Name, Note, Setting, State }
 import ./trail
 import ./values
 import ./values { Kind, Scale, Value }
@@ -20,6 +20,7 @@ pub data SettingDetails {
   lowest: Text = "",
   highest: Text = "",
   choices: Text = "",
+  factory_default: Text = "",
 }
 
 // What a screen needs to show a setting's values, or to ask for one.
@@ -31,6 +32,7 @@ pub data SettingInfo {
   unit: Text,
   choices: List<Text>,
   allowed: Text,
+  factory_default: Value?,
 }
 
 pub data ListedSetting { info: SettingInfo, details: SettingDetails }
@@ -44,6 +46,7 @@ pub fn SettingInfo.new(id: Str, setting: Setting) -> SettingInfo {
     unit: setting.kind.unit(),
     choices: if setting.kind is :choice(choices) { choices.map(it => Text(it)) } else { [] },
     allowed: setting.kind.allowed_values(),
+    factory_default: setting.factory_default(),
   }
 }
 
@@ -57,7 +60,7 @@ export query list(user: User, db: State) -> List<ListedSetting> {
 export mutation add(edit db: State, edit tx: Tx, details: SettingDetails) -> Text {
   state.permit(tx, :plan)
   id = tx.new_id()
-  db.put_setting(id, setting_from(details))
+  _ = save(edit db, id, details, [])
   id
 }
 
@@ -69,10 +72,21 @@ export mutation change(
   details: Edit<SettingDetails>,
 ) -> SettingDetails {
   state.permit(tx, :plan)
-  setting = setting_from(details.over(details_of(db.setting(user, id))))
-  db.put_setting(id, setting)
+  was = db.setting(user, id)
+  setting = save(edit db, id, details.over(details_of(was)), was.defaults)
   check_wanted_values_fit(user, db, id, setting.kind)
   details_of(setting)
+}
+
+fn save(edit db: State, id: Str, details: SettingDetails, defaults: [DefaultChange]) -> Setting {
+  var setting = setting_from(details, defaults)
+  value = read_optional(setting.kind, details.factory_default, "factory_default")
+  if value != setting.factory_default() {
+    setting.defaults.push(DefaultChange { number: db.new_number(), value })
+  }
+
+  db.put_setting(id, setting)
+  setting
 }
 
 // Otherwise operators would go on being asked to send a value that's no longer allowed.
@@ -99,7 +113,13 @@ export mutation remove(
 }
 
 fn details_of(setting: Setting) -> SettingDetails {
-  common = SettingDetails { name: setting.name, code: setting.code, about: setting.about }
+  common = SettingDetails {
+    name: setting.name,
+    code: setting.code,
+    about: setting.about,
+    factory_default: setting.factory_default() else "",
+  }
+
   match setting.kind {
     :number(scale) => SettingDetails {
       ..common,
@@ -112,14 +132,14 @@ fn details_of(setting: Setting) -> SettingDetails {
   }
 }
 
-fn setting_from(details: SettingDetails) -> Setting {
+fn setting_from(details: SettingDetails, defaults: [DefaultChange]) -> Setting {
   kind: Kind = match details.kind {
     :number => :number(read_scale(details))
     :choice => :choice(read_choices(details.choices))
     :text => :text
   }
 
-  Setting { name: details.name, code: details.code, about: details.about, kind }
+  Setting { name: details.name, code: details.code, about: details.about, kind, defaults }
 }
 
 fn read_scale(details: SettingDetails) -> Scale {
@@ -131,9 +151,11 @@ fn read_scale(details: SettingDetails) -> Scale {
   Scale { unit: unicode.trim(details.unit), lowest, highest }
 }
 
-fn read_limit(typed: Str, field: Str) -> Value? {
+fn read_limit(typed: Str, field: Str) -> Value? { read_optional(:number(Scale {}), typed, field) }
+
+fn read_optional(kind: Kind, typed: Str, field: Str) -> Value? {
   if typed.is_blank() { return none }
-  Kind.number(Scale {}).read(typed) catch bad { fail calls.invalid(bad.reason, field: field) }
+  kind.read(typed) catch bad { fail calls.invalid(bad.reason, field: field) }
 }
 
 fn read_choices(typed: Str) -> List<Value> {

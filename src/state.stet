@@ -13,7 +13,7 @@ import ./roles { Role }
 import ./timing { Happened }
 import ./trail
 import ./trail { Act, Entry, EntryNumber }
-import ./values { Kind }
+import ./values { Kind, Value }
 
 // A form shows the message that follows each `where`.
 pub type UserName = Text
@@ -39,7 +39,23 @@ pub BuoyIndexes is store.Indexes<Text, Buoy> {
 }
 
 // `code` is what a buoy calls the setting, in commands and reports.
-pub data Setting { name: Name, code: Code, about: Note, kind: Kind }
+pub data Setting {
+  name: Name,
+  code: Code,
+  about: Note,
+  kind: Kind,
+  // Oldest first. The earlier ones are kept so that old contact lists don't change.
+  defaults: List<DefaultChange> = [],
+}
+
+// An engineer entered this factory default, or with none, cleared it. It's numbered among the log's
+// entries, but isn't one.
+pub data DefaultChange { number: EntryNumber, value: Value? }
+
+// With a number, it's the default as it was when that had just been recorded.
+pub fn Setting.factory_default(self, number: EntryNumber? = none) -> Value? {
+  @defaults.last_where(it => number is not some(last) or it.number <= last)?.value
+}
 
 pub data SettingIndexes { name: store.Index<Text>, code: store.Index<Text> }
 
@@ -116,6 +132,16 @@ pub State is saved_state.Stored {
 
     kept_meanings = tx.keeps_rule("a setting that's in a log keeps its meaning", meanings_stay)
     proved require kept_meanings
+
+    defaults_stay = settings.all_changes(before.settings, (_, was, now) => {
+      (earlier, all) = (was?.defaults else [], now?.defaults else return true)
+      earlier.size <= all.size
+        and all[..earlier.size] == earlier
+        and all[earlier.size..].all(it => before.last_number < it.number <= last_number)
+    })
+
+    kept_defaults = tx.keeps_rule("a change of factory default takes a new number", defaults_stay)
+    proved require kept_defaults
 
     log_is_fixed = log.all_old_rows(before.log, _ => false)
     kept_log = tx.keeps_rule("nothing in the log is changed or removed", log_is_fixed)

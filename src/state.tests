@@ -67,6 +67,32 @@ test "a setting that's in a log keeps its meaning" {
   expect who_may(db => db.settings.remove("s")).is_empty()
 }
 
+// Gives the interval a default under each of these numbers.
+fn put_defaults(edit db: State, numbers: [EntryNumber], value: Value = "30") {
+  defaults = numbers.map(number => DefaultChange { number, value })
+  db.settings.put("s", Setting { ..interval, defaults })
+}
+
+test "a change of factory default takes a new number, and leaves the earlier ones" {
+  var before = sample_state()
+  put_defaults(edit before, [1])
+  cases: List<(List<EntryNumber>, Value, Bool)> = [
+    ([1, 2], "30", true),
+    ([1, 1], "30", false),
+    ([1, 3], "30", false),
+    ([2], "30", false),
+    ([], "30", false),
+    ([1], "60", false),
+  ]
+
+  for (numbers, value, is_fair) in cases {
+    expect is_fair == is_allowed(:engineer, db => {
+      db.last_number = 2
+      put_defaults(edit db, numbers, value: value)
+    }, before: before)
+  }
+}
+
 test "nothing in the log is changed or removed" {
   expect who_may(db => db.log.remove(("b", "s", 1))).is_empty()
   expect who_may(db => db.log.put(("b", "s", 1), Entry { ..entry(:report("10")), number: 1 }))

@@ -46,6 +46,18 @@ pub fn Team.want(self, buoy: Str, values: Str, reason: Str = "") {
   _ = @erin.send(Server.wanted.change(@id(buoy), Edit.of(before, after), reason))
 }
 
+pub fn Team.details(self, code: Str) -> SettingDetails {
+  @erin.send(Server.catalog.list()).first_where(it => it.info.code == code)?.details
+    else panic("the team has no such setting")
+}
+
+// A blank value clears that setting's factory default.
+pub fn Team.set_default(self, code: Str, value: Str) {
+  was = @details(code)
+  edited = Edit.of(was, SettingDetails { ..was, factory_default: value })
+  _ = @erin.send(Server.catalog.change(@id(code), edited))
+}
+
 // Returns what's wanted for each setting, in order.
 pub fn Team.wanted(self, buoy: Str) -> List<Text> {
   @erin.send(Server.wanted.plan(@id(buoy))).rows.map(row => row.value)

@@ -6,8 +6,18 @@ import ../../src/account
 import ../../src/catalog { ListedSetting }
 import ./layout { Shell }
 import ./setting_forms { EditSettingDialog, NewSettingDialog }
+import ./words
 
-data CatalogRow { id: Text, name: Text, about: Text, code: Text, allowed: Text, unit: Text }
+data CatalogRow {
+  id: Text,
+  name: Text,
+  about: Text,
+  code: Text,
+  allowed: Text,
+  unit: Text,
+  factory_default: Text,
+}
+
 CatalogRow is fields.Fields
 
 fn row_for(listed: ListedSetting) -> CatalogRow {
@@ -19,6 +29,7 @@ fn row_for(listed: ListedSetting) -> CatalogRow {
     code: info.code,
     allowed: info.allowed,
     unit: info.unit,
+    factory_default: words.factory_default(info) else "—",
   }
 }
 
@@ -30,6 +41,7 @@ view CatalogScreen() at "/settings" in Shell {
     data_table.column("code", "Name on the buoy"),
     data_table.column("allowed", "Values", sortable: false),
     data_table.column("unit", "Unit", sortable: false),
+    data_table.column("factory_default", "Factory default", sortable: false),
     data_table.actions_column("Actions", width: 80),
   ]
   live table = data_table.table(@settings.map(row_for), row => row.id, @columns, is_paged: false)

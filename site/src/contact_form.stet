@@ -14,7 +14,13 @@ pub view ContactForm(buoy_id: Text, lines: List<Line>, may_record: Bool) {
     data_table.column("listed.setting.name", "Setting", sortable: false),
     data_table.column("todo", "What to do", sortable: false, cell_class: "card-half"),
     data_table.column("value", "Value", sortable: false, cell_class: "card-half", has_data: false),
-    data_table.column("status", "Status now", sortable: false, cell_class: "card-whole", has_data: false),
+    data_table.column(
+      "status",
+      "Status now",
+      sortable: false,
+      cell_class: "card-whole",
+      has_data: false,
+    ),
   ]
   live table = data_table.table(
     lines,

@@ -90,4 +90,9 @@ view SettingFields(edit setting: Draft<SettingDetails>) {
   } else if @setting.kind.value() is some(:choice) {
     <Field label="Choices" value={edit @setting.choices} placeholder="on, off" required/>
   }
+  <Field
+    label="Factory default"
+    value={edit @setting.factory_default}
+    placeholder="Optional. What a buoy falls to when it restarts."
+  />
 }

@@ -6,6 +6,7 @@ import ../../src/catalog { SettingInfo }
 import ../../src/rollout { BuoyRow, Target }
 import ./layout { Field, Shell }
 import ./standing_cells { StandingCell }
+import ./words
 
 view SettingScreen(id: Text) at "/settings/{id}" in Shell {
   live me = await Server.account.me()
@@ -29,7 +30,15 @@ view SettingScreen(id: Text) at "/settings/{id}" in Shell {
 
   <title>{@rollout.setting.name}</title>
   <header>
-    <hgroup><h1>{@rollout.setting.name}</h1><p>{progress(@rollout.rows)}</p></hgroup>
+    <hgroup>
+      <h1>{@rollout.setting.name}</h1>
+      <p>{progress(@rollout.rows)}</p>
+      if words.factory_default(@rollout.setting) is some(shown) {
+        <p>"Factory default: " <span class="value">{shown}</span></p>
+      } else {
+        <p>"No factory default has been entered."</p>
+      }
+    </hgroup>
   </header>
   <data_table.Table table={@table} label="Buoys" empty="There are no buoys yet.">
     view cell(row, field) {

@@ -1,6 +1,7 @@
 // How statuses, values and times are put into words. Every time is in UTC, as a ship's log is.
 import time
 import unicode
+import ../../src/catalog { SettingInfo }
 import ../../src/history { Item }
 import ../../src/standing { Restart, Standing }
 import ../../src/status { Status }
@@ -64,6 +65,10 @@ fn legible(value: Str) -> Text {
   }
 
   shown
+}
+
+pub fn factory_default(setting: SettingInfo) -> Text? {
+  with_unit(try setting.factory_default, setting.unit)
 }
 
 pub fn logged_value(item: Item) -> Text {
