@@ -2,13 +2,15 @@
 import calls
 import calls { Seen }
 import server/backend { Tx, User }
+import ./logbook
 import ./reversion
 import ./reversion { Warning }
 import ./spelling
 import ./standing
 import ./standing { Standing }
-import ./state { EntryKey, Note, State }
+import ./state { EntryKey, Note, Setting, State }
 import ./timing
+import ./trail { Entry }
 
 pub data Alert { key setting_id: Text, setting: Text, unit: Text, warning: Warning }
 
@@ -23,9 +25,8 @@ export query of_buoy(user: User, db: State, buoy_id: Text) -> List<Alert> {
   claim if succeeds and db.is_valid() {
     every id: Text {
       if db.defined(id) is some(setting) {
-        (any alert in result { alert.setting_id == id }) == reversion.needs_looking_into(
-          spelling.unified(setting.kind, db.trail(user, buoy_id, id))
-        )
+        (any alert in result { alert.setting_id == id })
+          == needs_looking_into(setting, db.trail(user, buoy_id, id))
       }
     }
   }
@@ -33,14 +34,15 @@ export query of_buoy(user: User, db: State, buoy_id: Text) -> List<Alert> {
   standings = standing.of_buoy(user, db, buoy_id)
   prove every it in standings {
     if db.is_valid() and db.defined(it.setting.id) is some(setting) {
-      (it.warning is not none) == reversion.needs_looking_into(
-        spelling.unified(setting.kind, db.trail(user, buoy_id, it.setting.id))
-      )
+      (it.warning is not none)
+        == needs_looking_into(setting, db.trail(user, buoy_id, it.setting.id))
     }
   } by {
     if db.defined(it.setting.id) is some(setting) {
+      entries = spelling.unified(setting.kind, db.trail(user, buoy_id, it.setting.id))
       reversion.a_warning_has_every_unmarked_return(
-        spelling.unified(setting.kind, db.trail(user, buoy_id, it.setting.id))
+        entries,
+        logbook.default_in(entries, setting, none),
       )
     }
   }
@@ -140,7 +142,11 @@ spec fn only_marks(alerts: [Alert], after: State, before: State, buoy_id: Text) 
 
 spec fn warning_in(user: User, db: State, buoy_id: Text, id: Text) -> Warning? {
   setting = try db.defined(id)
-  reversion.warning_about(
-    reversion.all(spelling.unified(setting.kind, db.trail(user, buoy_id, id)))
-  )
+  entries = spelling.unified(setting.kind, db.trail(user, buoy_id, id))
+  reversion.warning_about(reversion.all(entries, logbook.default_in(entries, setting, none)))
+}
+
+spec fn needs_looking_into(setting: Setting, logged: [Entry]) -> Bool {
+  entries = spelling.unified(setting.kind, logged)
+  reversion.needs_looking_into(entries, logbook.default_in(entries, setting, none))
 }

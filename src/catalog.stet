@@ -4,6 +4,7 @@ import unicode
 import server/backend { Tx, User }
 import ./state { Code, DefaultChange, Name, Note, Setting, State }
 import ./trail
+import ./trail { EntryNumber }
 import ./values
 import ./values { Kind, Scale, Value }
 
@@ -55,6 +56,11 @@ export query list(user: User, db: State) -> List<ListedSetting> {
     info: SettingInfo(id, setting),
     details: details_of(setting),
   })
+}
+
+// A change of default can add a suspected restart on any buoy, so each needs a new contact list.
+pub fn last_default_change(user: User, db: State) -> EntryNumber {
+  db.all_settings(user).map((_, setting) => setting.defaults.last()?.number else 0).max() else 0
 }
 
 export mutation add(edit db: State, edit tx: Tx, details: SettingDetails) -> Text {

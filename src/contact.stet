@@ -1,12 +1,14 @@
 // The list for the next contact with a buoy.
 //
-// A list is worked out from the log as it was at one entry's number, which is in its address. So it
-// doesn't change under an operator who is working through it, even if the page is reloaded.
+// A list is worked out from the log and the factory defaults as they were at one number, which is
+// in its address. So it doesn't change under an operator who is working through it, even if the
+// page is reloaded.
 part contact_proof
 
 import calls
 import fields
 import server/backend { Tx, User }
+import ./catalog
 import ./logbook
 import ./logbook { Logbook }
 import ./spelling
@@ -38,7 +40,8 @@ pub data ContactList {
 export query latest(user: User, db: State, buoy_id: Text) -> EntryNumber {
   _ = db.buoy(user, buoy_id)
   numbers = db.all_settings(user).keys().map(id => trail.last_number(db.trail(user, buoy_id, id)))
-  max(numbers.max() else 0, trail.last_number(db.restart_trail(user, buoy_id)))
+  last_entry = max(numbers.max() else 0, trail.last_number(db.restart_trail(user, buoy_id)))
+  max(last_entry, catalog.last_default_change(user, db))
 }
 
 export query list(user: User, db: State, buoy_id: Text, number: EntryNumber) -> ContactList {
@@ -188,12 +191,14 @@ spec fn Line.is_right(self, user: User, db: State, buoy_id: Text, number: EntryN
       id,
       setting,
       trail.as_of(db.trail(user, buoy_id, id), number),
+      number,
       Logbook(user, db, buoy_id, number: number).restarts,
     )
     and @current.is_of(
       id,
       setting,
       db.trail(user, buoy_id, id),
+      none,
       Logbook(user, db, buoy_id).restarts,
     )
     and @todo == todo_for(@listed, @current)

@@ -5,6 +5,7 @@ import ./alerts
 import ./alerts { Alert }
 import ./buoys
 import ./buoys { NamedBuoy }
+import ./catalog
 import ./logbook { Logbook }
 import ./standing
 import ./state { State }
@@ -70,7 +71,7 @@ fn summarize(user: User, db: State, id: Str) -> BuoySummary {
     to_send: standings.count(it => it.status.next_step() == :send),
     to_ask_about: standings.count(it => it.status.next_step() == :ask_for_report),
     last_report: standings.filter_map(it => it.reported?.at).max(),
-    list_number: book.last_entry()?.number else 0,
+    list_number: max(book.last_entry()?.number else 0, catalog.last_default_change(user, db)),
     alerts: open_alerts,
   }
 }

@@ -12,6 +12,7 @@ import ./spelling
 import ./state { Setting, State }
 import ./trail
 import ./trail { Entry, EntryNumber }
+import ./values { Value }
 
 // One setting's trail, with its spellings unified.
 pub data Chapter {
@@ -23,14 +24,16 @@ pub data Chapter {
 
 pub data Logbook { chapters: List<Chapter>, restart_trail: List<Entry>, restarts: Restarts }
 
-// With a number, it's the log as it was when that had just been recorded.
+// With a number, it's the log and the factory defaults as they were when that had just been
+// recorded.
 pub fn Logbook.new(user: User, db: State, buoy_id: Str, number: EntryNumber? = none) -> Logbook {
   claim result.is_of(user, db, buoy_id, number)
 
   settings = db.all_settings(user)
   prove every id: Text { settings.get(id) == db.defined(id) }
-  chapters =
-    settings.map((id, setting) => Chapter(id, setting, up_to(db.trail(user, buoy_id, id), number)))
+  chapters = settings.map(
+    (id, setting) => Chapter(id, setting, up_to(db.trail(user, buoy_id, id), number), number)
+  )
   restart_trail = up_to(db.restart_trail(user, buoy_id), number)
   prove chapters.all_distinct(it => it.setting.id)
   prove every it in chapters { it.is_saved(user, db, buoy_id, number) }
@@ -57,13 +60,23 @@ fn up_to(take entries: List<Entry>, number: EntryNumber?) -> List<Entry> {
   if number is some(last) { trail.as_of(entries, last) } else { entries }
 }
 
-fn Chapter.new(setting_id: Str, setting: Setting, take logged: List<Entry>) -> Chapter {
-  claim result.setting.id == setting_id and result.is_of(setting, old logged)
+fn Chapter.new(
+  setting_id: Str,
+  setting: Setting,
+  take logged: List<Entry>,
+  number: EntryNumber?,
+) -> Chapter {
+  claim result.setting.id == setting_id and result.is_of(setting, old logged, number)
 
   last_want = trail.last_want(logged)
   entries = spelling.unified(setting.kind, logged)
-  reversions = reversion.all(entries)
+  reversions = reversion.all(entries, default_in(entries, setting, number))
   Chapter { setting: SettingInfo(setting_id, setting), last_want, entries, reversions }
+}
+
+// Returns the factory default to compare with a unified trail.
+pub fn default_in(entries: [Entry], setting: Setting, number: EntryNumber?) -> Value? {
+  spelling.as_in(setting.kind, entries, setting.factory_default(number))
 }
 
 fn returns_in(chapters: [Chapter]) -> List<Return> {
@@ -119,14 +132,14 @@ pub spec fn Logbook.is_of(
 spec fn Chapter.is_saved(self, user: User, db: State, buoy_id: Text, number: EntryNumber?) -> Bool {
   db.defined(@setting.id) is some(setting)
     and db.trail(user, buoy_id, @setting.id) returns _
-    and @is_of(setting, up_to(db.trail(user, buoy_id, @setting.id), number))
+    and @is_of(setting, up_to(db.trail(user, buoy_id, @setting.id), number), number)
 }
 
-pub spec fn Chapter.is_of(self, setting: Setting, logged: [Entry]) -> Bool {
+pub spec fn Chapter.is_of(self, setting: Setting, logged: [Entry], number: EntryNumber?) -> Bool {
   @last_want == trail.last_want(logged)
     and @entries == spelling.unified(setting.kind, logged)
-    and reversion.all(@entries) returns _
-    and @reversions == reversion.all(@entries)
+    and reversion.all(@entries, default_in(@entries, setting, number)) returns _
+    and @reversions == reversion.all(@entries, default_in(@entries, setting, number))
 }
 
 spec fn Chapter.has_return(self, found: Return) -> Bool {

@@ -6,6 +6,7 @@ import server/scenarios { wait }
 import ./alerts
 import ./catalog { SettingDetails }
 import ./contact
+import ./history
 import ./main { play }
 import ./records
 import ./standing { column }
@@ -233,5 +234,135 @@ test "when two strikes race with a new restart, one is saved and the new restart
       and replies[2] == 200
       and replies.all(it => it < 500)
     expect team.statuses("Rockall") == [unknown, unknown, unknown]
+  })
+}
+
+// ## Factory defaults
+
+// It's noon. Rockall was sent its interval and its mode at 10:00, and first reported them at 11:00.
+fn set_up_before_launch(default_interval: Str = "30") -> Team {
+  team = Team()
+  team.set_default("every", default_interval)
+  team.want("Rockall", "every=10 mode=burst")
+  wait(1h)
+  team.send("Rockall", "every=10 mode=burst")
+  wait(1h)
+  team.report("Rockall", "every=10 mode=burst")
+  expect two_statuses(team) == [:confirmed, :confirmed]
+  wait(1h)
+  team
+}
+
+fn two_statuses(team: Team) -> List<Status> { team.statuses("Rockall")[..2] }
+
+const interval_fell =
+  "Interval was 10 min on 1 Mar 2027, 11:00 UTC, and back at 30 min on 1 Mar 2027, 12:00 UTC."
+
+test "a fall to the default is a return, whether that was entered before it or after"
+    with test_tabs {
+  play(() => {
+    is_entered_late = each(false, true)
+    team = set_up_before_launch(if is_entered_late { "" } else { "30" })
+    team.report("Rockall", "every=30.0")
+    if is_entered_late {
+      expect warned_of(team).is_empty() and two_statuses(team) == [:differs, :confirmed]
+      wait(1h)
+      team.set_default("every", "30")
+    }
+
+    tab = open_rockall(team)
+    expect column(tab, 5) == ["Differs", "Unknown since restart", "Nothing wanted"]
+    expect tab.is_visible(interval_fell)
+      and tab.texts(css(".remark-gone_back .value")) == ["30 min"]
+    tab.click("Fleet")
+    expect tab.is_visible(interval_fell)
+      and tab.texts(css(".stats dd")) == ["0 of 2", "2", "0", "1"]
+    tab.click("2 to send")
+    expect column(tab, 2) == ["Interval", "Mode"] and column(tab, 3) == ["Send", "Send"]
+  })
+}
+
+test "another new value isn't a return, and nor is a first report of the default" {
+  play(() => {
+    team = set_up_before_launch()
+    team.report("Rockall", "every=60")
+    expect warned_of(team).is_empty() and two_statuses(team) == [:differs, :confirmed]
+
+    team.want("Faroe", "every=10")
+    team.send("Faroe", "every=10")
+    wait(1h)
+    team.report("Faroe", "every=30")
+    expect team.statuses("Faroe")[0] is :differs
+    expect team.omar.send(Server.alerts.of_buoy(team.id("Faroe"))).is_empty()
+  })
+}
+
+test "a send of the default explains its report" {
+  play(() => {
+    team = set_up_before_launch()
+    team.send("Rockall", "every=30")
+    wait(1h)
+    team.report("Rockall", "every=30")
+    expect warned_of(team).is_empty() and two_statuses(team) == [:differs, :confirmed]
+  })
+}
+
+test "a default that has been corrected or cleared no longer counts" {
+  play(() => {
+    (corrected, reported) = (each("30", ""), each("30", "60"))
+    team = set_up_before_launch("60")
+    team.set_default("every", corrected)
+    team.report("Rockall", "every={reported}")
+    expect warned_of(team) == if corrected == reported { ["Interval"] } else { [] }
+  })
+}
+
+test "a default isn't taken for a value that was wanted, sent or reported" {
+  play(() => {
+    team = set_up_before_launch("10")
+    team.restart("Rockall")
+    expect warned_of(team).is_empty() and two_statuses(team) == [unknown, unknown]
+
+    shown = copy team.omar.send(Server.standing.of_buoy(team.id("Faroe")))[0]
+    expect shown.status is :nothing_wanted and shown.sent is none and shown.reported is none
+    expect team.omar.send(Server.history.of_buoy(team.id("Faroe"), none, 9)).events.is_empty()
+    team.want("Faroe", "every=10")
+    expect team.statuses("Faroe")[0] is :never_reported
+  })
+}
+
+test "a choice's default ignores case, even if it isn't listed, and respells no report" {
+  play(() => {
+    (entered, reported) = each(("STEADY", "steady"), ("SAFE", "safe"))
+    team = set_up_before_launch()
+    team.set_default("mode", entered)
+    team.report("Rockall", "mode={reported}")
+    expect warned_of(team) == ["Mode"] and two_statuses(team) == [unknown, :differs]
+    expect team.omar.send(Server.standing.of_buoy(team.id("Rockall")))[1].reported?.value
+      == reported
+  })
+}
+
+test "a list keeps its lines and its date when a default is entered or cleared" with test_tabs {
+  play(() => {
+    team = set_up_before_launch("")
+    team.report("Rockall", "every=30")
+    tab = open_rockall(team)
+    tab.click("Contact list")
+    wait(1h)
+    team.set_default("every", "30")
+    tab.reload()
+    expect column(tab, 2) == ["Interval"] and tab.is_visible("As of 1 Mar 2027, 12:00 UTC.")
+
+    tab.click("Open the newer list")
+    expect column(tab, 3) == ["Send", "Send"] and tab.is_visible("As of 1 Mar 2027, 12:00 UTC.")
+    team.set_default("every", "")
+    tab.reload()
+    expect column(tab, 2) == ["Interval", "Mode"] and column(tab, 3) == ["Send", "Done"]
+    expect warned_of(team).is_empty()
+
+    tab.click("Rockall")
+    tab.click("Contact list")
+    expect column(tab, 2) == ["Interval"]
   })
 }

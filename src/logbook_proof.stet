@@ -74,19 +74,20 @@ proof fn a_return_is_in_both(
   ) else return
   setting = db.defined(id) else return
   one = trail.as_of(db.trail(user, buoy_id, id), number)
-  prove chapter.is_of(setting, one) and trail.has_distinct_numbers(one)
-  prove shown.is_in(chapter.entries) and one.size > 0
+  prove chapter.is_of(setting, one, number) and trail.has_distinct_numbers(one)
+  factory_default = default_in(chapter.entries, setting, number)
+  prove shown.is_in(chapter.entries, factory_default) and one.size > 0
   prove db.logged(buoy_id, id, one[0].number) == one[0] and one[0].number <= number
 
   other_setting = other_db.defined(id) else return
   other_chapter = other_book.chapters.first_where(it => it.setting.id == id) else return
   another = trail.as_of(other_db.trail(user, buoy_id, id), number)
-  prove other_chapter.is_of(other_setting, another)
+  prove other_chapter.is_of(other_setting, another, number)
   prove trail.are_same_entries(one, another)
   prove other_setting.kind.means_the_same_as(setting.kind)
   prove spelling.unified(other_setting.kind, another) == spelling.unified(setting.kind, another)
   spelling.order_is_ignored(setting.kind, one, another)
-  reversion.order_is_ignored(chapter.entries, other_chapter.entries, shown)
+  reversion.order_is_ignored(chapter.entries, other_chapter.entries, factory_default, shown)
   prove other_chapter.has_return(found)
 }
 

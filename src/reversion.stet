@@ -13,17 +13,17 @@ import ./values { Value }
 // current if the buoy has reported no other value since.
 pub data Reversion { previous: Fact, report: Fact, is_current: Bool, is_reviewed: Bool }
 
-// Returns every reversion in a trail, oldest first.
-pub fn all(entries: [Entry]) -> List<Reversion> {
+// Returns every reversion in a trail, oldest first. The default has to be spelled as in the trail.
+pub fn all(entries: [Entry], factory_default: Value?) -> List<Reversion> {
   // Each is a return to an older value that no send explains.
   claim if has_distinct_numbers(entries) {
-    every found in result { found.is_in(entries) } and is_oldest_first(result)
+    every found in result { found.is_in(entries, factory_default) } and is_oldest_first(result)
   }
 
   // None is left out, whatever the buoy has reported since.
   claim every previous in entries {
     every report in entries {
-      if has_distinct_numbers(entries) and is_return(previous, report, entries) {
+      if has_distinct_numbers(entries) and is_return(previous, report, entries, factory_default) {
         any found in result { found.is_from(previous, report, entries) }
       }
     }
@@ -41,32 +41,32 @@ pub fn all(entries: [Entry]) -> List<Reversion> {
 
   prove every previous in entries {
     every report in entries {
-      if has_distinct_numbers(entries) and is_return(previous, report, entries) {
+      if has_distinct_numbers(entries) and is_return(previous, report, entries, factory_default) {
         is_change(position_of(report, reports), line, previous, report, entries)
       }
     }
   } by {
-    a_return_is_a_change(line, previous, report, entries)
+    a_return_is_a_change(line, previous, report, entries, factory_default)
   }
 
   var found = List<Reversion>()
   for i in 1..reports.size {
     invariant every it in found { not it.report.is_after(reports[i - 1]) }
     invariant if has_distinct_numbers(entries) {
-      every it in found { it.is_in(entries) } and is_oldest_first(found)
+      every it in found { it.is_in(entries, factory_default) } and is_oldest_first(found)
     }
 
     invariant every previous in entries {
       every report in entries {
         if has_distinct_numbers(entries)
-            and is_return(previous, report, entries)
+            and is_return(previous, report, entries, factory_default)
             and position_of(report, reports) < i {
           any it in found { it.is_from(previous, report, entries) }
         }
       }
     }
 
-    if not is_return_at(i, line, wants, entries) { continue }
+    if not is_return_at(i, line, wants, entries, factory_default) { continue }
     next = Reversion {
       previous: reports[i - 1],
       report: reports[i],
@@ -84,7 +84,7 @@ pub fn all(entries: [Entry]) -> List<Reversion> {
     }
 
     prove if has_distinct_numbers(entries) {
-      next.is_in(entries) and reports[i].is_after(reports[i - 1])
+      next.is_in(entries, factory_default) and reports[i].is_after(reports[i - 1])
     } by {
       a_report_is_logged(line, entries, i - 1)
       a_report_is_logged(line, entries, i)
@@ -96,13 +96,21 @@ pub fn all(entries: [Entry]) -> List<Reversion> {
   found
 }
 
-fn is_return_at(at: Int, line: Timeline, wants: [Entry], entries: [Entry]) -> Bool {
+fn is_return_at(
+  at: Int,
+  line: Timeline,
+  wants: [Entry],
+  entries: [Entry],
+  factory_default: Value?,
+) -> Bool {
   require 1 <= at < line.reports.size
   proved require wants == entries.filter(it => it.act is :want(_))
   claim if result { line.reports[at - 1].value != line.reports[at].value }
   claim every one in entries {
     every next in entries {
-      if is_change(at, line, one, next, entries) { result == is_return(one, next, entries) }
+      if is_change(at, line, one, next, entries) {
+        result == is_return(one, next, entries, factory_default)
+      }
     }
   } by {
     a_change_is_between_neighbors(at, line, one, next, entries)
@@ -119,7 +127,10 @@ fn is_return_at(at: Int, line: Timeline, wants: [Entry], entries: [Entry]) -> Bo
   }
 
   if value == previous.value or line.was_asked_for(at) { return false }
-  line.was_shown_before(at) or line.was_sent_before(at) or was_replaced(value, previous.at, wants)
+  value == factory_default
+    or line.was_shown_before(at)
+    or line.was_sent_before(at)
+    or was_replaced(value, previous.at, wants)
 }
 
 // One setting's returns that nobody has looked into. The two reports are those of the newest, and
@@ -172,12 +183,18 @@ fn was_replaced(value: Value, time: Moment, wants: [Entry]) -> Bool {
 // ## The rule, in terms of the log itself
 // These share nothing with the code above, so that a slip there can't change both.
 
-// `report` is the next after `previous`, and has an older value that no send explains.
-pub spec fn is_return(previous: Entry, report: Entry, entries: [Entry]) -> Bool {
+// `report` is the next after `previous`, and has the factory default or another older value, which
+// no send explains.
+pub spec fn is_return(
+  previous: Entry,
+  report: Entry,
+  entries: [Entry],
+  factory_default: Value?,
+) -> Bool {
   report.act is :report(value)
     and report.act != previous.act
     and is_next_report(previous, report, entries)
-    and is_older(value, previous, entries)
+    and (value == factory_default or is_older(value, previous, entries))
     and not is_explained(value, previous, report, entries)
 }
 
@@ -188,10 +205,10 @@ pub spec fn Reversion.is_from(self, previous: Entry, report: Entry, entries: [En
     and @is_reviewed == any entry in entries { entry.act == :review(report.number) }
 }
 
-pub spec fn Reversion.is_in(self, entries: [Entry]) -> Bool {
+pub spec fn Reversion.is_in(self, entries: [Entry], factory_default: Value?) -> Bool {
   any previous in entries {
     any report in entries {
-      @is_from(previous, report, entries) and is_return(previous, report, entries)
+      @is_from(previous, report, entries) and is_return(previous, report, entries, factory_default)
     }
   }
 }
@@ -202,13 +219,13 @@ pub spec fn is_oldest_first(reversions: [Reversion]) -> Bool {
   }
 }
 
-pub spec fn is_unmarked_return(report: Entry, entries: [Entry]) -> Bool {
-  (any previous in entries { is_return(previous, report, entries) })
+pub spec fn is_unmarked_return(report: Entry, entries: [Entry], factory_default: Value?) -> Bool {
+  (any previous in entries { is_return(previous, report, entries, factory_default) })
     and every entry in entries { entry.act != :review(report.number) }
 }
 
-pub spec fn needs_looking_into(entries: [Entry]) -> Bool {
-  any report in entries { is_unmarked_return(report, entries) }
+pub spec fn needs_looking_into(entries: [Entry], factory_default: Value?) -> Bool {
+  any report in entries { is_unmarked_return(report, entries, factory_default) }
 }
 
 spec fn is_report(entry: Entry, entries: [Entry]) -> Bool {
@@ -297,34 +314,35 @@ spec fn is_sent_by(send: Entry, report: Entry) -> Bool {
 
 // There's a warning just when a return hasn't been looked into. It counts each of those once, and
 // shows the newest.
-pub proof fn a_warning_has_every_unmarked_return(entries: [Entry]) {
+pub proof fn a_warning_has_every_unmarked_return(entries: [Entry], factory_default: Value?) {
   require has_distinct_numbers(entries)
-  claim (warning_about(all(entries)) is not none) == needs_looking_into(entries)
-  claim if warning_about(all(entries)) is some(warning) {
+  claim (warning_about(all(entries, factory_default)) is not none)
+    == needs_looking_into(entries, factory_default)
+  claim if warning_about(all(entries, factory_default)) is some(warning) {
     warning.numbers.all_distinct(it => it) and every number: EntryNumber {
       warning.numbers.has(number) == any report in entries {
-        report.number == number and is_unmarked_return(report, entries)
+        report.number == number and is_unmarked_return(report, entries, factory_default)
       }
     }
   }
 
-  claim if warning_about(all(entries)) is some(warning) {
+  claim if warning_about(all(entries, factory_default)) is some(warning) {
     any previous in entries {
       any report in entries {
         warning.previous.is_from(previous)
           and warning.report.is_from(report)
           and warning.numbers.has(report.number)
-          and is_return(previous, report, entries)
+          and is_return(previous, report, entries, factory_default)
           and every other in entries {
-            not (is_unmarked_return(other, entries) and is_later(other, report))
+            not (is_unmarked_return(other, entries, factory_default) and is_later(other, report))
           }
       }
     }
   }
 
-  warning = warning_about(all(entries)) else return
+  warning = warning_about(all(entries, factory_default)) else return
   prove every other in entries {
-    if is_unmarked_return(other, entries) {
+    if is_unmarked_return(other, entries, factory_default) {
       (place_of(other), other.number) <= (warning.report.place, warning.report.number)
     }
   }
@@ -332,28 +350,45 @@ pub proof fn a_warning_has_every_unmarked_return(entries: [Entry]) {
   prove warning.numbers.has(warning.report.number)
 }
 
-pub proof fn order_is_ignored(one: [Entry], another: [Entry], found: Reversion) {
-  require has_distinct_numbers(one) and trail.are_same_entries(one, another) and all(one).has(found)
-  claim any it in all(another) { it.previous == found.previous and it.report == found.report }
+pub proof fn order_is_ignored(
+  one: [Entry],
+  another: [Entry],
+  factory_default: Value?,
+  found: Reversion,
+) {
+  require has_distinct_numbers(one)
+    and trail.are_same_entries(one, another)
+    and all(one, factory_default).has(found)
+  claim any it in all(another, factory_default) {
+    it.previous == found.previous and it.report == found.report
+  }
 
   trail.order_is_ignored(one, another)
   prove every previous in one {
     every report in one {
-      if is_return(previous, report, one) { is_return(previous, report, another) }
+      if is_return(previous, report, one, factory_default) {
+        is_return(previous, report, another, factory_default)
+      }
     }
   } by {
-    a_return_ignores_order(previous, report, one, another)
+    a_return_ignores_order(previous, report, one, another, factory_default)
   }
 }
 
-proof fn a_return_ignores_order(previous: Entry, report: Entry, one: [Entry], another: [Entry]) {
-  require trail.are_same_entries(one, another) and is_return(previous, report, one)
-  claim is_return(previous, report, another)
+proof fn a_return_ignores_order(
+  previous: Entry,
+  report: Entry,
+  one: [Entry],
+  another: [Entry],
+  factory_default: Value?,
+) {
+  require trail.are_same_entries(one, another) and is_return(previous, report, one, factory_default)
+  claim is_return(previous, report, another, factory_default)
 
   :report(value) = report.act else return
   prove every it: Entry { stands(it, one) == stands(it, another) }
   prove is_next_report(previous, report, another)
-  prove is_older(value, previous, another)
+  prove value == factory_default or is_older(value, previous, another)
   prove every send in another {
     if is_waiting(send, value, previous, another) { is_waiting(send, value, previous, one) }
   }
@@ -369,26 +404,32 @@ proof fn a_return_ignores_order(previous: Entry, report: Entry, one: [Entry], an
 
 // A buoy that reported a value, then another, and now reports the first again, is always pointed
 // out if that value was never sent to it.
-pub proof fn an_unasked_return_is_found(entries: [Entry], first: Fact, other: Fact) {
+pub proof fn an_unasked_return_is_found(
+  entries: [Entry],
+  factory_default: Value?,
+  first: Fact,
+  other: Fact,
+) {
   require has_distinct_numbers(entries)
   require trail.reports(entries).has(first) and trail.reports(entries).has(other)
   require other.is_after(first) and other.value != first.value
   require trail.latest(trail.reports(entries))?.value == first.value
   require every entry in entries { entry.act != :send(first.value) }
-  claim all(entries).any(found => found.is_current)
+  claim all(entries, factory_default).any(found => found.is_current)
 
   (some(one), some(another), some(last)) = (
     entry_of(first, entries),
     entry_of(other, entries),
     entry_of(trail.latest(trail.reports(entries)) else first, entries),
   ) else return
-  an_answered_send_hides_no_return(entries, one, another, last, first.value)
+  an_answered_send_hides_no_return(entries, factory_default, one, another, last, first.value)
 }
 
 // The usual case: 30 was sent and reported, then 10 was, and the buoy is back at 30. Whatever else
 // the log holds, a send that the buoy has already answered never hides that.
 pub proof fn an_answered_send_hides_no_return(
   entries: [Entry],
+  factory_default: Value?,
   first: Entry,
   other: Entry,
   last: Entry,
@@ -403,7 +444,7 @@ pub proof fn an_answered_send_hides_no_return(
     if send.act == :send(value) { is_sent_by(send, first) }
   }
 
-  claim all(entries).any(found => found.is_current and found.report.value == value)
+  claim all(entries, factory_default).any(found => found.is_current and found.report.value == value)
 
   // The return is from the last report of another value, to the one that follows it.
   differing = entries.filter(it => is_report(it, entries) and it.act != first.act)
@@ -412,13 +453,14 @@ pub proof fn an_answered_send_hides_no_return(
   following = entries.filter(it => is_report(it, entries) and is_later(it, previous))
   report = following.min_by(it => (place_of(it), it.number)) else return
   prove report.act == first.act and is_next_report(previous, report, entries)
-  prove is_return(previous, report, entries) and still_holds(report, entries)
+  prove is_return(previous, report, entries, factory_default) and still_holds(report, entries)
 }
 
 // Nor does a send that the buoy has ignored in two reports that are a day apart, whatever else the
 // log holds.
 pub proof fn an_ignored_send_hides_no_return(
   entries: [Entry],
+  factory_default: Value?,
   send: Entry,
   first: Entry,
   second: Entry,
@@ -435,13 +477,13 @@ pub proof fn an_ignored_send_hides_no_return(
     if it.act == send.act { it.happened_at < first.happened_at }
   }
 
-  claim all(entries).any(found => found.report.is_from(last))
+  claim all(entries, factory_default).any(found => found.report.is_from(last))
 }
 
 // A buoy that reports what it has just been sent is never pointed out for it.
-pub proof fn obeying_is_no_return(entries: [Entry], send: Entry) {
+pub proof fn obeying_is_no_return(entries: [Entry], factory_default: Value?, send: Entry) {
   require has_distinct_numbers(entries) and entries.has(send) and stands(send, entries)
-  claim every found in all(entries) {
+  claim every found in all(entries, factory_default) {
     if send.act == :send(found.report.value) {
       not (found.previous.at + 1m <= send.happened_at < found.report.at)
     }
@@ -450,17 +492,22 @@ pub proof fn obeying_is_no_return(entries: [Entry], send: Entry) {
 
 // Putting a buoy right, or whatever else it's sent or reports from a later minute on, leaves an
 // unmarked return as it was.
-pub proof fn a_later_contact_ends_no_warning(entries: [Entry], report: Entry, added: Entry) {
-  require entries.has(report) and is_unmarked_return(report, entries)
+pub proof fn a_later_contact_ends_no_warning(
+  entries: [Entry],
+  factory_default: Value?,
+  report: Entry,
+  added: Entry,
+) {
+  require entries.has(report) and is_unmarked_return(report, entries, factory_default)
   require added.act is :send(_) | :report(_) and minute_of(added) > minute_of(report)
-  claim is_unmarked_return(report, entries + [added])
+  claim is_unmarked_return(report, entries + [added], factory_default)
 
   spec after = entries + [added]
-  previous = entries.first_where(it => is_return(it, report, entries)) else return
+  previous = entries.first_where(it => is_return(it, report, entries, factory_default)) else return
   :report(value) = report.act else return
   prove every it in after { stands(it, after) == stands(it, entries) }
   prove is_next_report(previous, report, after)
-  prove is_older(value, previous, after)
+  prove value == factory_default or is_older(value, previous, after)
   prove every send in entries {
     if is_waiting(send, value, previous, after) { is_waiting(send, value, previous, entries) }
   }
@@ -470,12 +517,16 @@ pub proof fn a_later_contact_ends_no_warning(entries: [Entry], report: Entry, ad
   }
 
   prove not is_explained(value, previous, report, after)
-  prove after.has(previous) and is_return(previous, report, after)
+  prove after.has(previous) and is_return(previous, report, after, factory_default)
 }
 
 // If all that has been looked into came before the buoy reported `other`, a return from that value
 // is a new one, and is pointed out again.
-pub proof fn looking_into_one_return_hides_no_other(entries: [Entry], other: Entry) {
+pub proof fn looking_into_one_return_hides_no_other(
+  entries: [Entry],
+  factory_default: Value?,
+  other: Entry,
+) {
   require has_distinct_numbers(entries) and entries.has(other) and is_report(other, entries)
   require every review in entries {
     every report in entries {
@@ -483,7 +534,7 @@ pub proof fn looking_into_one_return_hides_no_other(entries: [Entry], other: Ent
     }
   }
 
-  claim every found in all(entries) {
+  claim every found in all(entries, factory_default) {
     if found.is_current and other.act != :report(found.report.value) { not found.is_reviewed }
   }
 }

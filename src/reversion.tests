@@ -1,11 +1,13 @@
 import ./trail { story }
 
-fn current(entries: [Entry]) -> Reversion? { all(entries).last_where(it => it.is_current) }
+fn current(entries: [Entry], factory_default: Value? = none) -> Reversion? {
+  all(entries, factory_default).last_where(it => it.is_current)
+}
 
 // Returns something like "10 to 30 in 5", which ends with the step that first showed it.
-fn found_after(steps: Str) -> Text {
-  expect current(story(steps)) == current(story(steps).reversed())
-  found = current(story(steps)) else return "nothing"
+fn found_after(steps: Str, factory_default: Value? = none) -> Text {
+  expect current(story(steps), factory_default) == current(story(steps).reversed(), factory_default)
+  found = current(story(steps), factory_default) else return "nothing"
   "{found.previous.value} to {found.report.value} in {found.report.number}"
 }
 
@@ -20,14 +22,31 @@ test "a return to a value that the buoy once reported is found, for as long as i
 
 test "every return is found, oldest first, whatever came after it" {
   restarts = story("{changed}, report 30, send 10, report 10, report 30, report 45")
-  expect all(restarts) == all(restarts.reversed())
-  expect all(restarts).map(it => (it.report.number, it.is_current)) == [(5, false), (8, false)]
+  expect all(restarts, none) == all(restarts.reversed(), none)
+  expect all(restarts, none).map(it => (it.report.number, it.is_current))
+    == [(5, false), (8, false)]
 }
 
 test "so is a return to one that was only sent, or only wanted" {
   expect found_after("send 30, send 10, report 10, report 30") == "10 to 30 in 4"
   expect found_after("want 30, want 10, report 10, report 30") == "10 to 30 in 4"
   expect found_after("want 30, want 10, want 30, report 10, report 30") == "10 to 30 in 5"
+}
+
+test "so is a fall to the factory default, unless it's a first report or a send explains it" {
+  expect found_after("report 10, report 30", "30") == "10 to 30 in 2"
+  expect found_after("report 10, want 30, report 30", "30") == "10 to 30 in 3"
+  expect found_after("report 10, send 30, strike 2, report 30", "30") == "10 to 30 in 4"
+  expect found_after("send 30, report 10, report 10 at 26, report 30 at 27", "30")
+    == "10 to 30 in 4"
+  for steps in [
+    "report 10, report 60",
+    "want 10, send 10, report 30, report 30",
+    "report 10, strike 1, report 30",
+    "report 10, send 30, report 10, report 30",
+  ] {
+    expect found_after(steps, "30") == "nothing"
+  }
 }
 
 test "a new value isn't a return, and nor is a send that didn't take" {

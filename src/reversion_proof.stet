@@ -320,9 +320,17 @@ proof fn a_value_is_older_alike(
 // ## All of them
 
 // Each return is at a change of value in the timeline.
-proof fn a_return_is_a_change(line: Timeline, previous: Entry, report: Entry, entries: [Entry]) {
+proof fn a_return_is_a_change(
+  line: Timeline,
+  previous: Entry,
+  report: Entry,
+  entries: [Entry],
+  factory_default: Value?,
+) {
   require is_timeline_of(line, entries)
-  require entries.has(previous) and entries.has(report) and is_return(previous, report, entries)
+  require entries.has(previous)
+    and entries.has(report)
+    and is_return(previous, report, entries, factory_default)
   claim is_change(position_of(report, line.reports), line, previous, report, entries)
 
   spec at = position_of(report, line.reports)

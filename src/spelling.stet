@@ -52,6 +52,18 @@ pub fn unified(kind: Kind, take entries: List<Entry>) -> List<Entry> {
   changed
 }
 
+// Returns a factory default in the spelling that a unified trail has for it. The trail's own
+// spellings never follow the default's.
+pub fn as_in(kind: Kind, entries: [Entry], factory_default: Value?) -> Value? {
+  if kind is not :choice(_) { return factory_default }
+  choice = try factory_default
+  for entry in entries {
+    if entry.act.value() is some(value) and unicode.equals_no_case(value, choice) { return value }
+  }
+
+  choice
+}
+
 type Spellings { wanted: Value?, used: List<Value> }
 
 fn Spellings.of(entries: [Entry]) -> Spellings {

@@ -4,6 +4,7 @@ import fields
 import server/backend { User }
 import ./account
 import ./catalog { SettingInfo }
+import ./logbook
 import ./logbook { Chapter, Logbook }
 import ./restart { Restarts }
 import ./reversion
@@ -44,6 +45,7 @@ export query of_buoy(user: User, db: State, buoy_id: Text) -> List<Standing> {
           it.setting.id,
           setting,
           db.trail(user, buoy_id, it.setting.id),
+          none,
           Logbook(user, db, buoy_id).restarts,
         )
     }
@@ -97,19 +99,22 @@ fn wish_in(db: State, last_want: Entry?) -> Wish? {
   }
 }
 
-// Its status, its returns and its wanted value are those of this trail, after these restarts.
+// Its status, its returns and its wanted value are those of this trail, after these restarts, and
+// with the factory default as it was at that number.
 pub spec fn Standing.is_of(
   self,
   setting_id: Text,
   setting: Setting,
   entries: [Entry],
+  number: EntryNumber?,
   restarts: Restarts,
 ) -> Bool {
+  unified = spelling.unified(setting.kind, entries)
+  reversions = reversion.all(unified, logbook.default_in(unified, setting, number))
   @setting.id == setting_id
-    and @status == status.status_of(spelling.unified(setting.kind, entries), restarts)
-    and @reversion
-      == reversion.all(spelling.unified(setting.kind, entries)).last_where(it => it.is_current)
-    and @warning == reversion.warning_about(reversion.all(spelling.unified(setting.kind, entries)))
+    and @status == status.status_of(unified, restarts)
+    and @reversion == reversions.last_where(it => it.is_current)
+    and @warning == reversion.warning_about(reversions)
     and @wanted?.value == trail.wanted(entries)
     and if @wanted is some(wish) { trail.last_want(entries)?.number == wish.number }
 }
