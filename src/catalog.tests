@@ -1,7 +1,10 @@
+import tasks
 import test_tabs { css }
 import server/scenarios
+import ./alerts
 import ./main { play }
 import ./people { invited }
+import ./records
 import ./team { Team }
 
 with scenarios
@@ -163,5 +166,28 @@ test "a setting that only has a default can still change its kind, or be deleted
     expect now.factory_default == "7"
     team.erin.send(Server.catalog.remove(id, Seen.of(now)))
     expect team.erin.send(Server.catalog.list()).size == 2
+  })
+}
+
+test "when two engineers change a default while a buoy reports, one of them decides the warning" {
+  set_time_limit(2m)
+  play(() => {
+    team = Team()
+    team.report("Rockall", "every=10")
+    (eli, _) = invited("eli", :engineer)
+    (id, was) = (team.id("every"), team.details("every"))
+    edits = ["30", "60"].map(it => Edit.of(was, SettingDetails { ..was, factory_default: it }))
+    replies = simulate(only: [], () => tasks.map([0, 1, 2], turn => match turn {
+      0 => team.erin.post_call(Server.catalog.change(id, edits[0])).status()
+      1 => eli.post_call(Server.catalog.change(id, edits[1])).status()
+      else => team.omar.post_call(
+        Server.records.report(team.id("Rockall"), team.recording("every=30"))
+      ).status()
+    }))
+
+    expect replies == [200, 400, 200] or replies == [400, 200, 200]
+    is_30 = replies[0] == 200
+    expect team.details("every").factory_default == if is_30 { "30" } else { "60" }
+    expect team.omar.send(Server.alerts.of_buoy(team.id("Rockall"))).is_empty() == not is_30
   })
 }

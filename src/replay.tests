@@ -60,9 +60,9 @@ pub fn Outcome.todo(self) -> Todo {
 // Of those that have the same time, a report counts as the first and a restart as the last.
 type Turn = report | send | restart
 
-// `logs` has one log for each setting.
-pub fn replay_buoy(logs: [List<Happening>], restarts: [Restart]) -> List<Outcome> {
-  var outcomes = logs.map(log => replay(log))
+// `logs` and `defaults` have one item for each setting.
+pub fn replay_buoy(logs: [List<Happening>], defaults: [Level?], restarts: [Restart]) -> List<Outcome> {
+  var outcomes = List.filled_by(logs.size, it => replay(logs[it], factory_default: defaults[it]))
 
   // Each event has the settings that it covers.
   var events = Map<(Int, Turn, Int), List<Int>>()
@@ -99,7 +99,7 @@ pub fn replay_buoy(logs: [List<Happening>], restarts: [Restart]) -> List<Outcome
   outcomes
 }
 
-pub fn replay(happenings: [Happening]) -> Outcome {
+pub fn replay(happenings: [Happening], factory_default: Level? = none) -> Outcome {
   standing = happenings.filter(it => not it.is_struck)
   var outcome = Outcome {}
 
@@ -119,7 +119,7 @@ pub fn replay(happenings: [Happening]) -> Outcome {
     }
   }
 
-  find_returns(standing, edit outcome)
+  find_returns(standing, factory_default, edit outcome)
   outcome
 }
 
@@ -135,9 +135,12 @@ fn Wait.has_run_out(self) -> Bool {
   @heard_at.any(one => @heard_at.any(another => another - one >= 24 * 60))
 }
 
-fn find_returns(happenings: [Happening], edit outcome: Outcome) {
+fn find_returns(happenings: [Happening], factory_default: Level?, edit outcome: Outcome) {
   var wanted: Level? = none, reported: Level? = none, waiting = List<Wait>()
   var known = List<Level>(), older = List<Level>(), expected = List<Level>()
+
+  // The buoy had that value before anything in its log.
+  if factory_default is some(level) { known.push(level) }
   for it in happenings.sorted_by(it => (it.second, place_among_ties(it), it.number)) {
     match it.deed {
       :want(level) => {

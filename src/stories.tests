@@ -52,6 +52,7 @@ type Move =
   | restart(Which, Ago)
   | strike_restart(Which, u8)
   | want_on_both(Which, Level, seen_on_faroe: Level?)
+  | set_default(Which, Level?)
   | open_list(Which)
   | tick(u8, Ago)
   | retire_or_restore_faroe
@@ -88,6 +89,7 @@ type Story {
   number: Int = 0,
   is_faroe_retired: Bool = false,
   lists: List<OpenList> = [],
+  defaults: List<Level?> = [none, none],                     // by setting
   logs: List<List<List<Happening>>> = [[[], []], [[], []]],  // by buoy, and then by setting
   restarts: List<List<Restart>> = [[], []],                  // by buoy
 }
@@ -124,7 +126,7 @@ fn change<E>(
 }
 
 fn Story.outcome(self, buoy: Which, setting: Which) -> Outcome {
-  replay_buoy(@logs[buoy], @restarts[buoy])[setting]
+  replay_buoy(@logs[buoy], @defaults, @restarts[buoy])[setting]
 }
 
 // Every other entry spells its values another way.
@@ -187,6 +189,7 @@ fn Story.make(edit self, move: Move) {
     :restart(buoy, ago) => @restart(buoy, ago)
     :strike_restart(buoy, pick) => @strike_restart(buoy, pick)
     :want_on_both(setting, level, seen_on_faroe) => @want_on_both(setting, level, seen_on_faroe)
+    :set_default(setting, level) => @set_default(setting, level)
     :open_list(buoy) => @open_list(buoy)
     :tick(pick, ago) => @tick(pick, ago)
     :retire_or_restore_faroe => @retire_or_restore_faroe()
@@ -312,6 +315,20 @@ fn Story.want_on_both(edit self, setting: Which, level: Level, seen_on_faroe: Le
   }
 }
 
+fn Story.set_default(edit self, setting: Which, level: Level?) {
+  if level == @defaults[setting] { return }
+  was = copy catalog.list(ann(), @db)[setting].details
+  edited = Edit.of(was, SettingDetails { ..was, factory_default: @typed(setting, level) })
+  setting_id = copy @setting_ids[setting]
+  is_saved = change(edit @db, @second, :engineer, (edit db, edit tx) => {
+    _ = catalog.change(ann(), edit db, edit tx, setting_id, edited)
+  })
+
+  expect is_saved
+  @number += 1
+  @defaults[setting] = level
+}
+
 fn Story.open_list(edit self, buoy: Which) {
   number = contact.latest(ann(), @db, @buoy_ids[buoy])
   @lists.push(OpenList { buoy, number, outcomes: [0, 1].map(it => @outcome(buoy, it)) })
@@ -364,6 +381,8 @@ fn Story.check_table(self, buoy: Which) {
     expect shown.newest_restart?.at == outcome.restart.map(it => start + 1s * it.0)
     expect shown.newest_restart?.gone_back
       == (outcome.restart?.1).map(it => Text(settings[it].name))
+    expect level_of(setting, shown.setting.factory_default.map(it => Text(it)))
+      == @defaults[setting]
     expect level_of(setting, shown.wanted?.value) == outcome.wanted
     expect level_of(setting, shown.sent?.value) == outcome.sent
     expect level_of(setting, shown.reported?.value) == outcome.reported
@@ -546,6 +565,20 @@ test "so it does when a buoy keeps restarting, and so does every list on the way
   for (incident, is_later) in incidents {
     if is_later { moves.push(:wait_ten_minutes) }
     moves.extend([on_one_buoy(incident), :open_list(1)])
+  }
+
+  play_story(moves)
+}
+
+// That buoy has had every value before, so a default makes no difference to it. This one hasn't.
+test "so it does when the factory defaults keep changing, and so does every list on the way" (
+  steps: [(Incident, Which, Level?); 8],
+) {
+  set_time_limit(3m)
+  var moves: List<Move> = [:want(1, :both(0, 0)), :report_now(1, :both(0, 0))]
+  for (incident, setting, level) in steps {
+    moves.extend([:wait_ten_minutes, on_one_buoy(incident), :open_list(1)])
+    moves.extend([:set_default(setting, level), :open_list(1)])
   }
 
   play_story(moves)
