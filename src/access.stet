@@ -55,6 +55,11 @@ pub fn State.setting(self, _reader: User, id: Str) -> Setting {
   @settings.get(id) else fail calls.not_found("There's no such setting. It may have been deleted.")
 }
 
+// A setting that's still to be added has none.
+pub fn State.default_changes(self, id: Str) -> List<DefaultChange> {
+  @settings.get(id)?.defaults else []
+}
+
 pub fn State.put_setting(edit self, id: Str, take setting: Setting) {
   if @settings.find(it => it.name, unicode.name_key(setting.name)) is some((other, _))
       and other != id {
@@ -212,7 +217,9 @@ pub spec fn State.follows(self, earlier: State) -> Bool {
       if earlier.log.row(key) is some(entry) {
         @log.row(key) == entry
           and if earlier.settings.row(key.1) is some(was) {
-            @settings.row(key.1) is some(now) and now.kind.means_the_same_as(was.kind)
+            @settings.row(key.1) is some(now)
+              and now.kind.means_the_same_as(was.kind)
+              and now.had_the_same_defaults_as(was, earlier.last_number)
           }
       } else {
         @log.row(key) is none or key.2 > earlier.last_number
@@ -222,6 +229,12 @@ pub spec fn State.follows(self, earlier: State) -> Bool {
       @restart_log.row(key) == earlier.restart_log.row(key)
         or (earlier.restart_log.row(key) is none and key.1 > earlier.last_number)
     }
+}
+
+spec fn Setting.had_the_same_defaults_as(self, other: Setting, until: EntryNumber) -> Bool {
+  every number: EntryNumber {
+    if number <= until { @factory_default(number) == other.factory_default(number) }
+  }
 }
 
 // So does any number of changes.

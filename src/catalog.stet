@@ -2,7 +2,7 @@
 import calls { Edit, Seen }
 import unicode
 import server/backend { Tx, User }
-import ./state { Code, DefaultChange, Name, Note, Setting, State }
+import ./state { Code, DefaultChange, EntryKey, Name, Note, Setting, State }
 import ./trail
 import ./trail { EntryNumber }
 import ./values
@@ -64,9 +64,11 @@ pub fn last_default_change(user: User, db: State) -> EntryNumber {
 }
 
 export mutation add(edit db: State, edit tx: Tx, details: SettingDetails) -> Text {
+  claim has_the_same_log(db, old db)
+
   state.permit(tx, :plan)
   id = tx.new_id()
-  _ = save(edit db, id, details, [])
+  _ = save(edit db, id, details)
   id
 }
 
@@ -77,15 +79,26 @@ export mutation change(
   id: Text,
   details: Edit<SettingDetails>,
 ) -> SettingDetails {
+  claim has_the_same_log(db, old db)
+
   state.permit(tx, :plan)
-  was = db.setting(user, id)
-  setting = save(edit db, id, details.over(details_of(was)), was.defaults)
+  setting = save(edit db, id, details.over(details_of(db.setting(user, id))))
   check_wanted_values_fit(user, db, id, setting.kind)
   details_of(setting)
 }
 
-fn save(edit db: State, id: Str, details: SettingDetails, defaults: [DefaultChange]) -> Setting {
-  var setting = setting_from(details, defaults)
+fn save(edit db: State, id: Str, details: SettingDetails) -> Setting {
+  // The default is read just as a reported value is.
+  claim if succeeds {
+    db.defined(id) is some(saved)
+      and if details.factory_default.is_blank() {
+        saved.factory_default() is none
+      } else {
+        saved.kind.read(details.factory_default) returns value and saved.factory_default() == value
+      }
+  }
+
+  var setting = setting_from(details, db.default_changes(id))
   value = read_optional(setting.kind, details.factory_default, "factory_default")
   if value != setting.factory_default() {
     setting.defaults.push(DefaultChange { number: db.new_number(), value })
@@ -178,4 +191,13 @@ fn read_choices(typed: Str) -> List<Value> {
   }
 
   choices
+}
+
+// ## Words for claims
+
+// So a factory default is never logged as wanted, sent or reported.
+spec fn has_the_same_log(after: State, before: State) -> Bool {
+  every key: EntryKey {
+    after.logged(key.0, key.1, key.2) == before.logged(key.0, key.1, key.2)
+  }
 }

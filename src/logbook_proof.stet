@@ -35,7 +35,8 @@ pub proof fn past_restarts_never_change(
   )
 }
 
-// The buoy has the same entries up to that number, and their settings mean the same.
+// The buoy has the same entries up to that number, and their settings meant the same and had the
+// same defaults.
 spec fn agree_up_to(number: EntryNumber, one: State, another: State, buoy_id: Text) -> Bool {
   every id: Text {
     every at: EntryNumber {
@@ -45,6 +46,7 @@ spec fn agree_up_to(number: EntryNumber, one: State, another: State, buoy_id: Te
             one.defined(id) is some(a)
               and another.defined(id) is some(b)
               and b.kind.means_the_same_as(a.kind)
+              and b.factory_default(number) == a.factory_default(number)
           }
       }
     }
@@ -87,6 +89,8 @@ proof fn a_return_is_in_both(
   prove other_setting.kind.means_the_same_as(setting.kind)
   prove spelling.unified(other_setting.kind, another) == spelling.unified(setting.kind, another)
   spelling.order_is_ignored(setting.kind, one, another)
+  spelling.a_default_ignores_order(setting.kind, one, another, setting.factory_default(number))
+  prove default_in(other_chapter.entries, other_setting, number) == factory_default
   reversion.order_is_ignored(chapter.entries, other_chapter.entries, factory_default, shown)
   prove other_chapter.has_return(found)
 }

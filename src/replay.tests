@@ -61,7 +61,11 @@ pub fn Outcome.todo(self) -> Todo {
 type Turn = report | send | restart
 
 // `logs` and `defaults` have one item for each setting.
-pub fn replay_buoy(logs: [List<Happening>], defaults: [Level?], restarts: [Restart]) -> List<Outcome> {
+pub fn replay_buoy(
+  logs: [List<Happening>],
+  defaults: [Level?],
+  restarts: [Restart],
+) -> List<Outcome> {
   var outcomes = List.filled_by(logs.size, it => replay(logs[it], factory_default: defaults[it]))
 
   // Each event has the settings that it covers.

@@ -425,6 +425,36 @@ pub proof fn an_unasked_return_is_found(
   an_answered_send_hides_no_return(entries, factory_default, one, another, last, first.value)
 }
 
+// Nor does a fall to the factory default go unnoticed, even if the log has never had that value
+// before. It's enough that the buoy once reported another, and hadn't been sent the default by
+// then.
+pub proof fn a_fall_to_the_default_is_found(
+  entries: [Entry],
+  value: Value,
+  other: Entry,
+  fallen: Entry,
+) {
+  require has_distinct_numbers(entries)
+  require entries.has(fallen) and fallen.act == :report(value) and stands(fallen, entries)
+  require entries.has(other) and is_report(other, entries) and other.act != fallen.act
+  require is_later(fallen, other)
+  require every send in entries {
+    if send.act == :send(value) and stands(send, entries) { minute_of(send) > minute_of(fallen) }
+  }
+
+  claim all(entries, value).any(found => found.report.value == value)
+
+  differing =
+    entries.filter(it => is_report(it, entries) and it.act != fallen.act and is_later(fallen, it))
+  prove differing.has(other)
+  previous = differing.max_by(it => (place_of(it), it.number)) else return
+  following = entries.filter(it => is_report(it, entries) and is_later(it, previous))
+  prove following.has(fallen)
+  report = following.min_by(it => (place_of(it), it.number)) else return
+  prove report.act == fallen.act and is_next_report(previous, report, entries)
+  prove is_return(previous, report, entries, value)
+}
+
 // The usual case: 30 was sent and reported, then 10 was, and the buoy is back at 30. Whatever else
 // the log holds, a send that the buoy has already answered never hides that.
 pub proof fn an_answered_send_hides_no_return(

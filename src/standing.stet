@@ -99,8 +99,8 @@ fn wish_in(db: State, last_want: Entry?) -> Wish? {
   }
 }
 
-// Its status, its returns and its wanted value are those of this trail, after these restarts, and
-// with the factory default as it was at that number.
+// Its status, its returns and its three values are those of this trail, after these restarts. Only
+// the returns use the factory default, as that was at this number.
 pub spec fn Standing.is_of(
   self,
   setting_id: Text,
@@ -115,6 +115,8 @@ pub spec fn Standing.is_of(
     and @status == status.status_of(unified, restarts)
     and @reversion == reversions.last_where(it => it.is_current)
     and @warning == reversion.warning_about(reversions)
+    and @sent == trail.latest(trail.sends(unified))
+    and @reported == trail.latest(trail.reports(unified))
     and @wanted?.value == trail.wanted(entries)
     and if @wanted is some(wish) { trail.last_want(entries)?.number == wish.number }
 }
@@ -124,6 +126,8 @@ spec fn Standing.is_from(self, chapter: Chapter, restarts: Restarts) -> Bool {
     and @status == status.status_of(chapter.entries, restarts)
     and @reversion == chapter.reversions.last_where(it => it.is_current)
     and @warning == reversion.warning_about(chapter.reversions)
+    and @sent == trail.latest(trail.sends(chapter.entries))
+    and @reported == trail.latest(trail.reports(chapter.entries))
     and @wanted?.value == (if chapter.last_want?.act is some(:want(value)) { value } else { none })
     and if @wanted is some(wish) { chapter.last_want?.number == wish.number }
 }
