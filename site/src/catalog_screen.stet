@@ -15,7 +15,7 @@ data CatalogRow {
   code: Text,
   allowed: Text,
   unit: Text,
-  factory_default: Text,
+  factory_default: Text?,
 }
 
 CatalogRow is fields.Fields
@@ -29,7 +29,7 @@ fn row_for(listed: ListedSetting) -> CatalogRow {
     code: info.code,
     allowed: info.allowed,
     unit: info.unit,
-    factory_default: words.factory_default(info) else "—",
+    factory_default: words.factory_default(info),
   }
 }
 
@@ -67,6 +67,11 @@ view CatalogScreen() at "/settings" in Shell {
           <a href="/settings/{row.id}"><strong>{row.name}</strong></a><small>{row.about}</small>
         </div>
         "code" => <code>{row.code}</code>
+        "factory_default" => if row.factory_default is some(shown) {
+          <div class="two-lines"><span class="value">{shown}</span></div>
+        } else {
+          <span class="muted">"—"</span>
+        }
         "actions" => if @me.jobs.has(:plan) {
           <button class="ghost small" aria-label="Edit {row.name}" on.click={@editing = row.id}>
             "Edit"

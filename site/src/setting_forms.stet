@@ -93,6 +93,6 @@ view SettingFields(edit setting: Draft<SettingDetails>) {
   <Field
     label="Factory default"
     value={edit @setting.factory_default}
-    placeholder="Optional. What a buoy falls to when it restarts."
+    placeholder="Optional. Its value after a restart."
   />
 }
