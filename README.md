@@ -2,11 +2,13 @@
 
 A settings log for ocean buoys. It keeps three things apart: what engineers **want**, what operators **sent**, and what each buoy last **reported**.
 
-- **Engineers** define the settings, and say which values they want, on one buoy or on many at once.
+- **Engineers** define the settings and their factory defaults, and say which values they want, on one buoy or on many at once.
 - **Operators** get a short list for each contact, which they can copy or print. They tick off what they sent, type or paste what came back, and record any restart that they know of. A list is dated, its values never change, and it can be opened again by the number that's printed on it, so a send from an old one is logged as what was really sent.
 - **Everyone** sees what each buoy needs, which buoys have gone back to an older value and not been looked into, and a log in which nothing is ever erased.
 
 A restart can put every setting back, so no report from before one confirms a setting. That's "Unknown since restart", and is on the list to send, until it's sent or reported again. A return to an older value counts as a suspected restart, unless one already lies between its two reports. **A restart goes unnoticed if nobody records it and no return shows it.** So does a second restart whose only return is taken for the first.
+
+A setting's factory default counts as an older value on every buoy, even for reports from before it was entered. So a fall to it is a return, unless it's the buoy's first report of that setting or a send explains it. **There's one default for the whole fleet, so buoys with different firmware can't have different defaults.** Changing or clearing it takes away the returns that only it showed. Lists that were already made keep their lines.
 
 A buoy may act on a command late, so a send can explain a return to an older value until the buoy has made two reports of that setting since, 24 hours or more apart. One report isn't enough, however late. A restart to the sent value before then gets no warning.
 
@@ -30,6 +32,7 @@ Open http://127.0.0.1:8081 and sign in. The server starts without those two sett
 - A newly wanted value is within its setting's limits.
 - A send that names the wanted entry that it was copied from has that entry's value.
 - A setting that's in a log isn't deleted, and keeps its kind and its unit.
+- A change of factory default takes a new number, and leaves the setting's earlier ones as they were.
 
 **Statuses,** for any log of one setting on one buoy, and any restarts (src/trail.stet, src/status.stet):
 - What is wanted is what an engineer said last. No send, report or striking out changes it.
@@ -40,9 +43,10 @@ Open http://127.0.0.1:8081 and sign in. The server starts without those two sett
 - A typed time is refused just when its minute hasn't begun, or began over 30 days ago and isn't the very time that the operator agreed to. No report, send, tick or restart is saved with such an old time. The form's question and its count of days are only tested.
 - A report is put at a typed minute's start, and a send at its end, or now if that's sooner (src/timing.stet). That each mutation uses the right one of those, and saves that the time was typed, is only tested.
 
-**Returns to an older value,** for any such log (src/reversion.stet, src/timeline.stet):
+**Returns to an older value,** for any such log and any factory default (src/reversion.stet, src/timeline.stet):
 - A return is found just when the buoy has gone back to an older value that no send explains, in the words of NOTES.md.
 - In particular, a send that the buoy had already answered, or had ignored in two reports a day apart, never hides a return, and obeying a send that was made a minute or more after its last different report is never one.
+- A buoy that reports the factory default after any other value has a return, if it hadn't been sent the default by that minute. It needn't ever have had that value before.
 - A setting has a warning just when one of its returns hasn't been marked as looked into. The warning counts each of those once, and has the two reports of the newest. No send or report from a later minute ends it.
 - A return only counts as looked into if a mark names its own report. A marking that's accepted marks each return in the warnings that the page sent with it, and logs nothing else. That it's accepted, and that the page draws the warnings that it sends, are only tested.
 
@@ -53,18 +57,19 @@ Open http://127.0.0.1:8081 and sign in. The server starts without those two sett
 
 **Contact lists** (src/contact.stet, src/contact_proof.stet):
 - A list opens at any number that the log has reached. It has one line for each setting that was wanted and not confirmed at that number, and no others.
-- Whatever is changed or recorded later, it has the same settings and values. That includes any restart that's recorded, suspected or struck out. Its date, the order of its lines, the notice of a newer list, and opening one by a typed number are only tested.
+- Whatever is changed or recorded later, it has the same settings and values. That includes any restart that's recorded, suspected or struck out, and any change of factory default. Which default was in force at a number, which number is the current one, a list's date, the order of its lines, the notice of a newer list, and opening one by a typed number are only tested.
 - A line says "Don't send" just when its value is no longer wanted, and otherwise follows the setting's status now.
 - A line's tick names the entry that has the line's value. If the ticks are accepted, however much later, each is logged as a send of that value, and nothing else is logged. That they're accepted, and that the page draws that value and sends the ticks of the lines that were ticked, are only tested.
 
-**Values** (src/numbers.stet, src/values.stet, src/spelling.stet):
+**Values** (src/numbers.stet, src/values.stet, src/spelling.stet, src/catalog.stet):
 - A number is saved without rounding. Two numbers match just when they're equal, and one is within its limits just when it is by exact arithmetic, at any length.
 - In a buoy's log of one setting, two choices match just when they differ in nothing but case, and two texts just when they're the same. Spaces around a typed value are dropped.
 - An engineer's value that can be read is accepted just when the setting allows it. Which texts can be read, such as those of up to 200 characters, is only tested.
-- Those are about reading and comparing a value. That a form's values are each read that way, and logged under the right buoy and setting, is only tested.
+- A factory default is saved as a reported value would be read, and matches a logged value by the same rules. Adding or editing a setting logs nothing for any setting.
+- Those are about reading and comparing a value. That the other forms' values are each read that way, and logged under the right buoy and setting, is only tested.
 
 **Screens** (src/standing.stet, src/alerts.stet, src/fleet.stet):
-- A buoy's table has every setting, with the status, the wanted value and the return that follow from its own log and the buoy's restarts. The buoy has each setting's warning, and no others.
+- A buoy's table has every setting, with the status and the return that follow from its own log, its factory default and the buoy's restarts. The values wanted, last sent and last reported come from its log alone, so a default is never taken for one. The buoy has each setting's warning, and no others.
 - A buoy's counts of settings to send and to ask about follow from those statuses. The rest of the fleet's screen, and a setting's screen, are only tested.
 
 Some of these rest on each entry's being saved under its own number, and a setting that exists. Every mutation is proved to keep that, and a new release checks it before it starts.
@@ -76,13 +81,13 @@ These aren't proved, but a change that broke one would save nothing:
 - Nothing happened later than it was recorded. No two buoys or settings share a name. Only an admin sets someone else's name.
 
 ## What's only tested
-Everything else, by `stet test --scripts`. That includes who can read what, that valid changes are accepted, that an engineer is told before overwriting another's change, the last values sent and reported, the log's screen, and all that the page draws.
+Everything else, by `stet test --scripts`. That includes who can read what, that valid changes are accepted, that an engineer is told before overwriting another's change, which send is shown as the last and which report, the log's screen, and all that the page draws.
 - Scenes run the real page and server through old screens, lost replies and crashes. src/model.tests compares the running server with a plain model of one setting.
-- src/stories.tests plays thousands of generated stories on two buoys with two settings, with earlier times, ties, strikes, returns, restarts, waits of days and old lists. It compares the queries' results with the model in src/replay.tests. That model can't mix typed and exact times in one minute, so other stories do, and check that a typed time means the same however soon it's entered. src/restart.tests has such minutes for restarts.
-- src/races.tests makes four clashing calls in all 24 orders, and also lets them race. The simulated races only sample the ways that the server's tasks can interleave, so stet lists them as partly tested.
+- src/stories.tests plays thousands of generated stories on two buoys with two settings, with earlier times, ties, strikes, returns, restarts, changes of default, waits of days and old lists. It compares the queries' results with the model in src/replay.tests. That model can't mix typed and exact times in one minute, so other stories do, and check that a typed time means the same however soon it's entered. src/restart.tests has such minutes for restarts.
+- src/races.tests makes four clashing calls in all 24 orders, and also lets them race. In src/catalog.tests, two changes of default race with a report. The simulated races only sample the ways that the server's tasks can interleave, so stet lists them as partly tested.
 - slow/plant_mistakes.py plants mistakes one at a time, and fails if one gets through. It takes some minutes, so run it by hand.
 
-Each screen works from the log itself, so the fleet's screen slows as that grows. With the 60 buoys and 108,000 entries of test/large_fleet.py, its query has taken from 15 to 55 ms. A setting's screen takes about as long, since a return in any other setting can change its statuses. That script also checks that a buoy with 1,000 sends and reports, in several patterns, isn't much slower to show than a quiet one, marks some 6,000 returns at once, and adds 1,000 restarts. Opening all of such a log at once can take half a second.
+Each screen works from the log itself, so the fleet's screen slows as that grows. With the 60 buoys and 108,000 entries of test/large_fleet.py, its query has taken from 15 to 55 ms. A setting's screen takes about as long, since a return in any other setting can change its statuses. That script also changes a default 200 times, checks that a buoy with 1,000 sends and reports, in several patterns, isn't much slower to show than a quiet one, marks some 6,000 returns at once, and adds 1,000 restarts. Opening all of such a log at once can take half a second.
 
 ## Reading the code
 Start at src/trail.stet, which is the log, and then read status.stet, reversion.stet and restart.stet, which end with their rules in the log's own terms. logbook.stet puts them together for one buoy. timeline.stet is how reversion.stet finds a report's send quickly. src/state.stet has the tables and their rules, and src/access.stet says who may do what. The fleet's tables are private to those two files. The rest of src/ exports what the screens in site/src/ call.

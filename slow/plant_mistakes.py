@@ -44,6 +44,12 @@ MISTAKES = [
     ("a rollout ignores the limits", "src/rollout.stet", "kind.read_wanted(value)", "kind.read(value)", "prove"),
     ("minute: a typed report loses to an exact one", "src/trail.stet",
      "(it.place, it.number)", "(it.at, it.number)", "prove"),
+    ("defaults: one isn't an older value", "src/reversion.stet",
+     "  value == factory_default\n    or line", "  line", "prove"),
+    ("defaults: a list follows later ones", "src/logbook.stet",
+     "setting.factory_default(number))\n}\n\n// The claims", "setting.factory_default())\n}\n\n// The claims", "prove"),
+    ("defaults: one is read as any text", "src/catalog.stet",
+     "read_optional(setting.kind,", "read_optional(:text,", "prove"),
 
     # That the generated stories have to find.
     ("stories: a struck-out report counts", "src/trail.stet",
@@ -67,6 +73,12 @@ MISTAKES = [
      "send.at >= it.report.at", "send.at >= it.previous.at", "test --thorough src/stories.tests"),
     ("restarts: the oldest suspicion is given", "src/restart.stet",
      "if @suspected.last() is", "if @suspected.first() is", "test --thorough src/stories.tests"),
+    ("defaults: a list leaves out the one at its own number", "src/state.stet",
+     "it.number <= last)", "it.number < last)", "test --thorough src/stories.tests"),
+    ("defaults: the log uses the first", "src/history.stet",
+     "settings[id], none)", "settings[id], settings[id].defaults.first()?.number)", "test --thorough src/stories.tests"),
+    ("defaults: only the first change makes a newer list", "src/catalog.stet",
+     "setting.defaults.last()", "setting.defaults.first()", "test --thorough src/stories.tests"),
 
     # That the rest of the tests have to find.
     ("a rollout overwrites another's change", "src/rollout.stet",
@@ -102,6 +114,8 @@ MISTAKES = [
      "Server.contact.list(buoy_id, number)", "Server.contact.list(buoy_id, 0)", "test src/contact.tests"),
     ("restarts: a list is dated by when its last entry happened", "src/contact.stet",
      "last_entry()?.recorded_at", "last_entry()?.happened_at", "test src/contact.tests"),
+    ("defaults: one has to be within the limits", "src/catalog.stet",
+     "kind.read(typed) catch", "kind.read_wanted(typed) catch", "test src/catalog.tests"),
     ("a strike stops after its first setting", "src/records.stet",
      "setting_id, :strike(number))", "setting_id, :strike(number))\n    if setting_ids.size > 1 { return }", "test src/history.tests"),
     ("paste: a new message empties what was typed by hand", "site/src/record_forms.stet",

@@ -79,6 +79,24 @@ pub fn default_in(entries: [Entry], setting: Setting, number: EntryNumber?) -> V
   spelling.as_in(setting.kind, entries, setting.factory_default(number))
 }
 
+// The claims about returns use `default_in` too, so this says what it gives.
+pub proof fn the_settings_own_default_is_compared(
+  setting: Setting,
+  logged: [Entry],
+  number: EntryNumber?,
+) {
+  spec entries = spelling.unified(setting.kind, logged)
+  claim every i in 0..logged.size {
+    if logged[i].act.value() is some(value) {
+      (entries[i].act.value() == default_in(entries, setting, number))
+        == (setting.factory_default(number) is some(given)
+          and spelling.is_match(setting.kind, value, given))
+    }
+  }
+
+  spelling.a_default_is_compared_alike(setting.kind, logged, setting.factory_default(number))
+}
+
 fn returns_in(chapters: [Chapter]) -> List<Return> {
   claim every it: Return {
     result.has(it) == any chapter in chapters { chapter.has_return(it) }

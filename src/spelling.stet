@@ -168,7 +168,7 @@ pub proof fn a_default_ignores_order(
   a_default_is_compared_alike(kind, one, factory_default)
 }
 
-spec fn is_match(kind: Kind, one: Value, another: Value) -> Bool {
+pub spec fn is_match(kind: Kind, one: Value, another: Value) -> Bool {
   if kind is :choice(_) { unicode.equals_no_case(one, another) } else { one == another }
 }
 

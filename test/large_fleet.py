@@ -1,8 +1,9 @@
 #!/usr/bin/env python3
 # Fills the built server with years of a large fleet's log, and checks what it then says.
-# The last buoy goes back to an older value, and all the others end up confirmed. Then it checks
-# that a log full of sends isn't much slower to read than a quiet one, and that thousands of
-# returns can be marked at once, and weighed against as many restarts as there were contacts.
+# The last buoy goes back to an older value, and all the others end up confirmed. A factory default
+# then shows a return on every buoy. It also checks that a log full of sends isn't much slower to
+# read than a quiet one, and that thousands of returns can be marked at once, and weighed against as
+# many restarts as there were contacts.
 import json, os, subprocess, time, timeit, urllib.error, urllib.request, uuid
 from concurrent.futures import ThreadPoolExecutor
 
@@ -68,7 +69,34 @@ def check_large_fleet():
     assert len(timed("history/of_buoy", buoy_id=buoys[-1], count=1000)["events"]) == SETTINGS + REPORTS + 1
     rows = timed("rollout/of_setting", setting_id=settings[-1])["rows"]
     assert [row["standing"]["status"] for row in rows] == ["confirmed"] * (BUOYS - 1) + ["unknown_since_restart"]
+    check_defaults(settings, buoys)
     return settings
+
+
+def set_default(setting, value):
+    was = next(it["details"] for it in call("catalog/list") if it["info"]["id"] == setting)
+    call("catalog/change", id=setting, details={"was": was, "now": was | {"factory_default": value}})
+
+
+def count_lines(buoy, number):
+    return len(timed("contact/list", buoy_id=buoy, number=number)["lines"])
+
+
+# Every buoy went from 30 to 10 with no send, which is a return once 10 is the default.
+def check_defaults(settings, buoys):
+    report(buoys[0], settings[:1], "45")
+    printed = call("contact/latest", buoy_id=buoys[0])
+    for value in ["45", "60"] * 100 + ["45"]:
+        set_default(settings[0], value)
+    for setting in settings[1:]:
+        set_default(setting, "10")
+
+    fleet = timed("fleet/overview")["active"]
+    assert [len(buoy["alerts"]) for buoy in fleet] == [SETTINGS] + [SETTINGS - 1] * (BUOYS - 2) + [SETTINGS]
+    assert count_lines(buoys[0], printed) == 1 and count_lines(buoys[0], fleet[0]["list_number"]) == SETTINGS
+    assert timed("rollout/of_setting", setting_id=settings[0])["setting"]["factory_default"] == "45"
+    for setting in settings:
+        set_default(setting, "")
 
 
 def best_time(name, **arguments):
