@@ -65,7 +65,7 @@ Open http://127.0.0.1:8081 and sign in. The server starts without those two sett
 - A number is saved without rounding. Two numbers match just when they're equal, and one is within its limits just when it is by exact arithmetic, at any length.
 - In a buoy's log of one setting, two choices match just when they differ in nothing but case, and two texts just when they're the same. Spaces around a typed value are dropped.
 - An engineer's value that can be read is accepted just when the setting allows it. Which texts can be read, such as those of up to 200 characters, is only tested.
-- A factory default is saved as a reported value would be read, and matches a logged value by the same rules. Adding or editing a setting logs nothing for any setting.
+- A factory default is saved as a reported value would be read, and matches a logged value by the same rules. Saving one never logs it as wanted, sent or reported.
 - Those are about reading and comparing a value. That the other forms' values are each read that way, and logged under the right buoy and setting, is only tested.
 
 **Screens** (src/standing.stet, src/alerts.stet, src/fleet.stet):
