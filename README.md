@@ -24,15 +24,20 @@ It needs Stet, and Node 22.15 or later.
 Open http://127.0.0.1:8081 and sign in. The server starts without those two settings, but then nobody can sign in, since people only join by invitation. Invite them under People. Until mail is set up, the server prints each invitation. An admin can do every job, and can demote or disable another admin.
 
 ## What's proved
-`stet prove` shows the following. It takes the store's word for what it saves and finds, and says nothing of a call that panics. The proofs stop at what the server's functions return, so signing in, the network and all that the page draws are only tested.
+`stet prove` shows the following. It takes the store's word for what it saves and finds, and says nothing of a call that panics. These gaps apply throughout:
+- **Getting a form into the log is only tested,** except where a rule below says more. That's whether a valid form is accepted, and whether each value, time or strike is logged as it was entered, under the right buoy and setting. Nothing checks that a setting still has the unit and kind that the form showed (see REVIEWS.md).
+- **A setting's details are only tested:** that its limits and choices are saved as they were typed, and that a screen or a list gets its right name, unit, name on the buoy and factory default.
+- **Signing in, the network and all that the page draws or copies are only tested.**
+
+Each change to the log or to a factory default takes the next *number*, in one count for the whole fleet. A contact list is a buoy as it stood at one number.
 
 **No mutation can break these,** and the server also checks them at every save (src/state.stet):
 - Only an engineer or an admin adds to what is wanted, or changes a buoy or a setting. Only an operator or an admin records a send, a report or a restart, or strikes one out.
-- No entry in the log is changed or removed, and each new one has its real author and time.
+- No entry in the log is changed or removed, and each new one says truly who recorded it and when.
 - A newly wanted value is within its setting's limits.
-- A send that names the wanted entry that it was copied from has that entry's value.
+- A send that's logged as a copy of a wanted value has that value.
 - A setting that's in a log isn't deleted, and keeps its kind and its unit.
-- A change of factory default takes a new number, and leaves the setting's earlier ones as they were.
+- A change of factory default takes a new number, and the setting's earlier defaults are kept.
 
 **Statuses,** for any log of one setting on one buoy, and any restarts (src/trail.stet, src/status.stet):
 - What is wanted is what an engineer said last. No send, report or striking out changes it.
@@ -40,39 +45,41 @@ Open http://127.0.0.1:8081 and sign in. The server starts without those two sett
 - Of the reports in one minute, the latest is the one that was recorded last, whether its time was typed or exact.
 - If it's wanted and isn't confirmed, it's to be sent, unless the wanted value was the last thing sent and no report or restart has come since. Then it's to be asked about.
 - A wanted setting that has been sent or reported is unknown just when neither its latest report nor its last send is since every restart.
-- A typed time is refused just when its minute hasn't begun, or began over 30 days ago and isn't the very time that the operator agreed to. No report, send, tick or restart is saved with such an old time. The form's question and its count of days are only tested.
-- A report is put at a typed minute's start, and a send at its end, or now if that's sooner (src/timing.stet). That each mutation uses the right one of those, and saves that the time was typed, is only tested.
+- A typed time is refused just when it's in the future, or is over 30 days ago and the operator hasn't agreed to that very time. No report, send or restart is saved with an old time that wasn't agreed to. The form's question and its count of days are only tested.
+- A typed time means the start of that minute for a report. For a send it means the end, or now if that's sooner (src/timing.stet). That each form uses the right one is only tested.
 
 **Returns to an older value,** for any such log and any factory default (src/reversion.stet, src/timeline.stet):
 - A return is found just when the buoy has gone back to an older value that no send explains, in the words of NOTES.md.
-- In particular, a send that the buoy had already answered, or had ignored in two reports a day apart, never hides a return, and obeying a send that was made a minute or more after its last different report is never one.
-- A buoy that reports the factory default after any other value has a return, if it hadn't been sent the default by that minute. It needn't ever have had that value before.
+- A send never hides a return if the buoy had already answered it, or had ignored it in two reports a day apart.
+- Obeying a send is never a return, if the send came a minute or more after the buoy's last different report.
+- A buoy that reports another value and then the factory default has a return, if it hadn't been sent the default by that minute. It needn't ever have had the default before.
 - A setting has a warning just when one of its returns hasn't been marked as looked into. The warning counts each of those once, and has the two reports of the newest. No send or report from a later minute ends it.
-- A return only counts as looked into if a mark names its own report. A marking that's accepted marks each return in the warnings that the page sent with it, and logs nothing else. That it's accepted, and that the page draws the warnings that it sends, are only tested.
+- A return only counts as looked into if a mark names its own report. Marking covers each return in the warnings that the page sent, and logs nothing else. That those are the warnings on the screen is only tested.
 
 **Restarts,** for any log of one buoy (src/restart.stet, src/logbook.stet):
 - A recorded restart counts just when it hasn't been struck out. A return in any setting adds a suspected one just when no recorded restart, and no suspected one from an older return, lies between its two reports.
-- Even a return that adds none leaves no setting confirmed by a report from an earlier minute than both of its own.
-- Which restart an explanation gives, that a restart is saved with the time that was entered, and that a strike names the right one, are only tested.
+- If one setting was reported as 10 at 11:00 and is back at 30 in its next report, no setting is confirmed by a report from before 11:00. That holds for any return, even one that adds no restart.
+- Which restart an explanation names is only tested.
 
 **Contact lists** (src/contact.stet, src/contact_proof.stet):
 - A list opens at any number that the log has reached. It has one line for each setting that was wanted and not confirmed at that number, and no others.
-- Whatever is changed or recorded later, it has the same settings and values. That includes any restart that's recorded, suspected or struck out, and any change of factory default. Which default was in force at a number, which number is the current one, a list's date, the order of its lines, the notice of a newer list, and opening one by a typed number are only tested.
+- Whatever is changed or recorded later, it has the same settings and values. That includes any restart that's recorded, suspected or struck out, and any change of factory default.
 - A line says "Don't send" just when its value is no longer wanted, and otherwise follows the setting's status now.
-- A line's tick names the entry that has the line's value. If the ticks are accepted, however much later, each is logged as a send of that value, and nothing else is logged. That they're accepted, and that the page draws that value and sends the ticks of the lines that were ticked, are only tested.
+- However much later ticks are recorded, each is logged as a send of its line's value, and nothing else is logged. That the page sends just the lines that were ticked is only tested.
+- Also only tested: which default was in force at a number, which list is the current one, a list's date, the order of its lines, the notice of a newer list, and opening one by a typed number.
 
 **Values** (src/numbers.stet, src/values.stet, src/spelling.stet, src/catalog.stet):
 - A number is saved without rounding. Two numbers match just when they're equal, and one is within its limits just when it is by exact arithmetic, at any length.
 - In a buoy's log of one setting, two choices match just when they differ in nothing but case, and two texts just when they're the same. Spaces around a typed value are dropped.
 - An engineer's value that can be read is accepted just when the setting allows it. Which texts can be read, such as those of up to 200 characters, is only tested.
 - A factory default is saved as a reported value would be read, and matches a logged value by the same rules. Saving one never logs it as wanted, sent or reported.
-- Those are about reading and comparing a value. That the other forms' values are each read that way, and logged under the right buoy and setting, is only tested.
+- That each form for a wanted, sent or reported value reads it by these rules is only tested.
 
 **Screens** (src/standing.stet, src/alerts.stet, src/fleet.stet):
 - A buoy's table has every setting, with the status and the return that follow from its own log, its factory default and the buoy's restarts. The values wanted, last sent and last reported come from its log alone, so a default is never taken for one. The buoy has each setting's warning, and no others.
-- A buoy's counts of settings to send and to ask about follow from those statuses. The rest of the fleet's screen, and a setting's screen, are only tested.
+- A buoy's counts of settings to send and to ask about follow from those statuses. The rest of the fleet's screen, including its warnings, and a setting's screen are only tested.
 
-Some of these rest on each entry's being saved under its own number, and a setting that exists. Every mutation is proved to keep that, and a new release checks it before it starts.
+Some of these assume that each entry is saved under its own number, for a setting that exists. Every mutation is proved to keep that true, and a new release checks it before it starts.
 
 ## What's checked at every save
 These aren't proved, but a change that broke one would save nothing:
