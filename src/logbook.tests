@@ -317,6 +317,71 @@ test "a default that has been corrected or cleared no longer counts" {
   })
 }
 
+test "a fall keeps its warning, its place in the log and its restart when the default is changed"
+    with test_tabs {
+  play(() => {
+    team = set_up_before_launch()
+    team.report("Rockall", "every=30")
+    fall = team.omar.send(Server.contact.latest(team.id("Rockall")))
+    wait(1h)
+    team.set_default("every", each("20", ""))
+    tab = open_rockall(team)
+    expect column(tab, 5) == ["Differs", "Unknown since restart", "Nothing wanted"]
+    expect tab.is_visible(interval_fell)
+      and tab.texts(css(".remark-gone_back .value")) == ["30 min"]
+    tab.click("Contact list")
+    expect column(tab, 2) == ["Interval", "Mode"] and column(tab, 3) == ["Send", "Send"]
+
+    ids = Set.of([team.id("every")])
+    team.omar.send(Server.records.strike(team.id("Rockall"), fall, ids, "A slip"))
+    expect warned_of(team).is_empty() and two_statuses(team) == [:confirmed, :confirmed]
+  })
+}
+
+fn mark_as_looked_into(team: Team) {
+  seen = Seen.of(team.erin.send(Server.alerts.of_buoy(team.id("Rockall"))))
+  team.erin.send(Server.alerts.review(team.id("Rockall"), seen, ""))
+}
+
+test "a fall that has been looked into keeps its restart when the default is changed" {
+  play(() => {
+    team = set_up_before_launch()
+    team.report("Rockall", "every=30")
+    mark_as_looked_into(team)
+    wait(1h)
+    team.set_default("every", each("20", ""))
+    expect warned_of(team).is_empty() and two_statuses(team) == [:differs, unknown]
+  })
+}
+
+test "an old default doesn't count for a report that's recorded later, whatever time it's given" {
+  play(() => {
+    team = set_up_before_launch()
+    wait(1h)
+    team.set_default("every", "20")
+    wait(1h)
+    team.report("Rockall", "every=30", on_march(1, "12:00"))
+    expect warned_of(team).is_empty() and two_statuses(team) == [:differs, :confirmed]
+  })
+}
+
+test "a default that was entered by mistake leaves its warning until that's marked" {
+  play(() => {
+    team = set_up_before_launch()
+    team.report("Rockall", "every=60")
+    wait(1h)
+    expect warned_of(team).is_empty()
+    for value in ["60", "30"] {
+      team.set_default("every", value)
+      expect warned_of(team) == ["Interval"] and two_statuses(team) == [:differs, unknown]
+      wait(5m)
+    }
+
+    mark_as_looked_into(team)
+    expect warned_of(team).is_empty() and two_statuses(team) == [:differs, unknown]
+  })
+}
+
 test "a default isn't taken for a value that was wanted, sent or reported" {
   play(() => {
     team = set_up_before_launch("10")
