@@ -196,7 +196,7 @@ fn read_choices(typed: Str) -> List<Value> {
 // ## Words for claims
 
 // So a factory default is never logged as wanted, sent or reported.
-spec fn has_the_same_log(after: State, before: State) -> Bool {
+pub spec fn has_the_same_log(after: State, before: State) -> Bool {
   every key: EntryKey {
     after.logged(key.0, key.1, key.2) == before.logged(key.0, key.1, key.2)
   }

@@ -3,7 +3,7 @@
 part logbook_proof
 
 import server/backend { User }
-import ./catalog { SettingInfo }
+import ./catalog { SettingInfo, has_the_same_log }
 import ./restart
 import ./restart { Restarts, Return }
 import ./reversion
@@ -122,6 +122,28 @@ pub fn Logbook.last_entry(self) -> Entry? {
   var lasts = @chapters.filter_map(chapter => chapter.entries.max_by(it => it.number))
   if @restart_trail.max_by(it => it.number) is some(last) { lasts.push(last) }
   lasts.max_by(it => it.number)
+}
+
+// ## The harm to avoid
+
+// A change of factory default leaves the log as it was. After any number of those, each return is
+// still there, and is only marked as looked into if it was before. So its warning stays too.
+pub proof fn no_change_of_default_undoes_a_return(
+  user: User,
+  before: State,
+  after: State,
+  buoy_id: Text,
+  was: Logbook,
+  now: Logbook,
+) {
+  require before.is_valid() and after.is_valid() and after.follows(before)
+  require has_the_same_log(after, before)
+  require was.is_of(user, before, buoy_id, none) and now.is_of(user, after, buoy_id, none)
+  claim every chapter in was.chapters {
+    every found in chapter.reversions {
+      any it in now.chapters { it.setting.id == chapter.setting.id and it.reversions.has(found) }
+    }
+  }
 }
 
 // ## Words for claims

@@ -319,14 +319,34 @@ fn Story.set_default(edit self, setting: Which, level: Level?) {
   if level == @defaults[setting] { return }
   was = copy catalog.list(ann(), @db)[setting].details
   edited = Edit.of(was, SettingDetails { ..was, factory_default: @typed(setting, level) })
-  setting_id = copy @setting_ids[setting]
+  (setting_id, signs) = (copy @setting_ids[setting], @signs_of_returns())
   is_saved = change(edit @db, @second, :engineer, (edit db, edit tx) => {
     _ = catalog.change(ann(), edit db, edit tx, setting_id, edited)
   })
 
-  expect is_saved
+  // Whatever the model says, a change of default takes nothing away.
+  signs_now = @signs_of_returns()
+  expect is_saved and signs.filter(it => not signs_now.has(it)) == []
   @number += 1
   @defaults[setting] = level
+}
+
+// Returns a line for each return that a warning counts, and for each that a log shows.
+fn Story.signs_of_returns(self) -> List<Text> {
+  var signs = List<Text>()
+  for buoy_id in @buoy_ids {
+    for alert in alerts.of_buoy(ann(), @db, buoy_id) {
+      for number in alert.warning.numbers { signs.push("{alert.setting} warns of {number}") }
+    }
+
+    for event in history.of_buoy(ann(), @db, buoy_id, none, 1000).events {
+      for item in event.items {
+        if item.remark == :gone_back { signs.push("{item.setting} went back in {event.number}") }
+      }
+    }
+  }
+
+  signs
 }
 
 fn Story.open_list(edit self, buoy: Which) {
