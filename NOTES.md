@@ -1,7 +1,8 @@
 # Notes
 
 ## Open questions
-- Should a return keep its warning if the factory default that showed it is then changed or cleared? The ticket's cases only change a default before the report. A change is taken as a correction, so the warning and its suspected restart go, unmarked, as they do after a strike. If new firmware really changes a default, falls to the old one stop showing too.
+- Should a late record of an old default be able to end a warning? A buoy reports 10 at 11:00 and its default, 30, at 12:00, and the default is then changed. If a report of 30 is then recorded for 11:30, that's the one that shows the fall. The old default doesn't count for it, so the warning and its suspected restart go.
+- Should a new default be able to move a suspected restart to an earlier time? If it shows a return between another return's two reports, the two are taken for one restart, at the earlier. Both keep their warnings, but a third setting that was reported between them is confirmed again.
 
 ## Rules that always hold
 Who may do what:
@@ -26,6 +27,7 @@ What the app promises:
 11. A list keeps its lines and values, whatever restart is recorded, suspected or struck out afterwards. That includes one that a change of factory default adds or takes away.
 12. A buoy that falls to a setting's factory default, with no send to explain it, is pointed out.
 13. A factory default is never taken for a value that was wanted, sent or reported.
+14. No change of factory default ends a warning or undoes a return.
 
 ## Other rules
 - All times are in UTC.
@@ -45,19 +47,19 @@ What the app promises:
 - Below a list, anyone can type a number to open that list for the same buoy. Any number from 0 to the fleet's latest is a list: the buoy's as it stood then. For anything else, the screen says that there's no such list, and stays where it is. That field isn't printed.
 - "Just now" is the default time, and is when the record reaches the server. So such records have to be entered in the order that they happened, and each form that offers it says so.
 - If the start of a typed minute is more than 30 days ago by the server's clock, pressing Record says how many whole days ago it is. Nothing is saved until the operator corrects it, or ticks that it's right and presses again. That covers only that time, and whatever else was typed or ticked stays. An old time that's agreed to counts like any other.
-- An older value is one that had been reported or sent, or had been wanted and then replaced, before the buoy's last different report. So is the setting's factory default, on every buoy, even for reports from before it was entered. A buoy's first report of a setting is never a return.
+- An older value is one that had been reported or sent, or had been wanted and then replaced, before the buoy's last different report. So is the setting's factory default, on every buoy, even for reports from before it was entered. An old default still counts for the reports that were recorded before it was changed or cleared, even by mistake, and not for those recorded later, whatever time they're given. A buoy's first report of a setting is never a return.
 - A setting may have one factory default for the whole fleet, which an engineer can enter, change or clear at any time. It's read and compared like a reported value, so it needn't be within the limits or the choices. If it can't be read, nothing on the form is saved. Everyone sees it in the table of settings and on the setting's screen.
 - After a restart, a setting is unknown even if its factory default is the wanted value.
-- A list's lines follow the factory defaults as they were at its number. So a change of default takes a number, and "Contact list" then opens that one for every buoy. It isn't an entry in any buoy's log, and doesn't date a list.
+- A list's lines follow the factory defaults as they were at its number. So a change of default takes a number, and "Contact list" then opens that one for every buoy. It isn't an entry in any buoy's log, and doesn't date a list. A list that was printed after a change of default, and before old defaults counted, may have more lines on screen.
 - A return is pointed out even if it's to the wanted value, since the buoy has probably restarted. The setting is confirmed all the same.
 - A send of the older value explains a return if it was made between that different report and the return, or was still waiting to take effect at that report. Each send has its own wait. That ends once the buoy has reported its value, or been sent another, or made two reports of that setting since it that are 24 hours or more apart, going by the minutes that the log shows. The report that shows the return isn't one of the two.
-- Every return in the log has a warning until it's marked as looked into, whatever the buoy reports afterwards. The log goes on showing it as gone back. If a strike, a late record or a change of factory default means that it wasn't a return, its warning goes.
+- Every return in the log has a warning until it's marked as looked into, whatever the buoy reports afterwards. The log goes on showing it as gone back. If a strike or a late record means that it wasn't a return, its warning goes.
 - A warning is on the buoy's screen and the fleet's, with the times of both reports. If a setting has several unmarked returns, it shows the newest and says how many there are.
 - A restart neither raises a warning nor ends one, and marking a return changes no status and no contact list. The fleet counts a buoy with a warning as gone back, and so not as fully confirmed.
 - A marking covers every return that the screen showed or counted, and no others. If those have changed meanwhile, nothing is marked, and the person is shown them and can press again. The log gets a "Looked into" for each of a setting's returns.
 - A restart is recorded from a buoy's screen or its contact list, and also stands for a power loss or a swapped board. Its time has the same choices and checks as a report's. It covers every setting, even one that's defined later. The log shows it once, and its striking out too, whichever setting is chosen.
 - A send or a report is since a recorded restart if it happened later. If they share a minute and either time was typed, it counts as before, as it does if they share the very instant.
-- A return counts as a suspected restart, looked into or not. That's just before the report that showed it, so that report, any later one, and any send that counts as later than it are since the restart. It has no entry in the log, and goes if a strike, a late record or a change of factory default undoes the return.
+- A return counts as a suspected restart, looked into or not. That's just before the report that showed it, so that report, any later one, and any send that counts as later than it are since the restart. It has no entry in the log, and goes if a strike or a late record undoes the return.
 - Taking a buoy's returns from the oldest, one adds no restart if a recorded or suspected one lies between its two reports: the second is since it, and the first isn't. Returns from before this rule count too, so a list that was printed then may have more lines on screen.
 - A restart doesn't affect "Nothing wanted", or "Never reported", which means that nothing was sent either. Nor does it affect a setting whose latest report is since every restart. Any other is "Sent, not confirmed" or "Other value sent" if its last send is since every restart, and otherwise "Unknown since restart", which is one to send.
 - An unknown setting's explanation has the newest restart's time. If that's only suspected, it has the report's time, and the setting whose return added the restart. If several in one report could have, it names the one that was defined first.

@@ -8,7 +8,7 @@ A settings log for ocean buoys. It keeps three things apart: what engineers **wa
 
 A restart can put every setting back, so no report from before one confirms a setting. That's "Unknown since restart", and is on the list to send, until it's sent or reported again. A return to an older value counts as a suspected restart, unless one already lies between its two reports. **A restart goes unnoticed if nobody records it and no return shows it.** So does a second restart whose only return is taken for the first.
 
-A setting's factory default counts as an older value on every buoy, even for reports from before it was entered. So a fall to it is a return, unless it's the buoy's first report of that setting or a send explains it. **There's one default for the whole fleet, so buoys with different firmware can't have different defaults.** Changing or clearing it takes away the returns that only it showed. Lists that were already made keep their lines.
+A setting's factory default counts as an older value on every buoy, even for reports from before it was entered. So a fall to it is a return, unless it's the buoy's first report of that setting or a send explains it. **There's one default for the whole fleet, so buoys with different firmware can't have different defaults.** If it's changed or cleared, the old one still counts for the reports that had been recorded by then. So a default that's entered by mistake can leave warnings, which have to be marked as looked into, and suspected restarts. Lists that were already made keep their lines.
 
 A buoy may act on a command late, so a send can explain a return to an older value until the buoy has made two reports of that setting since, 24 hours or more apart. One report isn't enough, however late. A restart to the sent value before then gets no warning.
 
@@ -48,11 +48,12 @@ Each change to the log or to a factory default takes the next *number*, in one c
 - A typed time is refused just when it's in the future, or is over 30 days ago and the operator hasn't agreed to that very time. No report, send or restart is saved with an old time that wasn't agreed to. The form's question and its count of days are only tested.
 - A typed time means the start of that minute for a report. For a send it means the end, or now if that's sooner (src/timing.stet). That each form uses the right one is only tested.
 
-**Returns to an older value,** for any such log and any factory default (src/reversion.stet, src/timeline.stet):
+**Returns to an older value,** for any such log and any factory defaults (src/reversion.stet, src/timeline.stet, src/defaults.stet):
 - A return is found just when the buoy has gone back to an older value that no send explains, in the words of NOTES.md.
 - A send never hides a return if the buoy had already answered it, or had ignored it in two reports a day apart.
 - Obeying a send is never a return, if the send came a minute or more after the buoy's last different report.
 - A buoy that reports another value and then the factory default has a return, if it hadn't been sent the default by that minute. It needn't ever have had the default before.
+- A default counts for a report just when it hadn't been changed or cleared before that was recorded. No change of default undoes a return or marks it as looked into, so none ends a warning (src/logbook.stet).
 - A setting has a warning just when one of its returns hasn't been marked as looked into. The warning counts each of those once, and has the two reports of the newest. No send or report from a later minute ends it.
 - A return only counts as looked into if a mark names its own report. Marking covers each return in the warnings that the page sent, and logs nothing else. That those are the warnings on the screen is only tested.
 
@@ -66,7 +67,7 @@ Each change to the log or to a factory default takes the next *number*, in one c
 - Whatever is changed or recorded later, it has the same settings and values. That includes any restart that's recorded, suspected or struck out, and any change of factory default.
 - A line says "Don't send" just when its value is no longer wanted, and otherwise follows the setting's status now.
 - However much later ticks are recorded, each is logged as a send of its line's value, and nothing else is logged. That the page sends just the lines that were ticked is only tested.
-- Also only tested: which default was in force at a number, which list is the current one, a list's date, the order of its lines, the notice of a newer list, and opening one by a typed number.
+- Also only tested: which list is the current one, a list's date, the order of its lines, the notice of a newer list, and opening one by a typed number.
 
 **Values** (src/numbers.stet, src/values.stet, src/spelling.stet, src/catalog.stet):
 - A number is saved without rounding. Two numbers match just when they're equal, and one is within its limits just when it is by exact arithmetic, at any length.
@@ -76,10 +77,10 @@ Each change to the log or to a factory default takes the next *number*, in one c
 - That each form for a wanted, sent or reported value reads it by these rules is only tested.
 
 **Screens** (src/standing.stet, src/alerts.stet, src/fleet.stet):
-- A buoy's table has every setting, with the status and the return that follow from its own log, its factory default and the buoy's restarts. The values wanted, last sent and last reported come from its log alone, so a default is never taken for one. The buoy has each setting's warning, and no others.
+- A buoy's table has every setting, with the status and the return that follow from its own log, its factory defaults and the buoy's restarts. The values wanted, last sent and last reported come from its log alone, so a default is never taken for one. The buoy has each setting's warning, and no others.
 - A buoy's counts of settings to send and to ask about follow from those statuses. The rest of the fleet's screen, including its warnings, and a setting's screen are only tested.
 
-Some of these assume that each entry is saved under its own number, for a setting that exists. Every mutation is proved to keep that true, and a new release checks it before it starts.
+Some of these assume that each entry is saved under its own number, which the count has reached, for a setting that exists. Every mutation is proved to keep that true, and a new release checks it before it starts.
 
 ## What's checked at every save
 These aren't proved, but a change that broke one would save nothing:

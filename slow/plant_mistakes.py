@@ -45,9 +45,11 @@ MISTAKES = [
     ("minute: a typed report loses to an exact one", "src/trail.stet",
      "(it.place, it.number)", "(it.at, it.number)", "prove"),
     ("defaults: one isn't an older value", "src/reversion.stet",
-     "  value == factory_default\n    or line", "  line", "prove"),
+     "    or defaults.has(value, line.reports[at].number)\n", "", "prove"),
+    ("defaults: an old one counts for later reports", "src/defaults.stet",
+     "it.number < number {", "it.number < number - 1 {", "prove"),
     ("defaults: a list follows later ones", "src/logbook.stet",
-     "setting.factory_default(number))\n}\n\n// The claims", "setting.factory_default())\n}\n\n// The claims", "prove"),
+     "reversion.all(entries, Defaults(setting, number))", "reversion.all(entries, Defaults(setting, none))", "prove"),
     ("defaults: one is read as any text", "src/catalog.stet",
      "read_optional(setting.kind,", "read_optional(:text,", "prove"),
 
@@ -73,7 +75,7 @@ MISTAKES = [
      "send.at >= it.report.at", "send.at >= it.previous.at", "test --thorough src/stories.tests"),
     ("restarts: the oldest suspicion is given", "src/restart.stet",
      "if @suspected.last() is", "if @suspected.first() is", "test --thorough src/stories.tests"),
-    ("defaults: a list leaves out the one at its own number", "src/state.stet",
+    ("defaults: a list leaves out the one at its own number", "src/defaults.stet",
      "it.number <= last)", "it.number < last)", "test --thorough src/stories.tests"),
     ("defaults: the log uses the first", "src/history.stet",
      "settings[id], none)", "settings[id], settings[id].defaults.first()?.number)", "test --thorough src/stories.tests"),

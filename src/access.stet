@@ -135,6 +135,7 @@ fn State.is_log_filed(self) -> Bool {
 
   for row in @log.all() {
     if row.value().number != row.key().2 or not @settings.has(row.key().1) { return false }
+    if row.key().2 > @last_number { return false }
   }
 
   for row in @restart_log.all() {
@@ -201,7 +202,9 @@ pub spec fn State.next_number(self) -> Int { @last_number + 1 }
 // `State.invariants` shows that whatever is saved is like this.
 pub spec fn State.is_valid(self) -> Bool {
   every key: EntryKey {
-    if @log.row(key) is some(entry) { entry.number == key.2 and @settings.row(key.1) is not none }
+    if @log.row(key) is some(entry) {
+      entry.number == key.2 and key.2 <= @last_number and @settings.row(key.1) is not none
+    }
   }
     and every key: (Text, Int) {
       if @restart_log.row(key) is some(entry) { entry.number == key.1 }
@@ -219,7 +222,7 @@ pub spec fn State.follows(self, earlier: State) -> Bool {
           and if earlier.settings.row(key.1) is some(was) {
             @settings.row(key.1) is some(now)
               and now.kind.means_the_same_as(was.kind)
-              and now.had_the_same_defaults_as(was, earlier.last_number)
+              and now.keeps_the_defaults_of(was, earlier.last_number)
           }
       } else {
         @log.row(key) is none or key.2 > earlier.last_number
@@ -231,10 +234,10 @@ pub spec fn State.follows(self, earlier: State) -> Bool {
     }
 }
 
-spec fn Setting.had_the_same_defaults_as(self, other: Setting, until: EntryNumber) -> Bool {
-  every number: EntryNumber {
-    if number <= until { @factory_default(number) == other.factory_default(number) }
-  }
+// It has all of the other's changes of default, and any more were made after this number.
+spec fn Setting.keeps_the_defaults_of(self, other: Setting, until: EntryNumber) -> Bool {
+  (every it in other.defaults { @defaults.has(it) })
+    and every it in @defaults { other.defaults.has(it) or it.number > until }
 }
 
 // So does any number of changes.

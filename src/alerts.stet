@@ -2,7 +2,7 @@
 import calls
 import calls { Seen }
 import server/backend { Tx, User }
-import ./logbook
+import ./defaults { Defaults }
 import ./reversion
 import ./reversion { Warning }
 import ./spelling
@@ -40,10 +40,7 @@ export query of_buoy(user: User, db: State, buoy_id: Text) -> List<Alert> {
   } by {
     if db.defined(it.setting.id) is some(setting) {
       entries = spelling.unified(setting.kind, db.trail(user, buoy_id, it.setting.id))
-      reversion.a_warning_has_every_unmarked_return(
-        entries,
-        logbook.default_in(entries, setting, none),
-      )
+      reversion.a_warning_has_every_unmarked_return(entries, Defaults(setting, none))
     }
   }
 
@@ -143,10 +140,10 @@ spec fn only_marks(alerts: [Alert], after: State, before: State, buoy_id: Text) 
 spec fn warning_in(user: User, db: State, buoy_id: Text, id: Text) -> Warning? {
   setting = try db.defined(id)
   entries = spelling.unified(setting.kind, db.trail(user, buoy_id, id))
-  reversion.warning_about(reversion.all(entries, logbook.default_in(entries, setting, none)))
+  reversion.warning_about(reversion.all(entries, Defaults(setting, none)))
 }
 
 spec fn needs_looking_into(setting: Setting, logged: [Entry]) -> Bool {
   entries = spelling.unified(setting.kind, logged)
-  reversion.needs_looking_into(entries, logbook.default_in(entries, setting, none))
+  reversion.needs_looking_into(entries, Defaults(setting, none))
 }

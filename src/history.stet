@@ -1,7 +1,7 @@
 // A buoy's log as people read it, with the entries that were recorded together as one event.
 import server/backend { User }
 import ./account
-import ./logbook
+import ./defaults { Defaults }
 import ./reversion
 import ./reversion { Reversion }
 import ./spelling
@@ -40,10 +40,8 @@ export query of_buoy(user: User, db: State, buoy_id: Text, only: Text?, count: S
   settings.retain((id, _) => only is none or id == only)
   trails = Map.of(settings.keys(), id => (id, db.trail(user, buoy_id, id)))
   unified = Map.of(settings.keys(), id => (id, spelling.unified(settings[id].kind, trails[id])))
-  returns = Map.of(settings.keys(), id => {
-    (id, reversion.all(unified[id], logbook.default_in(unified[id], settings[id], none)))
-  })
-
+  returns =
+    Map.of(settings.keys(), id => (id, reversion.all(unified[id], Defaults(settings[id], none))))
   restart_trail = db.restart_trail(user, buoy_id)
 
   var events = events_in(db, trails, restart_trail)

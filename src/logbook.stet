@@ -4,15 +4,15 @@ part logbook_proof
 
 import server/backend { User }
 import ./catalog { SettingInfo, has_the_same_log }
+import ./defaults { Defaults }
 import ./restart
 import ./restart { Restarts, Return }
 import ./reversion
 import ./reversion { Reversion }
 import ./spelling
-import ./state { Setting, State }
+import ./state { DefaultChange, Setting, State }
 import ./trail
 import ./trail { Entry, EntryNumber }
-import ./values { Value }
 
 // One setting's trail, with its spellings unified.
 pub data Chapter {
@@ -70,31 +70,8 @@ fn Chapter.new(
 
   last_want = trail.last_want(logged)
   entries = spelling.unified(setting.kind, logged)
-  reversions = reversion.all(entries, default_in(entries, setting, number))
+  reversions = reversion.all(entries, Defaults(setting, number))
   Chapter { setting: SettingInfo(setting_id, setting), last_want, entries, reversions }
-}
-
-// Returns the factory default to compare with a unified trail.
-pub fn default_in(entries: [Entry], setting: Setting, number: EntryNumber?) -> Value? {
-  spelling.as_in(setting.kind, entries, setting.factory_default(number))
-}
-
-// The claims about returns use `default_in` too, so this says what it gives.
-pub proof fn the_settings_own_default_is_compared(
-  setting: Setting,
-  logged: [Entry],
-  number: EntryNumber?,
-) {
-  spec entries = spelling.unified(setting.kind, logged)
-  claim every i in 0..logged.size {
-    if logged[i].act.value() is some(value) {
-      (entries[i].act.value() == default_in(entries, setting, number))
-        == (setting.factory_default(number) is some(given)
-          and spelling.is_match(setting.kind, value, given))
-    }
-  }
-
-  spelling.a_default_is_compared_alike(setting.kind, logged, setting.factory_default(number))
 }
 
 fn returns_in(chapters: [Chapter]) -> List<Return> {
@@ -141,8 +118,12 @@ pub proof fn no_change_of_default_undoes_a_return(
   require was.is_of(user, before, buoy_id, none) and now.is_of(user, after, buoy_id, none)
   claim every chapter in was.chapters {
     every found in chapter.reversions {
-      any it in now.chapters { it.setting.id == chapter.setting.id and it.reversions.has(found) }
+      any it in now.chapters {
+        it.setting.id == chapter.setting.id and it.reversions.has(found)
+      }
     }
+  } by {
+    a_return_outlasts_its_default(user, before, after, buoy_id, was, now, chapter, found)
   }
 }
 
@@ -178,8 +159,8 @@ spec fn Chapter.is_saved(self, user: User, db: State, buoy_id: Text, number: Ent
 pub spec fn Chapter.is_of(self, setting: Setting, logged: [Entry], number: EntryNumber?) -> Bool {
   @last_want == trail.last_want(logged)
     and @entries == spelling.unified(setting.kind, logged)
-    and reversion.all(@entries, default_in(@entries, setting, number)) returns _
-    and @reversions == reversion.all(@entries, default_in(@entries, setting, number))
+    and reversion.all(@entries, Defaults(setting, number)) returns _
+    and @reversions == reversion.all(@entries, Defaults(setting, number))
 }
 
 spec fn Chapter.has_return(self, found: Return) -> Bool {

@@ -307,7 +307,7 @@ test "a send of the default explains its report" {
   })
 }
 
-test "a default that has been corrected or cleared no longer counts" {
+test "a default that has been corrected or cleared doesn't count for later reports" {
   play(() => {
     (corrected, reported) = (each("30", ""), each("30", "60"))
     team = set_up_before_launch("60")
@@ -423,11 +423,11 @@ test "a list keeps its lines and its date when a default is entered or cleared" 
     expect column(tab, 3) == ["Send", "Send"] and tab.is_visible("As of 1 Mar 2027, 12:00 UTC.")
     team.set_default("every", "")
     tab.reload()
-    expect column(tab, 2) == ["Interval", "Mode"] and column(tab, 3) == ["Send", "Done"]
-    expect warned_of(team).is_empty()
+    expect column(tab, 2) == ["Interval", "Mode"] and column(tab, 3) == ["Send", "Send"]
+    expect warned_of(team) == ["Interval"]
 
     tab.click("Rockall")
     tab.click("Contact list")
-    expect column(tab, 2) == ["Interval"]
+    expect column(tab, 2) == ["Interval", "Mode"]
   })
 }

@@ -1,4 +1,5 @@
-// Shows that the restarts up to a number stay the same, whatever is recorded later.
+// Shows that the restarts up to a number stay the same, whatever is recorded later, and that no
+// change of factory default takes a return away.
 part of logbook
 
 pub proof fn past_restarts_never_change(
@@ -46,7 +47,9 @@ spec fn agree_up_to(number: EntryNumber, one: State, another: State, buoy_id: Te
             one.defined(id) is some(a)
               and another.defined(id) is some(b)
               and b.kind.means_the_same_as(a.kind)
-              and b.factory_default(number) == a.factory_default(number)
+              and every it: DefaultChange {
+                if it.number <= number { b.defaults.has(it) == a.defaults.has(it) }
+              }
           }
       }
     }
@@ -77,8 +80,8 @@ proof fn a_return_is_in_both(
   setting = db.defined(id) else return
   one = trail.as_of(db.trail(user, buoy_id, id), number)
   prove chapter.is_of(setting, one, number) and trail.has_distinct_numbers(one)
-  factory_default = default_in(chapter.entries, setting, number)
-  prove shown.is_in(chapter.entries, factory_default) and one.size > 0
+  defaults = Defaults(setting, number)
+  prove shown.is_in(chapter.entries, defaults) and one.size > 0
   prove db.logged(buoy_id, id, one[0].number) == one[0] and one[0].number <= number
 
   other_setting = other_db.defined(id) else return
@@ -89,10 +92,58 @@ proof fn a_return_is_in_both(
   prove other_setting.kind.means_the_same_as(setting.kind)
   prove spelling.unified(other_setting.kind, another) == spelling.unified(setting.kind, another)
   spelling.order_is_ignored(setting.kind, one, another)
-  spelling.a_default_ignores_order(setting.kind, one, another, setting.factory_default(number))
-  prove default_in(other_chapter.entries, other_setting, number) == factory_default
-  reversion.order_is_ignored(chapter.entries, other_chapter.entries, factory_default, shown)
+  other_defaults = Defaults(other_setting, number)
+  prove every it: DefaultChange { defaults.changes.has(it) == other_defaults.changes.has(it) }
+  reversion.a_return_is_found_again(
+    chapter.entries, defaults, other_chapter.entries, other_defaults, shown,
+  )
   prove other_chapter.has_return(found)
+}
+
+proof fn a_return_outlasts_its_default(
+  user: User,
+  before: State,
+  after: State,
+  buoy_id: Text,
+  was: Logbook,
+  now: Logbook,
+  chapter: Chapter,
+  found: Reversion,
+) {
+  require before.is_valid() and after.is_valid() and after.follows(before)
+  require has_the_same_log(after, before)
+  require was.is_of(user, before, buoy_id, none) and now.is_of(user, after, buoy_id, none)
+  require was.chapters.has(chapter) and chapter.reversions.has(found)
+  claim any it in now.chapters {
+    it.setting.id == chapter.setting.id and it.reversions.has(found)
+  }
+
+  id = chapter.setting.id
+  setting = before.defined(id) else return
+  one = before.trail(user, buoy_id, id)
+  prove chapter.is_of(setting, one, none) and trail.has_distinct_numbers(one)
+  defaults = Defaults(setting, none)
+  prove found.is_in(chapter.entries, defaults)
+
+  // The report is in the log, so it was recorded before any of the new changes of default.
+  report = one.first_where(it => it.number == found.report.number) else return
+  prove before.logged(buoy_id, id, report.number) == report and report.number < before.next_number()
+
+  new_setting = after.defined(id) else return
+  new_chapter = now.chapters.first_where(it => it.setting.id == id) else return
+  another = after.trail(user, buoy_id, id)
+  prove new_chapter.is_of(new_setting, another, none)
+  prove trail.are_same_entries(one, another)
+  prove new_setting.kind.means_the_same_as(setting.kind)
+  prove spelling.unified(new_setting.kind, another) == spelling.unified(setting.kind, another)
+  spelling.order_is_ignored(setting.kind, one, another)
+  new_defaults = Defaults(new_setting, none)
+  prove every it in defaults.changes { new_defaults.changes.has(it) }
+  prove every it in new_defaults.changes { defaults.changes.has(it) or it.number > report.number }
+  reversion.a_return_is_found_again(
+    chapter.entries, defaults, new_chapter.entries, new_defaults, found,
+  )
+  prove new_chapter.reversions.has(found)
 }
 
 proof fn returns_never_tie(chapters: [Chapter]) {

@@ -16,6 +16,8 @@ pub data Happening {
   is_typed: Bool = false,
   is_struck: Bool = false,
   is_reviewed: Bool = false,
+  // For a report, the factory default when it was recorded, and each that has been entered since.
+  defaults: List<Level> = [],
 }
 
 pub data Restart { number: Int, second: Int, is_struck: Bool = false }
@@ -60,13 +62,9 @@ pub fn Outcome.todo(self) -> Todo {
 // Of those that have the same time, a report counts as the first and a restart as the last.
 type Turn = report | send | restart
 
-// `logs` and `defaults` have one item for each setting.
-pub fn replay_buoy(
-  logs: [List<Happening>],
-  defaults: [Level?],
-  restarts: [Restart],
-) -> List<Outcome> {
-  var outcomes = List.filled_by(logs.size, it => replay(logs[it], factory_default: defaults[it]))
+// `logs` has one item for each setting.
+pub fn replay_buoy(logs: [List<Happening>], restarts: [Restart]) -> List<Outcome> {
+  var outcomes = logs.map(it => replay(it))
 
   // Each event has the settings that it covers.
   var events = Map<(Int, Turn, Int), List<Int>>()
@@ -103,7 +101,7 @@ pub fn replay_buoy(
   outcomes
 }
 
-pub fn replay(happenings: [Happening], factory_default: Level? = none) -> Outcome {
+pub fn replay(happenings: [Happening]) -> Outcome {
   standing = happenings.filter(it => not it.is_struck)
   var outcome = Outcome {}
 
@@ -123,7 +121,7 @@ pub fn replay(happenings: [Happening], factory_default: Level? = none) -> Outcom
     }
   }
 
-  find_returns(standing, factory_default, edit outcome)
+  find_returns(standing, edit outcome)
   outcome
 }
 
@@ -139,12 +137,9 @@ fn Wait.has_run_out(self) -> Bool {
   @heard_at.any(one => @heard_at.any(another => another - one >= 24 * 60))
 }
 
-fn find_returns(happenings: [Happening], factory_default: Level?, edit outcome: Outcome) {
+fn find_returns(happenings: [Happening], edit outcome: Outcome) {
   var wanted: Level? = none, reported: Level? = none, waiting = List<Wait>()
   var known = List<Level>(), older = List<Level>(), expected = List<Level>()
-
-  // The buoy had that value before anything in its log.
-  if factory_default is some(level) { known.push(level) }
   for it in happenings.sorted_by(it => (it.second, place_among_ties(it), it.number)) {
     match it.deed {
       :want(level) => {
@@ -159,7 +154,8 @@ fn find_returns(happenings: [Happening], factory_default: Level?, edit outcome: 
       }
       :report(level) => {
         if reported != level {
-          is_return = older.has(level) and not expected.has(level)
+          is_default = reported is not none and it.defaults.has(level)
+          is_return = (is_default or older.has(level)) and not expected.has(level)
           if is_return { outcome.returns.push(it.number) }
           outcome.current_return = if is_return { it.number } else { none }
           if is_return and not it.is_reviewed { outcome.unmarked_returns.push(it.number) }

@@ -1,6 +1,7 @@
 // Finds where a buoy has gone back to an older value without being told to, as after a restart.
 part reversion_proof
 
+import ./defaults { Defaults }
 import ./timeline
 import ./timeline { Timeline, came_first, is_a_day_before, replaces }
 import ./trail
@@ -13,17 +14,17 @@ import ./values { Value }
 // current if the buoy has reported no other value since.
 pub data Reversion { previous: Fact, report: Fact, is_current: Bool, is_reviewed: Bool }
 
-// Returns every reversion in a trail, oldest first. The default has to be spelled as in the trail.
-pub fn all(entries: [Entry], factory_default: Value?) -> List<Reversion> {
+// Returns every reversion in a trail, oldest first.
+pub fn all(entries: [Entry], defaults: Defaults) -> List<Reversion> {
   // Each is a return to an older value that no send explains.
   claim if has_distinct_numbers(entries) {
-    every found in result { found.is_in(entries, factory_default) } and is_oldest_first(result)
+    every found in result { found.is_in(entries, defaults) } and is_oldest_first(result)
   }
 
   // None is left out, whatever the buoy has reported since.
   claim every previous in entries {
     every report in entries {
-      if has_distinct_numbers(entries) and is_return(previous, report, entries, factory_default) {
+      if has_distinct_numbers(entries) and is_return(previous, report, entries, defaults) {
         any found in result { found.is_from(previous, report, entries) }
       }
     }
@@ -41,32 +42,32 @@ pub fn all(entries: [Entry], factory_default: Value?) -> List<Reversion> {
 
   prove every previous in entries {
     every report in entries {
-      if has_distinct_numbers(entries) and is_return(previous, report, entries, factory_default) {
+      if has_distinct_numbers(entries) and is_return(previous, report, entries, defaults) {
         is_change(position_of(report, reports), line, previous, report, entries)
       }
     }
   } by {
-    a_return_is_a_change(line, previous, report, entries, factory_default)
+    a_return_is_a_change(line, previous, report, entries, defaults)
   }
 
   var found = List<Reversion>()
   for i in 1..reports.size {
     invariant every it in found { not it.report.is_after(reports[i - 1]) }
     invariant if has_distinct_numbers(entries) {
-      every it in found { it.is_in(entries, factory_default) } and is_oldest_first(found)
+      every it in found { it.is_in(entries, defaults) } and is_oldest_first(found)
     }
 
     invariant every previous in entries {
       every report in entries {
         if has_distinct_numbers(entries)
-            and is_return(previous, report, entries, factory_default)
+            and is_return(previous, report, entries, defaults)
             and position_of(report, reports) < i {
           any it in found { it.is_from(previous, report, entries) }
         }
       }
     }
 
-    if not is_return_at(i, line, wants, entries, factory_default) { continue }
+    if not is_return_at(i, line, wants, entries, defaults) { continue }
     next = Reversion {
       previous: reports[i - 1],
       report: reports[i],
@@ -84,7 +85,7 @@ pub fn all(entries: [Entry], factory_default: Value?) -> List<Reversion> {
     }
 
     prove if has_distinct_numbers(entries) {
-      next.is_in(entries, factory_default) and reports[i].is_after(reports[i - 1])
+      next.is_in(entries, defaults) and reports[i].is_after(reports[i - 1])
     } by {
       a_report_is_logged(line, entries, i - 1)
       a_report_is_logged(line, entries, i)
@@ -101,7 +102,7 @@ fn is_return_at(
   line: Timeline,
   wants: [Entry],
   entries: [Entry],
-  factory_default: Value?,
+  defaults: Defaults,
 ) -> Bool {
   require 1 <= at < line.reports.size
   proved require wants == entries.filter(it => it.act is :want(_))
@@ -109,7 +110,7 @@ fn is_return_at(
   claim every one in entries {
     every next in entries {
       if is_change(at, line, one, next, entries) {
-        result == is_return(one, next, entries, factory_default)
+        result == is_return(one, next, entries, defaults)
       }
     }
   } by {
@@ -127,8 +128,8 @@ fn is_return_at(
   }
 
   if value == previous.value or line.was_asked_for(at) { return false }
-  value == factory_default
-    or line.was_shown_before(at)
+  line.was_shown_before(at)
+    or defaults.has(value, line.reports[at].number)
     or line.was_sent_before(at)
     or was_replaced(value, previous.at, wants)
 }
@@ -183,18 +184,18 @@ fn was_replaced(value: Value, time: Moment, wants: [Entry]) -> Bool {
 // ## The rule, in terms of the log itself
 // These share nothing with the code above, so that a slip there can't change both.
 
-// `report` is the next after `previous`, and has the factory default or another older value, which
+// `report` is the next after `previous`, and has a factory default or another older value, which
 // no send explains.
 pub spec fn is_return(
   previous: Entry,
   report: Entry,
   entries: [Entry],
-  factory_default: Value?,
+  defaults: Defaults,
 ) -> Bool {
   report.act is :report(value)
     and report.act != previous.act
     and is_next_report(previous, report, entries)
-    and (value == factory_default or is_older(value, previous, entries))
+    and (defaults.count_for(value, report.number) or is_older(value, previous, entries))
     and not is_explained(value, previous, report, entries)
 }
 
@@ -205,10 +206,10 @@ pub spec fn Reversion.is_from(self, previous: Entry, report: Entry, entries: [En
     and @is_reviewed == any entry in entries { entry.act == :review(report.number) }
 }
 
-pub spec fn Reversion.is_in(self, entries: [Entry], factory_default: Value?) -> Bool {
+pub spec fn Reversion.is_in(self, entries: [Entry], defaults: Defaults) -> Bool {
   any previous in entries {
     any report in entries {
-      @is_from(previous, report, entries) and is_return(previous, report, entries, factory_default)
+      @is_from(previous, report, entries) and is_return(previous, report, entries, defaults)
     }
   }
 }
@@ -219,13 +220,13 @@ pub spec fn is_oldest_first(reversions: [Reversion]) -> Bool {
   }
 }
 
-pub spec fn is_unmarked_return(report: Entry, entries: [Entry], factory_default: Value?) -> Bool {
-  (any previous in entries { is_return(previous, report, entries, factory_default) })
+pub spec fn is_unmarked_return(report: Entry, entries: [Entry], defaults: Defaults) -> Bool {
+  (any previous in entries { is_return(previous, report, entries, defaults) })
     and every entry in entries { entry.act != :review(report.number) }
 }
 
-pub spec fn needs_looking_into(entries: [Entry], factory_default: Value?) -> Bool {
-  any report in entries { is_unmarked_return(report, entries, factory_default) }
+pub spec fn needs_looking_into(entries: [Entry], defaults: Defaults) -> Bool {
+  any report in entries { is_unmarked_return(report, entries, defaults) }
 }
 
 spec fn is_report(entry: Entry, entries: [Entry]) -> Bool {
@@ -314,35 +315,34 @@ spec fn is_sent_by(send: Entry, report: Entry) -> Bool {
 
 // There's a warning just when a return hasn't been looked into. It counts each of those once, and
 // shows the newest.
-pub proof fn a_warning_has_every_unmarked_return(entries: [Entry], factory_default: Value?) {
+pub proof fn a_warning_has_every_unmarked_return(entries: [Entry], defaults: Defaults) {
   require has_distinct_numbers(entries)
-  claim (warning_about(all(entries, factory_default)) is not none)
-    == needs_looking_into(entries, factory_default)
-  claim if warning_about(all(entries, factory_default)) is some(warning) {
+  claim (warning_about(all(entries, defaults)) is not none) == needs_looking_into(entries, defaults)
+  claim if warning_about(all(entries, defaults)) is some(warning) {
     warning.numbers.all_distinct(it => it) and every number: EntryNumber {
       warning.numbers.has(number) == any report in entries {
-        report.number == number and is_unmarked_return(report, entries, factory_default)
+        report.number == number and is_unmarked_return(report, entries, defaults)
       }
     }
   }
 
-  claim if warning_about(all(entries, factory_default)) is some(warning) {
+  claim if warning_about(all(entries, defaults)) is some(warning) {
     any previous in entries {
       any report in entries {
         warning.previous.is_from(previous)
           and warning.report.is_from(report)
           and warning.numbers.has(report.number)
-          and is_return(previous, report, entries, factory_default)
+          and is_return(previous, report, entries, defaults)
           and every other in entries {
-            not (is_unmarked_return(other, entries, factory_default) and is_later(other, report))
+            not (is_unmarked_return(other, entries, defaults) and is_later(other, report))
           }
       }
     }
   }
 
-  warning = warning_about(all(entries, factory_default)) else return
+  warning = warning_about(all(entries, defaults)) else return
   prove every other in entries {
-    if is_unmarked_return(other, entries, factory_default) {
+    if is_unmarked_return(other, entries, defaults) {
       (place_of(other), other.number) <= (warning.report.place, warning.report.number)
     }
   }
@@ -350,29 +350,34 @@ pub proof fn a_warning_has_every_unmarked_return(entries: [Entry], factory_defau
   prove warning.numbers.has(warning.report.number)
 }
 
-pub proof fn order_is_ignored(
+// A return is still found if the entries come in another order, and if more defaults count.
+pub proof fn a_return_is_found_again(
   one: [Entry],
+  defaults: Defaults,
   another: [Entry],
-  factory_default: Value?,
+  other_defaults: Defaults,
   found: Reversion,
 ) {
-  require has_distinct_numbers(one)
-    and trail.are_same_entries(one, another)
-    and all(one, factory_default).has(found)
-  claim any it in all(another, factory_default) {
-    it.previous == found.previous and it.report == found.report
+  require has_distinct_numbers(one) and trail.are_same_entries(one, another)
+  require all(one, defaults).has(found)
+  require if defaults.count_for(found.report.value, found.report.number) {
+    other_defaults.count_for(found.report.value, found.report.number)
   }
 
+  claim all(another, other_defaults).has(found)
+
   trail.order_is_ignored(one, another)
-  prove every previous in one {
-    every report in one {
-      if is_return(previous, report, one, factory_default) {
-        is_return(previous, report, another, factory_default)
-      }
-    }
-  } by {
-    a_return_ignores_order(previous, report, one, another, factory_default)
-  }
+  prove found.is_in(one, defaults)
+  previous = entry_of(found.previous, one) else return
+  report = entry_of(found.report, one) else return
+  prove found.is_from(previous, report, one) and is_return(previous, report, one, defaults)
+  a_return_ignores_order(previous, report, one, another, defaults)
+  prove is_return(previous, report, another, other_defaults)
+  prove every it: Entry { stands(it, one) == stands(it, another) }
+  prove found.is_from(previous, report, another)
+  again = all(another, other_defaults).first_where(it => it.is_from(previous, report, another))
+    else return
+  prove again == found
 }
 
 proof fn a_return_ignores_order(
@@ -380,15 +385,15 @@ proof fn a_return_ignores_order(
   report: Entry,
   one: [Entry],
   another: [Entry],
-  factory_default: Value?,
+  defaults: Defaults,
 ) {
-  require trail.are_same_entries(one, another) and is_return(previous, report, one, factory_default)
-  claim is_return(previous, report, another, factory_default)
+  require trail.are_same_entries(one, another) and is_return(previous, report, one, defaults)
+  claim is_return(previous, report, another, defaults)
 
   :report(value) = report.act else return
   prove every it: Entry { stands(it, one) == stands(it, another) }
   prove is_next_report(previous, report, another)
-  prove value == factory_default or is_older(value, previous, another)
+  prove defaults.count_for(value, report.number) or is_older(value, previous, another)
   prove every send in another {
     if is_waiting(send, value, previous, another) { is_waiting(send, value, previous, one) }
   }
@@ -406,7 +411,7 @@ proof fn a_return_ignores_order(
 // out if that value was never sent to it.
 pub proof fn an_unasked_return_is_found(
   entries: [Entry],
-  factory_default: Value?,
+  defaults: Defaults,
   first: Fact,
   other: Fact,
 ) {
@@ -415,26 +420,31 @@ pub proof fn an_unasked_return_is_found(
   require other.is_after(first) and other.value != first.value
   require trail.latest(trail.reports(entries))?.value == first.value
   require every entry in entries { entry.act != :send(first.value) }
-  claim all(entries, factory_default).any(found => found.is_current)
+  claim all(entries, defaults).any(found => found.is_current)
 
   (some(one), some(another), some(last)) = (
     entry_of(first, entries),
     entry_of(other, entries),
     entry_of(trail.latest(trail.reports(entries)) else first, entries),
   ) else return
-  an_answered_send_hides_no_return(entries, factory_default, one, another, last, first.value)
+  an_answered_send_hides_no_return(entries, defaults, one, another, last, first.value)
 }
 
 // Nor does a fall to the factory default go unnoticed, even if the log has never had that value
 // before. It's enough that the buoy once reported another, and hadn't been sent the default by
-// then.
+// then, and that the default wasn't changed until after the reports of it were recorded.
 pub proof fn a_fall_to_the_default_is_found(
   entries: [Entry],
+  defaults: Defaults,
   value: Value,
   other: Entry,
   fallen: Entry,
 ) {
   require has_distinct_numbers(entries)
+  require every it in entries {
+    if it.act == fallen.act { defaults.count_for(value, it.number) }
+  }
+
   require entries.has(fallen) and fallen.act == :report(value) and stands(fallen, entries)
   require entries.has(other) and is_report(other, entries) and other.act != fallen.act
   require is_later(fallen, other)
@@ -442,7 +452,7 @@ pub proof fn a_fall_to_the_default_is_found(
     if send.act == :send(value) and stands(send, entries) { minute_of(send) > minute_of(fallen) }
   }
 
-  claim all(entries, value).any(found => found.report.value == value)
+  claim all(entries, defaults).any(found => found.report.value == value)
 
   differing =
     entries.filter(it => is_report(it, entries) and it.act != fallen.act and is_later(fallen, it))
@@ -452,14 +462,14 @@ pub proof fn a_fall_to_the_default_is_found(
   prove following.has(fallen)
   report = following.min_by(it => (place_of(it), it.number)) else return
   prove report.act == fallen.act and is_next_report(previous, report, entries)
-  prove is_return(previous, report, entries, value)
+  prove is_return(previous, report, entries, defaults)
 }
 
 // The usual case: 30 was sent and reported, then 10 was, and the buoy is back at 30. Whatever else
 // the log holds, a send that the buoy has already answered never hides that.
 pub proof fn an_answered_send_hides_no_return(
   entries: [Entry],
-  factory_default: Value?,
+  defaults: Defaults,
   first: Entry,
   other: Entry,
   last: Entry,
@@ -474,7 +484,7 @@ pub proof fn an_answered_send_hides_no_return(
     if send.act == :send(value) { is_sent_by(send, first) }
   }
 
-  claim all(entries, factory_default).any(found => found.is_current and found.report.value == value)
+  claim all(entries, defaults).any(found => found.is_current and found.report.value == value)
 
   // The return is from the last report of another value, to the one that follows it.
   differing = entries.filter(it => is_report(it, entries) and it.act != first.act)
@@ -483,14 +493,14 @@ pub proof fn an_answered_send_hides_no_return(
   following = entries.filter(it => is_report(it, entries) and is_later(it, previous))
   report = following.min_by(it => (place_of(it), it.number)) else return
   prove report.act == first.act and is_next_report(previous, report, entries)
-  prove is_return(previous, report, entries, factory_default) and still_holds(report, entries)
+  prove is_return(previous, report, entries, defaults) and still_holds(report, entries)
 }
 
 // Nor does a send that the buoy has ignored in two reports that are a day apart, whatever else the
 // log holds.
 pub proof fn an_ignored_send_hides_no_return(
   entries: [Entry],
-  factory_default: Value?,
+  defaults: Defaults,
   send: Entry,
   first: Entry,
   second: Entry,
@@ -507,13 +517,13 @@ pub proof fn an_ignored_send_hides_no_return(
     if it.act == send.act { it.happened_at < first.happened_at }
   }
 
-  claim all(entries, factory_default).any(found => found.report.is_from(last))
+  claim all(entries, defaults).any(found => found.report.is_from(last))
 }
 
 // A buoy that reports what it has just been sent is never pointed out for it.
-pub proof fn obeying_is_no_return(entries: [Entry], factory_default: Value?, send: Entry) {
+pub proof fn obeying_is_no_return(entries: [Entry], defaults: Defaults, send: Entry) {
   require has_distinct_numbers(entries) and entries.has(send) and stands(send, entries)
-  claim every found in all(entries, factory_default) {
+  claim every found in all(entries, defaults) {
     if send.act == :send(found.report.value) {
       not (found.previous.at + 1m <= send.happened_at < found.report.at)
     }
@@ -524,20 +534,20 @@ pub proof fn obeying_is_no_return(entries: [Entry], factory_default: Value?, sen
 // unmarked return as it was.
 pub proof fn a_later_contact_ends_no_warning(
   entries: [Entry],
-  factory_default: Value?,
+  defaults: Defaults,
   report: Entry,
   added: Entry,
 ) {
-  require entries.has(report) and is_unmarked_return(report, entries, factory_default)
+  require entries.has(report) and is_unmarked_return(report, entries, defaults)
   require added.act is :send(_) | :report(_) and minute_of(added) > minute_of(report)
-  claim is_unmarked_return(report, entries + [added], factory_default)
+  claim is_unmarked_return(report, entries + [added], defaults)
 
   spec after = entries + [added]
-  previous = entries.first_where(it => is_return(it, report, entries, factory_default)) else return
+  previous = entries.first_where(it => is_return(it, report, entries, defaults)) else return
   :report(value) = report.act else return
   prove every it in after { stands(it, after) == stands(it, entries) }
   prove is_next_report(previous, report, after)
-  prove value == factory_default or is_older(value, previous, after)
+  prove defaults.count_for(value, report.number) or is_older(value, previous, after)
   prove every send in entries {
     if is_waiting(send, value, previous, after) { is_waiting(send, value, previous, entries) }
   }
@@ -547,14 +557,14 @@ pub proof fn a_later_contact_ends_no_warning(
   }
 
   prove not is_explained(value, previous, report, after)
-  prove after.has(previous) and is_return(previous, report, after, factory_default)
+  prove after.has(previous) and is_return(previous, report, after, defaults)
 }
 
 // If all that has been looked into came before the buoy reported `other`, a return from that value
 // is a new one, and is pointed out again.
 pub proof fn looking_into_one_return_hides_no_other(
   entries: [Entry],
-  factory_default: Value?,
+  defaults: Defaults,
   other: Entry,
 ) {
   require has_distinct_numbers(entries) and entries.has(other) and is_report(other, entries)
@@ -564,7 +574,7 @@ pub proof fn looking_into_one_return_hides_no_other(
     }
   }
 
-  claim every found in all(entries, factory_default) {
+  claim every found in all(entries, defaults) {
     if found.is_current and other.act != :report(found.report.value) { not found.is_reviewed }
   }
 }

@@ -1,7 +1,9 @@
+import ./state { DefaultChange }
 import ./trail { story }
 
 fn current(entries: [Entry], factory_default: Value? = none) -> Reversion? {
-  all(entries, factory_default).last_where(it => it.is_current)
+  changes = [DefaultChange { number: 0, value: factory_default }]
+  all(entries, Defaults { changes }).last_where(it => it.is_current)
 }
 
 // Returns something like "10 to 30 in 5", which ends with the step that first showed it.
@@ -22,8 +24,8 @@ test "a return to a value that the buoy once reported is found, for as long as i
 
 test "every return is found, oldest first, whatever came after it" {
   restarts = story("{changed}, report 30, send 10, report 10, report 30, report 45")
-  expect all(restarts, none) == all(restarts.reversed(), none)
-  expect all(restarts, none).map(it => (it.report.number, it.is_current))
+  expect all(restarts, Defaults {}) == all(restarts.reversed(), Defaults {})
+  expect all(restarts, Defaults {}).map(it => (it.report.number, it.is_current))
     == [(5, false), (8, false)]
 }
 

@@ -325,12 +325,12 @@ proof fn a_return_is_a_change(
   previous: Entry,
   report: Entry,
   entries: [Entry],
-  factory_default: Value?,
+  defaults: Defaults,
 ) {
   require is_timeline_of(line, entries)
   require entries.has(previous)
     and entries.has(report)
-    and is_return(previous, report, entries, factory_default)
+    and is_return(previous, report, entries, defaults)
   claim is_change(position_of(report, line.reports), line, previous, report, entries)
 
   spec at = position_of(report, line.reports)

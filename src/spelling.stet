@@ -52,32 +52,6 @@ pub fn unified(kind: Kind, take entries: List<Entry>) -> List<Entry> {
   changed
 }
 
-// Returns a factory default in the spelling that a unified trail has for it. The trail's own
-// spellings never follow the default's.
-pub fn as_in(kind: Kind, entries: [Entry], factory_default: Value?) -> Value? {
-  claim if factory_default is some(given) {
-    result is some(spelled)
-      and is_match(kind, spelled, given)
-      and (if any entry in entries {
-        entry.act.value() is some(value) and is_match(kind, value, given)
-      } {
-        any entry in entries { entry.act.value() == spelled }
-      } else {
-        spelled == given
-      })
-  } else {
-    result is none
-  }
-
-  if kind is not :choice(_) { return factory_default }
-  choice = try factory_default
-  for entry in entries {
-    if entry.act.value() is some(value) and unicode.equals_no_case(value, choice) { return value }
-  }
-
-  choice
-}
-
 type Spellings { wanted: Value?, used: List<Value> }
 
 fn Spellings.of(entries: [Entry]) -> Spellings {
@@ -142,30 +116,6 @@ pub proof fn order_is_ignored(kind: Kind, one: [Entry], another: [Entry]) {
   prove every i, entry in another { right[i] == Entry { ..entry, act: a.respell(entry.act) } }
   prove every i, entry in one { another.has(entry) and right.has(left[i]) }
   prove every i, entry in another { one.has(entry) and left.has(right[i]) }
-}
-
-// A logged value is then the same text as the default just when they match.
-pub proof fn a_default_is_compared_alike(kind: Kind, logged: [Entry], factory_default: Value?) {
-  spec entries = unified(kind, logged)
-  claim every i in 0..logged.size {
-    if logged[i].act.value() is some(value) {
-      (entries[i].act.value() == as_in(kind, entries, factory_default))
-        == (factory_default is some(given) and is_match(kind, value, given))
-    }
-  }
-}
-
-pub proof fn a_default_ignores_order(
-  kind: Kind,
-  one: [Entry],
-  another: [Entry],
-  factory_default: Value?,
-) {
-  require trail.are_same_entries(unified(kind, one), unified(kind, another))
-  claim as_in(kind, unified(kind, one), factory_default)
-    == as_in(kind, unified(kind, another), factory_default)
-
-  a_default_is_compared_alike(kind, one, factory_default)
 }
 
 pub spec fn is_match(kind: Kind, one: Value, another: Value) -> Bool {

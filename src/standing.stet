@@ -4,7 +4,7 @@ import fields
 import server/backend { User }
 import ./account
 import ./catalog { SettingInfo }
-import ./logbook
+import ./defaults { Defaults }
 import ./logbook { Chapter, Logbook }
 import ./restart { Restarts }
 import ./reversion
@@ -100,7 +100,7 @@ fn wish_in(db: State, last_want: Entry?) -> Wish? {
 }
 
 // Its status, its returns and its three values are those of this trail, after these restarts. Only
-// the returns use the factory default, as that was at this number.
+// the returns use the factory defaults, as they were at this number.
 pub spec fn Standing.is_of(
   self,
   setting_id: Text,
@@ -110,7 +110,7 @@ pub spec fn Standing.is_of(
   restarts: Restarts,
 ) -> Bool {
   unified = spelling.unified(setting.kind, entries)
-  reversions = reversion.all(unified, logbook.default_in(unified, setting, number))
+  reversions = reversion.all(unified, Defaults(setting, number))
   @setting.id == setting_id
     and @status == status.status_of(unified, restarts)
     and @reversion == reversions.last_where(it => it.is_current)

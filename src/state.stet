@@ -44,7 +44,7 @@ pub data Setting {
   code: Code,
   about: Note,
   kind: Kind,
-  // Oldest first. The earlier ones are kept so that old contact lists don't change.
+  // Oldest first. The earlier ones still count for the reports and the lists of their time.
   defaults: List<DefaultChange> = [],
 }
 
@@ -52,10 +52,7 @@ pub data Setting {
 // entries, but isn't one.
 pub data DefaultChange { number: EntryNumber, value: Value? }
 
-// With a number, it's the default as it was when that had just been recorded.
-pub fn Setting.factory_default(self, number: EntryNumber? = none) -> Value? {
-  @defaults.last_where(it => number is not some(last) or it.number <= last)?.value
-}
+pub fn Setting.factory_default(self) -> Value? { @defaults.last()?.value }
 
 pub data SettingIndexes { name: store.Index<Text>, code: store.Index<Text> }
 

@@ -214,4 +214,5 @@ test "each entry is saved under its number, and a setting that exists" {
   expect not may_start(db => db.log.insert(("b", "s", 2), entry(:send("10"))))
   expect not may_start(db => db.restart_log.insert(("b", 2), entry(:restart)))
   expect not may_start(db => db.settings.remove("s"))
+  expect not may_start(db => db.last_number = 0)
 }

@@ -126,7 +126,7 @@ fn change<E>(
 }
 
 fn Story.outcome(self, buoy: Which, setting: Which) -> Outcome {
-  replay_buoy(@logs[buoy], @defaults, @restarts[buoy])[setting]
+  replay_buoy(@logs[buoy], @restarts[buoy])[setting]
 }
 
 // Every other entry spells its values another way.
@@ -165,6 +165,7 @@ fn Story.note(edit self, buoy: Which, setting: Which, deed: Deed, ago: Ago = :ju
     deed,
     second: @second_of(ago),
     is_typed: ago is not :just_now,
+    defaults: if @defaults[setting] is some(level) { [level] } else { [] },
   }
 
   @logs[buoy][setting].push(happening)
@@ -329,6 +330,10 @@ fn Story.set_default(edit self, setting: Which, level: Level?) {
   expect is_saved and signs.filter(it => not signs_now.has(it)) == []
   @number += 1
   @defaults[setting] = level
+  entered = level else return
+  for buoy in 0..2 {
+    for edit it in @logs[buoy][setting] { it.defaults.push(entered) }
+  }
 }
 
 // Returns a line for each return that a warning counts, and for each that a log shows.

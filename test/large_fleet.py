@@ -97,6 +97,7 @@ def check_defaults(settings, buoys):
     assert timed("rollout/of_setting", setting_id=settings[0])["setting"]["factory_default"] == "45"
     for setting in settings:
         set_default(setting, "")
+    assert [buoy["alerts"] for buoy in timed("fleet/overview")["active"]] == [buoy["alerts"] for buoy in fleet]
 
 
 def best_time(name, **arguments):
