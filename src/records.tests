@@ -83,6 +83,24 @@ fn open_paste_box(team: Team) -> BrowserTab {
   tab
 }
 
+test "a pasted message with commas loses no value" with test_tabs {
+  play(() => {
+    team = Team()
+    team.want("Rockall", "every=10 mode=burst")
+    team.report("Rockall", "every=10 mode=burst")
+    tab = open_paste_box(team)
+    tab.type("Message", "relay=north every=30")
+    expect tab.is_visible("Left out: relay=north every=30") and tab.value("Relay") == ""
+    tab.type("Message", "every=1,5")
+    tab.click("Record")
+    expect tab.is_visible("Enter a plain number, such as 10 or 2.5, with no unit.")
+    tab.type("Message", "mode=burst, every=30")
+    expect not tab.screen().contains("Left out")
+    tab.click("Record")
+    expect column(tab, 4) == ["30 min", "burst", "—"] and column(tab, 5)[0] == "Differs"
+  })
+}
+
 test "a pasted message is recorded along with what's typed by hand" with test_tabs {
   play(() => {
     team = Team()

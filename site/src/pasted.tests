@@ -12,6 +12,34 @@ test "what's unknown, incomplete or contradicted is left out" {
   expect pasted.left_out == ["OK", "depth=4", "relay=", "every=10", "every=20"]
 }
 
+// Returns what a message fills in, as in "every 30", and what it leaves out.
+fn outcome(message: Str) -> (List<Text>, List<Text>) {
+  pasted = read(message, codes)
+  (pasted.values.map((code, value) => Text("{code} {value}")).sorted(), pasted.left_out)
+}
+
+test "a comma ends a part if a setting's code and its sign come next" {
+  for message in ["mode=burst, every=30", "EVERY: 30,mode = burst"] {
+    expect outcome(message) == (["every 30", "mode burst"], [])
+  }
+
+  expect outcome("batt=12, every=30") == (["every 30"], ["batt=12"])
+}
+
+test "a part whose value has a setting's code and its sign is left out whole" {
+  for message in ["relay=north every=30", "relay=mode:3", "relay=north-EVERY = 30"] {
+    expect outcome(message) == ([], [message])
+  }
+}
+
+test "any other comma or sign is part of the value" {
+  for value in ["north, south", "a:80=b", "commode=3", "wave_mode=3", "émode=3", "north, mode"] {
+    expect outcome("relay={value}") == (["relay {value}"], [])
+  }
+
+  expect outcome("every=1,5") == (["every 1,5"], [])
+}
+
 test "any message can be read" (message: Text) {
   expect read(message, codes).values.all((_, value) => message.contains(value))
 }
