@@ -43,3 +43,41 @@ test "any other comma or sign is part of the value" {
 test "any message can be read" (message: Text) {
   expect read(message, codes).values.all((_, value) => message.contains(value))
 }
+
+// ## Messages in any layout
+
+type Choice = Int where 0 <= it <= 5
+
+// One setting as a buoy might write it, and what comes after it.
+data Said { value: Choice, sign: Choice, is_upper_case: Bool, ending: Choice }
+
+const values: List<Text> = ["30", "1,5", "north, south", "a:80=b", "commode=3", "every day"]
+const signs: List<Text> = ["=", ":", " = ", ": ", "\t=", "\u{a0}:\u{a0}"]
+const endings: List<Text> = [";", "\n", ",", ", ", " ,  ", ",\u{a0}"]
+const gaps: List<Text> = [" ", "\t", "|", " & ", ". ", "/"]  // none of which ends a part
+
+fn written(said: Said, code: Str) -> Text {
+  "{if said.is_upper_case { code.upper_ascii() } else { Text(code) }}{signs[said.sign]}{values[said.value]}"
+}
+
+test "each setting is filled in as it was said, or is shown as left out with all that it ran into" (
+  said: [Said; 3],
+  runs_on: [Bool; 2],
+  first: Choice,
+) {
+  var message = "", part = "", count = 0, expected = Pasted {}
+  for i, it in said {
+    code = codes[(first + i) % 3].lower_ascii()
+    (part, count) = (part + written(it, code), count + 1)
+    if runs_on.get(i) == true {
+      part.add(gaps[it.ending])
+      continue
+    }
+
+    if count == 1 { expected.values[code] = values[it.value] } else { expected.left_out.push(part) }
+    message.add(if i < 2 { part + endings[it.ending] } else { copy part })
+    (part, count) = ("", 0)
+  }
+
+  expect read(message, codes) == expected
+}
