@@ -38,6 +38,7 @@ What the app promises:
 - A report may cover only some settings, and says nothing about the rest, unless it shows a return.
 - The forms for a report and a send show each setting's name, and its name on the buoy.
 - A pasted message fills in the fields by itself. Changing it changes them, and empties those that it no longer mentions, unless they've been typed over.
+- A new line or a semicolon ends a part of a pasted message. So does a comma, if a setting's name on the buoy and "=" or ":" come next, in any case and with or without spaces. If a part's value still has such a name and sign, with no letter, digit or underscore just before it, the part fills in nothing and is shown under "Left out".
 - A wanted value has to be within the setting's limits. A send or a report needn't be, since it records what happened.
 - Numbers are compared by value, so 10 and 10.0 match. Choices ignore case, even those that the setting doesn't list, and other text has to match exactly. If a buoy's log has a choice in several spellings, its table shows the wanted one, or else just one of them.
 - Where a value is shown, each space in a run of them is drawn as ␣, and a character that can't be seen as its code, such as ‹U+200B›. "Copy what to send" has the value itself.

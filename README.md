@@ -14,6 +14,8 @@ A buoy may act on a command late, so a send can explain a return to an older val
 
 A typed time that's more than 30 days ago is questioned before it's saved. A smaller slip, such as the wrong day or week, isn't caught, and can leave a setting confirmed when it shouldn't be.
 
+A pasted message can have new lines, semicolons or commas between its values, as in `mode=burst, every=30`. If a value itself has a setting's name on the buoy and then "=" or ":", as in `relay=north every=30`, that part is shown under "Left out". **Such a text can't be pasted as a message, and has to be typed into its field.**
+
 NOTES.md has the rules in full.
 
 ## Starting it
