@@ -1,9 +1,10 @@
 import test_tabs { BrowserTab, css }
-import server/scenarios { move_clock }
+import server/scenarios { move_clock, wait }
 import ./history
 import ./main { play }
+import ./records
 import ./standing { column }
-import ./team { Team }
+import ./team { Team, on_march }
 
 with scenarios
 
@@ -172,5 +173,108 @@ test "every form starts at just now, and says that such records go in order" wit
     tab = begin(form, Team())
     expect tab.is_checked("Just now")
     expect tab.is_visible("Enter “Just now” records in the order that they happened.")
+  })
+}
+
+// ## A clock that's put back
+
+// Rockall was confirmed at 10 at 12:00. A minute later, the clock was put back to 11:58.
+fn put_back() -> Team {
+  team = Team()
+  team.want("Rockall", "every=10")
+  wait(3h)
+  team.report("Rockall", "every=10")
+  wait(1m)
+  move_clock(-3m)
+  team
+}
+
+const at_noon = "report 10 at 2027-03-01T12:00"
+
+fn refusal_for(entry: Str) -> Text {
+  "Nothing was saved. This buoy has a {entry} UTC, which is later than the server's clock. Wait until then, or strike it out and record it again."
+}
+
+test "every form is refused until the clock has caught up with the log, and keeps what it had"
+    with test_tabs {
+  set_time_limit(2m)
+  form = Form.all[each(0..4)]
+  play(() => {
+    team = put_back()
+    tab = begin(form, team)
+    save(form, tab)
+    expect records_of(team) == [at_noon]
+    expect tab.is_visible(refusal_for("report dated 1 Mar 2027, 12:00"))
+
+    wait(3m)
+    save(form, tab)
+    (what, status) = match form {
+      :report => ("report 20", "Differs")
+      :send => ("send 20", "Other value sent")
+      :ticks => ("send 20", "Sent, not confirmed")
+      :restart => ("restart all", "Unknown since restart")
+    }
+
+    expect records_of(team) == ["{what} at 2027-03-01T12:01 By radio", at_noon]
+    expect column(tab, 5)[0] == status
+  })
+}
+
+test "a typed time is refused then too, but not another buoy's record or a wanted value" {
+  play(() => {
+    team = put_back()
+    expect team.send("Rockall", "mode=burst", on_march(1, "11:30")) fails e
+      and e.message == refusal_for("report dated 1 Mar 2027, 12:00")
+    team.send("Faroe", "every=20")
+    team.want("Rockall", "every=60")
+    expect records_of(team) == [at_noon] and team.wanted("Rockall")[0] == "60"
+  })
+}
+
+fn strike_out(team: Team, number: Int, code: Str) {
+  team.omar.send(Server.records.strike(team.id("Rockall"), number, Set.of([team.id(code)]), "Fast"))
+}
+
+test "a report from when the clock was 20 days fast has to be struck out first" {
+  play(() => {
+    team = Team()
+    team.want("Rockall", "every=10")
+    move_clock(24h * 20)
+    team.report("Rockall", "every=10")
+    move_clock(24h * -19)
+    expect team.report("Rockall", "every=60") fails e
+      and e.message == refusal_for("report dated 21 Mar 2027, 09:00")
+    strike_out(team, 2, "every")
+    team.report("Rockall", "every=60")
+    expect team.statuses("Rockall")[0] is :differs
+  })
+}
+
+fn refusal_of_a_report(team: Team) -> Text {
+  team.report("Rockall", "relay=north") catch e { return e.message }
+  ""
+}
+
+test "a refusal names the latest entry that's ahead, until all of that has been struck out" {
+  play(() => {
+    team = Team()
+    wait(1h)
+    team.send("Rockall", "every=10 mode=burst")
+    wait(1h)
+    team.restart("Rockall")
+    wait(1h)
+    team.report("Rockall", "mode=burst")
+    team.report("Rockall", "every=10", on_march(1, "08:00"))
+    move_clock(-3h)
+    expect refusal_of_a_report(team) == refusal_for("report dated 1 Mar 2027, 12:00")
+    strike_out(team, 3, "mode")
+    expect refusal_of_a_report(team) == refusal_for("restart dated 1 Mar 2027, 11:00")
+    team.omar.send(Server.records.strike_restart(team.id("Rockall"), 2, "Fast"))
+    for code in ["every", "mode"] {
+      expect refusal_of_a_report(team) == refusal_for("send dated 1 Mar 2027, 10:00")
+      strike_out(team, 1, code)
+    }
+
+    expect refusal_of_a_report(team) == ""
   })
 }
