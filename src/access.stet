@@ -245,3 +245,44 @@ pub proof fn following_carries_on(first: State, second: State, third: State) {
   require second.follows(first) and third.follows(second)
   claim third.follows(first)
 }
+
+// `State.rules` shows this of each change too, whatever the clock does. A new send, report or
+// restart isn't recorded before any of that buoy's that still stand, nor if it's "Just now", dated
+// before one.
+spec fn State.keeps_time_since(self, earlier: State) -> Bool {
+  (every key: EntryKey {
+    if earlier.log.row(key) is none and @log.row(key) is some(entry) {
+      earlier.has_room_for(entry, key.0)
+    }
+  })
+    and every key: (Text, Int) {
+      if earlier.restart_log.row(key) is none and @restart_log.row(key) is some(entry) {
+        earlier.has_room_for(entry, key.0)
+      }
+    }
+}
+
+spec fn State.has_room_for(self, entry: Entry, buoy_id: Text) -> Bool {
+  entry.act is :want(_) | :strike(_) | :review(_)
+    or @has_nothing_after(
+      if entry.is_time_typed { entry.recorded_at } else { entry.happened_at },
+      buoy_id,
+    )
+}
+
+// Each of the buoy's sends, reports and restarts that's dated later has been struck out.
+spec fn State.has_nothing_after(self, time: Moment, buoy_id: Text) -> Bool {
+  (every key: EntryKey {
+    if key.0 == buoy_id and @log.row(key) is some(entry) and entry.act is :send(_) | :report(_) {
+      entry.happened_at <= time
+        or any at: EntryNumber { @log.row((buoy_id, key.1, at))?.act == :strike(entry.number) }
+    }
+  })
+    and every number: EntryNumber {
+      if @restart_log.row((buoy_id, number)) is some(entry) and entry.act is :restart {
+        entry.happened_at <= time or any at: EntryNumber {
+          @restart_log.row((buoy_id, at))?.act == :strike(entry.number)
+        }
+      }
+    }
+}

@@ -105,10 +105,15 @@ pub fn replay(happenings: [Happening]) -> Outcome {
   standing = happenings.filter(it => not it.is_struck)
   var outcome = Outcome {}
 
+  // Wanted values go by the order that they were entered in, whatever the clock said.
+  for it in happenings {
+    if it.deed is :want(level) { outcome.wanted = level }
+  }
+
   // For a status, a send counts as later than a report with the same time.
   for it in standing.sorted_by(it => (it.second, it.deed is :send(_), it.number)) {
     match it.deed {
-      :want(level) => outcome.wanted = level
+      :want(_) => {}
       :send(level) => {
         outcome.sent = level
         outcome.sent_since.push(level)
@@ -138,13 +143,17 @@ fn Wait.has_run_out(self) -> Bool {
 }
 
 fn find_returns(happenings: [Happening], edit outcome: Outcome) {
-  var wanted: Level? = none, reported: Level? = none, waiting = List<Wait>()
+  var wishes = List<(Int, Level?)>(), reported: Level? = none, waiting = List<Wait>()
   var known = List<Level>(), older = List<Level>(), expected = List<Level>()
   for it in happenings.sorted_by(it => (it.second, place_among_ties(it), it.number)) {
     match it.deed {
       :want(level) => {
-        if wanted is some(replaced) and level != replaced { known.push(replaced) }
-        wanted = level
+        wishes.push((it.number, level))
+        for (number, wish) in wishes {
+          if wish is some(replaced) and wishes.any(next => next.0 > number and next.1 != wish) {
+            known.push(replaced)
+          }
+        }
       }
       :send(level) => {
         known.push(level)

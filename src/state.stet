@@ -237,6 +237,7 @@ pub State is saved_state.Stored {
 
     if not tx.skips_proof {
       proved require after.follows(before)
+      proved require after.keeps_time_since(before)
     }
   }
 

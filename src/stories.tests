@@ -59,6 +59,7 @@ type Move =
   | wait_a_second
   | wait_ten_minutes
   | wait_a_day
+  | put_the_clock_back
 
 fn Values.get(self, setting: Which) -> Level? {
   match (self, setting) {
@@ -146,7 +147,14 @@ fn level_of(setting: Which, value: Text?) -> Int? {
 }
 
 fn Story.second_of(self, ago: Ago) -> Int {
-  if ago is :just_now { @second } else { (@second / 60 - ago.minutes) * 60 }
+  if ago is :just_now { @second } else { (@second.floor_div(60) - ago.minutes) * 60 }
+}
+
+// The buoy has a send, a report or a restart that still counts, and that the clock hasn't reached.
+fn Story.is_ahead(self, buoy: Which) -> Bool {
+  @restarts[buoy].any(it => not it.is_struck and it.second > @second) or @logs[buoy].any(log => {
+    log.any(it => it.deed is not :want(_) and not it.is_struck and it.second > @second)
+  })
 }
 
 fn Story.when(self, ago: Ago) -> When {
@@ -197,6 +205,7 @@ fn Story.make(edit self, move: Move) {
     :wait_a_second => @second += 1
     :wait_ten_minutes => @second += 600
     :wait_a_day => @second += 86_400
+    :put_the_clock_back => @second -= 600
   }
 }
 
@@ -228,7 +237,8 @@ fn Story.record(edit self, buoy: Which, values: Values, ago: Ago, is_send: Bool 
     records.report(ann(), edit db, edit tx, buoy_id, recording)
   })
 
-  expect is_saved
+  expect is_saved == not @is_ahead(buoy)
+  if not is_saved { return }
   @number += 1
   for setting in 0..2 {
     level = values.get(setting) else continue
@@ -258,7 +268,8 @@ fn Story.restart(edit self, buoy: Which, ago: Ago) {
     records.restart(ann(), edit db, edit tx, buoy_id, when, "")
   })
 
-  expect is_saved
+  expect is_saved == not @is_ahead(buoy)
+  if not is_saved { return }
   @number += 1
   restart = Restart { number: @number, second: @second_of(ago) }
   @restarts[buoy].push(restart)
@@ -373,8 +384,9 @@ fn Story.tick(edit self, pick: u8, ago: Ago) {
     contact.record_sent(ann(), edit db, edit tx, buoy_id, ticks, when, "")
   })
 
-  expect is_saved == open.outcomes.any(it => it.todo() is not :done)
-  if is_saved { @number += 1 }
+  expect is_saved == (open.outcomes.any(it => it.todo() is not :done) and not @is_ahead(open.buoy))
+  if not is_saved { return }
+  @number += 1
   for setting, then in open.outcomes {
     if then.todo() is not :done and then.wanted is some(level) {
       @note(open.buoy, setting, :send(level), ago)
@@ -604,6 +616,21 @@ test "so it does when the factory defaults keep changing, and so does every list
   for (incident, setting, level) in steps {
     moves.extend([:wait_ten_minutes, on_one_buoy(incident), :open_list(1)])
     moves.extend([:set_default(setting, level), :open_list(1)])
+  }
+
+  play_story(moves)
+}
+
+// Nor is the clock often put back among one buoy's records and strikes.
+test "so it does when the clock keeps being put back" (steps: [(Incident, Bool, Bool); 12]) {
+  set_time_limit(3m)
+  var moves: List<Move> = [:want(1, :both(0, 0)), :open_list(1)]
+  for (incident, is_put_back, is_ticked) in steps {
+    moves.extend([
+      if is_put_back { Move.put_the_clock_back } else { :wait_ten_minutes },
+      on_one_buoy(incident),
+    ])
+    if is_ticked { moves.push(:tick(0, :just_now)) }
   }
 
   play_story(moves)
