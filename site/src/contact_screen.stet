@@ -3,6 +3,7 @@ import calls
 import icons { Icon }
 import router
 import widgets/toasts
+import ../../share/dates
 import ../../src/account
 import ../../src/buoys
 import ../../src/catalog
@@ -12,7 +13,6 @@ import ./contact_form { ContactForm }
 import ./layout { Field, Shell }
 import ./record_forms { Direction, RecordDialog }
 import ./restart_form { RestartDialog }
-import ./words
 
 view ContactScreen(id: Text, number: EntryNumber) at "/buoys/{id}/list/{number}" in Shell {
   live me = await Server.account.me()
@@ -32,7 +32,7 @@ view ContactScreen(id: Text, number: EntryNumber) at "/buoys/{id}/list/{number}"
       <p>
         "List {number}. It has only the settings that differ or are uncertain, and its values never change."
       </p>
-      if @list.dated is some(at) { <p>"As of {words.day_and_time(at)}."</p> }
+      if @list.dated is some(at) { <p>"As of {dates.day_and_time(at)}."</p> }
     </hgroup>
     <div class="row screen-only">
       if not @commands.is_empty() {

@@ -2,6 +2,7 @@
 import extra/data_table
 import extra/data_table { DataTable, FilterOption }
 import widgets/relative_time { RelativeTime }
+import ../../share/dates
 import ../../src/fleet { BuoySummary, Condition }
 import ../../src/status { Status }
 import ./standing_cells { StatusBadge, StatusIcon }
@@ -32,7 +33,7 @@ pub view FleetTable(buoys: List<BuoySummary>) {
         "marks" => <Marks buoy={buoy}/>
         "last_report" => if buoy.last_report is some(at) {
           <div class="two-lines">
-            <RelativeTime at={at} is_past={true}/><small>{words.day_and_time(at)}</small>
+            <RelativeTime at={at} is_past={true}/><small>{dates.day_and_time(at)}</small>
           </div>
         } else {
           <span class="muted">"Never"</span>

@@ -2,6 +2,7 @@
 import calls
 import icons { Icon }
 import widgets/dialog { Dialog }
+import ../../share/dates
 import ../../src/alerts { Alert }
 import ./layout { DialogButtons, Field }
 import ./words
@@ -59,8 +60,8 @@ view Returns(alerts: List<Alert>) {
 fn describe(alert: Alert) -> Text {
   (previous, report, count) =
     (alert.warning.previous, alert.warning.report, alert.warning.numbers.size)
-  was = "{words.with_unit(previous.value, alert.unit)} on {words.day_and_time(previous.at)}"
-  now = "{words.with_unit(report.value, alert.unit)} on {words.day_and_time(report.at)}"
+  was = "{words.with_unit(previous.value, alert.unit)} on {dates.day_and_time(previous.at)}"
+  now = "{words.with_unit(report.value, alert.unit)} on {dates.day_and_time(report.at)}"
   others = if count > 1 { " That's the newest of {count} returns." } else { "" }
   "{alert.setting} was {was}, and back at {now}.{others}"
 }

@@ -1,5 +1,6 @@
 // A buoy's log, newest first.
 import icons { Icon }
+import ../../share/dates
 import ../../src/history { Event, EventKind, Item, LoggedRestart, Remark }
 import ./strike_form { StrikeDialog, StrikeRestartDialog }
 import ./words
@@ -59,7 +60,7 @@ view ItemChip(item: Item) {
 
 view RestartChip(kind: EventKind, restart: LoggedRestart) {
   if kind is :strike {
-    <li>"Restart of " <span class="value">{words.day_and_time(restart.at)}</span></li>
+    <li>"Restart of " <span class="value">{dates.day_and_time(restart.at)}</span></li>
   } else {
     <li class={if restart.is_struck { "remark-struck_out" }}>
       <span class="value">"Covers every setting"</span>
@@ -96,7 +97,7 @@ table remark_label(remark: Remark) -> Str {
 
 fn byline(logged: Event) -> Text {
   (happened, recorded) =
-    (words.day_and_time(logged.happened_at), words.day_and_time(logged.recorded_at))
+    (dates.day_and_time(logged.happened_at), dates.day_and_time(logged.recorded_at))
   if happened == recorded {
     "{happened} · {logged.author}"
   } else {

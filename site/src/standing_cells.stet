@@ -1,5 +1,6 @@
 // The cells that show where a setting stands, for any table of them.
 import icons { Icon }
+import ../../share/dates
 import ../../src/catalog { SettingInfo }
 import ../../src/standing { Standing }
 import ../../src/status { Status }
@@ -29,7 +30,7 @@ view WantedCell(standing: Standing) {
   if standing.wanted is some(wish) {
     <div class="two-lines">
       <span class="value">{words.with_unit(wish.value, standing.setting.unit)}</span>
-      <small>"{wish.author}, {words.day(wish.at)}"</small>
+      <small>"{wish.author}, {dates.day(wish.at)}"</small>
     </div>
   } else {
     <span class="muted">"—"</span>
@@ -43,7 +44,7 @@ view FactCell(fact: Fact?, standing: Standing) {
       <span class="value" class.unwanted={is_unwanted}>
         {words.with_unit(known.value, standing.setting.unit)}
       </span>
-      <small>{words.day_and_time(known.at)}</small>
+      <small>{dates.day_and_time(known.at)}</small>
     </div>
   } else {
     <span class="muted">"—"</span>

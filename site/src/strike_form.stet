@@ -1,5 +1,6 @@
 // The dialogs in which an operator strikes out what was recorded by mistake.
 import widgets/dialog { Dialog }
+import ../../share/dates
 import ../../src/history { Event }
 import ../../src/records
 import ./layout { DialogButtons, Field }
@@ -21,7 +22,7 @@ pub view StrikeDialog(buoy_id: Text, logged: Event, on.close) {
       </hgroup>
       <fieldset name="setting_ids">
         <legend>
-          "Recorded wrongly in the {logged.kind.name} of {words.day_and_time(logged.happened_at)}"
+          "Recorded wrongly in the {logged.kind.name} of {dates.day_and_time(logged.happened_at)}"
         </legend>
         for item in logged.items if item.remark != :struck_out {
           <label>
@@ -47,7 +48,7 @@ pub view StrikeRestartDialog(buoy_id: Text, logged: Event, on.close) {
       <hgroup>
         <h2>"Strike out a restart"</h2>
         <p>
-          "The restart of {words.day_and_time(logged.happened_at)} stays in the log, but no longer counts."
+          "The restart of {dates.day_and_time(logged.happened_at)} stays in the log, but no longer counts."
         </p>
       </hgroup>
       <Field label="What was wrong?" name="reason" required/>

@@ -1,10 +1,10 @@
 // The fields that say when a send, a report or a restart happened.
 import calls { CallError }
 import editing { Draft }
+import ../../share/dates
 import ../../share/refusals
 import ../../src/timing { Minute, When }
 import ./layout { Field }
-import ./words
 
 // The server's doubt about a time that's long ago. It's the one to ask, since a device's clock can
 // be wrong.
@@ -56,7 +56,7 @@ view LongAgo(doubt: Doubt, edit agreed: Draft<Minute?>) {
           checked={@agreed.value() == doubt.about}
           on.change={@agreed.set(if checked { doubt.about } else { none })}
         />
-        "Yes, it was on {words.day_and_time(@at)}"
+        "Yes, it was on {dates.day_and_time(@at)}"
       </label>
     </div>
   </div>
