@@ -28,6 +28,7 @@ What the app promises:
 12. A buoy that falls to a setting's factory default, with no send to explain it, is pointed out.
 13. A factory default is never taken for a value that was wanted, sent or reported.
 14. No change of factory default ends a warning or undoes a return.
+15. Whatever the clock does, no "Just now" record is dated before that buoy's earlier ones, unless they're struck out.
 
 ## Other rules
 - All times are in UTC.
@@ -47,6 +48,7 @@ What the app promises:
 - A list is dated, on screen and on paper, by when the buoy's last entry up to its number was recorded. Any kind of entry counts, and if there's none, it has no date.
 - Below a list, anyone can type a number to open that list for the same buoy. Any number from 0 to the fleet's latest is a list: the buoy's as it stood then. For anything else, the screen says that there's no such list, and stays where it is. That field isn't printed.
 - "Just now" is the default time, and is when the record reaches the server. So such records have to be entered in the order that they happened, and each form that offers it says so.
+- While a buoy has a send, a report or a restart that's dated later than the server's clock, and isn't wholly struck out, no other is recorded for it, even with a typed time. The refusal gives the latest one's minute, and whatever was typed or ticked stays. Striking out, marking and changing what's wanted still work.
 - If the start of a typed minute is more than 30 days ago by the server's clock, pressing Record says how many whole days ago it is. Nothing is saved until the operator corrects it, or ticks that it's right and presses again. That covers only that time, and whatever else was typed or ticked stays. An old time that's agreed to counts like any other.
 - An older value is one that had been reported or sent, or had been wanted and then replaced, before the buoy's last different report. So is the setting's factory default, on every buoy, even for reports from before it was entered. An old default still counts for the reports that were recorded before it was changed or cleared, even by mistake, and not for those recorded later, whatever time they're given. A buoy's first report of a setting is never a return.
 - A setting may have one factory default for the whole fleet, which an engineer can enter, change or clear at any time. It's read and compared like a reported value, so it needn't be within the limits or the choices. If it can't be read, nothing on the form is saved. Everyone sees it in the table of settings and on the setting's screen.

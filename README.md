@@ -14,6 +14,8 @@ A buoy may act on a command late, so a send can explain a return to an older val
 
 A typed time that's more than 30 days ago is questioned before it's saved. A smaller slip, such as the wrong day or week, isn't caught, and can leave a setting confirmed when it shouldn't be.
 
+If the server's clock is put back, a buoy takes no send, report or restart while it has one that's dated later than the clock. Wait until that time, or strike that entry out and record it again. **Times that a wrong clock stamped stay wrong.**
+
 A pasted message can have new lines, semicolons or commas between its values, as in `mode=burst, every=30`. If a value itself has a setting's name on the buoy and then "=" or ":", as in `relay=north every=30`, that part is shown under "Left out". **Such a text can't be pasted as a message, and has to be typed into its field.**
 
 NOTES.md has the rules in full.
@@ -40,6 +42,8 @@ Each change to the log or to a factory default takes the next *number*, in one c
 - A send that's logged as a copy of a wanted value has that value.
 - A setting that's in a log isn't deleted, and keeps its kind and its unit.
 - A change of factory default takes a new number, and the setting's earlier defaults are kept.
+
+No mutation records a send, a report or a restart while that buoy has one that's dated later than the clock and isn't struck out. So no "Just now" record is dated before an earlier one that still stands. The check of the clock refuses nothing else. Which entry its refusal names is only tested.
 
 **Statuses,** for any log of one setting on one buoy, and any restarts (src/trail.stet, src/status.stet):
 - What is wanted is what an engineer said last. No send, report or striking out changes it.

@@ -155,6 +155,7 @@ export mutation record_sent(
   state.permit(tx, :record)
   if ticks.is_empty() { fail calls.invalid("Tick the settings that you sent.") }
 
+  db.check_clock(user, buoy_id, tx.now)
   stamp = db.new_stamp(tx, note, timing.of_send(when, tx.now))
   for done, tick in ticks {
     invariant every key: EntryKey {

@@ -24,6 +24,7 @@ export mutation report(
 
   state.permit(tx, :record)
   _ = db.buoy(user, buoy_id)
+  db.check_clock(user, buoy_id, tx.now)
   reported = read_values(user, db, recording.rows)
   stamp = db.new_stamp(tx, recording.note, timing.of_report(recording.when, tx.now))
   for setting_id, value in reported { db.add_entry(stamp, buoy_id, setting_id, :report(value)) }
@@ -35,6 +36,7 @@ export mutation send(user: User, edit db: State, edit tx: Tx, buoy_id: Text, rec
 
   state.permit(tx, :record)
   _ = db.buoy(user, buoy_id)
+  db.check_clock(user, buoy_id, tx.now)
   sent = read_values(user, db, recording.rows)
   stamp = db.new_stamp(tx, recording.note, timing.of_send(recording.when, tx.now))
   for setting_id, value in sent { db.add_entry(stamp, buoy_id, setting_id, :send(value)) }
@@ -57,6 +59,7 @@ export mutation restart(
 
   state.permit(tx, :record)
   _ = db.buoy(user, buoy_id)
+  db.check_clock(user, buoy_id, tx.now)
   stamp = db.new_stamp(tx, note, timing.of_report(when, tx.now))
   db.add_restart_entry(stamp, buoy_id, :restart)
 }

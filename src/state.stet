@@ -8,6 +8,7 @@ import server/backend { User }
 import server/members
 import server/saved_state { Tx }
 import server/store
+import ../share/dates
 import ./roles
 import ./roles { Role }
 import ./timing { Happened }
@@ -66,10 +67,14 @@ pub SettingIndexes is store.Indexes<Text, Setting> {
 // The buoy's id, the setting's id and the entry's number, so that a trail's rows are together.
 pub type EntryKey = (Text, Text, Int)
 
-pub data LogIndexes { setting: store.Index<Text> }
+// `dated` has each send and report, by its buoy's id and when it happened.
+pub data LogIndexes { setting: store.Index<Text>, dated: store.Index<(Text, Moment)> }
 
 pub LogIndexes is store.Indexes<EntryKey, Entry> {
-  fn add_keys(edit self, key: EntryKey, _entry: Entry) { @setting.add(key.1) }
+  fn add_keys(edit self, key: EntryKey, entry: Entry) {
+    @setting.add(key.1)
+    if entry.act.is_record() { @dated.add((key.0, entry.happened_at)) }
+  }
 }
 
 // The fleet's tables are private, so other modules have to go through access.stet.
@@ -237,7 +242,7 @@ pub State is saved_state.Stored {
 
     if not tx.skips_proof {
       proved require after.follows(before)
-      proved require after.keeps_time_since(before)
+      proved require if before.is_valid() { after.keeps_time_since(before) }
     }
   }
 

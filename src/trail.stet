@@ -27,6 +27,9 @@ pub fn Act.value(self) -> read Value? {
   }
 }
 
+// It says what happened to the buoy, and so can be struck out.
+pub fn Act.is_record(self) -> Bool { self is :send(_) | :report(_) | :restart }
+
 pub data Entry {
   number: EntryNumber,
   act: Act,
@@ -110,6 +113,16 @@ pub fn struck_numbers(trail: [Entry]) -> List<EntryNumber> {
   }
 
   trail.filter_map(entry => if entry.act is :strike(number) { number } else { none })
+}
+
+// Returns the sends, reports and restarts that are dated after this time, and aren't struck out.
+pub fn dated_after(trail: [Entry], time: Moment) -> List<Entry> {
+  claim result.is_empty() == every it in trail {
+    if it.act is :send(_) | :report(_) | :restart and stands(it, trail) { it.happened_at <= time }
+  }
+
+  struck = struck_numbers(trail)
+  trail.filter(it => it.act.is_record() and it.happened_at > time and not struck.has(it.number))
 }
 
 pub fn sends(trail: [Entry]) -> List<Fact> {
