@@ -29,6 +29,7 @@ What the app promises:
 13. A factory default is never taken for a value that was wanted, sent or reported.
 14. No change of factory default ends a warning or undoes a return.
 15. Whatever the clock does, no "Just now" record is dated before that buoy's earlier ones, unless they're struck out.
+16. A send is logged with the value and unit that the operator saw, or not at all.
 
 ## Other rules
 - All times are in UTC.
@@ -40,6 +41,7 @@ What the app promises:
 - The forms for a report and a send show each setting's name, and its name on the buoy.
 - A pasted message fills in the fields by itself. Changing it changes them, and empties those that it no longer mentions, unless they've been typed over.
 - A new line or a semicolon ends a part of a pasted message. So does a comma, if a setting's name on the buoy and "=" or ":" come next, in any case and with or without spaces. If a part's value still has such a name and sign, with no letter, digit or underscore just before it, the part fills in nothing and is shown under "Left out".
+- If a setting's unit or kind has changed since a sent, reported or wanted value was typed or pasted, nothing on the form is saved. It names each change and keeps what was typed, and the next press saves that with the meanings that were named. A value that's replaced after the change is saved at once, but not one that's only been added to or shortened. A change of name, limits or choices stops nothing.
 - A wanted value has to be within the setting's limits. A send or a report needn't be, since it records what happened.
 - Numbers are compared by value, so 10 and 10.0 match. Choices ignore case, even those that the setting doesn't list, and other text has to match exactly. If a buoy's log has a choice in several spellings, its table shows the wanted one, or else just one of them.
 - Where a value is shown, each space in a run of them is drawn as ␣, and a character that can't be seen as its code, such as ‹U+200B›. "Copy what to send" has the value itself.

@@ -29,8 +29,8 @@ Open http://127.0.0.1:8081 and sign in. The server starts without those two sett
 
 ## What's proved
 `stet prove` shows the following. It takes the store's word for what it saves and finds, and says nothing of a call that panics. These gaps apply throughout:
-- **Getting a form into the log is only tested,** except where a rule below says more. That's whether a valid form is accepted, and whether each value, time or strike is logged as it was entered, under the right buoy and setting. Nothing checks that a setting still has the unit and kind that the form showed (see REVIEWS.md).
-- **A setting's details are only tested:** that its limits and choices are saved as they were typed, and that a screen or a list gets its right name, unit, name on the buoy and factory default.
+- **Getting a form into the log is only tested,** except where a rule below says more. That's whether a valid form is accepted, and whether each value, time or strike is logged as it was entered, under the right buoy and setting.
+- **A setting's details are only tested:** that its limits and choices are saved as they were typed, and that a screen or a list gets its right name, unit, kind, name on the buoy and factory default.
 - **Signing in, the network and all that the page draws or copies are only tested.**
 
 Each change to the log or to a factory default takes the next *number*, in one count for the whole fleet. A contact list is a buoy as it stood at one number.
@@ -80,6 +80,7 @@ No mutation records a send, a report or a restart while that buoy has one that's
 - In a buoy's log of one setting, two choices match just when they differ in nothing but case, and two texts just when they're the same. Spaces around a typed value are dropped.
 - An engineer's value that can be read is accepted just when the setting allows it. Which texts can be read, such as those of up to 200 characters, is only tested.
 - A factory default is saved as a reported value would be read, and matches a logged value by the same rules. Saving one never logs it as wanted, sent or reported.
+- A value from a form is only logged if its setting has the unit and kind that the page says it was typed for. That the page says so truly, names the changes and lets a second press through is only tested.
 - That each form for a wanted, sent or reported value reads it by these rules is only tested.
 
 **Screens** (src/standing.stet, src/alerts.stet, src/fleet.stet):

@@ -11,7 +11,7 @@ import ./main { play }
 import ./people { invited }
 import ./records { Recording, TypedValue }
 import ./rollout { Target }
-import ./team { Team, on_march }
+import ./team { Team, meanings_of, on_march }
 import ./timing { When }
 import ./wanted
 import ./alerts
@@ -48,7 +48,8 @@ test "a stranger can't read the log or add to it" with scenarios {
   play(() => {
     team = Team()
     expect anonymous().send(Server.fleet.overview()) fails e and e.kind is :signed_out
-    reporting = Server.records.report(team.id("Rockall"), team.recording("every=10"))
+    reporting =
+      Server.records.report(team.id("Rockall"), team.meanings(), team.recording("every=10"))
     expect anonymous().send(reporting) fails e and e.kind is :signed_out
   })
 }
@@ -115,24 +116,37 @@ fn fill_a_log(name: Str, engineer: TestClient, operator: TestClient) {
   engineer.send(Server.catalog.remove(engineer.send(Server.catalog.add(lamp)), Seen.of(lamp)))
 
   buoy_id = engineer.send(Server.buoys.add(BuoyDetails { name, location: "" }))
+  typed_for = meanings_of(engineer)
   before = engineer.send(Server.wanted.plan(buoy_id))
   var after = copy before
   after.rows[0].value = "10"
-  _ = engineer.send(Server.wanted.change(buoy_id, Edit.of(before, after), ""))
+  _ = engineer.send(Server.wanted.change(buoy_id, typed_for, Edit.of(before, after), ""))
 
   setting_id = before.rows[0].setting_id
   targets = [Target { buoy_id, was: "10" }]
-  engineer.send(Server.rollout.want_on_each(setting_id, targets, "15", ""))
+  engineer.send(Server.rollout.want_on_each(setting_id, targets, typed_for, "15", ""))
   want = operator.send(Server.contact.latest(buoy_id))
   for when in [When.now, on_march(1, "08:00")] {
     operator.send(Server.contact.record_sent(buoy_id, [Tick { setting_id, want }], when, ""))
   }
 
   rows = before.rows.map(row => TypedValue { setting_id: row.setting_id, value: "1" })
-  operator.send(Server.records.send(buoy_id, Recording { rows }))
+  operator.send(Server.records.send(buoy_id, typed_for, Recording { rows }))
   sent = operator.send(Server.contact.latest(buoy_id))
   setting_ids = Set.of(rows.map(row => row.setting_id))
   operator.send(Server.records.strike(buoy_id, sent, setting_ids, "The wrong buoy"))
+
+  // So that values of the other two kinds are tried too.
+  for row in before.rows[1..3] {
+    (id, value) = (row.setting_id, "burst")
+    only_this = Map.of([id], it => (it, typed_for[it]))
+    recording = Recording { rows: [TypedValue { setting_id: id, value }] }
+    engineer.send(
+      Server.rollout.want_on_each(id, [Target { buoy_id, was: none }], only_this, value, "")
+    )
+    operator.send(Server.records.send(buoy_id, only_this, recording))
+    operator.send(Server.records.report(buoy_id, only_this, recording))
+  }
 
   // One restart is left to be struck out.
   for when in [When.now, on_march(1, "08:00")] {
@@ -144,7 +158,7 @@ fn fill_a_log(name: Str, engineer: TestClient, operator: TestClient) {
 
   // The buoy goes back twice, so that one return is left to be looked into.
   for i, value in ["20", "30", "20", "30"] {
-    operator.send(Server.records.report(buoy_id, Recording {
+    operator.send(Server.records.report(buoy_id, typed_for, Recording {
       rows: [TypedValue { setting_id, value }],
     }))
 

@@ -325,7 +325,7 @@ test "when two people mark as a new return comes in, that one keeps its warning"
     rockall = team.id("Rockall")
     review =
       Server.alerts.review(rockall, Seen.of(team.erin.send(Server.alerts.of_buoy(rockall))), "")
-    reporting = Server.records.report(rockall, team.recording("every=30"))
+    reporting = Server.records.report(rockall, team.meanings(), team.recording("every=30"))
     statuses = simulate(only: [], () => tasks.map_index(3, i => match i {
       0 => team.erin.post_call(review).status()
       1 => team.omar.post_call(review).status()

@@ -177,11 +177,12 @@ test "when two engineers change a default while a buoy reports, one of them deci
     (eli, _) = invited("eli", :engineer)
     (id, was) = (team.id("every"), team.details("every"))
     edits = ["30", "60"].map(it => Edit.of(was, SettingDetails { ..was, factory_default: it }))
+    typed_for = team.meanings()
     replies = simulate(only: [], () => tasks.map([0, 1, 2], turn => match turn {
       0 => team.erin.post_call(Server.catalog.change(id, edits[0])).status()
       1 => eli.post_call(Server.catalog.change(id, edits[1])).status()
       else => team.omar.post_call(
-        Server.records.report(team.id("Rockall"), team.recording("every=30"))
+        Server.records.report(team.id("Rockall"), typed_for, team.recording("every=30"))
       ).status()
     }))
 

@@ -225,7 +225,9 @@ test "a list doesn't show one text and log another" with test_tabs {
   play(() => {
     team = Team()
     targets = [Target { buoy_id: team.id("Rockall"), was: none }]
-    team.erin.send(Server.rollout.want_on_each(team.id("relay"), targets, "STN  42", ""))
+    team.erin.send(
+      Server.rollout.want_on_each(team.id("relay"), targets, team.meanings(), "STN  42", "")
+    )
     expect column(open_list(team), 4) == ["STN␣␣42"]
   })
 }

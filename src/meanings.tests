@@ -1,10 +1,12 @@
 // A setting's unit or kind can change until it's in a log, and so while a value is being typed.
 import calls { Edit }
+import tasks
 import test_tabs { BrowserTab, css }
 import server/scenarios { wait }
 import ./catalog { KindName, SettingDetails }
 import ./history
 import ./main { play }
+import ./records
 import ./team { Team }
 
 with scenarios
@@ -238,5 +240,39 @@ test "a value that its setting can no longer have is kept, and the change is nam
     expect refusal(tab) == told_of("Relay's kind has changed from any text to {in_words}.")
     press(tab, "Save")
     expect tab.is_visible(problem) and tab.value("Relay") == "north" and logged(team) == []
+  })
+}
+
+test "a reload keeps a value for many buoys, unless its setting has changed" with test_tabs {
+  is_changed = each(false, true)
+  play(() => {
+    team = Team()
+    tab = team.erin.open_tab("/settings/{team.id("relay")}")
+    tab.type("New value", "007")
+    if is_changed {
+      redefine(team, "relay", (edit it) => { it.kind = :number })
+    }
+
+    tab.reload()
+    expect tab.value("New value") == if is_changed { "" } else { "007" }
+    expect tab.screen().contains("You had typed: “007”") == is_changed
+  })
+}
+
+test "when a send races with a change of its unit, just one of them is saved" {
+  play(() => {
+    team = Team()
+    was = team.details("every")
+    send = Server.records.send(team.id("Rockall"), team.meanings(), team.recording("every=10"))
+    change =
+      Server.catalog.change(team.id("every"), Edit.of(was, SettingDetails { ..was, unit: "s" }))
+    replies = simulate(only: [], () => tasks.map_index(2, turn => if turn == 0 {
+      team.omar.post_call(send).status()
+    } else {
+      team.erin.post_call(change).status()
+    }))
+
+    expect replies == [200, 400] or replies == [400, 200]
+    expect logged(team) == if replies[0] == 200 { ["send 10 min"] } else { [] }
   })
 }

@@ -5,11 +5,12 @@ import tasks
 import server/scenarios { TestClient }
 import ./account { signed_in }
 import ./buoys { BuoyDetails }
-import ./catalog { SettingDetails }
+import ./catalog { Meanings, SettingDetails }
 import ./contact { Tick }
 import ./main { play }
 import ./rollout { Target }
 import ./standing
+import ./team { meanings_of }
 import ./wanted { Plan, WantedValue }
 
 with scenarios
@@ -20,14 +21,17 @@ type Call = tick | want_60 | roll_out_20 | limit_to_15
 const interval = SettingDetails { name: "Interval", code: "every" }
 const narrower = SettingDetails { ..interval, highest: "15" }
 
-type Desk { admin: TestClient, buoy_id: Text, setting_id: Text }
+type Desk { admin: TestClient, buoy_id: Text, setting_id: Text, typed_for: Meanings }
 
 fn Desk.new() -> Desk {
   admin = signed_in("admin")
   setting_id = admin.send(Server.catalog.add(interval))
   buoy_id = admin.send(Server.buoys.add(BuoyDetails { name: "Rockall", location: "" }))
-  admin.send(Server.rollout.want_on_each(setting_id, [Target { buoy_id, was: none }], "10", ""))
-  Desk { admin, buoy_id, setting_id }
+  typed_for = meanings_of(admin)
+  admin.send(
+    Server.rollout.want_on_each(setting_id, [Target { buoy_id, was: none }], typed_for, "10", "")
+  )
+  Desk { admin, buoy_id, setting_id, typed_for }
 }
 
 fn Desk.plan(self, value: Str) -> Plan {
@@ -40,9 +44,11 @@ fn Desk.make(self, call: Call) -> Bool {
   targets = [Target { buoy_id: @buoy_id, was: "10" }]
   reply = match call {
     :tick => @admin.post_call(Server.contact.record_sent(@buoy_id, ticks, :now, ""))
-    :want_60 =>
-      @admin.post_call(Server.wanted.change(@buoy_id, Edit.of(@plan("10"), @plan("60")), ""))
-    :roll_out_20 => @admin.post_call(Server.rollout.want_on_each(@setting_id, targets, "20", ""))
+    :want_60 => @admin.post_call(
+      Server.wanted.change(@buoy_id, @typed_for, Edit.of(@plan("10"), @plan("60")), "")
+    )
+    :roll_out_20 =>
+      @admin.post_call(Server.rollout.want_on_each(@setting_id, targets, @typed_for, "20", ""))
     :limit_to_15 =>
       @admin.post_call(Server.catalog.change(@setting_id, Edit.of(interval, narrower)))
   }
@@ -88,7 +94,7 @@ fn Desk.undo(self, saved: [Call]) {
   }
 
   now = @admin.send(Server.wanted.plan(@buoy_id))
-  _ = @admin.send(Server.wanted.change(@buoy_id, Edit.of(now, @plan("10")), ""))
+  _ = @admin.send(Server.wanted.change(@buoy_id, @typed_for, Edit.of(now, @plan("10")), ""))
 }
 
 // Starting the server is most of a run's work, so each run has many races.

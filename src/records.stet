@@ -2,6 +2,8 @@
 // restarted.
 import calls
 import server/backend { Tx, User }
+import ./catalog
+import ./catalog { Meanings, is_as_meant, is_logged_as_meant }
 import ./state { Note, State }
 import ./timing
 import ./timing { When }
@@ -18,28 +20,46 @@ export mutation report(
   edit db: State,
   edit tx: Tx,
   buoy_id: Text,
+  typed_for: Meanings,
   recording: Recording,
 ) {
   claim if timing.may_be_a_slip(recording.when, old tx.now) { fails }
+  claim is_logged_as_meant(db, old db, typed_for)
 
   state.permit(tx, :record)
   _ = db.buoy(user, buoy_id)
   db.check_clock(user, buoy_id, tx.now)
-  reported = read_values(user, db, recording.rows)
+  reported = read_values(user, db, recording.rows, typed_for)
   stamp = db.new_stamp(tx, recording.note, timing.of_report(recording.when, tx.now))
-  for setting_id, value in reported { db.add_entry(stamp, buoy_id, setting_id, :report(value)) }
+  for setting_id, value in reported {
+    invariant is_logged_as_meant(db, old db, typed_for)
+
+    db.add_entry(stamp, buoy_id, setting_id, :report(value))
+  }
 }
 
 // For whatever was really sent, whether or not it was wanted.
-export mutation send(user: User, edit db: State, edit tx: Tx, buoy_id: Text, recording: Recording) {
+export mutation send(
+  user: User,
+  edit db: State,
+  edit tx: Tx,
+  buoy_id: Text,
+  typed_for: Meanings,
+  recording: Recording,
+) {
   claim if timing.may_be_a_slip(recording.when, old tx.now) { fails }
+  claim is_logged_as_meant(db, old db, typed_for)
 
   state.permit(tx, :record)
   _ = db.buoy(user, buoy_id)
   db.check_clock(user, buoy_id, tx.now)
-  sent = read_values(user, db, recording.rows)
+  sent = read_values(user, db, recording.rows, typed_for)
   stamp = db.new_stamp(tx, recording.note, timing.of_send(recording.when, tx.now))
-  for setting_id, value in sent { db.add_entry(stamp, buoy_id, setting_id, :send(value)) }
+  for setting_id, value in sent {
+    invariant is_logged_as_meant(db, old db, typed_for)
+
+    db.add_entry(stamp, buoy_id, setting_id, :send(value))
+  }
 }
 
 // A power loss or a swapped board is recorded this way too.
@@ -119,7 +139,13 @@ export mutation strike_restart(
 }
 
 // Returns the values by their settings' ids.
-fn read_values(user: User, db: State, rows: [TypedValue]) -> Map<Text, Value> {
+fn read_values(user: User, db: State, rows: [TypedValue], typed_for: Meanings) -> Map<Text, Value> {
+  claim if succeeds {
+    every id, _ in result { is_as_meant(db, id, typed_for) }
+  }
+
+  filled_in = rows.filter(row => not row.value.is_blank()).map(row => row.setting_id)
+  catalog.check_meanings(user, db, filled_in, typed_for)
   var found = Map<Text, Value>()
   for i, row in rows {
     if row.value.is_blank() { continue }

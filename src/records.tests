@@ -291,17 +291,17 @@ test "only an operator records, and only what could have happened" with test_tab
     for person in [copy team.erin, invited("vic").0] {
       expect not person.open_tab("/buoys/{rockall}").is_visible("Record a report")
       for call in [
-        Server.records.report(rockall, recording),
-        Server.records.send(rockall, recording),
+        Server.records.report(rockall, team.meanings(), recording),
+        Server.records.send(rockall, team.meanings(), recording),
       ] {
         expect person.send(call) fails e and e.message.starts_with("Only an operator")
       }
     }
 
     twice = Recording { rows: recording.rows + recording.rows }
-    expect team.omar.send(Server.records.report(rockall, twice)) fails e
+    expect team.omar.send(Server.records.report(rockall, team.meanings(), twice)) fails e
       and e.message == "Interval is there twice."
-    expect team.omar.send(Server.records.send("nowhere", recording)) fails e
+    expect team.omar.send(Server.records.send("nowhere", team.meanings(), recording)) fails e
       and e.kind is :not_found
     expect team.send("Rockall", "every=10", on_march(2, "00:00")) fails e
       and e.message.contains("future")
@@ -326,7 +326,11 @@ test "a report is logged whole and once, even if the server crashes or its disk 
     team = Team()
     team.want("Rockall", "every=10 mode=burst")
     same_call = team.omar.with_header("idempotency-key", "first-report")
-    reporting = Server.records.report(team.id("Rockall"), team.recording("every=10 mode=burst"))
+    reporting = Server.records.report(
+      team.id("Rockall"),
+      team.meanings(),
+      team.recording("every=10 mode=burst"),
+    )
     _ = simulate(() => same_call.post_call(reporting))
     same_call.send(reporting)
     events = team.omar.send(Server.history.of_buoy(team.id("Rockall"), none, 10)).events

@@ -3,7 +3,8 @@ import calls
 import fields
 import server/backend { Tx, User }
 import ./buoys
-import ./catalog { SettingInfo }
+import ./catalog
+import ./catalog { Meanings, SettingInfo, is_logged_as_meant }
 import ./logbook { Logbook }
 import ./standing { Standing }
 import ./state { Note, State }
@@ -40,16 +41,22 @@ export mutation want_on_each(
   edit tx: Tx,
   setting_id: Text,
   targets: List<Target>,
+  typed_for: Meanings,
   value: Text,
   reason: Note,
 ) {
+  claim is_logged_as_meant(db, old db, typed_for)
+
   state.permit(tx, :plan)
   if targets.is_empty() { fail calls.invalid("Tick the buoys that this is for.") }
+  catalog.check_meanings(user, db, [setting_id], typed_for)
   kind = db.setting(user, setting_id).kind
   new_value = kind.read_wanted(value) catch bad { fail calls.invalid(bad.reason, field: "value") }
 
   stamp = db.new_stamp(tx, reason, timing.exactly(tx.now))
   for target in targets {
+    invariant is_logged_as_meant(db, old db, typed_for)
+
     name = db.buoy(user, target.buoy_id).name
     old_value = trail.wanted(db.trail(user, target.buoy_id, setting_id))
     if old_value == new_value { continue }

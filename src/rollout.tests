@@ -57,8 +57,9 @@ test "an operator isn't offered that, and can't do it" with test_tabs {
     team = Team()
     expect team.omar.open_tab("/settings/{team.id("every")}").count(css("form")) == 0
     targets = [Target { buoy_id: team.id("Faroe"), was: none }]
-    expect team.omar.send(Server.rollout.want_on_each(team.id("every"), targets, "10", "")) fails e
-      and e.message.starts_with("Only an engineer")
+    expect team.omar.send(
+      Server.rollout.want_on_each(team.id("every"), targets, team.meanings(), "10", "")
+    ) fails e and e.message.starts_with("Only an engineer")
   })
 }
 
@@ -67,7 +68,8 @@ test "a stray space doesn't wipe out what is wanted on every ticked buoy" {
     team = Team()
     team.want("Faroe", "every=10")
     targets = [Target { buoy_id: team.id("Faroe"), was: "10" }]
-    expect team.erin.send(Server.rollout.want_on_each(team.id("every"), targets, " ", "")) fails e
-      and e.message == "Enter a value."
+    expect team.erin.send(
+      Server.rollout.want_on_each(team.id("every"), targets, team.meanings(), " ", "")
+    ) fails e and e.message == "Enter a value."
   })
 }

@@ -8,7 +8,7 @@ import ./alerts
 import ./buoys
 import ./buoys { BuoyDetails }
 import ./catalog
-import ./catalog { SettingDetails }
+import ./catalog { Meanings, SettingDetails }
 import ./contact
 import ./contact { Tick, Todo }
 import ./fleet
@@ -110,6 +110,10 @@ fn Story.new() -> Story {
 }
 
 fn ann() -> backend.User { backend.fake_user("ann") }
+
+fn meanings(db: State) -> Meanings {
+  Map.of(catalog.list(ann(), db), it => (it.info.id, it.info.meaning))
+}
 
 // Makes a change as the store would, so that nothing is saved if it's refused.
 fn change<E>(
@@ -215,7 +219,7 @@ fn Story.want(edit self, buoy: Which, levels: [Level?]) {
   var after = copy before
   for setting, level in levels { after.rows[setting].value = @typed(setting, level) }
   is_saved = change(edit @db, @second, :engineer, (edit db, edit tx) => {
-    _ = wanted.change(ann(), edit db, edit tx, buoy_id, Edit.of(before, after), "")
+    _ = wanted.change(ann(), edit db, edit tx, buoy_id, meanings(db), Edit.of(before, after), "")
   })
 
   expect is_saved == not levels.has(2)
@@ -232,9 +236,9 @@ fn Story.record(edit self, buoy: Which, values: Values, ago: Ago, is_send: Bool 
     [0, 1].map(it => TypedValue { setting_id: @setting_ids[it], value: @typed(it, values.get(it)) })
   recording = Recording { rows, when: @when(ago) }
   is_saved = change(edit @db, @second, :operator, (edit db, edit tx) => if is_send {
-    records.send(ann(), edit db, edit tx, buoy_id, recording)
+    records.send(ann(), edit db, edit tx, buoy_id, meanings(db), recording)
   } else {
-    records.report(ann(), edit db, edit tx, buoy_id, recording)
+    records.report(ann(), edit db, edit tx, buoy_id, meanings(db), recording)
   })
 
   expect is_saved == not @is_ahead(buoy)
@@ -316,7 +320,7 @@ fn Story.want_on_both(edit self, setting: Which, level: Level, seen_on_faroe: Le
 
   (setting_id, value) = (copy @setting_ids[setting], @typed(setting, level))
   is_saved = change(edit @db, @second, :engineer, (edit db, edit tx) => {
-    rollout.want_on_each(ann(), edit db, edit tx, setting_id, targets, value, "")
+    rollout.want_on_each(ann(), edit db, edit tx, setting_id, targets, meanings(db), value, "")
   })
 
   expect is_saved == (level != 2 and (on_faroe == seen_on_faroe or on_faroe == level))
@@ -649,9 +653,9 @@ fn Story.type_in(edit self, record: Typed) {
     :send(level) | :report(level) => {
       recording = Recording { rows: [TypedValue { setting_id, value: spellings[0][level] }], when }
       if record is :send(_) {
-        records.send(ann(), edit db, edit tx, buoy_id, recording)
+        records.send(ann(), edit db, edit tx, buoy_id, meanings(db), recording)
       } else {
-        records.report(ann(), edit db, edit tx, buoy_id, recording)
+        records.report(ann(), edit db, edit tx, buoy_id, meanings(db), recording)
       }
     }
     :tick => contact.record_sent(

@@ -4,7 +4,7 @@ import calls { Edit }
 import time
 import server/scenarios { TestClient }
 import ./buoys { BuoyDetails }
-import ./catalog { SettingDetails }
+import ./catalog { Meanings, SettingDetails }
 import ./people { invited }
 import ./records { Recording, TypedValue }
 import ./standing
@@ -43,13 +43,20 @@ pub fn Team.want(self, buoy: Str, values: Str, reason: Str = "") {
   (before, typed) = (@erin.send(Server.wanted.plan(@id(buoy))), @values_in(values))
   var after = copy before
   for edit row in after.rows { row.value = typed.get(row.setting_id) else copy row.value }
-  _ = @erin.send(Server.wanted.change(@id(buoy), Edit.of(before, after), reason))
+  _ = @erin.send(Server.wanted.change(@id(buoy), @meanings(), Edit.of(before, after), reason))
 }
 
 pub fn Team.details(self, code: Str) -> SettingDetails {
   @erin.send(Server.catalog.list()).first_where(it => it.info.code == code)?.details
     else panic("the team has no such setting")
 }
+
+// What a form that's opened now takes each value for.
+pub fn meanings_of(person: TestClient) -> Meanings {
+  Map.of(person.send(Server.catalog.list()), it => (it.info.id, it.info.meaning))
+}
+
+pub fn Team.meanings(self) -> Meanings { meanings_of(@omar) }
 
 // A blank value clears that setting's factory default.
 pub fn Team.set_default(self, code: Str, value: Str) {
@@ -71,11 +78,11 @@ pub fn Team.recording(self, values: Str, when: When = :now) -> Recording {
 }
 
 pub fn Team.send(self, buoy: Str, values: Str, when: When = :now) {
-  @omar.send(Server.records.send(@id(buoy), @recording(values, when)))
+  @omar.send(Server.records.send(@id(buoy), @meanings(), @recording(values, when)))
 }
 
 pub fn Team.report(self, buoy: Str, values: Str, when: When = :now) {
-  @omar.send(Server.records.report(@id(buoy), @recording(values, when)))
+  @omar.send(Server.records.report(@id(buoy), @meanings(), @recording(values, when)))
 }
 
 pub fn Team.restart(self, buoy: Str, when: When = :now) {

@@ -11,11 +11,22 @@ pub data Scale { unit: Text = "", lowest: Value? = none, highest: Value? = none 
 
 pub type Kind = number(Scale) | choice(List<Value>) | text
 
+// What a typed value is taken for. It leaves out the limits and the choices.
+pub type Meaning = number(unit: Text) | choice | text
+
 // Says what's wrong with a value, in words for whoever typed it.
 pub data BadValue { reason: Text }
 
 pub fn Kind.unit(self) -> Text {
   if self is :number(scale) { scale.unit } else { "" }
+}
+
+pub fn Kind.meaning(self) -> Meaning {
+  match self {
+    :number(scale) => :number(scale.unit)
+    :choice(_) => :choice
+    :text => :text
+  }
 }
 
 // Returns whether an old value would be read in the same way under `other`.
@@ -25,11 +36,7 @@ pub fn Kind.means_the_same_as(self, other: Kind) -> Bool {
       and (self is :number(_)) == (other is :number(_))
       and (self is :text) == (other is :text))
 
-  match (self, other) {
-    (:number(one), :number(another)) => one.unit == another.unit
-    (:choice(_), :choice(_)) | (:text, :text) => true
-    else => false
-  }
+  @meaning() == other.meaning()
 }
 
 // Reads a value that was sent or reported. It may be outside the limits or the choices, since a

@@ -1,6 +1,8 @@
 // What engineers want on each buoy.
 import calls { Edit }
 import server/backend { Tx, User }
+import ./catalog
+import ./catalog { Meanings, is_as_meant, is_logged_as_meant }
 import ./state { Note, State }
 import ./timing
 import ./trail
@@ -26,13 +28,20 @@ export mutation change(
   edit db: State,
   edit tx: Tx,
   buoy_id: Text,
+  typed_for: Meanings,
   edited: Edit<Plan>,
   reason: Note,
 ) -> Plan {
+  claim is_logged_as_meant(db, old db, typed_for)
+
   state.permit(tx, :plan)
   typed = edited.over(plan(user, db, buoy_id))
+  filled_in = typed.rows.filter(row => not row.value.is_blank()).map(row => row.setting_id)
+  catalog.check_meanings(user, db, filled_in, typed_for)
   var changes = Map<Text, Value?>()
   for i, row in typed.rows {
+    invariant every id, value in changes { value is none or is_as_meant(db, id, typed_for) }
+
     value = read_value(db.setting(user, row.setting_id).kind, row.value, "rows[{i}].value")
     if value != trail.wanted(db.trail(user, buoy_id, row.setting_id)) {
       changes[row.setting_id] = value
@@ -40,7 +49,12 @@ export mutation change(
   }
 
   stamp = db.new_stamp(tx, reason, timing.exactly(tx.now))
-  for setting_id, value in changes { db.add_entry(stamp, buoy_id, setting_id, :want(value)) }
+  for setting_id, value in changes {
+    invariant is_logged_as_meant(db, old db, typed_for)
+
+    db.add_entry(stamp, buoy_id, setting_id, :want(value))
+  }
+
   plan(user, db, buoy_id)
 }
 

@@ -40,8 +40,9 @@ test "neither an operator nor a viewer can change what is wanted" {
     team.want("Rockall", "every=10")
     for person in [copy team.omar, invited("vic").0] {
       edited = first_set_to(person.send(Server.wanted.plan(team.id("Rockall"))), "20")
-      expect person.send(Server.wanted.change(team.id("Rockall"), edited, "")) fails e
-        and e.message.starts_with("Only an engineer")
+      expect person.send(
+        Server.wanted.change(team.id("Rockall"), team.meanings(), edited, "")
+      ) fails e and e.message.starts_with("Only an engineer")
     }
 
     expect team.wanted("Rockall")[0] == "10"
@@ -53,10 +54,11 @@ test "of three engineers who change a value at once, one succeeds and the others
     team = Team()
     engineers = [copy team.erin, invited("eli", :engineer).0, invited("eva", :engineer).0]
     before = team.erin.send(Server.wanted.plan(team.id("Rockall")))
+    typed_for = team.meanings()
     simulate(only: [], () => {
       replies = tasks.map_index(3, i => {
         edited = first_set_to(before, "{10 + i}")
-        engineers[i].post_call(Server.wanted.change(team.id("Rockall"), edited, ""))
+        engineers[i].post_call(Server.wanted.change(team.id("Rockall"), typed_for, edited, ""))
       })
 
       expect replies.count(reply => reply.contains("changed_elsewhere")) == 2

@@ -11,6 +11,7 @@ BUOYS, SETTINGS, REPORTS, CONTACTS = 60, 12, 150, 1000
 URL = os.environ["URL"]
 ADMIN = {"email": "admin@example.com", "password": "a-long-password"}
 opener = urllib.request.build_opener(urllib.request.HTTPCookieProcessor())
+meanings = {}  # by the settings' ids
 
 
 def call(name, **arguments):
@@ -40,7 +41,7 @@ def wait_for_server():
 
 def record(direction, buoy, settings, value):
     rows = [{"setting_id": setting, "value": value} for setting in settings]
-    call(f"records/{direction}", buoy_id=buoy, recording={"rows": rows})
+    call(f"records/{direction}", buoy_id=buoy, typed_for=meanings, recording={"rows": rows})
 
 
 def report(buoy, settings, value):
@@ -55,10 +56,11 @@ def fill_log(buoy, settings):
 def check_large_fleet():
     call("account/sign_in", **ADMIN)
     settings = [call("catalog/add", details={"name": f"S{i}", "code": f"s{i}"}) for i in range(SETTINGS)]
+    meanings.update({it["info"]["id"]: it["info"]["meaning"] for it in call("catalog/list")})
     buoys = [call("buoys/add", details={"name": f"B{i:03}", "location": ""}) for i in range(BUOYS)]
     for setting in settings:
         targets = [{"buoy_id": buoy, "was": None} for buoy in buoys]
-        call("rollout/want_on_each", setting_id=setting, targets=targets, value="10", reason="")
+        call("rollout/want_on_each", setting_id=setting, targets=targets, typed_for=meanings, value="10", reason="")
     with ThreadPoolExecutor(8) as pool:
         list(pool.map(lambda buoy: fill_log(buoy, settings), buoys))
     report(buoys[-1], settings[:2], "30")

@@ -5,6 +5,7 @@ import widgets/toasts
 import ../../src/catalog { SettingInfo }
 import ../../src/records { Recording, TypedValue }
 import ./layout { DialogButtons, Field }
+import ./meanings
 import ./pasted
 import ./when_fields { Doubt, WhenFields, doubt_in }
 
@@ -27,6 +28,10 @@ pub view RecordDialog(
   var message = ""
   live found = pasted.read(@message, settings.map(it => it.code))
   var filled_in = Map<Text, Text>()  // what the message last said, by the settings' ids
+  live typed = meanings.typed_for(
+    settings,
+    @draft.rows.map(row => (Text(row.setting_id.text()), Text(row.value.text()))),
+  )
 
   // A preset is ignored once typing has begun, but a setting can still be added or deleted.
   fn follow_settings() {
@@ -61,10 +66,11 @@ pub view RecordDialog(
       on.submit={
         {
           match direction {
-            :report => await Server.records.report(buoy_id, form)
-            :send => await Server.records.send(buoy_id, form)
+            :report => await Server.records.report(buoy_id, @typed.meanings, form)
+            :send => await Server.records.send(buoy_id, @typed.meanings, form)
           }
         } catch refusal {
+          await @typed.tell_of_changes(refusal)
           @doubt = doubt_in(refusal, @draft.when)
           return
         }

@@ -5,6 +5,7 @@ import ../../src/account
 import ../../src/catalog { SettingInfo }
 import ../../src/rollout { BuoyRow, Target }
 import ./layout { Field, Shell }
+import ./meanings
 import ./standing_cells { StandingCell }
 import ./words
 
@@ -67,11 +68,17 @@ fn progress(rows: [BuoyRow]) -> Text {
 
 view WantOnEachForm(setting: SettingInfo, ticked: List<BuoyRow>, on.saved) {
   live targets = ticked.map(row => Target { buoy_id: row.buoy_id, was: row.standing.wanted?.value })
+  var text = ""
+  live typed = meanings.typed_for([setting], [(setting.id, @text)])
 
   <form
     class="card action-bar"
     on.submit={
-      await Server.rollout.want_on_each(setting.id, @targets, form)
+      await Server.rollout.want_on_each(setting.id, @targets, @typed.meanings, form) catch refusal {
+        await @typed.tell_of_changes(refusal)
+        fail refusal
+      }
+
       toasts.show("Saved.", kind: :success)
       form.reset()
       await on.saved()
@@ -83,6 +90,7 @@ view WantOnEachForm(setting: SettingInfo, ticked: List<BuoyRow>, on.saved) {
       placeholder={setting.allowed}
       autocomplete="off"
       required
+      on.input={@text = value}
     />
     <Field label="Reason" name="reason" placeholder="Optional. Operators see this too."/>
     <button class="primary">

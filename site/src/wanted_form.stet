@@ -7,6 +7,7 @@ import ../../src/buoys
 import ../../src/catalog { SettingInfo }
 import ../../src/wanted { Plan }
 import ./layout { DialogButtons, Field }
+import ./meanings
 
 pub view WantedDialog(
   buoy_id: Text,
@@ -16,6 +17,10 @@ pub view WantedDialog(
   on.close,
 ) {
   var draft = Draft.of(plan)
+  live typed = meanings.typed_for(
+    settings,
+    @draft.rows.map(row => (Text(row.setting_id.text()), Text(row.value.text()))),
+  )
 
   fn fill_in(other: Plan) {
     for i in 0..@draft.rows.size {
@@ -29,7 +34,11 @@ pub view WantedDialog(
       edits={edit @draft}
       key={buoy_id}
       on.submit={
-        await Server.wanted.change(buoy_id, form)
+        await Server.wanted.change(buoy_id, @typed.meanings, form) catch refusal {
+          await @typed.tell_of_changes(refusal)
+          fail refusal
+        }
+
         await on.close()
       }
     >
@@ -86,6 +95,10 @@ view WantedField(setting: SettingInfo, edit value: Draft<Text>) {
         <select value={edit @value}>
           <option value="">"—"</option>
           for choice in setting.choices { <option value={choice}>{choice}</option> }
+          // It may have been typed before the setting had these choices.
+          if not @value.text().is_empty() and not setting.choices.has(@value.text()) {
+            <option value={@value.text()}>{@value.text()}</option>
+          }
         </select>
       }
     </label>
