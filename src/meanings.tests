@@ -11,7 +11,7 @@ import ./team { Team }
 
 with scenarios
 
-fn redefine(team: Team, code: Str, change: fn(edit SettingDetails)) {
+pub fn redefine(team: Team, code: Str, change: fn(edit SettingDetails)) {
   was = team.details(code)
   var now = copy was
   change(edit now)
@@ -25,7 +25,7 @@ fn change_interval_and_relay(team: Team) {
 }
 
 // Returns each value in Rockall's log, as in "send 10 min".
-fn logged(team: Team) -> List<Text> {
+pub fn logged(team: Team) -> List<Text> {
   events = team.omar.send(Server.history.of_buoy(team.id("Rockall"), none, 20)).events
   events.flat_map(event => {
     event.items.map(it => Text("{event.kind.name} {it.value else ""} {it.unit}".trim()))
@@ -46,7 +46,7 @@ fn open(form: Form, team: Team) -> BrowserTab {
 }
 
 // If the page was offline, its connection comes back after the press.
-fn press(tab: BrowserTab, button: Str) {
+pub fn press(tab: BrowserTab, button: Str) {
   tab.click(button)
   tab.set_network(:ok)
   wait(10s)
