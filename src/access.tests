@@ -39,7 +39,7 @@ test "only an admin can tell what a member's email address is" with scenarios {
 
     // The test can't make up this call's arguments.
     for outsider in [copy bo, anonymous()] {
-      _ = outsider.post_call(Server.contact.record_sent("", [], :now, ""))
+      _ = outsider.post_call(Server.contact.record_sent("", 0, [], :now, ""))
     }
   })
 }
@@ -125,9 +125,10 @@ fn fill_a_log(name: Str, engineer: TestClient, operator: TestClient) {
   setting_id = before.rows[0].setting_id
   targets = [Target { buoy_id, was: "10" }]
   engineer.send(Server.rollout.want_on_each(setting_id, targets, typed_for, "15", ""))
-  want = operator.send(Server.contact.latest(buoy_id))
+  number = operator.send(Server.contact.latest(buoy_id))
+  ticks = [Tick { setting_id, value: "15", unit: "min" }]
   for when in [When.now, on_march(1, "08:00")] {
-    operator.send(Server.contact.record_sent(buoy_id, [Tick { setting_id, want }], when, ""))
+    operator.send(Server.contact.record_sent(buoy_id, number, ticks, when, ""))
   }
 
   rows = before.rows.map(row => TypedValue { setting_id: row.setting_id, value: "1" })

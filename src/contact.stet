@@ -125,8 +125,8 @@ fn todo_for(listed: Standing, current: Standing) -> Todo {
   }
 }
 
-// A line that an operator ticked, with the number of the entry that its value came from.
-pub data Tick { setting_id: Text, want: EntryNumber }
+// A line that an operator ticked, as they saw it.
+pub data Tick { setting_id: Text, value: Text, unit: Text }
 
 // Each send gets the value that was on the operator's list, whatever is wanted by now.
 export mutation record_sent(
@@ -134,12 +134,17 @@ export mutation record_sent(
   edit db: State,
   edit tx: Tx,
   buoy_id: Text,
+  number: EntryNumber,
   ticks: List<Tick>,
   when: When,
   note: Note,
 ) {
   claim if succeeds {
     every tick in ticks { tick.is_logged_in(db, old db, buoy_id) }
+  }
+
+  claim if succeeds {
+    list(user, old db, buoy_id, number) returns shown and every tick in ticks { tick.is_on(shown) }
   }
 
   // Nothing else is logged.
@@ -155,6 +160,8 @@ export mutation record_sent(
   state.permit(tx, :record)
   if ticks.is_empty() { fail calls.invalid("Tick the settings that you sent.") }
 
+  lines = list(user, db, buoy_id, number).lines
+  wants = ticks.map(tick => want_behind(tick, lines))
   db.check_clock(user, buoy_id, tx.now)
   stamp = db.new_stamp(tx, note, timing.of_send(when, tx.now))
   for done, tick in ticks {
@@ -169,10 +176,16 @@ export mutation record_sent(
       fail calls.invalid("A setting is ticked twice.")
     }
 
-    :want(some(value)) = db.entry(user, buoy_id, tick.setting_id, tick.want).act
-      else fail calls.invalid("That value was never on this buoy's list.")
-    db.add_entry(stamp, buoy_id, tick.setting_id, :send(value), copied_from: tick.want)
+    :want(some(value)) = db.entry(user, buoy_id, tick.setting_id, wants[done]).act
+      else panic("a line's value comes from a want")
+    db.add_entry(stamp, buoy_id, tick.setting_id, :send(value), copied_from: wants[done])
   }
+}
+
+// Returns the number of the entry that the ticked line's value came from.
+fn want_behind(tick: Tick, lines: [Line]) -> EntryNumber {
+  lines.first_where(it => it.listed.setting.id == tick.setting_id)?.listed.wanted?.number
+    else fail calls.not_found("That value was never on this buoy's list.")
 }
 
 // ## What a list promises
@@ -205,8 +218,15 @@ spec fn Line.is_right(self, user: User, db: State, buoy_id: Text, number: EntryN
     and @todo == todo_for(@listed, @current)
 }
 
-// The new entry is a send of the value that the tick names.
+// The new entry is a send of the value that the operator saw, in the unit that they saw.
 spec fn Tick.is_logged_in(self, after: State, before: State, buoy_id: Text) -> Bool {
-  before.logged(buoy_id, @setting_id, @want)?.act is some(:want(some(value)))
-    and after.logged(buoy_id, @setting_id, before.next_number())?.act == :send(value)
+  after.logged(buoy_id, @setting_id, before.next_number())?.act is some(:send(value))
+    and value == @value
+    and after.defined(@setting_id)?.kind.unit() == @unit
+}
+
+spec fn Tick.is_on(self, shown: ContactList) -> Bool {
+  any line in shown.lines {
+    line.listed.setting.id == @setting_id and line.listed.wanted?.value == @value
+  }
 }

@@ -17,11 +17,11 @@ fn open_list(team: Team) -> BrowserTab {
   tab
 }
 
-// Returns the call that ticks the interval on the list that's current.
+// Returns the call that ticks an interval of 10 on the list that's current.
 fn tick_interval(team: Team) -> ExportCall<()> {
   number = team.omar.send(Server.contact.latest(team.id("Rockall")))
-  tick = Tick { setting_id: team.id("every"), want: number }
-  Server.contact.record_sent(team.id("Rockall"), [tick], :now, "")
+  tick = Tick { setting_id: team.id("every"), value: "10", unit: "min" }
+  Server.contact.record_sent(team.id("Rockall"), number, [tick], :now, "")
 }
 
 fn interval(team: Team) -> Standing {
@@ -164,21 +164,32 @@ test "neither a list nor a tick can be made up" {
     team.report("Rockall", "every=30")
     expect team.omar.send(Server.contact.list(team.id("Rockall"), each(-1, 3))) fails e
       and e.message == "There's no such list."
-    expect team.omar.send(tick_interval(team)) fails e
-      and e.message.contains("never on this buoy's list")
-    ticks = [Tick { setting_id: team.id("every"), want: 1 }]
-    expect team.omar.send(Server.contact.record_sent(team.id("Faroe"), ticks, :now, "")) fails e
-      and e.kind is :not_found
+    for (buoy, number, code, value, unit) in [
+      ("Rockall", 2, "every", "30", "min"),
+      ("Rockall", 2, "every", "10", "s"),
+      ("Rockall", 2, "mode", "10", "min"),
+      ("Rockall", 0, "every", "10", "min"),
+      ("Rockall", 3, "every", "10", "min"),
+      ("Faroe", 1, "every", "10", "min"),
+    ] {
+      ticks = [Tick { setting_id: team.id(code), value, unit }]
+      expect team.omar.send(
+        Server.contact.record_sent(team.id(buoy), number, ticks, :now, "")
+      ) fails e
+        and e.kind is :not_found
+        and e.message.contains("this list is gone")
+    }
   })
 }
 
 test "two ticks for one setting are refused, so that neither is quietly dropped" {
   play(() => {
     team = Team()
-    for values in ["every=10", "every=60"] { team.want("Rockall", values) }
-    ticks = [1, 2].map(want => Tick { setting_id: team.id("every"), want })
-    expect team.omar.send(Server.contact.record_sent(team.id("Rockall"), ticks, :now, "")) fails e
-      and e.message == "A setting is ticked twice."
+    team.want("Rockall", "every=10")
+    ticks = List.filled(2, Tick { setting_id: team.id("every"), value: "10", unit: "min" })
+    expect team.omar.send(
+      Server.contact.record_sent(team.id("Rockall"), 1, ticks, :now, "")
+    ) fails e and e.message == "A setting is ticked twice."
     expect interval(team).sent is none
   })
 }

@@ -68,8 +68,8 @@ fn tick_list(team: Team, edit model: Model) {
   minutes = model.on_open_list else return
   expect wish.value == "{minutes}"
 
-  ticks = [Tick { setting_id: team.id("every"), want: wish.number }]
-  team.omar.send(Server.contact.record_sent(team.id("Rockall"), ticks, :now, ""))
+  ticks = [Tick { setting_id: team.id("every"), value: wish.value, unit: "min" }]
+  team.omar.send(Server.contact.record_sent(team.id("Rockall"), model.list_number, ticks, :now, ""))
   model.sent_since.push(minutes)
 }
 

@@ -40,10 +40,10 @@ fn Desk.plan(self, value: Str) -> Plan {
 
 // Returns whether it was saved. A refusal has to be one that the page can show, and not a 500.
 fn Desk.make(self, call: Call) -> Bool {
-  ticks = [Tick { setting_id: @setting_id, want: 1 }]
+  ticks = [Tick { setting_id: @setting_id, value: "10", unit: "" }]
   targets = [Target { buoy_id: @buoy_id, was: "10" }]
   reply = match call {
-    :tick => @admin.post_call(Server.contact.record_sent(@buoy_id, ticks, :now, ""))
+    :tick => @admin.post_call(Server.contact.record_sent(@buoy_id, 1, ticks, :now, ""))
     :want_60 => @admin.post_call(
       Server.wanted.change(@buoy_id, @typed_for, Edit.of(@plan("10"), @plan("60")), "")
     )

@@ -2,7 +2,7 @@
 import test_tabs { BrowserTab }
 import server/scenarios { kill, main_host, start, wait }
 import ./main { play }
-import ./meanings { logged, press }
+import ./meanings { logged, press, redefine }
 import ./standing { column }
 import ./team { Team }
 
@@ -50,5 +50,45 @@ test "a tick on a list that a restore has replaced saves nothing" with test_tabs
     fresh = open_list(team)
     expect fresh.address() == tab.address()
     expect column(fresh, 3) == ["Send"] and column(fresh, 4) == ["60 min"]
+  })
+}
+
+// What takes the place of list 2, which had Interval 10 min and Mode burst.
+type Instead = another_value | another_unit | no_line | an_empty_list | no_list | the_same_lines
+
+test "whatever a restore does to a ticked line, nothing else is logged for it" with test_tabs {
+  set_time_limit(3m)
+  (instead, is_offline) = (Instead.all[each(0..6)], each(true, false))
+  play(() => {
+    team = Team()
+    backup = back_up()
+    for values in ["every=10", "mode=burst"] { team.want("Rockall", values) }
+    tab = open_list(team)
+    for setting in ["Interval", "Mode"] { tab.click("Select {setting}") }
+    if is_offline { tab.set_network(:offline) }
+    restore(backup)
+    if instead is :another_unit {
+      redefine(team, "every", (edit it) => { it.unit = "s" })
+    }
+
+    wishes: List<Text> = match instead {
+      :another_value => ["every=10 mode=burst", "every=60"]
+      :another_unit | :the_same_lines => ["mode=burst", "every=10"]
+      :no_line => ["relay=north", "mode=burst"]
+      :an_empty_list => ["every=10", "every="]
+      :no_list => ["every=10 mode=burst"]
+    }
+
+    for values in wishes { team.want("Rockall", values) }
+    wait(1m)
+    if instead is :no_list and not is_offline {
+      expect tab.is_visible("There's no such list.") and not tab.is_visible("Record 2 as sent")
+      return
+    }
+
+    press(tab, "Record 2 as sent")
+    sends = logged(team).filter(it => it.starts_with("send"))
+    expect sends == if instead is :the_same_lines { ["send 10 min", "send burst"] } else { [] }
+    expect tab.screen().contains(gone) == (instead is not :the_same_lines)
   })
 }

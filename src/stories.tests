@@ -374,18 +374,22 @@ fn Story.open_list(edit self, buoy: Which) {
   @lists.push(OpenList { buoy, number, outcomes: [0, 1].map(it => @outcome(buoy, it)) })
 }
 
+fn Story.ticks_on(self, open: OpenList) -> List<Tick> {
+  contact.list(ann(), @db, @buoy_ids[open.buoy], open.number).lines.map(line => Tick {
+    setting_id: line.listed.setting.id,
+    value: line.listed.wanted?.value else panic("each line has a value"),
+    unit: line.listed.setting.unit,
+  })
+}
+
 // Ticks every line of a list, which may have been opened long ago.
 fn Story.tick(edit self, pick: u8, ago: Ago) {
   if @lists.is_empty() { return }
   open = copy @lists[Int(pick) % @lists.size]
   (buoy_id, when) = (copy @buoy_ids[open.buoy], @when(ago))
-  ticks = contact.list(ann(), @db, buoy_id, open.number).lines.map(line => Tick {
-    setting_id: line.listed.setting.id,
-    want: line.listed.wanted?.number else panic("each line has a value"),
-  })
-
+  ticks = @ticks_on(open)
   is_saved = change(edit @db, @second, :operator, (edit db, edit tx) => {
-    contact.record_sent(ann(), edit db, edit tx, buoy_id, ticks, when, "")
+    contact.record_sent(ann(), edit db, edit tx, buoy_id, open.number, ticks, when, "")
   })
 
   expect is_saved == (open.outcomes.any(it => it.todo() is not :done) and not @is_ahead(open.buoy))
@@ -640,6 +644,53 @@ test "so it does when the clock keeps being put back" (steps: [(Incident, Bool, 
   play_story(moves)
 }
 
+// ## Restoring a backup
+
+// Goes on from a backup in one of two ways. The interval's unit is set before anything is logged.
+fn go_on(take story: Story, is_in_seconds: Bool, wish: Values, steps: [(Which, Record)]) -> Story {
+  was = copy catalog.list(ann(), story.db)[0].details
+  edited = Edit.of(was, SettingDetails { ..was, unit: if is_in_seconds { "s" } else { "min" } })
+  id = copy story.setting_ids[0]
+  _ = change(edit story.db, 0, :engineer, (edit db, edit tx) => {
+    _ = catalog.change(ann(), edit db, edit tx, id, edited)
+  })
+
+  story.make(:want(1, wish))
+  for (setting, record) in steps { story.make(on_one_setting(record, setting)) }
+  story
+}
+
+test "whatever follows a restore, a tick is logged as it was seen, just if its line is still there" (
+  wishes: (Values, Values),
+  units: (Bool, Bool),
+  lost: [(Which, Record); 2],
+  since: [(Which, Record); 3],
+  line: Which,
+) {
+  set_time_limit(2m)
+  backup = Story()
+  var before = go_on(copy backup, units.0, wishes.0, lost)
+  var restored = go_on(backup, units.1, wishes.1, since)
+  before.open_list(1)
+  (open, buoy_id) = (copy before.lists[0], copy before.buoy_ids[1])
+  ticks = before.ticks_on(open)
+  tick = ticks.get(line) else return
+  is_there = restored.db.has_reached(open.number) and restored.ticks_on(open).has(tick)
+  is_saved = change(edit restored.db, restored.second, :operator, (edit db, edit tx) => {
+    contact.record_sent(ann(), edit db, edit tx, buoy_id, open.number, [tick], :now, "")
+  })
+
+  expect is_saved == is_there
+  if not is_saved { return }
+  newest = copy history.of_buoy(ann(), restored.db, buoy_id, none, 1).events[0]
+  expect newest.kind is :send
+  expect newest.items.map(it => Tick {
+    setting_id: it.setting_id,
+    value: it.value else "",
+    unit: it.unit,
+  }) == [tick]
+}
+
 // ## Typed and exact times in one minute
 // The model can't put those in one order, so this compares two tellings of a story.
 
@@ -663,7 +714,8 @@ fn Story.type_in(edit self, record: Typed) {
       edit db,
       edit tx,
       buoy_id,
-      [Tick { setting_id, want: 1 }],
+      1,
+      [Tick { setting_id, value: spellings[0][0], unit: "" }],
       when,
       "",
     )

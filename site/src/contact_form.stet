@@ -4,12 +4,13 @@ import extra/data_table
 import widgets/toasts
 import ../../src/contact { Line, Tick, Todo }
 import ../../src/timing { When }
+import ../../src/trail { EntryNumber }
 import ./layout { Field }
 import ./standing_cells { SettingName, StandingCell }
 import ./when_fields { Doubt, WhenFields, doubt_in }
 import ./words
 
-pub view ContactForm(buoy_id: Text, lines: List<Line>, may_record: Bool) {
+pub view ContactForm(buoy_id: Text, number: EntryNumber, lines: List<Line>, may_record: Bool) {
   live columns = [
     data_table.column("listed.setting.name", "Setting", sortable: false),
     data_table.column("todo", "What to do", sortable: false, cell_class: "card-half"),
@@ -51,7 +52,7 @@ pub view ContactForm(buoy_id: Text, lines: List<Line>, may_record: Bool) {
       edits={edit @when}
       key={buoy_id}
       on.submit={
-        await Server.contact.record_sent(buoy_id, @ticks, form) catch refusal {
+        await Server.contact.record_sent(buoy_id, number, @ticks, form) catch refusal {
           @doubt = doubt_in(refusal, @when)
           return
         }
@@ -80,10 +81,16 @@ table todo_label(todo: Todo) -> Str {
 
 fn tick_for(line: Line) -> Tick? {
   // It names the value that ListedValue draws, and not the one that's wanted by now.
-  claim result?.want == line.listed.wanted?.number
-  claim if result is some(tick) { tick.setting_id == line.listed.setting.id }
+  claim result?.value == line.listed.wanted?.value
+  claim if result is some(tick) {
+    (tick.setting_id, tick.unit) == (line.listed.setting.id, line.listed.setting.unit)
+  }
 
-  Tick { setting_id: line.listed.setting.id, want: try line.listed.wanted?.number }
+  Tick {
+    setting_id: line.listed.setting.id,
+    value: try line.listed.wanted?.value,
+    unit: line.listed.setting.unit,
+  }
 }
 
 view ListedValue(line: Line) {

@@ -56,7 +56,7 @@ view ContactScreen(id: Text, number: EntryNumber) at "/buoys/{id}/list/{number}"
   if @list.lines.is_empty() {
     <p class="empty">"This list has nothing to send or to ask about."</p>
   } else {
-    <ContactForm buoy_id={id} lines={@list.lines} may_record={@may_record}/>
+    <ContactForm buoy_id={id} number={number} lines={@list.lines} may_record={@may_record}/>
   }
   if @may_record {
     <section class="screen-only">
