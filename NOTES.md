@@ -47,6 +47,7 @@ What the app promises:
 - Where a value is shown, each space in a run of them is drawn as ␣, and a character that can't be seen as its code, such as ‹U+200B›. "Copy what to send" has the value itself.
 - A contact list says to send a setting, unless the wanted value was the last thing sent and no report or restart has come since. Then it says to ask for a report.
 - A list's number is in its address, and its lines and values stay the same through reloads. If a value is no longer wanted, its line says "Don't send", but can still be ticked by someone who already has.
+- After a restore from a backup, a list's number may be another list's, or none's. A screen that's open keeps the lines that it opened with, says that the list is gone, and has "Don't send" on each line that no longer has the same setting, value and unit. If any such line is ticked, nothing is saved, and the operator is told to record the send by hand. The other lines can still be ticked. Reloading, or leaving the screen and coming back, gives the list that has the number now.
 - A list is dated, on screen and on paper, by when the buoy's last entry up to its number was recorded. Any kind of entry counts, and if there's none, it has no date.
 - Below a list, anyone can type a number to open that list for the same buoy. Any number from 0 to the fleet's latest is a list: the buoy's as it stood then. For anything else, the screen says that there's no such list, and stays where it is. That field isn't printed.
 - "Just now" is the default time, and is when the record reaches the server. So such records have to be entered in the order that they happened, and each form that offers it says so.

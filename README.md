@@ -16,6 +16,8 @@ A typed time that's more than 30 days ago is questioned before it's saved. A sma
 
 If the server's clock is put back, a buoy takes no send, report or restart while it has one that's dated later than the clock. Wait until that time, or strike that entry out and record it again. **Times that a wrong clock stamped stay wrong.**
 
+After a restore from a backup, list numbers are used again. A list that's still open says that it's gone, and a tick on a line that has changed saves nothing. **A number from paper can't tell the two lists apart, so after a restore, check the values on the screen against the paper before ticking.**
+
 A pasted message can have new lines, semicolons or commas between its values, as in `mode=burst, every=30`. If a value itself has a setting's name on the buoy and then "=" or ":", as in `relay=north every=30`, that part is shown under "Left out". **Such a text can't be pasted as a message, and has to be typed into its field.**
 
 NOTES.md has the rules in full.
@@ -70,9 +72,9 @@ No mutation records a send, a report or a restart while that buoy has one that's
 
 **Contact lists** (src/contact.stet, src/contact_proof.stet):
 - A list opens at any number that the log has reached. It has one line for each setting that was wanted and not confirmed at that number, and no others.
-- Whatever is changed or recorded later, it has the same settings and values. That includes any restart that's recorded, suspected or struck out, and any change of factory default.
+- Whatever is changed or recorded later, short of a restore from a backup, it has the same settings and values. That includes any restart that's recorded, suspected or struck out, and any change of factory default.
 - A line says "Don't send" just when its value is no longer wanted, and otherwise follows the setting's status now.
-- However much later ticks are recorded, each is logged as a send of its line's value, and nothing else is logged. That the page sends just the lines that were ticked is only tested.
+- Each tick is logged as a send of the value and unit that it names, and nothing else is logged. Nothing is saved unless the list with that number has each tick's setting, value and unit, even after a restore. That the page sends just the lines that were ticked, as they were when the list was opened, is only tested.
 - Also only tested: which list is the current one, a list's date, the order of its lines, the notice of a newer list, and opening one by a typed number.
 
 **Values** (src/numbers.stet, src/values.stet, src/spelling.stet, src/catalog.stet):
@@ -97,9 +99,9 @@ These aren't proved, but a change that broke one would save nothing:
 
 ## What's only tested
 Everything else, by `stet test --scripts`. That includes who can read what, that valid changes are accepted, that an engineer is told before overwriting another's change, which send is shown as the last and which report, the log's screen, and all that the page draws.
-- Scenes run the real page and server through old screens, lost replies and crashes. src/model.tests compares the running server with a plain model of one setting.
-- src/stories.tests plays thousands of generated stories on two buoys with two settings, with earlier times, ties, strikes, returns, restarts, changes of default, waits of days and old lists. It compares the queries' results with the model in src/replay.tests. That model can't mix typed and exact times in one minute, so other stories do, and check that a typed time means the same however soon it's entered. src/restart.tests has such minutes for restarts.
-- src/races.tests makes four clashing calls in all 24 orders, and also lets them race. In src/catalog.tests, two changes of default race with a report. The simulated races only sample the ways that the server's tasks can interleave, so stet lists them as partly tested.
+- Scenes run the real page and server through old screens, lost replies, crashes, changes of clock and restores. A restore there is a copy of the stopped server's files. src/model.tests compares the running server with a plain model of one setting.
+- src/stories.tests plays thousands of generated stories on two buoys with two settings, with earlier times, ties, strikes, returns, restarts, changes of default, waits of days, a clock that's put back and old lists. It compares the queries' results with the model in src/replay.tests. That model can't mix typed and exact times in one minute, so other stories do, and check that a typed time means the same however soon it's entered. src/restart.tests has such minutes for restarts.
+- src/races.tests makes four clashing calls in all 24 orders, and also lets them race. In src/catalog.tests, two changes of default race with a report, and in src/meanings.tests, a change of unit races with a send. The simulated races only sample the ways that the server's tasks can interleave, so stet lists them as partly tested.
 - slow/plant_mistakes.py plants mistakes one at a time, and fails if one gets through. It takes some minutes, so run it by hand.
 
 Each screen works from the log itself, so the fleet's screen slows as that grows. With the 60 buoys and 108,000 entries of test/large_fleet.py, its query has taken from 15 to 55 ms. A setting's screen takes about as long, since a return in any other setting can change its statuses. That script also changes a default 200 times, checks that a buoy with 1,000 sends and reports, in several patterns, isn't much slower to show than a quiet one, marks some 6,000 returns at once, and adds 1,000 restarts. Opening all of such a log at once can take half a second.
@@ -115,6 +117,6 @@ Stet's pages are experimental.
 For a hosting service, run `stet release --verify --target x86_64-linux-gnu` and then `stet deploy docker`, which adds a Dockerfile and out/backup. Ship everything in out/, and give it these settings. `stet doc DEPLOY BACKUPS` has the rest.
 - HOST=0.0.0.0 serves other machines, and PORT is 8080 by default. HOSTS lists the names that people call it by, separated by commas, such as notes.example.com or a router's nas.lan or nas.fritz.box. The server refuses any other, apart from an address or a local name such as localhost.
 - STET_BEHIND_PROXY=https says that a proxy in front of it handles TLS. With no proxy, as on a local network, set it to `none`. Passwords and cookies then travel unencrypted.
-- DATA is the folder that it saves in, which has to be on a disk that lasts. After the first start, set DATA_THERE=1, so that it won't start empty if that disk is missing. Back it up with `out/backup --from FOLDER --to NEW_FOLDER`, and never with cp.
+- DATA is the folder that it saves in, which has to be on a disk that lasts. After the first start, set DATA_THERE=1, so that it won't start empty if that disk is missing. Back it up with `out/backup --from FOLDER --to NEW_FOLDER`, and never with cp. After a restore, tell operators to check the values of any printed list that they open by its number.
 - ADMIN_EMAIL and ADMIN_PASSWORD add an admin. Use an address that's yours, since its mail can reset the password. If no admin can sign in, a new address adds another.
 - SMTP is the mail relay's HOST:PORT, and SMTP_LOGIN is user:password@HOST if it needs a login. MAIL_FROM is the sender's address, and SITE_URL is where a mail's links lead.

@@ -38,7 +38,7 @@ MISTAKES = [
     ("restarts: a typed one is put at its minute's start", "src/restart.stet",
      "not fact.is_time_typed and not restart.is_time_typed", "not fact.is_time_typed", "prove"),
     ("a tick names the newest wanted value", "site/src/contact_form.stet",
-     "try line.listed.wanted?.number", "try line.current.wanted?.number", "prove"),
+     "try line.listed.wanted?.value", "try line.current.wanted?.value", "prove"),
     ("negative numbers sort backwards", "src/numbers.stet",
      "b.padded(width) <= a.padded(width)", "a.padded(width) <= b.padded(width)", "prove"),
     ("a rollout ignores the limits", "src/rollout.stet", "kind.read_wanted(value)", "kind.read(value)", "prove"),
@@ -52,6 +52,11 @@ MISTAKES = [
      "reversion.all(entries, Defaults(setting, number))", "reversion.all(entries, Defaults(setting, none))", "prove"),
     ("defaults: one is read as any text", "src/catalog.stet",
      "read_optional(setting.kind,", "read_optional(:text,", "prove"),
+    ("clock: a tick isn't checked", "src/contact.stet", "  db.check_clock(user, buoy_id, tx.now)\n", "", "prove"),
+    ("meanings: only a form's first value is checked", "src/wanted.stet",
+     "db, filled_in, typed_for)", "db, filled_in[..min(filled_in.size, 1)], typed_for)", "prove"),
+    ("restore: a tick's unit is ignored", "src/contact.stet",
+     "and unit == tick.unit", "and unit.size >= 0", "prove"),
 
     # That the generated stories have to find.
     ("stories: a struck-out report counts", "src/trail.stet",
@@ -92,7 +97,7 @@ MISTAKES = [
      "details = edited.over(one(user, db, id))",
      "details = edited.over(one(user, db, id)) catch _ { one(user, db, id) }", "test src/buoys.tests"),
     ("a list's send ignores its typed time", "site/src/contact_form.stet",
-     "record_sent(buoy_id, @ticks, form)", 'record_sent(buoy_id, @ticks, :now, "")', "test src/contact.tests"),
+     "number, @ticks, form)", 'number, @ticks, :now, "")', "test src/contact.tests"),
     ("a list's copy has what's done", "site/src/contact_screen.stet",
      "if line.todo is :send {", "if line.todo is :send | :done {", "test src/contact.tests"),
     ("a retired buoy's wanted value is left outside the limits", "src/catalog.stet",
@@ -120,6 +125,12 @@ MISTAKES = [
      "kind.read(typed) catch", "kind.read_wanted(typed) catch", "test src/catalog.tests"),
     ("a strike stops after its first setting", "src/records.stet",
      "setting_id, :strike(number))", "setting_id, :strike(number))\n    if setting_ids.size > 1 { return }", "test src/history.tests"),
+    ("meanings: a value follows its setting as it's typed on", "site/src/meanings.stet",
+     "text.starts_with(was) or was.starts_with(text)", "text == was", "test src/meanings.tests"),
+    ("restore: an open list follows its number", "site/src/contact_screen.stet",
+     "lines={@lines}", "lines={@list?.lines else []}", "test src/restore.tests"),
+    ("paste: the end of a longer word is taken for a code", "site/src/pasted.stet",
+     " or char == '_'", "", "test site/src/pasted.tests"),
     ("paste: a new message empties what was typed by hand", "site/src/record_forms.stet",
      "said.is_empty() and is_typed_over", "said.is_empty() and is_typed_over and i > 0",
      "test --thorough src/records.tests"),

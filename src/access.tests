@@ -72,7 +72,7 @@ test "an engineer who has become an operator can't save a form that's still open
 const for_everyone = """
   /_calls/* except /_calls/account/* /_calls/reset/* /_calls/session /_calls/sign_out
   /_calls/fleet/* /_calls/catalog/list /_calls/wanted/plan /_calls/buoys/one /_calls/buoys/active /_calls/standing/*
-  /_calls/contact/latest /_calls/contact/list /_calls/alerts/of_buoy /_calls/history/* /_calls/rollout/of_setting
+  /_calls/contact/latest /_calls/contact/list /_calls/contact/find /_calls/alerts/of_buoy /_calls/history/* /_calls/rollout/of_setting
   """
 
 const for_operators = "{for_everyone} /_calls/records/* /_calls/contact/* /_calls/alerts/*"

@@ -109,6 +109,13 @@ export query list(user: User, db: State, buoy_id: Text, number: EntryNumber) -> 
   ContactList { lines, is_outdated, dated: then.last_entry()?.recorded_at }
 }
 
+// A restore from a backup can take an open list away. Its screen asks with this, since a refusal
+// would close it, and whichever list next had that number would open in its place.
+export query find(user: User, db: State, buoy_id: Text, number: EntryNumber) -> ContactList? {
+  _ = db.buoy(user, buoy_id)
+  if db.has_reached(number) { list(user, db, buoy_id, number) } else { none }
+}
+
 fn todo_for(listed: Standing, current: Standing) -> Todo {
   // Nobody is told to send a value that's no longer wanted, or that the job is done when it isn't.
   claim (result is :out_of_date) == (current.wanted?.value != listed.wanted?.value)
@@ -128,7 +135,8 @@ fn todo_for(listed: Standing, current: Standing) -> Todo {
 // A line that an operator ticked, as they saw it.
 pub data Tick { setting_id: Text, value: Text, unit: Text }
 
-// Each send gets the value that was on the operator's list, whatever is wanted by now.
+// Each send gets the value that was on the operator's list, whatever is wanted by now. After a
+// restore from a backup its number may be another list's, so each tick is compared with its line.
 export mutation record_sent(
   user: User,
   edit db: State,
@@ -144,7 +152,8 @@ export mutation record_sent(
   }
 
   claim if succeeds {
-    list(user, old db, buoy_id, number) returns shown and every tick in ticks { tick.is_on(shown) }
+    list(user, old db, buoy_id, number) returns shown
+      and every tick in ticks { tick.is_on(shown, old db, buoy_id) }
   }
 
   // Nothing else is logged.
@@ -160,8 +169,8 @@ export mutation record_sent(
   state.permit(tx, :record)
   if ticks.is_empty() { fail calls.invalid("Tick the settings that you sent.") }
 
-  lines = list(user, db, buoy_id, number).lines
-  wants = ticks.map(tick => want_behind(tick, lines))
+  listed = list(user, db, buoy_id, number) catch _ { fail list_is_gone() }
+  wants = ticks.map(tick => want_behind(user, db, buoy_id, tick, listed))
   db.check_clock(user, buoy_id, tx.now)
   stamp = db.new_stamp(tx, note, timing.of_send(when, tx.now))
   for done, tick in ticks {
@@ -172,6 +181,9 @@ export mutation record_sent(
           and any it in ticks[..done] { it.setting_id == key.1 })
     }
 
+    invariant every it in ticks[..done] { it.is_logged_in(db, old db, buoy_id) }
+
+    prove tick.is_wanted_by(wants[done], old db, buoy_id)
     if ticks[..done].any(it => it.setting_id == tick.setting_id) {
       fail calls.invalid("A setting is ticked twice.")
     }
@@ -183,9 +195,31 @@ export mutation record_sent(
 }
 
 // Returns the number of the entry that the ticked line's value came from.
-fn want_behind(tick: Tick, lines: [Line]) -> EntryNumber {
-  lines.first_where(it => it.listed.setting.id == tick.setting_id)?.listed.wanted?.number
-    else fail calls.not_found("That value was never on this buoy's list.")
+fn want_behind(
+  user: User,
+  db: State,
+  buoy_id: Text,
+  tick: Tick,
+  listed: ContactList,
+) -> EntryNumber {
+  claim if succeeds {
+    tick.is_on(listed, db, buoy_id) and tick.is_wanted_by(result, db, buoy_id)
+  }
+
+  want = listed.lines.first_where(
+    it => it.listed.setting.id == tick.setting_id
+  )?.listed.wanted?.number else fail list_is_gone()
+  unit = db.setting(user, tick.setting_id).kind.unit()
+  match db.entry(user, buoy_id, tick.setting_id, want).act {
+    :want(some(value)) if value == tick.value and unit == tick.unit => want
+    else => fail list_is_gone()
+  }
+}
+
+fn list_is_gone() -> calls.CallError {
+  calls.not_found(
+    "Nothing was saved, since this list is gone. A backup may have been restored. Record the send by hand."
+  )
 }
 
 // ## What a list promises
@@ -225,8 +259,17 @@ spec fn Tick.is_logged_in(self, after: State, before: State, buoy_id: Text) -> B
     and after.defined(@setting_id)?.kind.unit() == @unit
 }
 
-spec fn Tick.is_on(self, shown: ContactList) -> Bool {
+// The list has a line for its setting, whose entry wants its value in its unit.
+spec fn Tick.is_on(self, shown: ContactList, db: State, buoy_id: Text) -> Bool {
   any line in shown.lines {
-    line.listed.setting.id == @setting_id and line.listed.wanted?.value == @value
+    line.listed.setting.id == @setting_id
+      and line.listed.wanted is some(wish)
+      and @is_wanted_by(wish.number, db, buoy_id)
   }
+}
+
+spec fn Tick.is_wanted_by(self, want: EntryNumber, db: State, buoy_id: Text) -> Bool {
+  db.logged(buoy_id, @setting_id, want)?.act is some(:want(some(value)))
+    and value == @value
+    and db.defined(@setting_id)?.kind.unit() == @unit
 }

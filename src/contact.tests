@@ -347,6 +347,17 @@ test "anyone can open a list by its number, even from one that's empty" with tes
   })
 }
 
+test "an address whose number hasn't been reached has no list until it is" with test_tabs {
+  play(() => {
+    team = Team()
+    tab = team.omar.open_tab("/buoys/{team.id("Rockall")}/list/1")
+    expect tab.texts(css("h1")) == ["There's no such list."]
+    team.want("Rockall", "every=10")
+    wait(5s)
+    expect column(tab, 4) == ["10 min"] and not tab.is_visible("This list is gone.")
+  })
+}
+
 test "the field for a list's number is below the list, in a section of its own" with test_tabs {
   play(() => {
     team = Team()

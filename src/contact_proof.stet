@@ -145,7 +145,7 @@ proof fn a_line_never_changes(
 }
 
 // Every line shows a value, and the entry that it names wants just that value on this buoy. So
-// that's what `record_sent` logs for the line's tick, however much later it comes.
+// `record_sent` finds that value for the line's tick, however much later it comes.
 pub proof fn a_tick_names_the_listed_value(
   user: User,
   db: State,

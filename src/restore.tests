@@ -46,6 +46,8 @@ test "a tick on a list that a restore has replaced saves nothing" with test_tabs
     wait(1m)
     press(tab, "Record 1 as sent")
     expect logged(team) == ["want 60 min"] and tab.is_visible(gone)
+    expect column(tab, 3) == ["Don't send"] and column(tab, 4) == ["10 min"]
+    expect tab.is_visible("This list is gone.") and not tab.is_visible("Copy what to send")
 
     fresh = open_list(team)
     expect fresh.address() == tab.address()
@@ -67,6 +69,7 @@ test "whatever a restore does to a ticked line, nothing else is logged for it" w
     for setting in ["Interval", "Mode"] { tab.click("Select {setting}") }
     if is_offline { tab.set_network(:offline) }
     restore(backup)
+    wait(1m)
     if instead is :another_unit {
       redefine(team, "every", (edit it) => { it.unit = "s" })
     }
@@ -81,14 +84,48 @@ test "whatever a restore does to a ticked line, nothing else is logged for it" w
 
     for values in wishes { team.want("Rockall", values) }
     wait(1m)
-    if instead is :no_list and not is_offline {
-      expect tab.is_visible("There's no such list.") and not tab.is_visible("Record 2 as sent")
-      return
-    }
-
     press(tab, "Record 2 as sent")
     sends = logged(team).filter(it => it.starts_with("send"))
     expect sends == if instead is :the_same_lines { ["send 10 min", "send burst"] } else { [] }
-    expect tab.screen().contains(gone) == (instead is not :the_same_lines)
+    expect tab.is_visible(gone) == (instead is not :the_same_lines)
+    expect tab.is_visible("This list is gone.") == (instead is not :the_same_lines)
+    expect column(tab, 4) == ["10 min", "burst"]
+  })
+}
+
+test "a line that a restore left as it was can still be ticked, and the rest recorded by hand"
+    with test_tabs {
+  play(() => {
+    team = Team()
+    backup = back_up()
+    team.want("Rockall", "every=10 mode=burst")
+    tab = open_list(team)
+    restore(backup)
+    team.want("Rockall", "every=60 mode=burst")
+    wait(1m)
+    tab.click("Select Mode")
+    tab.click("Record 1 as sent")
+    tab.click("I sent something else")
+    tab.type("Interval", "10")
+    tab.click("Record")
+    expect logged(team)[..2] == ["send 10 min", "send burst"]
+
+    tab.click("Go to the buoy")
+    tab.click("Contact list")
+    expect column(tab, 3) == ["Send", "Ask for a report"] and column(tab, 4) == ["60 min", "burst"]
+  })
+}
+
+test "a reload after a restore doesn't tick the list that has the number now" with test_tabs {
+  play(() => {
+    team = Team()
+    backup = back_up()
+    team.want("Rockall", "every=10")
+    tab = open_list(team)
+    tab.click("Select Interval")
+    restore(backup)
+    team.want("Rockall", "every=60")
+    tab.reload()
+    expect column(tab, 4) == ["60 min"] and not tab.is_checked("Select Interval")
   })
 }

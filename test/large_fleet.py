@@ -72,7 +72,16 @@ def check_large_fleet():
     rows = timed("rollout/of_setting", setting_id=settings[-1])["rows"]
     assert [row["standing"]["status"] for row in rows] == ["confirmed"] * (BUOYS - 1) + ["unknown_since_restart"]
     check_defaults(settings, buoys)
+    check_ticking(buoys[-1], fleet[-1]["list_number"])
     return settings
+
+
+def check_ticking(buoy, number):
+    lines = [line["listed"] for line in timed("contact/find", buoy_id=buoy, number=number)["lines"]]
+    ticks = [{"setting_id": it["setting"]["id"], "value": it["wanted"]["value"], "unit": ""} for it in lines]
+    timed("contact/record_sent", buoy_id=buoy, number=number, ticks=ticks, when="now", note="")
+    todos = [line["todo"] for line in call("contact/list", buoy_id=buoy, number=number)["lines"]]
+    assert todos == ["ask_for_report"] * SETTINGS
 
 
 def set_default(setting, value):

@@ -79,7 +79,7 @@ table todo_label(todo: Todo) -> Str {
   :out_of_date    => "Don't send"
 }
 
-fn tick_for(line: Line) -> Tick? {
+pub fn tick_for(line: Line) -> Tick? {
   // It names the value that ListedValue draws, and not the one that's wanted by now.
   claim result?.value == line.listed.wanted?.value
   claim if result is some(tick) {

@@ -9,7 +9,7 @@ import ../../src/buoys
 import ../../src/catalog
 import ../../src/contact { Line }
 import ../../src/trail { EntryNumber }
-import ./contact_form { ContactForm }
+import ./contact_form { ContactForm, tick_for }
 import ./layout { Field, Shell }
 import ./record_forms { Direction, RecordDialog }
 import ./restart_form { RestartDialog }
@@ -17,13 +17,34 @@ import ./restart_form { RestartDialog }
 view ContactScreen(id: Text, number: EntryNumber) at "/buoys/{id}/list/{number}" in Shell {
   live me = await Server.account.me()
   live buoy = await Server.buoys.one(id)
-  live list = await Server.contact.list(id, number)
+  live list = await Server.contact.find(id, number)
   live latest = await Server.contact.latest(id)
   live settings = await Server.catalog.list()
   live may_record = @me.jobs.has(:record)
-  live commands = commands_for(@list.lines)
+
+  // After a restore from a backup, this number may be another list's, or none's. So the screen
+  // keeps to the lines that it opened with.
+  var opened = @list?.lines
+  live lines = (@opened else []).map(line => same_line(line, @list?.lines else [])
+    else Line { ..line, todo: :out_of_date })
+  live is_gone = @list is not some(now)
+    or now.lines.size != @lines.size
+    or @lines.any(line => same_line(line, now.lines) is none)
+  live commands = commands_for(@lines)
   var recording: Direction? = none
   var is_recording_restart = false
+
+  task open_once_there {
+    run while @opened is none and @list is not none
+
+    @opened = @list?.lines
+  }
+
+  if @opened is none {
+    <h1>"There's no such list."</h1>
+    <a href="/">"Go to the fleet"</a>
+    return
+  }
 
   <title>"Contact list for {@buoy.name}"</title>
   <header>
@@ -32,7 +53,7 @@ view ContactScreen(id: Text, number: EntryNumber) at "/buoys/{id}/list/{number}"
       <p>
         "List {number}. It has only the settings that differ or are uncertain, and its values never change."
       </p>
-      if @list.dated is some(at) { <p>"As of {dates.day_and_time(at)}."</p> }
+      if @list?.dated is some(at) { <p>"As of {dates.day_and_time(at)}."</p> }
     </hgroup>
     <div class="row screen-only">
       if not @commands.is_empty() {
@@ -43,7 +64,16 @@ view ContactScreen(id: Text, number: EntryNumber) at "/buoys/{id}/list/{number}"
       <button class="ghost" on.click={Window.print()}><Icon name={icons.printer}/>"Print"</button>
     </div>
   </header>
-  if @list.is_outdated {
+  if @is_gone {
+    <div class="alert danger" role="status">
+      <Icon name={icons.history}/>
+      <p>
+        <strong>"This list is gone. "</strong>
+        "A backup may have been restored. If you've already sent something from it, record the send by hand."
+      </p>
+      <a class="button" href="/buoys/{id}">"Go to the buoy"</a>
+    </div>
+  } else if @list?.is_outdated == true {
     <div class="alert warning" role="status">
       <Icon name={icons.history}/>
       <p>
@@ -53,10 +83,10 @@ view ContactScreen(id: Text, number: EntryNumber) at "/buoys/{id}/list/{number}"
       <a class="button" href="/buoys/{id}/list/{@latest}">"Open the newer list"</a>
     </div>
   }
-  if @list.lines.is_empty() {
+  if @lines.is_empty() {
     <p class="empty">"This list has nothing to send or to ask about."</p>
   } else {
-    <ContactForm buoy_id={id} number={number} lines={@list.lines} may_record={@may_record}/>
+    <ContactForm buoy_id={id} number={number} lines={@lines} may_record={@may_record}/>
   }
   if @may_record {
     <section class="screen-only">
@@ -85,6 +115,13 @@ view ContactScreen(id: Text, number: EntryNumber) at "/buoys/{id}/list/{number}"
   if @is_recording_restart {
     <RestartDialog buoy_id={id} name={@buoy.name} on.close={@is_recording_restart = false}/>
   }
+}
+
+// Returns the line that has the same setting, value and unit.
+fn same_line(line: Line, lines: [Line]) -> Line? {
+  lines.first_where(
+    it => it.listed.setting.id == line.listed.setting.id and tick_for(it) == tick_for(line)
+  )
 }
 
 // For an operator who has come back with a list on paper.
