@@ -29,7 +29,7 @@ What the app promises:
 13. A factory default is never taken for a value that was wanted, sent or reported.
 14. No change of factory default ends a warning or undoes a return.
 15. Whatever the clock does, no "Just now" record is dated before that buoy's earlier ones, unless they're struck out.
-16. A send is logged with the value and unit that the operator saw, or not at all.
+16. A send is logged with the value and unit that the operator saw, or not at all. After a restore from a backup, that's what the screen showed, which may not be what's on paper.
 
 ## Other rules
 - All times are in UTC.

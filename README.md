@@ -107,7 +107,7 @@ Everything else, by `stet test --scripts`. That includes who can read what, that
 Each screen works from the log itself, so the fleet's screen slows as that grows. With the 60 buoys and 108,000 entries of test/large_fleet.py, its query has taken from 15 to 55 ms. A setting's screen takes about as long, since a return in any other setting can change its statuses. That script also changes a default 200 times, checks that a buoy with 1,000 sends and reports, in several patterns, isn't much slower to show than a quiet one, marks some 6,000 returns at once, and adds 1,000 restarts. Opening all of such a log at once can take half a second.
 
 ## Reading the code
-Start at src/trail.stet, which is the log, and then read status.stet, reversion.stet and restart.stet, which end with their rules in the log's own terms. logbook.stet puts them together for one buoy. timeline.stet is how reversion.stet finds a report's send quickly. src/state.stet has the tables and their rules, and src/access.stet says who may do what. The fleet's tables are private to those two files. The rest of src/ exports what the screens in site/src/ call.
+Start at src/trail.stet, which is the log, and then read status.stet, reversion.stet and restart.stet, which end with their rules in the log's own terms. logbook.stet puts them together for one buoy, and defaults.stet says which factory defaults count for a report. timeline.stet is how reversion.stet finds a report's send quickly. src/state.stet has the tables and their rules, and src/access.stet says who may do what. The fleet's tables are private to those two files. The rest of src/ exports what the screens in site/src/ call.
 
 The page uses Stet's look, data_table, dialog, menus, toasts, tooltips, relative_time, avatar and icons. It leaves out the combobox, since a recorded choice is free text with a few suggestions, which the browser's own datalist gives. It has no tabs, since a buoy's table and its log are read together.
 

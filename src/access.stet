@@ -162,6 +162,7 @@ pub fn State.check_clock(self, reader: User, buoy_id: Str, now: Moment) {
   )
 }
 
+// Returns the buoy's sends, reports and restarts that are dated after now, and aren't struck out.
 fn State.ahead_of(self, reader: User, buoy_id: Str, now: Moment) -> List<Entry> {
   claim if @is_valid() { result.is_empty() == @has_nothing_after(now, buoy_id) }
 
@@ -178,19 +179,7 @@ fn State.ahead_of(self, reader: User, buoy_id: Str, now: Moment) -> List<Entry> 
     setting_ids.has(id) or @has_no_record_after(now, buoy_id, id)
   }
 
-  restarts = @restart_trail(reader, buoy_id)
-  prove if @is_valid() {
-    every it in restarts { @logged_restart(buoy_id, it.number) == it }
-  }
-
-  prove if @is_valid() {
-    every entry: Entry {
-      trail.stands(entry, restarts) == not @is_struck_restart(buoy_id, entry)
-    }
-  }
-
-  var ahead = trail.dated_after(restarts, now)
-  prove if @is_valid() { ahead.is_empty() == @has_no_restart_after(now, buoy_id) }
+  var ahead = @restarts_ahead_of(reader, buoy_id, now)
   for setting_id in setting_ids {
     invariant if @is_valid() {
       ahead.is_empty()
@@ -198,26 +187,34 @@ fn State.ahead_of(self, reader: User, buoy_id: Str, now: Moment) -> List<Entry> 
           and every id: Text { _rest.has(id) or @has_no_record_after(now, buoy_id, id) })
     }
 
-    entries = @trail(reader, buoy_id, setting_id)
-    prove if @is_valid() {
-      every it in entries { @logged(buoy_id, setting_id, it.number) == it }
-    }
-
-    prove if @is_valid() {
-      every entry: Entry {
-        trail.stands(entry, entries) == not @is_struck(buoy_id, setting_id, entry)
-      }
-    }
-
-    found = trail.dated_after(entries, now)
-    prove if @is_valid() {
-      found.is_empty() == @has_no_record_after(now, buoy_id, setting_id)
-    }
-
-    ahead.append(found)
+    ahead.append(@records_ahead_of(reader, buoy_id, setting_id, now))
   }
 
   ahead
+}
+
+fn State.records_ahead_of(self, reader: User, buoy_id: Str, id: Str, now: Moment) -> List<Entry> {
+  claim if @is_valid() { result.is_empty() == @has_no_record_after(now, buoy_id, id) }
+
+  entries = @trail(reader, buoy_id, id)
+  prove if @is_valid() {
+    every it: Entry { trail.stands(it, entries) == not @is_struck(buoy_id, id, it) }
+  }
+
+  trail.dated_after(entries, now)
+}
+
+fn State.restarts_ahead_of(self, reader: User, buoy_id: Str, now: Moment) -> List<Entry> {
+  claim if @is_valid() { result.is_empty() == @has_no_restart_after(now, buoy_id) }
+
+  entries = @restart_trail(reader, buoy_id)
+  prove if @is_valid() {
+    every it: Entry {
+      trail.stands(it, entries) == not @is_struck_restart(buoy_id, it)
+    }
+  }
+
+  trail.dated_after(entries, now)
 }
 
 // What the entries that are recorded together have in common.
