@@ -6,21 +6,9 @@ A settings log for ocean buoys. It keeps three things apart: what engineers **wa
 - **Operators** get a short list for each contact, which they can copy or print. They tick off what they sent, type or paste what came back, and record any restart that they know of. A list is dated, its values never change, and it can be opened again by the number that's printed on it, so a send from an old one is logged as what was really sent.
 - **Everyone** sees what each buoy needs, which buoys have gone back to an older value and not been looked into, and a log in which nothing is ever erased.
 
-A restart can put every setting back, so no report from before one confirms a setting. That's "Unknown since restart", and is on the list to send, until it's sent or reported again. A return to an older value counts as a suspected restart, unless one already lies between its two reports. **A restart goes unnoticed if nobody records it and no return shows it.** So does a second restart whose only return is taken for the first.
+A **return** is a report that goes back to an older value or to the factory default, with no send to explain it. It has a **warning** until someone **marks** it as looked into. A restart can put every setting back, so no report from before one confirms a setting, and a return counts as a suspected restart.
 
-A setting's factory default counts as an older value on every buoy, even for reports from before it was entered. So a fall to it is a return, unless it's the buoy's first report of that setting or a send explains it. **There's one default for the whole fleet, so buoys with different firmware can't have different defaults.** If it's changed or cleared, the old one still counts for the reports that had been recorded by then. So a default that's entered by mistake can leave warnings, which have to be marked as looked into, and suspected restarts. Lists that were already made keep their lines.
-
-A buoy may act on a command late, so a send can explain a return to an older value until the buoy has made two reports of that setting since, 24 hours or more apart. One report isn't enough, however late. A restart to the sent value before then gets no warning.
-
-A typed time that's more than 30 days ago is questioned before it's saved. A smaller slip, such as the wrong day or week, isn't caught, and can leave a setting confirmed when it shouldn't be.
-
-If the server's clock is put back, a buoy takes no send, report or restart while it has one that's dated later than the clock. Wait until that time, or strike that entry out and record it again. **Times that a wrong clock stamped stay wrong.**
-
-After a restore from a backup, list numbers are used again. A list that's still open says that it's gone, and a tick on a line that has changed saves nothing. **A number from paper can't tell the two lists apart, so after a restore, check the values on the screen against the paper before ticking.**
-
-A pasted message can have new lines, semicolons or commas between its values, as in `mode=burst, every=30`. If a value itself has a setting's name on the buoy and then "=" or ":", as in `relay=north every=30`, that part is shown under "Left out". **Such a text can't be pasted as a message, and has to be typed into its field.**
-
-NOTES.md has the rules in full.
+NOTES.md has the rest of the rules.
 
 ## Starting it
 It needs Stet, and Node 22.15 or later.
@@ -104,7 +92,40 @@ Everything else, by `stet test --scripts`. That includes who can read what, that
 - src/races.tests makes four clashing calls in all 24 orders, and also lets them race. In src/catalog.tests, two changes of default race with a report, and in src/meanings.tests, a change of unit races with a send. The simulated races only sample the ways that the server's tasks can interleave, so stet lists them as partly tested.
 - slow/plant_mistakes.py plants mistakes one at a time, and fails if one gets through. It takes some minutes, so run it by hand.
 
-Each screen works from the log itself, so the fleet's screen slows as that grows. With the 60 buoys and 108,000 entries of test/large_fleet.py, its query has taken from 15 to 55 ms. A setting's screen takes about as long, since a return in any other setting can change its statuses. That script also changes a default 200 times, checks that a buoy with 1,000 sends and reports, in several patterns, isn't much slower to show than a quiet one, marks some 6,000 returns at once, and adds 1,000 restarts. Opening all of such a log at once can take half a second.
+## Limits
+**A restart can go unnoticed, or be suspected wrongly.**
+- A restart is missed if nobody records it and no return shows it. So is a second restart whose only return is taken for the first.
+- A buoy may act on a command late, so a send can explain a return until the buoy has made two reports of that setting since, 24 hours or more apart. One report isn't enough, however late it is. A restart to the sent value before then gets no warning.
+- That includes a send that was corrected before the next report. If 30 is sent, then 10, and the next report, weeks later, is 30, there's no warning unless the send of 30 is struck out.
+- A return in a setting that has no wanted value still has a warning, and still makes the other settings unknown. That matters if a buoy changes a setting by itself.
+- A retired buoy is left out of the fleet's lists and counts, and so are its warnings, even those that nobody has marked. Its own screen still has them, and its list still says what to send.
+
+**Factory defaults can change what an old report means.**
+- A setting has one default for the whole fleet, so buoys with different firmware can't have different ones.
+- A default that's entered by mistake can leave warnings and suspected restarts, even once it's corrected. The warnings have to be marked.
+- After a default is changed, a late report of the old default can end a warning, if it's dated just before the report that showed the fall. The suspected restart goes too, so other settings can be confirmed again.
+- A new default can move a suspected restart earlier, by showing a return between another return's two reports. Both have warnings, but a third setting that was reported in between is confirmed again.
+
+**A wrong time can leave a setting confirmed.**
+- A typed time is only questioned if it's more than 30 days ago. A smaller slip, such as the wrong day or week, isn't caught.
+- If the server's clock is put back, a buoy takes no send, report or restart while it has one that's dated later than the clock. Wait until that time, or strike that entry out and record it again. Times that a wrong clock stamped stay wrong.
+
+**A restore from a backup uses numbers again.**
+- A list that's still open says that it's gone, but a number from paper can't tell the two lists apart. So after a restore, check the values on the screen against the paper before ticking.
+- A "Strike out" dialog that's left open across a restore can strike another entry with the same number.
+
+**Some forms can surprise you.**
+- Selecting all of a list's rows also ticks those that say "Don't send" or "Ask for a report", and each is logged as sent.
+- While a buoy's log is narrowed to one setting, "Strike out" offers only that setting's value. The rest of that send or report still counts.
+- Wanting a value that a buoy already has as its wanted one logs nothing for that buoy, so the reason isn't kept there.
+- A pasted message can have new lines, semicolons or commas between its values, as in `mode=burst, every=30`. If a value itself has a setting's name on the buoy and then "=" or ":", as in `relay=north every=30`, that part fills in nothing and is shown under "Left out". Type such a text into its field.
+- After "Keep mine" for a setting that someone has deleted, "Change what's wanted" can't be saved. Cancel it and start again.
+- The form for invitations keeps its last role, even admin, so check the role each time.
+- Closing a dialog drops what was typed in it.
+
+**Old lists and long logs have limits too.**
+- A list that was printed before the app counted suspected restarts, or old factory defaults, may have more lines on screen than on paper.
+- Each screen works from the log itself, so the fleet's screen and a setting's screen slow as that grows. With the 60 buoys and 108,000 entries of test/large_fleet.py, their queries have taken from 15 to 55 ms. Opening all of a very long log at once can take half a second.
 
 ## Reading the code
 Start at src/trail.stet, which is the log, and then read status.stet, reversion.stet and restart.stet, which end with their rules in the log's own terms. logbook.stet puts them together for one buoy, and defaults.stet says which factory defaults count for a report. timeline.stet is how reversion.stet finds a report's send quickly. src/state.stet has the tables and their rules, and src/access.stet says who may do what. The fleet's tables are private to those two files. The rest of src/ exports what the screens in site/src/ call.
