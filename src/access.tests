@@ -4,9 +4,11 @@ import server/access_test { Customer }
 import server/scenarios { TestClient, anonymous }
 import server/two_worlds
 import ./account { signed_in }
+import ./alerts
 import ./buoys { BuoyDetails }
 import ./catalog { SettingDetails }
 import ./contact { Tick }
+import ./fleet
 import ./main { play }
 import ./people { invited }
 import ./records { Recording, TypedValue }
@@ -14,8 +16,6 @@ import ./rollout { Target }
 import ./team { Team, meanings_of, on_march }
 import ./timing { When }
 import ./wanted
-import ./alerts
-import ./fleet
 
 // This finds each export by itself, and fails if a role can use one that isn't listed for it below.
 // Everyone who is signed in works on the same fleet, so nothing is kept apart by user.
@@ -58,7 +58,7 @@ test "an engineer who has become an operator can't save a form that's still open
     with scenarios, test_tabs {
   play(() => {
     (team, (eli, eli_id)) = (Team(), invited("eli", :engineer))
-    tab = eli.open_tab("/buoys/{team.id("Rockall")}")
+    tab = team.open("Rockall", person: eli)
     tab.click("Change what's wanted")
     tab.type("Interval", "10")
     signed_in("admin").send(Server.people.set_role(eli_id, :operator))

@@ -2,36 +2,19 @@ import tasks
 import test_tabs { BrowserTab, css }
 import server/scenarios { wait }
 import ./account { signed_in }
-import ./history
 import ./main { play }
 import ./people { invited }
-import ./standing { column }
-import ./team { Team, on_march }
 import ./records
+import ./screens { column, mark_on, totals, warnings_on }
+import ./team { Team, after_a_return, on_march }
 
 with scenarios
 
-// Rockall takes two new values, and a day later it has gone back to its first interval.
-pub fn after_a_restart() -> Team {
-  team = Team()
-  team.report("Rockall", "every=30 mode=steady")
-  team.want("Rockall", "every=10 mode=burst")
-  team.send("Rockall", "every=10 mode=burst")
-  team.report("Rockall", "every=10 mode=burst")
-  wait(24h)
-  team.report("Rockall", "every=30 mode=burst")
-  team
-}
-
-fn gone_back(team: Team) -> List<Text> {
-  team.omar.send(Server.alerts.of_buoy(team.id("Rockall"))).map(it => it.setting)
-}
-
 test "a buoy that has gone back is pointed out until someone looks into it" with test_tabs {
   play(() => {
-    team = after_a_restart()
-    tab = team.erin.open_tab("/buoys/{team.id("Rockall")}")
-    expect tab.texts(css(".gone-back li")) == [
+    team = after_a_return()
+    tab = team.open("Rockall", person: team.erin)
+    expect warnings_on(tab) == [
       "Interval was 10 min on 1 Mar 2027, 09:00 UTC, and back at 30 min on 2 Mar 2027, 09:00 UTC.",
     ]
     tab.click("Mark Rockall as looked into")
@@ -45,20 +28,20 @@ test "a buoy that has gone back is pointed out until someone looks into it" with
 
 test "a send explains a report that's typed in for the same minute" {
   play(() => {
-    team = after_a_restart()
+    team = after_a_return()
     wait(1h)
     team.send("Rockall", "mode=steady", on_march(2, "09:30"))
     team.report("Rockall", "mode=steady", on_march(2, "09:30"))
-    expect gone_back(team) == ["Interval"]
+    expect team.warned_of("Rockall") == ["Interval"]
   })
 }
 
 test "a typed send explains its minute's report, even if it's entered before that minute is over" {
   play(() => {
-    team = after_a_restart()
+    team = after_a_return()
     wait(each(5s, 2m))
     team.send("Rockall", "every=30", on_march(2, "09:00"))
-    expect gone_back(team).is_empty()
+    expect team.warned_of("Rockall").is_empty()
   })
 }
 
@@ -70,18 +53,18 @@ test "a return is found when each contact's send and report were typed in for on
       team.report("Rockall", values, on_march(1, clock))
     }
 
-    expect gone_back(team).is_empty()
+    expect team.warned_of("Rockall").is_empty()
     team.report("Rockall", "every=30")
-    expect gone_back(team) == ["Interval"]
+    expect team.warned_of("Rockall") == ["Interval"]
   })
 }
 
 test "a send that's known to have come after the report doesn't take the warning away" {
   play(() => {
-    team = after_a_restart()
+    team = after_a_return()
     wait(each(1s, 59s))
     team.send("Rockall", "every=30")
-    expect gone_back(team) == ["Interval"]
+    expect team.warned_of("Rockall") == ["Interval"]
   })
 }
 
@@ -89,8 +72,8 @@ test "a return to a choice that the setting doesn't list is found, whatever its 
   play(() => {
     team = Team()
     for mode in ["SAFE", "burst", "safe"] { team.report("Rockall", "mode={mode}") }
-    expect gone_back(team) == ["Mode"]
-    events = team.omar.send(Server.history.of_buoy(team.id("Rockall"), none, 10)).events
+    expect team.warned_of("Rockall") == ["Mode"]
+    events = team.events("Rockall")
     expect events.map(it => it.items[0].value else "") == ["safe", "burst", "SAFE"]
     expect events.map(it => it.items[0].remark) == [some(:gone_back), none, none]
   })
@@ -98,27 +81,23 @@ test "a return to a choice that the setting doesn't list is found, whatever its 
 
 test "nobody marks a return that they haven't seen, or one that's already marked" {
   play(() => {
-    team = after_a_restart()
-    rockall = team.id("Rockall")
-    old_screen = Seen.of(team.omar.send(Server.alerts.of_buoy(rockall)))
+    team = after_a_return()
+    old_screen = team.marking("Rockall")
     team.report("Rockall", "mode=steady")
-    expect team.omar.send(Server.alerts.review(rockall, old_screen, "")) fails e
-      and e.code == "changed_elsewhere"
+    expect team.omar.send(old_screen) fails e and e.code == "changed_elsewhere"
 
-    review =
-      Server.alerts.review(rockall, Seen.of(team.omar.send(Server.alerts.of_buoy(rockall))), "")
-    team.omar.send(review)
-    expect team.erin.send(review) fails e and e.message.starts_with("There's nothing to look into")
+    marking = team.marking("Rockall")
+    team.omar.send(marking)
+    expect team.erin.send(marking) fails e and e.message.starts_with("There's nothing to look into")
   })
 }
 
 test "a viewer sees the warning, but can't mark it" with test_tabs {
   play(() => {
-    (rockall, (vic, _)) = (after_a_restart().id("Rockall"), invited("vic"))
-    tab = vic.open_tab("/buoys/{rockall}")
+    (team, (vic, _)) = (after_a_return(), invited("vic"))
+    tab = team.open("Rockall", person: vic)
     expect tab.count(css(".gone-back")) == 1 and not tab.is_visible("Mark Rockall as looked into")
-    seen = Seen.of(vic.send(Server.alerts.of_buoy(rockall)))
-    expect vic.send(Server.alerts.review(rockall, seen, "")) fails e and e.kind is :forbidden
+    expect vic.send(team.marking("Rockall")) fails e and e.kind is :forbidden
   })
 }
 
@@ -144,8 +123,6 @@ fn after_a_return_is_put_right() -> Team {
   team
 }
 
-fn warnings(tab: BrowserTab) -> List<Text> { tab.texts(css(".gone-back li")) }
-
 const at_noon =
   "Interval was 10 min on 1 Mar 2027, 11:00 UTC, and back at 30 min on 1 Mar 2027, 12:00 UTC."
 
@@ -155,18 +132,17 @@ test "a return that has been put right has a warning until it's looked into" wit
   play(() => {
     team = after_a_return_is_put_right()
     tab = team.erin.open_tab("/")
-    expect warnings(tab) == [at_noon] and tab.texts(css(".stats dd"))[3] == "1"
-    tab.visit("/buoys/{team.id("Rockall")}")
-    expect warnings(tab) == [at_noon] and column(tab, 5)[0] == "Confirmed"
+    expect warnings_on(tab) == [at_noon] and totals(tab)[3] == "1"
+    tab.visit(team.address("Rockall"))
+    expect warnings_on(tab) == [at_noon] and column(tab, 5)[0] == "Confirmed"
     tab.click("Contact list")
     expect tab.is_visible("This list has nothing to send or to ask about.")
 
     tab.back()
-    tab.click("Mark Rockall as looked into")
-    tab.click("Save")
-    expect warnings(tab).is_empty()
+    mark_on(tab, "Rockall")
+    expect warnings_on(tab).is_empty()
     tab.click("Fleet")
-    expect warnings(tab).is_empty() and tab.texts(css(".stats dd"))[3] == "0"
+    expect warnings_on(tab).is_empty() and totals(tab)[3] == "0"
   })
 }
 
@@ -176,25 +152,22 @@ test "a setting's newest return is shown with their number, and one marking ends
     team = after_a_return_is_put_right()
     on_the_hour(team, "report 30, send 10, report 10")
     tab = team.erin.open_tab("/")
-    expect warnings(tab) == [twice] and tab.texts(css(".stats dd"))[3] == "1"
-    tab.visit("/buoys/{team.id("Rockall")}")
-    expect warnings(tab) == [twice]
-    tab.click("Mark Rockall as looked into")
-    tab.click("Save")
-    expect warnings(tab).is_empty() and tab.count(css(".remark-gone_back")) == 2
+    expect warnings_on(tab) == [twice] and totals(tab)[3] == "1"
+    tab.visit(team.address("Rockall"))
+    expect warnings_on(tab) == [twice]
+    mark_on(tab, "Rockall")
+    expect warnings_on(tab).is_empty() and tab.count(css(".remark-gone_back")) == 2
   })
 }
 
 test "a marking from an old screen leaves the warning about a newer return" {
   play(() => {
     team = after_a_return_is_put_right()
-    rockall = team.id("Rockall")
-    old_screen = Seen.of(team.erin.send(Server.alerts.of_buoy(rockall)))
-    expect old_screen.value.size == 1
+    old_screen = team.marking("Rockall")
+    expect team.warnings("Rockall").size == 1
     team.report("Rockall", "every=30")
-    expect team.erin.send(Server.alerts.review(rockall, old_screen, "")) fails e
-      and e.code == "changed_elsewhere"
-    expect gone_back(team) == ["Interval"]
+    expect team.erin.send(old_screen) fails e and e.code == "changed_elsewhere"
+    expect team.warned_of("Rockall") == ["Interval"]
   })
 }
 
@@ -202,54 +175,50 @@ test "a return that comes in while the dialog is open is shown there before it c
     with test_tabs {
   play(() => {
     team = after_a_return_is_put_right()
-    tab = team.erin.open_tab(each("/", "/buoys/{team.id("Rockall")}"))
-    expect warnings(tab) == [at_noon]
+    tab = team.erin.open_tab(each("/", team.address("Rockall")))
+    expect warnings_on(tab) == [at_noon]
     tab.click("Mark Rockall as looked into")
     team.report("Rockall", "every=30")
     wait(each(0s, 5s))
     tab.click("Save")
-    expect gone_back(team) == ["Interval"] and tab.texts(css("dialog li")) == [twice]
+    expect team.warned_of("Rockall") == ["Interval"] and tab.texts(css("dialog li")) == [twice]
   })
 }
 
 test "putting a return right doesn't stop a marking from the screen that showed it" {
   play(() => {
-    team = after_a_restart()
-    old_screen = Seen.of(team.erin.send(Server.alerts.of_buoy(team.id("Rockall"))))
+    team = after_a_return()
+    old_screen = team.marking("Rockall")
     on_the_hour(team, "send 10, report 10")
-    team.erin.send(Server.alerts.review(team.id("Rockall"), old_screen, ""))
-    expect gone_back(team).is_empty()
+    team.erin.send(old_screen)
+    expect team.warned_of("Rockall").is_empty()
   })
 }
 
 test "a marking is refused if an older return has been swapped for another" {
   play(() => {
     team = after_a_return_is_put_right()
-    (rockall, interval) = (team.id("Rockall"), Set.of([team.id("every")]))
     team.report("Rockall", "every=30")
-    old_screen = Seen.of(team.erin.send(Server.alerts.of_buoy(rockall)))
-    team.omar.send(Server.records.strike(rockall, 5, interval, "The wrong time"))
+    (old_screen, was) = (team.marking("Rockall"), copy team.warnings("Rockall")[0].warning)
+    team.strike("Rockall", 5, "every")
     team.report("Rockall", "every=30", on_march(1, "12:30"))
-    (was, now) =
-      (old_screen.value[0].warning, copy team.erin.send(Server.alerts.of_buoy(rockall))[0].warning)
+    now = copy team.warnings("Rockall")[0].warning
     expect now.report == was.report and now.numbers.size == was.numbers.size
-    expect team.erin.send(Server.alerts.review(rockall, old_screen, "")) fails e
-      and e.code == "changed_elsewhere"
+    expect team.erin.send(old_screen) fails e and e.code == "changed_elsewhere"
   })
 }
 
 test "a warning goes if a strike or a late record shows that it wasn't a return" {
   play(() => {
     team = after_a_return_is_put_right()
-    expect gone_back(team) == ["Interval"]
+    expect team.warned_of("Rockall") == ["Interval"]
     if each(true, false) {
-      interval = Set.of([team.id("every")])
-      team.omar.send(Server.records.strike(team.id("Rockall"), 5, interval, "That was Faroe's"))
+      team.strike("Rockall", 5, "every")
     } else {
       team.send("Rockall", "every=30", on_march(1, "11:30"))
     }
 
-    expect gone_back(team).is_empty()
+    expect team.warned_of("Rockall").is_empty()
   })
 }
 
@@ -263,9 +232,8 @@ fn after_a_stray_send() -> Team {
   team
 }
 
-fn marks_in_log(team: Team) -> Int {
-  events = team.omar.send(Server.history.of_buoy(team.id("Rockall"), none, 20)).events
-  events.count(it => it.items[0].remark == :gone_back)
+fn returns_in_log(team: Team) -> Int {
+  team.events("Rockall").count(it => it.items[0].remark == :gone_back)
 }
 
 type Twist = as_it_is | a_minute_early | struck_out | sent_again
@@ -280,15 +248,12 @@ test "a send that two reports a day apart have ignored doesn't explain a return"
     if twist is :sent_again { team.send("Rockall", "every=30") }
     wait(if twist is :a_minute_early { 23h - 1m } else { 23h })
     team.report("Rockall", "every=10")
-    if twist is :struck_out {
-      interval = Set.of([team.id("every")])
-      team.omar.send(Server.records.strike(team.id("Rockall"), 5, interval, "That was Faroe's"))
-    }
+    if twist is :struck_out { team.strike("Rockall", 5, "every") }
 
     wait(24h)
     team.report("Rockall", "every=30")
     expected = if twist is :as_it_is { 1 } else { 0 }
-    expect gone_back(team).size == expected and marks_in_log(team) == expected
+    expect team.warned_of("Rockall").size == expected and returns_in_log(team) == expected
   })
 }
 
@@ -301,7 +266,7 @@ test "one report doesn't end a send's wait, however late it is" {
       team.report("Rockall", values)
     }
 
-    expect gone_back(team).is_empty() and team.statuses("Rockall")[0] is :differs
+    expect team.warned_of("Rockall").is_empty() and team.statuses("Rockall")[0] is :differs
   })
 }
 
@@ -314,7 +279,7 @@ test "two reports are a day apart if the log shows them so, whatever their secon
     team.report("Rockall", "every=10")
     wait(1h)
     team.report("Rockall", "every=30")
-    expect gone_back(team) == ["Interval"]
+    expect team.warned_of("Rockall") == ["Interval"]
   })
 }
 
@@ -323,18 +288,17 @@ test "when two people mark as a new return comes in, that one keeps its warning"
   play(() => {
     team = after_a_return_is_put_right()
     rockall = team.id("Rockall")
-    review =
-      Server.alerts.review(rockall, Seen.of(team.erin.send(Server.alerts.of_buoy(rockall))), "")
+    marking = team.marking("Rockall")
     reporting = Server.records.report(rockall, team.meanings(), team.recording("every=30"))
     statuses = simulate(only: [], () => tasks.map_index(3, i => match i {
-      0 => team.erin.post_call(review).status()
-      1 => team.omar.post_call(review).status()
+      0 => team.erin.post_call(marking).status()
+      1 => team.omar.post_call(marking).status()
       else => team.omar.post_call(reporting).status()
     }))
 
     marked = statuses[..2].count(it => it == 200)
     expect marked <= 1 and statuses[2] == 200 and statuses.all(it => it < 500)
-    warning = copy team.erin.send(Server.alerts.of_buoy(rockall))[0].warning
+    warning = copy team.warnings("Rockall")[0].warning
     expect warning.numbers == if marked == 1 { [9] } else { [8, 5] }
   })
 }

@@ -2,7 +2,7 @@ import test_tabs
 import server/scenarios
 import ./main { play }
 import ./people { invited }
-import ./standing { column }
+import ./screens { column }
 
 with scenarios
 

@@ -1,7 +1,6 @@
 import tasks
 import test_tabs { css }
 import server/scenarios
-import ./alerts
 import ./main { play }
 import ./people { invited }
 import ./records
@@ -189,6 +188,6 @@ test "when two engineers change a default while a buoy reports, one of them deci
     expect replies == [200, 400, 200] or replies == [400, 200, 200]
     is_30 = replies[0] == 200
     expect team.details("every").factory_default == if is_30 { "30" } else { "60" }
-    expect team.omar.send(Server.alerts.of_buoy(team.id("Rockall"))).is_empty() == not is_30
+    expect team.warnings("Rockall").is_empty() == not is_30
   })
 }

@@ -2,31 +2,22 @@ import calls { ExportCall }
 import tasks
 import test_tabs { BrowserTab, css, role }
 import server/scenarios { kill, start, wait }
-import ./history
 import ./main { play }
 import ./people { invited }
 import ./rollout { Target }
-import ./standing { column }
+import ./screens { column, type_time }
 import ./team { Team, on_march }
 
 with scenarios
 
-fn open_list(team: Team) -> BrowserTab {
-  tab = team.omar.open_tab("/buoys/{team.id("Rockall")}")
-  tab.click("Contact list")
-  tab
-}
-
 // Returns the call that ticks an interval of 10 on the list that's current.
 fn tick_interval(team: Team) -> ExportCall<()> {
-  number = team.omar.send(Server.contact.latest(team.id("Rockall")))
+  number = team.list_number("Rockall")
   tick = Tick { setting_id: team.id("every"), value: "10", unit: "min" }
   Server.contact.record_sent(team.id("Rockall"), number, [tick], :now, "")
 }
 
-fn interval(team: Team) -> Standing {
-  copy team.omar.send(Server.standing.of_buoy(team.id("Rockall")))[0]
-}
+fn interval(team: Team) -> Standing { copy team.standings("Rockall")[0] }
 
 test "the list has what differs or is uncertain, with the sends first" with test_tabs {
   play(() => {
@@ -34,7 +25,7 @@ test "the list has what differs or is uncertain, with the sends first" with test
     team.want("Rockall", "every=10 mode=burst relay=north", "Storm season")
     team.report("Rockall", "every=30 mode=burst relay=south")
     team.send("Rockall", "every=10")
-    tab = open_list(team)
+    tab = team.open_list("Rockall")
     expect column(tab, 2) == ["Relay", "Interval"]
     expect column(tab, 3) == ["Send", "Ask for a report"]
     expect column(tab, 4) == ["north", "10 min"]
@@ -48,7 +39,7 @@ test "an operator works through a list, and the next one is empty" with test_tab
   play(() => {
     team = Team()
     team.want("Rockall", "every=10 mode=burst")
-    tab = open_list(team)
+    tab = team.open_list("Rockall")
     tab.click("Record as sent")
     expect tab.is_visible("Tick the settings that you sent.")
     tab.click("Select Mode")
@@ -62,7 +53,7 @@ test "an operator works through a list, and the next one is empty" with test_tab
     tab.type("Mode", "burst")
     tab.click("Record")
     expect column(tab, 5) == ["Confirmed", "Confirmed"] and column(tab, 3) == ["Done", "Done"]
-    expect open_list(team).is_visible("This list has nothing to send or to ask about.")
+    expect team.open_list("Rockall").is_visible("This list has nothing to send or to ask about.")
   })
 }
 
@@ -71,7 +62,7 @@ test "a send from an old screen keeps the value that the operator saw" with test
   play(() => {
     team = Team()
     team.want("Rockall", "every=10")
-    tab = open_list(team)
+    tab = team.open_list("Rockall")
     team.want("Rockall", "every=60")
     wait(5s)
     if each(false, true) { tab.reload() }
@@ -92,7 +83,7 @@ test "a list says when it's missing a setting, or has one that's no longer wante
   play(() => {
     team = Team()
     team.want("Rockall", "every=10")
-    tab = open_list(team)
+    tab = team.open_list("Rockall")
     change = each("mode=burst", "every=")
     team.want("Rockall", change)
     wait(5s)
@@ -138,7 +129,7 @@ test "a send is logged once, whatever the network does" with test_tabs {
   play(() => {
     team = Team()
     team.want("Rockall", "every=10")
-    tab = open_list(team)
+    tab = team.open_list("Rockall")
     tab.click("Select Interval")
     tab.set_network(each(:lost_request(1), :lost_reply(1), :repeat(5s)))
     tab.click("Record 1 as sent")
@@ -151,7 +142,7 @@ test "an engineer can read a list, but not tick it off" with test_tabs {
   play(() => {
     team = Team()
     team.want("Rockall", "every=10")
-    tab = team.erin.open_tab("/buoys/{team.id("Rockall")}/list/1")
+    tab = team.erin.open_tab("{team.address("Rockall")}/list/1")
     expect column(tab, 3) == ["10 min"] and not tab.is_visible("Record as sent")
     expect team.erin.send(tick_interval(team)) fails e and e.message.starts_with("Only an operator")
   })
@@ -198,7 +189,7 @@ test "a line that was ticked before an engineer's change keeps its value too" wi
   play(() => {
     team = Team()
     team.want("Rockall", "every=10")
-    tab = open_list(team)
+    tab = team.open_list("Rockall")
     tab.click("Select Interval")
     team.want("Rockall", "every=60 mode=burst")
     wait(5s)
@@ -213,13 +204,11 @@ test "a tick can be backdated, and only what's still to send is copied" with tes
   play(() => {
     team = Team()
     team.want("Rockall", "every=10 mode=burst relay=north")
-    tab = open_list(team)
+    tab = team.open_list("Rockall")
     team.report("Rockall", "every=30 mode=burst", on_march(1, "08:30"))
     wait(5s)
     tab.click("Select Interval")
-    tab.click("Earlier")
-    tab.type("Date in UTC", "2027-03-01")
-    tab.type("Time in UTC", "08:00")
+    type_time(tab, "2027-03-01", "08:00")
     tab.type("Note on the send", "By radio")
     tab.click("Record 1 as sent")
 
@@ -227,8 +216,7 @@ test "a tick can be backdated, and only what's still to send is copied" with tes
     expect column(tab, 3) == ["Send", "Done", "Send"]
     tab.click("Copy what to send")
     expect tab.copied() == "every=10\nrelay=north"
-    events = team.omar.send(Server.history.of_buoy(team.id("Rockall"), none, 10)).events
-    expect events.last()?.note == "By radio"
+    expect team.events("Rockall").last()?.note == "By radio"
   })
 }
 
@@ -239,7 +227,7 @@ test "a list doesn't show one text and log another" with test_tabs {
     team.erin.send(
       Server.rollout.want_on_each(team.id("relay"), targets, team.meanings(), "STN  42", "")
     )
-    expect column(open_list(team), 4) == ["STN␣␣42"]
+    expect column(team.open_list("Rockall"), 4) == ["STN␣␣42"]
   })
 }
 
@@ -264,9 +252,9 @@ test "an operator gets back to a printed list by its number" with test_tabs {
   play(() => {
     team = Team()
     team.want("Rockall", "every=10")
-    on_paper = print(open_list(team))
+    on_paper = print(team.open_list("Rockall"))
     team.want("Rockall", "every=20")
-    tab = open_list(team)
+    tab = team.open_list("Rockall")
     expect column(tab, 4) == ["20 min"]
     type_number(tab, on_paper)
     expect column(tab, 4) == ["10 min"] and column(tab, 3) == ["Don't send"]
@@ -281,7 +269,7 @@ test "anything but a list's number is refused, and the screen stays as it was" w
   play(() => {
     team = Team()
     team.want("Rockall", "every=10")
-    tab = open_list(team)
+    tab = team.open_list("Rockall")
     address = tab.address()
     tab.click("Select Interval")
     for typed in [
@@ -315,7 +303,7 @@ test "whichever printed list is opened from whichever other, its ticks log what'
     for (minutes, mode) in wishes {
       team.want("Rockall", "every={minutes} mode={mode}")
       team.want("Faroe", "every=9{numbers.size}")
-      tab.visit("/buoys/{team.id("Rockall")}")
+      tab.visit(team.address("Rockall"))
       tab.click("Contact list")
       numbers.push(print(tab))
     }
@@ -330,8 +318,7 @@ test "whichever printed list is opened from whichever other, its ticks log what'
     tab.click("Select Interval")
     if from != to { tab.click("Select Mode") }
     tab.click("Record 2 as sent")
-    sent =
-      team.omar.send(Server.standing.of_buoy(team.id("Rockall"))).filter_map(it => it.sent?.value)
+    sent = team.standings("Rockall").filter_map(it => it.sent?.value)
     expect sent == [wishes[to].0, wishes[to].1] and team.statuses("Faroe")[0] is :never_reported
   })
 }
@@ -341,16 +328,16 @@ test "anyone can open a list by its number, even from one that's empty" with tes
     team = Team()
     team.want("Rockall", "every=10")
     team.report("Rockall", "every=10")
-    tab = invited("vic").0.open_tab("/buoys/{team.id("Rockall")}/list/2")
+    tab = invited("vic").0.open_tab("{team.address("Rockall")}/list/2")
     type_number(tab, "1")
-    expect column(tab, 3) == ["10 min"] and tab.address() == "/buoys/{team.id("Rockall")}/list/1"
+    expect column(tab, 3) == ["10 min"] and tab.address() == "{team.address("Rockall")}/list/1"
   })
 }
 
 test "an address whose number hasn't been reached has no list until it is" with test_tabs {
   play(() => {
     team = Team()
-    tab = team.omar.open_tab("/buoys/{team.id("Rockall")}/list/1")
+    tab = team.omar.open_tab("{team.address("Rockall")}/list/1")
     expect tab.texts(css("h1")) == ["There's no such list."]
     team.want("Rockall", "every=10")
     wait(5s)
@@ -362,7 +349,7 @@ test "the field for a list's number is below the list, in a section of its own" 
   play(() => {
     team = Team()
     team.want("Rockall", "every=10")
-    tab = open_list(team)
+    tab = team.open_list("Rockall")
     expect tab.texts(css("td .value, .open-list button")) == ["10 min", "Open"]
     expect tab.texts(css("section:has(.open-list) h2")) == ["Another list"]
   })
@@ -376,7 +363,7 @@ test "on a phone, the values line up from line to line, and so do the statuses" 
     team.restart("Rockall")
     wait(1m)
     team.send("Rockall", "mode=burst")
-    tab = open_list(team)
+    tab = team.open_list("Rockall")
     expect column(tab, 5) == ["Unknown since restart", "Never reported", "Sent, not confirmed"]
     for width in [320, 390, 600] {
       tab.resize(width, 800)
@@ -405,7 +392,7 @@ test "a list is dated by when its buoy's last entry was recorded, on paper too" 
     tab = team.omar.open_tab("/")
     tab.set_printing(each(false, true))
     for number, hour in ["", "", "10", "11", "11", "13"] {
-      tab.visit("/buoys/{team.id("Rockall")}/list/{number}")
+      tab.visit("{team.address("Rockall")}/list/{number}")
       if hour.is_empty() {
         expect not tab.screen().contains("As of")
       } else {

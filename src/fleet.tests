@@ -1,11 +1,10 @@
 import test_tabs { BrowserTab, css }
 import server/scenarios { becomes_true, wait }
-import ./alerts { after_a_restart }
 import ./buoys { BuoyDetails }
 import ./main { play }
 import ./people { invited }
-import ./standing { column }
-import ./team { Team }
+import ./screens { column, mark_on, totals, warnings_on }
+import ./team { Team, after_a_return }
 
 with scenarios
 
@@ -13,7 +12,7 @@ fn cells(tab: BrowserTab, number: Int) -> List<Text> { tab.texts(css("td:nth-chi
 
 // Rockall has gone back, Faroe has a mixture, Azores is confirmed and Biscay has nothing wanted.
 fn mixed_fleet() -> Team {
-  var team = after_a_restart()
+  var team = after_a_return()
   for name in ["Azores", "Biscay"] {
     team.ids[name] = team.erin.send(Server.buoys.add(BuoyDetails { name, location: "Off {name}" }))
   }
@@ -30,7 +29,7 @@ fn mixed_fleet() -> Team {
 test "the fleet's figures and rows say what each buoy needs, most pressing first" with test_tabs {
   play(() => {
     tab = mixed_fleet().omar.open_tab("/")
-    expect tab.texts(css(".stats dd")) == ["1 of 4", "3", "1", "1"]
+    expect totals(tab) == ["1 of 4", "3", "1", "1"]
     expect column(tab, 1) == ["Rockall", "Faroe", "Azores", "Biscay"]
     expect cells(tab, 2) == ["Gone back", "Needs a send", "Confirmed", "Nothing wanted"]
     expect column(tab, 4) == ["5 hours ago", "Never", "2 hours ago", "Never"]
@@ -58,7 +57,7 @@ test "the totals count settings, and a buoy's last report is its newest" with te
     team.send("Rockall", "every=10 mode=burst")
     wait(2h)
     tab = team.omar.open_tab("/")
-    expect tab.texts(css(".stats dd")) == ["0 of 2", "0", "2", "0"]
+    expect totals(tab) == ["0 of 2", "0", "2", "0"]
     expect column(tab, 4) == ["2 hours ago", "Never"]
   })
 }
@@ -83,7 +82,7 @@ test "a retired buoy leaves the counts, and keeps its log" with test_tabs {
     tab.click(css("dialog [type=checkbox]"))
     tab.click("Save")
     tab.click("Fleet")
-    expect tab.texts(css(".stats dd")) == ["1 of 3", "1", "0", "1"]
+    expect totals(tab) == ["1 of 3", "1", "0", "1"]
     tab.click(css(".retired a", text: "Faroe"))
     expect column(tab, 2) == ["10 min", "burst", "north"]
   })
@@ -98,17 +97,15 @@ test "an empty fleet says how to begin" with test_tabs {
 
 test "each buoy that has gone back gets a warning, which names all of its settings" with test_tabs {
   play(() => {
-    team = after_a_restart()
+    team = after_a_return()
     team.report("Rockall", "mode=steady")
     for values in ["relay=north", "relay=south", "relay=north"] { team.report("Faroe", values) }
     tab = team.omar.open_tab("/")
-    expect tab.texts(css(".stats dd"))[3] == "2"
+    expect totals(tab)[3] == "2"
     expect tab.texts(css(".gone-back a")) == ["Faroe", "Rockall"]
-    expect tab.texts(css(".gone-back li")).map(it => Text(it.cut(' ').0))
-      == ["Relay", "Interval", "Mode"]
+    expect warnings_on(tab).map(it => Text(it.cut(' ').0)) == ["Relay", "Interval", "Mode"]
 
-    tab.click("Mark Rockall as looked into")
-    tab.click("Save")
+    mark_on(tab, "Rockall")
     expect tab.texts(css(".gone-back a")) == ["Faroe"]
   })
 }

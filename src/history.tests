@@ -1,10 +1,8 @@
 import test_tabs { BrowserTab, css }
 import server/scenarios { wait }
-import ./alerts { after_a_restart }
 import ./main { play }
-import ./records
-import ./standing { column }
-import ./team { Team, on_march }
+import ./screens { column }
+import ./team { Team, after_a_return, on_march }
 
 with scenarios
 
@@ -19,7 +17,7 @@ test "the log is in the order that things happened, and says who recorded them" 
     team.send("Rockall", "every=20")
     team.want("Rockall", "mode=")
     team.report("Rockall", "every=30", on_march(1, "09:30"))
-    tab = team.omar.open_tab("/buoys/{team.id("Rockall")}")
+    tab = team.open("Rockall")
     expect tab.texts(css(".headline")) == [
       "Wanted 1 Mar 2027, 10:00 UTC · erin",
       "Sent 1 Mar 2027, 10:00 UTC · omar",
@@ -42,11 +40,11 @@ test "the log is in the order that things happened, and says who recorded them" 
 
 test "the log still shows a return to an older value once it's been put right" with test_tabs {
   play(() => {
-    team = after_a_restart()
+    team = after_a_return()
     team.report("Rockall", "every=30")
     team.send("Rockall", "every=10")
     team.report("Rockall", "every=10")
-    tab = team.omar.open_tab("/buoys/{team.id("Rockall")}")
+    tab = team.open("Rockall")
     expect tab.texts(css(".remark-gone_back")) == ["Interval 30 min gone back"]
     expect tab.count(css(".gone-back")) == 1
   })
@@ -59,8 +57,8 @@ test "a send is judged by what was wanted when it was made" {
     team.send("Rockall", "every=10")
     team.want("Rockall", "every=60")
     team.send("Rockall", "every=10")
-    events = team.omar.send(Server.history.of_buoy(team.id("Rockall"), none, 10)).events
-    expect events.map(it => it.items[0].remark) == [some(:not_wanted), none, none, none]
+    expect team.events("Rockall").map(it => it.items[0].remark)
+      == [some(:not_wanted), none, none, none]
   })
 }
 
@@ -68,7 +66,7 @@ test "a long log is shown a part at a time" with test_tabs {
   play(() => {
     team = Team()
     for number in 1..=21 { team.report("Rockall", "every={number}") }
-    tab = team.omar.open_tab("/buoys/{team.id("Rockall")}")
+    tab = team.open("Rockall")
     expect items(tab).size == 20 and items(tab)[19] == "Interval 2 min"
     tab.click("Show older entries")
     expect items(tab).size == 21 and not tab.is_visible("Show older entries")
@@ -80,7 +78,7 @@ test "an operator strikes out one value of a report, which stays in the log" wit
     team = Team()
     team.want("Rockall", "every=10 mode=burst")
     team.report("Rockall", "every=10 mode=burst")
-    tab = team.omar.open_tab("/buoys/{team.id("Rockall")}")
+    tab = team.open("Rockall")
     expect not tab.is_visible("Strike out entry 1")
     tab.click("Strike out entry 2")
     tab.type("What was wrong?", "That was Faroe's")
@@ -99,11 +97,10 @@ test "only an operator strikes out, only once, and never what is wanted" {
     team = Team()
     team.want("Rockall", "every=10")
     team.report("Rockall", "every=30")
-    (rockall, interval) = (team.id("Rockall"), team.id("every"))
-    expect team.omar.send(Server.records.strike(rockall, 1, Set.of([interval]), "No")) fails e
+    expect team.strike("Rockall", 1, "every") fails e
       and e.message == "Only a send or a report can be struck out."
 
-    strike = Server.records.strike(rockall, 2, Set.of([interval]), "A typo")
+    strike = team.striking("Rockall", 2, "every")
     expect team.erin.send(strike) fails e and e.kind is :forbidden
     team.omar.send(strike)
     expect team.omar.send(strike) fails e and e.message == "That has already been struck out."
@@ -116,12 +113,9 @@ test "several values are struck out together, or none is" {
     team = Team()
     team.want("Rockall", "every=10 mode=burst")
     team.report("Rockall", "every=10 mode=burst")
-    (rockall, both) = (team.id("Rockall"), [team.id("every"), team.id("mode")])
-    one_too_many = Set.of(both[..] + [team.id("relay")])
-    expect team.omar.send(Server.records.strike(rockall, 2, one_too_many, "Faroe's")) fails e
-      and e.kind is :not_found
+    expect team.strike("Rockall", 2, "every mode relay") fails e and e.kind is :not_found
     expect team.statuses("Rockall")[..2] == [:confirmed, :confirmed]
-    team.omar.send(Server.records.strike(rockall, 2, Set.of(both), "Faroe's"))
+    team.strike("Rockall", 2, "every mode")
     expect team.statuses("Rockall")[..2] == [:never_reported, :never_reported]
   })
 }
@@ -132,7 +126,7 @@ test "a restart is recorded from either screen, and shown once whichever setting
     team = Team()
     team.want("Rockall", "every=10 mode=burst")
     team.restart("Faroe")
-    address = "/buoys/{team.id("Rockall")}"
+    address = team.address("Rockall")
     tab = team.omar.open_tab(each(copy address, "{address}/list/1"))
     expect not team.erin.open_tab(tab.address(), browser: "erin").is_visible("Record a restart")
     tab.click("Record a restart")
@@ -151,7 +145,7 @@ test "an operator strikes out a restart, which stays in the log" with test_tabs 
   play(() => {
     team = Team()
     for clock in ["07:00", "08:00"] { team.restart("Rockall", on_march(1, clock)) }
-    tab = team.omar.open_tab("/buoys/{team.id("Rockall")}?only={team.id("mode")}")
+    tab = team.omar.open_tab("{team.address("Rockall")}?only={team.id("mode")}")
     expect not team.erin.open_tab(tab.address(), browser: "erin").is_visible("Strike out entry 1")
     tab.click("Strike out entry 1")
     tab.type("What was wrong?", "That was Faroe")
@@ -172,7 +166,6 @@ test "a restart that's typed in is shown as the newest of its minute" {
     team.restart("Rockall", on_march(1, "08:00"))
     team.send("Rockall", "every=10", on_march(1, "08:00"))
     team.report("Rockall", "every=10", on_march(1, "08:00"))
-    events = team.omar.send(Server.history.of_buoy(team.id("Rockall"), none, 10)).events
-    expect events.map(it => it.kind) == [:restart, :send, :report]
+    expect team.events("Rockall").map(it => it.kind) == [:restart, :send, :report]
   })
 }

@@ -3,13 +3,10 @@ import calls { Seen }
 import tasks
 import test_tabs { BrowserTab, css, role }
 import server/scenarios { wait }
-import ./alerts
 import ./catalog { SettingDetails }
-import ./contact
-import ./history
 import ./main { play }
 import ./records
-import ./standing { column }
+import ./screens { column, totals, type_time }
 import ./status { Status }
 import ./team { Team, on_march }
 
@@ -37,22 +34,16 @@ fn at_noon() -> Team {
   team
 }
 
-fn open_rockall(team: Team) -> BrowserTab { team.omar.open_tab("/buoys/{team.id("Rockall")}") }
-
-fn warned_of(team: Team) -> List<Text> {
-  team.omar.send(Server.alerts.of_buoy(team.id("Rockall"))).map(it => it.setting)
-}
-
 test "after a recorded restart, each setting is unknown until it's sent or reported"
     with test_tabs {
   play(() => {
     team = at_noon()
     team.restart("Rockall")
-    tab = open_rockall(team)
+    tab = team.open("Rockall")
     expect column(tab, 5) == List.filled(3, Text("Unknown since restart"))
     expect tab.count(css("small", text: "The buoy restarted on 1 Mar 2027, 12:00 UTC.")) == 3
     tab.click("Fleet")
-    expect tab.texts(css(".stats dd")) == ["0 of 2", "3", "0", "0"] and warned_of(team).is_empty()
+    expect totals(tab) == ["0 of 2", "3", "0", "0"] and team.warned_of("Rockall").is_empty()
     tab.click("3 to send")
     expect column(tab, 3) == ["Send", "Send", "Send"]
 
@@ -60,7 +51,7 @@ test "after a recorded restart, each setting is unknown until it's sent or repor
     team.send("Rockall", "every=10")
     wait(1h)
     team.report("Rockall", "mode=burst")
-    tab.visit("/buoys/{team.id("Rockall")}")
+    tab.visit(team.address("Rockall"))
     expect column(tab, 5) == ["Sent, not confirmed", "Confirmed", "Unknown since restart"]
     tab.click("Contact list")
     expect column(tab, 2) == ["Relay", "Interval"]
@@ -74,7 +65,7 @@ test "a typed restart counts as of its time, until it's struck out" {
     team.restart("Rockall", on_march(1, clock))
     reported_at_eleven = if clock == "10:00" { Status.confirmed } else { unknown }
     expect team.statuses("Rockall") == [reported_at_eleven, reported_at_eleven, unknown]
-    team.omar.send(Server.records.strike_restart(team.id("Rockall"), 5, "That was Faroe"))
+    team.strike_restart("Rockall", 5)
     expect team.statuses("Rockall") == [:confirmed, :confirmed, :confirmed]
   })
 }
@@ -82,18 +73,16 @@ test "a typed restart counts as of its time, until it's struck out" {
 test "a restart in the future is refused, and one from long ago is questioned" with test_tabs {
   play(() => {
     team = at_noon()
-    tab = open_rockall(team)
+    tab = team.open("Rockall")
     tab.click("Record a restart")
-    tab.click("Earlier")
-    tab.type("Date in UTC", "2027-03-01")
-    tab.type("Time in UTC", "12:05")
+    type_time(tab, "2027-03-01", "12:05")
     tab.click("Record")
     expect tab.has_text(css("dialog"), "That time is in the future.")
     tab.type("Date in UTC", "2027-01-20")
     tab.type("Time in UTC", "12:00")
     tab.click("Record")
     expect tab.is_visible("That time is 40 days ago.")
-    expect team.omar.send(Server.contact.latest(team.id("Rockall"))) == 4
+    expect team.list_number("Rockall") == 4
   })
 }
 
@@ -101,23 +90,22 @@ test "a return makes what its report left out unknown, looked into or not, until
     with test_tabs {
   play(() => {
     team = at_noon()
-    rockall = team.id("Rockall")
+    rockall = team.address("Rockall")
     team.report("Rockall", "every=30 relay=north")
     expect team.statuses("Rockall") == [:differs, unknown, :confirmed]
-      and warned_of(team) == ["Interval"]
+      and team.warned_of("Rockall") == ["Interval"]
     tab = team.omar.open_tab("/")
     expect tab.is_visible(role(:img, "Mode: Unknown since restart"))
-    for address in ["/buoys/{rockall}", "/buoys/{rockall}/list/5", "/settings/{team.id("mode")}"] {
+    for address in [copy rockall, "{rockall}/list/5", "/settings/{team.id("mode")}"] {
       tab.visit(address)
       expect tab.is_visible(
         "Interval went back on 1 Mar 2027, 12:00 UTC, so a restart is suspected."
       )
     }
 
-    seen = Seen.of(team.erin.send(Server.alerts.of_buoy(rockall)))
-    team.erin.send(Server.alerts.review(rockall, seen, ""))
+    team.mark("Rockall")
     expect team.statuses("Rockall") == [:differs, unknown, :confirmed]
-    team.omar.send(Server.records.strike(rockall, 5, Set.of([team.id("every")]), "A slip"))
+    team.strike("Rockall", 5, "every")
     expect team.statuses("Rockall") == [:confirmed, :confirmed, :confirmed]
   })
 }
@@ -140,7 +128,7 @@ test "one restart can show in several reports, and a later return is another" {
     }
 
     expect team.statuses("Rockall") == [:differs, :differs, :confirmed]
-    expect warned_of(team) == ["Interval", "Mode"]
+    expect team.warned_of("Rockall") == ["Interval", "Mode"]
     team.send("Rockall", "every=10")
     for values in ["every=10", "every=30"] {
       wait(1h)
@@ -162,7 +150,7 @@ test "a restart that's recorded late takes the place of a suspected one, and lea
     expect team.statuses("Rockall") == [:differs, unknown, unknown]
     team.restart("Rockall", on_march(1, "12:00"))
     expect team.statuses("Rockall") == [:differs, unknown, :confirmed]
-      and warned_of(team) == ["Interval"]
+      and team.warned_of("Rockall") == ["Interval"]
   })
 }
 
@@ -171,8 +159,7 @@ test "a list keeps its lines and its date when a restart is recorded or struck o
     team = at_eleven()
     wait(30m)
     team.want("Rockall", "every=20")
-    tab = open_rockall(team)
-    tab.click("Contact list")
+    tab = team.open_list("Rockall")
     expect column(tab, 2) == ["Interval"] and tab.is_visible("As of 1 Mar 2027, 11:30 UTC.")
     expect not tab.is_visible("Open the newer list")
     wait(30m)
@@ -185,7 +172,7 @@ test "a list keeps its lines and its date when a restart is recorded or struck o
     tab.click("Contact list")
     expect column(tab, 3) == ["Send", "Send", "Send"]
       and tab.is_visible("As of 1 Mar 2027, 12:00 UTC.")
-    team.omar.send(Server.records.strike_restart(team.id("Rockall"), 6, "That was Faroe"))
+    team.strike_restart("Rockall", 6)
     tab.reload()
     expect column(tab, 2) == ["Interval", "Mode", "Relay"]
       and column(tab, 3) == ["Send", "Done", "Done"]
@@ -226,7 +213,7 @@ test "when two strikes race with a new restart, one is saved and the new restart
   play(() => {
     team = at_noon()
     team.restart("Rockall")
-    strike = Server.records.strike_restart(team.id("Rockall"), 5, "The wrong time")
+    strike = team.striking_restart("Rockall", 5)
     calls_made = [copy strike, strike, Server.records.restart(team.id("Rockall"), :now, "")]
     replies =
       simulate(only: [], () => tasks.map(calls_made, it => team.omar.post_call(it).status()))
@@ -265,18 +252,17 @@ test "a fall to the default is a return, whether that was entered before it or a
     team = set_up_before_launch(if is_entered_late { "" } else { "30" })
     team.report("Rockall", "every=30.0")
     if is_entered_late {
-      expect warned_of(team).is_empty() and two_statuses(team) == [:differs, :confirmed]
+      expect team.warned_of("Rockall").is_empty() and two_statuses(team) == [:differs, :confirmed]
       wait(1h)
       team.set_default("every", "30")
     }
 
-    tab = open_rockall(team)
+    tab = team.open("Rockall")
     expect column(tab, 5) == ["Differs", "Unknown since restart", "Nothing wanted"]
     expect tab.is_visible(interval_fell)
       and tab.texts(css(".remark-gone_back .value")) == ["30 min"]
     tab.click("Fleet")
-    expect tab.is_visible(interval_fell)
-      and tab.texts(css(".stats dd")) == ["0 of 2", "2", "0", "1"]
+    expect tab.is_visible(interval_fell) and totals(tab) == ["0 of 2", "2", "0", "1"]
     tab.click("2 to send")
     expect column(tab, 2) == ["Interval", "Mode"] and column(tab, 3) == ["Send", "Send"]
   })
@@ -286,14 +272,14 @@ test "another new value isn't a return, and nor is a first report of the default
   play(() => {
     team = set_up_before_launch()
     team.report("Rockall", "every=60")
-    expect warned_of(team).is_empty() and two_statuses(team) == [:differs, :confirmed]
+    expect team.warned_of("Rockall").is_empty() and two_statuses(team) == [:differs, :confirmed]
 
     team.want("Faroe", "every=10")
     team.send("Faroe", "every=10")
     wait(1h)
     team.report("Faroe", "every=30")
     expect team.statuses("Faroe")[0] is :differs
-    expect team.omar.send(Server.alerts.of_buoy(team.id("Faroe"))).is_empty()
+    expect team.warnings("Faroe").is_empty()
   })
 }
 
@@ -303,7 +289,7 @@ test "a send of the default explains its report" {
     team.send("Rockall", "every=30")
     wait(1h)
     team.report("Rockall", "every=30")
-    expect warned_of(team).is_empty() and two_statuses(team) == [:differs, :confirmed]
+    expect team.warned_of("Rockall").is_empty() and two_statuses(team) == [:differs, :confirmed]
   })
 }
 
@@ -313,7 +299,7 @@ test "a default that has been corrected or cleared doesn't count for later repor
     team = set_up_before_launch("60")
     team.set_default("every", corrected)
     team.report("Rockall", "every={reported}")
-    expect warned_of(team) == if corrected == reported { ["Interval"] } else { [] }
+    expect team.warned_of("Rockall") == if corrected == reported { ["Interval"] } else { [] }
   })
 }
 
@@ -322,35 +308,29 @@ test "a fall keeps its warning, its place in the log and its restart when the de
   play(() => {
     team = set_up_before_launch()
     team.report("Rockall", "every=30")
-    fall = team.omar.send(Server.contact.latest(team.id("Rockall")))
+    fall = team.list_number("Rockall")
     wait(1h)
     team.set_default("every", each("20", ""))
-    tab = open_rockall(team)
+    tab = team.open("Rockall")
     expect column(tab, 5) == ["Differs", "Unknown since restart", "Nothing wanted"]
     expect tab.is_visible(interval_fell)
       and tab.texts(css(".remark-gone_back .value")) == ["30 min"]
     tab.click("Contact list")
     expect column(tab, 2) == ["Interval", "Mode"] and column(tab, 3) == ["Send", "Send"]
 
-    ids = Set.of([team.id("every")])
-    team.omar.send(Server.records.strike(team.id("Rockall"), fall, ids, "A slip"))
-    expect warned_of(team).is_empty() and two_statuses(team) == [:confirmed, :confirmed]
+    team.strike("Rockall", fall, "every")
+    expect team.warned_of("Rockall").is_empty() and two_statuses(team) == [:confirmed, :confirmed]
   })
-}
-
-fn mark_as_looked_into(team: Team) {
-  seen = Seen.of(team.erin.send(Server.alerts.of_buoy(team.id("Rockall"))))
-  team.erin.send(Server.alerts.review(team.id("Rockall"), seen, ""))
 }
 
 test "a fall that has been looked into keeps its restart when the default is changed" {
   play(() => {
     team = set_up_before_launch()
     team.report("Rockall", "every=30")
-    mark_as_looked_into(team)
+    team.mark("Rockall")
     wait(1h)
     team.set_default("every", each("20", ""))
-    expect warned_of(team).is_empty() and two_statuses(team) == [:differs, unknown]
+    expect team.warned_of("Rockall").is_empty() and two_statuses(team) == [:differs, unknown]
   })
 }
 
@@ -361,7 +341,7 @@ test "an old default doesn't count for a report that's recorded later, whatever 
     team.set_default("every", "20")
     wait(1h)
     team.report("Rockall", "every=30", on_march(1, "12:00"))
-    expect warned_of(team).is_empty() and two_statuses(team) == [:differs, :confirmed]
+    expect team.warned_of("Rockall").is_empty() and two_statuses(team) == [:differs, :confirmed]
   })
 }
 
@@ -370,15 +350,15 @@ test "a default that was entered by mistake leaves its warning until that's mark
     team = set_up_before_launch()
     team.report("Rockall", "every=60")
     wait(1h)
-    expect warned_of(team).is_empty()
+    expect team.warned_of("Rockall").is_empty()
     for value in ["60", "30"] {
       team.set_default("every", value)
-      expect warned_of(team) == ["Interval"] and two_statuses(team) == [:differs, unknown]
+      expect team.warned_of("Rockall") == ["Interval"] and two_statuses(team) == [:differs, unknown]
       wait(5m)
     }
 
-    mark_as_looked_into(team)
-    expect warned_of(team).is_empty() and two_statuses(team) == [:differs, unknown]
+    team.mark("Rockall")
+    expect team.warned_of("Rockall").is_empty() and two_statuses(team) == [:differs, unknown]
   })
 }
 
@@ -386,11 +366,11 @@ test "a default isn't taken for a value that was wanted, sent or reported" {
   play(() => {
     team = set_up_before_launch("10")
     team.restart("Rockall")
-    expect warned_of(team).is_empty() and two_statuses(team) == [unknown, unknown]
+    expect team.warned_of("Rockall").is_empty() and two_statuses(team) == [unknown, unknown]
 
-    shown = copy team.omar.send(Server.standing.of_buoy(team.id("Faroe")))[0]
+    shown = copy team.standings("Faroe")[0]
     expect shown.status is :nothing_wanted and shown.sent is none and shown.reported is none
-    expect team.omar.send(Server.history.of_buoy(team.id("Faroe"), none, 9)).events.is_empty()
+    expect team.events("Faroe").is_empty()
     team.want("Faroe", "every=10")
     expect team.statuses("Faroe")[0] is :never_reported
   })
@@ -402,9 +382,8 @@ test "a choice's default ignores case, even if it isn't listed, and respells no 
     team = set_up_before_launch()
     team.set_default("mode", entered)
     team.report("Rockall", "mode={reported}")
-    expect warned_of(team) == ["Mode"] and two_statuses(team) == [unknown, :differs]
-    expect team.omar.send(Server.standing.of_buoy(team.id("Rockall")))[1].reported?.value
-      == reported
+    expect team.warned_of("Rockall") == ["Mode"] and two_statuses(team) == [unknown, :differs]
+    expect team.standings("Rockall")[1].reported?.value == reported
   })
 }
 
@@ -412,8 +391,7 @@ test "a list keeps its lines and its date when a default is entered or cleared" 
   play(() => {
     team = set_up_before_launch("")
     team.report("Rockall", "every=30")
-    tab = open_rockall(team)
-    tab.click("Contact list")
+    tab = team.open_list("Rockall")
     wait(1h)
     team.set_default("every", "30")
     tab.reload()
@@ -424,7 +402,7 @@ test "a list keeps its lines and its date when a default is entered or cleared" 
     team.set_default("every", "")
     tab.reload()
     expect column(tab, 2) == ["Interval", "Mode"] and column(tab, 3) == ["Send", "Send"]
-    expect warned_of(team) == ["Interval"]
+    expect team.warned_of("Rockall") == ["Interval"]
 
     tab.click("Rockall")
     tab.click("Contact list")

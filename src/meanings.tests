@@ -4,32 +4,16 @@ import tasks
 import test_tabs { BrowserTab, css }
 import server/scenarios { wait }
 import ./catalog { KindName, SettingDetails }
-import ./history
 import ./main { play }
 import ./records
+import ./screens { press }
 import ./team { Team }
 
 with scenarios
 
-pub fn redefine(team: Team, code: Str, change: fn(edit SettingDetails)) {
-  was = team.details(code)
-  var now = copy was
-  change(edit now)
-  _ = team.erin.send(Server.catalog.change(team.id(code), Edit.of(was, now)))
-  wait(5s)
-}
-
 fn change_interval_and_relay(team: Team) {
-  redefine(team, "every", (edit it) => { it.unit = "s" })
-  redefine(team, "relay", (edit it) => { it.kind = :number })
-}
-
-// Returns each value in Rockall's log, as in "send 10 min".
-pub fn logged(team: Team) -> List<Text> {
-  events = team.omar.send(Server.history.of_buoy(team.id("Rockall"), none, 20)).events
-  events.flat_map(event => {
-    event.items.map(it => Text("{event.kind.name} {it.value else ""} {it.unit}".trim()))
-  })
+  team.redefine("every", (edit it) => { it.unit = "s" })
+  team.redefine("relay", (edit it) => { it.kind = :number })
 }
 
 table Form | opener: Str            | button: Str {
@@ -40,16 +24,9 @@ table Form | opener: Str            | button: Str {
 
 fn open(form: Form, team: Team) -> BrowserTab {
   person = if form is :want { copy team.erin } else { copy team.omar }
-  tab = person.open_tab("/buoys/{team.id("Rockall")}")
+  tab = team.open("Rockall", person: person)
   tab.click(form.opener)
   tab
-}
-
-// If the page was offline, its connection comes back after the press.
-pub fn press(tab: BrowserTab, button: Str) {
-  tab.click(button)
-  tab.set_network(:ok)
-  wait(10s)
 }
 
 fn refusal(tab: BrowserTab) -> Text { tab.texts(css(".form-error")).join(" ") }
@@ -69,14 +46,14 @@ test "values whose settings have changed are only saved by a second press" with 
     if is_offline { tab.set_network(:offline) }
     change_interval_and_relay(team)
     press(tab, form.button)
-    expect logged(team) == []
+    expect team.logged("Rockall") == []
     expect refusal(tab) == told_of(
       "Interval's unit has changed from “min” to “s”. Relay's kind has changed from any text to a number."
     )
     expect tab.value("Interval") == "10" and tab.value("Relay") == "007"
 
     press(tab, form.button)
-    expect logged(team) == ["{form.name} 10 s", "{form.name} 7"]
+    expect team.logged("Rockall") == ["{form.name} 10 s", "{form.name} 7"]
   })
 }
 
@@ -89,9 +66,9 @@ test "a change to another setting, or only to a name or a limit, stops nothing" 
     tab.type("Mode", "burst")
     if is_offline { tab.set_network(:offline) }
     change_interval_and_relay(team)
-    redefine(team, "mode", (edit it) => { (it.name, it.choices) = ("Sampling", "burst, off") })
+    team.redefine("mode", (edit it) => { (it.name, it.choices) = ("Sampling", "burst, off") })
     press(tab, form.button)
-    expect logged(team) == ["{form.name} burst"]
+    expect team.logged("Rockall") == ["{form.name} burst"]
   })
 }
 
@@ -130,7 +107,7 @@ fn add_settings(edit team: Team) -> List<Change> {
 }
 
 fn Change.make(self, team: Team) {
-  redefine(team, @name, (edit it) => {
+  team.redefine(@name, (edit it) => {
     (it.kind, it.unit, it.choices) = (@to.kind, @to.unit, "07, 08")
   })
 }
@@ -160,10 +137,10 @@ test "whatever a setting becomes, a buoy's forms say so before they save its val
     if is_offline { tab.set_network(:offline) }
     for it in changes { it.make(team) }
     press(tab, form.button)
-    expect logged(team) == [] and changes.all(it => tab.value(it.name) == "07")
+    expect team.logged("Rockall") == [] and changes.all(it => tab.value(it.name) == "07")
     expect refusal(tab) == told_of(changes.map(it => it.in_words()).join(" "))
     press(tab, form.button)
-    expect logged(team) == changes.map(it => "{form.name} {it.to.saved}")
+    expect team.logged("Rockall") == changes.map(it => "{form.name} {it.to.saved}")
   })
 }
 
@@ -174,16 +151,16 @@ test "so does the form that wants a value on many buoys" with test_tabs {
     var team = Team()
     tab = team.erin.open_tab("/")
     for it in add_settings(edit team).filter(it => it.from == from) {
-      before = logged(team)
+      before = team.logged("Rockall")
       tab.visit("/settings/{team.id(it.name)}")
       tab.type(css("[name=value]"), "07")
       for buoy in ["Faroe", "Rockall"] { tab.click("Select {buoy}") }
       if is_offline { tab.set_network(:offline) }
       it.make(team)
       press(tab, "Want on 2 buoys")
-      expect logged(team) == before and refusal(tab) == told_of(it.in_words())
+      expect team.logged("Rockall") == before and refusal(tab) == told_of(it.in_words())
       press(tab, "Want on 2 buoys")
-      expect logged(team) == ["want {it.to.saved}"] + before
+      expect team.logged("Rockall") == ["want {it.to.saved}"] + before
     }
   })
 }
@@ -197,14 +174,14 @@ test "a second press only agrees to the change that was named" with test_tabs {
     tab.type("Interval", "10")
     for (was, unit) in [("min", "s"), ("s", "h")] {
       if is_offline { tab.set_network(:offline) }
-      redefine(team, "every", (edit it) => { it.unit = unit })
+      team.redefine("every", (edit it) => { it.unit = unit })
       press(tab, "Record")
-      expect logged(team) == []
+      expect team.logged("Rockall") == []
       expect refusal(tab) == told_of("Interval's unit has changed from “{was}” to “{unit}”.")
     }
 
     press(tab, "Record")
-    expect logged(team) == ["send 10 h"]
+    expect team.logged("Rockall") == ["send 10 h"]
   })
 }
 
@@ -216,10 +193,10 @@ test "a value that's typed afresh after a change is saved at once, but not one t
     team = Team()
     tab = open(:send, team)
     tab.type("Interval", before)
-    redefine(team, "every", (edit it) => { it.unit = "s" })
+    team.redefine("every", (edit it) => { it.unit = "s" })
     tab.type("Interval", after)
     press(tab, "Record")
-    expect logged(team) == if after == "600" { ["send 600 s"] } else { [] }
+    expect team.logged("Rockall") == if after == "600" { ["send 600 s"] } else { [] }
   })
 }
 
@@ -235,11 +212,13 @@ test "a value that its setting can no longer have is kept, and the change is nam
     team = Team()
     tab = open(:want, team)
     tab.type("Relay", "north")
-    redefine(team, "relay", (edit it) => { (it.kind, it.choices) = (kind, "on, off") })
+    team.redefine("relay", (edit it) => { (it.kind, it.choices) = (kind, "on, off") })
     press(tab, "Save")
     expect refusal(tab) == told_of("Relay's kind has changed from any text to {in_words}.")
     press(tab, "Save")
-    expect tab.is_visible(problem) and tab.value("Relay") == "north" and logged(team) == []
+    expect tab.is_visible(problem)
+      and tab.value("Relay") == "north"
+      and team.logged("Rockall") == []
   })
 }
 
@@ -250,7 +229,7 @@ test "a reload keeps a value for many buoys, unless its setting has changed" wit
     tab = team.erin.open_tab("/settings/{team.id("relay")}")
     tab.type("New value", "007")
     if is_changed {
-      redefine(team, "relay", (edit it) => { it.kind = :number })
+      team.redefine("relay", (edit it) => { it.kind = :number })
     }
 
     tab.reload()
@@ -273,6 +252,6 @@ test "when a send races with a change of its unit, just one of them is saved" {
     }))
 
     expect replies == [200, 400] or replies == [400, 200]
-    expect logged(team) == if replies[0] == 200 { ["send 10 min"] } else { [] }
+    expect team.logged("Rockall") == if replies[0] == 200 { ["send 10 min"] } else { [] }
   })
 }

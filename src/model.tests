@@ -54,7 +54,7 @@ fn make(move: Move, team: Team, edit model: Model) {
       model.sent_since.clear()
     }
     :open_list => {
-      model.list_number = team.omar.send(Server.contact.latest(team.id("Rockall")))
+      model.list_number = team.list_number("Rockall")
       model.on_open_list = if model.status() is :confirmed { none } else { model.wanted }
     }
     :tick_open_list => tick_list(team, edit model)

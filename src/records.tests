@@ -3,10 +3,9 @@ import test_tabs { BrowserTab, css, open_blank_tab }
 import server/scenarios { kill, start, wait }
 import ./account { sign_in_by_form }
 import ./catalog { SettingDetails }
-import ./history
 import ./main { play }
 import ./people { invited }
-import ./standing { column }
+import ./screens { column, type_time }
 import ./team { Team, on_march }
 
 with scenarios
@@ -15,7 +14,7 @@ test "an operator records a send, and the report that confirms it" with test_tab
   play(() => {
     team = Team()
     team.want("Rockall", "every=10 mode=burst")
-    tab = team.omar.open_tab("/buoys/{team.id("Rockall")}")
+    tab = team.open("Rockall")
     tab.click("Record a send")
     tab.type("Interval", "10")
     tab.type("Mode", "steady")
@@ -42,7 +41,7 @@ test "an operator's mistakes are explained, and times are in UTC" with test_tabs
     team = Team()
     tab = open_blank_tab()
     tab.set_time_zone("Pacific/Auckland")
-    tab.visit("/buoys/{team.id("Rockall")}")
+    tab.visit(team.address("Rockall"))
     sign_in_by_form(tab, "omar", "a-password")
     tab.click("Record a report")
     tab.click("Record")
@@ -52,9 +51,7 @@ test "an operator's mistakes are explained, and times are in UTC" with test_tabs
     expect tab.texts(css(".value-fields .field-error"))
       == ["Enter a plain number, such as 10 or 2.5, with no unit."]
     tab.type("Interval", "10")
-    tab.click("Earlier")
-    tab.type("Date in UTC", "2027-03-01")
-    tab.type("Time in UTC", "22:00")
+    type_time(tab, "2027-03-01", "22:00")
     tab.click("Record")
     expect tab.has_text(css("dialog"), "That time is in the future.")
     tab.type("Date in UTC", "2027-02-28")
@@ -66,7 +63,7 @@ test "an operator's mistakes are explained, and times are in UTC" with test_tabs
 test "an operator pastes a report, and is told what was left out" with test_tabs {
   play(() => {
     team = Team()
-    tab = team.omar.open_tab("/buoys/{team.id("Rockall")}")
+    tab = team.open("Rockall")
     tab.click("Record a report")
     tab.click("Paste the message instead")
     tab.type("Message", "MODE=Burst\ndepth=4\nevery: 010")
@@ -77,7 +74,7 @@ test "an operator pastes a report, and is told what was left out" with test_tabs
 }
 
 fn open_paste_box(team: Team) -> BrowserTab {
-  tab = team.omar.open_tab("/buoys/{team.id("Rockall")}")
+  tab = team.open("Rockall")
   tab.click("Record a report")
   tab.click("Paste the message instead")
   tab
@@ -171,7 +168,7 @@ test "a report has what was last entered for each setting, and nothing of an ear
     }
 
     tab.click("Record")
-    shown = team.omar.send(Server.standing.of_buoy(team.id("Rockall")))
+    shown = team.standings("Rockall")
     expect shown[0].reported?.value == if by_hand is none { in_message } else { by_hand }
     expect shown[1].reported?.value == mode and shown[2].reported is none
   })
@@ -179,12 +176,6 @@ test "a report has what was last entered for each setting, and nothing of an ear
 
 fn add_depth(team: Team) {
   _ = team.erin.send(Server.catalog.add(SettingDetails { name: "Depth", code: "depth" }))
-  wait(5s)
-}
-
-fn delete_relay(team: Team) {
-  seen = Seen.of(team.erin.send(Server.catalog.list())[2].details)
-  team.erin.send(Server.catalog.remove(team.id("relay"), seen))
   wait(5s)
 }
 
@@ -206,7 +197,7 @@ test "a report can be recorded though one of its settings has just been deleted"
     tab = open_paste_box(team)
     tab.type("Interval", "10")
     tab.type("Relay", "north")
-    delete_relay(team)
+    team.delete("relay")
     tab.click("Record")
     expect column(tab, 4) == ["10 min", "—"]
   })
@@ -227,7 +218,7 @@ test "a form records the settings that there are by then, whatever order things 
         :paste => tab.type("Message", "depth=4; relay=north; mode=burst")
         :type_by_hand => tab.type("Interval", "10")
         :add => add_depth(team)
-        :delete => delete_relay(team)
+        :delete => team.delete("relay")
       }
     }
 
@@ -268,8 +259,9 @@ test "of two reports for one minute the last recorded counts, even if only its t
     wait(each(1s, 1h))
     team.report("Rockall", "every=30", on_march(1, "09:00"))
     expect team.statuses("Rockall")[0] is :differs
-    events = team.omar.send(Server.history.of_buoy(team.id("Rockall"), none, 10)).events
-    expect events.filter(it => it.kind is :report).map(it => it.items[0].value else "")
+    expect team.events("Rockall")
+        .filter(it => it.kind is :report)
+        .map(it => it.items[0].value else "")
       == ["30", "10"]
   })
 }
@@ -289,7 +281,7 @@ test "only an operator records, and only what could have happened" with test_tab
     team = Team()
     (rockall, recording) = (team.id("Rockall"), team.recording("every=10"))
     for person in [copy team.erin, invited("vic").0] {
-      expect not person.open_tab("/buoys/{rockall}").is_visible("Record a report")
+      expect not team.open("Rockall", person: person).is_visible("Record a report")
       for call in [
         Server.records.report(rockall, team.meanings(), recording),
         Server.records.send(rockall, team.meanings(), recording),
@@ -333,15 +325,14 @@ test "a report is logged whole and once, even if the server crashes or its disk 
     )
     _ = simulate(() => same_call.post_call(reporting))
     same_call.send(reporting)
-    events = team.omar.send(Server.history.of_buoy(team.id("Rockall"), none, 10)).events
-    expect events.map(it => (it.kind, it.items.size)) == [(:report, 2), (:want, 2)]
+    expect team.events("Rockall").map(it => (it.kind, it.items.size)) == [(:report, 2), (:want, 2)]
   })
 }
 
 test "the forms show each setting's name, and what the buoy calls it" with test_tabs {
   play(() => {
     team = Team()
-    tab = team.omar.open_tab("/buoys/{team.id("Rockall")}")
+    tab = team.open("Rockall")
     tab.click(each("Record a report", "Record a send"))
     expect tab.texts(css(".value-fields label > :first-child"))
       == ["Interval every", "Mode mode", "Relay relay"]
@@ -353,7 +344,7 @@ test "only an operator records a restart or strikes it out, and it's struck out 
     team = Team()
     rockall = team.id("Rockall")
     team.restart("Rockall")
-    strike = Server.records.strike_restart(rockall, 1, "That was Faroe")
+    strike = team.striking_restart("Rockall", 1)
     for other in [copy team.erin, invited("vic").0] {
       expect other.send(Server.records.restart(rockall, :now, "")) fails e and e.kind is :forbidden
       expect other.send(strike) fails e and e.kind is :forbidden
@@ -370,12 +361,11 @@ test "a restart needs a buoy, and nothing but that buoy's restart is struck out 
     expect team.omar.send(Server.records.restart("nowhere", :now, "")) fails e
       and e.kind is :not_found
     team.restart("Rockall")
-    team.omar.send(Server.records.strike_restart(team.id("Rockall"), 1, "A slip"))
+    team.strike_restart("Rockall", 1)
     team.report("Rockall", "every=10")
     team.restart("Faroe")
     for number in 2..=5 {
-      strike = Server.records.strike_restart(team.id("Rockall"), number, "A slip")
-      expect team.omar.send(strike) fails e and e.kind is :not_found
+      expect team.strike_restart("Rockall", number) fails e and e.kind is :not_found
     }
   })
 }

@@ -2,8 +2,7 @@
 import test_tabs { BrowserTab }
 import server/scenarios { kill, main_host, start, wait }
 import ./main { play }
-import ./meanings { logged, press, redefine }
-import ./standing { column }
+import ./screens { column, press }
 import ./team { Team }
 
 with scenarios
@@ -23,12 +22,6 @@ fn restore(backup: Backup) {
   start([])
 }
 
-fn open_list(team: Team) -> BrowserTab {
-  tab = team.omar.open_tab("/buoys/{team.id("Rockall")}")
-  tab.click("Contact list")
-  tab
-}
-
 const gone = "Nothing was saved, since this list is gone. A backup may have been restored. Record the send by hand."
 
 test "a tick on a list that a restore has replaced saves nothing" with test_tabs {
@@ -38,18 +31,18 @@ test "a tick on a list that a restore has replaced saves nothing" with test_tabs
     team = Team()
     backup = back_up()
     team.want("Rockall", "every=10")
-    tab = open_list(team)
+    tab = team.open_list("Rockall")
     tab.click("Select Interval")
     if is_offline { tab.set_network(:offline) }
     restore(backup)
     team.want("Rockall", "every=60")
     wait(1m)
     press(tab, "Record 1 as sent")
-    expect logged(team) == ["want 60 min"] and tab.is_visible(gone)
+    expect team.logged("Rockall") == ["want 60 min"] and tab.is_visible(gone)
     expect column(tab, 3) == ["Don't send"] and column(tab, 4) == ["10 min"]
     expect tab.is_visible("This list is gone.") and not tab.is_visible("Copy what to send")
 
-    fresh = open_list(team)
+    fresh = team.open_list("Rockall")
     expect fresh.address() == tab.address()
     expect column(fresh, 3) == ["Send"] and column(fresh, 4) == ["60 min"]
   })
@@ -65,13 +58,13 @@ test "whatever a restore does to a ticked line, nothing else is logged for it" w
     team = Team()
     backup = back_up()
     for values in ["every=10", "mode=burst"] { team.want("Rockall", values) }
-    tab = open_list(team)
+    tab = team.open_list("Rockall")
     for setting in ["Interval", "Mode"] { tab.click("Select {setting}") }
     if is_offline { tab.set_network(:offline) }
     restore(backup)
     wait(1m)
     if instead is :another_unit {
-      redefine(team, "every", (edit it) => { it.unit = "s" })
+      team.redefine("every", (edit it) => { it.unit = "s" })
     }
 
     wishes: List<Text> = match instead {
@@ -85,7 +78,7 @@ test "whatever a restore does to a ticked line, nothing else is logged for it" w
     for values in wishes { team.want("Rockall", values) }
     wait(1m)
     press(tab, "Record 2 as sent")
-    sends = logged(team).filter(it => it.starts_with("send"))
+    sends = team.logged("Rockall").filter(it => it.starts_with("send"))
     expect sends == if instead is :the_same_lines { ["send 10 min", "send burst"] } else { [] }
     expect tab.is_visible(gone) == (instead is not :the_same_lines)
     expect tab.is_visible("This list is gone.") == (instead is not :the_same_lines)
@@ -99,7 +92,7 @@ test "a line that a restore left as it was can still be ticked, and the rest rec
     team = Team()
     backup = back_up()
     team.want("Rockall", "every=10 mode=burst")
-    tab = open_list(team)
+    tab = team.open_list("Rockall")
     restore(backup)
     team.want("Rockall", "every=60 mode=burst")
     wait(1m)
@@ -108,7 +101,7 @@ test "a line that a restore left as it was can still be ticked, and the rest rec
     tab.click("I sent something else")
     tab.type("Interval", "10")
     tab.click("Record")
-    expect logged(team)[..2] == ["send 10 min", "send burst"]
+    expect team.logged("Rockall")[..2] == ["send 10 min", "send burst"]
 
     tab.click("Go to the buoy")
     tab.click("Contact list")
@@ -121,7 +114,7 @@ test "a reload after a restore doesn't tick the list that has the number now" wi
     team = Team()
     backup = back_up()
     team.want("Rockall", "every=10")
-    tab = open_list(team)
+    tab = team.open_list("Rockall")
     tab.click("Select Interval")
     restore(backup)
     team.want("Rockall", "every=60")

@@ -1,7 +1,7 @@
 import test_tabs { css }
 import server/scenarios { wait }
 import ./main { play }
-import ./standing { column }
+import ./screens { column }
 import ./team { Team }
 
 with scenarios

@@ -1,14 +1,10 @@
 import test_tabs { BrowserTab, css }
 import server/scenarios { wait }
 import ./main { play }
+import ./screens { column }
 import ./team { Team }
 
 with scenarios
-
-// Returns the first line of each cell in one of a table's columns, which are counted from 1.
-pub fn column(tab: BrowserTab, number: Int) -> List<Text> {
-  tab.texts(css("td:nth-child({number}) :is(.two-lines > :first-child, span.muted)"))
-}
 
 test "an engineer enters wanted values on a buoy's screen" with test_tabs {
   play(() => {
@@ -33,7 +29,7 @@ test "an engineer starts from another buoy's values" with test_tabs {
     team = Team()
     team.want("Faroe", "every=10 mode=burst")
     team.want("Rockall", "relay=north")
-    tab = team.erin.open_tab("/buoys/{team.id("Rockall")}")
+    tab = team.open("Rockall", person: team.erin)
     tab.click("Change what's wanted")
     tab.click("Copy from another buoy")
     tab.click("Faroe")
@@ -48,7 +44,7 @@ test "an engineer starts from another buoy's values" with test_tabs {
 test "an engineer is asked before overwriting a change that came in meanwhile" with test_tabs {
   play(() => {
     team = Team()
-    tab = team.erin.open_tab("/buoys/{team.id("Rockall")}")
+    tab = team.open("Rockall", person: team.erin)
     tab.click("Change what's wanted")
     tab.type("Interval", "10")
     team.want("Rockall", "every=60 mode=steady")
@@ -68,7 +64,7 @@ test "each setting that isn't confirmed says why" with test_tabs {
     team.want("Rockall", "every=10 mode=burst relay=north")
     team.send("Rockall", "every=10 relay=north")
     team.report("Rockall", "every=30 mode=steady")
-    tab = team.omar.open_tab("/buoys/{team.id("Rockall")}")
+    tab = team.open("Rockall")
     expect tab.texts(css("td:nth-child(5) small")) == [
       "It was sent, but the buoy reports 30 min.",
       "The buoy reports steady.",
@@ -81,7 +77,7 @@ test "an operator sees what is wanted, but isn't offered a way to change it" wit
   play(() => {
     team = Team()
     team.want("Rockall", "every=10")
-    tab = team.omar.open_tab("/buoys/{team.id("Rockall")}")
+    tab = team.open("Rockall")
     expect column(tab, 2) == ["10 min", "—", "—"]
     expect not tab.is_visible("Change what's wanted") and not tab.is_visible("Edit buoy")
     tab.visit("/buoys/nowhere")

@@ -1,9 +1,7 @@
 import test_tabs { BrowserTab, css }
 import server/scenarios { move_clock, wait }
-import ./history
 import ./main { play }
-import ./records
-import ./standing { column }
+import ./screens { column, type_time }
 import ./team { Team, on_march }
 
 with scenarios
@@ -18,14 +16,8 @@ fn in_january() -> Team {
   team
 }
 
-fn type_time(tab: BrowserTab, day: Str, clock: Str) {
-  tab.click("Earlier")
-  tab.type("Date in UTC", day)
-  tab.type("Time in UTC", clock)
-}
-
 fn send_20_at(team: Team, day: Str, clock: Str) -> BrowserTab {
-  tab = team.omar.open_tab("/buoys/{team.id("Rockall")}")
+  tab = team.open("Rockall")
   tab.click("Record a send")
   tab.type("Interval", "20")
   type_time(tab, day, clock)
@@ -37,14 +29,10 @@ fn question(tab: BrowserTab) -> List<Text> { tab.texts(css(".long-ago strong")) 
 
 // Returns each send, report or restart in Rockall's log, newest first.
 fn records_of(team: Team) -> List<Text> {
-  events = team.omar.send(Server.history.of_buoy(team.id("Rockall"), none, 10)).events
-  events.filter(it => it.kind is not :want).map(it => {
-    value = if it.kind is :restart { Text("all") } else { it.items[0].value else "" }
-    Text("{it.kind.name} {value} at {"{it.happened_at}".first_bytes(16)} {it.note}".trim())
-  })
+  team.logged("Rockall", is_dated: true).filter(it => not it.starts_with("want"))
 }
 
-const confirming = "report 10 at 2027-01-05T12:00"
+const confirming = "report 10 min at 2027-01-05T12:00"
 
 test "a send with last year's date is questioned, and saved at once when that's corrected"
     with test_tabs {
@@ -56,7 +44,7 @@ test "a send with last year's date is questioned, and saved at once when that's 
     tab.type("Date in UTC", "2027-01-07")
     expect question(tab).is_empty()
     tab.click("Record")
-    expect records_of(team) == ["send 20 at 2027-01-07T09:00", confirming]
+    expect records_of(team) == ["send 20 min at 2027-01-07T09:00", confirming]
     expect column(tab, 5)[0] == "Other value sent"
   })
 }
@@ -68,7 +56,7 @@ test "an old time that's agreed to is logged once, and counts as of then" with t
     expect records_of(team) == [confirming]
     tab.click("Yes, it was on 7 Jan 2026, 09:00 UTC")
     tab.click("Record")
-    expect records_of(team) == [confirming, "send 20 at 2026-01-07T09:00"]
+    expect records_of(team) == [confirming, "send 20 min at 2026-01-07T09:00"]
     expect column(tab, 5)[0] == "Confirmed"
   })
 }
@@ -78,7 +66,7 @@ test "a time is questioned from 30 days ago" with test_tabs {
     (team, clock) = (in_january(), each("12:01", "11:59"))
     tab = send_20_at(team, "2026-12-09", clock)
     if clock == "12:01" {
-      expect records_of(team) == [confirming, "send 20 at 2026-12-09T12:01"]
+      expect records_of(team) == [confirming, "send 20 min at 2026-12-09T12:01"]
     } else {
       expect records_of(team) == [confirming] and question(tab) == ["That time is 30 days ago."]
     }
@@ -90,7 +78,7 @@ type Form = report | send | ticks | restart
 // Fills in all but the time. It's the list's form that has 20 wanted, since a list needs a line.
 fn begin(form: Form, team: Team) -> BrowserTab {
   if form is :ticks { team.want("Rockall", "every=20") }
-  tab = team.omar.open_tab("/buoys/{team.id("Rockall")}")
+  tab = team.open("Rockall")
   if form is :ticks {
     tab.click("Contact list")
     tab.click("Select Interval")
@@ -137,9 +125,9 @@ test "every form saves an old time only once that very time is agreed to, and ke
     tab.click("Yes, it was on {shown} UTC")
     save(form, tab)
     what = match form {
-      :report => "report 20"
-      :send | :ticks => "send 20"
-      :restart => "restart all"
+      :report => "report 20 min"
+      :send | :ticks => "send 20 min"
+      :restart => "restart"
     }
 
     expect records_of(team) == [confirming, "{what} at {day}T{clock} By radio"]
@@ -163,7 +151,7 @@ test "a list's next ticks are questioned afresh, and keep the list's value howev
     }
 
     expect records_of(team)[1..]
-      == ["send 20 at 2026-01-07T09:00", "send 20 at 2026-01-07T09:00 By radio"]
+      == ["send 20 min at 2026-01-07T09:00", "send 20 min at 2026-01-07T09:00 By radio"]
   })
 }
 
@@ -189,7 +177,7 @@ fn put_back() -> Team {
   team
 }
 
-const at_noon = "report 10 at 2027-03-01T12:00"
+const at_noon = "report 10 min at 2027-03-01T12:00"
 
 fn refusal_for(entry: Str) -> Text {
   "Nothing was saved. This buoy has a {entry} UTC, which is later than the server's clock. Wait until then, or strike it out and record it again."
@@ -209,10 +197,10 @@ test "every form is refused until the clock has caught up with the log, and keep
     wait(3m)
     save(form, tab)
     (what, status) = match form {
-      :report => ("report 20", "Differs")
-      :send => ("send 20", "Other value sent")
-      :ticks => ("send 20", "Sent, not confirmed")
-      :restart => ("restart all", "Unknown since restart")
+      :report => ("report 20 min", "Differs")
+      :send => ("send 20 min", "Other value sent")
+      :ticks => ("send 20 min", "Sent, not confirmed")
+      :restart => ("restart", "Unknown since restart")
     }
 
     expect records_of(team) == ["{what} at 2027-03-01T12:01 By radio", at_noon]
@@ -231,10 +219,6 @@ test "a typed time is refused then too, but not another buoy's record or a wante
   })
 }
 
-fn strike_out(team: Team, number: Int, code: Str) {
-  team.omar.send(Server.records.strike(team.id("Rockall"), number, Set.of([team.id(code)]), "Fast"))
-}
-
 test "a report from when the clock was 20 days fast has to be struck out first" {
   play(() => {
     team = Team()
@@ -244,7 +228,7 @@ test "a report from when the clock was 20 days fast has to be struck out first" 
     move_clock(24h * -19)
     expect team.report("Rockall", "every=60") fails e
       and e.message == refusal_for("report dated 21 Mar 2027, 09:00")
-    strike_out(team, 2, "every")
+    team.strike("Rockall", 2, "every")
     team.report("Rockall", "every=60")
     expect team.statuses("Rockall")[0] is :differs
   })
@@ -267,12 +251,12 @@ test "a refusal names the latest entry that's ahead, until all of that has been 
     team.report("Rockall", "every=10", on_march(1, "08:00"))
     move_clock(-3h)
     expect refusal_of_a_report(team) == refusal_for("report dated 1 Mar 2027, 12:00")
-    strike_out(team, 3, "mode")
+    team.strike("Rockall", 3, "mode")
     expect refusal_of_a_report(team) == refusal_for("restart dated 1 Mar 2027, 11:00")
-    team.omar.send(Server.records.strike_restart(team.id("Rockall"), 2, "Fast"))
+    team.strike_restart("Rockall", 2)
     for code in ["every", "mode"] {
       expect refusal_of_a_report(team) == refusal_for("send dated 1 Mar 2027, 10:00")
-      strike_out(team, 1, code)
+      team.strike("Rockall", 1, code)
     }
 
     expect refusal_of_a_report(team) == ""

@@ -1,11 +1,9 @@
 import tasks
 import server/scenarios
-import ./buoys { BuoyDetails }
 import ./catalog { SettingDetails }
 import ./main { play }
 import ./people { invited }
 import ./team { Team }
-import ./standing
 
 with scenarios
 
@@ -93,7 +91,7 @@ test "a report confirms a choice that's added or respelled later, whatever its c
   play(() => {
     team = Team()
     team.report("Rockall", "mode={each("SAFE", "burst")}")
-    reported = team.omar.send(Server.standing.of_buoy(team.id("Rockall")))[1].reported?.value
+    reported = team.standings("Rockall")[1].reported?.value
     was = copy team.erin.send(Server.catalog.list())[1].details
     now = SettingDetails { ..was, choices: "Burst, Steady, Safe" }
     _ = team.erin.send(Server.catalog.change(team.id("mode"), Edit.of(was, now)))
@@ -106,10 +104,8 @@ test "a value that's wanted on a retired buoy has to stay allowed too" {
   play(() => {
     team = Team()
     team.want("Rockall", "every=10")
-    buoy = team.erin.send(Server.buoys.one(team.id("Rockall")))
-    retiring = Edit.of(buoy, BuoyDetails { ..buoy, is_retired: true })
-    _ = team.erin.send(Server.buoys.change(team.id("Rockall"), retiring))
-    was = copy team.erin.send(Server.catalog.list())[0].details
+    team.set_retired("Rockall", true)
+    was = team.details("every")
     narrowing = Edit.of(was, SettingDetails { ..was, lowest: "15" })
     expect team.erin.send(Server.catalog.change(team.id("every"), narrowing)) fails e
       and e.message.starts_with("10 is wanted on Rockall")
