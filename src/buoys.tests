@@ -21,7 +21,7 @@ test "an engineer adds a buoy, but not a second with the same name" with test_ta
   })
 }
 
-test "nobody else is offered that, or can do it" with test_tabs {
+test "a viewer or an operator isn't offered a new buoy, and can't add one" with test_tabs {
   play(() => {
     (person, _) = invited("pat", each(:viewer, :operator))
     expect not person.open_tab("/").is_visible("Add a buoy")

@@ -92,7 +92,7 @@ test "a list says when it's missing a setting, or has one that's no longer wante
   })
 }
 
-test "an old list's send unconfirms a newer value, even after a restart" {
+test "an old list's send unconfirms a newer value, even once the server has been restarted" {
   play(() => {
     team = Team()
     team.want("Rockall", "every=10")

@@ -144,7 +144,7 @@ test "whatever a setting becomes, a buoy's forms say so before they save its val
   })
 }
 
-test "so does the form that wants a value on many buoys" with test_tabs {
+test "whatever a setting becomes, the form for many buoys says so before it saves" with test_tabs {
   set_time_limit(3m)
   (from, is_offline) = (Sort.all[each(0..4)], each(true, false))
   play(() => {

@@ -98,7 +98,7 @@ fn Desk.undo(self, saved: [Call]) {
 }
 
 // Starting the server is most of a run's work, so each run has many races.
-test "when those calls race, one engineer wins and a tick keeps its value" {
+test "when a tick and three changes race, one engineer wins and a tick keeps its value" {
   set_time_limit(2m)
   play(() => {
     desk = Desk()

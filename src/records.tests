@@ -300,7 +300,7 @@ test "only an operator records, and only what could have happened" with test_tab
   })
 }
 
-test "what's recorded is still there after a restart" {
+test "what's recorded is still there once the server has been restarted" {
   play(() => {
     team = Team()
     team.want("Rockall", "every=10 mode=burst")

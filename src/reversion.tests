@@ -29,13 +29,13 @@ test "every return is found, oldest first, whatever came after it" {
     == [(5, false), (8, false)]
 }
 
-test "so is a return to one that was only sent, or only wanted" {
+test "a return to a value that was only sent, or only wanted, is found" {
   expect found_after("send 30, send 10, report 10, report 30") == "10 to 30 in 4"
   expect found_after("want 30, want 10, report 10, report 30") == "10 to 30 in 4"
   expect found_after("want 30, want 10, want 30, report 10, report 30") == "10 to 30 in 5"
 }
 
-test "so is a fall to the factory default, unless it's a first report or a send explains it" {
+test "a fall to the factory default is found, unless it's a first report or a send explains it" {
   expect found_after("report 10, report 30", "30") == "10 to 30 in 2"
   expect found_after("report 10, want 30, report 30", "30") == "10 to 30 in 3"
   expect found_after("report 10, send 30, strike 2, report 30", "30") == "10 to 30 in 4"
@@ -64,7 +64,7 @@ test "a return that was asked for is expected, even if it's late or was a mistak
   expect found_after("{changed}, report 30, send 30 at 5") == "nothing"
 }
 
-test "a send doesn't explain it if it came later, was struck out, or had already been carried out" {
+test "a send explains no return if it came later, was struck out, or had been carried out" {
   expect found_after("{changed}, report 30, send 30") == "10 to 30 in 5"
   expect found_after("{changed}, send 30, strike 5, report 30") == "10 to 30 in 7"
   expect found_after("send 30, report 30, report 10, report 30") == "10 to 30 in 4"
@@ -77,7 +77,7 @@ test "a send stops waiting once the buoy has made two reports since, a day apart
   expect found_after("{ignored}, report 45 at 27, report 30 at 99") == "45 to 30 in 5"
 }
 
-test "wanting the older value again doesn't explain it" {
+test "wanting the older value again doesn't explain a return" {
   expect found_after("{changed}, want 30, report 30") == "10 to 30 in 6"
 }
 

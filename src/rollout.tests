@@ -52,7 +52,7 @@ test "nothing is saved if a ticked buoy has been changed by someone else" with t
   })
 }
 
-test "an operator isn't offered that, and can't do it" with test_tabs {
+test "an operator isn't offered the form for many buoys, and can't use it" with test_tabs {
   play(() => {
     team = Team()
     expect team.omar.open_tab("/settings/{team.id("every")}").count(css("form")) == 0

@@ -562,7 +562,10 @@ fn only(setting: Which, level: Level) -> Values {
   if setting == 0 { :first(level) } else { :second(level) }
 }
 
-test "so it does when one setting is busy" (setting: Which, busy: [Record; 16]) {
+test "every screen agrees with the model when one setting is busy" (
+  setting: Which,
+  busy: [Record; 16],
+) {
   set_time_limit(3m)
   play_story(busy.map(record => on_one_setting(record, setting)))
 }
@@ -571,7 +574,10 @@ test "so it does when one setting is busy" (setting: Which, busy: [Record; 16]) 
 // typed time makes that a few minutes more or less.
 data Contact { is_next_day: Bool, is_sent_again: Bool, reported: Level, ago: Ago }
 
-test "so it does when a buoy ignores its sends for days" (first: Level, contacts: [Contact; 6]) {
+test "every screen agrees with the model when a buoy ignores its sends for days" (
+  first: Level,
+  contacts: [Contact; 6],
+) {
   set_time_limit(3m)
   var moves: List<Move> = [:send(1, :first(first), :just_now), :wait_ten_minutes]
   for it in contacts {
@@ -601,7 +607,7 @@ table on_one_buoy(incident: Incident) -> Move {
   :strike_restart(pick)  => :strike_restart(1, pick)
 }
 
-test "so it does when a buoy keeps restarting, and so does every list on the way" (
+test "every screen and old list agrees with the model when a buoy keeps restarting" (
   incidents: [(Incident, Bool); 12],
 ) {
   set_time_limit(3m)
@@ -616,7 +622,7 @@ test "so it does when a buoy keeps restarting, and so does every list on the way
 }
 
 // That buoy has had every value before, so a default makes no difference to it. This one hasn't.
-test "so it does when the factory defaults keep changing, and so does every list on the way" (
+test "every screen and old list agrees with the model when the factory defaults keep changing" (
   steps: [(Incident, Which, Level?); 8],
 ) {
   set_time_limit(3m)
@@ -630,7 +636,9 @@ test "so it does when the factory defaults keep changing, and so does every list
 }
 
 // Nor is the clock often put back among one buoy's records and strikes.
-test "so it does when the clock keeps being put back" (steps: [(Incident, Bool, Bool); 12]) {
+test "every screen agrees with the model when the clock keeps being put back" (
+  steps: [(Incident, Bool, Bool); 12],
+) {
   set_time_limit(3m)
   var moves: List<Move> = [:want(1, :both(0, 0)), :open_list(1)]
   for (incident, is_put_back, is_ticked) in steps {

@@ -36,6 +36,20 @@ pub fn Team.new() -> Team {
   Team { erin, omar, ids }
 }
 
+// It's noon. Rockall was sent its interval and its mode at 10:00, and first reported them at 11:00.
+pub fn set_up_before_launch(default_interval: Str = "30") -> Team {
+  team = Team()
+  team.set_default("every", default_interval)
+  team.want("Rockall", "every=10 mode=burst")
+  wait(1h)
+  team.send("Rockall", "every=10 mode=burst")
+  wait(1h)
+  team.report("Rockall", "every=10 mode=burst")
+  expect team.statuses("Rockall") == [:confirmed, :confirmed, :nothing_wanted]
+  wait(1h)
+  team
+}
+
 // Rockall takes two new values, and a day later it has gone back to its first interval.
 pub fn after_a_return() -> Team {
   team = Team()

@@ -208,7 +208,7 @@ test "every form is refused until the clock has caught up with the log, and keep
   })
 }
 
-test "a typed time is refused then too, but not another buoy's record or a wanted value" {
+test "a clock that's put back refuses a typed time, but not another buoy's record or a want" {
   play(() => {
     team = put_back()
     expect team.send("Rockall", "mode=burst", on_march(1, "11:30")) fails e
