@@ -1,5 +1,5 @@
 // After a restore from a backup, numbers are used again, so a list's number can stand for another.
-import test_tabs { BrowserTab }
+import test_tabs { css }
 import server/scenarios { kill, main_host, start, wait }
 import ./main { play }
 import ./screens { column, press }
@@ -120,5 +120,25 @@ test "a reload after a restore doesn't tick the list that has the number now" wi
     team.want("Rockall", "every=60")
     tab.reload()
     expect column(tab, 4) == ["60 min"] and not tab.is_checked("Select Interval")
+  })
+}
+
+// README.md lists this under "Limits".
+test "a strike from before a restore falls on the entry that has its number now" with test_tabs {
+  play(() => {
+    team = Team()
+    backup = back_up()
+    team.report("Rockall", "every=10")
+    tab = team.open("Rockall")
+    tab.click("Strike out entry 1")
+    tab.click("Interval: 10 min")
+    tab.type("What was wrong?", "That was Faroe's")
+    tab.set_network(:offline)
+    restore(backup)
+    team.send("Rockall", "every=60")
+    tab.click(css("dialog .primary"))
+    tab.set_network(:ok)
+    wait(10s)
+    expect team.logged("Rockall") == ["strike 60 min", "send 60 min"]
   })
 }
