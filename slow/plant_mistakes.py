@@ -74,7 +74,7 @@ MISTAKES = [
      "numbers.max() else 0", "numbers.last() else 0", "test --thorough src/stories.tests"),
     ("stories: a typed send is put at its minute's start", "src/contact.stet",
      "timing.of_send(when, tx.now)", "timing.of_report(when, tx.now)", "test --thorough src/stories.tests"),
-    ("minute: that a time was typed isn't saved", "src/access.stet",
+    ("minute: that a time was typed isn't saved", "src/stamps.stet",
      "is_time_typed: @happened.is_typed", "is_time_typed: false", "test --thorough src/stories.tests"),
     ("restarts: a send from before a suspected one counts", "src/restart.stet",
      "send.at >= it.report.at", "send.at >= it.previous.at", "test --thorough src/stories.tests"),

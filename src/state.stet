@@ -1,6 +1,5 @@
-// What the server saves, and the rules that every change has to follow. access.stet says who may
-// see and do what.
-part access
+// What the server saves. Only this file and its parts can touch the fleet's tables.
+part access, clock, rows, stamps, state_words
 
 import calls
 import unicode
@@ -77,7 +76,7 @@ pub LogIndexes is store.Indexes<EntryKey, Entry> {
   }
 }
 
-// The fleet's tables are private, so other modules have to go through access.stet.
+// The fleet's tables are private, so other modules have to go through rows.stet and stamps.stet.
 pub type State {
   // By user id. Show these to others, and not email addresses.
   pub names: store.Table<Text, UserName> = store.Table(),
@@ -253,4 +252,19 @@ pub State is saved_state.Stored {
     checks.guard_rule("each entry is saved under its number, and a setting that exists", is_filed)
     proved require if before.is_valid() and checks.have_passed() { after.is_valid() }
   }
+}
+
+fn State.is_log_filed(self) -> Bool {
+  claim if result { @is_valid() }
+
+  for row in @log.all() {
+    if row.value().number != row.key().2 or not @settings.has(row.key().1) { return false }
+    if row.key().2 > @last_number { return false }
+  }
+
+  for row in @restart_log.all() {
+    if row.value().number != row.key().1 { return false }
+  }
+
+  true
 }
