@@ -25,7 +25,7 @@ Open http://127.0.0.1:8081 and sign in. The server starts without those two sett
 
 Each change to the log or to a factory default takes the next *number*, in one count for the whole fleet. A contact list is a buoy as it stood at one number.
 
-**No mutation can break these,** and the server also checks them at every save (src/state.stet):
+**No mutation can break these,** and the server also checks them at every save (src/rules.stet):
 - Only an engineer or an admin adds to what is wanted, or changes a buoy or a setting. Only an operator or an admin records a send, a report or a restart, or strikes one out.
 - No entry in the log is changed or removed, and each new one says truly who recorded it and when.
 - A newly wanted value is within its setting's limits.

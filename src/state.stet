@@ -1,5 +1,5 @@
 // What the server saves. Only this file and its parts can touch the fleet's tables.
-part access, clock, rows, stamps, state_words
+part access, clock, rows, rules, stamps, state_words
 
 import calls
 import unicode
@@ -106,138 +106,16 @@ pub State is saved_state.Stored {
   keeps_jobs = true
   staff_role = Role.admin.rank()  // Only admins can call an export that takes `Staff`.
 
-  // This runs after every change, and if a rule is broken, nothing is saved. Those that have a
-  // `proved require` are also proved for every mutation. They don't use access.stet's table of
-  // who may do what, so a mistake there can't weaken them.
+  // This runs after every change, and if a rule is broken, nothing is saved.
   fn rules(before: State, after: State, edit tx: Tx) {
-    State { names, buoys, settings, log, restart_log, last_number } = after
-    is_admin = tx.role == Role.admin.rank()
-    may_plan = is_admin or tx.role == Role.engineer.rank()
-    may_record = is_admin or tx.role == Role.operator.rank()
-
-    only_own_name = names.all_changes(before.names, (member_id, _, _) => member_id == tx.user_id)
-    tx.guard_rule("only an admin can set someone else's name", only_own_name or is_admin)
-
-    buoys_kept = buoys.all_changes(before.buoys, (_, _, buoy) => may_plan and buoy is not none)
-    kept_buoys = tx.keeps_rule("only an engineer changes a buoy, and none is removed", buoys_kept)
-    proved require kept_buoys
-
-    settings_kept = settings.all_changes(before.settings, (_, _, _) => may_plan)
-    kept_settings = tx.keeps_rule("only an engineer changes a setting", settings_kept)
-    proved require kept_settings
-
-    meanings_stay = settings.all_changes(before.settings, (id, was, now) => {
-      previous = was else return true
-      not after.is_logged(id) or (now is some(next) and next.kind.means_the_same_as(previous.kind))
-    })
-
-    kept_meanings = tx.keeps_rule("a setting that's in a log keeps its meaning", meanings_stay)
-    proved require kept_meanings
-
-    defaults_stay = settings.all_changes(before.settings, (_, was, now) => {
-      (earlier, all) = (was?.defaults else [], now?.defaults else return true)
-      earlier.size <= all.size
-        and all[..earlier.size] == earlier
-        and all[earlier.size..].all(it => before.last_number < it.number <= last_number)
-    })
-
-    kept_defaults = tx.keeps_rule("a change of factory default takes a new number", defaults_stay)
-    proved require kept_defaults
-
-    log_is_fixed = log.all_old_rows(before.log, _ => false)
-    kept_log = tx.keeps_rule("nothing in the log is changed or removed", log_is_fixed)
-    proved require kept_log
-
-    by_right_role = log.all_new_values(
-      before.log,
-      entry => entry.act,
-      act => match act {
-        :want(_) => may_plan
-        :send(_) | :report(_) | :strike(_) => may_record
-        :review(_) => may_plan or may_record
-        :restart => false
-      },
-    )
-
-    kept_roles = tx.keeps_rule("engineers say what is wanted, and operators record", by_right_role)
-    proved require kept_roles
-
-    // An Entry's own type keeps what happened from being later than its record.
-    signed_and_dated = log.all_new_values(
-      before.log,
-      entry => (entry.author_id, entry.recorded_at),
-      signature => signature == (tx.user_id, tx.now),
-    )
-    kept_signatures = tx.keeps_rule("an entry says who made it and when", signed_and_dated)
-    proved require kept_signatures
-
-    numbered_in_order = last_number >= before.last_number
-      and log.all_changes(before.log, (key, _, entry) => {
-        entry?.number == key.2 and before.last_number < key.2 <= last_number
-      })
-
-    kept_order = tx.keeps_rule("a new entry's number is above all earlier ones", numbered_in_order)
-    proved require kept_order
-
-    sent_as_listed = log.all_changes(before.log, (key, _, entry) => {
-      listed = entry?.copied_from else return true
-      entry?.act is some(:send(value)) and log.get((key.0, key.1, listed))?.act == :want(value)
-    })
-
-    kept_listed_values =
-      tx.keeps_rule("a send from a list has the value that was on it", sent_as_listed)
-    proved require kept_listed_values
-
-    wants_fit = log.all_changes(before.log, (key, _, entry) => {
-      some(:want(some(value))) = entry?.act else return true
-      settings.get(key.1) is some(setting) and setting.kind.allows(value)
-    })
-
-    kept_wants = tx.keeps_rule("a newly wanted value is within its setting's limits", wants_fit)
-    proved require kept_wants
-
-    limits_fit = settings.all_changes(before.settings, (id, _, now) => {
-      setting = now else return true
-      buoys.all().keys().all(buoy_id => {
-        value = trail.wanted(log.all().under((buoy_id, id)).values()) else return true
-        setting.kind.allows(value)
-      })
-    })
-
-    tx.guard_rule("a setting's limits leave out no value that's wanted", limits_fit)
-
-    // A mark for a number that's still to come would hide a record that nobody has seen.
-    marks_fit = log.all_changes(before.log, (key, _, entry) => match entry?.act {
-      some(:strike(number)) =>
-        before.log.get((key.0, key.1, number))?.act is some(:send(_) | :report(_))
-      some(:review(number)) => before.log.get((key.0, key.1, number))?.act is some(:report(_))
-      else => true
-    })
-
-    tx.guard_rule("only what's already in the log is struck out or looked into", marks_fit)
-
-    restarts_are_fixed = restart_log.all_old_rows(before.restart_log, _ => false)
-    kept_restarts = tx.keeps_rule("no restart is changed or removed", restarts_are_fixed)
-    proved require kept_restarts
-
-    restarts_are_stamped = restart_log.all_changes(before.restart_log, (key, _, row) => {
-      entry = row else return true
-      may_record
-        and entry.act is :restart | :strike(_)
-        and (entry.author_id, entry.recorded_at, entry.number) == (tx.user_id, tx.now, key.1)
-        and before.last_number < entry.number <= last_number
-    })
-
-    kept_stamps =
-      tx.keeps_rule("an operator signs, dates and numbers each restart", restarts_are_stamped)
-    proved require kept_stamps
-
-    strikes_fit = restart_log.all_changes(before.restart_log, (key, _, entry) => {
-      some(:strike(number)) = entry?.act else return true
-      before.restart_log.get((key.0, number))?.act is some(:restart)
-    })
-
-    tx.guard_rule("only a restart that's already in the log is struck out", strikes_fit)
+    // A new table won't compile until it's listed here. Give it rules in rules.stet.
+    State { names: _, buoys: _, settings: _, log: _, restart_log: _, last_number: _ } = after
+    rules_for_names(before, after, edit tx)
+    rules_for_buoys(before, after, edit tx)
+    rules_for_settings(before, after, edit tx)
+    rules_for_the_log(before, after, edit tx)
+    rules_for_what_entries_say(before, after, edit tx)
+    rules_for_restarts(before, after, edit tx)
 
     if not tx.skips_proof {
       proved require after.follows(before)
