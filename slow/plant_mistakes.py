@@ -14,7 +14,7 @@ MISTAKES = [
     ("a buoy's last report is its oldest", "src/fleet.stet",
      "it.reported?.at).max()", "it.reported?.at).min()", "test src/fleet.tests"),
     ("a send is judged by what's wanted now", "src/history.stet",
-     "trail.wanted(entries.filter(it => it.happened_at <= entry.happened_at))", "trail.wanted(entries)",
+     "chapter.entries.filter(it => it.happened_at <= entry.happened_at)", "chapter.entries",
      "test src/history.tests"),
     ("a setting that differs gives the wrong reason", "site/src/words.stet",
      "standing.sent?.value == standing.wanted?.value", "standing.sent is none", "test src/standing.tests"),
@@ -83,7 +83,7 @@ MISTAKES = [
     ("defaults: a list leaves out the one at its own number", "src/defaults.stet",
      "it.number <= last)", "it.number < last)", "test --thorough src/stories.tests"),
     ("defaults: the log uses the first", "src/history.stet",
-     "settings[id], none)", "settings[id], settings[id].defaults.first()?.number)", "test --thorough src/stories.tests"),
+     "typed, none)", "typed, setting.defaults.first()?.number)", "test --thorough src/stories.tests"),
     ("defaults: only the first change makes a newer list", "src/catalog.stet",
      "setting.defaults.last()", "setting.defaults.first()", "test --thorough src/stories.tests"),
 

@@ -1,11 +1,8 @@
 // A buoy's log as people read it, with the entries that were recorded together as one event.
 import server/backend { User }
 import ./account
-import ./defaults { Defaults }
-import ./reversion
-import ./reversion { Reversion }
-import ./spelling
-import ./state { Setting, State }
+import ./logbook { Chapter }
+import ./state { State }
 import ./trail
 import ./trail { Act, Entry, EntryNumber }
 
@@ -32,43 +29,37 @@ pub data Event {
 
 pub data History { events: List<Event>, has_more: Bool }
 
+// The log shows a value as it was typed, and judges it by the chapter's entry in the same place.
+data Source { typed: List<Entry>, chapter: Chapter }
+
 // Returns the latest `count` events, by when they happened. `only` narrows them to one setting,
 // and a restart is part of every setting's log.
 export query of_buoy(user: User, db: State, buoy_id: Text, only: Text?, count: Size) -> History {
   _ = db.buoy(user, buoy_id)
   var settings = db.all_settings(user)
   settings.retain((id, _) => only is none or id == only)
-  trails = Map.of(settings.keys(), id => (id, db.trail(user, buoy_id, id)))
-  unified = Map.of(settings.keys(), id => (id, spelling.unified(settings[id].kind, trails[id])))
-  returns =
-    Map.of(settings.keys(), id => (id, reversion.all(unified[id], Defaults(settings[id], none))))
-  restart_trail = db.restart_trail(user, buoy_id)
+  sources = settings.map((id, setting) => {
+    typed = db.trail(user, buoy_id, id)
+    Source { chapter: Chapter(id, setting, typed, none), typed }
+  })
 
-  var events = events_in(db, trails, restart_trail)
+  restart_trail = db.restart_trail(user, buoy_id)
+  var events = events_in(db, sources, restart_trail)
   has_more = events.size > count
   events.truncate(min(count, events.size))
   for edit event in events {
     event.restart = restart_in(restart_trail, event.number)
-    for setting_id, setting in settings {
-      at = trails[setting_id].find_where(it => it.number == event.number) else continue
-      event.items.push(Item {
-        setting_id,
-        setting: setting.name,
-        unit: setting.kind.unit(),
-        value: value_of(trails[setting_id][at], trails[setting_id]),
-        remark: remark_on(unified[setting_id][at], unified[setting_id], returns[setting_id]),
-      })
-    }
+    event.items = sources.filter_map(it => it.item(event.number))
   }
 
   History { events, has_more }
 }
 
 // They're newest first, and have no items yet.
-fn events_in(db: State, trails: Map<Text, List<Entry>>, restart_trail: [Entry]) -> List<Event> {
+fn events_in(db: State, sources: [Source], restart_trail: [Entry]) -> List<Event> {
   var events = Map.of(restart_trail, entry => (entry.number, event_of(db, entry)))
-  for _, entries in trails {
-    for entry in entries {
+  for source in sources {
+    for entry in source.typed {
       if not events.has(entry.number) { events[entry.number] = event_of(db, entry) }
     }
   }
@@ -113,6 +104,17 @@ fn restart_in(restart_trail: [Entry], number: EntryNumber) -> LoggedRestart? {
   }
 }
 
+fn Source.item(self, number: EntryNumber) -> Item? {
+  at = try @typed.find_where(it => it.number == number)
+  Item {
+    setting_id: @chapter.setting.id,
+    setting: @chapter.setting.name,
+    unit: @chapter.setting.unit,
+    value: value_of(@typed[at], @typed),
+    remark: remark_on(@chapter.entries[at], @chapter),
+  }
+}
+
 fn value_of(entry: Entry, entries: [Entry]) -> Text? {
   subject = match entry.act {
     :strike(number) | :review(number) => try entries.first_where(it => it.number == number)
@@ -122,11 +124,11 @@ fn value_of(entry: Entry, entries: [Entry]) -> Text? {
   Text(try subject.act.value())
 }
 
-fn remark_on(entry: Entry, entries: [Entry], returns: [Reversion]) -> Remark? {
-  if trail.struck_numbers(entries).has(entry.number) { return :struck_out }
-  if returns.any(it => it.report.number == entry.number) { return :gone_back }
+fn remark_on(entry: Entry, chapter: Chapter) -> Remark? {
+  if trail.struck_numbers(chapter.entries).has(entry.number) { return :struck_out }
+  if chapter.reversions.any(it => it.report.number == entry.number) { return :gone_back }
 
   :send(value) = entry.act else return none
-  wanted_then = trail.wanted(entries.filter(it => it.happened_at <= entry.happened_at))
+  wanted_then = trail.wanted(chapter.entries.filter(it => it.happened_at <= entry.happened_at))
   if wanted_then is not none and wanted_then != value { :not_wanted } else { none }
 }

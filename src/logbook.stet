@@ -60,7 +60,7 @@ fn up_to(take entries: List<Entry>, number: EntryNumber?) -> List<Entry> {
   if number is some(last) { trail.as_of(entries, last) } else { entries }
 }
 
-fn Chapter.new(
+pub fn Chapter.new(
   setting_id: Str,
   setting: Setting,
   take logged: List<Entry>,
