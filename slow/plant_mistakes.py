@@ -70,8 +70,8 @@ MISTAKES = [
      "test --thorough src/stories.tests"),
     ("stories: a list doesn't say that it's missing a setting", "src/contact.stet",
      "is_missing_one = true", "is_missing_one = lines.size > 0", "test --thorough src/stories.tests"),
-    ("stories: a list's number leaves out a setting", "src/contact.stet",
-     "numbers.max() else 0", "numbers.last() else 0", "test --thorough src/stories.tests"),
+    ("stories: a list's number leaves out a setting", "src/rows.stet",
+     "max(last, row.key().2)", "row.key().2", "test --thorough src/stories.tests"),
     ("stories: a typed send is put at its minute's start", "src/contact.stet",
      "timing.of_send(when, tx.now)", "timing.of_report(when, tx.now)", "test --thorough src/stories.tests"),
     ("minute: that a time was typed isn't saved", "src/stamps.stet",

@@ -39,9 +39,7 @@ pub data ContactList {
 // The number of the list that's current for this buoy.
 export query latest(user: User, db: State, buoy_id: Text) -> EntryNumber {
   _ = db.buoy(user, buoy_id)
-  numbers = db.all_settings(user).keys().map(id => trail.last_number(db.trail(user, buoy_id, id)))
-  last_entry = max(numbers.max() else 0, trail.last_number(db.restart_trail(user, buoy_id)))
-  max(last_entry, catalog.last_default_change(user, db))
+  max(db.last_entry_number(user, buoy_id), catalog.last_default_change(user, db))
 }
 
 export query list(user: User, db: State, buoy_id: Text, number: EntryNumber) -> ContactList {

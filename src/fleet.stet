@@ -5,7 +5,7 @@ import ./alerts
 import ./alerts { Alert }
 import ./buoys
 import ./buoys { NamedBuoy }
-import ./catalog
+import ./contact
 import ./logbook { Logbook }
 import ./standing
 import ./state { State }
@@ -55,8 +55,7 @@ fn summarize(user: User, db: State, id: Str) -> BuoySummary {
   }
 
   buoy = db.buoy(user, id)
-  book = Logbook(user, db, id)
-  standings = standing.all_in(db, book)
+  standings = standing.all_in(db, Logbook(user, db, id))
   open_alerts = alerts.among(standings)
   BuoySummary {
     id,
@@ -71,7 +70,7 @@ fn summarize(user: User, db: State, id: Str) -> BuoySummary {
     to_send: standings.count(it => it.status.next_step() == :send),
     to_ask_about: standings.count(it => it.status.next_step() == :ask_for_report),
     last_report: standings.filter_map(it => it.reported?.at).max(),
-    list_number: max(book.last_entry()?.number else 0, catalog.last_default_change(user, db)),
+    list_number: contact.latest(user, db, id),
     alerts: open_alerts,
   }
 }

@@ -100,4 +100,17 @@ pub fn State.entry(
     else fail calls.not_found("That isn't in this buoy's log.")
 }
 
+// It's 0 if the buoy has no entry. A key ends with its entry's number, so no trail has to be read.
+pub fn State.last_entry_number(self, _reader: User, buoy_id: Str) -> EntryNumber {
+  var last = 0
+  for row in @restart_log.all().under(buoy_id).reversed().limit(1) { last = row.key().1 }
+  for setting_id in @settings.all().keys() {
+    for row in @log.all().under((buoy_id, setting_id)).reversed().limit(1) {
+      last = max(last, row.key().2)
+    }
+  }
+
+  last
+}
+
 pub fn State.has_reached(self, number: EntryNumber) -> Bool { 0 <= number <= @last_number }

@@ -93,6 +93,7 @@ type Story {
   defaults: List<Level?> = [none, none],                     // by setting
   logs: List<List<List<Happening>>> = [[[], []], [[], []]],  // by buoy, and then by setting
   restarts: List<List<Restart>> = [[], []],                  // by buoy
+  list_numbers: List<Int> = [0, 0],                          // by buoy
 }
 
 fn Story.new() -> Story {
@@ -181,6 +182,7 @@ fn Story.note(edit self, buoy: Which, setting: Which, deed: Deed, ago: Ago = :ju
   }
 
   @logs[buoy][setting].push(happening)
+  @list_numbers[buoy] = @number
 }
 
 // ## The moves
@@ -264,6 +266,7 @@ fn Story.strike(edit self, buoy: Which, setting: Which, pick: u8) {
   if not is_saved { return }
   @number += 1
   @logs[buoy][setting][at].is_struck = true
+  @list_numbers[buoy] = @number
 }
 
 fn Story.restart(edit self, buoy: Which, ago: Ago) {
@@ -277,6 +280,7 @@ fn Story.restart(edit self, buoy: Which, ago: Ago) {
   @number += 1
   restart = Restart { number: @number, second: @second_of(ago) }
   @restarts[buoy].push(restart)
+  @list_numbers[buoy] = @number
 }
 
 fn Story.strike_restart(edit self, buoy: Which, pick: u8) {
@@ -291,6 +295,7 @@ fn Story.strike_restart(edit self, buoy: Which, pick: u8) {
   if not is_saved { return }
   @number += 1
   @restarts[buoy][at].is_struck = true
+  @list_numbers[buoy] = @number
 }
 
 fn Story.review(edit self, buoy: Which) {
@@ -303,6 +308,7 @@ fn Story.review(edit self, buoy: Which) {
   unmarked = [0, 1].map(it => @outcome(buoy, it).unmarked_returns)
   expect is_saved == unmarked.any(it => not it.is_empty())
   @number += max(unmarked[0].size, unmarked[1].size)
+  if is_saved { @list_numbers[buoy] = @number }
   for setting in 0..2 {
     for edit it in @logs[buoy][setting] {
       if unmarked[setting].has(it.number) { it.is_reviewed = true }
@@ -344,6 +350,7 @@ fn Story.set_default(edit self, setting: Which, level: Level?) {
   signs_now = @signs_of_returns()
   expect is_saved and signs.filter(it => not signs_now.has(it)) == []
   @number += 1
+  @list_numbers = [@number, @number]
   @defaults[setting] = level
   entered = level else return
   for buoy in 0..2 {
@@ -420,6 +427,7 @@ fn Story.check_table(self, buoy: Which) {
   standings = standing.of_buoy(ann(), @db, @buoy_ids[buoy])
   warned = alerts.of_buoy(ann(), @db, @buoy_ids[buoy])
   expect standings.map(it => it.setting.id) == @setting_ids
+  expect contact.latest(ann(), @db, @buoy_ids[buoy]) == @list_numbers[buoy]
   for setting, shown in standings {
     outcome = @outcome(buoy, setting)
     expect shown.status == outcome.status()
@@ -452,7 +460,7 @@ fn Story.check_fleet(self) {
     expect summary.condition == condition_of(outcomes)
     expect summary.last_report
       == outcomes.filter_map(it => it.reported_at).max().map(it => start + 1s * it)
-    expect summary.list_number == contact.latest(ann(), @db, summary.id)
+    expect summary.list_number == @list_numbers[buoy]
   }
 
   for setting in 0..2 {

@@ -61,8 +61,6 @@ pub fn Fact.is_after(self, other: Fact) -> Bool {
   @place > other.place or (@place == other.place and @number > other.number)
 }
 
-pub fn last_number(trail: [Entry]) -> EntryNumber { trail.map(entry => entry.number).max() else 0 }
-
 // Returns the trail as it was when `number` had just been recorded.
 pub fn as_of(trail: [Entry], number: EntryNumber) -> List<Entry> {
   claim every entry: Entry {
