@@ -52,7 +52,9 @@ MISTAKES = [
      "reversion.all(entries, Defaults(setting, number))", "reversion.all(entries, Defaults(setting, none))", "prove"),
     ("defaults: one is read as any text", "src/catalog.stet",
      "read_optional(setting.kind,", "read_optional(:text,", "prove"),
-    ("clock: a tick isn't checked", "src/contact.stet", "  db.check_clock(user, buoy_id, tx.now)\n", "", "prove"),
+    ("clock: a tick isn't checked", "src/contact.stet",
+     "records.check_can_record(user, db, tx, buoy_id)",
+     "if ticks.is_empty() { records.check_can_record(user, db, tx, buoy_id) }", "prove"),
     ("meanings: only a form's first value is checked", "src/wanted.stet",
      "db, filled_in, typed_for)", "db, filled_in[..min(filled_in.size, 1)], typed_for)", "prove"),
     ("restore: a tick's unit is ignored", "src/contact.stet",

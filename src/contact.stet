@@ -11,6 +11,7 @@ import server/backend { Tx, User }
 import ./catalog
 import ./logbook
 import ./logbook { Logbook }
+import ./records
 import ./spelling
 import ./standing { Standing }
 import ./state { EntryKey, Note, State }
@@ -19,6 +20,7 @@ import ./timing
 import ./timing { When }
 import ./trail
 import ./trail { EntryNumber }
+import ./values { Value }
 
 // What's left to do about a line. It's out of date if its value is no longer the wanted one.
 pub type Todo = send | ask_for_report | done | out_of_date
@@ -164,12 +166,13 @@ export mutation record_sent(
 
   claim if timing.may_be_a_slip(when, old tx.now) { fails }
 
+  // A list that's gone is refused ahead of a wrong clock, so the role is checked before both.
   state.permit(tx, :record)
   if ticks.is_empty() { fail calls.invalid("Tick the settings that you sent.") }
 
   listed = list(user, db, buoy_id, number) catch _ { fail list_is_gone() }
   wants = ticks.map(tick => want_behind(user, db, buoy_id, tick, listed))
-  db.check_clock(user, buoy_id, tx.now)
+  records.check_can_record(user, db, tx, buoy_id)
   stamp = db.new_stamp(tx, note, timing.of_send(when, tx.now))
   for done, tick in ticks {
     invariant every key: EntryKey {
@@ -181,27 +184,28 @@ export mutation record_sent(
 
     invariant every it in ticks[..done] { it.is_logged_in(db, old db, buoy_id) }
 
-    prove tick.is_wanted_by(wants[done], old db, buoy_id)
+    (want, value) = wants[done]
+    prove tick.is_wanted_by(want, old db, buoy_id) and value == tick.value
     if ticks[..done].any(it => it.setting_id == tick.setting_id) {
       fail calls.invalid("A setting is ticked twice.")
     }
 
-    :want(some(value)) = db.entry(user, buoy_id, tick.setting_id, wants[done]).act
-      else panic("a line's value comes from a want")
-    db.add_entry(stamp, buoy_id, tick.setting_id, :send(value), copied_from: wants[done])
+    db.add_entry(stamp, buoy_id, tick.setting_id, :send(value), copied_from: want)
   }
 }
 
-// Returns the number of the entry that the ticked line's value came from.
+// Returns the number of the entry that the ticked line's value came from, and that value.
 fn want_behind(
   user: User,
   db: State,
   buoy_id: Text,
   tick: Tick,
   listed: ContactList,
-) -> EntryNumber {
+) -> (EntryNumber, Value) {
   claim if succeeds {
-    tick.is_on(listed, db, buoy_id) and tick.is_wanted_by(result, db, buoy_id)
+    tick.is_on(listed, db, buoy_id)
+      and tick.is_wanted_by(result.0, db, buoy_id)
+      and result.1 == tick.value
   }
 
   want = listed.lines.first_where(
@@ -209,7 +213,7 @@ fn want_behind(
   )?.listed.wanted?.number else fail list_is_gone()
   unit = db.setting(user, tick.setting_id).kind.unit()
   match db.entry(user, buoy_id, tick.setting_id, want).act {
-    :want(some(value)) if value == tick.value and unit == tick.unit => want
+    :want(some(value)) if value == tick.value and unit == tick.unit => (want, value)
     else => fail list_is_gone()
   }
 }

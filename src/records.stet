@@ -8,12 +8,19 @@ import ./state { Note, State }
 import ./timing
 import ./timing { When }
 import ./trail
-import ./trail { EntryNumber }
+import ./trail { Act, EntryNumber }
 import ./values { Value }
 
 // A blank value wasn't sent or reported.
 pub data TypedValue { key setting_id: Text, value: Text = "" }
 pub data Recording { rows: List<TypedValue>, when: When = :now, note: Note = "" }
+
+// Each send, report or restart passes these checks before it's stamped.
+pub fn check_can_record(user: User, db: State, tx: Tx, buoy_id: Str) {
+  state.permit(tx, :record)
+  _ = db.buoy(user, buoy_id)
+  db.check_clock(user, buoy_id, tx.now)
+}
 
 export mutation report(
   user: User,
@@ -26,16 +33,7 @@ export mutation report(
   claim if timing.may_be_a_slip(recording.when, old tx.now) { fails }
   claim is_logged_as_meant(db, old db, typed_for)
 
-  state.permit(tx, :record)
-  _ = db.buoy(user, buoy_id)
-  db.check_clock(user, buoy_id, tx.now)
-  reported = read_values(user, db, recording.rows, typed_for)
-  stamp = db.new_stamp(tx, recording.note, timing.of_report(recording.when, tx.now))
-  for setting_id, value in reported {
-    invariant is_logged_as_meant(db, old db, typed_for)
-
-    db.add_entry(stamp, buoy_id, setting_id, :report(value))
-  }
+  record_values(user, edit db, tx, buoy_id, typed_for, recording, :report)
 }
 
 // For whatever was really sent, whether or not it was wanted.
@@ -50,15 +48,33 @@ export mutation send(
   claim if timing.may_be_a_slip(recording.when, old tx.now) { fails }
   claim is_logged_as_meant(db, old db, typed_for)
 
-  state.permit(tx, :record)
-  _ = db.buoy(user, buoy_id)
-  db.check_clock(user, buoy_id, tx.now)
-  sent = read_values(user, db, recording.rows, typed_for)
-  stamp = db.new_stamp(tx, recording.note, timing.of_send(recording.when, tx.now))
-  for setting_id, value in sent {
+  record_values(user, edit db, tx, buoy_id, typed_for, recording, :send)
+}
+
+type Direction = send | report
+
+fn record_values(
+  user: User,
+  edit db: State,
+  tx: Tx,
+  buoy_id: Str,
+  typed_for: Meanings,
+  recording: Recording,
+  direction: Direction,
+) {
+  check_can_record(user, db, tx, buoy_id)
+  values = read_values(user, db, recording.rows, typed_for)
+  happened = match direction {
+    :send => timing.of_send(recording.when, tx.now)
+    :report => timing.of_report(recording.when, tx.now)
+  }
+
+  stamp = db.new_stamp(tx, recording.note, happened)
+  for setting_id, value in values {
     invariant is_logged_as_meant(db, old db, typed_for)
 
-    db.add_entry(stamp, buoy_id, setting_id, :send(value))
+    act: Act = if direction is :send { :send(value) } else { :report(value) }
+    db.add_entry(stamp, buoy_id, setting_id, act)
   }
 }
 
@@ -77,9 +93,7 @@ export mutation restart(
 
   claim if timing.may_be_a_slip(when, old tx.now) { fails }
 
-  state.permit(tx, :record)
-  _ = db.buoy(user, buoy_id)
-  db.check_clock(user, buoy_id, tx.now)
+  check_can_record(user, db, tx, buoy_id)
   stamp = db.new_stamp(tx, note, timing.of_report(when, tx.now))
   db.add_restart_entry(stamp, buoy_id, :restart)
 }

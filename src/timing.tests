@@ -1,5 +1,6 @@
 import test_tabs { BrowserTab, css }
 import server/scenarios { move_clock, wait }
+import ./contact { Tick }
 import ./main { play }
 import ./screens { column, type_time }
 import ./team { Team, on_march }
@@ -260,5 +261,21 @@ test "a refusal names the latest entry that's ahead, until all of that has been 
     }
 
     expect refusal_of_a_report(team) == ""
+  })
+}
+
+test "a form's ticks are checked before the clock, and its values between that and its time" {
+  play(() => {
+    (team, tomorrow) = (put_back(), on_march(2, "09:00"))
+    tick = Tick { setting_id: team.id("every"), value: "20", unit: "min" }
+    ticking = Server.contact.record_sent(team.id("Rockall"), 1, [tick], tomorrow, "")
+    expect team.erin.send(ticking) fails e and e.kind is :forbidden
+    expect team.omar.send(ticking) fails e and e.message.contains("this list is gone")
+
+    ahead = refusal_for("report dated 1 Mar 2027, 12:00")
+    expect team.send("Rockall", "every=ten", tomorrow) fails e and e.message == ahead
+    expect team.restart("Rockall", tomorrow) fails e and e.message == ahead
+    expect team.report("Faroe", "every=ten", tomorrow) fails e
+      and e.message.starts_with("Enter a plain number")
   })
 }
