@@ -65,7 +65,7 @@ No mutation records a send, a report or a restart while that buoy has one that's
 - Each tick is logged as a send of the value and unit that it names, and nothing else is logged. Nothing is saved unless the list with that number has each tick's setting, value and unit, even after a restore. That the page sends just the lines that were ticked, as they were when the list was opened, is only tested.
 - Also only tested: which list is the current one, a list's date, the order of its lines, the notice of a newer list, and opening one by a typed number.
 
-**Values** (src/numbers.stet, src/values.stet, src/spelling.stet, src/catalog.stet):
+**Values** (src/numbers.stet, src/values.stet, src/spelling.stet, src/catalog.stet, src/meanings.stet):
 - A number is saved without rounding. Two numbers match just when they're equal, and one is within its limits just when it is by exact arithmetic, at any length.
 - In a buoy's log of one setting, two choices match just when they differ in nothing but case, and two texts just when they're the same. Spaces around a typed value are dropped.
 - An engineer's value that can be read is accepted just when the setting allows it. Which texts can be read, such as those of up to 200 characters, is only tested.

@@ -2,7 +2,6 @@
 import calls { Edit, Seen }
 import unicode
 import server/backend { Tx, User }
-import ../share/refusals
 import ./state { Code, DefaultChange, EntryKey, Name, Note, Setting, State }
 import ./trail
 import ./trail { EntryNumber }
@@ -59,20 +58,6 @@ export query list(user: User, db: State) -> List<ListedSetting> {
     info: SettingInfo(id, setting),
     details: details_of(setting),
   })
-}
-
-// What each of a form's values was typed for, by its setting's id.
-pub type Meanings = Map<Text, Meaning>
-
-// Until a setting is in a log, its unit or its kind can change under a form that's open. So the
-// settings that have typed values are checked by this, before any value is read.
-pub fn check_meanings(user: User, db: State, ids: [Text], typed_for: Meanings) {
-  claim succeeds == every id in ids { is_as_meant(db, id, typed_for) }
-
-  if ids.any(id => typed_for.get(id) != db.setting(user, id).kind.meaning()) {
-    fail calls.invalid("A setting's unit or kind has changed, so nothing was saved.")
-      .with_code(refusals.changed_meaning)
-  }
 }
 
 // A change of default can add a suspected restart on any buoy, so each needs a new contact list.
@@ -217,18 +202,4 @@ pub spec fn has_the_same_log(after: State, before: State) -> Bool {
   every key: EntryKey {
     after.logged(key.0, key.1, key.2) == before.logged(key.0, key.1, key.2)
   }
-}
-
-// Each value that has been added to the log is for a setting that means what it was typed for.
-pub spec fn is_logged_as_meant(after: State, before: State, typed_for: Meanings) -> Bool {
-  every key: EntryKey {
-    if before.logged(key.0, key.1, key.2) is none
-        and after.logged(key.0, key.1, key.2) is some(entry) {
-      entry.act == :want(none) or is_as_meant(after, key.1, typed_for)
-    }
-  }
-}
-
-pub spec fn is_as_meant(db: State, id: Text, typed_for: Meanings) -> Bool {
-  db.defined(id) is some(setting) and typed_for.get(id) == setting.kind.meaning()
 }

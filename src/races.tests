@@ -5,9 +5,10 @@ import tasks
 import server/scenarios { TestClient }
 import ./account { signed_in }
 import ./buoys { BuoyDetails }
-import ./catalog { Meanings, SettingDetails }
+import ./catalog { SettingDetails }
 import ./contact { Tick }
 import ./main { play }
+import ./meanings { Meanings }
 import ./rollout { Target }
 import ./standing
 import ./team { meanings_of }

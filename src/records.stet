@@ -2,8 +2,8 @@
 // restarted.
 import calls
 import server/backend { Tx, User }
-import ./catalog
-import ./catalog { Meanings, is_as_meant, is_logged_as_meant }
+import ./meanings
+import ./meanings { Meanings, is_as_meant, is_logged_as_meant }
 import ./state { Note, State }
 import ./timing
 import ./timing { When }
@@ -159,7 +159,7 @@ fn read_values(user: User, db: State, rows: [TypedValue], typed_for: Meanings) -
   }
 
   filled_in = rows.filter(row => not row.value.is_blank()).map(row => row.setting_id)
-  catalog.check_meanings(user, db, filled_in, typed_for)
+  meanings.check(user, db, filled_in, typed_for)
   var found = Map<Text, Value>()
   for i, row in rows {
     if row.value.is_blank() { continue }

@@ -3,9 +3,10 @@ import calls
 import fields
 import server/backend { Tx, User }
 import ./buoys
-import ./catalog
-import ./catalog { Meanings, SettingInfo, is_logged_as_meant }
+import ./catalog { SettingInfo }
 import ./logbook { Logbook }
+import ./meanings
+import ./meanings { Meanings, is_logged_as_meant }
 import ./standing { Standing }
 import ./state { Note, State }
 import ./timing
@@ -49,7 +50,7 @@ export mutation want_on_each(
 
   state.permit(tx, :plan)
   if targets.is_empty() { fail calls.invalid("Tick the buoys that this is for.") }
-  catalog.check_meanings(user, db, [setting_id], typed_for)
+  meanings.check(user, db, [setting_id], typed_for)
   kind = db.setting(user, setting_id).kind
   new_value = kind.read_wanted(value) catch bad { fail calls.invalid(bad.reason, field: "value") }
 

@@ -8,13 +8,14 @@ import ./alerts
 import ./buoys
 import ./buoys { BuoyDetails }
 import ./catalog
-import ./catalog { Meanings, SettingDetails }
+import ./catalog { SettingDetails }
 import ./contact
 import ./contact { Tick, Todo }
 import ./fleet
 import ./fleet { Condition }
 import ./history
 import ./history { Remark }
+import ./meanings { Meanings }
 import ./records
 import ./records { Recording, TypedValue }
 import ./replay { Deed, Happening, Level, Outcome, Restart, replay, replay_buoy }

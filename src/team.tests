@@ -6,9 +6,10 @@ import time
 import server/scenarios { TestClient, wait }
 import ./alerts { Alert }
 import ./buoys { BuoyDetails }
-import ./catalog { Meanings, SettingDetails }
+import ./catalog { SettingDetails }
 import ./contact
 import ./history { Event }
+import ./meanings { Meanings }
 import ./people { invited }
 import ./records { Recording, TypedValue }
 import ./standing { Standing }

@@ -1,8 +1,8 @@
 // What engineers want on each buoy.
 import calls { Edit }
 import server/backend { Tx, User }
-import ./catalog
-import ./catalog { Meanings, is_as_meant, is_logged_as_meant }
+import ./meanings
+import ./meanings { Meanings, is_as_meant, is_logged_as_meant }
 import ./state { Note, State }
 import ./timing
 import ./trail
@@ -37,7 +37,7 @@ export mutation change(
   state.permit(tx, :plan)
   typed = edited.over(plan(user, db, buoy_id))
   filled_in = typed.rows.filter(row => not row.value.is_blank()).map(row => row.setting_id)
-  catalog.check_meanings(user, db, filled_in, typed_for)
+  meanings.check(user, db, filled_in, typed_for)
   var changes = Map<Text, Value?>()
   for i, row in typed.rows {
     invariant every id, value in changes { value is none or is_as_meant(db, id, typed_for) }

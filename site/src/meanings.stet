@@ -3,7 +3,8 @@
 import calls
 import calls { CallError }
 import ../../share/refusals
-import ../../src/catalog { Meanings, SettingInfo }
+import ../../src/catalog { SettingInfo }
+import ../../src/meanings { Meanings }
 import ../../src/values { Meaning }
 
 data Typed { text: Text, meaning: Meaning }
