@@ -130,7 +130,7 @@ MISTAKES = [
     ("meanings: a value follows its setting as it's typed on", "site/src/meanings.stet",
      "text.starts_with(was) or was.starts_with(text)", "text == was", "test src/meanings.tests"),
     ("restore: an open list follows its number", "site/src/contact_screen.stet",
-     "lines={@lines}", "lines={@list?.lines else []}", "test src/restore.tests"),
+     "lines={@opened.lines}", "lines={@list?.lines else []}", "test src/restore.tests"),
     ("paste: the end of a longer word is taken for a code", "site/src/pasted.stet",
      " or char == '_'", "", "test site/src/pasted.tests"),
     ("paste: a new message empties what was typed by hand", "site/src/record_forms.stet",

@@ -9,8 +9,10 @@ import ../../src/buoys
 import ../../src/catalog
 import ../../src/contact { Line }
 import ../../src/trail { EntryNumber }
-import ./contact_form { ContactForm, tick_for }
+import ./contact_form { ContactForm }
 import ./layout { Field, Shell }
+import ./opened_list
+import ./opened_list { GoneNotice }
 import ./record_forms { Direction, RecordDialog }
 import ./restart_form { RestartDialog }
 
@@ -21,26 +23,12 @@ view ContactScreen(id: Text, number: EntryNumber) at "/buoys/{id}/list/{number}"
   live latest = await Server.contact.latest(id)
   live settings = await Server.catalog.list()
   live may_record = @me.jobs.has(:record)
-
-  // After a restore from a backup, this number may be another list's, or none's. So the screen
-  // keeps to the lines that it opened with.
-  var opened = @list?.lines
-  live lines = (@opened else []).map(line => same_line(line, @list?.lines else [])
-    else Line { ..line, todo: :out_of_date })
-  live is_gone = @list is not some(now)
-    or now.lines.size != @lines.size
-    or @lines.any(line => same_line(line, now.lines) is none)
-  live commands = commands_for(@lines)
+  live opened = opened_list.kept(@list)
+  live commands = commands_for(@opened.lines)
   var recording: Direction? = none
   var is_recording_restart = false
 
-  task open_once_there {
-    run while @opened is none and @list is not none
-
-    @opened = @list?.lines
-  }
-
-  if @opened is none {
+  if not @opened.is_open {
     <h1>"There's no such list."</h1>
     <a href="/">"Go to the fleet"</a>
     return
@@ -64,15 +52,8 @@ view ContactScreen(id: Text, number: EntryNumber) at "/buoys/{id}/list/{number}"
       <button class="ghost" on.click={Window.print()}><Icon name={icons.printer}/>"Print"</button>
     </div>
   </header>
-  if @is_gone {
-    <div class="alert danger" role="status">
-      <Icon name={icons.history}/>
-      <p>
-        <strong>"This list is gone. "</strong>
-        "A backup may have been restored. If you've already sent something from it, record the send by hand."
-      </p>
-      <a class="button" href="/buoys/{id}">"Go to the buoy"</a>
-    </div>
+  if @opened.is_gone {
+    <GoneNotice buoy_id={id}/>
   } else if @list?.is_outdated == true {
     <div class="alert warning" role="status">
       <Icon name={icons.history}/>
@@ -83,10 +64,10 @@ view ContactScreen(id: Text, number: EntryNumber) at "/buoys/{id}/list/{number}"
       <a class="button" href="/buoys/{id}/list/{@latest}">"Open the newer list"</a>
     </div>
   }
-  if @lines.is_empty() {
+  if @opened.lines.is_empty() {
     <p class="empty">"This list has nothing to send or to ask about."</p>
   } else {
-    <ContactForm buoy_id={id} number={number} lines={@lines} may_record={@may_record}/>
+    <ContactForm buoy_id={id} number={number} lines={@opened.lines} may_record={@may_record}/>
   }
   if @may_record {
     <section class="screen-only">
@@ -115,13 +96,6 @@ view ContactScreen(id: Text, number: EntryNumber) at "/buoys/{id}/list/{number}"
   if @is_recording_restart {
     <RestartDialog buoy_id={id} name={@buoy.name} on.close={@is_recording_restart = false}/>
   }
-}
-
-// Returns the line that has the same setting, value and unit.
-fn same_line(line: Line, lines: [Line]) -> Line? {
-  lines.first_where(
-    it => it.listed.setting.id == line.listed.setting.id and tick_for(it) == tick_for(line)
-  )
 }
 
 // For an operator who has come back with a list on paper.
