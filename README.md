@@ -44,7 +44,7 @@ No mutation records a send, a report or a restart while that buoy has one that's
 - A typed time is refused just when it's in the future, or is over 30 days ago and the operator hasn't agreed to that very time. No report, send or restart is saved with an old time that wasn't agreed to. The form's question and its count of days are only tested.
 - A typed time means the start of that minute for a report. For a send it means the end, or now if that's sooner (src/timing.stet). That each form uses the right one is only tested.
 
-**Returns to an older value,** for any such log and any factory defaults (src/reversion.stet, src/timeline.stet, src/defaults.stet):
+**Returns to an older value,** for any such log and any factory defaults (src/returns.stet, src/timeline.stet, src/defaults.stet):
 - A return is found just when the buoy has gone back to an older value that no send explains, in the words of NOTES.md.
 - A send never hides a return if the buoy had already answered it, or had ignored it in two reports a day apart.
 - Obeying a send is never a return, if the send came a minute or more after the buoy's last different report.
@@ -128,7 +128,7 @@ Everything else, by `stet test --scripts`. That includes who can read what, that
 - Each screen works from the log itself, so the fleet's screen and a setting's screen slow as that grows. With the 60 buoys and 108,000 entries of test/large_fleet.py, their queries have taken from 15 to 55 ms. Opening all of a very long log at once can take half a second.
 
 ## Reading the code
-Start at src/trail.stet, which is the log, and then read status.stet, reversion.stet and restart.stet, which end with their rules in the log's own terms. logbook.stet puts them together for one buoy, and defaults.stet says which factory defaults count for a report. timeline.stet is how reversion.stet finds a report's send quickly. src/state.stet has the tables and their rules, and src/access.stet says who may do what. The fleet's tables are private to those two files. The rest of src/ exports what the screens in site/src/ call.
+Start at src/trail.stet, which is the log, and then read status.stet, returns.stet and restart.stet, which end with their rules in the log's own terms. logbook.stet puts them together for one buoy, and defaults.stet says which factory defaults count for a report. timeline.stet is how returns.stet finds a report's send quickly. src/state.stet has the tables and their rules, and src/access.stet says who may do what. The fleet's tables are private to those two files. The rest of src/ exports what the screens in site/src/ call.
 
 The page uses Stet's look, data_table, dialog, menus, toasts, tooltips, relative_time, avatar and icons. It leaves out the combobox, since a recorded choice is free text with a few suggestions, which the browser's own datalist gives. It has no tabs, since a buoy's table and its log are read together.
 

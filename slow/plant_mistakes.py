@@ -27,7 +27,7 @@ MISTAKES = [
     ("warnings: a marking leaves older returns", "src/alerts.stet", "in 0..most {", "in 0..min(most, 1) {", "prove"),
     ("slip: agreeing covers any time", "src/timing.stet",
      "minute.agreed == Minute { day: minute.day, clock: minute.clock }", "minute.agreed is not none", "prove"),
-    ("any review covers every return", "src/reversion.stet",
+    ("any review covers every return", "src/returns.stet",
      "reviewed.has(reports[i].number)", "reviewed.size > 0", "prove"),
     ("a list follows later entries", "src/contact.stet",
      "= (Logbook(user, db, buoy_id, number: number),", "= (Logbook(user, db, buoy_id),", "prove"),
@@ -44,12 +44,12 @@ MISTAKES = [
     ("a rollout ignores the limits", "src/rollout.stet", "kind.read_wanted(value)", "kind.read(value)", "prove"),
     ("minute: a typed report loses to an exact one", "src/trail.stet",
      "(it.place, it.number)", "(it.at, it.number)", "prove"),
-    ("defaults: one isn't an older value", "src/reversion.stet",
+    ("defaults: one isn't an older value", "src/returns.stet",
      "    or defaults.has(value, line.reports[at].number)\n", "", "prove"),
     ("defaults: an old one counts for later reports", "src/defaults.stet",
      "it.number < number {", "it.number < number - 1 {", "prove"),
     ("defaults: a list follows later ones", "src/logbook.stet",
-     "reversion.all(entries, Defaults(setting, number))", "reversion.all(entries, Defaults(setting, none))", "prove"),
+     "returns.all(entries, Defaults(setting, number))", "returns.all(entries, Defaults(setting, none))", "prove"),
     ("defaults: one is read as any text", "src/catalog.stet",
      "read_optional(setting.kind,", "read_optional(:text,", "prove"),
     ("clock: a tick isn't checked", "src/contact.stet",

@@ -3,8 +3,8 @@ import calls
 import calls { Seen }
 import server/backend { Tx, User }
 import ./defaults { Defaults }
-import ./reversion
-import ./reversion { Warning }
+import ./returns
+import ./returns { Warning }
 import ./spelling
 import ./standing
 import ./standing { Standing }
@@ -40,7 +40,7 @@ export query of_buoy(user: User, db: State, buoy_id: Text) -> List<Alert> {
   } by {
     if db.defined(it.setting.id) is some(setting) {
       entries = spelling.unified(setting.kind, db.trail(user, buoy_id, it.setting.id))
-      reversion.a_warning_has_every_unmarked_return(entries, Defaults(setting, none))
+      returns.a_warning_has_every_unmarked_return(entries, Defaults(setting, none))
     }
   }
 
@@ -140,10 +140,10 @@ spec fn only_marks(alerts: [Alert], after: State, before: State, buoy_id: Text) 
 spec fn warning_in(user: User, db: State, buoy_id: Text, id: Text) -> Warning? {
   setting = try db.defined(id)
   entries = spelling.unified(setting.kind, db.trail(user, buoy_id, id))
-  reversion.warning_about(reversion.all(entries, Defaults(setting, none)))
+  returns.warning_about(returns.all(entries, Defaults(setting, none)))
 }
 
 spec fn needs_looking_into(setting: Setting, logged: [Entry]) -> Bool {
   entries = spelling.unified(setting.kind, logged)
-  reversion.needs_looking_into(entries, Defaults(setting, none))
+  returns.needs_looking_into(entries, Defaults(setting, none))
 }

@@ -126,7 +126,7 @@ fn value_of(entry: Entry, entries: [Entry]) -> Text? {
 
 fn remark_on(entry: Entry, chapter: Chapter) -> Remark? {
   if trail.struck_numbers(chapter.entries).has(entry.number) { return :struck_out }
-  if chapter.reversions.any(it => it.report.number == entry.number) { return :gone_back }
+  if chapter.returns.any(it => it.report.number == entry.number) { return :gone_back }
 
   :send(value) = entry.act else return none
   wanted_then = trail.wanted(chapter.entries.filter(it => it.happened_at <= entry.happened_at))

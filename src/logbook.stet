@@ -6,9 +6,9 @@ import server/backend { User }
 import ./catalog { SettingInfo, has_the_same_log }
 import ./defaults { Defaults }
 import ./restart
-import ./restart { Restarts, Return }
-import ./reversion
-import ./reversion { Reversion }
+import ./restart { Restarts, SettingReturn }
+import ./returns
+import ./returns { Return }
 import ./spelling
 import ./state { DefaultChange, Setting, State }
 import ./trail
@@ -19,7 +19,7 @@ pub data Chapter {
   setting: SettingInfo,
   last_want: Entry?,
   entries: List<Entry>,
-  reversions: List<Reversion>,
+  returns: List<Return>,
 }
 
 pub data Logbook { chapters: List<Chapter>, restart_trail: List<Entry>, restarts: Restarts }
@@ -42,7 +42,7 @@ pub fn Logbook.new(user: User, db: State, buoy_id: Str, number: EntryNumber? = n
   }
 
   prove if db.is_valid() { restart.has_no_ties(returns_in(chapters)) } by {
-    prove every it in chapters { reversion.is_oldest_first(it.reversions) } by {
+    prove every it in chapters { returns.is_oldest_first(it.returns) } by {
       saved_returns_are_in_order(user, db, buoy_id, number, it)
     }
 
@@ -70,16 +70,16 @@ pub fn Chapter.new(
 
   last_want = trail.last_want(logged)
   entries = spelling.unified(setting.kind, logged)
-  reversions = reversion.all(entries, Defaults(setting, number))
-  Chapter { setting: SettingInfo(setting_id, setting), last_want, entries, reversions }
+  found = returns.all(entries, Defaults(setting, number))
+  Chapter { setting: SettingInfo(setting_id, setting), last_want, entries, returns: found }
 }
 
-fn returns_in(chapters: [Chapter]) -> List<Return> {
-  claim every it: Return {
+fn returns_in(chapters: [Chapter]) -> List<SettingReturn> {
+  claim every it: SettingReturn {
     result.has(it) == any chapter in chapters { chapter.has_return(it) }
   }
 
-  chapters.flat_map(chapter => chapter.reversions.map(it => Return {
+  chapters.flat_map(chapter => chapter.returns.map(it => SettingReturn {
     setting_id: chapter.setting.id,
     previous: it.previous,
     report: it.report,
@@ -117,9 +117,9 @@ pub proof fn no_change_of_default_undoes_a_return(
   require has_the_same_log(after, before)
   require was.is_of(user, before, buoy_id, none) and now.is_of(user, after, buoy_id, none)
   claim every chapter in was.chapters {
-    every found in chapter.reversions {
+    every found in chapter.returns {
       any it in now.chapters {
-        it.setting.id == chapter.setting.id and it.reversions.has(found)
+        it.setting.id == chapter.setting.id and it.returns.has(found)
       }
     }
   } by {
@@ -159,11 +159,11 @@ spec fn Chapter.is_saved(self, user: User, db: State, buoy_id: Text, number: Ent
 pub spec fn Chapter.is_of(self, setting: Setting, logged: [Entry], number: EntryNumber?) -> Bool {
   @last_want == trail.last_want(logged)
     and @entries == spelling.unified(setting.kind, logged)
-    and reversion.all(@entries, Defaults(setting, number)) returns _
-    and @reversions == reversion.all(@entries, Defaults(setting, number))
+    and returns.all(@entries, Defaults(setting, number)) returns _
+    and @returns == returns.all(@entries, Defaults(setting, number))
 }
 
-spec fn Chapter.has_return(self, found: Return) -> Bool {
+spec fn Chapter.has_return(self, found: SettingReturn) -> Bool {
   found.setting_id == @setting.id
-    and any it in @reversions { it.previous == found.previous and it.report == found.report }
+    and any it in @returns { it.previous == found.previous and it.report == found.report }
 }

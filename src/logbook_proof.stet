@@ -64,7 +64,7 @@ proof fn a_return_is_in_both(
   number: EntryNumber,
   book: Logbook,
   other_book: Logbook,
-  found: Return,
+  found: SettingReturn,
 ) {
   require db.is_valid() and other_db.is_valid() and agree_up_to(number, db, other_db, buoy_id)
   require book.is_of(user, db, buoy_id, number)
@@ -74,7 +74,7 @@ proof fn a_return_is_in_both(
 
   id = found.setting_id
   chapter = book.chapters.first_where(it => it.has_return(found)) else return
-  shown = chapter.reversions.first_where(
+  shown = chapter.returns.first_where(
     it => it.previous == found.previous and it.report == found.report
   ) else return
   setting = db.defined(id) else return
@@ -94,7 +94,7 @@ proof fn a_return_is_in_both(
   spelling.order_is_ignored(setting.kind, one, another)
   other_defaults = Defaults(other_setting, number)
   prove every it: DefaultChange { defaults.changes.has(it) == other_defaults.changes.has(it) }
-  reversion.a_return_is_found_again(
+  returns.a_return_is_found_again(
     chapter.entries, defaults, other_chapter.entries, other_defaults, shown,
   )
   prove other_chapter.has_return(found)
@@ -108,14 +108,14 @@ proof fn a_return_outlasts_its_default(
   was: Logbook,
   now: Logbook,
   chapter: Chapter,
-  found: Reversion,
+  found: Return,
 ) {
   require before.is_valid() and after.is_valid() and after.follows(before)
   require has_the_same_log(after, before)
   require was.is_of(user, before, buoy_id, none) and now.is_of(user, after, buoy_id, none)
-  require was.chapters.has(chapter) and chapter.reversions.has(found)
+  require was.chapters.has(chapter) and chapter.returns.has(found)
   claim any it in now.chapters {
-    it.setting.id == chapter.setting.id and it.reversions.has(found)
+    it.setting.id == chapter.setting.id and it.returns.has(found)
   }
 
   id = chapter.setting.id
@@ -140,15 +140,15 @@ proof fn a_return_outlasts_its_default(
   new_defaults = Defaults(new_setting, none)
   prove every it in defaults.changes { new_defaults.changes.has(it) }
   prove every it in new_defaults.changes { defaults.changes.has(it) or it.number > report.number }
-  reversion.a_return_is_found_again(
+  returns.a_return_is_found_again(
     chapter.entries, defaults, new_chapter.entries, new_defaults, found,
   )
-  prove new_chapter.reversions.has(found)
+  prove new_chapter.returns.has(found)
 }
 
 proof fn returns_never_tie(chapters: [Chapter]) {
   require chapters.all_distinct(it => it.setting.id)
-  require every it in chapters { reversion.is_oldest_first(it.reversions) }
+  require every it in chapters { returns.is_oldest_first(it.returns) }
   claim restart.has_no_ties(returns_in(chapters))
 }
 
@@ -160,7 +160,7 @@ proof fn saved_returns_are_in_order(
   chapter: Chapter,
 ) {
   require db.is_valid() and chapter.is_saved(user, db, buoy_id, number)
-  claim reversion.is_oldest_first(chapter.reversions)
+  claim returns.is_oldest_first(chapter.returns)
 
   logged = db.trail(user, buoy_id, chapter.setting.id)
   prove trail.has_distinct_numbers(logged)

@@ -3,14 +3,15 @@
 import ./trail
 import ./trail { Entry, Fact, is_typed, minute_of, place_of, stands }
 
-// A setting went back to an older value between these two reports.
-pub data Return { setting_id: Text, previous: Fact, report: Fact }
+// A return, and the setting that it's in. It leaves out whether the return is current or marked,
+// since a restart mustn't depend on either.
+pub data SettingReturn { setting_id: Text, previous: Fact, report: Fact }
 
 // A suspected restart is just before the report that showed its return.
-pub data Restarts { recorded: List<Entry> = [], suspected: List<Return> = [] }
+pub data Restarts { recorded: List<Entry> = [], suspected: List<SettingReturn> = [] }
 
 // `found` has the returns of all the buoy's settings, in any order.
-pub fn Restarts.of(restart_trail: [Entry], take found: List<Return>) -> Restarts {
+pub fn Restarts.of(restart_trail: [Entry], take found: List<SettingReturn>) -> Restarts {
   claim if has_no_ties(old found) { result.follow_from(restart_trail, old found) }
 
   struck = trail.struck_numbers(restart_trail)
@@ -20,7 +21,7 @@ pub fn Restarts.of(restart_trail: [Entry], take found: List<Return>) -> Restarts
 
   // One restart often shows in several reports. If any of the suspected ones so far lies between a
   // return's reports, the last one does.
-  var suspected = List<Return>()
+  var suspected = List<SettingReturn>()
   for done, it in found {
     invariant every other in suspected {
       suspected.last() is some(last) and not is_older(last, other)
@@ -81,19 +82,19 @@ pub fn Restarts.newest(self) -> (Moment, Text?)? {
 // ## The rule
 // These share nothing with the code above, so that a slip there can't change both.
 
-pub spec fn Restarts.follow_from(self, restart_trail: [Entry], returns: [Return]) -> Bool {
+pub spec fn Restarts.follow_from(self, restart_trail: [Entry], returns: [SettingReturn]) -> Bool {
   opaque
   (every it: Entry {
     @recorded.has(it)
       == (restart_trail.has(it) and it.act is :restart and stands(it, restart_trail))
   })
-    and every it: Return {
+    and every it: SettingReturn {
       @suspected.has(it) == (returns.has(it) and not is_accounted_for(it, @recorded, @suspected))
     }
 }
 
 // A recorded restart, or that of an older return, lies between its two reports.
-spec fn is_accounted_for(it: Return, recorded: [Entry], suspected: [Return]) -> Bool {
+spec fn is_accounted_for(it: SettingReturn, recorded: [Entry], suspected: [SettingReturn]) -> Bool {
   (any restart in recorded { lies_between(restart, it.previous, it.report) })
     or any other in suspected {
       is_older(other, it)
@@ -101,13 +102,13 @@ spec fn is_accounted_for(it: Return, recorded: [Entry], suspected: [Return]) -> 
     }
 }
 
-spec fn is_older(one: Return, another: Return) -> Bool {
+spec fn is_older(one: SettingReturn, another: SettingReturn) -> Bool {
   (one.report.place, one.report.number, one.setting_id)
     < (another.report.place, another.report.number, another.setting_id)
 }
 
 // A saved log's returns are like this, since a report has one value for a setting.
-pub spec fn has_no_ties(found: [Return]) -> Bool {
+pub spec fn has_no_ties(found: [SettingReturn]) -> Bool {
   every one in found {
     every another in found {
       one == another or is_older(one, another) or is_older(another, one)
@@ -141,13 +142,13 @@ pub spec fn Restarts.are_before(self, entry: Entry) -> Bool {
 
 pub spec fn Restarts.are_same_as(self, other: Restarts) -> Bool {
   trail.are_same_entries(@recorded, other.recorded)
-    and every it: Return { @suspected.has(it) == other.suspected.has(it) }
+    and every it: SettingReturn { @suspected.has(it) == other.suspected.has(it) }
 }
 
 // The rule refers to its own answer, but only one answer fits it.
 pub proof fn the_rule_has_one_answer(
   restart_trail: [Entry],
-  found: [Return],
+  found: [SettingReturn],
   one: Restarts,
   another: Restarts,
 ) {

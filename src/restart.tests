@@ -10,11 +10,11 @@ fn restart(number: Int, second: Int, is_time_typed: Bool = false) -> Entry {
 }
 
 // The setting went back between the reports of these two minutes, which are also their numbers.
-fn went_back(setting_id: Str, from: Int, to: Int) -> Return {
-  Return { setting_id, previous: report(from, from * 60), report: report(to, to * 60) }
+fn went_back(setting_id: Str, from: Int, to: Int) -> SettingReturn {
+  SettingReturn { setting_id, previous: report(from, from * 60), report: report(to, to * 60) }
 }
 
-fn suspects(restart_trail: [Entry], returns: [Return]) -> List<Text> {
+fn suspects(restart_trail: [Entry], returns: [SettingReturn]) -> List<Text> {
   expect Restarts.of(restart_trail, returns) == Restarts.of(restart_trail, returns.reversed())
   Restarts.of(restart_trail, returns).suspected.map(it => it.setting_id)
 }
@@ -35,8 +35,10 @@ test "a struck-out restart counts for nothing" {
 }
 
 test "in a return's minute, reports go by their numbers and sends by their times" {
-  restarts =
-    Restarts.of([], [Return { setting_id: "a", previous: report(1, 0), report: report(5, 90) }])
+  restarts = Restarts.of(
+    [],
+    [SettingReturn { setting_id: "a", previous: report(1, 0), report: report(5, 90) }],
+  )
   expect [report(4, 100), report(5, 90), report(6, 60)].map(it => restarts.are_before_report(it))
     == [false, true, true]
   expect [report(6, 89), report(4, 90)].map(it => restarts.are_before_send(it)) == [false, true]
@@ -57,7 +59,7 @@ test "a return that added no restart accounts for no other" {
 test "a restart that's typed for the minute of either report comes after that report" {
   expect suspects(
     [restart(9, 60, is_time_typed: true)],
-    [Return { ..went_back("a", 1, 3), previous: report(1, 119) }],
+    [SettingReturn { ..went_back("a", 1, 3), previous: report(1, 119) }],
   ).is_empty()
   expect suspects([restart(9, 180, is_time_typed: true)], [went_back("a", 1, 3)]) == ["a"]
 }

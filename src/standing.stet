@@ -1,14 +1,15 @@
 // Where each setting on a buoy stands: what is wanted, what was last sent and what was last
 // reported.
 import fields
+import json { Json }
 import server/backend { User }
 import ./account
 import ./catalog { SettingInfo }
 import ./defaults { Defaults }
 import ./logbook { Chapter, Logbook }
 import ./restart { Restarts }
-import ./reversion
-import ./reversion { Reversion, Warning }
+import ./returns
+import ./returns { Return, Warning }
 import ./spelling
 import ./state { Setting, State }
 import ./status
@@ -29,12 +30,13 @@ pub data Standing {
   sent: Fact?,
   reported: Fact?,
   // The return that led to the reported value, whether or not it has been looked into.
-  reversion: Reversion?,
+  current_return: Return?,
   warning: Warning?,
   newest_restart: Restart?,
 }
 
 pub Standing is fields.Fields
+pub Standing is Json { current_return as "reversion" }  // as the routes have always sent it
 
 export query of_buoy(user: User, db: State, buoy_id: Text) -> List<Standing> {
   // It has each setting, as that stands in this buoy's log.
@@ -76,8 +78,8 @@ pub fn Standing.new(db: State, book: Logbook, chapter: Chapter) -> Standing {
     wanted: wish_in(db, chapter.last_want),
     sent: trail.latest(trail.sends(chapter.entries)),
     reported: trail.latest(trail.reports(chapter.entries)),
-    reversion: chapter.reversions.last_where(it => it.is_current),
-    warning: reversion.warning_about(chapter.reversions),
+    current_return: chapter.returns.last_where(it => it.is_current),
+    warning: returns.warning_about(chapter.returns),
     newest_restart: newest_restart_in(book),
   }
 }
@@ -110,11 +112,11 @@ pub spec fn Standing.is_of(
   restarts: Restarts,
 ) -> Bool {
   unified = spelling.unified(setting.kind, entries)
-  reversions = reversion.all(unified, Defaults(setting, number))
+  found = returns.all(unified, Defaults(setting, number))
   @setting.id == setting_id
     and @status == status.status_of(unified, restarts)
-    and @reversion == reversions.last_where(it => it.is_current)
-    and @warning == reversion.warning_about(reversions)
+    and @current_return == found.last_where(it => it.is_current)
+    and @warning == returns.warning_about(found)
     and @sent == trail.latest(trail.sends(unified))
     and @reported == trail.latest(trail.reports(unified))
     and @wanted?.value == trail.wanted(entries)
@@ -124,8 +126,8 @@ pub spec fn Standing.is_of(
 spec fn Standing.is_from(self, chapter: Chapter, restarts: Restarts) -> Bool {
   @setting.id == chapter.setting.id
     and @status == status.status_of(chapter.entries, restarts)
-    and @reversion == chapter.reversions.last_where(it => it.is_current)
-    and @warning == reversion.warning_about(chapter.reversions)
+    and @current_return == chapter.returns.last_where(it => it.is_current)
+    and @warning == returns.warning_about(chapter.returns)
     and @sent == trail.latest(trail.sends(chapter.entries))
     and @reported == trail.latest(trail.reports(chapter.entries))
     and @wanted?.value == (if chapter.last_want?.act is some(:want(value)) { value } else { none })

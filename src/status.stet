@@ -1,5 +1,5 @@
 // Whether a buoy is known to have the value that's wanted, and if not, why.
-import ./restart { Restarts, Return }
+import ./restart { Restarts, SettingReturn }
 import ./trail
 import ./trail { Entry, Fact, has_distinct_numbers, is_later, minute_of, stands }
 import ./values { Value }
@@ -253,8 +253,8 @@ pub proof fn a_return_is_never_overlooked(
   entries: [Entry],
   restarts: Restarts,
   restart_trail: [Entry],
-  found: [Return],
-  one: Return,
+  found: [SettingReturn],
+  one: SettingReturn,
 ) {
   require restarts.follow_from(restart_trail, found) and found.has(one)
   require one.previous.place == one.previous.at.round_down(1m) and one.report.is_after(one.previous)

@@ -440,7 +440,7 @@ fn Story.check_table(self, buoy: Which) {
     expect level_of(setting, shown.wanted?.value) == outcome.wanted
     expect level_of(setting, shown.sent?.value) == outcome.sent
     expect level_of(setting, shown.reported?.value) == outcome.reported
-    expect shown.reversion?.report.number == outcome.current_return
+    expect shown.current_return?.report.number == outcome.current_return
     warning = warned.first_where(it => it.setting_id == shown.setting.id)?.warning
     expect warning?.report.number == outcome.unmarked_returns.last()
     expect (warning?.numbers else []) == outcome.unmarked_returns.reversed()
@@ -760,7 +760,7 @@ fn after_a_mixed_minute(
   story.second += delay
   for record in typed { story.type_in(record) }
   shown = copy standing.of_buoy(ann(), story.db, story.buoy_ids[1])[0]
-  (shown.status, shown.reported?.number, shown.reversion?.report.number)
+  (shown.status, shown.reported?.number, shown.current_return?.report.number)
 }
 
 test "a typed time means the same, however soon it's entered" (

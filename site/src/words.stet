@@ -21,7 +21,7 @@ pub fn explanation(standing: Standing) -> Text {
   unit = standing.setting.unit
   sent = with_unit(standing.sent?.value else "", unit)
   reported = with_unit(standing.reported?.value else "", unit)
-  if standing.reversion is some(found)
+  if standing.current_return is some(found)
       and standing.status is :differs | :confirmed | :nothing_wanted {
     return "It went back from {with_unit(found.previous.value, unit)} on {day(found.report.at)}."
   }

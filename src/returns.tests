@@ -1,7 +1,7 @@
 import ./state { DefaultChange }
 import ./trail { story }
 
-fn current(entries: [Entry], factory_default: Value? = none) -> Reversion? {
+fn current(entries: [Entry], factory_default: Value? = none) -> Return? {
   changes = [DefaultChange { number: 0, value: factory_default }]
   all(entries, Defaults { changes }).last_where(it => it.is_current)
 }

@@ -1,5 +1,5 @@
 // Finds where a buoy has gone back to an older value without being told to, as after a restart.
-part reversion_proof
+part returns_proof
 
 import ./defaults { Defaults }
 import ./timeline
@@ -12,10 +12,10 @@ import ./values { Value }
 
 // `report` is the first to show the older value again, and `previous` is the one before it. It's
 // current if the buoy has reported no other value since.
-pub data Reversion { previous: Fact, report: Fact, is_current: Bool, is_reviewed: Bool }
+pub data Return { previous: Fact, report: Fact, is_current: Bool, is_reviewed: Bool }
 
-// Returns every reversion in a trail, oldest first.
-pub fn all(entries: [Entry], defaults: Defaults) -> List<Reversion> {
+// Finds every return in a trail, oldest first.
+pub fn all(entries: [Entry], defaults: Defaults) -> List<Return> {
   // Each is a return to an older value that no send explains.
   claim if has_distinct_numbers(entries) {
     every found in result { found.is_in(entries, defaults) } and is_oldest_first(result)
@@ -50,7 +50,7 @@ pub fn all(entries: [Entry], defaults: Defaults) -> List<Reversion> {
     a_return_is_a_change(line, previous, report, entries, defaults)
   }
 
-  var found = List<Reversion>()
+  var found = List<Return>()
   for i in 1..reports.size {
     invariant every it in found { not it.report.is_after(reports[i - 1]) }
     invariant if has_distinct_numbers(entries) {
@@ -68,7 +68,7 @@ pub fn all(entries: [Entry], defaults: Defaults) -> List<Reversion> {
     }
 
     if not is_return_at(i, line, wants, entries, defaults) { continue }
-    next = Reversion {
+    next = Return {
       previous: reports[i - 1],
       report: reports[i],
       is_current: last_change == i - 1,
@@ -138,28 +138,28 @@ fn is_return_at(
 // `numbers` has the report that showed each, newest first.
 pub data Warning { previous: Fact, report: Fact, numbers: List<EntryNumber> }
 
-pub fn warning_about(reversions: [Reversion]) -> Warning? {
-  claim (result is none) == every it in reversions { it.is_reviewed }
+pub fn warning_about(found: [Return]) -> Warning? {
+  claim (result is none) == every it in found { it.is_reviewed }
   claim if result is some(warning) {
     every number: EntryNumber {
       warning.numbers.has(number)
-        == any it in reversions { not it.is_reviewed and it.report.number == number }
+        == any it in found { not it.is_reviewed and it.report.number == number }
     }
   }
 
-  claim if result is some(warning) and is_oldest_first(reversions) {
-    any newest in reversions {
+  claim if result is some(warning) and is_oldest_first(found) {
+    any newest in found {
       (newest.previous, newest.report, newest.is_reviewed)
           == (warning.previous, warning.report, false)
-        and every it in reversions { it.is_reviewed or not it.report.is_after(newest.report) }
+        and every it in found { it.is_reviewed or not it.report.is_after(newest.report) }
     }
   }
 
-  claim if result is some(warning) and reversions.all_distinct(it => it.report.number) {
+  claim if result is some(warning) and found.all_distinct(it => it.report.number) {
     warning.numbers.all_distinct(it => it)
   }
 
-  unmarked = reversions.filter(it => not it.is_reviewed).reversed()
+  unmarked = found.filter(it => not it.is_reviewed).reversed()
   newest = try unmarked.first()
   numbers = unmarked.map(it => it.report.number)
   Warning { previous: newest.previous, report: newest.report, numbers }
@@ -199,14 +199,14 @@ pub spec fn is_return(
     and not is_explained(value, previous, report, entries)
 }
 
-pub spec fn Reversion.is_from(self, previous: Entry, report: Entry, entries: [Entry]) -> Bool {
+pub spec fn Return.is_from(self, previous: Entry, report: Entry, entries: [Entry]) -> Bool {
   @previous.is_from(previous)
     and @report.is_from(report)
     and @is_current == still_holds(report, entries)
     and @is_reviewed == any entry in entries { entry.act == :review(report.number) }
 }
 
-pub spec fn Reversion.is_in(self, entries: [Entry], defaults: Defaults) -> Bool {
+pub spec fn Return.is_in(self, entries: [Entry], defaults: Defaults) -> Bool {
   any previous in entries {
     any report in entries {
       @is_from(previous, report, entries) and is_return(previous, report, entries, defaults)
@@ -214,9 +214,9 @@ pub spec fn Reversion.is_in(self, entries: [Entry], defaults: Defaults) -> Bool 
   }
 }
 
-pub spec fn is_oldest_first(reversions: [Reversion]) -> Bool {
-  every i in 0..reversions.size {
-    every k in 0..i { reversions[i].report.is_after(reversions[k].report) }
+pub spec fn is_oldest_first(found: [Return]) -> Bool {
+  every i in 0..found.size {
+    every k in 0..i { found[i].report.is_after(found[k].report) }
   }
 }
 
@@ -356,7 +356,7 @@ pub proof fn a_return_is_found_again(
   defaults: Defaults,
   another: [Entry],
   other_defaults: Defaults,
-  found: Reversion,
+  found: Return,
 ) {
   require has_distinct_numbers(one) and trail.are_same_entries(one, another)
   require all(one, defaults).has(found)

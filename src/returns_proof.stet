@@ -1,5 +1,5 @@
 // Shows that what a timeline says of two neighboring reports is what the rule says of the log.
-part of reversion
+part of returns
 
 spec fn is_timeline_of(line: Timeline, entries: [Entry]) -> Bool {
   opaque
