@@ -27,8 +27,8 @@ MISTAKES = [
     ("warnings: a marking leaves older returns", "src/alerts.stet", "in 0..most {", "in 0..min(most, 1) {", "prove"),
     ("slip: agreeing covers any time", "src/timing.stet",
      "minute.agreed == Minute { day: minute.day, clock: minute.clock }", "minute.agreed is not none", "prove"),
-    ("any review covers every return", "src/returns.stet",
-     "reviewed.has(reports[i].number)", "reviewed.size > 0", "prove"),
+    ("any mark covers every return", "src/returns.stet",
+     "marked.has(reports[i].number)", "marked.size > 0", "prove"),
     ("a list follows later entries", "src/contact.stet",
      "= (Logbook(user, db, buoy_id, number: number),", "= (Logbook(user, db, buoy_id),", "prove"),
     ("restarts: a list follows later ones", "src/contact.stet",
@@ -68,7 +68,7 @@ MISTAKES = [
      "if came_first(send, previous) {", "if came_first(send, previous) and send.number < 0 {",
      "test --thorough src/stories.tests"),
     ("stories: looking into a return marks the wrong report", "src/alerts.stet",
-     "alert.setting_id, :review(number))", "alert.setting_id, :review(min(number, alert.warning.previous.number)))",
+     "shown.setting_id, :review(number))", "shown.setting_id, :review(min(number, shown.warning.previous.number)))",
      "test --thorough src/stories.tests"),
     ("stories: a list doesn't say that it's missing a setting", "src/contact.stet",
      "is_missing_one = true", "is_missing_one = lines.size > 0", "test --thorough src/stories.tests"),
@@ -110,12 +110,12 @@ MISTAKES = [
     ("a send typed by hand is put at its minute's start", "src/records.stet",
      "timing.of_send(recording.when", "timing.of_report(recording.when", "test src/records.tests"),
     ("warnings: the fleet's screen shows one at most", "site/src/fleet_screen.stet",
-     "if not buoy.alerts.is_empty() {",
-     "if buoy.id == @fleet.active.first_where(it => not it.alerts.is_empty())?.id {", "test src/fleet.tests"),
+     "if not buoy.warnings.is_empty() {",
+     "if buoy.id == @fleet.active.first_where(it => not it.warnings.is_empty())?.id {", "test src/fleet.tests"),
     ("warnings: each names only its first setting", "site/src/gone_back.stet",
-     "for alert in alerts {", "for alert in alerts[..1] {", "test src/fleet.tests"),
+     "for shown in warnings {", "for shown in warnings[..1] {", "test src/fleet.tests"),
     ("warnings: their total counts settings", "site/src/fleet_screen.stet",
-     "buoys.count(it => it.condition is :gone_back)", "buoys.sum(it => it.alerts.size)", "test src/fleet.tests"),
+     "buoys.count(it => it.condition is :gone_back)", "buoys.sum(it => it.warnings.size)", "test src/fleet.tests"),
     ("wait: a day isn't enough", "src/timeline.stet", "it.place >= 24h)", "it.place > 24h)", "test src/alerts.tests"),
     ("slip: an unticked box still agrees", "site/src/when_fields.stet",
      "if checked { doubt.about } else { none }", "doubt.about", "test src/timing.tests"),

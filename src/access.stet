@@ -2,20 +2,22 @@
 part of state
 
 // To plan is to choose wanted values, and to look after the lists of buoys and settings. To record
-// is to log a send, a report or a restart, and to review is to mark a return as looked into.
-pub type Job = plan | record | review | manage_people
+// is to log a send, a report or a restart, and to mark is to say that a return was looked into.
+pub type Job = plan | record | mark | manage_people
+
+pub Job is Json { mark as "review" }  // as the routes have always sent it
 
 table may(role: Role, job: Job) -> Bool {
-  :admin    | _                  => true
-  :engineer | :plan or :review   => true
-  :operator | :record or :review => true
-  _         | _                  => false
+  :admin    | _                => true
+  :engineer | :plan or :mark   => true
+  :operator | :record or :mark => true
+  _         | _                => false
 }
 
 table refusal(job: Job) -> Str {
   :plan          => "Only an engineer can change the buoys, the settings or what is wanted."
   :record        => "Only an operator can record or strike out a send, a report or a restart."
-  :review        => "Only an engineer or an operator can mark this as looked into."
+  :mark          => "Only an engineer or an operator can mark this as looked into."
   :manage_people => "Only an admin can manage people."
 }
 

@@ -1,4 +1,5 @@
-// The settings that have gone back to an older value, until someone has looked into why.
+// A buoy's warnings, and marking their returns as looked into. This file and `review` keep their
+// older names, since those make the routes' addresses.
 import calls
 import calls { Seen }
 import server/backend { Tx, User }
@@ -12,12 +13,13 @@ import ./state { EntryKey, Note, Setting, State }
 import ./timing
 import ./trail { Entry }
 
-pub data Alert { key setting_id: Text, setting: Text, unit: Text, warning: Warning }
+// A warning, with what a screen needs to name its setting.
+pub data SettingWarning { key setting_id: Text, setting: Text, unit: Text, warning: Warning }
 
-export query of_buoy(user: User, db: State, buoy_id: Text) -> List<Alert> {
+export query of_buoy(user: User, db: State, buoy_id: Text) -> List<SettingWarning> {
   claim if succeeds {
-    every alert in result {
-      warning_in(user, db, buoy_id, alert.setting_id) == alert.warning
+    every shown in result {
+      warning_in(user, db, buoy_id, shown.setting_id) == shown.warning
     }
   }
 
@@ -25,7 +27,7 @@ export query of_buoy(user: User, db: State, buoy_id: Text) -> List<Alert> {
   claim if succeeds and db.is_valid() {
     every id: Text {
       if db.defined(id) is some(setting) {
-        (any alert in result { alert.setting_id == id })
+        (any shown in result { shown.setting_id == id })
           == needs_looking_into(setting, db.trail(user, buoy_id, id))
       }
     }
@@ -47,25 +49,30 @@ export query of_buoy(user: User, db: State, buoy_id: Text) -> List<Alert> {
   among(standings)
 }
 
-pub fn among(standings: [Standing]) -> List<Alert> {
+pub fn among(standings: [Standing]) -> List<SettingWarning> {
   // It has each setting's warning, and nothing else.
   claim every it in standings {
     if it.warning is some(warning) {
-      any alert in result {
-        alert.setting_id == it.setting.id and alert.warning == warning
+      any shown in result {
+        shown.setting_id == it.setting.id and shown.warning == warning
       }
     }
   }
 
-  claim every alert in result {
+  claim every shown in result {
     any it in standings {
-      it.setting.id == alert.setting_id and it.warning == alert.warning
+      it.setting.id == shown.setting_id and it.warning == shown.warning
     }
   }
 
   standings.filter_map(it => {
     warning = try it.warning
-    Alert { setting_id: it.setting.id, setting: it.setting.name, unit: it.setting.unit, warning }
+    SettingWarning {
+      setting_id: it.setting.id,
+      setting: it.setting.name,
+      unit: it.setting.unit,
+      warning,
+    }
   })
 }
 
@@ -76,42 +83,42 @@ export mutation review(
   edit db: State,
   edit tx: Tx,
   buoy_id: Text,
-  seen: Seen<List<Alert>>,
+  seen: Seen<List<SettingWarning>>,
   finding: Note,
 ) {
   // It marks each return that the screen showed or counted, and logs nothing else.
   claim if succeeds {
-    every alert in seen.value {
-      alert.is_marked(alert.warning.numbers.size, db, old db, buoy_id)
+    every shown in seen.value {
+      shown.has_marks(shown.warning.numbers.size, db, old db, buoy_id)
     }
   }
 
   claim only_marks(seen.value, db, old db, buoy_id)
 
-  state.permit(tx, :review)
-  alerts = of_buoy(user, db, buoy_id)
-  if alerts.is_empty() {
+  state.permit(tx, :mark)
+  warnings = of_buoy(user, db, buoy_id)
+  if warnings.is_empty() {
     fail calls.invalid("There's nothing to look into on this buoy now.")
   }
 
-  seen.check_unchanged(alerts)
+  seen.check_unchanged(warnings)
 
   // A trail has one entry to a number, so each of a setting's returns needs a stamp of its own.
-  most = alerts.map(it => it.warning.numbers.size).max() else 0
+  most = warnings.map(it => it.warning.numbers.size).max() else 0
   for place in 0..most {
     invariant db.next_number() == (old db).next_number() + place
-    invariant every alert in alerts { alert.is_marked(place, db, old db, buoy_id) }
-    invariant only_marks(alerts, db, old db, buoy_id)
+    invariant every shown in warnings { shown.has_marks(place, db, old db, buoy_id) }
+    invariant only_marks(warnings, db, old db, buoy_id)
 
     stamp = db.new_stamp(tx, finding, timing.exactly(tx.now))
-    for done, alert in alerts {
+    for done, shown in warnings {
       invariant db.next_number() == stamp.number + 1
-      invariant every it in alerts { it.is_marked(place, db, old db, buoy_id) }
-      invariant every it in alerts[..done] { it.is_marked(place + 1, db, old db, buoy_id) }
-      invariant only_marks(alerts, db, old db, buoy_id)
+      invariant every it in warnings { it.has_marks(place, db, old db, buoy_id) }
+      invariant every it in warnings[..done] { it.has_marks(place + 1, db, old db, buoy_id) }
+      invariant only_marks(warnings, db, old db, buoy_id)
 
-      number = alert.warning.numbers.get(place) else continue
-      db.add_entry(stamp, buoy_id, alert.setting_id, :review(number))
+      number = shown.warning.numbers.get(place) else continue
+      db.add_entry(stamp, buoy_id, shown.setting_id, :review(number))
     }
   }
 }
@@ -119,7 +126,13 @@ export mutation review(
 // ## Words for claims
 
 // The first `count` of its returns have been marked, in new entries.
-spec fn Alert.is_marked(self, count: Int, after: State, before: State, buoy_id: Text) -> Bool {
+spec fn SettingWarning.has_marks(
+  self,
+  count: Int,
+  after: State,
+  before: State,
+  buoy_id: Text,
+) -> Bool {
   every place in 0..min(count, @warning.numbers.size) {
     before.next_number() + place < after.next_number()
       and after.logged(buoy_id, @setting_id, before.next_number() + place)?.act
@@ -127,12 +140,12 @@ spec fn Alert.is_marked(self, count: Int, after: State, before: State, buoy_id: 
   }
 }
 
-spec fn only_marks(alerts: [Alert], after: State, before: State, buoy_id: Text) -> Bool {
+spec fn only_marks(warnings: [SettingWarning], after: State, before: State, buoy_id: Text) -> Bool {
   every key: EntryKey {
     entry = after.logged(key.0, key.1, key.2)
     entry == before.logged(key.0, key.1, key.2)
-      or (key.0 == buoy_id and entry?.act is some(:review(number)) and any alert in alerts {
-        alert.setting_id == key.1 and alert.warning.numbers.has(number)
+      or (key.0 == buoy_id and entry?.act is some(:review(number)) and any shown in warnings {
+        shown.setting_id == key.1 and shown.warning.numbers.has(number)
       })
   }
 }

@@ -7,6 +7,8 @@ import ./people { invited }
 import ./records
 import ./screens { column, mark_on, totals, warnings_on }
 import ./team { Team, after_a_return, on_march }
+import ./fleet
+import ./history
 
 with scenarios
 
@@ -300,5 +302,19 @@ test "when two people mark as a new return comes in, that one keeps its warning"
     expect marked <= 1 and statuses[2] == 200 and statuses.all(it => it < 500)
     warning = copy team.warnings("Rockall")[0].warning
     expect warning.numbers == if marked == 1 { [9] } else { [8, 5] }
+  })
+}
+
+test "the routes keep their older names for a return, a warning and a marking" {
+  play(() => {
+    team = after_a_return()
+    rockall = team.id("Rockall")
+    expect team.omar.post_call(Server.fleet.overview()).json_at("active.1.alerts.size") == "1"
+    expect team.omar.post_call(Server.account.me()).json_at("jobs") == `["record","review"]`
+    team.mark("Rockall")
+    standings = team.omar.post_call(Server.standing.of_buoy(rockall))
+    expect standings.json_at("0.reversion.is_reviewed") == "true"
+    log = team.omar.post_call(Server.history.of_buoy(rockall, none, 1))
+    expect log.json_at("events.0.kind") == `"review"`
   })
 }

@@ -1,8 +1,9 @@
 // The whole fleet at a glance.
 import fields
+import json { Json }
 import server/backend { User }
 import ./alerts
-import ./alerts { Alert }
+import ./alerts { SettingWarning }
 import ./buoys
 import ./buoys { NamedBuoy }
 import ./contact
@@ -27,10 +28,11 @@ pub data BuoySummary {
   to_ask_about: Int,
   last_report: Moment?,
   list_number: EntryNumber,
-  alerts: List<Alert>,
+  warnings: List<SettingWarning>,
 }
 
 pub BuoySummary is fields.Fields
+pub BuoySummary is Json { warnings as "alerts" }  // as the routes have always sent it
 
 pub data Fleet { active: List<BuoySummary>, retired: List<NamedBuoy>, has_settings: Bool }
 
@@ -51,17 +53,17 @@ fn summarize(user: User, db: State, id: Str) -> BuoySummary {
         it => it.status is :other_sent | :differs | :unknown_since_restart | :never_reported
       )
       and result.to_ask_about == result.marks.count(it => it.status is :awaiting_report)
-      and (result.condition is :gone_back) == not result.alerts.is_empty()
+      and (result.condition is :gone_back) == not result.warnings.is_empty()
   }
 
   buoy = db.buoy(user, id)
   standings = standing.all_in(db, Logbook(user, db, id))
-  open_alerts = alerts.among(standings)
+  warnings = alerts.among(standings)
   BuoySummary {
     id,
     name: buoy.name,
     location: buoy.location,
-    condition: if open_alerts.is_empty() {
+    condition: if warnings.is_empty() {
       condition_of(standings.map(it => it.status))
     } else {
       :gone_back
@@ -71,7 +73,7 @@ fn summarize(user: User, db: State, id: Str) -> BuoySummary {
     to_ask_about: standings.count(it => it.status.next_step() == :ask_for_report),
     last_report: standings.filter_map(it => it.reported?.at).max(),
     list_number: contact.latest(user, db, id),
-    alerts: open_alerts,
+    warnings,
   }
 }
 

@@ -1,4 +1,5 @@
 // A buoy's log as people read it, with the entries that were recorded together as one event.
+import json { Json }
 import server/backend { User }
 import ./account
 import ./logbook { Chapter }
@@ -6,7 +7,9 @@ import ./state { State }
 import ./trail
 import ./trail { Act, Entry, EntryNumber }
 
-pub type EventKind = want | send | report | strike | review | restart
+pub type EventKind = want | send | report | strike | mark | restart
+
+pub EventKind is Json { mark as "review" }  // as the routes have always sent it
 
 pub type Remark = struck_out | gone_back | not_wanted
 
@@ -91,7 +94,7 @@ table kind_of(act: Act) -> EventKind {
   :send(_)   => :send
   :report(_) => :report
   :strike(_) => :strike
-  :review(_) => :review
+  :review(_) => :mark
   :restart   => :restart
 }
 

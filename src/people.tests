@@ -31,10 +31,10 @@ test "an admin invites an engineer, makes them an operator, and disables them"
     anonymous().send(Server.reset.set_password(mailed_code("ann", since), "a-password"))
 
     ann = signed_in("ann")
-    expect ann.send(Server.account.me()).jobs == [:plan, :review]
+    expect ann.send(Server.account.me()).jobs == [:plan, :mark]
     office.click("Change ann@example.com")
     office.click("Make operator")
-    expect ann.send(Server.account.me()).jobs == [:record, :review]
+    expect ann.send(Server.account.me()).jobs == [:record, :mark]
     office.click("Change ann@example.com")
     office.click("Disable")
     expect ann.send(Server.account.me()) fails e and e.kind is :signed_out

@@ -15,7 +15,7 @@ pub data Happening {
   second: Int,
   is_typed: Bool = false,
   is_struck: Bool = false,
-  is_reviewed: Bool = false,
+  is_marked: Bool = false,
   // For a report, the factory default when it was recorded, and each that has been entered since.
   defaults: List<Level> = [],
 }
@@ -167,7 +167,7 @@ fn find_returns(happenings: [Happening], edit outcome: Outcome) {
           is_return = (is_default or older.has(level)) and not expected.has(level)
           if is_return { outcome.returns.push(it.number) }
           outcome.current_return = if is_return { it.number } else { none }
-          if is_return and not it.is_reviewed { outcome.unmarked_returns.push(it.number) }
+          if is_return and not it.is_marked { outcome.unmarked_returns.push(it.number) }
         }
 
         for edit wait in waiting { wait.heard_at.push(it.second.floor_div(60)) }

@@ -1,6 +1,7 @@
 // Finds where a buoy has gone back to an older value without being told to, as after a restart.
 part returns_proof
 
+import json { Json }
 import ./defaults { Defaults }
 import ./timeline
 import ./timeline { Timeline, came_first, is_a_day_before, replaces }
@@ -12,7 +13,9 @@ import ./values { Value }
 
 // `report` is the first to show the older value again, and `previous` is the one before it. It's
 // current if the buoy has reported no other value since.
-pub data Return { previous: Fact, report: Fact, is_current: Bool, is_reviewed: Bool }
+pub data Return { previous: Fact, report: Fact, is_current: Bool, is_marked: Bool }
+
+pub Return is Json { is_marked as "is_reviewed" }  // as the routes have always sent it
 
 // Finds every return in a trail, oldest first.
 pub fn all(entries: [Entry], defaults: Defaults) -> List<Return> {
@@ -33,11 +36,11 @@ pub fn all(entries: [Entry], defaults: Defaults) -> List<Return> {
   line = Timeline.of(entries)
   reports = line.reports
   wants = entries.filter(it => it.act is :want(_))
-  reviewed = Set.of(entries.filter_map(it => if it.act is :review(number) { number } else { none }))
+  marked = Set.of(entries.filter_map(it => if it.act is :review(number) { number } else { none }))
   last_change = reports.find_last_where(it => it.value != reports[reports.size - 1].value)
   prove if has_distinct_numbers(entries) { is_timeline_of(line, entries) }
   prove every number: EntryNumber {
-    reviewed.has(number) == any entry in entries { entry.act == :review(number) }
+    marked.has(number) == any entry in entries { entry.act == :review(number) }
   }
 
   prove every previous in entries {
@@ -72,7 +75,7 @@ pub fn all(entries: [Entry], defaults: Defaults) -> List<Return> {
       previous: reports[i - 1],
       report: reports[i],
       is_current: last_change == i - 1,
-      is_reviewed: reviewed.has(reports[i].number),
+      is_marked: marked.has(reports[i].number),
     }
 
     prove next.is_current == every k in i..reports.size { reports[k].value == reports[i].value }
@@ -139,19 +142,19 @@ fn is_return_at(
 pub data Warning { previous: Fact, report: Fact, numbers: List<EntryNumber> }
 
 pub fn warning_about(found: [Return]) -> Warning? {
-  claim (result is none) == every it in found { it.is_reviewed }
+  claim (result is none) == every it in found { it.is_marked }
   claim if result is some(warning) {
     every number: EntryNumber {
       warning.numbers.has(number)
-        == any it in found { not it.is_reviewed and it.report.number == number }
+        == any it in found { not it.is_marked and it.report.number == number }
     }
   }
 
   claim if result is some(warning) and is_oldest_first(found) {
     any newest in found {
-      (newest.previous, newest.report, newest.is_reviewed)
+      (newest.previous, newest.report, newest.is_marked)
           == (warning.previous, warning.report, false)
-        and every it in found { it.is_reviewed or not it.report.is_after(newest.report) }
+        and every it in found { it.is_marked or not it.report.is_after(newest.report) }
     }
   }
 
@@ -159,7 +162,7 @@ pub fn warning_about(found: [Return]) -> Warning? {
     warning.numbers.all_distinct(it => it)
   }
 
-  unmarked = found.filter(it => not it.is_reviewed).reversed()
+  unmarked = found.filter(it => not it.is_marked).reversed()
   newest = try unmarked.first()
   numbers = unmarked.map(it => it.report.number)
   Warning { previous: newest.previous, report: newest.report, numbers }
@@ -203,7 +206,7 @@ pub spec fn Return.is_from(self, previous: Entry, report: Entry, entries: [Entry
   @previous.is_from(previous)
     and @report.is_from(report)
     and @is_current == still_holds(report, entries)
-    and @is_reviewed == any entry in entries { entry.act == :review(report.number) }
+    and @is_marked == any entry in entries { entry.act == :review(report.number) }
 }
 
 pub spec fn Return.is_in(self, entries: [Entry], defaults: Defaults) -> Bool {
@@ -568,13 +571,13 @@ pub proof fn looking_into_one_return_hides_no_other(
   other: Entry,
 ) {
   require has_distinct_numbers(entries) and entries.has(other) and is_report(other, entries)
-  require every review in entries {
+  require every mark in entries {
     every report in entries {
-      if review.act == :review(report.number) { is_later(other, report) }
+      if mark.act == :review(report.number) { is_later(other, report) }
     }
   }
 
   claim every found in all(entries, defaults) {
-    if found.is_current and other.act != :report(found.report.value) { not found.is_reviewed }
+    if found.is_current and other.act != :report(found.report.value) { not found.is_marked }
   }
 }

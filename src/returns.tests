@@ -87,7 +87,7 @@ test "an old report that's recorded late isn't a return, and nor is one that's s
 }
 
 test "looking into one return doesn't cover the next" {
-  reviewed = "{changed}, report 30, review 5"
-  expect current(story("{reviewed}, report 30"))?.is_reviewed == true
-  expect current(story("{reviewed}, send 10, report 10, report 30"))?.is_reviewed == false
+  marked = "{changed}, report 30, mark 5"
+  expect current(story("{marked}, report 30"))?.is_marked == true
+  expect current(story("{marked}, send 10, report 10, report 30"))?.is_marked == false
 }

@@ -2,6 +2,7 @@
 part access, clock, rows, rules, stamps, state_words
 
 import calls
+import json { Json }
 import unicode
 import server/backend { User }
 import server/members

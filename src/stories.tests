@@ -49,7 +49,7 @@ type Move =
   | report(Which, Values, Ago)
   | report_now(Which, Values)
   | strike(Which, Which, u8)
-  | review(Which)
+  | mark(Which)
   | restart(Which, Ago)
   | strike_restart(Which, u8)
   | want_on_both(Which, Level, seen_on_faroe: Level?)
@@ -201,7 +201,7 @@ fn Story.make(edit self, move: Move) {
     :report(buoy, values, ago) => @record(buoy, values, ago)
     :report_now(buoy, values) => @record(buoy, values, :just_now)
     :strike(buoy, setting, pick) => @strike(buoy, setting, pick)
-    :review(buoy) => @review(buoy)
+    :mark(buoy) => @mark(buoy)
     :restart(buoy, ago) => @restart(buoy, ago)
     :strike_restart(buoy, pick) => @strike_restart(buoy, pick)
     :want_on_both(setting, level, seen_on_faroe) => @want_on_both(setting, level, seen_on_faroe)
@@ -299,7 +299,7 @@ fn Story.strike_restart(edit self, buoy: Which, pick: u8) {
   @list_numbers[buoy] = @number
 }
 
-fn Story.review(edit self, buoy: Which) {
+fn Story.mark(edit self, buoy: Which) {
   buoy_id = copy @buoy_ids[buoy]
   seen = Seen.of(alerts.of_buoy(ann(), @db, buoy_id))
   is_saved = change(edit @db, @second, :operator, (edit db, edit tx) => {
@@ -312,7 +312,7 @@ fn Story.review(edit self, buoy: Which) {
   if is_saved { @list_numbers[buoy] = @number }
   for setting in 0..2 {
     for edit it in @logs[buoy][setting] {
-      if unmarked[setting].has(it.number) { it.is_reviewed = true }
+      if unmarked[setting].has(it.number) { it.is_marked = true }
     }
   }
 }
@@ -363,8 +363,8 @@ fn Story.set_default(edit self, setting: Which, level: Level?) {
 fn Story.signs_of_returns(self) -> List<Text> {
   var signs = List<Text>()
   for buoy_id in @buoy_ids {
-    for alert in alerts.of_buoy(ann(), @db, buoy_id) {
-      for number in alert.warning.numbers { signs.push("{alert.setting} warns of {number}") }
+    for shown in alerts.of_buoy(ann(), @db, buoy_id) {
+      for number in shown.warning.numbers { signs.push("{shown.setting} warns of {number}") }
     }
 
     for event in history.of_buoy(ann(), @db, buoy_id, none, 1000).events {
@@ -457,7 +457,7 @@ fn Story.check_fleet(self) {
     expect summary.marks.map(it => it.status) == outcomes.map(it => it.status())
     expect summary.to_send == outcomes.count(it => it.todo() is :send)
     expect summary.to_ask_about == outcomes.count(it => it.todo() is :ask_for_report)
-    expect summary.alerts.size == outcomes.count(it => it.has_warning())
+    expect summary.warnings.size == outcomes.count(it => it.has_warning())
     expect summary.condition == condition_of(outcomes)
     expect summary.last_report
       == outcomes.filter_map(it => it.reported_at).max().map(it => start + 1s * it)
@@ -510,7 +510,7 @@ fn Story.check_log(self, buoy: Which, setting: Which) {
       .map(it => (it.number, it.restart?.is_struck == true))
       .sorted()
     == @restarts[buoy].map(it => (it.number, it.is_struck))
-  expect events.count(it => it.kind is :review) == log.count(it => it.is_reviewed)
+  expect events.count(it => it.kind is :mark) == log.count(it => it.is_marked)
   expect events.count(it => it.kind is :want | :send | :report) == log.size
   for it in log {
     item = events.first_where(event => event.number == it.number)?.items[0]
@@ -554,7 +554,7 @@ type Record =
   | report_now(Level)
   | want(Level)
   | strike(u8)
-  | review
+  | mark
   | wait
 
 table on_one_setting(record: Record, setting: Which) -> Move {
@@ -563,7 +563,7 @@ table on_one_setting(record: Record, setting: Which) -> Move {
   :report_now(level)  | _ => :report_now(1, only(setting, level))
   :want(level)        | _ => :want(1, only(setting, level))
   :strike(pick)       | _ => :strike(1, setting, pick)
-  :review             | _ => :review(1)
+  :mark               | _ => :mark(1)
   :wait               | _ => :wait_ten_minutes
 }
 

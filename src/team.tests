@@ -4,7 +4,7 @@ import calls { Edit, ExportCall, Seen }
 import test_tabs { BrowserTab }
 import time
 import server/scenarios { TestClient, wait }
-import ./alerts { Alert }
+import ./alerts { SettingWarning }
 import ./buoys { BuoyDetails }
 import ./catalog { SettingDetails }
 import ./contact
@@ -184,7 +184,7 @@ pub fn Team.standings(self, buoy: Str) -> List<Standing> {
 
 pub fn Team.statuses(self, buoy: Str) -> List<Status> { @standings(buoy).map(it => it.status) }
 
-pub fn Team.warnings(self, buoy: Str) -> List<Alert> {
+pub fn Team.warnings(self, buoy: Str) -> List<SettingWarning> {
   @omar.send(Server.alerts.of_buoy(@id(buoy)))
 }
 

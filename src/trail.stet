@@ -15,7 +15,8 @@ pub type Act =
   | report(Value)
   // The send, report or restart that has this number was recorded by mistake.
   | strike(EntryNumber)
-  // Someone has looked into why the report that has this number shows an older value.
+  // Someone has marked the return in the report that has this number as looked into. Saved entries
+  // call that a review.
   | review(EntryNumber)
   // The buoy restarted, lost power or had its board swapped.
   | restart

@@ -26,7 +26,7 @@ fn act_in_story(verb: Str, detail: Str) -> Act {
     "send" => :send(value)
     "report" => :report(value)
     "strike" => :strike(whole(detail))
-    "review" => :review(whole(detail))
+    "mark" => :review(whole(detail))
     else => panic("a story has no such verb")
   }
 }

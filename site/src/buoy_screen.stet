@@ -29,7 +29,7 @@ view BuoyScreen(
   live me = await Server.account.me()
   live buoy = await Server.buoys.one(id)
   live standings = await Server.standing.of_buoy(id)
-  live gone_back = await Server.alerts.of_buoy(id)
+  live warnings = await Server.alerts.of_buoy(id)
   live plan = await Server.wanted.plan(id)
   live list_number = await Server.contact.latest(id)
   live log = await Server.history.of_buoy(id, @only, @events)
@@ -68,13 +68,8 @@ view BuoyScreen(
       </a>
     </div>
   </header>
-  if not @gone_back.is_empty() {
-    <GoneBack
-      buoy_id={id}
-      name={@buoy.name}
-      alerts={@gone_back}
-      may_review={@me.jobs.has(:review)}
-    />
+  if not @warnings.is_empty() {
+    <GoneBack buoy_id={id} name={@buoy.name} warnings={@warnings} may_mark={@me.jobs.has(:mark)}/>
   }
   <StandingsTable standings={@standings}/>
   <section>

@@ -25,12 +25,12 @@ view FleetScreen() at "/" in Shell {
   if @fleet.active.is_empty() or not @fleet.has_settings { <FirstSteps may_plan={@may_plan}/> }
   if not @fleet.active.is_empty() {
     <Totals buoys={@fleet.active}/>
-    for buoy in @fleet.active if not buoy.alerts.is_empty() {
+    for buoy in @fleet.active if not buoy.warnings.is_empty() {
       <GoneBack
         buoy_id={buoy.id}
         name={buoy.name}
-        alerts={buoy.alerts}
-        may_review={@me.jobs.has(:review)}
+        warnings={buoy.warnings}
+        may_mark={@me.jobs.has(:mark)}
       />
     }
     <FleetTable buoys={@fleet.active}/>

@@ -75,7 +75,7 @@ view EventIcon(kind: EventKind) {
     :send => <Icon name={icons.arrow_up_right}/>
     :report => <Icon name={icons.arrow_down_left}/>
     :strike => <Icon name={icons.strikethrough}/>
-    :review => <Icon name={icons.search_check}/>
+    :mark => <Icon name={icons.search_check}/>
     :restart => <Icon name={icons.power}/>
   }
 }
@@ -85,7 +85,7 @@ table headline(kind: EventKind) -> Str {
   :send    => "Sent"
   :report  => "Reported"
   :strike  => "Struck out"
-  :review  => "Looked into"
+  :mark    => "Looked into"
   :restart => "Restarted"
 }
 
