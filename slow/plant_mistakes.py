@@ -36,7 +36,7 @@ MISTAKES = [
     ("restarts: one suspicion accounts for every return", "src/restart.stet",
      "last.report.is_after(it.previous)", "it.report.is_after(last.previous)", "prove"),
     ("restarts: a typed one is put at its minute's start", "src/restart.stet",
-     "not fact.is_time_typed and not restart.is_time_typed", "not fact.is_time_typed", "prove"),
+     "not fact.is_time_typed and not restart.has_typed_time()", "not fact.is_time_typed", "prove"),
     ("a tick names the newest wanted value", "site/src/contact_form.stet",
      "try line.listed.wanted?.value", "try line.current.wanted?.value", "prove"),
     ("negative numbers sort backwards", "src/numbers.stet",

@@ -91,6 +91,7 @@ spec fn State.keeps_time_since(self, earlier: State) -> Bool {
     }
 }
 
+// A new entry has the flag. Going by its times too would let off a "Just now" that's dated early.
 spec fn State.has_room_for(self, entry: Entry, buoy_id: Text) -> Bool {
   time = if entry.is_time_typed { entry.recorded_at } else { entry.happened_at }
   if tells_of_the_buoy(entry) { @has_nothing_after(time, buoy_id) }

@@ -83,6 +83,8 @@ fn event_of(db: State, entry: Entry) -> Event {
 
 // A minute's events are in the order that they were recorded, so the report that counts is on top.
 // But a send that was typed in afterwards comes later, and then such a restart, as for a status.
+// This asks whether it was recorded late, and not `has_typed_time`. A send that's typed in for the
+// current minute is dated now, and has to stay below whatever is recorded after it.
 fn order_of(event: Event) -> (Moment, Bool, Bool, EntryNumber) {
   is_late = event.happened_at < event.recorded_at
   minute = event.happened_at.round_down(1m)

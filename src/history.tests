@@ -169,3 +169,17 @@ test "a restart that's typed in is shown as the newest of its minute" {
     expect team.events("Rockall").map(it => it.kind) == [:restart, :send, :report]
   })
 }
+
+test "a typed send only goes above its minute's later entries if it was recorded afterwards" {
+  play(() => {
+    team = Team()
+    team.send("Rockall", "every=10", on_march(1, "09:00"))
+    team.report("Rockall", "every=10")
+    expect team.logged("Rockall") == ["report 10 min", "send 10 min"]
+    wait(1h)
+    team.send("Rockall", "every=20", on_march(1, "09:00"))
+    team.report("Rockall", "every=20", on_march(1, "09:00"))
+    expect team.logged("Rockall")
+      == ["send 20 min", "report 20 min", "report 10 min", "send 10 min"]
+  })
+}

@@ -57,7 +57,7 @@ fn is_recorded_between(previous: Fact, report: Fact, recorded: [Entry]) -> Bool 
 fn is_since(fact: Fact, restart: Entry) -> Bool {
   claim result == counts_as_later(fact.at, fact.is_time_typed, restart)
 
-  is_exact = not fact.is_time_typed and not restart.is_time_typed
+  is_exact = not fact.is_time_typed and not restart.has_typed_time()
   restart.happened_at < if is_exact { fact.at } else { fact.at.round_down(1m) }
 }
 
@@ -125,7 +125,7 @@ spec fn lies_between(restart: Entry, previous: Fact, report: Fact) -> Bool {
 spec fn counts_as_later(at: Moment, is_time_typed: Bool, restart: Entry) -> Bool {
   at > restart.happened_at
     and not (at.micros().floor_div(60_000_000) == minute_of(restart)
-      and (is_time_typed or restart.is_time_typed))
+      and (is_time_typed or is_typed(restart)))
 }
 
 // The send or the report is since every restart.

@@ -40,9 +40,12 @@ pub data Entry {
   note: Note = "",
   // For a send that was ticked off on a contact list, the entry that put its value on that list.
   copied_from: EntryNumber? = none,
-  // Old entries lack this. A time that's earlier than its record was typed too.
+  // Old entries lack this, so ask `has_typed_time`.
   is_time_typed: Bool = false,
 } where happened_at <= recorded_at
+
+// A time that's earlier than its record was typed, even in an entry from before the flag.
+pub fn Entry.has_typed_time(self) -> Bool { @is_time_typed or @happened_at < @recorded_at }
 
 // A send or a report that hasn't been struck out. If its time was typed in, that's only known to
 // the minute.
@@ -168,7 +171,7 @@ pub fn reports(trail: [Entry]) -> List<Fact> {
 
 fn fact(entry: Entry, value: Value, struck: [EntryNumber]) -> Fact? {
   if struck.has(entry.number) { return none }
-  is_time_typed = entry.is_time_typed or entry.happened_at < entry.recorded_at
+  is_time_typed = entry.has_typed_time()
   place = if entry.act is :report(_) { entry.happened_at.round_down(1m) } else { entry.happened_at }
   Fact { number: entry.number, at: entry.happened_at, place, value, is_time_typed }
 }
