@@ -1,4 +1,5 @@
-// Shows that what a timeline says of two neighboring reports is what the rule says of the log.
+// Shows that what a timeline says of two neighboring reports is what the rule says of the log, and
+// that a return doesn't depend on the order of a trail's entries.
 part of returns
 
 spec fn is_timeline_of(line: Timeline, entries: [Entry]) -> Bool {
@@ -342,4 +343,61 @@ proof fn a_return_is_a_change(
   prove line.reports[at].is_after(line.reports[at - 1])
   prove not line.reports[position_of(previous, line.reports)].is_after(line.reports[at - 1])
   prove entry_of(line.reports[at - 1], entries) == previous
+}
+
+// ## The same entries in another order
+
+// A return is still found if the entries come in another order, and if more defaults count.
+pub proof fn a_return_is_found_again(
+  one: [Entry],
+  defaults: Defaults,
+  another: [Entry],
+  other_defaults: Defaults,
+  found: Return,
+) {
+  require has_distinct_numbers(one) and trail.are_same_entries(one, another)
+  require all(one, defaults).has(found)
+  require if defaults.count_for(found.report.value, found.report.number) {
+    other_defaults.count_for(found.report.value, found.report.number)
+  }
+
+  claim all(another, other_defaults).has(found)
+
+  trail.order_is_ignored(one, another)
+  prove found.is_in(one, defaults)
+  previous = entry_of(found.previous, one) else return
+  report = entry_of(found.report, one) else return
+  prove found.is_from(previous, report, one) and is_return(previous, report, one, defaults)
+  a_return_ignores_order(previous, report, one, another, defaults)
+  prove is_return(previous, report, another, other_defaults)
+  prove every it: Entry { stands(it, one) == stands(it, another) }
+  prove found.is_from(previous, report, another)
+  again = all(another, other_defaults).first_where(it => it.is_from(previous, report, another))
+    else return
+  prove again == found
+}
+
+proof fn a_return_ignores_order(
+  previous: Entry,
+  report: Entry,
+  one: [Entry],
+  another: [Entry],
+  defaults: Defaults,
+) {
+  require trail.are_same_entries(one, another) and is_return(previous, report, one, defaults)
+  claim is_return(previous, report, another, defaults)
+
+  :report(value) = report.act else return
+  prove every it: Entry { stands(it, one) == stands(it, another) }
+  prove is_next_report(previous, report, another)
+  prove defaults.count_for(value, report.number) or is_older(value, previous, another)
+  prove every send in another {
+    if is_waiting(send, value, previous, another) { is_waiting(send, value, previous, one) }
+  }
+
+  prove every send in another {
+    if has_lapsed(send, previous, one) { has_lapsed(send, previous, another) }
+  }
+
+  prove not is_explained(value, previous, report, another)
 }
