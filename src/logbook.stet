@@ -13,6 +13,7 @@ import ./spelling
 import ./state { DefaultChange, Setting, State }
 import ./trail
 import ./trail { Entry, EntryNumber }
+import ./values { Value }
 
 // One setting's trail, with its spellings unified.
 pub data Chapter {
@@ -123,7 +124,8 @@ pub proof fn no_change_of_default_undoes_a_return(
       }
     }
   } by {
-    a_return_outlasts_its_default(user, before, after, buoy_id, was, now, chapter, found)
+    prove agree_up_to(none, before, after, buoy_id)
+    a_return_is_in_both(user, before, after, buoy_id, none, chapter, now, found)
   }
 }
 
