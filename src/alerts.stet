@@ -107,6 +107,8 @@ export mutation review(
   most = warnings.map(it => it.warning.numbers.size).max() else 0
   for place in 0..most {
     invariant db.next_number() == (old db).next_number() + place
+
+    // Each round marks one more return of every warning, and logs nothing else.
     invariant every shown in warnings { shown.has_marks(place, db, old db, buoy_id) }
     invariant only_marks(warnings, db, old db, buoy_id)
 

@@ -53,10 +53,6 @@ fn State.records_ahead_of(self, reader: User, buoy_id: Str, id: Str, now: Moment
   claim if @is_valid() { result.is_empty() == @has_no_record_after(now, buoy_id, id) }
 
   entries = @trail(reader, buoy_id, id)
-  prove if @is_valid() {
-    every it: Entry { trail.stands(it, entries) == not @is_struck(buoy_id, id, it) }
-  }
-
   trail.dated_after(entries, now)
 }
 
@@ -64,12 +60,6 @@ fn State.restarts_ahead_of(self, reader: User, buoy_id: Str, now: Moment) -> Lis
   claim if @is_valid() { result.is_empty() == @has_no_restart_after(now, buoy_id) }
 
   entries = @restart_trail(reader, buoy_id)
-  prove if @is_valid() {
-    every it: Entry {
-      trail.stands(it, entries) == not @is_struck_restart(buoy_id, it)
-    }
-  }
-
   trail.dated_after(entries, now)
 }
 

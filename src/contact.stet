@@ -182,8 +182,6 @@ export mutation record_sent(
           and any it in ticks[..done] { it.setting_id == key.1 })
     }
 
-    invariant every it in ticks[..done] { it.is_logged_in(db, old db, buoy_id) }
-
     (want, value) = wants[done]
     prove tick.is_wanted_by(want, old db, buoy_id) and value == tick.value
     if ticks[..done].any(it => it.setting_id == tick.setting_id) {

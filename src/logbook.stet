@@ -124,6 +124,7 @@ pub proof fn no_change_of_default_undoes_a_return(
       }
     }
   } by {
+    // Each new change of default is numbered after all of the log.
     prove agree_up_to(none, before, after, buoy_id)
     a_return_is_in_both(user, before, after, buoy_id, none, chapter, now, found)
   }

@@ -111,7 +111,6 @@ proof fn a_return_is_in_both(
   returns.a_return_is_found_again(
     chapter.entries, defaults, other_chapter.entries, other_defaults, found,
   )
-  prove other_chapter.returns.has(found)
 }
 
 proof fn a_default_still_counts(was: Defaults, now: Defaults, value: Value, report: EntryNumber) {
@@ -138,7 +137,5 @@ proof fn saved_returns_are_in_order(
   claim returns.is_oldest_first(chapter.returns)
 
   logged = db.trail(user, buoy_id, chapter.setting.id)
-  prove trail.has_distinct_numbers(logged)
   prove trail.has_distinct_numbers(up_to(logged, number))
-  prove trail.has_distinct_numbers(chapter.entries)
 }

@@ -71,8 +71,6 @@ fn record_values(
 
   stamp = db.new_stamp(tx, recording.note, happened)
   for setting_id, value in values {
-    invariant is_logged_as_meant(db, old db, typed_for)
-
     act: Act = if direction is :send { :send(value) } else { :report(value) }
     db.add_entry(stamp, buoy_id, setting_id, act)
   }

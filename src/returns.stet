@@ -124,13 +124,6 @@ fn is_return_at(
   }
 
   (previous, value) = (line.reports[at - 1], line.reports[at].value)
-  prove every want in entries {
-    if want.act is :want(_) {
-      wants.has(want)
-        and is_replaced_by(previous.at, want, wants) == is_replaced_by(previous.at, want, entries)
-    }
-  }
-
   if value == previous.value or line.was_asked_for(at) { return false }
   line.was_shown_before(at)
     or defaults.has(value, line.reports[at].number)

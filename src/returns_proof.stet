@@ -26,8 +26,6 @@ proof fn a_report_is_logged(line: Timeline, entries: [Entry], at: Int) {
     and line.reports[at].is_from(entry)
     and entry.act == :report(line.reports[at].value)
     and stands(entry, entries)
-
-  prove trail.reports(entries).has(line.reports[at])
 }
 
 proof fn a_send_is_logged(line: Timeline, entries: [Entry], send: Fact) {
@@ -37,8 +35,6 @@ proof fn a_send_is_logged(line: Timeline, entries: [Entry], send: Fact) {
     and send.is_from(entry)
     and entry.act == :send(send.value)
     and stands(entry, entries)
-
-  prove trail.sends(entries).has(send)
 }
 
 proof fn a_report_is_placed(line: Timeline, entries: [Entry], entry: Entry) {
@@ -67,13 +63,6 @@ proof fn a_send_is_placed(line: Timeline, entries: [Entry], entry: Entry) {
 proof fn sends_have_no_ties(line: Timeline, entries: [Entry]) {
   require is_timeline_of(line, entries)
   claim timeline.has_no_ties(line.sends)
-
-  prove every one in line.sends {
-    every another in line.sends { one.number != another.number or one == another }
-  } by {
-    a_send_is_logged(line, entries, one)
-    a_send_is_logged(line, entries, another)
-  }
 }
 
 // ## One change of value
@@ -155,14 +144,12 @@ proof fn a_waiting_send_explains(
   claim line.explains(send, at)
 
   a_report_is_logged(line, entries, at - 1)
-  sends_come_first_alike(send, sent, line.reports[at], report)
   prove every k in 0..at {
     if came_first(send, line.reports[k]) {
       line.reports[k].value != send.value
         and not is_a_day_before(line.reports[k], line.reports[at - 1])
     }
   } by {
-    a_report_is_logged(line, entries, k)
     if entry_of(line.reports[k], entries) is some(other) {
       sends_come_first_alike(send, sent, line.reports[k], other)
     }
@@ -192,15 +179,12 @@ proof fn an_explaining_send_is_waiting(
   claim is_sent_by(sent, report) and is_waiting(sent, send.value, previous, entries)
   claim not has_lapsed(sent, previous, entries)
 
-  sends_come_first_alike(send, sent, line.reports[at], report)
   prove every other in entries {
     if is_report(other, entries) and is_sent_by(sent, other) and is_later(previous, other) {
       other.act != :report(send.value) and place_of(previous) - place_of(other) < 24h
     }
   } by {
     a_report_is_placed(line, entries, other)
-    sends_come_first_alike(send, sent, line.reports[position_of(other, line.reports)], other)
-    prove position_of(other, line.reports) < at
   }
 
   prove every other in entries {
@@ -209,12 +193,6 @@ proof fn an_explaining_send_is_waiting(
     }
   } by {
     a_send_is_placed(line, entries, other)
-    sends_come_first_alike(
-      line.sends[position_of(other, line.sends)],
-      other,
-      line.reports[at - 1],
-      previous,
-    )
   }
 }
 
@@ -290,9 +268,6 @@ proof fn a_value_is_older_alike(
     }
   } by {
     a_send_is_logged(line, entries, send)
-    if entry_of(send, entries) is some(sent) {
-      sends_come_first_alike(send, sent, line.reports[at - 1], previous)
-    }
   }
 
   prove every other in entries {
@@ -309,12 +284,6 @@ proof fn a_value_is_older_alike(
     }
   } by {
     a_send_is_placed(line, entries, sent)
-    sends_come_first_alike(
-      line.sends[position_of(sent, line.sends)],
-      sent,
-      line.reports[at - 1],
-      previous,
-    )
   }
 }
 
@@ -337,11 +306,7 @@ proof fn a_return_is_a_change(
   spec at = position_of(report, line.reports)
   a_report_is_placed(line, entries, previous)
   a_report_is_placed(line, entries, report)
-  prove position_of(previous, line.reports) < at
   a_report_is_logged(line, entries, at - 1)
-  prove line.reports[at - 1].number != report.number
-  prove line.reports[at].is_after(line.reports[at - 1])
-  prove not line.reports[position_of(previous, line.reports)].is_after(line.reports[at - 1])
   prove entry_of(line.reports[at - 1], entries) == previous
 }
 
@@ -372,9 +337,6 @@ pub proof fn a_return_is_found_again(
   prove is_return(previous, report, another, other_defaults)
   prove every it: Entry { stands(it, one) == stands(it, another) }
   prove found.is_from(previous, report, another)
-  again = all(another, other_defaults).first_where(it => it.is_from(previous, report, another))
-    else return
-  prove again == found
 }
 
 proof fn a_return_ignores_order(

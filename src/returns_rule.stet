@@ -168,8 +168,6 @@ pub proof fn a_warning_has_every_unmarked_return(entries: [Entry], defaults: Def
       (place_of(other), other.number) <= (warning.report.place, warning.report.number)
     }
   }
-
-  prove warning.numbers.has(warning.report.number)
 }
 
 // ## The harms to avoid

@@ -56,8 +56,6 @@ export mutation want_on_each(
 
   stamp = db.new_stamp(tx, reason, timing.exactly(tx.now))
   for target in targets {
-    invariant is_logged_as_meant(db, old db, typed_for)
-
     name = db.buoy(user, target.buoy_id).name
     old_value = trail.wanted(db.trail(user, target.buoy_id, setting_id))
     if old_value == new_value { continue }

@@ -114,10 +114,6 @@ pub proof fn order_is_ignored(one: [Entry], another: [Entry], restarts: Restarts
   trail.order_is_ignored(one, another)
   prove every entry in one { stands(entry, one) == stands(entry, another) }
   prove every entry in one {
-    is_latest_report(entry, one) == is_latest_report(entry, another)
-  }
-
-  prove every entry in one {
     is_trusted(entry, one, restarts) == is_trusted(entry, another, restarts)
   }
 

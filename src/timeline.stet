@@ -64,7 +64,6 @@ fn soonest_turns(sends: [Fact]) -> List<Turn> {
 
   var soonest = sends.map(it => turn_of(it, :first))
   for i in reverse 1..soonest.size {
-    invariant soonest.size == sends.size
     invariant every k in 0..sends.size { soonest[k] <= turn_of(sends[k], :first) }
     invariant every j in max(i - 1, 0)..sends.size {
       every k in j..sends.size { soonest[j] <= turn_of(sends[k], :first) }

@@ -49,11 +49,7 @@ export mutation change(
   }
 
   stamp = db.new_stamp(tx, reason, timing.exactly(tx.now))
-  for setting_id, value in changes {
-    invariant is_logged_as_meant(db, old db, typed_for)
-
-    db.add_entry(stamp, buoy_id, setting_id, :want(value))
-  }
+  for setting_id, value in changes { db.add_entry(stamp, buoy_id, setting_id, :want(value)) }
 
   plan(user, db, buoy_id)
 }
