@@ -55,6 +55,8 @@ MISTAKES = [
     ("clock: a tick isn't checked", "src/contact.stet",
      "records.check_can_record(user, db, tx, buoy_id)",
      "if ticks.is_empty() { records.check_can_record(user, db, tx, buoy_id) }", "prove"),
+    ("rules: an operator adds a buoy", "src/buoys.stet",
+     "(tx, :plan)\n  id =", "(tx, :record)\n  id =", "prove"),
     ("meanings: only a form's first value is checked", "src/wanted.stet",
      "db, filled_in, typed_for)", "db, filled_in[..min(filled_in.size, 1)], typed_for)", "prove"),
     ("restore: a tick's unit is ignored", "src/contact.stet",
