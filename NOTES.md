@@ -29,7 +29,7 @@ What the app promises:
 - A buoy is never deleted. A retired one's log can still be read and added to.
 - A logged setting's name on the buoy may change, and it stays confirmed.
 - A setting's limits or choices can't be changed to leave out a value that's wanted on some buoy. Nor can a wanted choice be respelled, as from "burst" to "Burst".
-- An engineer can enter, change or clear a factory default at any time. It's read and compared like a reported value. If it can't be read, nothing on the form is saved. Everyone sees it in the table of settings and on the setting's screen.
+- An engineer can enter, change or clear a factory default at any time. It's read and compared like a reported value, so it needn't be within the limits or the choices. If it can't be read, nothing on the form is saved. Everyone sees it in the table of settings and on the setting's screen.
 
 ### Values
 - A wanted value has to be within the setting's limits or choices. A send or a report needn't be, since it records what happened.
@@ -49,7 +49,7 @@ What the app promises:
 - All times are in UTC. A send, a report and a restart have the same choices and checks of their time.
 - "Just now" is the default time, and is when the record reaches the server. So such records have to be entered in the order that they happened, and each form that offers it says so.
 - If the start of a typed minute is more than 30 days ago by the server's clock, pressing Record says how many whole days ago it is. Nothing is saved until the operator corrects it, or ticks that it's right and presses again. That covers only that time, and whatever else was typed or ticked stays.
-- While an entry that's dated later than the clock isn't wholly struck out, its buoy's records are refused even with a typed time. The refusal gives the latest such entry's minute, and whatever was typed or ticked stays.
+- While a send, a report or a restart is dated later than the clock, and isn't wholly struck out, that buoy takes no other, even with a typed time. The refusal gives the latest one's minute, and whatever was typed or ticked stays.
 - "Latest" and "since" go by when a thing happened, and not by when it was recorded. Of two reports in the same minute, the one that was recorded last counts, whether or not their times were typed.
 - If a typed time leaves the order of a send and a report in one minute in doubt, the send counts as the later, so a doubt never confirms a setting. In looking for a return it counts as the earlier, since the report is most likely its answer.
 - A send or a report is since a recorded restart if it happened later. If they share a minute and either time was typed, it counts as before, as it does if they share the very instant.

@@ -72,7 +72,7 @@ The tests run the real page and server through old screens, lost replies, crashe
 **Some forms can surprise you.**
 - Selecting all of a list's rows also ticks those that say "Don't send" or "Ask for a report", and each is logged as sent.
 - While a buoy's log is narrowed to one setting, "Strike out" offers only that setting's value. The rest of that send or report still counts.
-- Wanting a value that a buoy already has as its wanted one logs nothing for that buoy, so the reason isn't kept there.
+- If a value is already wanted on a buoy, wanting it again adds nothing to that buoy's log, so the new reason isn't kept there.
 - A pasted message can have new lines, semicolons or commas between its values, as in `mode=burst, every=30`. If a value itself has a setting's name on the buoy and then "=" or ":", as in `relay=north every=30`, that part fills in nothing and is shown under "Left out". Type such a text into its field.
 - After "Keep mine" for a setting that someone has deleted, "Change what's wanted" can't be saved. Cancel it and start again.
 - The form for invitations keeps its last role, even admin, so check the role each time.
@@ -80,7 +80,7 @@ The tests run the real page and server through old screens, lost replies, crashe
 
 **Old lists and long logs have limits too.**
 - A list that was printed before the app counted suspected restarts, or old factory defaults, may have more lines on screen than on paper.
-- Each screen works from the log itself, so the fleet's screen and a setting's screen slow as that grows. With the 60 buoys and 108,000 entries of test/large_fleet.py, their queries have taken from 15 to 55 ms. Opening all of a very long log at once can take half a second.
+- Each screen works from the log itself, so the fleet's screen and a setting's screen slow as that grows. With the 60 buoys and 108,000 entries of test/large_fleet.py, their queries have taken from 15 to 55 ms. Opening all of a very long log at once can take about a second.
 
 ## Reading the code
 Start at src/trail.stet, which is the log. Then read status.stet, returns.stet and restart.stet, which logbook.stet puts together for one buoy. Each rule is stated again in the log's own terms, for the proofs, at the end of its file or in returns_rule.stet. The files that end in `_proof` hold lemmas.

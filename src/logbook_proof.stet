@@ -42,8 +42,8 @@ pub proof fn past_restarts_never_change(
   )
 }
 
-// The buoy has the same entries up to that number, or with none, at all. Their settings mean the
-// same, and each default that counted for one of them still does.
+// The buoy has the same entries, up to the number if there is one. Their settings mean the same,
+// and each default that counted for an entry still does.
 spec fn agree_up_to(number: EntryNumber?, one: State, another: State, buoy_id: Text) -> Bool {
   every id: Text {
     every at: EntryNumber {
